@@ -33,3 +33,41 @@ test "the boss adds a station, which farmers can see after a crash" {
     expect anonymous().get("/stations").status() == 401
   })
 }
+
+fn add_station(boss: TestClient) -> Text { boss.post("/stations", warm_station).text_at("id") }
+
+fn weather_day(date: Str, low: Int = 82, high: Int = 82, rain: Str = "0") -> Text {
+  "\{\"date\":\"{date}\",\"low\":{low},\"high\":{high},\"rain\":{rain}}"
+}
+
+fn enter_weather(client: TestClient, station: Str, days: [Text]) -> Int {
+  client.post("/stations/{station}/weather", "\{\"days\":[{days.join(",")}]}").status()
+}
+
+test "a day's weather can be corrected, and a bad batch saves nothing" {
+  with_server(() => {
+    (boss, ann) = (log_in("chief"), sign_up("ann"))
+    station = add_station(boss)
+    good = weather_day("2027-02-27")
+    expect enter_weather(ann, station, [good]) == 403
+    expect enter_weather(boss, "nowhere", [good]) == 404
+    expect enter_weather(boss, station, []) == 400
+    for bad in [
+      good,
+      weather_day("2027-02-28", low: 90),
+      weather_day("2027-02-28", rain: "-1"),
+      weather_day("2207-02-28"),
+    ] {
+      expect enter_weather(boss, station, [good, bad]) == 400
+    }
+
+    path = "/stations/{station}/weather"
+    expect ann.get(path).int_at("days.size") == 0
+
+    expect enter_weather(boss, station, [good, weather_day("2027-02-28")]) == 204
+    expect enter_weather(boss, station, [weather_day("2027-02-28", 60, 81, "0.5")]) == 204
+    expect ann.get("{path}?from=2027-02-28").json_at("days")
+      == `[{"date":"2027-02-28","low":60,"high":81,"rain":0.50,"warmth":38.5}]`
+    expect ann.get("{path}?through=2027-02-27").int_at("days.size") == 1
+  })
+}

@@ -1,13 +1,19 @@
-// The routes for weather stations.
+// The routes for weather stations and their readings.
+import error
 import json { Json }
+import time
 import server/http { Created, Reply, Request, Response, SignedIn, Staff }
 import server/verbs { Verbs }
 import ./state { database, Name, Station }
-import ./weather { Normals }
+import ./calendar
+import ./weather { DegreeDays, Fahrenheit, Normals, Rainfall, Reading }
 
 pub fn add_routes(edit router: http.Router<Text>) {
   router.read("GET /stations", list)
   router.write("POST /stations", create)
+  router.write("PUT /stations/:id", replace_station)
+  router.read("GET /stations/:id/weather", show_weather)
+  router.write("POST /stations/:id/weather", enter_weather)
 }
 
 data StationForm is Json { name: Name, normals: Normals }
@@ -32,5 +38,57 @@ fn create(boss: Staff<Text>, request: Request, form: StationForm) -> Response {
     station = Station { name: form.name, normals: form.normals }
     state.stations.insert(id, station)
     Created(view(id, station)).respond()
+  })
+}
+
+fn replace_station(boss: Staff<Text>, request: Request, id: Str, form: StationForm) -> Response {
+  database.write(request, boss, (state, _) => {
+    _ = error.found(state.stations.get(id))
+    station = Station { name: form.name, normals: form.normals }
+    state.stations.put(id, station)
+    http.json_of(200, view(id, station))
+  })
+}
+
+data DayForm is Json { date: time.Date, low: Fahrenheit, high: Fahrenheit, rain: Rainfall }
+type DayForms = List<DayForm> where not it.is_empty(), "can't be empty"
+data WeatherForm is Json { days: DayForms }
+
+// Saves all of the days or none. Each replaces what was entered for its date before.
+fn enter_weather(boss: Staff<Text>, request: Request, id: Str, form: WeatherForm) -> Response {
+  database.write(request, boss, (state, tx) => {
+    _ = error.found(state.stations.get(id))
+    today = calendar.day_at(tx.now)
+    var seen = Set<Int>()
+    for entry in form.days {
+      day = entry.date.day_number()
+      error.check(calendar.is_near(day, today), "a date must be within a year of today")
+      error.check(not seen.has(day), "a date is given twice")
+      error.check(entry.low <= entry.high, "a low can't be above its day's high")
+      seen.add(day)
+      state.readings.put((id, day), Reading { low: entry.low, high: entry.high, rain: entry.rain })
+    }
+
+    http.empty(204)
+  })
+}
+
+data Period is http.Query { from: time.Date?, through: time.Date? }
+data DayView is Json { date: time.Date, low: Int, high: Int, rain: Rainfall, warmth: DegreeDays }
+data WeatherView is Json { days: List<DayView> }
+
+fn show_weather(_: SignedIn<Text>, request: Request, id: Str, period: Period) -> WeatherView {
+  database.read(request, state => {
+    station = error.found(state.stations.get(id))
+    var rows = state.readings.all().under(id), days = List<DayView>()
+    if period.from is some(date) { rows = rows.from((id, date.day_number())) }
+    if period.through is some(date) { rows = rows.through((id, date.day_number())) }
+    for ((_, day), reading) in rows.to_list() {
+      Reading { low, high, rain } = reading
+      warmth = weather.conditions_on(day, reading, station.normals).warmth
+      days.push(DayView { date: calendar.date_of(day), low, high, rain, warmth })
+    }
+
+    WeatherView { days }
   })
 }
