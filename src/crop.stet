@@ -1,0 +1,110 @@
+// When a field of wheat will be ripe, and when it will be dry enough to cut.
+import ./calendar { Day }
+import ./weather { Conditions, DegreeDays, Inches }
+
+// The warmth that a crop needs between sowing and ripeness.
+pub type Maturity = DegreeDays where 1_000 <= it <= 8_000
+
+pub table Wheat | maturity: Maturity {
+  winter        | 4_200
+  spring        | 3_300
+}
+
+// `drainage` is the water that a field loses in a day, however cold it is.
+pub table Soil | drainage: Inches {
+  sandy        | 0.40
+  loam         | 0.25
+  clay         | 0.15
+}
+
+// Rain beyond this runs off.
+const most_water: Inches = 2
+
+// A field with this much water on it can't be cut.
+const too_wet: Inches = 0.05
+
+// Returns how many of these days the crop needs to ripen, or none if they aren't enough.
+fn days_to_ripen(days: [Conditions], maturity: Maturity) -> Int? {
+  claim if result is some(count) {
+    1 <= count <= days.size
+      and days[..count].sum(day => day.warmth.units) >= maturity.units
+      and days[..count - 1].sum(day => day.warmth.units) < maturity.units
+  }
+
+  claim if result is none { days.sum(day => day.warmth.units) < maturity.units }
+
+  var total = 0
+  for at, day in days {
+    invariant total == days[..at].sum(each => each.warmth.units) and total < maturity.units
+
+    total += day.warmth.units
+    if total >= maturity.units { return at + 1 }
+  }
+
+  none
+}
+
+// Returns whether the field is wet on each of these days. Rain counts from the start of its day.
+fn wet_days(days: [Conditions], soil: Soil) -> List<Bool> {
+  claim result.size == days.size
+  claim every at in 0..days.size {
+    if days[at].rain >= 0.05 { result[at] }
+  }
+
+  var wet = List<Bool>(), water: Inches = 0
+  for at, day in days {
+    invariant wet.size == at and water >= 0
+    invariant every earlier in 0..at {
+      if days[earlier].rain >= 0.05 { wet[earlier] }
+    }
+
+    water = min(water + day.rain, most_water)
+    wet.push(water >= too_wet)
+
+    // Every four degree days evaporate another hundredth of an inch.
+    evaporated = Inches.units(day.warmth.units / 40)
+    water = max(water - soil.drainage - evaporated, 0)
+  }
+
+  wet
+}
+
+// What the weather holds for one field. `wet` has an entry for each day from `sown` on, as far
+// ahead as we look, and `ripe_on` is none if the crop won't ripen by then.
+pub data Outlook { sown: Day, ripe_on: Int?, wet: List<Bool> }
+
+// `days` begins with the day of sowing.
+pub fn outlook(sown: Day, maturity: Maturity, soil: Soil, days: [Conditions]) -> Outlook {
+  // On a day that's workable, the earlier days have given all the warmth that the crop needs, and
+  // there's no more than a trace of rain.
+  claim every at in 0..days.size {
+    if is_ripe_and_dry(result, sown + at) {
+      days[..at].sum(day => day.warmth.units) >= maturity.units and days[at].rain < 0.05
+    }
+  }
+
+  ripe_on = days_to_ripen(days, maturity).map(count => sown + count)
+  Outlook { sown, ripe_on, wet: wet_days(days, soil) }
+}
+
+pub spec fn is_ripe_and_dry(field: Outlook, day: Int) -> Bool {
+  field.ripe_on is some(ripe)
+    and ripe <= day
+    and 0 <= day - field.sown < field.wet.size
+    and not field.wet[day - field.sown]
+}
+
+// Returns the first day, from `from` on, when the field is ripe and dry.
+pub fn Outlook.next_workable(self, from: Int) -> Int? {
+  claim if result is some(day) { from <= day and is_ripe_and_dry(self, day) }
+  claim every day: Int {
+    if from <= day and is_ripe_and_dry(self, day) { result is some(first) and first <= day }
+  }
+
+  start = max(max(from, try @ripe_on), @sown)
+  for day in start..@sown + @wet.size {
+    if not @wet[day - @sown] { return day }
+  }
+
+  none
+}
