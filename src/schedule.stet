@@ -1,0 +1,134 @@
+// Assigns machines to fields.
+//
+// Time here is counted in working minutes. Each day has `minutes_per_day` of them and the nights
+// have none, so a long road move carries on the next morning.
+import ./calendar { Day }
+import ./crop { Outlook }
+import ./roads { Miles, Point }
+
+pub const minutes_per_day = 600
+
+// A machine doesn't start on a field with less than this left of the day.
+const shortest_stint = 30
+
+// A field that ripened a day earlier than another is worth this much more driving.
+const minutes_per_day_ripe = 30
+
+pub type Acres = Decimal(1)
+pub type Area = Acres where 0 <= it <= 10_000
+pub type AcresPerHour = Acres where 1 <= it <= 100
+pub type Mph = Int where 1 <= it <= 70
+
+// A machine, with where and when it's next free.
+pub data Rig { id: Text, acres_per_hour: AcresPerHour, road_mph: Mph, point: Point, free_at: Int }
+
+// One machine's work on one field in one day, and the road move that brings it there. It begins
+// `start_minute` into the working day.
+pub data Visit {
+  machine: Text,
+  day: Day,
+  start_minute: Int,
+  minutes: Int,
+  acres: Area,
+  road_miles: Miles,
+  road_minutes: Int,
+}
+
+// The uncut acres of one field, and the visits that are booked to cut them.
+pub type Job {
+  point: Point,
+  pub readonly outlook: Outlook,
+  pub readonly acres: Area,
+  pub readonly visits: List<Visit> = [],
+  pub readonly unscheduled: Area,
+}
+  claim every visit in @visits { crop.is_ripe_and_dry(@outlook, visit.day) }
+  claim @visits.sum(visit => visit.acres.units) + @unscheduled.units == @acres.units
+
+pub fn Job.new(point: Point, take outlook: Outlook, acres: Area) -> Job {
+  Job { point, outlook, acres, unscheduled: acres }
+}
+
+pub fn cutting_minutes(acres: Acres, rate: AcresPerHour) -> Int {
+  (acres.units * 60).ceil_div(rate.units)
+}
+
+// When a machine could start on a job.
+data Slot { day: Int, start_minute: Int, road_miles: Miles, road_minutes: Int }
+
+fn Job.first_slot(self, rig: Rig) -> Slot? {
+  claim if result is some(slot) { crop.is_ripe_and_dry(@outlook, slot.day) }
+
+  road_miles = roads.miles_between(rig.point, @point)
+  road_minutes = (road_miles * 60).ceil_div(rig.road_mph)
+  arrives_at = rig.free_at + road_minutes
+  day = try @outlook.next_workable((arrives_at + shortest_stint - 1).floor_div(minutes_per_day))
+  Slot { day, start_minute: max(arrives_at - day * minutes_per_day, 0), road_miles, road_minutes }
+}
+
+// Books the machine until the job or the day is done.
+fn Job.book(edit self, edit rig: Rig) {
+  claim @outlook == old @outlook and @acres == old @acres
+
+  Slot { day, start_minute, road_miles, road_minutes } =
+    @first_slot(rig) else panic("a job is only chosen if it has a slot")
+  by_nightfall = Acres.units(rig.acres_per_hour.units * (minutes_per_day - start_minute) / 60)
+  acres = min(@unscheduled, by_nightfall)
+  minutes = cutting_minutes(acres, rig.acres_per_hour)
+  @visits.push(Visit {
+    machine: rig.id,
+    day,
+    start_minute,
+    minutes,
+    acres,
+    road_miles,
+    road_minutes,
+  })
+
+  @unscheduled -= acres
+  rig.point = @point
+  rig.free_at = day * minutes_per_day + start_minute + minutes
+}
+
+// A machine's next job. Of two choices, it takes the one with the lower `rank`.
+data Choice { job: Size, starts_at: Int, rank: (Int, Int) }
+
+// Picks a job that the machine can start on the earliest possible day, so it never waits by a wet
+// field while it could reach a dry one. Among those, it weighs the drive against how long the crop
+// has stood. A tie goes to the first in the list.
+fn choose(jobs: [Job], rig: Rig) -> Choice? {
+  var best: Choice? = none
+  for index, job in jobs {
+    if job.unscheduled == 0 { continue }
+    ripe_on = job.outlook.ripe_on else continue
+    slot = job.first_slot(rig) else continue
+    rank = (slot.day, slot.start_minute + ripe_on * minutes_per_day_ripe)
+    if best is some(other) and other.rank <= rank { continue }
+    best = Choice { job: index, starts_at: slot.day * minutes_per_day + slot.start_minute, rank }
+  }
+
+  best
+}
+
+// Books visits in order of their start, until no machine can get to any acre that's left.
+pub fn assign(edit jobs: List<Job>, take rigs: List<Rig>) {
+  claim jobs.size == (old jobs).size
+  claim every at in 0..jobs.size {
+    jobs[at].outlook == (old jobs)[at].outlook and jobs[at].acres == (old jobs)[at].acres
+  }
+
+  var choices = rigs.map(rig => choose(jobs, rig))
+  loop {
+    next = choices.find_min_by(choice => choice?.starts_at else Int.max_value()) else return
+    job = choices[next]?.job else return
+    jobs[job].book(edit rigs[next])
+
+    // The other machines' choices still stand, unless that finished the job.
+    is_done = jobs[job].unscheduled == 0
+    for index, rig in rigs {
+      if index == next or (is_done and choices[index]?.job == job) {
+        choices[index] = choose(jobs, rig)
+      }
+    }
+  }
+}

@@ -1,0 +1,120 @@
+import ./roads { Latitude, Place }
+
+// A degree of latitude is 69 miles.
+fn point(latitude: Latitude) -> Point { Place { latitude, longitude: -98 }.point() }
+
+fn field(acres: Area, ripe_on: Int, latitude: Latitude = 37, wet_on: [Int] = []) -> Job {
+  wet = List.filled_by(60, day => wet_on.has(day))
+  Job(point(latitude), Outlook { sown: 0, ripe_on, wet }, acres)
+}
+
+// It cuts 100 acres in a day.
+fn combine(id: Str, latitude: Latitude = 37, road_mph: Mph = 10) -> Rig {
+  Rig { id, acres_per_hour: 10, road_mph, point: point(latitude), free_at: 0 }
+}
+
+// Describes each job's visits, as "machine day+minute acres".
+fn plan(take jobs: List<Job>, rigs: [Rig]) -> List<Text> {
+  assign(edit jobs, copy rigs)
+  jobs.map(job => {
+    job.visits
+      .map(visit => "{visit.machine} {visit.day}+{visit.start_minute} {visit.acres}")
+      .join(", ")
+  })
+}
+
+test "a field waits until it's ripe, and work stops while it's wet" {
+  expect plan([field(250, 5, wet_on: [6, 7])], [combine("a")])
+    == ["a 5+0 100.0, a 8+0 100.0, a 9+0 50.0"]
+}
+
+test "machines share a large field" {
+  expect plan([field(250, 5)], [combine("a"), combine("b")])
+    == ["a 5+0 100.0, b 5+0 100.0, a 6+0 50.0"]
+}
+
+test "a slow road move takes working days" {
+  // 138 miles at 10 mph is 828 minutes.
+  expect plan([field(100, 0), field(10, 0, 39)], [combine("a")]) == ["a 0+0 100.0", "a 2+228 10.0"]
+}
+
+test "a machine drives ahead to meet a field as it ripens" {
+  expect plan([field(10, 5, 39)], [combine("a")]) == ["a 5+0 10.0"]
+}
+
+test "rain reorders the fields" {
+  north = field(50, 2, 38)
+  expect plan([field(100, 1), north], [combine("a")]) == ["a 1+0 100.0", "a 2+414 31.0, a 3+0 19.0"]
+  expect plan([field(100, 1, wet_on: [1, 2, 3]), north], [combine("a")])
+    == ["a 4+0 100.0", "a 2+0 50.0"]
+}
+
+test "the crop that has stood longest goes first, unless it's too far to drive" {
+  late = Rig { ..combine("a", road_mph: 69), free_at: 10 * minutes_per_day }
+  expect plan([field(10, 9), field(10, 1, 38)], [late]) == ["a 10+180 10.0", "a 10+60 10.0"]
+  expect plan([field(10, 9), field(10, 8, 38)], [late]) == ["a 10+0 10.0", "a 10+120 10.0"]
+}
+
+test "each field gets the machine that's nearest" {
+  expect plan([field(50, 0), field(50, 0, 40)], [combine("a", 40), combine("b")])
+    == ["b 0+0 50.0", "a 0+0 50.0"]
+}
+
+test "a machine doesn't start in the last half hour of the day" {
+  expect plan([field(95, 0), field(5, 0)], [combine("a")])[1] == "a 0+570 5.0"
+  expect plan([field(95.1, 0), field(5, 0)], [combine("a")])[1] == "a 1+0 5.0"
+}
+
+test "acres that no machine can reach stay unscheduled" {
+  var jobs: List<Job> = [field(250, 59)]
+  assign(edit jobs, [])
+  expect jobs[0].unscheduled == 250
+  assign(edit jobs, [combine("a")])
+  expect jobs[0].unscheduled == 150
+}
+
+type SomeDay = Int where 0 <= it < 20
+type Nearby = Int where 0 <= it <= 30
+type SomeAcres = Int where 0 <= it <= 3_000
+data SomeField { tenths: SomeAcres, ripe_on: SomeDay, north: Nearby, wet_on: [SomeDay; 4] }
+data SomeRig { rate: AcresPerHour, mph: Mph, north: Nearby, free_at: u16 }
+
+fn latitude_at(north: Nearby) -> Latitude { Latitude.units(37_000_000 + north * 100_000) }
+
+test "every machine's route can be driven and cut in the time that it has" (
+  fields: List<SomeField>,
+  machines: List<SomeRig>,
+) {
+  var jobs =
+    fields.map(it => field(Acres.units(it.tenths), it.ripe_on, latitude_at(it.north), it.wet_on))
+  var rigs = List<Rig>()
+  for id, it in machines {
+    rig = combine("{id}", latitude_at(it.north), it.mph)
+    rigs.push(Rig { ..rig, acres_per_hour: it.rate, free_at: it.free_at % 3_000 })
+  }
+
+  assign(edit jobs, rigs)
+  for rig in rigs {
+    var route = jobs.flat_map(job => {
+      job.visits.filter(visit => visit.machine == rig.id).map(visit => (visit, job.point))
+    })
+
+    route.sort_by(((visit, _)) => (visit.day, visit.start_minute))
+
+    var at = rig.point, clock = rig.free_at
+    for (visit, next) in route {
+      start = visit.day * 600 + visit.start_minute
+      expect (start - clock) * rig.road_mph >= roads.miles_between(at, next) * 60
+      expect 0 <= visit.start_minute and visit.start_minute + visit.minutes <= 600
+      expect 0 < visit.acres.units * 60 <= visit.minutes * rig.acres_per_hour.units
+      at = next
+      clock = start + visit.minutes
+    }
+
+    // Acres are left over only if the machine couldn't have got to them by the last day.
+    for job in jobs.filter(job => job.unscheduled > 0) {
+      expect clock + (roads.miles_between(at, job.point) * 60).ceil_div(rig.road_mph)
+        > 59 * 600 + 570
+    }
+  }
+}
