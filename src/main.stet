@@ -10,12 +10,14 @@ import server/http
 import server/members
 import server/saved_state
 import ./accounts
+import ./machine_routes
 import ./state { boss_role, database }
 import ./station_routes
 
 fn add_routes(edit router: http.Router<Text>) {
   accounts.add_routes(edit router)
   station_routes.add_routes(edit router)
+  machine_routes.add_routes(edit router)
   router.health("/healthz", () => true)
 }
 

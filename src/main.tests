@@ -1,6 +1,6 @@
 // These tests run the real server on a simulated network, disk and clock. Each starts on
 // 2027-03-01.
-import server/scenarios { TestClient, anonymous, as_user, kill, start }
+import server/scenarios { TestClient, anonymous, as_user, day, kill, start, wait }
 
 with scenarios
 
@@ -69,5 +69,33 @@ test "a day's weather can be corrected, and a bad batch saves nothing" {
     expect ann.get("{path}?from=2027-02-28").json_at("days")
       == `[{"date":"2027-02-28","low":60,"high":81,"rain":0.50,"warmth":38.5}]`
     expect ann.get("{path}?through=2027-02-27").int_at("days.size") == 1
+  })
+}
+
+// It cuts 100 acres in a day, and takes 414 minutes to drive a degree north.
+const combine =
+  `{"name":"Red","acres_per_hour":10,"road_mph":10,"place":{"latitude":37,"longitude":-98}}`
+
+fn add_machine(boss: TestClient) -> Text { boss.post("/machines", combine).text_at("id") }
+
+test "the boss adds, moves and retires a machine" {
+  with_server(() => {
+    (boss, ann) = (log_in("chief"), sign_up("ann"))
+    expect ann.post("/machines", combine).status() == 403
+    expect boss.post("/machines", combine.replace("mph\":10", "mph\":0")).status() == 400
+    path = "/machines/{add_machine(boss)}"
+    expect boss.get("/machines").text_at("machines.0.available_from") == "2027-03-01"
+
+    wait(2 * day)
+    moved = boss.patch(path, `{"place":{"latitude":38}}`)
+    expect moved.json_at("place") == `{"latitude":38.000000,"longitude":-98.000000}`
+    expect moved.text_at("available_from") == "2027-03-03"
+    expect boss.patch(path, `{"available_from":"2207-03-09"}`).status() == 400
+    expect boss.patch(path, `{"available_from":"2027-03-09"}`).text_at("name") == "Red"
+
+    expect boss.delete(path).status() == 204
+    expect boss.delete(path).status() == 404
+    for _ in 0..20 { _ = add_machine(boss) }
+    expect boss.post("/machines", combine).status() == 409
   })
 }

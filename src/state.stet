@@ -2,6 +2,8 @@
 import server/saved_state { Tx }
 import server/store
 import ./calendar { Day }
+import ./roads { Place }
+import ./schedule { AcresPerHour, Mph }
 import ./weather { Normals, Reading }
 
 pub const boss_role = 1
@@ -11,9 +13,19 @@ pub type Name = Text where 1 <= it.size <= 200
 // A place whose weather the boss enters. It stands for the farms around it.
 pub data Station { name: Name, normals: Normals }
 
+// A combine, which is at `place` and ready to work from the morning of `available_from`.
+pub data Machine {
+  name: Name,
+  acres_per_hour: AcresPerHour,
+  road_mph: Mph,
+  place: Place,
+  available_from: Day,
+}
+
 pub type State {
   pub stations: store.Table<Text, Station> = store.Table(),
   pub readings: store.Table<(Text, Day), Reading> = store.Table(),  // by station and day
+  pub machines: store.Table<Text, Machine> = store.Table(),
 }
 
 pub State is store.Tables
@@ -25,17 +37,24 @@ pub State is saved_state.Stored {
 
   fn rules(before: State, after: State, edit tx: Tx) {
     // A new table won't compile until it's listed here. Give it a rule, or write `name: _`.
-    State { stations, readings } = after
+    State { stations, readings, machines } = after
 
     is_boss = tx.role >= boss_role
     by_boss = stations.all_changes(before.stations, (_, _, _) => is_boss)
       and readings.all_changes(before.readings, (_, _, _) => is_boss)
-    tx.guard_rule("only the boss changes stations and weather", by_boss)
+      and machines.all_changes(before.machines, (_, _, _) => is_boss)
+    tx.guard_rule("only the boss changes stations, weather and machines", by_boss)
 
     tx.guard_rule(
       "there are at most 50 stations",
       stations.size() <= 50,
       message: "There are too many stations.",
+    )
+
+    tx.guard_rule(
+      "there are at most 20 machines",
+      machines.size() <= 20,
+      message: "There are too many machines.",
     )
   }
 }
