@@ -8,16 +8,23 @@ import server/auth
 import server/config
 import server/http
 import server/members
+import server/private_rows
 import server/saved_state
+import ./access
 import ./accounts
+import ./farm_routes
 import ./machine_routes
 import ./state { boss_role, database }
 import ./station_routes
+
+// A farm's rows can be opened only for its farmer or the boss.
+claim never uses private_rows.read_as except [access.Viewer.open]
 
 fn add_routes(edit router: http.Router<Text>) {
   accounts.add_routes(edit router)
   station_routes.add_routes(edit router)
   machine_routes.add_routes(edit router)
+  farm_routes.add_routes(edit router)
   router.health("/healthz", () => true)
 }
 

@@ -1,5 +1,6 @@
 // These tests run the real server on a simulated network, disk and clock. Each starts on
 // 2027-03-01.
+import json
 import server/scenarios { TestClient, anonymous, as_user, day, kill, start, wait }
 
 with scenarios
@@ -97,5 +98,28 @@ test "the boss adds, moves and retires a machine" {
     expect boss.delete(path).status() == 404
     for _ in 0..20 { _ = add_machine(boss) }
     expect boss.post("/machines", combine).status() == 409
+  })
+}
+
+// Returns the farm's path.
+fn book_farm(farmer: TestClient, station: Str, name: Str = "Home", latitude: Int = 37) -> Text {
+  place = json.object().put("latitude", latitude).put("longitude", -98)
+  form = json.object().put("name", name).put("station", station).object("place", place)
+  "/farms/{farmer.post("/farms", form.finish()).text_at("id")}"
+}
+
+test "a booking is seen and canceled only by its farmer and the boss" {
+  with_server(() => {
+    (boss, ann, bo) = (log_in("chief"), sign_up("ann"), sign_up("bo"))
+    station = add_station(boss)
+    (home, river) = (book_farm(ann, station), book_farm(ann, station, "River"))
+    stray = `{"name":"Home","station":"nowhere","place":{"latitude":37,"longitude":-98}}`
+    expect ann.post("/farms", stray).status() == 400
+
+    expect [ann, boss, bo].map(client => client.get("/farms").int_at("farms.size")) == [2, 2, 0]
+    expect [ann, boss, bo].map(client => client.get(home).status()) == [200, 200, 404]
+    expect bo.delete(home).status() == 404
+    expect ann.delete(home).status() == 204 and boss.delete(river).status() == 204
+    expect ann.get("/farms").int_at("farms.size") == 0
   })
 }

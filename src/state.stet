@@ -1,4 +1,5 @@
 // The stored data, and the rules that every change to it has to pass.
+import server/private_rows { Private }
 import server/saved_state { Tx }
 import server/store
 import ./calendar { Day }
@@ -22,10 +23,20 @@ pub data Machine {
   available_from: Day,
 }
 
+// One farm's booking for one harvest.
+pub data Farm { name: Name, station: Text, place: Place }
+
+pub data FarmIndexes { owner: store.Index<Text> }
+
+pub FarmIndexes is store.Indexes<Text, Private<Farm>> {
+  fn add_keys(edit self, _id: Text, stored: Private<Farm>) { @owner.add(stored.owner) }
+}
+
 pub type State {
   pub stations: store.Table<Text, Station> = store.Table(),
   pub readings: store.Table<(Text, Day), Reading> = store.Table(),  // by station and day
   pub machines: store.Table<Text, Machine> = store.Table(),
+  pub farms: store.Table<Text, Private<Farm>, store.InMemory, FarmIndexes> = store.Table(),
 }
 
 pub State is store.Tables
@@ -37,13 +48,17 @@ pub State is saved_state.Stored {
 
   fn rules(before: State, after: State, edit tx: Tx) {
     // A new table won't compile until it's listed here. Give it a rule, or write `name: _`.
-    State { stations, readings, machines } = after
+    State { stations, readings, machines, farms } = after
 
     is_boss = tx.role >= boss_role
     by_boss = stations.all_changes(before.stations, (_, _, _) => is_boss)
       and readings.all_changes(before.readings, (_, _, _) => is_boss)
       and machines.all_changes(before.machines, (_, _, _) => is_boss)
     tx.guard_rule("only the boss changes stations, weather and machines", by_boss)
+
+    by_farmer = farms.all_old_rows(before.farms, farm => is_boss or farm.owner == tx.user_id)
+      and farms.all_new_values(before.farms, farm => farm.owner, id => id == tx.user_id)
+    tx.guard_rule("only its farmer or the boss changes a farm", by_farmer)
 
     tx.guard_rule(
       "there are at most 50 stations",
@@ -55,6 +70,13 @@ pub State is saved_state.Stored {
       "there are at most 20 machines",
       machines.size() <= 20,
       message: "There are too many machines.",
+    )
+
+    // The boss may book on behalf of any number of farmers.
+    tx.guard_rule(
+      "a farmer has at most 10 farms, and the crew 500",
+      farms.size() <= 500 and (is_boss or farms.count_by(it => it.owner, tx.user_id) <= 10),
+      message: "There are too many farms.",
     )
   }
 }

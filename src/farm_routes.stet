@@ -1,0 +1,50 @@
+// The routes by which farmers book their farms.
+import error
+import json { Json }
+import server/http { Created, MaybeStaff, Reply, Request, Response }
+import server/private_rows { Private }
+import server/verbs { Verbs }
+import ./access
+import ./farm_views { FarmView }
+import ./roads { Place }
+import ./state { database, Farm, Name }
+
+pub fn add_routes(edit router: http.Router<Text>) {
+  router.read("GET /farms", list)
+  router.read("GET /farms/:id", show)
+  router.write("POST /farms", book)
+  router.write("DELETE /farms/:id", cancel)
+}
+
+data FarmList is Json { farms: List<FarmView> }
+
+fn list(by: MaybeStaff<Text>, request: Request) -> FarmList {
+  database.read(request, state => {
+    viewer = access.viewer_for(by)
+    FarmList { farms: viewer.farm_ids(state).map(id => farm_views.farm_view(state, viewer, id)) }
+  })
+}
+
+fn show(by: MaybeStaff<Text>, request: Request, id: Str) -> FarmView {
+  database.read(request, state => farm_views.farm_view(state, access.viewer_for(by), id))
+}
+
+data FarmForm is Json { name: Name, station: Text, place: Place }
+
+fn book(by: MaybeStaff<Text>, request: Request, form: FarmForm) -> Response {
+  database.write(request, by.caller, (state, tx) => {
+    error.check(state.stations.has(form.station), "there's no such station")
+    id = tx.new_id()
+    farm = Farm { name: form.name, station: form.station, place: form.place }
+    state.farms.insert(id, Private(tx.user_id, farm))
+    Created(farm_views.farm_view(state, access.writer_for(tx), id)).respond()
+  })
+}
+
+fn cancel(by: MaybeStaff<Text>, request: Request, id: Str) -> Response {
+  database.write(request, by.caller, (state, tx) => {
+    _ = access.writer_for(tx).farm(state, id)
+    state.farms.remove(id)
+    http.empty(204)
+  })
+}

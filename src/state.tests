@@ -1,0 +1,54 @@
+// These tests break each rule in `State.rules` on purpose. The routes never do, so nothing else
+// would notice if a rule were weakened or removed.
+
+const origin = Place { latitude: 0, longitude: 0 }
+
+fn add_farm(edit state: State, id: Str, owner: Str) {
+  state.farms.put(id, Private(owner, Farm { name: "Home", station: "pratt", place: origin }))
+}
+
+// Returns whether the rules let `user_id` make this edit, starting from a State in which Ann has
+// one farm.
+fn is_allowed(user_id: Str, make_edit: fn(edit State)) -> Bool {
+  var before = State {}
+  add_farm(edit before, "home", "ann")
+  role = if user_id == "boss" { boss_role } else { 0 }
+  var after = copy before, tx = saved_state.fake_tx(user_id, Moment.epoch(), role)
+  make_edit(edit after)
+  saved_state.run_rules(before, after, edit tx)
+  tx.broken_rule is none
+}
+
+test "only the boss changes stations, weather and machines" {
+  user = each("boss", "ann", "")
+  station = Station { name: "Pratt", normals: List.filled(12, 50) }
+  reading = Reading { low: 50, high: 60, rain: 0 }
+  machine = Machine {
+    name: "Red",
+    acres_per_hour: 10,
+    road_mph: 10,
+    place: origin,
+    available_from: 0,
+  }
+
+  expect is_allowed(user, state => state.stations.put("pratt", station)) == (user == "boss")
+  expect is_allowed(user, state => state.readings.put(("pratt", 0), reading)) == (user == "boss")
+  expect is_allowed(user, state => state.machines.put("red", machine)) == (user == "boss")
+}
+
+test "only its farmer or the boss changes a farm" {
+  expect is_allowed(each("ann", "boss"), state => state.farms.remove("home"))
+  expect not is_allowed(each("bo", ""), state => state.farms.remove("home"))
+  expect not is_allowed("bo", state => add_farm(edit state, "other", "ann"))
+}
+
+test "a farm keeps its farmer" {
+  expect not is_allowed(each("ann", "bo", "boss"), state => add_farm(edit state, "home", "bo"))
+}
+
+test "a farmer has at most 10 farms, and the crew 500" {
+  expect is_allowed("ann", state => for i in 1..10 { add_farm(edit state, "{i}", "ann") })
+  expect not is_allowed("ann", state => for i in 1..11 { add_farm(edit state, "{i}", "ann") })
+  expect is_allowed("boss", state => for i in 1..500 { add_farm(edit state, "{i}", "boss") })
+  expect not is_allowed("boss", state => for i in 1..501 { add_farm(edit state, "{i}", "boss") })
+}
