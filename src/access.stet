@@ -41,3 +41,15 @@ pub fn Viewer.farm_ids(self, state: State) -> List<Text> {
 pub fn Viewer.farm(self, state: State, id: Str) -> Farm {
   error.found(@open(error.found(state.farms.get(id))))
 }
+
+pub fn Viewer.change_farm(
+  self,
+  edit state: State,
+  id: Str,
+  change: fn(edit Farm) fails error.Error,
+) {
+  stored = error.found(state.farms.get(id))
+  var farm = error.found(@open(stored))
+  change(edit farm)
+  state.farms.put(id, Private(stored.owner, farm))
+}

@@ -1,13 +1,57 @@
 // A farm's record, as its farmer and the boss are sent it.
+import error
 import json { Json }
+import time
 import ./access { Viewer }
+import ./calendar { date_of }
+import ./crop { Maturity, Soil, Wheat }
+import ./field { Field }
 import ./roads { Place }
+import ./schedule { Acres }
 import ./state { State }
 
-pub data FarmView { id: Text, name: Text, station: Text, place: Place }
+pub data FieldView {
+  id: Text,
+  name: Text,
+  sown: time.Date,
+  wheat: Wheat,
+  soil: Soil,
+  bushels_per_acre: Int,
+  degree_days: Maturity,
+  acres: Acres,
+  acres_cut: Acres,
+  acres_remaining: Acres,
+}
+
+pub FieldView is Json { writes_null = true }
+
+fn FieldView.of(entry: Field) -> FieldView {
+  claim result.acres_cut + result.acres_remaining == result.acres and result.acres == entry.acres
+  claim result.acres_cut.units == entry.cuts.sum(cut => cut.acres.units)
+
+  FieldView {
+    id: entry.id,
+    name: entry.name,
+    sown: date_of(entry.planting.sown),
+    wheat: entry.planting.wheat,
+    soil: entry.planting.soil,
+    bushels_per_acre: entry.planting.bushels_per_acre,
+    degree_days: entry.planting.degree_days(),
+    acres: entry.acres,
+    acres_cut: entry.acres_cut(),
+    acres_remaining: entry.remaining,
+  }
+}
+
+pub data FarmView { id: Text, name: Text, station: Text, place: Place, fields: List<FieldView> }
 pub FarmView is Json { writes_null = true }
 
 pub fn farm_view(state: State, viewer: Viewer, id: Str) -> FarmView {
   farm = viewer.farm(state, id)
-  FarmView { id, name: farm.name, station: farm.station, place: farm.place }
+  fields = farm.fields.map(entry => FieldView.of(entry))
+  FarmView { id, name: farm.name, station: farm.station, place: farm.place, fields }
+}
+
+pub fn field_view(state: State, viewer: Viewer, id: Str, field_id: Str) -> FieldView {
+  error.found(farm_view(state, viewer, id).fields.first_where(view => view.id == field_id))
 }

@@ -16,6 +16,8 @@ pub data Planting {
   bushels_per_acre: BushelsPerAcre,
 }
 
+pub fn Planting.degree_days(self) -> Maturity { @maturity else @wheat.maturity }
+
 // What one machine really cut on one day.
 pub data Cut { id: Text, machine: Text, day: Day, acres: SomeAcres }
 

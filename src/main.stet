@@ -13,6 +13,7 @@ import server/saved_state
 import ./access
 import ./accounts
 import ./farm_routes
+import ./field_routes
 import ./machine_routes
 import ./state { boss_role, database }
 import ./station_routes
@@ -25,6 +26,7 @@ fn add_routes(edit router: http.Router<Text>) {
   station_routes.add_routes(edit router)
   machine_routes.add_routes(edit router)
   farm_routes.add_routes(edit router)
+  field_routes.add_routes(edit router)
   router.health("/healthz", () => true)
 }
 

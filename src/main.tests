@@ -123,3 +123,43 @@ test "a booking is seen and canceled only by its farmer and the boss" {
     expect ann.get("/farms").int_at("farms.size") == 0
   })
 }
+
+// Spring wheat needs 66 days at the warm station, so by default this is ripe on 2027-05-06.
+fn field_form(acres: Int = 100, sown: Str = "2027-03-01") -> Text {
+  json.object()
+    .put("name", "North")
+    .put("acres", acres)
+    .put("sown", sown)
+    .put("wheat", "spring")
+    .put("soil", "loam")
+    .put("bushels_per_acre", 40)
+    .finish()
+}
+
+// Returns the field's path.
+fn add_field(farmer: TestClient, farm: Str, acres: Int = 100, sown: Str = "2027-03-01") -> Text {
+  "{farm}/fields/{farmer.post("{farm}/fields", field_form(acres, sown)).text_at("id")}"
+}
+
+test "a farmer enters, corrects and withdraws a field" {
+  with_server(() => {
+    (boss, ann, bo) = (log_in("chief"), sign_up("ann"), sign_up("bo"))
+    farm = book_farm(ann, add_station(boss))
+    expect bo.post("{farm}/fields", field_form()).status() == 404
+    expect ann.post("{farm}/fields", field_form(acres: 0)).status() == 400
+    expect ann.post("{farm}/fields", field_form(sown: "2017-03-01")).status() == 400
+
+    north = add_field(ann, farm)
+    expect bo.put(north, field_form()).status() == 404 and bo.delete(north).status() == 404
+    expect ann.put(north, field_form(sown: "2207-03-01")).status() == 400
+    expect ann.put(north, field_form(acres: 160)).status() == 200
+    record = ann.get(farm)
+    expect record.json_at("fields.0.acres_remaining") == "160.0"
+    expect record.json_at("fields.0.degree_days") == "3300.0"
+
+    expect ann.delete(north).status() == 204
+    expect ann.delete(north).status() == 404
+    for _ in 0..40 { _ = add_field(ann, farm) }
+    expect ann.post("{farm}/fields", field_form()).status() == 409
+  })
+}

@@ -3,6 +3,7 @@ import server/private_rows { Private }
 import server/saved_state { Tx }
 import server/store
 import ./calendar { Day }
+import ./field { Field }
 import ./roads { Place }
 import ./schedule { AcresPerHour, Mph }
 import ./weather { Normals, Reading }
@@ -24,12 +25,18 @@ pub data Machine {
 }
 
 // One farm's booking for one harvest.
-pub data Farm { name: Name, station: Text, place: Place }
+pub data Farm { name: Name, station: Text, place: Place, fields: List<Field> = [] }
 
-pub data FarmIndexes { owner: store.Index<Text> }
+pub fn Farm.find_field(self, id: Str) -> Size? { @fields.find_where(entry => entry.id == id) }
+
+// `field_count` keeps one total for all farms, under the key 0.
+pub data FarmIndexes { owner: store.Index<Text>, field_count: store.Index<Int> }
 
 pub FarmIndexes is store.Indexes<Text, Private<Farm>> {
-  fn add_keys(edit self, _id: Text, stored: Private<Farm>) { @owner.add(stored.owner) }
+  fn add_keys(edit self, _id: Text, stored: Private<Farm>) {
+    @owner.add(stored.owner)
+    @field_count.add_amount(0, stored.read_for_index(@field_count).fields.size)
+  }
 }
 
 pub type State {
@@ -77,6 +84,12 @@ pub State is saved_state.Stored {
       "a farmer has at most 10 farms, and the crew 500",
       farms.size() <= 500 and (is_boss or farms.count_by(it => it.owner, tx.user_id) <= 10),
       message: "There are too many farms.",
+    )
+
+    tx.guard_rule(
+      "the crew has at most 2,000 fields",
+      farms.sum_by(it => it.field_count, 0) <= 2_000,
+      message: "The crew is fully booked.",
     )
   }
 }

@@ -1,10 +1,26 @@
 // These tests break each rule in `State.rules` on purpose. The routes never do, so nothing else
 // would notice if a rule were weakened or removed.
 
+import ./field { Planting }
+
 const origin = Place { latitude: 0, longitude: 0 }
 
-fn add_farm(edit state: State, id: Str, owner: Str) {
-  state.farms.put(id, Private(owner, Farm { name: "Home", station: "pratt", place: origin }))
+const planting = Planting {
+  sown: 0,
+  wheat: :spring,
+  maturity: none,
+  soil: :loam,
+  bushels_per_acre: 40,
+}
+
+fn add_farm(edit state: State, id: Str, owner: Str, field_count: Size = 1) {
+  fields = List.filled(field_count, Field("north", "North", planting, 100))
+  state.farms.put(id, Private(owner, Farm {
+    name: "Home",
+    station: "pratt",
+    place: origin,
+    fields,
+  }))
 }
 
 // Returns whether the rules let `user_id` make this edit, starting from a State in which Ann has
@@ -51,4 +67,9 @@ test "a farmer has at most 10 farms, and the crew 500" {
   expect not is_allowed("ann", state => for i in 1..11 { add_farm(edit state, "{i}", "ann") })
   expect is_allowed("boss", state => for i in 1..500 { add_farm(edit state, "{i}", "boss") })
   expect not is_allowed("boss", state => for i in 1..501 { add_farm(edit state, "{i}", "boss") })
+}
+
+test "the crew has at most 2,000 fields" {
+  expect is_allowed("bo", state => add_farm(edit state, "big", "bo", 1_999))
+  expect not is_allowed("bo", state => add_farm(edit state, "big", "bo", 2_000))
 }

@@ -1,0 +1,101 @@
+// The routes for a farm's fields.
+import error
+import json { Json }
+import time
+import server/http { Created, MaybeStaff, Reply, Request, Response }
+import server/verbs { Verbs }
+import ./access
+import ./calendar { Day }
+import ./crop { Maturity, Soil, Wheat }
+import ./farm_views
+import ./field { BushelsPerAcre, Field, Planting, Refusal, SomeAcres }
+import ./state { database, Name }
+
+pub fn add_routes(edit router: http.Router<Text>) {
+  router.write("POST /farms/:id/fields", add)
+  router.write("PUT /farms/:id/fields/:field_id", correct)
+  router.write("DELETE /farms/:id/fields/:field_id", withdraw)
+}
+
+const max_fields_per_farm = 40
+
+fn error_for(refusal: Refusal) -> error.Error {
+  match refusal {
+    :more_than_the_field =>
+      error.conflict("more acres would be cut than the field has", code: "overcut")
+    :before_sowing => error.conflict("the field would be cut before it was sown", code: "not_sown")
+    :no_such_cut => error.not_found()
+  }
+}
+
+data FieldForm is Json {
+  name: Name,
+  acres: SomeAcres,
+  sown: time.Date,
+  wheat: Wheat,
+  soil: Soil,
+  bushels_per_acre: BushelsPerAcre,
+  degree_days: Maturity?,
+}
+
+fn FieldForm.planting(self) -> Planting {
+  Planting {
+    sown: @sown.day_number(),
+    wheat: @wheat,
+    maturity: @degree_days,
+    soil: @soil,
+    bushels_per_acre: @bushels_per_acre,
+  }
+}
+
+fn check_sowing(sown: Day, now: Moment) {
+  error.check(calendar.is_near(sown, calendar.day_at(now)), "sown must be within a year of today")
+}
+
+fn add(by: MaybeStaff<Text>, request: Request, id: Str, form: FieldForm) -> Response {
+  database.write(request, by.caller, (state, tx) => {
+    viewer = access.writer_for(tx)
+    field_id = tx.new_id()
+    viewer.change_farm(edit state, id, farm => {
+      check_sowing(form.sown.day_number(), tx.now)
+      if farm.fields.size >= max_fields_per_farm {
+        fail error.conflict("a farm has at most {max_fields_per_farm} fields", code: "too_many")
+      }
+
+      farm.fields.push(Field(field_id, form.name, form.planting(), form.acres))
+    })
+
+    Created(farm_views.field_view(state, viewer, id, field_id)).respond()
+  })
+}
+
+fn correct(
+  by: MaybeStaff<Text>,
+  request: Request,
+  id: Str,
+  field_id: Str,
+  form: FieldForm,
+) -> Response {
+  database.write(request, by.caller, (state, tx) => {
+    viewer = access.writer_for(tx)
+    viewer.change_farm(edit state, id, farm => {
+      edit entry = farm.fields[error.found(farm.find_field(field_id))]
+      planting = form.planting()
+      if planting.sown != entry.planting.sown { check_sowing(planting.sown, tx.now) }
+      entry.correct(planting, form.acres) catch refusal { fail error_for(refusal) }
+      entry.name = form.name
+    })
+
+    http.json_of(200, farm_views.field_view(state, viewer, id, field_id))
+  })
+}
+
+fn withdraw(by: MaybeStaff<Text>, request: Request, id: Str, field_id: Str) -> Response {
+  database.write(request, by.caller, (state, tx) => {
+    access.writer_for(tx).change_farm(edit state, id, farm => {
+      _ = farm.fields.remove(error.found(farm.find_field(field_id)))
+    })
+
+    http.empty(204)
+  })
+}
