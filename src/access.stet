@@ -4,6 +4,7 @@ import error
 import server/http
 import server/private_rows { Private }
 import server/saved_state { Tx }
+import ./forecast { Forecast }
 import ./state { boss_role, Farm, State }
 
 // Who is asking. The fields are private, so that handlers can't test a role themselves.
@@ -42,14 +43,6 @@ pub fn Viewer.farm(self, state: State, id: Str) -> Farm {
   error.found(@open(error.found(state.farms.get(id))))
 }
 
-pub fn Viewer.change_farm(
-  self,
-  edit state: State,
-  id: Str,
-  change: fn(edit Farm) fails error.Error,
-) {
-  stored = error.found(state.farms.get(id))
-  var farm = error.found(@open(stored))
-  change(edit farm)
-  state.farms.put(id, Private(stored.owner, farm))
+pub fn Viewer.forecast(self, state: State, farm_id: Str) -> Forecast {
+  error.found(@open(error.found(state.forecasts.get(farm_id))))
 }

@@ -6,6 +6,7 @@ import server/private_rows { Private }
 import server/verbs { Verbs }
 import ./access
 import ./farm_views { FarmView }
+import ./revision
 import ./roads { Place }
 import ./state { database, Farm, Name }
 
@@ -36,7 +37,8 @@ fn book(by: MaybeStaff<Text>, request: Request, form: FarmForm) -> Response {
     error.check(state.stations.has(form.station), "there's no such station")
     id = tx.new_id()
     farm = Farm { name: form.name, station: form.station, place: form.place }
-    state.farms.insert(id, Private(tx.user_id, farm))
+    row = Private(tx.user_id, farm)
+    revision.apply(edit state, edit tx, draft => draft.farms.insert(id, row))
     Created(farm_views.farm_view(state, access.writer_for(tx), id)).respond()
   })
 }
@@ -44,7 +46,11 @@ fn book(by: MaybeStaff<Text>, request: Request, form: FarmForm) -> Response {
 fn cancel(by: MaybeStaff<Text>, request: Request, id: Str) -> Response {
   database.write(request, by.caller, (state, tx) => {
     _ = access.writer_for(tx).farm(state, id)
-    state.farms.remove(id)
+    revision.apply(edit state, edit tx, draft => {
+      draft.farms.remove(id)
+      draft.forecasts.remove(id)
+    })
+
     http.empty(204)
   })
 }

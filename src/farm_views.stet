@@ -6,9 +6,12 @@ import ./access { Viewer }
 import ./calendar { date_of }
 import ./crop { Maturity, Soil, Wheat }
 import ./field { Field }
+import ./forecast { FieldForecast }
 import ./roads { Place }
 import ./schedule { Acres }
 import ./state { State }
+
+pub data WorkView { date: time.Date, machine: Text, acres: Acres }
 
 pub data FieldView {
   id: Text,
@@ -21,11 +24,14 @@ pub data FieldView {
   acres: Acres,
   acres_cut: Acres,
   acres_remaining: Acres,
+  acres_unscheduled: Acres,
+  ripe_on: time.Date?,
+  planned: List<WorkView>,
 }
 
 pub FieldView is Json { writes_null = true }
 
-fn FieldView.of(entry: Field) -> FieldView {
+fn FieldView.of(entry: Field, expected: FieldForecast) -> FieldView {
   claim result.acres_cut + result.acres_remaining == result.acres and result.acres == entry.acres
   claim result.acres_cut.units == entry.cuts.sum(cut => cut.acres.units)
 
@@ -40,6 +46,11 @@ fn FieldView.of(entry: Field) -> FieldView {
     acres: entry.acres,
     acres_cut: entry.acres_cut(),
     acres_remaining: entry.remaining,
+    acres_unscheduled: expected.unscheduled,
+    ripe_on: expected.ripe_on.map(day => date_of(day)),
+    planned: expected.visits.map(visit => {
+      WorkView { date: date_of(visit.day), machine: visit.machine, acres: visit.acres }
+    }),
   }
 }
 
@@ -48,7 +59,9 @@ pub FarmView is Json { writes_null = true }
 
 pub fn farm_view(state: State, viewer: Viewer, id: Str) -> FarmView {
   farm = viewer.farm(state, id)
-  fields = farm.fields.map(entry => FieldView.of(entry))
+  expected = viewer.forecast(state, id)
+  fields =
+    List.filled_by(farm.fields.size, at => FieldView.of(farm.fields[at], expected.fields[at]))
   FarmView { id, name: farm.name, station: farm.station, place: farm.place, fields }
 }
 

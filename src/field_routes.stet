@@ -3,13 +3,16 @@ import error
 import json { Json }
 import time
 import server/http { Created, MaybeStaff, Reply, Request, Response }
+import server/private_rows { Private }
+import server/saved_state { Tx }
 import server/verbs { Verbs }
 import ./access
 import ./calendar { Day }
 import ./crop { Maturity, Soil, Wheat }
 import ./farm_views
 import ./field { BushelsPerAcre, Field, Planting, Refusal, SomeAcres }
-import ./state { database, Name }
+import ./revision
+import ./state { database, Farm, Name, State }
 
 pub fn add_routes(edit router: http.Router<Text>) {
   router.write("POST /farms/:id/fields", add)
@@ -26,6 +29,14 @@ fn error_for(refusal: Refusal) -> error.Error {
     :before_sowing => error.conflict("the field would be cut before it was sown", code: "not_sown")
     :no_such_cut => error.not_found()
   }
+}
+
+// Edits a farm that the caller may change, and revises the schedule.
+fn change_farm(edit state: State, edit tx: Tx, id: Str, change: fn(edit Farm) fails error.Error) {
+  stored = error.found(state.farms.get(id))
+  var farm = error.found(access.writer_for(tx).open(stored))
+  change(edit farm)
+  revision.apply(edit state, edit tx, draft => draft.farms.put(id, Private(stored.owner, farm)))
 }
 
 data FieldForm is Json {
@@ -48,16 +59,17 @@ fn FieldForm.planting(self) -> Planting {
   }
 }
 
-fn check_sowing(sown: Day, now: Moment) {
-  error.check(calendar.is_near(sown, calendar.day_at(now)), "sown must be within a year of today")
+fn check_sowing(sown: Day, today: Day) {
+  error.check(calendar.is_near(sown, today), "sown must be within a year of today")
 }
 
 fn add(by: MaybeStaff<Text>, request: Request, id: Str, form: FieldForm) -> Response {
   database.write(request, by.caller, (state, tx) => {
     viewer = access.writer_for(tx)
     field_id = tx.new_id()
-    viewer.change_farm(edit state, id, farm => {
-      check_sowing(form.sown.day_number(), tx.now)
+    today = calendar.day_at(tx.now)
+    change_farm(edit state, edit tx, id, farm => {
+      check_sowing(form.sown.day_number(), today)
       if farm.fields.size >= max_fields_per_farm {
         fail error.conflict("a farm has at most {max_fields_per_farm} fields", code: "too_many")
       }
@@ -78,10 +90,11 @@ fn correct(
 ) -> Response {
   database.write(request, by.caller, (state, tx) => {
     viewer = access.writer_for(tx)
-    viewer.change_farm(edit state, id, farm => {
+    today = calendar.day_at(tx.now)
+    change_farm(edit state, edit tx, id, farm => {
       edit entry = farm.fields[error.found(farm.find_field(field_id))]
       planting = form.planting()
-      if planting.sown != entry.planting.sown { check_sowing(planting.sown, tx.now) }
+      if planting.sown != entry.planting.sown { check_sowing(planting.sown, today) }
       entry.correct(planting, form.acres) catch refusal { fail error_for(refusal) }
       entry.name = form.name
     })
@@ -92,7 +105,7 @@ fn correct(
 
 fn withdraw(by: MaybeStaff<Text>, request: Request, id: Str, field_id: Str) -> Response {
   database.write(request, by.caller, (state, tx) => {
-    access.writer_for(tx).change_farm(edit state, id, farm => {
+    change_farm(edit state, edit tx, id, farm => {
       _ = farm.fields.remove(error.found(farm.find_field(field_id)))
     })
 

@@ -6,6 +6,7 @@ import time
 import server/http { Created, Reply, Request, Response, Staff }
 import server/verbs { Verbs }
 import ./calendar { Day }
+import ./revision
 import ./roads { Place }
 import ./schedule { AcresPerHour, Mph }
 import ./state { database, Machine, Name }
@@ -67,7 +68,7 @@ fn create(boss: Staff<Text>, request: Request, form: MachineForm) -> Response {
   database.write(request, boss, (state, tx) => {
     id = tx.new_id()
     machine = form.machine(calendar.day_at(tx.now))
-    state.machines.insert(id, machine)
+    revision.apply(edit state, edit tx, draft => draft.machines.insert(id, machine))
     Created(view(id, machine)).respond()
   })
 }
@@ -86,15 +87,15 @@ fn update(
 
     // A new place is today's news, so it isn't dated from the machine's last stop.
     if machine.place != before.place { machine.available_from = max(machine.available_from, today) }
-    state.machines.put(id, machine)
+    revision.apply(edit state, edit tx, draft => draft.machines.put(id, machine))
     http.json_of(200, view(id, machine))
   })
 }
 
 fn retire(boss: Staff<Text>, request: Request, id: Str) -> Response {
-  database.write(request, boss, (state, _) => {
+  database.write(request, boss, (state, tx) => {
     _ = error.found(state.machines.get(id))
-    state.machines.remove(id)
+    revision.apply(edit state, edit tx, draft => draft.machines.remove(id))
     http.empty(204)
   })
 }

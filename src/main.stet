@@ -15,11 +15,12 @@ import ./accounts
 import ./farm_routes
 import ./field_routes
 import ./machine_routes
+import ./revision
 import ./state { boss_role, database }
 import ./station_routes
 
-// A farm's rows can be opened only for its farmer or the boss.
-claim never uses private_rows.read_as except [access.Viewer.open]
+// A farm's rows can be opened only for its farmer or the boss, or to revise the schedule.
+claim never uses private_rows.read_as except [access.Viewer.open, revision.revise]
 
 fn add_routes(edit router: http.Router<Text>) {
   accounts.add_routes(edit router)

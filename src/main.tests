@@ -1,7 +1,7 @@
 // These tests run the real server on a simulated network, disk and clock. Each starts on
 // 2027-03-01.
 import json
-import server/scenarios { TestClient, anonymous, as_user, day, kill, start, wait }
+import server/scenarios { Reply, TestClient, anonymous, as_user, day, kill, start, wait }
 
 with scenarios
 
@@ -161,5 +161,49 @@ test "a farmer enters, corrects and withdraws a field" {
     expect ann.delete(north).status() == 404
     for _ in 0..40 { _ = add_field(ann, farm) }
     expect ann.post("{farm}/fields", field_form()).status() == 409
+  })
+}
+
+// Ann's farm has one field of 100 acres, and the crew's one machine is there.
+data Season {
+  boss: TestClient,
+  ann: TestClient,
+  station: Text,
+  machine: Text,
+  farm: Text,
+  field: Text,
+}
+
+fn open_season(sown: Str = "2027-03-01") -> Season {
+  (boss, ann) = (log_in("chief"), sign_up("ann"))
+  (station, machine) = (add_station(boss), add_machine(boss))
+  farm = book_farm(ann, station)
+  Season { boss, ann, station, machine, farm, field: add_field(ann, farm, sown: sown) }
+}
+
+fn Season.record(self) -> Reply { @ann.get(@farm) }
+
+fn Season.enter(self, days: [Text]) { expect enter_weather(@boss, @station, days) == 204 }
+
+test "the date of cutting moves with warmth, rain, normals and machines" {
+  with_server(() => {
+    season = open_season()
+    expect season.record().text_at("fields.0.ripe_on") == "2027-05-06"
+    expect season.record().text_at("fields.0.planned.0.date") == "2027-05-06"
+
+    season.enter([weather_day("2027-03-01", 20, 30)])
+    expect season.record().text_at("fields.0.planned.0.date") == "2027-05-07"
+
+    season.enter([weather_day("2027-05-06", rain: "1")])
+    expect season.record().text_at("fields.0.ripe_on") == "2027-05-07"
+    expect season.record().text_at("fields.0.planned.0.date") == "2027-05-09"
+
+    _ = season.boss.patch("/machines/{season.machine}", `{"available_from":"2027-06-01"}`)
+    expect season.record().text_at("fields.0.planned.0.date") == "2027-06-01"
+
+    _ = season.boss.put("/stations/{season.station}", warm_station.replace("82", "30"))
+    expect season.record().json_at("fields.0.ripe_on") == "null"
+    expect season.record().json_at("fields.0.planned") == "[]"
+    expect season.record().json_at("fields.0.acres_unscheduled") == "100.0"
   })
 }

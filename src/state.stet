@@ -4,6 +4,7 @@ import server/saved_state { Tx }
 import server/store
 import ./calendar { Day }
 import ./field { Field }
+import ./forecast { Forecast }
 import ./roads { Place }
 import ./schedule { AcresPerHour, Mph }
 import ./weather { Normals, Reading }
@@ -44,6 +45,10 @@ pub type State {
   pub readings: store.Table<(Text, Day), Reading> = store.Table(),  // by station and day
   pub machines: store.Table<Text, Machine> = store.Table(),
   pub farms: store.Table<Text, Private<Farm>, store.InMemory, FarmIndexes> = store.Table(),
+
+  // revision.stet works these out from the tables above.
+  pub forecasts: store.Table<Text, Private<Forecast>> = store.Table(),  // by farm
+  pub revisions: Int = 0,
 }
 
 pub State is store.Tables
@@ -55,7 +60,7 @@ pub State is saved_state.Stored {
 
   fn rules(before: State, after: State, edit tx: Tx) {
     // A new table won't compile until it's listed here. Give it a rule, or write `name: _`.
-    State { stations, readings, machines, farms } = after
+    State { stations, readings, machines, farms, forecasts: _, revisions } = after
 
     is_boss = tx.role >= boss_role
     by_boss = stations.all_changes(before.stations, (_, _, _) => is_boss)
@@ -66,6 +71,15 @@ pub State is saved_state.Stored {
     by_farmer = farms.all_old_rows(before.farms, farm => is_boss or farm.owner == tx.user_id)
       and farms.all_new_values(before.farms, farm => farm.owner, id => id == tx.user_id)
     tx.guard_rule("only its farmer or the boss changes a farm", by_farmer)
+
+    is_unchanged = stations.all_old_rows(before.stations, _ => false)
+      and readings.all_changes(before.readings, (_, _, _) => false)
+      and machines.all_changes(before.machines, (_, _, _) => false)
+      and farms.all_changes(before.farms, (_, _, _) => false)
+    tx.guard_rule(
+      "whatever can move the schedule revises it",
+      is_unchanged or revisions > before.revisions,
+    )
 
     tx.guard_rule(
       "there are at most 50 stations",

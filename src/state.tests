@@ -24,12 +24,13 @@ fn add_farm(edit state: State, id: Str, owner: Str, field_count: Size = 1) {
 }
 
 // Returns whether the rules let `user_id` make this edit, starting from a State in which Ann has
-// one farm.
+// one farm. The change counts as a revision, unless the edit says otherwise.
 fn is_allowed(user_id: Str, make_edit: fn(edit State)) -> Bool {
   var before = State {}
   add_farm(edit before, "home", "ann")
   role = if user_id == "boss" { boss_role } else { 0 }
   var after = copy before, tx = saved_state.fake_tx(user_id, Moment.epoch(), role)
+  after.revisions += 1
   make_edit(edit after)
   saved_state.run_rules(before, after, edit tx)
   tx.broken_rule is none
@@ -72,4 +73,11 @@ test "a farmer has at most 10 farms, and the crew 500" {
 test "the crew has at most 2,000 fields" {
   expect is_allowed("bo", state => add_farm(edit state, "big", "bo", 1_999))
   expect not is_allowed("bo", state => add_farm(edit state, "big", "bo", 2_000))
+}
+
+test "whatever can move the schedule revises it" {
+  expect not is_allowed("ann", state => {
+    state.farms.remove("home")
+    state.revisions = 0
+  })
 }

@@ -4,8 +4,9 @@ import json { Json }
 import time
 import server/http { Created, Reply, Request, Response, SignedIn, Staff }
 import server/verbs { Verbs }
+import ./revision
 import ./state { database, Name, Station }
-import ./calendar
+import ./calendar { Day }
 import ./weather { DegreeDays, Fahrenheit, Normals, Rainfall, Reading }
 
 pub fn add_routes(edit router: http.Router<Text>) {
@@ -42,10 +43,10 @@ fn create(boss: Staff<Text>, request: Request, form: StationForm) -> Response {
 }
 
 fn replace_station(boss: Staff<Text>, request: Request, id: Str, form: StationForm) -> Response {
-  database.write(request, boss, (state, _) => {
+  database.write(request, boss, (state, tx) => {
     _ = error.found(state.stations.get(id))
     station = Station { name: form.name, normals: form.normals }
-    state.stations.put(id, station)
+    revision.apply(edit state, edit tx, draft => draft.stations.put(id, station))
     http.json_of(200, view(id, station))
   })
 }
@@ -59,15 +60,18 @@ fn enter_weather(boss: Staff<Text>, request: Request, id: Str, form: WeatherForm
   database.write(request, boss, (state, tx) => {
     _ = error.found(state.stations.get(id))
     today = calendar.day_at(tx.now)
-    var seen = Set<Int>()
+    var readings = Map<Day, Reading>()
     for entry in form.days {
       day = entry.date.day_number()
       error.check(calendar.is_near(day, today), "a date must be within a year of today")
-      error.check(not seen.has(day), "a date is given twice")
+      error.check(not readings.has(day), "a date is given twice")
       error.check(entry.low <= entry.high, "a low can't be above its day's high")
-      seen.add(day)
-      state.readings.put((id, day), Reading { low: entry.low, high: entry.high, rain: entry.rain })
+      readings[day] = Reading { low: entry.low, high: entry.high, rain: entry.rain }
     }
+
+    revision.apply(edit state, edit tx, draft => {
+      for day, reading in readings { draft.readings.put((id, day), reading) }
+    })
 
     http.empty(204)
   })

@@ -1,0 +1,97 @@
+// Works out, from everything that's been entered, when each field will be ripe and who will cut it.
+import ./calendar { Day }
+import ./crop
+import ./schedule { Area, Job, minutes_per_day, Rig, Visit }
+import ./state { Farm, Machine, State }
+import ./weather { Conditions }
+
+// How far ahead we look. It covers a crop that's sown a year from now and stands for a year.
+const horizon_days = 730
+
+// `ripe_on` is none if the crop won't ripen within the horizon.
+pub data FieldForecast { id: Text, ripe_on: Day?, visits: List<Visit>, unscheduled: Area }
+
+// It has the farm's fields in the same order as the farm does.
+pub data Forecast { fields: List<FieldForecast> }
+
+// One station's weather, from the day `first` to the horizon.
+data Series { first: Day, days: List<Conditions> }
+
+// Returns the weather at each station, from the earliest sowing on any of its farms.
+fn weather_by_station(state: State, farms: [Farm], today: Day) -> Map<Text, Series> {
+  var firsts = Map<Text, Day>(), all = Map<Text, Series>()
+  for farm in farms {
+    edit first = firsts.get_or_insert(farm.station, today)
+    for entry in farm.fields { first = min(first, entry.planting.sown) }
+  }
+
+  for id, first in firsts {
+    station = state.stations.get(id) else panic("a farm's station is never removed")
+    days = List.filled_by(today + horizon_days - first, offset => {
+      weather.conditions_on(
+        first + offset,
+        state.readings.get((id, first + offset)),
+        station.normals,
+      )
+    })
+
+    all[id] = Series { first, days }
+  }
+
+  all
+}
+
+// Returns a job for each field, farm by farm.
+fn jobs_for(state: State, farms: [Farm], today: Day) -> List<Job> {
+  by_station = weather_by_station(state, farms, today)
+  var jobs = List<Job>()
+  for farm in farms {
+    series = by_station.get(farm.station) else panic("each farm's station has a series")
+    for entry in farm.fields {
+      planting = entry.planting
+      days = series.days[planting.sown - series.first..]
+      outlook = crop.outlook(planting.sown, planting.degree_days(), planting.soil, days)
+      jobs.push(Job(farm.place.point(), outlook, entry.remaining))
+    }
+  }
+
+  jobs
+}
+
+fn rig_for(id: Str, machine: Machine, today: Day) -> Rig {
+  Rig {
+    id,
+    acres_per_hour: machine.acres_per_hour,
+    road_mph: machine.road_mph,
+    point: machine.place.point(),
+    free_at: max(machine.available_from, today) * minutes_per_day,
+  }
+}
+
+// Returns a forecast for each of `farms`.
+pub fn for_farms(state: State, farms: [Farm], today: Day) -> List<Forecast> {
+  var jobs = jobs_for(state, farms, today)
+  schedule.assign(
+    edit jobs,
+    state.machines.all().to_list().map(((id, machine)) => rig_for(id, machine, today)),
+  )
+
+  var forecasts = List<Forecast>(), next_job = 0
+  for farm in farms {
+    var fields = List<FieldForecast>()
+    for entry in farm.fields {
+      job = jobs[next_job]
+      next_job += 1
+      fields.push(FieldForecast {
+        id: entry.id,
+        ripe_on: job.outlook.ripe_on,
+        visits: job.visits,
+        unscheduled: job.unscheduled,
+      })
+    }
+
+    forecasts.push(Forecast { fields })
+  }
+
+  forecasts
+}
