@@ -16,6 +16,8 @@ pub fn viewer_for(by: http.MaybeStaff<Text>) -> Viewer {
   Viewer { id: by.caller.id, is_boss: by.staff is not none }
 }
 
+pub fn viewer_for_boss(boss: http.Staff<Text>) -> Viewer { Viewer { id: boss.id, is_boss: true } }
+
 // Who a change is for, which a handler can't set.
 pub fn writer_for(tx: Tx) -> Viewer {
   claim result.id == tx.user_id and result.is_boss == (tx.role >= boss_role)

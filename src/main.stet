@@ -16,6 +16,7 @@ import ./farm_routes
 import ./field_routes
 import ./machine_routes
 import ./revision
+import ./schedule_routes
 import ./state { boss_role, database }
 import ./station_routes
 
@@ -28,6 +29,7 @@ fn add_routes(edit router: http.Router<Text>) {
   machine_routes.add_routes(edit router)
   farm_routes.add_routes(edit router)
   field_routes.add_routes(edit router)
+  schedule_routes.add_routes(edit router)
   router.health("/healthz", () => true)
 }
 

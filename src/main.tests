@@ -207,3 +207,30 @@ test "the date of cutting moves with warmth, rain, normals and machines" {
     expect season.record().json_at("fields.0.acres_unscheduled") == "100.0"
   })
 }
+
+fn Season.farm_order(self) -> List<Text> {
+  shown = @boss.get("/schedule")
+  List.filled_by(shown.int_at("machines.0.stops.size"), at => {
+    stop = "machines.0.stops.{at}"
+    "{shown.text_at("{stop}.date")} {shown.text_at("{stop}.farm.name")}"
+  })
+}
+
+test "rain at one station reorders the farms" {
+  with_server(() => {
+    season = open_season()
+    bo = sign_up("bo")
+    _ = add_field(bo, book_farm(bo, add_station(season.boss), "Upland", 38), 30, "2027-03-02")
+    expect season.farm_order() == ["2027-05-06 Home", "2027-05-07 Upland"]
+    expect season.boss.get("/schedule").json_at("machines.0.stops.1.move")
+      == `{"miles":69,"minutes":414,"leave_by":"2027-05-07"}`
+
+    season.enter([weather_day("2027-05-06", rain: "1")])
+    expect season.farm_order() == ["2027-05-07 Upland", "2027-05-09 Home"]
+    expect season.boss.get("/schedule").text_at("machines.0.stops.1.move.leave_by") == "2027-05-08"
+
+    _ = season.boss.delete("/machines/{season.machine}")
+    expect season.boss.get("/schedule").int_at("unscheduled.size") == 2
+    expect bo.get("/schedule").status() == 403
+  })
+}
