@@ -45,6 +45,9 @@ pub fn Viewer.farm(self, state: State, id: Str) -> Farm {
   error.found(@open(error.found(state.farms.get(id))))
 }
 
+// Once the crew has started, a farm's record is the crew's too.
+pub fn Viewer.may_cancel(self, farm: Farm) -> Bool { @is_boss or farm.cuts().is_empty() }
+
 pub fn Viewer.forecast(self, state: State, farm_id: Str) -> Forecast {
   error.found(@open(error.found(state.forecasts.get(farm_id))))
 }

@@ -45,7 +45,11 @@ fn book(by: MaybeStaff<Text>, request: Request, form: FarmForm) -> Response {
 
 fn cancel(by: MaybeStaff<Text>, request: Request, id: Str) -> Response {
   database.write(request, by.caller, (state, tx) => {
-    _ = access.writer_for(tx).farm(state, id)
+    viewer = access.writer_for(tx)
+    if not viewer.may_cancel(viewer.farm(state, id)) {
+      fail error.conflict("the crew has started, so only the boss can cancel", code: "already_cut")
+    }
+
     revision.apply(edit state, edit tx, draft => {
       draft.farms.remove(id)
       draft.forecasts.remove(id)

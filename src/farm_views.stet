@@ -5,11 +5,18 @@ import time
 import ./access { Viewer }
 import ./calendar { date_of }
 import ./crop { Maturity, Soil, Wheat }
-import ./field { Field }
+import ./field { Cut, Field }
 import ./forecast { FieldForecast }
 import ./roads { Place }
 import ./schedule { Acres }
 import ./state { State }
+
+pub data CutView { id: Text, date: time.Date, machine: Text, acres: Acres }
+pub CutView is Json
+
+pub fn CutView.of(cut: Cut) -> CutView {
+  CutView { id: cut.id, date: date_of(cut.day), machine: cut.machine, acres: cut.acres }
+}
 
 pub data WorkView { date: time.Date, machine: Text, acres: Acres }
 
@@ -26,6 +33,7 @@ pub data FieldView {
   acres_remaining: Acres,
   acres_unscheduled: Acres,
   ripe_on: time.Date?,
+  cuts: List<CutView>,
   planned: List<WorkView>,
 }
 
@@ -48,6 +56,7 @@ fn FieldView.of(entry: Field, expected: FieldForecast) -> FieldView {
     acres_remaining: entry.remaining,
     acres_unscheduled: expected.unscheduled,
     ripe_on: expected.ripe_on.map(day => date_of(day)),
+    cuts: entry.cuts.map(cut => CutView.of(cut)),
     planned: expected.visits.map(visit => {
       WorkView { date: date_of(visit.day), machine: visit.machine, acres: visit.acres }
     }),

@@ -1,8 +1,8 @@
-// The routes for a farm's fields.
+// The routes for a farm's fields, and for what has been cut in them.
 import error
 import json { Json }
 import time
-import server/http { Created, MaybeStaff, Reply, Request, Response }
+import server/http { Created, MaybeStaff, Reply, Request, Response, Staff }
 import server/private_rows { Private }
 import server/saved_state { Tx }
 import server/verbs { Verbs }
@@ -10,7 +10,7 @@ import ./access
 import ./calendar { Day }
 import ./crop { Maturity, Soil, Wheat }
 import ./farm_views
-import ./field { BushelsPerAcre, Field, Planting, Refusal, SomeAcres }
+import ./field { BushelsPerAcre, Cut, Field, Planting, Refusal, SomeAcres }
 import ./revision
 import ./state { database, Farm, Name, State }
 
@@ -18,9 +18,12 @@ pub fn add_routes(edit router: http.Router<Text>) {
   router.write("POST /farms/:id/fields", add)
   router.write("PUT /farms/:id/fields/:field_id", correct)
   router.write("DELETE /farms/:id/fields/:field_id", withdraw)
+  router.write("POST /farms/:id/fields/:field_id/cuts", add_cut)
+  router.write("DELETE /farms/:id/fields/:field_id/cuts/:cut_id", remove_cut)
 }
 
 const max_fields_per_farm = 40
+const max_cuts_per_field = 200
 
 fn error_for(refusal: Refusal) -> error.Error {
   match refusal {
@@ -70,6 +73,10 @@ fn add(by: MaybeStaff<Text>, request: Request, id: Str, form: FieldForm) -> Resp
     today = calendar.day_at(tx.now)
     change_farm(edit state, edit tx, id, farm => {
       check_sowing(form.sown.day_number(), today)
+      if farm.is_harvested() {
+        fail error.conflict("this harvest is over, so book the farm again", code: "harvested")
+      }
+
       if farm.fields.size >= max_fields_per_farm {
         fail error.conflict("a farm has at most {max_fields_per_farm} fields", code: "too_many")
       }
@@ -106,7 +113,57 @@ fn correct(
 fn withdraw(by: MaybeStaff<Text>, request: Request, id: Str, field_id: Str) -> Response {
   database.write(request, by.caller, (state, tx) => {
     change_farm(edit state, edit tx, id, farm => {
-      _ = farm.fields.remove(error.found(farm.find_field(field_id)))
+      removed = farm.fields.remove(error.found(farm.find_field(field_id)))
+      if not removed.cuts.is_empty() {
+        fail error.conflict("part of this field has been cut", code: "already_cut")
+      }
+    })
+
+    http.empty(204)
+  })
+}
+
+data CutForm is Json { machine: Text, date: time.Date, acres: SomeAcres }
+
+// A cut is a fact, so it's accepted even where the crop was predicted green or wet.
+fn add_cut(boss: Staff<Text>, request: Request, id: Str, field_id: Str, form: CutForm) -> Response {
+  database.write(request, boss, (state, tx) => {
+    viewer = access.writer_for(tx)
+    cut = Cut {
+      id: tx.new_id(),
+      machine: form.machine,
+      day: form.date.day_number(),
+      acres: form.acres,
+    }
+
+    error.check(cut.day <= calendar.day_at(tx.now), "a cut can't be in the future")
+    place = viewer.farm(state, id).place
+    is_known = state.machines.update(cut.machine, machine => machine.note_work(place, cut.day))
+    error.check(is_known, "there's no such machine")
+    change_farm(edit state, edit tx, id, farm => {
+      edit entry = farm.fields[error.found(farm.find_field(field_id))]
+      if entry.cuts.size >= max_cuts_per_field {
+        fail error.conflict("a field has at most {max_cuts_per_field} cuts", code: "too_many")
+      }
+
+      entry.add_cut(cut) catch refusal { fail error_for(refusal) }
+    })
+
+    Created(farm_views.CutView.of(cut)).respond()
+  })
+}
+
+fn remove_cut(
+  boss: Staff<Text>,
+  request: Request,
+  id: Str,
+  field_id: Str,
+  cut_id: Str,
+) -> Response {
+  database.write(request, boss, (state, tx) => {
+    change_farm(edit state, edit tx, id, farm => {
+      edit entry = farm.fields[error.found(farm.find_field(field_id))]
+      entry.remove_cut(cut_id) catch refusal { fail error_for(refusal) }
     })
 
     http.empty(204)

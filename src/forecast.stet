@@ -1,7 +1,7 @@
 // Works out, from everything that's been entered, when each field will be ripe and who will cut it.
 import ./calendar { Day }
 import ./crop
-import ./schedule { Area, Job, minutes_per_day, Rig, Visit }
+import ./schedule { Acres, Area, Job, minutes_per_day, Rig, Visit }
 import ./state { Farm, Machine, State }
 import ./weather { Conditions }
 
@@ -58,23 +58,32 @@ fn jobs_for(state: State, farms: [Farm], today: Day) -> List<Job> {
   jobs
 }
 
-fn rig_for(id: Str, machine: Machine, today: Day) -> Rig {
-  Rig {
-    id,
-    acres_per_hour: machine.acres_per_hour,
-    road_mph: machine.road_mph,
-    point: machine.place.point(),
-    free_at: max(machine.available_from, today) * minutes_per_day,
+// Returns the machines, each with what's left of today after the cuts that it has made.
+fn rigs_for(state: State, farms: [Farm], today: Day) -> List<Rig> {
+  var cut_today = Map<Text, Acres>()
+  for farm in farms {
+    for entry in farm.fields {
+      for cut in entry.cuts {
+        if cut.day == today { cut_today.get_or_insert(cut.machine, 0) += cut.acres }
+      }
+    }
   }
+
+  state.machines.all().to_list().map(((id, machine)) => {
+    Machine { acres_per_hour, road_mph, place, available_from, .. } = machine
+    worked = schedule.cutting_minutes(cut_today.get(id) else 0, acres_per_hour)
+
+    // Overtime doesn't delay tomorrow's start.
+    done_at = today * minutes_per_day + min(worked, minutes_per_day)
+    free_at = max(available_from * minutes_per_day, done_at)
+    Rig { id, acres_per_hour, road_mph, point: place.point(), free_at }
+  })
 }
 
 // Returns a forecast for each of `farms`.
 pub fn for_farms(state: State, farms: [Farm], today: Day) -> List<Forecast> {
   var jobs = jobs_for(state, farms, today)
-  schedule.assign(
-    edit jobs,
-    state.machines.all().to_list().map(((id, machine)) => rig_for(id, machine, today)),
-  )
+  schedule.assign(edit jobs, rigs_for(state, farms, today))
 
   var forecasts = List<Forecast>(), next_job = 0
   for farm in farms {

@@ -20,8 +20,13 @@ import ./schedule_routes
 import ./state { boss_role, database }
 import ./station_routes
 
-// A farm's rows can be opened only for its farmer or the boss, or to revise the schedule.
-claim never uses private_rows.read_as except [access.Viewer.open, revision.revise]
+// A farm's rows can be opened only for its farmer or the boss, or to revise the schedule and check
+// the rules.
+claim never uses private_rows.read_as except [
+  access.Viewer.open,
+  revision.revise,
+  state.State.rules,
+]
 
 fn add_routes(edit router: http.Router<Text>) {
   accounts.add_routes(edit router)

@@ -1,6 +1,7 @@
 // These tests run the real server on a simulated network, disk and clock. Each starts on
 // 2027-03-01.
 import json
+import tasks
 import server/scenarios { Reply, TestClient, anonymous, as_user, day, kill, start, wait }
 
 with scenarios
@@ -232,5 +233,86 @@ test "rain at one station reorders the farms" {
     _ = season.boss.delete("/machines/{season.machine}")
     expect season.boss.get("/schedule").int_at("unscheduled.size") == 2
     expect bo.get("/schedule").status() == 403
+  })
+}
+
+fn Season.cut_form(self, acres: Int, date: Str = "2027-03-01") -> Text {
+  json.object().put("machine", @machine).put("date", date).put("acres", acres).finish()
+}
+
+fn Season.cut(self, acres: Int, date: Str = "2027-03-01") -> Reply {
+  @boss.post("{@field}/cuts", @cut_form(acres, date))
+}
+
+fn Season.acres(self) -> (Text, Text) {
+  record = @record()
+  (record.json_at("fields.0.acres_cut"), record.json_at("fields.0.acres_remaining"))
+}
+
+// A field that's sown on this day is ripe on the day that a test starts.
+const ripe_today = "2026-12-25"
+
+test "a cut takes acres off the field and hours off the day, until it's undone" {
+  with_server(() => {
+    season = open_season(ripe_today)
+    expect season.ann.put(season.field, field_form(150, ripe_today)).status() == 200
+    first = season.cut(60).text_at("id")
+    expect season.acres() == ("60.0", "90.0")
+    expect season.record().json_at("fields.0.planned.0.acres") == "40.0"
+    expect season.record().text_at("fields.0.planned.1.date") == "2027-03-02"
+
+    expect season.cut(91).text_at("error") == "overcut"
+    expect season.cut(1, "2026-12-24").text_at("error") == "not_sown"
+    expect season.cut(1, "2027-03-02").status() == 400
+    expect Season { ..season, machine: "stray" }.cut(1).status() == 400
+    expect season.ann.post("{season.field}/cuts", season.cut_form(1)).status() == 403
+    expect season.ann.put(season.field, field_form(59, ripe_today)).status() == 409
+    expect season.ann.delete(season.field).status() == 409
+    expect season.ann.delete(season.farm).status() == 409
+
+    expect season.cut(90).status() == 201
+    expect season.record().json_at("fields.0.planned") == "[]"
+    expect season.ann.post("{season.farm}/fields", field_form()).text_at("error") == "harvested"
+
+    expect season.boss.delete("{season.field}/cuts/{first}").status() == 204
+    expect season.acres() == ("90.0", "60.0")
+  })
+}
+
+test "a machine stays where it last cut, unless there's later news of it" {
+  with_server(() => {
+    season = open_season(ripe_today)
+    _ = season.boss.patch("/machines/{season.machine}", `{"place":{"latitude":40}}`)
+    _ = season.cut(1, "2027-02-28")
+    expect season.boss.get("/machines").json_at("machines.0.place.latitude") == "40.000000"
+    _ = season.cut(1)
+    expect season.boss.get("/machines").json_at("machines.0.place.latitude") == "37.000000"
+  })
+}
+
+test "cuts that are entered at the same time can't add up to more than the field" {
+  with_server(() => {
+    season = open_season(ripe_today)
+    statuses = simulate(only: [], () => tasks.map_index(3, _ => season.cut(40).status()))
+    expect statuses.sorted() == [201, 201, 409]
+    expect season.acres() == ("80.0", "20.0")
+  })
+}
+
+test "whatever fails, an acknowledged cut is kept and a retry doesn't count it twice" {
+  with_server(() => {
+    season = open_season(ripe_today)
+    keyed = List.filled_by(2, at => {
+      Season { ..season, boss: season.boss.with_header("idempotency-key", "cut-{at}") }
+    })
+
+    replies = simulate(() => tasks.map_index(2, at => keyed[at].cut(10)))
+    for reply in replies {
+      if reply.end is :status(201) { expect season.record().contains(reply.text_at("id")) }
+    }
+
+    expect keyed.all(retry => retry.cut(10).status() == 201)
+    expect season.acres() == ("20.0", "80.0")
+    expect season.record().json_at("fields.0.planned.0.acres") == "80.0"
   })
 }

@@ -1,9 +1,9 @@
 // The stored data, and the rules that every change to it has to pass.
-import server/private_rows { Private }
+import server/private_rows { Private, Reader }
 import server/saved_state { Tx }
 import server/store
 import ./calendar { Day }
-import ./field { Field }
+import ./field { Cut, Field }
 import ./forecast { Forecast }
 import ./roads { Place }
 import ./schedule { AcresPerHour, Mph }
@@ -25,10 +25,23 @@ pub data Machine {
   available_from: Day,
 }
 
+// A machine stays where it last cut, unless there's later news of it.
+pub fn Machine.note_work(edit self, place: Place, day: Day) {
+  if day < @available_from { return }
+  @place = place
+  @available_from = day
+}
+
 // One farm's booking for one harvest.
 pub data Farm { name: Name, station: Text, place: Place, fields: List<Field> = [] }
 
 pub fn Farm.find_field(self, id: Str) -> Size? { @fields.find_where(entry => entry.id == id) }
+
+pub fn Farm.cuts(self) -> List<Cut> { @fields.flat_map(entry => entry.cuts) }
+
+pub fn Farm.is_harvested(self) -> Bool {
+  not @fields.is_empty() and @fields.all(entry => entry.remaining == 0)
+}
 
 // `field_count` keeps one total for all farms, under the key 0.
 pub data FarmIndexes { owner: store.Index<Text>, field_count: store.Index<Int> }
@@ -55,6 +68,10 @@ pub State is store.Tables
 
 pub const database = saved_state.Database<State>.new()
 
+fn cuts_in(row: Private<Farm>?, reader: Reader) -> List<Cut> {
+  if row is some(stored) and stored.read(reader) is some(farm) { farm.cuts() } else { [] }
+}
+
 pub State is saved_state.Stored {
   keeps_members = true
 
@@ -71,6 +88,15 @@ pub State is saved_state.Stored {
     by_farmer = farms.all_old_rows(before.farms, farm => is_boss or farm.owner == tx.user_id)
       and farms.all_new_values(before.farms, farm => farm.owner, id => id == tx.user_id)
     tx.guard_rule("only its farmer or the boss changes a farm", by_farmer)
+
+    // The test above has shown that a farmer's change touches only their own farms.
+    own = private_rows.read_as(tx.user_id)
+    keeps_cuts = is_boss
+      or farms.all_changes(
+        before.farms,
+        (_, old_row, new_row) => cuts_in(old_row, own) == cuts_in(new_row, own),
+      )
+    tx.guard_rule("only the boss changes what has been cut", keeps_cuts)
 
     is_unchanged = stations.all_old_rows(before.stations, _ => false)
       and readings.all_changes(before.readings, (_, _, _) => false)

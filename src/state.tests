@@ -81,3 +81,11 @@ test "whatever can move the schedule revises it" {
     state.revisions = 0
   })
 }
+
+test "only the boss changes what has been cut" {
+  var north = Field("north", "North", planting, 100)
+  north.add_cut(Cut { id: "first", machine: "red", day: 90, acres: 10 })
+  row = Private("ann", Farm { name: "Home", station: "pratt", place: origin, fields: [north] })
+  expect is_allowed("boss", state => state.farms.put("home", row))
+  expect not is_allowed("ann", state => state.farms.put("home", row))
+}
