@@ -26,8 +26,12 @@ fn list(by: MaybeStaff<Text>, request: Request) -> FarmList {
   })
 }
 
-fn show(by: MaybeStaff<Text>, request: Request, id: Str) -> FarmView {
-  database.read(request, state => farm_views.farm_view(state, access.viewer_for(by), id))
+data SlipPage is http.Query { slips_from: Text = "" }
+
+fn show(by: MaybeStaff<Text>, request: Request, id: Str, page: SlipPage) -> FarmView {
+  database.read(request, state => {
+    farm_views.farm_view(state, access.viewer_for(by), id, page.slips_from)
+  })
 }
 
 data FarmForm is Json { name: Name, station: Text, place: Place }
@@ -38,7 +42,7 @@ fn book(by: MaybeStaff<Text>, request: Request, form: FarmForm) -> Response {
     id = tx.new_id()
     farm = Farm { name: form.name, station: form.station, place: form.place }
     row = Private(tx.user_id, farm)
-    revision.apply(edit state, edit tx, draft => draft.farms.insert(id, row))
+    revision.apply(edit state, edit tx, :booking(id), draft => draft.farms.insert(id, row))
     Created(farm_views.farm_view(state, access.writer_for(tx), id)).respond()
   })
 }
@@ -50,9 +54,10 @@ fn cancel(by: MaybeStaff<Text>, request: Request, id: Str) -> Response {
       fail error.conflict("the crew has started, so only the boss can cancel", code: "already_cut")
     }
 
-    revision.apply(edit state, edit tx, draft => {
+    revision.apply(edit state, edit tx, :booking(id), draft => {
       draft.farms.remove(id)
       draft.forecasts.remove(id)
+      _ = draft.slips.remove_range(:under(id))
     })
 
     http.empty(204)

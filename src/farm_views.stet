@@ -4,9 +4,11 @@ import json { Json }
 import time
 import ./access { Viewer }
 import ./calendar { date_of }
+import ./cause { Slip }
 import ./crop { Maturity, Soil, Wheat }
 import ./field { Cut, Field }
 import ./forecast { FieldForecast }
+import ./promise { Reason, Window }
 import ./roads { Place }
 import ./schedule { Acres }
 import ./state { State }
@@ -63,15 +65,74 @@ fn FieldView.of(entry: Field, expected: FieldForecast) -> FieldView {
   }
 }
 
-pub data FarmView { id: Text, name: Text, station: Text, place: Place, fields: List<FieldView> }
+pub data WindowView { first: time.Date, last: time.Date }
+
+fn WindowView.of(window: Window) -> WindowView {
+  WindowView { first: date_of(window.first), last: date_of(window.last) }
+}
+
+pub data SlipView {
+  at: Moment,
+  promised: WindowView,
+  arrival: time.Date?,
+  trigger: Text,
+  reason: Reason,
+  cause: Text,
+}
+
+pub SlipView is Json { writes_null = true }
+
+fn SlipView.of(slip: Slip, farm_id: Str) -> SlipView {
+  happened = slip.trigger.describe(id => if id == farm_id { "this farm" } else { "another farm" })
+  SlipView {
+    at: slip.at,
+    promised: WindowView.of(slip.promised),
+    arrival: slip.arrival.map(day => date_of(day)),
+    trigger: slip.trigger.kind(),
+    reason: slip.reason,
+    cause: "{happened} {slip.reason.text}",
+  }
+}
+
+pub data FarmView {
+  id: Text,
+  name: Text,
+  station: Text,
+  place: Place,
+  arrival: time.Date?,
+  has_arrived: Bool,
+  window: WindowView?,
+  fields: List<FieldView>,
+  slips: List<SlipView>,
+  slips_next: Text?,
+}
+
 pub FarmView is Json { writes_null = true }
 
-pub fn farm_view(state: State, viewer: Viewer, id: Str) -> FarmView {
-  farm = viewer.farm(state, id)
-  expected = viewer.forecast(state, id)
-  fields =
-    List.filled_by(farm.fields.size, at => FieldView.of(farm.fields[at], expected.fields[at]))
-  FarmView { id, name: farm.name, station: farm.station, place: farm.place, fields }
+const slips_per_page = 20
+
+pub fn farm_view(state: State, viewer: Viewer, id: Str, slips_from: Str = "") -> FarmView {
+  (farm, expected) = (viewer.farm(state, id), viewer.forecast(state, id))
+  slips = state.slips.all()
+    .under(id)
+    .reversed()
+    .page(slips_from, slips_per_page, (_, stored) => { SlipView.of(try viewer.open(stored), id) })
+
+  FarmView {
+    id,
+    name: farm.name,
+    station: farm.station,
+    place: farm.place,
+    arrival: expected.arrival.map(arrival => date_of(arrival.day)),
+    has_arrived: expected.arrival?.is_actual == true,
+    window: expected.window.map(window => WindowView.of(window)),
+    fields: List.filled_by(
+      farm.fields.size,
+      at => FieldView.of(farm.fields[at], expected.fields[at]),
+    ),
+    slips: slips.items,
+    slips_next: slips.next,
+  }
 }
 
 pub fn field_view(state: State, viewer: Viewer, id: Str, field_id: Str) -> FieldView {

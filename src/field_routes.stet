@@ -4,9 +4,8 @@ import json { Json }
 import time
 import server/http { Created, MaybeStaff, Reply, Request, Response, Staff }
 import server/private_rows { Private }
-import server/saved_state { Tx }
 import server/verbs { Verbs }
-import ./access
+import ./access { Viewer }
 import ./calendar { Day }
 import ./crop { Maturity, Soil, Wheat }
 import ./farm_views
@@ -34,12 +33,30 @@ fn error_for(refusal: Refusal) -> error.Error {
   }
 }
 
-// Edits a farm that the caller may change, and revises the schedule.
-fn change_farm(edit state: State, edit tx: Tx, id: Str, change: fn(edit Farm) fails error.Error) {
+// Edits a farm, if the viewer may.
+fn change_farm(
+  edit state: State,
+  viewer: Viewer,
+  id: Str,
+  change: fn(edit Farm) fails error.Error,
+) {
   stored = error.found(state.farms.get(id))
-  var farm = error.found(access.writer_for(tx).open(stored))
+  var farm = error.found(viewer.open(stored))
   change(edit farm)
-  revision.apply(edit state, edit tx, draft => draft.farms.put(id, Private(stored.owner, farm)))
+  state.farms.put(id, Private(stored.owner, farm))
+}
+
+fn change_field(
+  edit state: State,
+  viewer: Viewer,
+  id: Str,
+  field_id: Str,
+  change: fn(edit Field) fails Refusal | error.Error,
+) {
+  change_farm(edit state, viewer, id, farm => {
+    at = error.found(farm.find_field(field_id))
+    change(edit farm.fields[at]) catch Refusal(refusal) { fail error_for(refusal) }
+  })
 }
 
 data FieldForm is Json {
@@ -68,21 +85,24 @@ fn check_sowing(sown: Day, today: Day) {
 
 fn add(by: MaybeStaff<Text>, request: Request, id: Str, form: FieldForm) -> Response {
   database.write(request, by.caller, (state, tx) => {
-    viewer = access.writer_for(tx)
-    field_id = tx.new_id()
-    today = calendar.day_at(tx.now)
-    change_farm(edit state, edit tx, id, farm => {
-      check_sowing(form.sown.day_number(), today)
-      if farm.is_harvested() {
-        fail error.conflict("this harvest is over, so book the farm again", code: "harvested")
-      }
+    (viewer, today, field_id) = (access.writer_for(tx), calendar.day_at(tx.now), tx.new_id())
+    revision.apply(
+      edit state,
+      edit tx,
+      :booking(id),
+      draft => change_farm(edit draft, viewer, id, farm => {
+        check_sowing(form.sown.day_number(), today)
+        if farm.is_harvested() {
+          fail error.conflict("this harvest is over, so book the farm again", code: "harvested")
+        }
 
-      if farm.fields.size >= max_fields_per_farm {
-        fail error.conflict("a farm has at most {max_fields_per_farm} fields", code: "too_many")
-      }
+        if farm.fields.size >= max_fields_per_farm {
+          fail error.conflict("a farm has at most {max_fields_per_farm} fields", code: "too_many")
+        }
 
-      farm.fields.push(Field(field_id, form.name, form.planting(), form.acres))
-    })
+        farm.fields.push(Field(field_id, form.name, form.planting(), form.acres))
+      }),
+    )
 
     Created(farm_views.field_view(state, viewer, id, field_id)).respond()
   })
@@ -96,14 +116,14 @@ fn correct(
   form: FieldForm,
 ) -> Response {
   database.write(request, by.caller, (state, tx) => {
-    viewer = access.writer_for(tx)
-    today = calendar.day_at(tx.now)
-    change_farm(edit state, edit tx, id, farm => {
-      edit entry = farm.fields[error.found(farm.find_field(field_id))]
-      planting = form.planting()
-      if planting.sown != entry.planting.sown { check_sowing(planting.sown, today) }
-      entry.correct(planting, form.acres) catch refusal { fail error_for(refusal) }
-      entry.name = form.name
+    (viewer, today) = (access.writer_for(tx), calendar.day_at(tx.now))
+    revision.apply(edit state, edit tx, :booking(id), draft => {
+      change_field(edit draft, viewer, id, field_id, entry => {
+        planting = form.planting()
+        if planting.sown != entry.planting.sown { check_sowing(planting.sown, today) }
+        entry.correct(planting, form.acres)
+        entry.name = form.name
+      })
     })
 
     http.json_of(200, farm_views.field_view(state, viewer, id, field_id))
@@ -112,12 +132,18 @@ fn correct(
 
 fn withdraw(by: MaybeStaff<Text>, request: Request, id: Str, field_id: Str) -> Response {
   database.write(request, by.caller, (state, tx) => {
-    change_farm(edit state, edit tx, id, farm => {
-      removed = farm.fields.remove(error.found(farm.find_field(field_id)))
-      if not removed.cuts.is_empty() {
-        fail error.conflict("part of this field has been cut", code: "already_cut")
-      }
-    })
+    viewer = access.writer_for(tx)
+    revision.apply(
+      edit state,
+      edit tx,
+      :booking(id),
+      draft => change_farm(edit draft, viewer, id, farm => {
+        removed = farm.fields.remove(error.found(farm.find_field(field_id)))
+        if not removed.cuts.is_empty() {
+          fail error.conflict("part of this field has been cut", code: "already_cut")
+        }
+      }),
+    )
 
     http.empty(204)
   })
@@ -138,15 +164,16 @@ fn add_cut(boss: Staff<Text>, request: Request, id: Str, field_id: Str, form: Cu
 
     error.check(cut.day <= calendar.day_at(tx.now), "a cut can't be in the future")
     place = viewer.farm(state, id).place
-    is_known = state.machines.update(cut.machine, machine => machine.note_work(place, cut.day))
-    error.check(is_known, "there's no such machine")
-    change_farm(edit state, edit tx, id, farm => {
-      edit entry = farm.fields[error.found(farm.find_field(field_id))]
-      if entry.cuts.size >= max_cuts_per_field {
-        fail error.conflict("a field has at most {max_cuts_per_field} cuts", code: "too_many")
-      }
+    revision.apply(edit state, edit tx, :cut(id), draft => {
+      is_known = draft.machines.update(cut.machine, machine => machine.note_work(place, cut.day))
+      error.check(is_known, "there's no such machine")
+      change_field(edit draft, viewer, id, field_id, entry => {
+        if entry.cuts.size >= max_cuts_per_field {
+          fail error.conflict("a field has at most {max_cuts_per_field} cuts", code: "too_many")
+        }
 
-      entry.add_cut(cut) catch refusal { fail error_for(refusal) }
+        entry.add_cut(cut)
+      })
     })
 
     Created(farm_views.CutView.of(cut)).respond()
@@ -161,9 +188,9 @@ fn remove_cut(
   cut_id: Str,
 ) -> Response {
   database.write(request, boss, (state, tx) => {
-    change_farm(edit state, edit tx, id, farm => {
-      edit entry = farm.fields[error.found(farm.find_field(field_id))]
-      entry.remove_cut(cut_id) catch refusal { fail error_for(refusal) }
+    viewer = access.writer_for(tx)
+    revision.apply(edit state, edit tx, :cut(id), draft => {
+      change_field(edit draft, viewer, id, field_id, entry => entry.remove_cut(cut_id))
     })
 
     http.empty(204)

@@ -1,6 +1,7 @@
 // Works out, from everything that's been entered, when each field will be ripe and who will cut it.
 import ./calendar { Day }
-import ./crop
+import ./crop { Outlook }
+import ./promise { Arrival, Window }
 import ./schedule { Acres, Area, Job, minutes_per_day, Rig, Visit }
 import ./state { Farm, Machine, State }
 import ./weather { Conditions }
@@ -11,8 +12,11 @@ const horizon_days = 730
 // `ripe_on` is none if the crop won't ripen within the horizon.
 pub data FieldForecast { id: Text, ripe_on: Day?, visits: List<Visit>, unscheduled: Area }
 
-// It has the farm's fields in the same order as the farm does.
-pub data Forecast { fields: List<FieldForecast> }
+// What the schedule holds for one farm. Both lists have its fields in the same order as it does.
+pub data Prediction { fields: List<FieldForecast>, outlooks: List<Outlook>, arrival: Arrival? }
+
+// What a farmer was last told.
+pub data Forecast { fields: List<FieldForecast>, arrival: Arrival?, window: Window? }
 
 // One station's weather, from the day `first` to the horizon.
 data Series { first: Day, days: List<Conditions> }
@@ -80,17 +84,26 @@ fn rigs_for(state: State, farms: [Farm], today: Day) -> List<Rig> {
   })
 }
 
-// Returns a forecast for each of `farms`.
-pub fn for_farms(state: State, farms: [Farm], today: Day) -> List<Forecast> {
+// The day of the farm's first cut, or else of its first visit.
+fn arrival_at(farm: Farm, fields: [FieldForecast]) -> Arrival? {
+  if farm.cuts().map(cut => cut.day).min() is some(day) { return Arrival { day, is_actual: true } }
+
+  day = try fields.filter_map(field => field.visits.first()?.day).min()
+  Arrival { day, is_actual: false }
+}
+
+// Returns a prediction for each of `farms`.
+pub fn for_farms(state: State, farms: [Farm], today: Day) -> List<Prediction> {
   var jobs = jobs_for(state, farms, today)
   schedule.assign(edit jobs, rigs_for(state, farms, today))
 
-  var forecasts = List<Forecast>(), next_job = 0
+  var predictions = List<Prediction>(), next_job = 0
   for farm in farms {
-    var fields = List<FieldForecast>()
+    var fields = List<FieldForecast>(), outlooks = List<Outlook>()
     for entry in farm.fields {
       job = jobs[next_job]
       next_job += 1
+      outlooks.push(job.outlook)
       fields.push(FieldForecast {
         id: entry.id,
         ripe_on: job.outlook.ripe_on,
@@ -99,8 +112,8 @@ pub fn for_farms(state: State, farms: [Farm], today: Day) -> List<Forecast> {
       })
     }
 
-    forecasts.push(Forecast { fields })
+    predictions.push(Prediction { arrival: arrival_at(farm, fields), fields, outlooks })
   }
 
-  forecasts
+  predictions
 }

@@ -68,7 +68,10 @@ fn create(boss: Staff<Text>, request: Request, form: MachineForm) -> Response {
   database.write(request, boss, (state, tx) => {
     id = tx.new_id()
     machine = form.machine(calendar.day_at(tx.now))
-    revision.apply(edit state, edit tx, draft => draft.machines.insert(id, machine))
+    revision.apply(edit state, edit tx, :machine_added(machine.name), draft => {
+      draft.machines.insert(id, machine)
+    })
+
     Created(view(id, machine)).respond()
   })
 }
@@ -87,15 +90,18 @@ fn update(
 
     // A new place is today's news, so it isn't dated from the machine's last stop.
     if machine.place != before.place { machine.available_from = max(machine.available_from, today) }
-    revision.apply(edit state, edit tx, draft => draft.machines.put(id, machine))
+    revision.apply(edit state, edit tx, :machine_changed(machine.name), draft => {
+      draft.machines.put(id, machine)
+    })
+
     http.json_of(200, view(id, machine))
   })
 }
 
 fn retire(boss: Staff<Text>, request: Request, id: Str) -> Response {
   database.write(request, boss, (state, tx) => {
-    _ = error.found(state.machines.get(id))
-    revision.apply(edit state, edit tx, draft => draft.machines.remove(id))
+    name = error.found(state.machines.get(id)).name
+    revision.apply(edit state, edit tx, :machine_retired(name), draft => draft.machines.remove(id))
     http.empty(204)
   })
 }

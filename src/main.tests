@@ -316,3 +316,65 @@ test "whatever fails, an acknowledged cut is kept and a retry doesn't count it t
     expect season.record().json_at("fields.0.planned.0.acres") == "80.0"
   })
 }
+
+fn Season.window(self) -> Text {
+  record = @record()
+  "{record.text_at("window.first")} to {record.text_at("window.last")}"
+}
+
+test "rain that pushes a farm out of its window goes on its record" {
+  with_server(() => {
+    season = open_season("2026-12-30")
+    expect season.window() == "2027-03-05 to 2027-03-07"
+
+    season.enter([weather_day("2027-03-06", rain: "0.1")])
+    expect season.window() == "2027-03-06 to 2027-03-07"
+    expect season.record().int_at("slips.size") == 0
+
+    season.enter([weather_day("2027-03-07", rain: "1"), weather_day("2027-03-06", rain: "0.1")])
+    expect season.window() == "2027-03-08 to 2027-03-12"
+    record = season.record()
+    expect record.json_at("slips.0.promised") == `{"first":"2027-03-06","last":"2027-03-07"}`
+    expect record.text_at("slips.0.arrival") == "2027-03-10"
+    expect record.text_at("slips.0.cause")
+      == "Weather was entered at Pratt for 2027-03-06 to 2027-03-07, with 1.10 inches of rain. "
+        + "The ripe fields will be too wet for the rest of the window."
+  })
+}
+
+test "another farm's booking is given as the cause, without its name" {
+  with_server(() => {
+    season = open_season("2026-12-30")
+    bo = sign_up("bo")
+    big = book_farm(bo, season.station, "Bonanza")
+    _ = add_field(bo, big, 2_000, ripe_today)
+    record = season.record()
+    expect record.text_at("arrival") == "2027-03-21"
+    expect record.text_at("slips.0.reason") == "no_machine"
+    expect record.text_at("slips.0.cause").starts_with("The booking for another farm changed.")
+    expect not record.contains("Bonanza") and not record.contains(big.trim_prefix("/farms/"))
+
+    _ = bo.delete(big)
+    expect season.record().text_at("slips.0.reason") == "sooner"
+    _ = season.boss.delete("/machines/{season.machine}")
+    expect season.record().json_at("window") == "null"
+    expect season.record().text_at("slips.0.cause").starts_with("The machine Red left the crew.")
+  })
+}
+
+test "a long record of slips comes in pages, newest first" {
+  with_server(() => {
+    season = open_season(ripe_today)
+    for turn in 0..21 {
+      date = if turn % 2 == 0 { "2027-06-01" } else { "2027-09-01" }
+      _ = season.boss.patch(
+        "/machines/{season.machine}",
+        json.object().put("available_from", date).finish(),
+      )
+    }
+
+    expect season.record().int_at("slips.size") == 20
+    rest = season.ann.get("{season.farm}?slips_from={season.record().text_at("slips_next")}")
+    expect rest.int_at("slips.size") == 1 and rest.text_at("slips.0.promised.first") == "2027-03-01"
+  })
+}

@@ -3,6 +3,7 @@ import server/private_rows { Private, Reader }
 import server/saved_state { Tx }
 import server/store
 import ./calendar { Day }
+import ./cause { Slip }
 import ./field { Cut, Field }
 import ./forecast { Forecast }
 import ./roads { Place }
@@ -61,6 +62,7 @@ pub type State {
 
   // revision.stet works these out from the tables above.
   pub forecasts: store.Table<Text, Private<Forecast>> = store.Table(),  // by farm
+  pub slips: store.Table<(Text, Int), Private<Slip>> = store.Table(),   // by farm and revision
   pub revisions: Int = 0,
 }
 
@@ -77,7 +79,7 @@ pub State is saved_state.Stored {
 
   fn rules(before: State, after: State, edit tx: Tx) {
     // A new table won't compile until it's listed here. Give it a rule, or write `name: _`.
-    State { stations, readings, machines, farms, forecasts: _, revisions } = after
+    State { stations, readings, machines, farms, forecasts, slips, revisions } = after
 
     is_boss = tx.role >= boss_role
     by_boss = stations.all_changes(before.stations, (_, _, _) => is_boss)
@@ -106,6 +108,22 @@ pub State is saved_state.Stored {
       "whatever can move the schedule revises it",
       is_unchanged or revisions > before.revisions,
     )
+
+    is_explained = forecasts.all_changes(before.forecasts, (id, old_row, _) => {
+      stored = old_row else return true
+      reader = private_rows.read_as(stored.owner)
+      promised = stored.read(reader)?.window else return true
+      is_kept = forecasts.get(id) is some(row)
+        and row.read(reader)?.window is some(window)
+        and promised.covers(window)
+      is_kept or slips.count_under(id) > before.slips.count_under(id) or not farms.has(id)
+    })
+
+    tx.guard_rule("a window only narrows, unless the farm's record shows the cause", is_explained)
+
+    is_lasting =
+      slips.all_changes(before.slips, ((id, _), old_row, _) => old_row is none or not farms.has(id))
+    tx.guard_rule("a cause stays on the record for as long as the farm is booked", is_lasting)
 
     tx.guard_rule(
       "there are at most 50 stations",

@@ -2,6 +2,7 @@
 // would notice if a rule were weakened or removed.
 
 import ./field { Planting }
+import ./promise { Window }
 
 const origin = Place { latitude: 0, longitude: 0 }
 
@@ -23,11 +24,32 @@ fn add_farm(edit state: State, id: Str, owner: Str, field_count: Size = 1) {
   }))
 }
 
+fn promise_days(edit state: State, first: Day, last: Day) {
+  promised = Forecast { fields: [], arrival: none, window: Window { first, last } }
+  state.forecasts.put("home", Private("ann", promised))
+}
+
+fn add_slip(edit state: State, revision: Int) {
+  promised = Window { first: 10, last: 20 }
+  slip = Slip {
+    at: Moment.epoch(),
+    promised,
+    arrival: none,
+    trigger: :cut("home"),
+    reason: :missed,
+  }
+
+  state.slips.put(("home", revision), Private("ann", slip))
+}
+
 // Returns whether the rules let `user_id` make this edit, starting from a State in which Ann has
-// one farm. The change counts as a revision, unless the edit says otherwise.
+// one farm, with one slip and a window from day 10 to day 20. The change counts as a revision,
+// unless the edit says otherwise.
 fn is_allowed(user_id: Str, make_edit: fn(edit State)) -> Bool {
   var before = State {}
   add_farm(edit before, "home", "ann")
+  promise_days(edit before, 10, 20)
+  add_slip(edit before, 0)
   role = if user_id == "boss" { boss_role } else { 0 }
   var after = copy before, tx = saved_state.fake_tx(user_id, Moment.epoch(), role)
   after.revisions += 1
@@ -88,4 +110,23 @@ test "only the boss changes what has been cut" {
   row = Private("ann", Farm { name: "Home", station: "pratt", place: origin, fields: [north] })
   expect is_allowed("boss", state => state.farms.put("home", row))
   expect not is_allowed("ann", state => state.farms.put("home", row))
+}
+
+test "a window only narrows, unless the farm's record shows the cause" {
+  expect is_allowed("boss", state => promise_days(edit state, 11, 20))
+  expect not is_allowed("boss", state => promise_days(edit state, 9, 20))
+  expect not is_allowed("boss", state => promise_days(edit state, 11, 21))
+  expect not is_allowed("boss", state => state.forecasts.remove("home"))
+  expect is_allowed("boss", state => {
+    promise_days(edit state, 21, 30)
+    add_slip(edit state, 1)
+  })
+}
+
+test "a cause stays on the record for as long as the farm is booked" {
+  expect not is_allowed("boss", state => state.slips.remove(("home", 0)))
+  expect is_allowed("ann", state => {
+    state.farms.remove("home")
+    state.slips.remove(("home", 0))
+  })
 }

@@ -4,10 +4,11 @@ import json { Json }
 import time
 import server/http { Created, Reply, Request, Response, SignedIn, Staff }
 import server/verbs { Verbs }
+import ./cause { Trigger }
 import ./revision
 import ./state { database, Name, Station }
 import ./calendar { Day }
-import ./weather { DegreeDays, Fahrenheit, Normals, Rainfall, Reading }
+import ./weather { DegreeDays, Fahrenheit, Inches, Normals, Rainfall, Reading }
 
 pub fn add_routes(edit router: http.Router<Text>) {
   router.read("GET /stations", list)
@@ -46,7 +47,12 @@ fn replace_station(boss: Staff<Text>, request: Request, id: Str, form: StationFo
   database.write(request, boss, (state, tx) => {
     _ = error.found(state.stations.get(id))
     station = Station { name: form.name, normals: form.normals }
-    revision.apply(edit state, edit tx, draft => draft.stations.put(id, station))
+    revision.apply(
+      edit state,
+      edit tx,
+      :normals(form.name),
+      draft => draft.stations.put(id, station),
+    )
     http.json_of(200, view(id, station))
   })
 }
@@ -58,7 +64,7 @@ data WeatherForm is Json { days: DayForms }
 // Saves all of the days or none. Each replaces what was entered for its date before.
 fn enter_weather(boss: Staff<Text>, request: Request, id: Str, form: WeatherForm) -> Response {
   database.write(request, boss, (state, tx) => {
-    _ = error.found(state.stations.get(id))
+    station = error.found(state.stations.get(id))
     today = calendar.day_at(tx.now)
     var readings = Map<Day, Reading>()
     for entry in form.days {
@@ -69,7 +75,10 @@ fn enter_weather(boss: Staff<Text>, request: Request, id: Str, form: WeatherForm
       readings[day] = Reading { low: entry.low, high: entry.high, rain: entry.rain }
     }
 
-    revision.apply(edit state, edit tx, draft => {
+    days = readings.keys().sorted()
+    rain = form.days.sum(entry => Inches(entry.rain))
+    trigger = Trigger.weather(station.name, days[0], days[days.size - 1], rain)
+    revision.apply(edit state, edit tx, trigger, draft => {
       for day, reading in readings { draft.readings.put((id, day), reading) }
     })
 
