@@ -5,9 +5,9 @@ pub type Day = time.DayNumber
 
 // The crew's day changes at midnight Central Standard Time. Midnight UTC would fall in the evening,
 // while the combines are still running.
-pub const utc_offset = 0h - 6h
+pub const first_hour_utc = 6
 
-pub fn day_at(now: Moment) -> Day { time.date(now + utc_offset).day_number() }
+pub fn day_at(now: Moment) -> Day { time.date(now - 1h * first_hour_utc).day_number() }
 
 pub fn date_of(day: Day) -> time.Date { time.Date.from_day_number(day) }
 

@@ -5,6 +5,7 @@ import ./weather { Inches }
 
 // Stations and machines are named as they were at the time.
 pub type Trigger =
+  | new_day
   | weather(station: Text, first: Day, last: Day, rain: Inches)
   | normals(station: Text)
   | machine_added(name: Text)
@@ -14,6 +15,7 @@ pub type Trigger =
   | cut(farm_id: Text)
 
 pub table Trigger.kind(self) -> Str {
+  :new_day                    => "new_day"
   :weather(..) or :normals(_) => "weather"
   :machine_added(_) or :machine_changed(_) or :machine_retired(_) => "machine"
   :booking(_)                 => "booking"
@@ -23,6 +25,7 @@ pub table Trigger.kind(self) -> Str {
 // `describe_farm` words a farm for the reader, who may not be allowed to know its name.
 pub fn Trigger.describe(self, describe_farm: fn(Str) -> Text) -> Text {
   match self {
+    :new_day => "A new day began, and work that wasn't recorded as cut was scheduled again."
     :weather(station, first, last, rain) => {
       dates = if first == last { "{date_of(first)}" } else { "{date_of(first)} to {date_of(last)}" }
       "Weather was entered at {station} for {dates}, with {rain} inches of rain."

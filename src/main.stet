@@ -35,6 +35,7 @@ fn add_routes(edit router: http.Router<Text>) {
   farm_routes.add_routes(edit router)
   field_routes.add_routes(edit router)
   schedule_routes.add_routes(edit router)
+  revision.revise_daily(edit router)
   router.health("/healthz", () => true)
 }
 

@@ -378,3 +378,37 @@ test "a long record of slips comes in pages, newest first" {
     expect rest.int_at("slips.size") == 1 and rest.text_at("slips.0.promised.first") == "2027-03-01"
   })
 }
+
+test "a window narrows by itself, and closes when the crew arrives" {
+  with_server(() => {
+    season = open_season("2027-01-10")
+    expect season.window() == "2027-03-14 to 2027-03-20"
+    wait(2 * day)
+    expect season.window() == "2027-03-15 to 2027-03-19"
+    wait(14 * day)
+    expect season.window() == "2027-03-16 to 2027-03-18"
+
+    // The boss enters the day's work on the morning after.
+    wait(day)
+    expect season.cut(100, "2027-03-17").status() == 201
+    expect season.window() == "2027-03-17 to 2027-03-17"
+    expect season.record().json_at("has_arrived") == "true"
+    expect season.record().int_at("slips.size") == 0
+  })
+}
+
+test "days on which nothing is cut push a farm out, even if the server was down" {
+  with_server(() => {
+    season = open_season(ripe_today)
+    kill()
+    wait(3 * day)
+    start([])
+
+    // Whichever of this change and the daily revision comes first, the change isn't the cause.
+    season.enter([weather_day("2027-03-03")])
+    record = season.record()
+    expect record.text_at("arrival") == "2027-03-04" and record.int_at("slips.size") == 1
+    expect record.text_at("slips.0.trigger") == "new_day"
+    expect record.text_at("slips.0.reason") == "missed"
+  })
+}

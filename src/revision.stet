@@ -1,12 +1,15 @@
 // Revises every farm's forecast, in the same change as whatever made that necessary.
 import error
+import zone
+import server/http
+import server/jobs
 import server/private_rows { Private }
 import server/saved_state { Tx }
 import ./calendar { Day }
 import ./cause { Slip, Trigger }
 import ./forecast { Forecast, Prediction }
 import ./promise { Window }
-import ./state { State }
+import ./state { database, State }
 
 // Every edit to the weather, a machine or a farm goes through here.
 pub fn apply(
@@ -15,8 +18,21 @@ pub fn apply(
   trigger: Trigger,
   change: fn(edit State) fails error.Error,
 ) {
+  // The daily revision may be late, and this change mustn't be blamed for what the calendar did.
+  catch_up(edit state, edit tx)
   change(edit state)
   revise(edit state, tx.now, trigger)
+}
+
+fn catch_up(edit state: State, edit tx: Tx) {
+  if state.revised_on != calendar.day_at(tx.now) { revise(edit state, tx.now, :new_day) }
+}
+
+// Windows narrow and unfinished work moves on each day, even if nobody enters anything.
+pub fn revise_daily(edit router: http.Router<Text>) {
+  router.background(() => {
+    jobs.daily(database, "revise", zone.Zone.new_utc(), catch_up, hour: calendar.first_hour_utc)
+  })
 }
 
 data Revision { number: Int, at: Moment, today: Day, trigger: Trigger }
@@ -26,6 +42,7 @@ data Revision { number: Int, at: Moment, today: Day, trigger: Trigger }
 pub fn revise(edit state: State, now: Moment, trigger: Trigger) {
   state.revisions += 1
   revision = Revision { number: state.revisions, at: now, today: calendar.day_at(now), trigger }
+  state.revised_on = revision.today
   rows = state.farms.all().to_list()
   farms = rows.map(((_, stored)) => {
     copy (stored.read(private_rows.read_as(stored.owner)) else panic("its owner can read a row"))

@@ -64,6 +64,7 @@ pub type State {
   pub forecasts: store.Table<Text, Private<Forecast>> = store.Table(),  // by farm
   pub slips: store.Table<(Text, Int), Private<Slip>> = store.Table(),   // by farm and revision
   pub revisions: Int = 0,
+  pub revised_on: Day? = none,
 }
 
 pub State is store.Tables
@@ -76,10 +77,12 @@ fn cuts_in(row: Private<Farm>?, reader: Reader) -> List<Cut> {
 
 pub State is saved_state.Stored {
   keeps_members = true
+  keeps_jobs = true
 
   fn rules(before: State, after: State, edit tx: Tx) {
     // A new table won't compile until it's listed here. Give it a rule, or write `name: _`.
-    State { stations, readings, machines, farms, forecasts, slips, revisions } = after
+    State { stations, readings, machines, farms, forecasts, slips, revisions, revised_on: _ } =
+      after
 
     is_boss = tx.role >= boss_role
     by_boss = stations.all_changes(before.stations, (_, _, _) => is_boss)
