@@ -1,6 +1,8 @@
 // Works out, from everything that's been entered, when each field will be ripe and who will cut it.
 import ./calendar { Day }
 import ./crop { Outlook }
+import ./field { Field }
+import ./loss { Bushels }
 import ./promise { Arrival, Window }
 import ./schedule { Acres, Area, Job, minutes_per_day, Rig, Visit }
 import ./state { Farm, Machine, State }
@@ -9,8 +11,31 @@ import ./weather { Conditions }
 // How far ahead we look. It covers a crop that's sown a year from now and stands for a year.
 const horizon_days = 730
 
-// `ripe_on` is none if the crop won't ripen within the horizon.
-pub data FieldForecast { id: Text, ripe_on: Day?, visits: List<Visit>, unscheduled: Area }
+// `ripe_on` is none if the crop won't ripen within the horizon. `done_on` is the day of its last
+// cut, and is none while any acres are unscheduled.
+pub data FieldForecast {
+  id: Text,
+  ripe_on: Day?,
+  visits: List<Visit>,
+  unscheduled: Area,
+  done_on: Day?,
+  whole_crop: Bushels,
+  loss: Bushels,
+}
+
+fn FieldForecast.of(entry: Field, job: Job) -> FieldForecast {
+  ripe_on = job.outlook.ripe_on
+  last_day = (entry.cuts.map(cut => cut.day) + job.visits.map(visit => visit.day)).max()
+  FieldForecast {
+    id: entry.id,
+    ripe_on,
+    visits: job.visits,
+    unscheduled: job.unscheduled,
+    done_on: if job.unscheduled == 0 { last_day } else { none },
+    whole_crop: loss.whole_crop(entry),
+    loss: loss.estimate(entry, ripe_on, job.visits, job.unscheduled),
+  }
+}
 
 // What the schedule holds for one farm. Both lists have its fields in the same order as it does.
 pub data Prediction { fields: List<FieldForecast>, outlooks: List<Outlook>, arrival: Arrival? }
@@ -104,12 +129,7 @@ pub fn for_farms(state: State, farms: [Farm], today: Day) -> List<Prediction> {
       job = jobs[next_job]
       next_job += 1
       outlooks.push(job.outlook)
-      fields.push(FieldForecast {
-        id: entry.id,
-        ripe_on: job.outlook.ripe_on,
-        visits: job.visits,
-        unscheduled: job.unscheduled,
-      })
+      fields.push(FieldForecast.of(entry, job))
     }
 
     predictions.push(Prediction { arrival: arrival_at(farm, fields), fields, outlooks })

@@ -14,6 +14,7 @@ import ./access
 import ./accounts
 import ./farm_routes
 import ./field_routes
+import ./loss_routes
 import ./machine_routes
 import ./revision
 import ./schedule_routes
@@ -35,6 +36,7 @@ fn add_routes(edit router: http.Router<Text>) {
   farm_routes.add_routes(edit router)
   field_routes.add_routes(edit router)
   schedule_routes.add_routes(edit router)
+  loss_routes.add_routes(edit router)
   revision.revise_daily(edit router)
   router.health("/healthz", () => true)
 }

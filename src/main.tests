@@ -412,3 +412,16 @@ test "days on which nothing is cut push a farm out, even if the server was down"
     expect record.text_at("slips.0.reason") == "missed"
   })
 }
+
+test "the boss sees what each field loses by waiting, costliest first" {
+  with_server(() => {
+    season = open_season(ripe_today)
+    _ = add_field(season.ann, season.farm, 200, ripe_today)
+    losses = season.boss.get("/losses")
+    expect losses.json_at("lost_bushels") == "30.0"
+    expect losses.json_at("fields.0.crop_bushels") == "8000.0"
+    expect losses.text_at("fields.0.done_on") == "2027-03-03"
+    expect losses.json_at("fields.1.lost_bushels") == "0.0"
+    expect season.ann.get("/losses").status() == 403
+  })
+}

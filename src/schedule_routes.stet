@@ -5,12 +5,11 @@ import server/http { Request, Staff }
 import server/verbs { Verbs }
 import ./access
 import ./calendar { date_of }
+import ./farm_views { Named }
 import ./schedule { Acres, Visit }
 import ./state { database }
 
 pub fn add_routes(edit router: http.Router<Text>) { router.read("GET /schedule", show_schedule) }
-
-data Named { id: Text, name: Text }
 
 // `leave_by` is the last date on which the machine can set out and still be on time.
 data Move { miles: Int, minutes: Int, leave_by: time.Date }
