@@ -425,3 +425,25 @@ test "the boss sees what each field loses by waiting, costliest first" {
     expect season.ann.get("/losses").status() == 403
   })
 }
+
+test "the boss sees what each delay costs, newest first" {
+  with_server(() => {
+    season = open_season(ripe_today)
+    expect season.boss.get("/delays").int_at("delays.size") == 0
+
+    season.enter([weather_day("2027-03-01", rain: "1")])
+    _ = season.boss.patch("/machines/{season.machine}", `{"available_from":"2027-03-09"}`)
+    shown = season.boss.get("/delays")
+    expect shown.text_at("delays.0.trigger") == "machine"
+    expect shown.json_at("delays.0.added_loss_bushels") == "50.0"
+    expect shown.text_at("delays.1.trigger") == "weather"
+    expect shown.json_at("delays.1.added_loss_bushels") == "30.0"
+    expect shown.text_at("delays.1.fields.0.done_on") == "2027-03-04"
+    expect shown.text_at("delays.1.fields.0.farm") == "Home"
+    expect season.boss.get("/losses").json_at("lost_bushels") == "80.0"
+    expect season.ann.get("/delays").status() == 403
+
+    _ = season.ann.delete(season.farm)
+    expect season.boss.get("/delays").json_at("delays.0.fields.0.farm") == "null"
+  })
+}

@@ -7,6 +7,7 @@ import server/private_rows { Private }
 import server/saved_state { Tx }
 import ./calendar { Day }
 import ./cause { Slip, Trigger }
+import ./delay { Delay, FieldDelay }
 import ./forecast { Forecast, Prediction }
 import ./promise { Window }
 import ./state { database, State }
@@ -48,6 +49,7 @@ pub fn revise(edit state: State, now: Moment, trigger: Trigger) {
     copy (stored.read(private_rows.read_as(stored.owner)) else panic("its owner can read a row"))
   })
 
+  var held_up = List<FieldDelay>()
   for at, prediction in forecast.for_farms(state, farms, revision.today) {
     (id, stored) = rows[at]
     previous = state.forecasts.get(id).map(row => {
@@ -59,7 +61,15 @@ pub fn revise(edit state: State, now: Moment, trigger: Trigger) {
       state.slips.insert((id, revision.number), Private(stored.owner, record))
     }
 
+    if previous is some(before) {
+      held_up.append(delay.between(id, before.fields, latest.fields))
+    }
+
     if previous != latest { state.forecasts.put(id, Private(stored.owner, latest)) }
+  }
+
+  if not held_up.is_empty() {
+    state.delays.insert(revision.number, Delay { at: now, trigger, fields: held_up })
   }
 }
 

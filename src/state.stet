@@ -4,6 +4,7 @@ import server/saved_state { Tx }
 import server/store
 import ./calendar { Day }
 import ./cause { Slip }
+import ./delay { Delay }
 import ./field { Cut, Field }
 import ./forecast { Forecast }
 import ./roads { Place }
@@ -63,6 +64,7 @@ pub type State {
   // revision.stet works these out from the tables above.
   pub forecasts: store.Table<Text, Private<Forecast>> = store.Table(),  // by farm
   pub slips: store.Table<(Text, Int), Private<Slip>> = store.Table(),   // by farm and revision
+  pub delays: store.Table<Int, Delay> = store.Table(),                  // by revision
   pub revisions: Int = 0,
   pub revised_on: Day? = none,
 }
@@ -81,8 +83,17 @@ pub State is saved_state.Stored {
 
   fn rules(before: State, after: State, edit tx: Tx) {
     // A new table won't compile until it's listed here. Give it a rule, or write `name: _`.
-    State { stations, readings, machines, farms, forecasts, slips, revisions, revised_on: _ } =
-      after
+    State {
+      stations,
+      readings,
+      machines,
+      farms,
+      forecasts,
+      slips,
+      delays: _,
+      revisions,
+      revised_on: _,
+    } = after
 
     is_boss = tx.role >= boss_role
     by_boss = stations.all_changes(before.stations, (_, _, _) => is_boss)
