@@ -2,6 +2,8 @@
 // 2027-03-01.
 import json
 import tasks
+import server/access_test { Customer }
+import server/request_search
 import server/scenarios { Reply, TestClient, anonymous, as_user, day, kill, start, wait }
 
 with scenarios
@@ -446,4 +448,66 @@ test "the boss sees what each delay costs, newest first" {
     _ = season.ann.delete(season.farm)
     expect season.boss.get("/delays").json_at("delays.0.fields.0.farm") == "null"
   })
+}
+
+// The station and the machine are the crew's, so they're made before any farmer is.
+fn with_crew(scene: fn()) {
+  with_server(() => {
+    boss = log_in("chief")
+    _ = (add_station(boss), add_machine(boss))
+    scene()
+  })
+}
+
+// One farmer, with a farm that has been partly cut and one that hasn't.
+fn set_up_customer(name: Str) -> Customer {
+  (farmer, spare, boss) = (sign_up(name), log_in(name), log_in("chief"))
+  station = boss.get("/stations").text_at("stations.0.id")
+  machine = boss.get("/machines").text_at("machines.0.id")
+  farm = book_farm(farmer, station, "{name} home")
+  field = add_field(farmer, farm, sown: ripe_today)
+  season = Season { boss, ann: farmer, station, machine, farm, field }
+  season.enter([weather_day("2027-03-01", rain: "1")])
+  expect boss.put("/stations/{station}", warm_station.replace("82", "83")).status() == 200
+  expect season.cut(10).status() == 201
+  expect farmer.put(field, field_form(120, ripe_today)).status() == 200
+  river = book_farm(farmer, station, "{name} river")
+  expect farmer.delete(add_field(farmer, river)).status() == 204
+  _ = add_field(farmer, river)
+  expect boss.get("/delays?from=start").status() == 200
+  Customer {
+    people: [farmer],
+    staff: [boss],
+    staff_only: [
+      "POST /stations",
+      "PUT /stations/:id",
+      "POST /stations/:id/weather",
+      "/machines/*",
+      "/farms/:id/fields/:field_id/cuts/*",
+      "/schedule",
+      "/losses",
+      "/delays",
+    ],
+    leavers: [(spare, spare.new_request("POST", "/logout", ""))],
+  }
+}
+
+test "each route keeps farmers apart" {
+  set_time_limit(5m)
+
+  // The boss's stations are for every farmer to use. And there's one crew, so any booking can move
+  // another farm's forecast, which adds to its slips and to the boss's delays.
+  access_test.run(with_crew, set_up_customer, [
+    :shared("GET /stations/*"),
+    :shared_table("forecasts"),
+    :shared_table("slips"),
+    :shared_table("delays"),
+  ])
+}
+
+// This sends thousands of generated requests, and fails if one breaks a rule in state.stet, causes
+// a panic or gets a 500.
+test "no sequence of requests breaks a rule" (seed: request_search.Seed) {
+  set_time_limit(5m)
+  request_search.run(with_crew, seed, set_up_customer)
 }
