@@ -94,15 +94,17 @@ pub spec fn is_ripe_and_dry(field: Outlook, day: Int) -> Bool {
     and not field.wet[day - field.sown]
 }
 
-// Returns the first day, from `from` on, when the field is ripe and dry.
-pub fn Outlook.next_workable(self, from: Int) -> Int? {
-  claim if result is some(day) { from <= day and is_ripe_and_dry(self, day) }
+// Returns the first day, from `from` up to and including `through`, when the field is ripe and dry.
+pub fn Outlook.next_workable(self, from: Int, through: Int = Int.max_value()) -> Int? {
+  claim if result is some(day) { from <= day <= through and is_ripe_and_dry(self, day) }
   claim every day: Int {
-    if from <= day and is_ripe_and_dry(self, day) { result is some(first) and first <= day }
+    if from <= day <= through and is_ripe_and_dry(self, day) {
+      result is some(first) and first <= day
+    }
   }
 
   start = max(max(from, try @ripe_on), @sown)
-  for day in start..@sown + @wet.size {
+  for day in start..=min(through, @sown + @wet.size - 1) {
     if not @wet[day - @sown] { return day }
   }
 

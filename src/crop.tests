@@ -42,5 +42,6 @@ test "the next workable day is both ripe and dry" {
   field = outlook(100, 1_000, :loam, days)
   expect field.next_workable(0) == 125 and field.next_workable(126) == 126
   expect field.next_workable(127) == 130
+  expect field.next_workable(127, 130) == 130 and field.next_workable(127, 129) is none
   expect field.next_workable(135) is none
 }

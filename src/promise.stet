@@ -79,6 +79,6 @@ pub fn reason_for(promised: Window, arrival: Arrival?, fields: [Outlook], today:
   }
 
   from = max(promised.first, today)
-  is_workable = fields.any(field => field.next_workable(from) is some(day) and day <= promised.last)
+  is_workable = fields.any(field => field.next_workable(from, promised.last) is not none)
   if is_workable { :no_machine } else { :too_wet }
 }

@@ -56,13 +56,14 @@ pub fn cutting_minutes(acres: Acres, rate: AcresPerHour) -> Int {
 // When a machine could start on a job.
 data Slot { day: Int, start_minute: Int, road_miles: Miles, road_minutes: Int }
 
-fn Job.first_slot(self, rig: Rig) -> Slot? {
+fn Job.first_slot(self, rig: Rig, through: Int = Int.max_value()) -> Slot? {
   claim if result is some(slot) { crop.is_ripe_and_dry(@outlook, slot.day) }
 
   road_miles = roads.miles_between(rig.point, @point)
   road_minutes = (road_miles * 60).ceil_div(rig.road_mph)
   arrives_at = rig.free_at + road_minutes
-  day = try @outlook.next_workable((arrives_at + shortest_stint - 1).floor_div(minutes_per_day))
+  first_day = (arrives_at + shortest_stint - 1).floor_div(minutes_per_day)
+  day = try @outlook.next_workable(first_day, through)
   Slot { day, start_minute: max(arrives_at - day * minutes_per_day, 0), road_miles, road_minutes }
 }
 
@@ -93,6 +94,11 @@ fn Job.book(edit self, edit rig: Rig) {
 // A machine's next job. Of two choices, it takes the one with the lower `rank`.
 data Choice { job: Size, starts_at: Int, rank: (Int, Int) }
 
+fn rank_of(starts_at: Int, ripe_on: Int) -> (Int, Int) {
+  start_minute = starts_at.floor_mod(minutes_per_day)
+  (starts_at.floor_div(minutes_per_day), start_minute + ripe_on * minutes_per_day_ripe)
+}
+
 // Picks a job that the machine can start on the earliest possible day, so it never waits by a wet
 // field while it could reach a dry one. Among those, it weighs the drive against how long the crop
 // has stood. A tie goes to the first in the list.
@@ -101,13 +107,41 @@ fn choose(jobs: [Job], rig: Rig) -> Choice? {
   for index, job in jobs {
     if job.unscheduled == 0 { continue }
     ripe_on = job.outlook.ripe_on else continue
-    slot = job.first_slot(rig) else continue
-    rank = (slot.day, slot.start_minute + ripe_on * minutes_per_day_ripe)
+
+    // Most jobs would lose even if they were dry and next door, so they aren't measured.
+    at_best = rank_of(max(rig.free_at, ripe_on * minutes_per_day), ripe_on)
+    if best is some(other) and other.rank <= at_best { continue }
+
+    slot = job.first_slot(rig, through: best?.rank.0 else Int.max_value()) else continue
+    starts_at = slot.day * minutes_per_day + slot.start_minute
+    rank = rank_of(starts_at, ripe_on)
     if best is some(other) and other.rank <= rank { continue }
-    best = Choice { job: index, starts_at: slot.day * minutes_per_day + slot.start_minute, rank }
+    best = Choice { job: index, starts_at, rank }
   }
 
   best
+}
+
+// A machine chooses only when its turn comes, since an earlier choice would often be taken by then.
+// `undecided` has a time before which it can't start, and `idle` means that it has nothing left.
+type Intent = undecided(Int) | chosen(Choice) | idle
+
+fn Intent.not_before(self) -> Int {
+  match self {
+    :undecided(time) => time
+    :chosen(choice) => choice.starts_at
+    :idle => Int.max_value()
+  }
+}
+
+// Has the machines that chose a finished job choose again. None can find an earlier day than it
+// did.
+fn release(edit intents: List<Intent>, rigs: [Rig], job: Size) {
+  for index, rig in rigs {
+    if intents[index] is :chosen(choice) and choice.job == job {
+      intents[index] = :undecided(max(rig.free_at, choice.rank.0 * minutes_per_day))
+    }
+  }
 }
 
 // Books visits in order of their start, until no machine can get to any acre that's left.
@@ -117,17 +151,22 @@ pub fn assign(edit jobs: List<Job>, take rigs: List<Rig>) {
     jobs[at].outlook == (old jobs)[at].outlook and jobs[at].acres == (old jobs)[at].acres
   }
 
-  var choices = rigs.map(rig => choose(jobs, rig))
+  var intents = rigs.map(rig => Intent.undecided(rig.free_at))
   loop {
-    next = choices.find_min_by(choice => choice?.starts_at else Int.max_value()) else return
-    job = choices[next]?.job else return
-    jobs[job].book(edit rigs[next])
-
-    // The other machines' choices still stand, unless that finished the job.
-    is_done = jobs[job].unscheduled == 0
-    for index, rig in rigs {
-      if index == next or (is_done and choices[index]?.job == job) {
-        choices[index] = choose(jobs, rig)
+    next = intents.find_min_by(intent => intent.not_before()) else return
+    match intents[next] {
+      :idle => return
+      :undecided(_) => {
+        intents[next] = if choose(jobs, rigs[next]) is some(choice) {
+          :chosen(choice)
+        } else {
+          :idle
+        }
+      }
+      :chosen(choice) => {
+        jobs[choice.job].book(edit rigs[next])
+        intents[next] = :undecided(rigs[next].free_at)
+        if jobs[choice.job].unscheduled == 0 { release(edit intents, rigs, choice.job) }
       }
     }
   }

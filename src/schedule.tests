@@ -81,18 +81,58 @@ data SomeRig { rate: AcresPerHour, mph: Mph, north: Nearby, free_at: u16 }
 
 fn latitude_at(north: Nearby) -> Latitude { Latitude.units(37_000_000 + north * 100_000) }
 
+fn jobs_from(fields: [SomeField]) -> List<Job> {
+  fields.map(it => field(Acres.units(it.tenths), it.ripe_on, latitude_at(it.north), it.wet_on))
+}
+
+fn rigs_from(machines: [SomeRig]) -> List<Rig> {
+  List.filled_by(machines.size, at => {
+    SomeRig { rate, mph, north, free_at } = machines[at]
+    Rig {
+      ..combine("{at}", latitude_at(north), mph),
+      acres_per_hour: rate,
+      free_at: free_at % 3_000,
+    }
+  })
+}
+
+// Has every machine look at every job before each visit.
+fn assign_plainly(edit jobs: List<Job>, take rigs: List<Rig>) {
+  loop {
+    var picks = List<(Int, Int, Int)>()
+    for rig_at, rig in rigs {
+      var options = List<(Int, Int, Int, Int)>()
+      for at, job in jobs {
+        if job.unscheduled > 0
+            and job.first_slot(rig) is some(slot)
+            and job.outlook.ripe_on is some(ripe) {
+          options.push((slot.day, slot.start_minute + ripe * 30, at, slot.start_minute))
+        }
+      }
+
+      if options.min() is some((day, _, at, minute)) {
+        picks.push((day * 600 + minute, rig_at, at))
+      }
+    }
+
+    (_, rig_at, at) = picks.min() else return
+    jobs[at].book(edit rigs[rig_at])
+  }
+}
+
+test "the shortcuts don't change the schedule" (fields: List<SomeField>, machines: List<SomeRig>) {
+  var quick = jobs_from(fields), plain = jobs_from(fields)
+  assign(edit quick, rigs_from(machines))
+  assign_plainly(edit plain, rigs_from(machines))
+  expect quick.map(job => job.visits) == plain.map(job => job.visits)
+}
+
 test "every machine's route can be driven and cut in the time that it has" (
   fields: List<SomeField>,
   machines: List<SomeRig>,
 ) {
-  var jobs =
-    fields.map(it => field(Acres.units(it.tenths), it.ripe_on, latitude_at(it.north), it.wet_on))
-  var rigs = List<Rig>()
-  for id, it in machines {
-    rig = combine("{id}", latitude_at(it.north), it.mph)
-    rigs.push(Rig { ..rig, acres_per_hour: it.rate, free_at: it.free_at % 3_000 })
-  }
-
+  var jobs = jobs_from(fields)
+  rigs = rigs_from(machines)
   assign(edit jobs, rigs)
   for rig in rigs {
     var route = jobs.flat_map(job => {
