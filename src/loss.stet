@@ -1,4 +1,5 @@
 // The grain that's lost while a ripe crop stands uncut.
+import ./calendar { Day }
 import ./field { Field }
 import ./schedule { Acres, Visit }
 
@@ -8,9 +9,9 @@ pub type Bushels = Decimal(1)
 const days_to_lose_all = 400
 
 // Acres that are cut on one day. `day` is none if they aren't scheduled at all.
-data Portion { acres: Acres, day: Int? }
+data Portion { acres: Acres, day: Day? }
 
-fn days_lost(ripe_on: Int, cut_on: Int?) -> Int {
+fn days_lost(ripe_on: Day, cut_on: Day?) -> Int {
   claim 0 <= result <= days_to_lose_all
   claim if cut_on is some(day) and day <= ripe_on { result == 0 }
 
@@ -18,7 +19,7 @@ fn days_lost(ripe_on: Int, cut_on: Int?) -> Int {
   (day - ripe_on).clamp(0, days_to_lose_all)
 }
 
-pub proof fn waiting_never_saves_grain(ripe_on: Int, sooner: Int, later: Int) {
+pub proof fn waiting_never_saves_grain(ripe_on: Day, sooner: Day, later: Day) {
   require sooner <= later
   claim days_lost(ripe_on, sooner) <= days_lost(ripe_on, later) <= days_lost(ripe_on, none)
 }
@@ -28,7 +29,7 @@ pub fn whole_crop(entry: Field) -> Bushels {
 }
 
 // Covers the whole field: the acres that were cut, those that will be, and those that won't.
-pub fn estimate(entry: Field, ripe_on: Int?, visits: [Visit], unscheduled: Acres) -> Bushels {
+pub fn estimate(entry: Field, ripe_on: Day?, visits: [Visit], unscheduled: Acres) -> Bushels {
   ripe = ripe_on else return 0
   portions = entry.cuts.map(cut => Portion { acres: cut.acres, day: cut.day })
     + visits.map(visit => Portion { acres: visit.acres, day: visit.day })

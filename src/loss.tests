@@ -1,4 +1,3 @@
-import ./calendar { Day }
 import ./field { Cut, Planting }
 import ./schedule { Area }
 
