@@ -3,6 +3,7 @@
 import error
 import server/http
 import server/private_rows { Private }
+import server/rate
 import server/saved_state { Tx }
 import ./forecast { Forecast }
 import ./state { boss_role, Farm, State }
@@ -23,6 +24,13 @@ pub fn writer_for(tx: Tx) -> Viewer {
   claim result.id == tx.user_id and result.is_boss == (tx.role >= boss_role)
 
   Viewer { id: tx.user_id, is_boss: tx.role >= boss_role }
+}
+
+const booking_changes = rate.Rate { name: "booking_changes", n: 600, per: 1h }
+
+// Each change to a booking revises the whole schedule, so a farmer may make only so many.
+pub fn limit_changes(by: http.MaybeStaff<Text>) {
+  if by.staff is none { rate.enforce(booking_changes, by.caller.id) }
 }
 
 // Returns none if the viewer may not see this row.

@@ -37,6 +37,7 @@ fn show(by: MaybeStaff<Text>, request: Request, id: Str, page: SlipPage) -> Farm
 data FarmForm is Json { name: Name, station: Text, place: Place }
 
 fn book(by: MaybeStaff<Text>, request: Request, form: FarmForm) -> Response {
+  access.limit_changes(by)
   database.write(request, by.caller, (state, tx) => {
     error.check(state.stations.has(form.station), "there's no such station")
     id = tx.new_id()
@@ -48,6 +49,7 @@ fn book(by: MaybeStaff<Text>, request: Request, form: FarmForm) -> Response {
 }
 
 fn cancel(by: MaybeStaff<Text>, request: Request, id: Str) -> Response {
+  access.limit_changes(by)
   database.write(request, by.caller, (state, tx) => {
     viewer = access.writer_for(tx)
     if not viewer.may_cancel(viewer.farm(state, id)) {

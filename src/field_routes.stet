@@ -84,6 +84,7 @@ fn check_sowing(sown: Day, today: Day) {
 }
 
 fn add(by: MaybeStaff<Text>, request: Request, id: Str, form: FieldForm) -> Response {
+  access.limit_changes(by)
   database.write(request, by.caller, (state, tx) => {
     (viewer, today, field_id) = (access.writer_for(tx), calendar.day_at(tx.now), tx.new_id())
     revision.apply(
@@ -115,6 +116,7 @@ fn correct(
   field_id: Str,
   form: FieldForm,
 ) -> Response {
+  access.limit_changes(by)
   database.write(request, by.caller, (state, tx) => {
     (viewer, today) = (access.writer_for(tx), calendar.day_at(tx.now))
     revision.apply(edit state, edit tx, :booking(id), draft => {
@@ -131,6 +133,7 @@ fn correct(
 }
 
 fn withdraw(by: MaybeStaff<Text>, request: Request, id: Str, field_id: Str) -> Response {
+  access.limit_changes(by)
   database.write(request, by.caller, (state, tx) => {
     viewer = access.writer_for(tx)
     revision.apply(

@@ -31,10 +31,15 @@ claim never uses private_rows.read_as except [
 
 fn add_routes(edit router: http.Router<Text>) {
   accounts.add_routes(edit router)
-  station_routes.add_routes(edit router)
-  machine_routes.add_routes(edit router)
-  farm_routes.add_routes(edit router)
-  field_routes.add_routes(edit router)
+
+  // These revise the schedule, which takes about half a second for the largest crew.
+  router.with(http.Options { cpu: 5s }, group => {
+    station_routes.add_routes(edit group)
+    machine_routes.add_routes(edit group)
+    farm_routes.add_routes(edit group)
+    field_routes.add_routes(edit group)
+  })
+
   schedule_routes.add_routes(edit router)
   loss_routes.add_routes(edit router)
   revision.revise_daily(edit router)
@@ -49,7 +54,12 @@ fn main() {
   system.private_file_modes()  // so that this machine's other users can't read what it saves
   host = settings.host("HOST") else "127.0.0.1"
   port = settings.port("PORT") else 8080
-  http_config = http.Config { max_body: 65_536, staff_role: boss_role, logged_params: ["id"] }
+  http_config = http.Config {
+    max_body: 131_072,
+    calls_per_tenant: 16,
+    staff_role: boss_role,
+    logged_params: ["id"],
+  }
 
   // Check the settings first, since opening the data may upgrade it, and that can't be undone.
   http_config.validate(host)

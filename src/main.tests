@@ -450,6 +450,15 @@ test "the boss sees what each delay costs, newest first" {
   })
 }
 
+test "a farmer may change bookings 600 times in an hour" {
+  with_server(() => {
+    (ann, bo) = (sign_up("ann"), sign_up("bo"))
+    for _ in 0..600 { expect ann.delete("/farms/nowhere").status() == 404 }
+    expect ann.delete("/farms/nowhere").status() == 429
+    expect bo.delete("/farms/nowhere").status() == 404
+  })
+}
+
 // The station and the machine are the crew's, so they're made before any farmer is.
 fn with_crew(scene: fn()) {
   with_server(() => {
