@@ -225,6 +225,7 @@ test "rain at one station reorders the farms" {
     bo = sign_up("bo")
     _ = add_field(bo, book_farm(bo, add_station(season.boss), "Upland", 38), 30, "2027-03-02")
     expect season.farm_order() == ["2027-05-06 Home", "2027-05-07 Upland"]
+    expect season.boss.get("/schedule").json_at("machines.0.stops.0.move") == "null"
     expect season.boss.get("/schedule").json_at("machines.0.stops.1.move")
       == `{"miles":69,"minutes":414,"leave_by":"2027-05-07"}`
 

@@ -24,6 +24,8 @@ data Stop {
   move: Move?,
 }
 
+Stop is Json { writes_null = true }
+
 fn Stop.of(visit: Visit, farm: Named, field: Named) -> Stop {
   Visit { day, start_minute, minutes, acres, road_miles, road_minutes, .. } = visit
   leave_by = date_of(day + (start_minute - road_minutes).floor_div(schedule.minutes_per_day))
@@ -38,8 +40,7 @@ fn Stop.of(visit: Visit, farm: Named, field: Named) -> Stop {
 
 data Route { id: Text, name: Text, stops: List<Stop> }
 data Unscheduled { farm: Named, field: Named, acres: Acres }
-data ScheduleView { machines: List<Route>, unscheduled: List<Unscheduled> }
-ScheduleView is Json { writes_null = true }
+data ScheduleView is Json { machines: List<Route>, unscheduled: List<Unscheduled> }
 
 fn show_schedule(boss: Staff<Text>, request: Request) -> ScheduleView {
   database.read(request, state => {
