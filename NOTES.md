@@ -1,9 +1,10 @@
 # Notes
 
 ## Open questions
-- **The spec gives no agronomy.** The figures for ripening, drying and crop loss are plausible for the Great Plains, but no agronomist has checked them.
-- **May anyone book?** Anyone who signs up can, and an earlier booking has no priority over a riper field. So a new booking can push another farm out of its window, which that farm's record then shows. The boss can cancel any booking.
+- **The spec gives no agronomy.** README.md's figures for ripening, drying and crop loss are plausible for the Great Plains, but no agronomist has checked them.
+- **May anyone book?** Anyone who signs up can, and an earlier booking has no priority over a riper field. So a new booking can push another farm out of its window, which that farm's record then shows, and strangers could fill the calendar. The boss can cancel any booking.
 - **Is a window for the crew's first arrival only?** It is here. Later visits show in each field's forecast, and carry no promise.
+- **How long is history kept?** The boss's list of delays is never trimmed, and a harvested farm counts toward the limits until the boss removes it.
 
 ## Rules that must always hold
 1. The crew is never scheduled on my field before it is predicted ripe, or on a day when it is predicted wet.
@@ -12,3 +13,19 @@
 4. Otherwise my window only narrows, and it always holds the expected arrival.
 5. No machine is in two places at once, or is anywhere before it could have driven there.
 6. Only the boss and I can see or change my booking, and only the boss enters weather, machines and cuts.
+
+## Other rules
+- There's one crew, and its day changes at 06:00 UTC, which is midnight Central Standard Time.
+- Sowing and weather dates must be within a year of today, and `available_from` at most a year ahead. The schedule looks two years ahead.
+- A reading replaces any earlier one for its date. A forecast stands as what happened until it's replaced.
+- The schedule never assumes that a planned cut or road move happened. It starts from the recorded cuts, and from where each machine was last known to be.
+- A cut puts its machine at that farm, unless it's dated before the machine's `available_from`. So enter a day's cuts before that day's move. Undoing a cut doesn't move the machine back.
+- Today's schedule has ten hours less those of today's recorded cuts, whatever the time is. A machine doesn't start on a field in the last half hour.
+- A cut is accepted even where the crop was predicted green or wet, but not before sowing, in the future or beyond the acres remaining.
+- A farm's arrival is its first recorded cut, or else its first planned visit. With neither, it has no window.
+- Arriving before the window, and dropping off the schedule, are slips too.
+- A slip names the change that took the farm over the edge, and not earlier ones that moved it inside its window. It never names another farm.
+- A field with cuts can't be withdrawn, and only the boss can cancel a farm that has any. A fully harvested farm takes no new fields, so the next season is a new booking.
+- A farm that the boss books belongs to the boss, and no farmer sees it.
+- Unscheduled acres of a crop that will ripen count as wholly lost.
+- A delay is a revision after which a field is finished later or loses more. Its added loss is negative if the crop is cut later but stands ripe for less time. Revisions that win time back aren't listed, so the season's total is in `GET /losses`, and isn't the sum of the delays.

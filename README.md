@@ -1,3 +1,80 @@
 # Harvest Crew Ripening Calendar
 
-An HTTP service that books a traveling combine crew against ripening dates that move with the weather.
+An HTTP service that books a traveling combine crew against ripening dates that move with the weather. Farmers enter fields and sowing dates, and the crew boss enters temperatures, rainfall, machines and what has been cut. After each entry, and at the start of each day, the service works out when every field will be ripe and dry, and assigns the machines again. Each farmer sees a narrowing arrival window, and the boss sees what each delay costs in grain.
+
+## Running it
+
+    stet build
+    BOSS_NAME=chief BOSS_PASSWORD='a long password' tmp/main
+
+Those two settings create the boss's account at the first start. `HOST` and `PORT` default to 127.0.0.1:8080, and `DATA`, the folder for its data, to `data`.
+
+In another shell:
+
+```sh
+url=http://127.0.0.1:8080
+first() { grep -o "\"$1\":\"[^\"]*\"" | head -n 1 | cut -d '"' -f 4; }
+boss="Authorization: Bearer $(curl -s $url/login --json '{"name":"chief","password":"a long password"}' | first token)"
+ann="Authorization: Bearer $(curl -s $url/join --json '{"name":"ann","password":"another long one"}' | first token)"
+
+station=$(curl -s $url/stations -H "$boss" --json '{"name":"Pratt",
+  "normals":[32,36,45,55,65,76,81,79,70,57,44,33]}' | first id)
+curl -s $url/machines -H "$boss" --json '{"name":"Red","acres_per_hour":14,"road_mph":20,
+  "place":{"latitude":34.15,"longitude":-99.3}}'
+
+farm=$(curl -s $url/farms -H "$ann" --json '{"name":"Home","station":"'$station'",
+  "place":{"latitude":37.64,"longitude":-98.74}}' | first id)
+curl -s $url/farms/$farm/fields -H "$ann" --json '{"name":"North","acres":320,"sown":"'$(date +%F)'",
+  "wheat":"spring","soil":"loam","bushels_per_acre":45}'
+
+# Rain is forecast for the day that the crew is due.
+due=$(curl -s $url/farms/$farm -H "$ann" | first arrival)
+curl -s $url/stations/$station/weather -H "$boss" --json '{"days":[{"date":"'$due'","low":60,"high":80,"rain":1.5}]}'
+curl -s $url/farms/$farm -H "$ann"
+curl -s $url/delays -H "$boss"
+```
+
+## The API
+Bodies are JSON, in degrees Fahrenheit, inches, acres, miles and bushels. A failure is `{"error": code, "message": text}`. Send an `Idempotency-Key` header with a write to make it safe to retry.
+
+| Route | Who | What |
+|-|-|-|
+| `POST /join`, `POST /login` | anyone | Takes `name` and `password`, and returns a bearer `token`. Whoever joins is a farmer. `POST /logout` ends the session. |
+| `GET /stations` | signed in | The weather stations. A farm names the one that stands for it. |
+| `POST /stations`, `PUT /stations/:id` | boss | `name`, and `normals`, the usual mean temperature of each of the 12 months. |
+| `POST /stations/:id/weather` | boss | `days`, each with `date`, `low`, `high` and `rain`. A future date is a forecast. |
+| `GET /stations/:id/weather` | signed in | What was entered, optionally `?from=` and `?through=` a date. |
+| `GET /machines`, `POST /machines` | boss | `name`, `acres_per_hour`, `road_mph`, `place` and optionally `available_from`. |
+| `PATCH /machines/:id`, `DELETE /machines/:id` | boss | Reports a road move (`place`, and `available_from` as the day it's ready there) or a breakdown (`available_from`), or retires the machine. |
+| `POST /farms` | signed in | Books a farm for one harvest: `name`, `station` and `place`. |
+| `GET /farms`, `GET /farms/:id` | its farmer, boss | The farm's record: `arrival`, `window`, `fields`, and `slips`, which are the broken windows and their causes, newest first. Pass `slips_next` as `?slips_from=` for older ones. |
+| `DELETE /farms/:id` | its farmer, boss | Cancels the booking, and removes its record. |
+| `POST /farms/:id/fields`, `PUT` or `DELETE /farms/:id/fields/:field_id` | its farmer, boss | `name`, `acres`, `sown`, `wheat` (`winter` or `spring`), `soil` (`sandy`, `loam` or `clay`), `bushels_per_acre` and optionally `degree_days`. |
+| `POST /farms/:id/fields/:field_id/cuts`, `DELETE …/cuts/:cut_id` | boss | Records or undoes a cut: `machine`, `date` and `acres`. |
+| `GET /schedule` | boss | Each machine's stops and road moves, and any acres that are unscheduled. |
+| `GET /losses` | boss | Each field's estimated loss under the current schedule, and the total. |
+| `GET /delays` | boss | Each revision that held fields up, with its cause and the loss that it added, newest first. Pass `next` as `?from=` for older ones. |
+| `GET /healthz` | anyone | Whether the server is up. |
+
+It holds up to 50 stations, 20 machines, 500 farms and 2,000 fields. At that size a change takes about half a second. A farmer may have 10 farms and make 600 changes an hour, a farm may have 40 fields, and a field 200 cuts.
+
+## How it predicts
+- **Ripeness.** A day's warmth is the mean of its low and high, each held between 32 and 86 °F, less 32. A crop is ripe on the morning after its warmth since sowing reaches 4,200 degree days for winter wheat, 3,300 for spring wheat, or the field's own `degree_days`. A day with no reading is dry, and has its month's normal temperature.
+- **Drying.** A field holds up to 2 inches of rain, and is too wet on a day when it has 0.05 or more, counting that day's rain. Each day it drains 0.40 on sand, 0.25 on loam or 0.15 on clay, and loses 0.01 more for every four degree days.
+- **Machines.** A working day has ten hours, for both driving and cutting. A trip is its miles north or south plus its miles east or west. Each machine takes a field that it can start on the earliest day. Among those it takes the one that it can start soonest, allowing half an hour for each day longer that a crop has been ripe. That's a rule of thumb, and may not give the least loss.
+- **Windows.** A window reaches a day either side of the arrival for each week to go, from one day up to 14. It's then only trimmed, until the arrival falls outside it. That adds a slip to the record, and the farm gets a new window.
+- **Loss.** An acre loses 0.25% of its yield for each day that it stands ripe.
+
+## What's proved, and what isn't
+Proved, for every input:
+- The scheduler books a field only on days that its outlook calls ripe and dry. On such a day the crop has had all of its warmth, and no more than a trace of rain falls. How long a field stays wet afterward, and that each field is given its own station's weather, are only tested.
+- A field's acres cut and acres remaining add up to its size, both as stored and in the record that's built for the farmer. The acres that the scheduler is given are all either booked once or left as unscheduled. That it's given the remaining acres, and books all that it can, is only tested.
+- Revising a farm makes a slip exactly when the arrival is outside the promised window. Otherwise the new window lies inside the old one. A window always holds the arrival. Finding the arrival, and naming the right cause, are only tested.
+- The code that shows a farm, its forecast or its slips can open them only for its farmer or the boss. That trusts sign-in. Only revising and the checks below can open them for anyone else.
+
+Checked on every change, which is refused if it breaks one:
+- A window only narrows unless a slip is saved with it, and a slip stays for as long as its farm is booked.
+- Only the boss changes weather, machines and cuts, and only its farmer or the boss changes a farm.
+- Any change to those comes with a revision.
+
+Only tested: that each machine's route can be driven and cut in the time that it has, the loss figures, and that acknowledged changes survive crashes and retries. Generated seasons are compared with a slow model, and generated requests search every route for leaks and panics.
