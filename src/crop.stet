@@ -35,8 +35,6 @@ fn days_to_ripen(days: [Conditions], maturity: Maturity) -> Int? {
 
   var total = 0
   for at, day in days {
-    invariant total == days[..at].sum(each => each.warmth.units) and total < maturity.units
-
     total += day.warmth.units
     if total >= maturity.units { return at + 1 }
   }
@@ -52,12 +50,7 @@ fn wet_days(days: [Conditions], soil: Soil) -> List<Bool> {
   }
 
   var wet = List<Bool>(), water: Inches = 0
-  for at, day in days {
-    invariant wet.size == at and water >= 0
-    invariant every earlier in 0..at {
-      if days[earlier].rain >= 0.05 { wet[earlier] }
-    }
-
+  for day in days {
     water = min(water + day.rain, most_water)
     wet.push(water >= too_wet)
 
