@@ -84,6 +84,12 @@ fn revise_farm(promised: Window?, prediction: Prediction, revision: Revision) ->
     slip.promised == promised and slip.trigger == revision.trigger
   }
 
+  // The farmer is told the predicted arrival, and always has a window that holds it.
+  claim result.0.arrival == prediction.arrival
+  claim if prediction.arrival is some(arrival) {
+    result.0.window is some(window) and window.first <= arrival.day <= window.last
+  }
+
   // With no slip, the farmer is never told to expect the crew on a day that had been ruled out.
   claim if result.1 is none and promised is some(before) {
     result.0.window is some(window) and before.first <= window.first and window.last <= before.last
