@@ -42,6 +42,40 @@ fn days_to_ripen(days: [Conditions], maturity: Maturity) -> Int? {
   none
 }
 
+// The water on a field as the day `at` begins, in hundredths of an inch. It has README.md's figures
+// and not the constants above, so that a slip in one of those is caught.
+spec fn water_left(days: [Conditions], soil: Soil, at: Int) -> Int {
+  claim result >= 0
+
+  if not (0 < at <= days.size) { return 0 }
+  drained = match soil {
+    :sandy => 40
+    :loam => 25
+    :clay => 15
+  }
+
+  held = min(water_left(days, soil, at - 1) + days[at - 1].rain.units, 200)
+  max(held - drained - days[at - 1].warmth.units / 40, 0)
+}
+
+spec fn is_dry(days: [Conditions], soil: Soil, at: Int) -> Bool {
+  0 <= at < days.size and water_left(days, soil, at) + days[at].rain.units < 5
+}
+
+// Whether a field that was sown on the first of these days can be cut on the day `at`.
+pub spec fn is_fit_to_cut(days: [Conditions], maturity: Maturity, soil: Soil, at: Int) -> Bool {
+  is_dry(days, soil, at) and days[..at].sum(day => day.warmth.units) >= maturity.units
+}
+
+// Whatever the soil and the warmth, a field isn't cut on the day of a shower, on the morning after
+// 0.6 inches of rain, or in the three days after 2 inches.
+pub proof fn no_field_is_cut_after_a_flood(days: [Conditions], soil: Soil, at: Int, later: Int) {
+  require 0 <= at <= later < days.size
+  claim if days[at].rain >= 0.05 and later == at { not is_dry(days, soil, later) }
+  claim if days[at].rain >= 0.6 and later <= at + 1 { not is_dry(days, soil, later) }
+  claim if days[at].rain >= 2 and later <= at + 3 { not is_dry(days, soil, later) }
+}
+
 // Returns whether the field is wet on each of these days. Rain counts from the start of its day.
 fn wet_days(days: [Conditions], soil: Soil) -> List<Bool> {
   claim result.size == days.size
@@ -49,8 +83,14 @@ fn wet_days(days: [Conditions], soil: Soil) -> List<Bool> {
     if days[at].rain >= 0.05 { result[at] }
   }
 
+  claim every at in 0..days.size { result[at] == not is_dry(days, soil, at) }
+
   var wet = List<Bool>(), water: Inches = 0
-  for day in days {
+  for done, day in days {
+    invariant water.units == water_left(days, soil, done)
+    invariant wet.size == done
+    invariant every at in 0..done { wet[at] == not is_dry(days, soil, at) }
+
     water = min(water + day.rain, most_water)
     wet.push(water >= too_wet)
 
@@ -74,6 +114,11 @@ pub fn outlook(sown: Day, maturity: Maturity, soil: Soil, days: [Conditions]) ->
     if is_ripe_and_dry(result, sown + at) {
       days[..at].sum(day => day.warmth.units) >= maturity.units and days[at].rain < 0.05
     }
+  }
+
+  // Nor is a field held back on any day when it's fit to cut.
+  claim every day: Int {
+    is_ripe_and_dry(result, day) == is_fit_to_cut(days, maturity, soil, day - sown)
   }
 
   ripe_on = days_to_ripen(days, maturity).map(count => sown + count)

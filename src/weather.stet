@@ -27,8 +27,23 @@ fn warmth_of(low: Fahrenheit, high: Fahrenheit) -> Warmth {
   DegreeDays.units((growing_low + growing_high - 2 * base_temperature) * 5)
 }
 
+// Twice the degree days that README.md gives for this low and high.
+spec fn half_degree_days(low: Int, high: Int) -> Int {
+  min(max(low, 32), 86) + min(max(high, 32), 86) - 64
+}
+
 // A day with no reading is taken to be dry, and as warm as is usual for its month.
 pub fn conditions_on(day: Day, reading: Reading?, normals: Normals) -> Conditions {
+  claim never panics
+  claim if reading is some(known) {
+    result.warmth.units == 5 * half_degree_days(known.low, known.high) and result.rain == known.rain
+  }
+
+  claim if reading is none {
+    usual = normals[calendar.date_of(day).month - 1]
+    result.warmth.units == 5 * half_degree_days(usual, usual) and result.rain == 0
+  }
+
   if reading is some(known) {
     return Conditions { warmth: warmth_of(known.low, known.high), rain: known.rain }
   }
