@@ -23,6 +23,13 @@ pub fn is_broken(promised: Window, arrival: Arrival?) -> Bool {
   not (arrival is some(expected) and promised.holds(expected.day))
 }
 
+// How far README.md says that a window reaches on either side of its arrival.
+pub spec fn reach(arrival: Arrival, today: Int) -> Int {
+  days_to_go = arrival.day - today
+  if arrival.is_actual { return 0 }
+  if days_to_go <= 7 { 1 } else if days_to_go > 91 { 14 } else { (days_to_go + 6) / 7 }
+}
+
 // Narrows a promise that still holds, or else makes a new one.
 pub fn next_window(promised: Window?, arrival: Arrival?, today: Day) -> Window? {
   claim (result is none) == (arrival is none)
@@ -37,6 +44,25 @@ pub fn next_window(promised: Window?, arrival: Arrival?, today: Day) -> Window? 
   // A farmer is never left with a vague window when the crew is close.
   claim if result is some(window) and arrival is some(expected) {
     window.last - window.first <= if expected.day <= today + 7 { 2 } else { 28 }
+  }
+
+  // It narrows by a day on each side for each week that passes, and closes once the crew has come.
+  claim if result is some(window) and arrival is some(expected) {
+    expected.day - reach(expected, today) <= window.first
+      and window.last <= expected.day + reach(expected, today)
+  }
+
+  // Nor is it tighter than that, which would make slips out of ordinary changes in the weather.
+  claim if result is some(window) and arrival is some(expected) {
+    every day in expected.day - reach(expected, today)..=expected.day + reach(expected, today) {
+      is_offered = if promised is some(before) and not is_broken(before, arrival) {
+        before.first <= day <= before.last
+      } else {
+        day >= today or day >= expected.day
+      }
+
+      (window.first <= day <= window.last) == is_offered
+    }
   }
 
   expected = try arrival
@@ -60,8 +86,38 @@ pub table Reason | text: Str {
   no_machine     | "No machine can get here in time, because of other work, road moves or time out of service."
 }
 
+// Whether the reason's text is true of a farm with these fields. Only one reason ever is.
+pub spec fn explains(
+  reason: Reason,
+  promised: Window,
+  arrival: Arrival?,
+  fields: [Outlook],
+  today: Int,
+) -> Bool {
+  is_early = arrival is some(expected) and expected.day < promised.first
+  is_waiting = not is_early and fields.size > 0
+  is_open = is_waiting and today <= promised.last
+  ripens = any field in fields { field.ripe_on is some(day) and day <= promised.last }
+  can_be_cut = any field in fields {
+    any day in max(promised.first, today)..=promised.last { crop.is_ripe_and_dry(field, day) }
+  }
+
+  match reason {
+    :sooner => is_early
+    :no_fields => not is_early and fields.size == 0
+    :missed => is_waiting and promised.last < today
+    :not_ripe => is_open and not ripens
+    :too_wet => is_open and ripens and not can_be_cut
+    :no_machine => is_open and can_be_cut
+  }
+}
+
 // Explains a broken promise, given the outlook for each of the farm's fields.
 pub fn reason_for(promised: Window, arrival: Arrival?, fields: [Outlook], today: Day) -> Reason {
+  claim every reason: Reason {
+    explains(reason, promised, arrival, fields, today) == (reason == result)
+  }
+
   // The weather is never blamed when a field could have been cut in what's left of the window.
   claim if result is :not_ripe | :too_wet {
     every field in fields {

@@ -84,6 +84,15 @@ fn revise_farm(promised: Window?, prediction: Prediction, revision: Revision) ->
     slip.promised == promised and slip.trigger == revision.trigger
   }
 
+  // The slip says when that was, where the arrival went, and what stands in the way.
+  claim if result.1 is some(slip) {
+    slip.at == revision.at
+      and slip.arrival == prediction.arrival?.day
+      and promise.explains(
+        slip.reason, slip.promised, prediction.arrival, prediction.outlooks, revision.today,
+      )
+  }
+
   // The farmer is told the predicted arrival, and always has a window that holds it.
   claim result.0.arrival == prediction.arrival
   claim if prediction.arrival is some(arrival) {
