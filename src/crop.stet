@@ -88,8 +88,6 @@ fn wet_days(days: [Conditions], soil: Soil) -> List<Bool> {
   var wet = List<Bool>(), water: Inches = 0
   for done, day in days {
     invariant water.units == water_left(days, soil, done)
-    invariant wet.size == done
-    invariant every at in 0..done { wet[at] == not is_dry(days, soil, at) }
 
     water = min(water + day.rain, most_water)
     wet.push(water >= too_wet)

@@ -48,3 +48,15 @@ test "a trip is as long as the trip back" (a: Place, b: Place) {
   expect miles_between(a.point(), b.point()) == miles_between(b.point(), a.point())
   expect miles_between(a.point(), a.point()) == 0
 }
+
+// The schedule's proof takes these distances on trust.
+test "no trip is shorter than the way that a crow flies" (a: Place, b: Place) {
+  (north_a, north_b) = (F64(a.latitude).to_radians(), F64(b.latitude).to_radians())
+  east = (F64(a.longitude) - F64(b.longitude)).to_radians()
+  haversine = ((north_a - north_b) / 2.0).sin().powi(2)
+    + north_a.cos() * north_b.cos() * (east / 2.0).sin().powi(2)
+  degrees = (2.0 * min(haversine, 1.0).sqrt().asin()).to_degrees()
+
+  // The margin is for rounding in this test's own arithmetic.
+  expect F64(miles_between(a.point(), b.point())) >= degrees * 69.0 - 0.001
+}

@@ -4,6 +4,7 @@
 // have none, so a long road move carries on the next morning.
 import ./calendar { Day }
 import ./crop { Outlook }
+import ./itinerary { Itinerary, Leg, Site }
 import ./roads { Miles, Point }
 
 pub const minutes_per_day = 600
@@ -69,7 +70,18 @@ fn Job.first_slot(self, rig: Rig, through: Int = Int.max_value()) -> Slot? {
 
 // Books the machine until the job or the day is done.
 fn Job.book(edit self, edit rig: Rig) {
-  claim @outlook == old @outlook and @acres == old @acres
+  proved require @unscheduled > 0
+  claim @outlook == old @outlook and @acres == old @acres and identical(@point, old @point)
+
+  // It adds one visit, which the machine can drive to from where it was, and leaves it there.
+  claim @visits.last() is some(visit)
+    and @visits == old @visits + [visit]
+    and visit.machine == rig.id
+    and visit.road_miles == roads.miles_between(old rig.point, @point)
+    and old rig.free_at + visit.road_minutes <= itinerary.start_of(visit)
+    and itinerary.has_enough_time(rig, visit)
+    and rig.free_at == itinerary.end_of(visit)
+  claim identical(rig, Rig { ..old rig, point: @point, free_at: rig.free_at })
 
   Slot { day, start_minute, road_miles, road_minutes } =
     @first_slot(rig) else panic("a job is only chosen if it has a slot")
@@ -103,6 +115,8 @@ fn rank_of(starts_at: Int, ripe_on: Int) -> (Int, Int) {
 // field while it could reach a dry one. Among those, it weighs the drive against how long the crop
 // has stood. A tie goes to the first in the list.
 fn choose(jobs: [Job], rig: Rig) -> Choice? {
+  claim if result is some(choice) { choice.job < jobs.size and jobs[choice.job].unscheduled > 0 }
+
   var best: Choice? = none
   for index, job in jobs {
     if job.unscheduled == 0 { continue }
@@ -144,18 +158,52 @@ fn release(edit intents: List<Intent>, rigs: [Rig], job: Size) {
   }
 }
 
+pub spec fn sites_of(jobs: [Job]) -> [Site] {
+  jobs.map(job => Site { point: job.point, visits: job.visits })
+}
+
+// They're the same fields, whatever has been booked.
+spec fn are_same_fields(jobs: [Job], before: [Job]) -> Bool {
+  jobs.size == before.size and every at, job in jobs {
+    job.outlook == before[at].outlook
+      and job.acres == before[at].acres
+      and identical(job.point, before[at].point)
+  }
+}
+
 // Books visits in order of their start, until no machine can get to any acre that's left.
 pub fn assign(edit jobs: List<Job>, take rigs: List<Rig>) {
-  claim jobs.size == (old jobs).size
-  claim every at in 0..jobs.size {
-    jobs[at].outlook == (old jobs)[at].outlook and jobs[at].acres == (old jobs)[at].acres
+  proved require every job in jobs { job.visits.is_empty() }
+  proved require every j in 0..rigs.size {
+    every i in 0..j { rigs[i].id != rigs[j].id }
   }
 
+  claim are_same_fields(jobs, old jobs)
+  claim itinerary.is_drivable(sites_of(jobs), old rigs)
+  claim itinerary.has_no_overlap(sites_of(jobs))
+  claim every job in jobs { itinerary.wait_for_machines(job.visits, old rigs) }
+
   var intents = rigs.map(rig => Intent.undecided(rig.free_at))
+  spec crew = rigs
+  spec var legs = List<Leg>()
   loop {
-    next = intents.find_min_by(intent => intent.not_before()) else return
+    invariant are_same_fields(jobs, old jobs) and intents.size == rigs.size
+    invariant every intent in intents {
+      if intent is :chosen(choice) { choice.job < jobs.size and jobs[choice.job].unscheduled > 0 }
+    }
+
+    // `legs` has what's been booked so far, and each machine stands at the end of its share.
+    invariant itinerary.is_itinerary_for(legs, sites_of(jobs), crew)
+    invariant itinerary.leads_to(legs, crew, rigs)
+    invariant every job in jobs {
+      itinerary.wait_for_machines(job.visits, crew) and itinerary.are_over(job.visits, rigs)
+    }
+
+    invariant itinerary.has_no_overlap(sites_of(jobs))
+
+    next = intents.find_min_by(intent => intent.not_before()) else break
     match intents[next] {
-      :idle => return
+      :idle => break
       :undecided(_) => {
         intents[next] = if choose(jobs, rigs[next]) is some(choice) {
           :chosen(choice)
@@ -165,9 +213,14 @@ pub fn assign(edit jobs: List<Job>, take rigs: List<Rig>) {
       }
       :chosen(choice) => {
         jobs[choice.job].book(edit rigs[next])
+        spec job = jobs[choice.job]
+        spec legs = legs
+          + [Leg { site: choice.job, point: job.point, visit: job.visits[job.visits.size - 1] }]
         intents[next] = :undecided(rigs[next].free_at)
         if jobs[choice.job].unscheduled == 0 { release(edit intents, rigs, choice.job) }
       }
     }
   }
+
+  proof itinerary.drivable_by(Itinerary { legs }, sites_of(jobs), crew)
 }

@@ -1,4 +1,4 @@
-import ./roads { Latitude, Place }
+import ./roads { Latitude, Longitude, Place }
 
 // A degree of latitude is 69 miles.
 fn point(latitude: Latitude) -> Point { Place { latitude, longitude: -98 }.point() }
@@ -76,21 +76,32 @@ test "acres that no machine can reach stay unscheduled" {
 type SomeDay = Int where 0 <= it < 20
 type Nearby = Int where 0 <= it <= 30
 type SomeAcres = Int where 0 <= it <= 3_000
-data SomeField { tenths: SomeAcres, ripe_on: SomeDay, north: Nearby, wet_on: [SomeDay; 4] }
-data SomeRig { rate: AcresPerHour, mph: Mph, north: Nearby, free_at: u16 }
+data Spot { north: Nearby, east: Nearby }
+data SomeField { tenths: SomeAcres, ripe_on: SomeDay, spot: Spot, wet_on: [SomeDay; 4] }
+data SomeRig { rate: AcresPerHour, mph: Mph, spot: Spot, free_at: u16 }
 
-fn latitude_at(north: Nearby) -> Latitude { Latitude.units(37_000_000 + north * 100_000) }
+fn Spot.point(self) -> Point {
+  Place {
+    latitude: Latitude.units(37_000_000 + @north * 100_000),
+    longitude: Longitude.units(-98_000_000 + @east * 100_000),
+  }.point()
+}
 
 fn jobs_from(fields: [SomeField]) -> List<Job> {
-  fields.map(it => field(Acres.units(it.tenths), it.ripe_on, latitude_at(it.north), it.wet_on))
+  fields.map(it => Job {
+    ..field(Acres.units(it.tenths), it.ripe_on, wet_on: it.wet_on),
+    point: it.spot.point(),
+  })
 }
 
 fn rigs_from(machines: [SomeRig]) -> List<Rig> {
   List.filled_by(machines.size, at => {
-    SomeRig { rate, mph, north, free_at } = machines[at]
+    SomeRig { rate, mph, spot, free_at } = machines[at]
     Rig {
-      ..combine("{at}", latitude_at(north), mph),
+      id: "{at}",
       acres_per_hour: rate,
+      road_mph: mph,
+      point: spot.point(),
       free_at: free_at % 3_000,
     }
   })
