@@ -104,6 +104,19 @@ fn wet_days(days: [Conditions], soil: Soil) -> List<Bool> {
 // ahead as we look, and `ripe_on` is none if the crop won't ripen by then.
 pub data Outlook { sown: Day, ripe_on: Int?, wet: List<Bool> }
 
+// The crop is ripe on the first morning by which it has had all of its warmth, if there's one.
+pub spec fn is_ripening_day(
+  ripe_on: Int?,
+  sown: Int,
+  days: [Conditions],
+  maturity: Maturity,
+) -> Bool {
+  day = ripe_on else return days.sum(each => each.warmth.units) < maturity.units
+  1 <= day - sown <= days.size
+    and days[..day - sown - 1].sum(each => each.warmth.units) < maturity.units
+    and maturity.units <= days[..day - sown].sum(each => each.warmth.units)
+}
+
 // `days` begins with the day of sowing.
 pub fn outlook(sown: Day, maturity: Maturity, soil: Soil, days: [Conditions]) -> Outlook {
   // On a day that's workable, the earlier days have given all the warmth that the crop needs, and
@@ -118,6 +131,8 @@ pub fn outlook(sown: Day, maturity: Maturity, soil: Soil, days: [Conditions]) ->
   claim every day: Int {
     is_ripe_and_dry(result, day) == is_fit_to_cut(days, maturity, soil, day - sown)
   }
+
+  claim is_ripening_day(result.ripe_on, sown, days, maturity)
 
   ripe_on = days_to_ripen(days, maturity).map(count => sown + count)
   Outlook { sown, ripe_on, wet: wet_days(days, soil) }

@@ -2,6 +2,7 @@
 import ./calendar { Day }
 import ./crop { Outlook }
 import ./field { Field }
+import ./forecast_rules { cut_among, cut_in_fields, cut_on_farms, first_field }
 import ./loss { Bushels }
 import ./promise { Arrival, Window }
 import ./schedule { Acres, Area, Job, minutes_per_day, Rig, Visit }
@@ -46,15 +47,30 @@ pub data Forecast { fields: List<FieldForecast>, arrival: Arrival?, window: Wind
 // One station's weather, from the day `first` to the horizon.
 data Series { first: Day, days: List<Conditions> }
 
+spec fn is_series_for(series: Series, state: State, id: Text, today: Day) -> Bool {
+  state.stations.row(id) is some(station)
+    and series.days
+      == forecast_rules.weather_from(state.readings, id, station.normals, series.first, today)
+}
+
 // Returns the weather at each station, from the earliest sowing on any of its farms.
 fn weather_by_station(state: State, farms: [Farm], today: Day) -> Map<Text, Series> {
+  claim every farm in farms {
+    result.get(farm.station) is some(series) and is_series_for(series, state, farm.station, today)
+  }
+
   var firsts = Map<Text, Day>(), all = Map<Text, Series>()
-  for farm in farms {
+  for done, farm in farms {
+    invariant every i in 0..done { firsts.has(farms[i].station) }
+
     edit first = firsts.get_or_insert(farm.station, today)
     for entry in farm.fields { first = min(first, entry.planting.sown) }
   }
 
   for id, first in firsts {
+    invariant every key, _ in firsts { _rest.has(key) or all.has(key) }
+    invariant every key, series in all { is_series_for(series, state, key, today) }
+
     station = state.stations.get(id) else panic("a farm's station is never removed")
     days = List.filled_by(today + horizon_days - first, offset => {
       weather.conditions_on(
@@ -70,13 +86,39 @@ fn weather_by_station(state: State, farms: [Farm], today: Day) -> Map<Text, Seri
   all
 }
 
+spec fn is_job_for(job: Job, state: State, farm: Farm, entry: Field, today: Day) -> Bool {
+  job.acres == entry.remaining
+    and identical(job.point, farm.place.point())
+    and forecast_rules.is_outlook_for(job.outlook, state, farm.station, entry.planting, today)
+}
+
+spec fn are_jobs_for(jobs: [Job], state: State, farms: [Farm], today: Day) -> Bool {
+  every i, farm in farms {
+    every k, entry in farm.fields {
+      jobs.get(first_field(farms, i) + k) is some(job)
+        and is_job_for(job, state, farm, entry, today)
+    }
+  }
+}
+
 // Returns a job for each field, farm by farm.
 fn jobs_for(state: State, farms: [Farm], today: Day) -> List<Job> {
+  claim result.size == first_field(farms, farms.size) and are_jobs_for(result, state, farms, today)
+  claim every job in result { job.visits.is_empty() }
+
   by_station = weather_by_station(state, farms, today)
   var jobs = List<Job>()
-  for farm in farms {
+  for i, farm in farms {
+    invariant jobs.size == first_field(farms, i) and are_jobs_for(jobs, state, farms[..i], today)
+
     series = by_station.get(farm.station) else panic("each farm's station has a series")
-    for entry in farm.fields {
+    spec earlier = jobs
+    for done, entry in farm.fields {
+      invariant jobs.size == earlier.size + done and are_jobs_for(jobs, state, farms[..i], today)
+      invariant every k in 0..done {
+        is_job_for(jobs[earlier.size + k], state, farm, farm.fields[k], today)
+      }
+
       planting = entry.planting
       days = series.days[planting.sown - series.first..]
       outlook = crop.outlook(planting.sown, planting.degree_days(), planting.soil, days)
@@ -87,17 +129,40 @@ fn jobs_for(state: State, farms: [Farm], today: Day) -> List<Job> {
   jobs
 }
 
-// Returns the machines, each with what's left of today after the cuts that it has made.
-fn rigs_for(state: State, farms: [Farm], today: Day) -> List<Rig> {
-  var cut_today = Map<Text, Acres>()
-  for farm in farms {
-    for entry in farm.fields {
-      for cut in entry.cuts {
-        if cut.day == today { cut_today.get_or_insert(cut.machine, 0) += cut.acres }
+// Returns the acres that each machine has cut on this day.
+fn acres_by_machine(farms: [Farm], day: Day) -> Map<Text, Acres> {
+  claim every id: Text {
+    (result.get(id) else 0).units == cut_on_farms(farms, id, day)
+  }
+
+  var totals = Map<Text, Acres>()
+  for i, farm in farms {
+    invariant every id: Text {
+      (totals.get(id) else 0).units == cut_on_farms(farms[..i], id, day)
+    }
+
+    for k, entry in farm.fields {
+      for n, cut in entry.cuts {
+        invariant every id: Text {
+          (totals.get(id) else 0).units
+            == cut_on_farms(farms[..i], id, day)
+              + cut_in_fields(farm.fields[..k], id, day)
+              + cut_among(entry.cuts[..n], id, day)
+        }
+
+        if cut.day == day { totals.get_or_insert(cut.machine, 0) += cut.acres }
       }
     }
   }
 
+  totals
+}
+
+// Returns the machines, each with what's left of today after the cuts that it has made.
+fn rigs_for(state: State, farms: [Farm], today: Day) -> List<Rig> {
+  claim forecast_rules.is_crew(result, state, farms, today)
+
+  cut_today = acres_by_machine(farms, today)
   state.machines.all().to_list().map(((id, machine)) => {
     Machine { acres_per_hour, road_mph, place, available_from, .. } = machine
     worked = schedule.cutting_minutes(cut_today.get(id) else 0, acres_per_hour)
@@ -117,22 +182,37 @@ fn arrival_at(farm: Farm, fields: [FieldForecast]) -> Arrival? {
   Arrival { day, is_actual: false }
 }
 
+// `jobs` has one for each of the farm's fields.
+fn Prediction.of(farm: Farm, jobs: [Job]) -> Prediction {
+  fields = List.filled_by(jobs.size, at => FieldForecast.of(farm.fields[at], jobs[at]))
+  Prediction { arrival: arrival_at(farm, fields), fields, outlooks: jobs.map(job => job.outlook) }
+}
+
 // Returns a prediction for each of `farms`.
 pub fn for_farms(state: State, farms: [Farm], today: Day) -> List<Prediction> {
+  claim result.size == farms.size
+  claim every i, farm in farms {
+    forecast_rules.is_prediction_for(result[i], state, farm, today)
+  }
+
   var jobs = jobs_for(state, farms, today)
   schedule.assign(edit jobs, rigs_for(state, farms, today))
+  prove are_jobs_for(jobs, state, farms, today)
+  prove every job in jobs {
+    every visit in job.visits { today <= visit.day }
+  }
 
   var predictions = List<Prediction>(), next_job = 0
-  for farm in farms {
-    var fields = List<FieldForecast>(), outlooks = List<Outlook>()
-    for entry in farm.fields {
-      job = jobs[next_job]
-      next_job += 1
-      outlooks.push(job.outlook)
-      fields.push(FieldForecast.of(entry, job))
+  for i, farm in farms {
+    invariant predictions.size == i and next_job == first_field(farms, i)
+    invariant every j in 0..i {
+      forecast_rules.is_prediction_for(predictions[j], state, farms[j], today)
     }
 
-    predictions.push(Prediction { arrival: arrival_at(farm, fields), fields, outlooks })
+    own = jobs[next_job..next_job + farm.fields.size]
+    prove every k, entry in farm.fields { is_job_for(own[k], state, farm, entry, today) }
+    predictions.push(Prediction.of(farm, own))
+    next_job += own.size
   }
 
   predictions

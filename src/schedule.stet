@@ -37,7 +37,7 @@ pub data Visit {
 
 // The uncut acres of one field, and the visits that are booked to cut them.
 pub type Job {
-  point: Point,
+  pub readonly point: Point,
   pub readonly outlook: Outlook,
   pub readonly acres: Area,
   pub readonly visits: List<Visit> = [],

@@ -1,0 +1,138 @@
+// What has to be true of a farm's forecast, in terms of what was entered. Only claims use this
+// module.
+import server/store
+import ./calendar { Day }
+import ./crop { Maturity, Outlook }
+import ./field { Cut, Field, Planting }
+import ./forecast { FieldForecast, Prediction }
+import ./schedule { Rig }
+import ./state { Farm, State }
+import ./weather { Conditions, Normals, Reading }
+
+// A station's weather on each day from `first` until two years from today.
+pub spec fn weather_from(
+  readings: store.Table<(Text, Day), Reading>,
+  station: Text,
+  normals: Normals,
+  first: Int,
+  today: Int,
+) -> [Conditions] {
+  range_list(first, today + 730).map(number => {
+    if Day.of(number) is some(day) {
+      weather.conditions_on(day, readings.row((station, day)), normals)
+    } else {
+      Conditions { warmth: 0, rain: 0 }
+    }
+  })
+}
+
+spec fn maturity_of(planting: Planting) -> Maturity {
+  if planting.maturity is some(own) { return own }
+  match planting.wheat {
+    :winter => 4_200
+    :spring => 3_300
+  }
+}
+
+// The outlook is the one for this crop and soil, at the farm's own station, since its own sowing.
+pub spec fn is_outlook_for(
+  outlook: Outlook,
+  state: State,
+  station: Text,
+  planting: Planting,
+  today: Int,
+) -> Bool {
+  normals = state.stations.row(station)?.normals else return false
+  days = weather_from(state.readings, station, normals, planting.sown, today)
+  crop.is_ripening_day(outlook.ripe_on, planting.sown, days, maturity_of(planting))
+    and every day: Int {
+      crop.is_ripe_and_dry(outlook, day)
+        == crop.is_fit_to_cut(days, maturity_of(planting), planting.soil, day - planting.sown)
+    }
+}
+
+// Each visit is today or later, on a day when this field is ripe and dry.
+pub spec fn waits_for_crop(
+  expected: FieldForecast,
+  state: State,
+  station: Text,
+  planting: Planting,
+  today: Int,
+) -> Bool {
+  normals = state.stations.row(station)?.normals else return false
+  days = weather_from(state.readings, station, normals, planting.sown, today)
+  crop.is_ripening_day(expected.ripe_on, planting.sown, days, maturity_of(planting))
+    and every visit in expected.visits {
+      today <= visit.day
+        and crop.is_fit_to_cut(
+          days,
+          maturity_of(planting),
+          planting.soil,
+          visit.day - planting.sown,
+        )
+    }
+}
+
+// It's this field's forecast, and each remaining acre is either planned once or unscheduled.
+pub spec fn accounts_for(expected: FieldForecast, entry: Field) -> Bool {
+  expected.id == entry.id
+    and expected.visits.sum(visit => visit.acres.units) + expected.unscheduled.units
+      == entry.remaining.units
+}
+
+// There's a forecast for each of the farm's fields, in the same order, which keeps rules 1 and 2.
+pub spec fn suit_fields(fields: [FieldForecast], state: State, farm: Farm, today: Int) -> Bool {
+  fields.size == farm.fields.size and every at, entry in farm.fields {
+    accounts_for(fields[at], entry)
+      and waits_for_crop(fields[at], state, farm.station, entry.planting, today)
+  }
+}
+
+pub spec fn are_outlooks_for(outlooks: [Outlook], state: State, farm: Farm, today: Int) -> Bool {
+  outlooks.size == farm.fields.size and every at, entry in farm.fields {
+    is_outlook_for(outlooks[at], state, farm.station, entry.planting, today)
+  }
+}
+
+pub spec fn is_prediction_for(predicted: Prediction, state: State, farm: Farm, today: Int) -> Bool {
+  suit_fields(predicted.fields, state, farm, today)
+    and are_outlooks_for(predicted.outlooks, state, farm, today)
+}
+
+// The tenths of an acre that one machine cut on one day.
+pub spec fn cut_among(cuts: [Cut], machine: Text, day: Int) -> Int {
+  claim result >= 0
+
+  cuts.sum(cut => if cut.machine == machine and cut.day == day { cut.acres.units } else { 0 })
+}
+
+pub spec fn cut_in_fields(fields: [Field], machine: Text, day: Int) -> Int {
+  claim result >= 0
+
+  fields.sum(entry => cut_among(entry.cuts, machine, day))
+}
+
+pub spec fn cut_on_farms(farms: [Farm], machine: Text, day: Int) -> Int {
+  claim result >= 0
+
+  farms.sum(farm => cut_in_fields(farm.fields, machine, day))
+}
+
+// These are the stored machines, each where it was last known to be. One is free once it's back in
+// service, and has spent as much of today's ten hours as today's cuts took.
+pub spec fn is_crew(rigs: [Rig], state: State, farms: [Farm], today: Int) -> Bool {
+  rigs.size == state.machines.entries().size and every at, rig in rigs {
+    (id, machine) = state.machines.entries()[at]
+    worked = min((cut_on_farms(farms, id, today) * 60).ceil_div(machine.acres_per_hour.units), 600)
+    rig.id == id
+      and rig.acres_per_hour == machine.acres_per_hour
+      and rig.road_mph == machine.road_mph
+      and identical(rig.point, machine.place.point())
+      and rig.free_at == max(machine.available_from * 600, today * 600 + worked)
+  }
+}
+
+// The index of this farm's first field, in a list of all farms' fields.
+pub spec fn first_field(farms: [Farm], at: Int) -> Int {
+  if 0 <= at <= farms.size { farms[..at].sum(farm => farm.fields.size) } else { 0 }
+}
