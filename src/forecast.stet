@@ -160,7 +160,7 @@ fn acres_by_machine(farms: [Farm], day: Day) -> Map<Text, Acres> {
 
 // Returns the machines, each with what's left of today after the cuts that it has made.
 fn rigs_for(state: State, farms: [Farm], today: Day) -> List<Rig> {
-  claim forecast_rules.is_crew(result, state, farms, today)
+  claim forecast_rules.is_crew(result, state.machines.entries(), farms, today)
 
   cut_today = acres_by_machine(farms, today)
   state.machines.all().to_list().map(((id, machine)) => {
@@ -176,9 +176,11 @@ fn rigs_for(state: State, farms: [Farm], today: Day) -> List<Rig> {
 
 // The day of the farm's first cut, or else of its first visit.
 fn arrival_at(farm: Farm, fields: [FieldForecast]) -> Arrival? {
+  claim forecast_rules.is_arrival_at(result, farm, fields)
+
   if farm.cuts().map(cut => cut.day).min() is some(day) { return Arrival { day, is_actual: true } }
 
-  day = try fields.filter_map(field => field.visits.first()?.day).min()
+  day = try fields.flat_map(field => field.visits.map(visit => visit.day)).min()
   Arrival { day, is_actual: false }
 }
 
@@ -195,8 +197,16 @@ pub fn for_farms(state: State, farms: [Farm], today: Day) -> List<Prediction> {
     forecast_rules.is_prediction_for(result[i], state, farm, today)
   }
 
+  claim forecast_rules.can_be_driven(
+    result.map(it => it.fields),
+    farms,
+    state.machines.entries(),
+    today,
+  )
+
   var jobs = jobs_for(state, farms, today)
-  schedule.assign(edit jobs, rigs_for(state, farms, today))
+  rigs = rigs_for(state, farms, today)
+  schedule.assign(edit jobs, rigs)
   prove are_jobs_for(jobs, state, farms, today)
   prove every job in jobs {
     every visit in job.visits { today <= visit.day }
@@ -208,6 +218,11 @@ pub fn for_farms(state: State, farms: [Farm], today: Day) -> List<Prediction> {
     invariant every j in 0..i {
       forecast_rules.is_prediction_for(predictions[j], state, farms[j], today)
     }
+
+    invariant identical(
+      forecast_rules.sites_on(farms[..i], predictions.map(it => it.fields)),
+      schedule.sites_of(jobs[..next_job]),
+    )
 
     own = jobs[next_job..next_job + farm.fields.size]
     prove every k, entry in farm.fields { is_job_for(own[k], state, farm, entry, today) }

@@ -5,8 +5,10 @@ import ./calendar { Day }
 import ./crop { Maturity, Outlook }
 import ./field { Cut, Field, Planting }
 import ./forecast { FieldForecast, Prediction }
+import ./itinerary { Site }
+import ./promise { Arrival }
 import ./schedule { Rig }
-import ./state { Farm, State }
+import ./state { Farm, Machine, State }
 import ./weather { Conditions, Normals, Reading }
 
 // A station's weather on each day from `first` until two years from today.
@@ -94,9 +96,33 @@ pub spec fn are_outlooks_for(outlooks: [Outlook], state: State, farm: Farm, toda
   }
 }
 
+// The arrival is the farm's earliest cut, or else its earliest visit, or else none.
+pub spec fn is_arrival_at(arrival: Arrival?, farm: Farm, fields: [FieldForecast]) -> Bool {
+  has_cuts = any entry in farm.fields { entry.cuts.size > 0 }
+  first = arrival
+    else return not has_cuts and every expected in fields { expected.visits.size == 0 }
+  if first.is_actual {
+    (any entry in farm.fields {
+      any cut in entry.cuts { cut.day == first.day }
+    })
+      and every entry in farm.fields {
+        every cut in entry.cuts { first.day <= cut.day }
+      }
+  } else {
+    not has_cuts
+      and (any expected in fields {
+        any visit in expected.visits { visit.day == first.day }
+      })
+      and every expected in fields {
+        every visit in expected.visits { first.day <= visit.day }
+      }
+  }
+}
+
 pub spec fn is_prediction_for(predicted: Prediction, state: State, farm: Farm, today: Int) -> Bool {
   suit_fields(predicted.fields, state, farm, today)
     and are_outlooks_for(predicted.outlooks, state, farm, today)
+    and is_arrival_at(predicted.arrival, farm, predicted.fields)
 }
 
 // The tenths of an acre that one machine cut on one day.
@@ -120,15 +146,36 @@ pub spec fn cut_on_farms(farms: [Farm], machine: Text, day: Int) -> Int {
 
 // These are the stored machines, each where it was last known to be. One is free once it's back in
 // service, and has spent as much of today's ten hours as today's cuts took.
-pub spec fn is_crew(rigs: [Rig], state: State, farms: [Farm], today: Int) -> Bool {
-  rigs.size == state.machines.entries().size and every at, rig in rigs {
-    (id, machine) = state.machines.entries()[at]
+pub spec fn is_crew(rigs: [Rig], machines: [(Text, Machine)], farms: [Farm], today: Int) -> Bool {
+  rigs.size == machines.size and every at, rig in rigs {
+    (id, machine) = machines[at]
     worked = min((cut_on_farms(farms, id, today) * 60).ceil_div(machine.acres_per_hour.units), 600)
     rig.id == id
       and rig.acres_per_hour == machine.acres_per_hour
       and rig.road_mph == machine.road_mph
       and identical(rig.point, machine.place.point())
       and rig.free_at == max(machine.available_from * 600, today * 600 + worked)
+  }
+}
+
+// Every field's place and visits. `planned` has the forecasts for each farm's fields.
+pub spec fn sites_on(farms: [Farm], planned: [List<FieldForecast>]) -> [Site] {
+  farm = farms.last() else return []
+  fields = planned.last() else return []
+  sites_on(farms[..farms.size - 1], planned[..planned.size - 1])
+    + fields.map(expected => Site { point: farm.place.point(), visits: expected.visits })
+}
+
+// Rule 5, for these machines as they stand today.
+pub spec fn can_be_driven(
+  planned: [List<FieldForecast>],
+  farms: [Farm],
+  machines: [(Text, Machine)],
+  today: Int,
+) -> Bool {
+  sites = sites_on(farms, planned)
+  itinerary.has_no_overlap(sites) and any rigs: List<Rig> {
+    is_crew(rigs, machines, farms, today) and itinerary.is_drivable(sites, rigs)
   }
 }
 
