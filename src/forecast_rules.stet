@@ -10,6 +10,7 @@ import ./promise { Arrival }
 import ./schedule { Rig }
 import ./state { Farm, Machine, State }
 import ./weather { Conditions, Normals, Reading }
+import ./loss
 
 // A station's weather on each day from `first` until two years from today.
 pub spec fn weather_from(
@@ -82,10 +83,28 @@ pub spec fn accounts_for(expected: FieldForecast, entry: Field) -> Bool {
       == entry.remaining.units
 }
 
-// There's a forecast for each of the farm's fields, in the same order, which keeps rules 1 and 2.
+// The field is done on the day of its last cut or visit, and loses what that timing costs.
+spec fn counts_the_cost(expected: FieldForecast, entry: Field) -> Bool {
+  days = entry.cuts.map(cut => cut.day) + expected.visits.map(visit => visit.day)
+  is_last_day = if expected.done_on is some(last) {
+    expected.unscheduled == 0 and days.has(last) and every day in days { day <= last }
+  } else {
+    expected.unscheduled > 0
+  }
+
+  is_last_day
+    and expected.whole_crop.units == entry.acres.units * entry.planting.bushels_per_acre
+    and loss.is_estimate(
+      expected.loss, entry, expected.ripe_on, expected.visits, expected.unscheduled,
+    )
+}
+
+// There's a forecast for each of the farm's fields, in the same order, and it's right for that
+// field.
 pub spec fn suit_fields(fields: [FieldForecast], state: State, farm: Farm, today: Int) -> Bool {
   fields.size == farm.fields.size and every at, entry in farm.fields {
     accounts_for(fields[at], entry)
+      and counts_the_cost(fields[at], entry)
       and waits_for_crop(fields[at], state, farm.station, entry.planting, today)
   }
 }

@@ -1,15 +1,12 @@
 // The grain that's lost while a ripe crop stands uncut.
 import ./calendar { Day }
 import ./field { Field }
-import ./schedule { Acres, Visit }
+import ./schedule { Area, Visit }
 
 pub type Bushels = Decimal(1)
 
 // A ripe crop loses a quarter of a percent each day, so nothing is left after this long.
 const days_to_lose_all = 400
-
-// Acres that are cut on one day. `day` is none if they aren't scheduled at all.
-data Portion { acres: Acres, day: Day? }
 
 fn days_lost(ripe_on: Day, cut_on: Day?) -> Int {
   claim 0 <= result <= days_to_lose_all
@@ -28,14 +25,61 @@ pub fn whole_crop(entry: Field) -> Bushels {
   Bushels.units(entry.acres.units * entry.planting.bushels_per_acre)
 }
 
+// The days, up to 400, that a crop stands ripe before it's cut.
+spec fn days_standing(ripe_on: Int, cut_on: Int) -> Int {
+  claim 0 <= result <= 400
+
+  min(max(cut_on - ripe_on, 0), 400)
+}
+
+spec fn acre_days_lost(entry: Field, ripe_on: Int, visits: [Visit], unscheduled: Area) -> Int {
+  entry.cuts.sum(cut => cut.acres.units * days_standing(ripe_on, cut.day))
+    + visits.sum(visit => visit.acres.units * days_standing(ripe_on, visit.day))
+    + unscheduled.units * 400
+}
+
+// Each acre loses a 400th of its yield for each day that it stands, and all of it if it's never
+// cut. The total is rounded to the nearest tenth of a bushel.
+pub spec fn is_estimate(
+  lost: Bushels,
+  entry: Field,
+  ripe_on: Day?,
+  visits: [Visit],
+  unscheduled: Area,
+) -> Bool {
+  ripe = ripe_on else return lost == 0
+  acre_days = acre_days_lost(entry, ripe, visits, unscheduled)
+  lost.units == (acre_days * entry.planting.bushels_per_acre + 200) / 400
+}
+
+proof fn share_is_at_most_all(acre_days: Int, acres: Int, bushels_per_acre: Int) {
+  claim if acre_days <= 400 * acres and bushels_per_acre >= 0 {
+    (acre_days * bushels_per_acre + 200) / 400 <= max(acres * bushels_per_acre, 0)
+  }
+}
+
 // Covers the whole field: the acres that were cut, those that will be, and those that won't.
-pub fn estimate(entry: Field, ripe_on: Day?, visits: [Visit], unscheduled: Acres) -> Bushels {
+pub fn estimate(entry: Field, ripe_on: Day?, visits: [Visit], unscheduled: Area) -> Bushels {
+  claim is_estimate(result, entry, ripe_on, visits, unscheduled)
+
+  // A field never gains grain by waiting, or loses more than it grew.
+  claim if visits.sum(visit => visit.acres.units) + unscheduled.units == entry.remaining.units {
+    0 <= result.units <= entry.acres.units * entry.planting.bushels_per_acre
+  }
+
   ripe = ripe_on else return 0
-  portions = entry.cuts.map(cut => Portion { acres: cut.acres, day: cut.day })
-    + visits.map(visit => Portion { acres: visit.acres, day: visit.day })
-    + [Portion { acres: unscheduled, day: none }]
 
   // Rounding comes last, so that the answer doesn't depend on how a day's work is split.
-  acre_days = portions.sum(portion => portion.acres.units * days_lost(ripe, portion.day))
+  acre_days = entry.cuts.sum(cut => cut.acres.units * days_lost(ripe, cut.day))
+    + visits.sum(visit => visit.acres.units * days_lost(ripe, visit.day))
+    + unscheduled.units * days_lost(ripe, none)
+  prove acre_days == acre_days_lost(entry, ripe, visits, unscheduled)
+  prove 0
+    <= acre_days
+    <= 400 * (
+      entry.cuts.sum(cut => cut.acres.units) + visits.sum(visit => visit.acres.units)
+        + unscheduled.units
+    )
+  proof share_is_at_most_all(acre_days, entry.acres.units, entry.planting.bushels_per_acre)
   Bushels.units(acre_days * entry.planting.bushels_per_acre).div(days_to_lose_all, :half_up)
 }
