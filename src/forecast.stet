@@ -2,7 +2,7 @@
 import ./calendar { Day }
 import ./crop { Outlook }
 import ./field { Field }
-import ./forecast_rules { cut_among, cut_in_fields, cut_on_farms, first_field }
+import ./forecast_rules { climate_in, cut_among, cut_in_fields, cut_on_farms, first_field }
 import ./loss { Bushels }
 import ./promise { Arrival, Window }
 import ./schedule { Acres, Area, Job, minutes_per_day, Rig, Visit }
@@ -49,8 +49,13 @@ data Series { first: Day, days: List<Conditions> }
 
 spec fn is_series_for(series: Series, state: State, id: Text, today: Day) -> Bool {
   state.stations.row(id) is some(station)
-    and series.days
-      == forecast_rules.weather_from(state.readings, id, station.normals, series.first, today)
+    and series.days == forecast_rules.weather_from(
+      state.readings.contents(),
+      id,
+      station.normals,
+      series.first,
+      today,
+    )
 }
 
 // Returns the weather at each station, from the earliest sowing on any of its farms.
@@ -89,7 +94,13 @@ fn weather_by_station(state: State, farms: [Farm], today: Day) -> Map<Text, Seri
 spec fn is_job_for(job: Job, state: State, farm: Farm, entry: Field, today: Day) -> Bool {
   job.acres == entry.remaining
     and identical(job.point, farm.place.point())
-    and forecast_rules.is_outlook_for(job.outlook, state, farm.station, entry.planting, today)
+    and forecast_rules.is_outlook_for(
+      job.outlook,
+      climate_in(state),
+      farm.station,
+      entry.planting,
+      today,
+    )
 }
 
 spec fn are_jobs_for(jobs: [Job], state: State, farms: [Farm], today: Day) -> Bool {
@@ -194,7 +205,7 @@ fn Prediction.of(farm: Farm, jobs: [Job]) -> Prediction {
 pub fn for_farms(state: State, farms: [Farm], today: Day) -> List<Prediction> {
   claim result.size == farms.size
   claim every i, farm in farms {
-    forecast_rules.is_prediction_for(result[i], state, farm, today)
+    forecast_rules.is_prediction_for(result[i], climate_in(state), farm, today)
   }
 
   claim forecast_rules.can_be_driven(
@@ -216,7 +227,7 @@ pub fn for_farms(state: State, farms: [Farm], today: Day) -> List<Prediction> {
   for i, farm in farms {
     invariant predictions.size == i and next_job == first_field(farms, i)
     invariant every j in 0..i {
-      forecast_rules.is_prediction_for(predictions[j], state, farms[j], today)
+      forecast_rules.is_prediction_for(predictions[j], climate_in(state), farms[j], today)
     }
 
     invariant identical(

@@ -1,6 +1,5 @@
 // What has to be true of a farm's forecast, in terms of what was entered. Only claims use this
 // module.
-import server/store
 import ./calendar { Day }
 import ./crop { Maturity, Outlook }
 import ./field { Cut, Field, Planting }
@@ -8,13 +7,20 @@ import ./forecast { FieldForecast, Prediction }
 import ./itinerary { Site }
 import ./promise { Arrival }
 import ./schedule { Rig }
-import ./state { Farm, Machine, State }
+import ./state { Farm, Machine, State, Station }
 import ./weather { Conditions, Normals, Reading }
 import ./loss
 
+// All that the boss has entered about the weather.
+pub spec data Climate { stations: SpecMap<Text, Station>, readings: SpecMap<(Text, Day), Reading> }
+
+pub spec fn climate_in(state: State) -> Climate {
+  Climate { stations: state.stations.contents(), readings: state.readings.contents() }
+}
+
 // A station's weather on each day from `first` until two years from today.
 pub spec fn weather_from(
-  readings: store.Table<(Text, Day), Reading>,
+  readings: SpecMap<(Text, Day), Reading>,
   station: Text,
   normals: Normals,
   first: Int,
@@ -22,7 +28,7 @@ pub spec fn weather_from(
 ) -> [Conditions] {
   range_list(first, today + 730).map(number => {
     if Day.of(number) is some(day) {
-      weather.conditions_on(day, readings.row((station, day)), normals)
+      weather.conditions_on(day, readings.get((station, day)), normals)
     } else {
       Conditions { warmth: 0, rain: 0 }
     }
@@ -40,13 +46,13 @@ spec fn maturity_of(planting: Planting) -> Maturity {
 // The outlook is the one for this crop and soil, at the farm's own station, since its own sowing.
 pub spec fn is_outlook_for(
   outlook: Outlook,
-  state: State,
+  climate: Climate,
   station: Text,
   planting: Planting,
   today: Int,
 ) -> Bool {
-  normals = state.stations.row(station)?.normals else return false
-  days = weather_from(state.readings, station, normals, planting.sown, today)
+  normals = climate.stations.get(station)?.normals else return false
+  days = weather_from(climate.readings, station, normals, planting.sown, today)
   crop.is_ripening_day(outlook.ripe_on, planting.sown, days, maturity_of(planting))
     and every day: Int {
       crop.is_ripe_and_dry(outlook, day)
@@ -57,13 +63,13 @@ pub spec fn is_outlook_for(
 // Each visit is today or later, on a day when this field is ripe and dry.
 pub spec fn waits_for_crop(
   expected: FieldForecast,
-  state: State,
+  climate: Climate,
   station: Text,
   planting: Planting,
   today: Int,
 ) -> Bool {
-  normals = state.stations.row(station)?.normals else return false
-  days = weather_from(state.readings, station, normals, planting.sown, today)
+  normals = climate.stations.get(station)?.normals else return false
+  days = weather_from(climate.readings, station, normals, planting.sown, today)
   crop.is_ripening_day(expected.ripe_on, planting.sown, days, maturity_of(planting))
     and every visit in expected.visits {
       today <= visit.day
@@ -101,17 +107,22 @@ spec fn counts_the_cost(expected: FieldForecast, entry: Field) -> Bool {
 
 // There's a forecast for each of the farm's fields, in the same order, and it's right for that
 // field.
-pub spec fn suit_fields(fields: [FieldForecast], state: State, farm: Farm, today: Int) -> Bool {
+pub spec fn suit_fields(fields: [FieldForecast], climate: Climate, farm: Farm, today: Int) -> Bool {
   fields.size == farm.fields.size and every at, entry in farm.fields {
     accounts_for(fields[at], entry)
       and counts_the_cost(fields[at], entry)
-      and waits_for_crop(fields[at], state, farm.station, entry.planting, today)
+      and waits_for_crop(fields[at], climate, farm.station, entry.planting, today)
   }
 }
 
-pub spec fn are_outlooks_for(outlooks: [Outlook], state: State, farm: Farm, today: Int) -> Bool {
+pub spec fn are_outlooks_for(
+  outlooks: [Outlook],
+  climate: Climate,
+  farm: Farm,
+  today: Int,
+) -> Bool {
   outlooks.size == farm.fields.size and every at, entry in farm.fields {
-    is_outlook_for(outlooks[at], state, farm.station, entry.planting, today)
+    is_outlook_for(outlooks[at], climate, farm.station, entry.planting, today)
   }
 }
 
@@ -138,9 +149,14 @@ pub spec fn is_arrival_at(arrival: Arrival?, farm: Farm, fields: [FieldForecast]
   }
 }
 
-pub spec fn is_prediction_for(predicted: Prediction, state: State, farm: Farm, today: Int) -> Bool {
-  suit_fields(predicted.fields, state, farm, today)
-    and are_outlooks_for(predicted.outlooks, state, farm, today)
+pub spec fn is_prediction_for(
+  predicted: Prediction,
+  climate: Climate,
+  farm: Farm,
+  today: Int,
+) -> Bool {
+  suit_fields(predicted.fields, climate, farm, today)
+    and are_outlooks_for(predicted.outlooks, climate, farm, today)
     and is_arrival_at(predicted.arrival, farm, predicted.fields)
 }
 

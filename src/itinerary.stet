@@ -44,8 +44,7 @@ spec fn can_follow(rig: Rig, legs: [Leg]) -> Bool {
   from = whereabouts(rig, earlier)
   can_follow(rig, earlier)
     and has_enough_time(rig, last.visit)
-    and roads.miles_between(from.point, last.point) returns _
-    and last.visit.road_miles == roads.miles_between(from.point, last.point)
+    and roads.measure(from.point, last.point) == last.visit.road_miles
     and from.free_at + last.visit.road_minutes <= start_of(last.visit)
 }
 

@@ -52,12 +52,6 @@ pub spec fn is_estimate(
   lost.units == (acre_days * entry.planting.bushels_per_acre + 200) / 400
 }
 
-proof fn share_is_at_most_all(acre_days: Int, acres: Int, bushels_per_acre: Int) {
-  claim if acre_days <= 400 * acres and bushels_per_acre >= 0 {
-    (acre_days * bushels_per_acre + 200) / 400 <= max(acres * bushels_per_acre, 0)
-  }
-}
-
 // Covers the whole field: the acres that were cut, those that will be, and those that won't.
 pub fn estimate(entry: Field, ripe_on: Day?, visits: [Visit], unscheduled: Area) -> Bushels {
   claim is_estimate(result, entry, ripe_on, visits, unscheduled)
@@ -80,6 +74,5 @@ pub fn estimate(entry: Field, ripe_on: Day?, visits: [Visit], unscheduled: Area)
       entry.cuts.sum(cut => cut.acres.units) + visits.sum(visit => visit.acres.units)
         + unscheduled.units
     )
-  proof share_is_at_most_all(acre_days, entry.acres.units, entry.planting.bushels_per_acre)
   Bushels.units(acre_days * entry.planting.bushels_per_acre).div(days_to_lose_all, :half_up)
 }

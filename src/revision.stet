@@ -9,7 +9,9 @@ import ./calendar { Day }
 import ./cause { Slip, Trigger }
 import ./delay { Delay, FieldDelay }
 import ./forecast { Forecast, Prediction }
+import ./forecast_rules
 import ./promise { Window }
+import ./record_rules { inside }
 import ./state { database, State }
 
 // Every edit to the weather, a machine or a farm goes through here.
@@ -19,6 +21,8 @@ pub fn apply(
   trigger: Trigger,
   change: fn(edit State) fails error.Error,
 ) {
+  claim if succeeds { record_rules.is_up_to_date(state) }
+
   // The daily revision may be late, and this change mustn't be blamed for what the calendar did.
   catch_up(edit state, edit tx)
   change(edit state)
@@ -26,6 +30,9 @@ pub fn apply(
 }
 
 fn catch_up(edit state: State, edit tx: Tx) {
+  claim if record_rules.is_up_to_date(old state) { record_rules.is_up_to_date(state) }
+  claim state.revised_on == calendar.day_at(tx.now)
+
   if state.revised_on != calendar.day_at(tx.now) { revise(edit state, tx.now, :new_day) }
 }
 
@@ -36,11 +43,23 @@ pub fn revise_daily(edit router: http.Router<Text>) {
   })
 }
 
+// Nothing that a farmer or the boss entered is different.
+spec fn have_same_entries(a: State, b: State) -> Bool {
+  identical(a.stations, b.stations)
+    and identical(a.readings, b.readings)
+    and identical(a.machines, b.machines)
+    and identical(a.farms, b.farms)
+}
+
 data Revision { number: Int, at: Moment, today: Day, trigger: Trigger }
 
 // The schedule depends on every farm, so this reads them all, whoever the change is for. It returns
 // nothing, so that a route can't use it to show one.
 pub fn revise(edit state: State, now: Moment, trigger: Trigger) {
+  claim record_rules.is_up_to_date(state) and state.revised_on == calendar.day_at(now)
+  claim state.revisions == old state.revisions + 1
+  claim have_same_entries(state, old state)
+
   state.revisions += 1
   revision = Revision { number: state.revisions, at: now, today: calendar.day_at(now), trigger }
   state.revised_on = revision.today
@@ -50,27 +69,72 @@ pub fn revise(edit state: State, now: Moment, trigger: Trigger) {
   })
 
   var held_up = List<FieldDelay>()
-  for at, prediction in forecast.for_farms(state, farms, revision.today) {
+  predictions = forecast.for_farms(state, farms, revision.today)
+  prove rows == state.farms.entries()
+
+  prove farms == record_rules.farms_in(rows)
+  for at, prediction in predictions {
+    invariant every i in 0..at {
+      is_saved(predictions[i], state.forecasts.row(rows[i].0), rows[i].1.owner, revision.today)
+    }
+
     (id, stored) = rows[at]
-    previous = state.forecasts.get(id).map(row => {
-      copy (row.read(private_rows.read_as(row.owner)) else panic("its owner can read a row"))
-    })
-
-    (latest, slip) = revise_farm(previous?.window, prediction, revision)
-    if slip is some(record) {
-      state.slips.insert((id, revision.number), Private(stored.owner, record))
-    }
-
-    if previous is some(before) {
-      held_up.append(delay.between(id, before.fields, latest.fields))
-    }
-
-    if previous != latest { state.forecasts.put(id, Private(stored.owner, latest)) }
+    held_up.append(save(edit state, id, stored.owner, prediction, revision))
   }
 
   if not held_up.is_empty() {
     state.delays.insert(revision.number, Delay { at: now, trigger, fields: held_up })
   }
+
+  prove record_rules.plans_for(rows, state.forecasts.contents()) == predictions.map(it => it.fields)
+  prove every (id, stored) in rows {
+    record_rules.is_forecast_for(
+      state.forecasts.row(id),
+      stored,
+      forecast_rules.climate_in(state),
+      revision.today,
+    )
+  }
+}
+
+spec fn is_saved(prediction: Prediction, row: Private<Forecast>?, owner: Text, today: Day) -> Bool {
+  row is some(stored)
+    and stored.owner == owner
+    and inside(stored).fields == prediction.fields
+    and inside(stored).arrival == prediction.arrival
+    and record_rules.is_window_for(inside(stored).window, prediction.arrival, today)
+}
+
+// Saves one farm's new forecast and any slip, and returns the fields that were held up.
+fn save(
+  edit state: State,
+  id: Text,
+  owner: Text,
+  prediction: Prediction,
+  revision: Revision,
+) -> List<FieldDelay> {
+  claim is_saved(prediction, state.forecasts.row(id), owner, revision.today)
+  claim state.forecasts.differs_only_at(old state.forecasts, id)
+  claim identical(state, State { ..old state, forecasts: state.forecasts, slips: state.slips })
+
+  saved = state.forecasts.get(id)
+  previous = saved.map(row => {
+    copy (row.read(private_rows.read_as(row.owner)) else panic("its owner can read a row"))
+  })
+
+  (latest, slip) = revise_farm(previous?.window, prediction, revision)
+  if slip is some(record) {
+    state.slips.insert((id, revision.number), Private(owner, record))
+  }
+
+  held_up = if previous is some(before) {
+    delay.between(id, before.fields, latest.fields)
+  } else {
+    []
+  }
+
+  if previous != latest or saved?.owner != owner { state.forecasts.put(id, Private(owner, latest)) }
+  held_up
 }
 
 // Returns the farm's new forecast, and what to add to its record.
@@ -98,6 +162,9 @@ fn revise_farm(promised: Window?, prediction: Prediction, revision: Revision) ->
   claim if prediction.arrival is some(arrival) {
     result.0.window is some(window) and window.first <= arrival.day <= window.last
   }
+
+  claim result.0.fields == prediction.fields
+  claim record_rules.is_window_for(result.0.window, prediction.arrival, revision.today)
 
   // With no slip, the farmer is never told to expect the crew on a day that had been ruled out.
   claim if result.1 is none and promised is some(before) {

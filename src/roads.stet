@@ -24,13 +24,20 @@ pub fn Place.point(self) -> Point {
 
 pub type Miles = Int where 0 <= it <= 25_000
 
-// A part of a mile counts as a whole one, so that no move is free.
 pub fn miles_between(from: Point, to: Point) -> Miles {
+  measure(from, to) else panic("no two places are further apart")
+}
+
+// A part of a mile counts as a whole one, so that no move is free. The panic is left to the caller,
+// because the proof in `State.rules` can only use a function that always returns.
+pub fn measure(from: Point, to: Point) -> Miles? {
+  claim never panics
+
   apart = (from.longitude - to.longitude).abs()
   degrees_east = if apart > 180.0 { 360.0 - apart } else { apart }
   east = degrees_east * (from.miles_per_degree_east + to.miles_per_degree_east) / 2.0
   north = (from.miles_north - to.miles_north).abs()
-  (east + north).ceil().to_int(0, 25_000) else panic("no two places are further apart")
+  (east + north).ceil().to_int(0, 25_000)
 }
 
 fn miles(from: (Latitude, Longitude), to: (Latitude, Longitude)) -> Miles {

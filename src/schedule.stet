@@ -77,7 +77,7 @@ fn Job.book(edit self, edit rig: Rig) {
   claim @visits.last() is some(visit)
     and @visits == old @visits + [visit]
     and visit.machine == rig.id
-    and visit.road_miles == roads.miles_between(old rig.point, @point)
+    and roads.measure(old rig.point, @point) == visit.road_miles
     and old rig.free_at + visit.road_minutes <= itinerary.start_of(visit)
     and itinerary.has_enough_time(rig, visit)
     and rig.free_at == itinerary.end_of(visit)
@@ -187,7 +187,6 @@ pub fn assign(edit jobs: List<Job>, take rigs: List<Rig>) {
   spec crew = rigs
   spec var legs = List<Leg>()
   loop {
-    invariant are_same_fields(jobs, old jobs) and intents.size == rigs.size
     invariant every intent in intents {
       if intent is :chosen(choice) { choice.job < jobs.size and jobs[choice.job].unscheduled > 0 }
     }
@@ -221,6 +220,4 @@ pub fn assign(edit jobs: List<Job>, take rigs: List<Rig>) {
       }
     }
   }
-
-  proof itinerary.drivable_by(Itinerary { legs }, sites_of(jobs), crew)
 }

@@ -7,6 +7,7 @@ import ./cause { Slip }
 import ./delay { Delay }
 import ./field { Cut, Field }
 import ./forecast { Forecast }
+import ./record_rules
 import ./roads { Place }
 import ./schedule { AcresPerHour, Mph }
 import ./weather { Normals, Reading }
@@ -163,5 +164,11 @@ pub State is saved_state.Stored {
       farms.sum_by(it => it.field_count, 0) <= 2_000,
       message: "The crew is fully booked.",
     )
+
+    // No route or job can leave a forecast that's out of step with what has been entered. This is
+    // only proved, and never runs.
+    if not tx.skips_proof {
+      proved require if record_rules.is_up_to_date(before) { record_rules.is_up_to_date(after) }
+    }
   }
 }
