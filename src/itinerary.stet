@@ -120,8 +120,3 @@ pub spec fn are_over(visits: [Visit], rigs: [Rig]) -> Bool {
     }
   }
 }
-
-pub proof fn drivable_by(plan: Itinerary, sites: [Site], rigs: [Rig]) {
-  require is_itinerary_for(plan.legs, sites, rigs), every rig in rigs { can_follow(rig, plan.legs) }
-  claim is_drivable(sites, rigs)
-}

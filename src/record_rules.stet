@@ -73,3 +73,53 @@ pub spec fn is_up_to_date(state: State) -> Bool {
 }
 
 pub proof fn a_new_server_is_up_to_date() { claim is_up_to_date(State {}) }
+
+// What one revision did to one farm. `slip` is the row under that revision's number.
+pub spec data Change {
+  before: Private<Forecast>?,
+  after: Private<Forecast>?,
+  had_slip: Bool,
+  slip: Private<Slip>?,
+}
+
+pub spec fn change_to(id: Text, before: State, after: State) -> Change {
+  Change {
+    before: before.forecasts.row(id),
+    after: after.forecasts.row(id),
+    had_slip: before.slips.row((id, after.revisions)) is not none,
+    slip: after.slips.row((id, after.revisions)),
+  }
+}
+
+// Rules 3 and 4. If the arrival has left the promised window, the farmer has a slip that says when,
+// what set it off and what stands in the way. Otherwise no slip is added, and the window only
+// narrows.
+pub spec fn keeps_promise(
+  change: Change,
+  owner: Text,
+  outlooks: [Outlook],
+  now: Moment,
+  today: Int,
+  trigger: Trigger,
+) -> Bool {
+  row = change.after else return false
+  told = inside(row)
+  adds_no_slip = (change.slip is not none) == change.had_slip
+  old_row = change.before else return adds_no_slip
+  promised = inside(old_row).window else return adds_no_slip
+  if told.arrival is some(arrival) and promised.first <= arrival.day <= promised.last {
+    return adds_no_slip
+      and told.window is some(window)
+      and promised.first <= window.first
+      and window.last <= promised.last
+  }
+
+  saved = change.slip else return false
+  slip = inside(saved)
+  saved.owner == owner
+    and slip.at == now
+    and slip.promised == promised
+    and slip.arrival == told.arrival?.day
+    and slip.trigger == trigger
+    and promise.explains(slip.reason, promised, told.arrival, outlooks, today)
+}

@@ -7,11 +7,12 @@ import server/private_rows { Private }
 import server/saved_state { Tx }
 import ./calendar { Day }
 import ./cause { Slip, Trigger }
+import ./crop { Outlook }
 import ./delay { Delay, FieldDelay }
 import ./forecast { Forecast, Prediction }
 import ./forecast_rules
 import ./promise { Window }
-import ./record_rules { inside }
+import ./record_rules { change_to, inside }
 import ./state { database, State }
 
 // Every edit to the weather, a machine or a farm goes through here.
@@ -60,6 +61,26 @@ pub fn revise(edit state: State, now: Moment, trigger: Trigger) {
   claim state.revisions == old state.revisions + 1
   claim have_same_entries(state, old state)
 
+  // A slip's reason is judged by the outlooks for that farm's own fields.
+  claim every (id, stored) in state.farms.entries() {
+    any outlooks: List<Outlook> {
+      forecast_rules.are_outlooks_for(
+        outlooks,
+        forecast_rules.climate_in(state),
+        inside(stored),
+        calendar.day_at(now),
+      )
+        and record_rules.keeps_promise(
+          change_to(id, old state, state),
+          stored.owner,
+          outlooks,
+          now,
+          calendar.day_at(now),
+          trigger,
+        )
+    }
+  }
+
   state.revisions += 1
   revision = Revision { number: state.revisions, at: now, today: calendar.day_at(now), trigger }
   state.revised_on = revision.today
@@ -76,6 +97,25 @@ pub fn revise(edit state: State, now: Moment, trigger: Trigger) {
   for at, prediction in predictions {
     invariant every i in 0..at {
       is_saved(predictions[i], state.forecasts.row(rows[i].0), rows[i].1.owner, revision.today)
+    }
+
+    invariant every i in 0..at {
+      record_rules.keeps_promise(
+        change_to(rows[i].0, old state, state),
+        rows[i].1.owner,
+        predictions[i].outlooks,
+        now,
+        revision.today,
+        trigger,
+      )
+    }
+
+    invariant every i in at..rows.size {
+      identical(state.forecasts.row(rows[i].0), (old state).forecasts.row(rows[i].0))
+        and identical(
+          state.slips.row((rows[i].0, revision.number)),
+          (old state).slips.row((rows[i].0, revision.number)),
+        )
     }
 
     (id, stored) = rows[at]
@@ -114,6 +154,18 @@ fn save(
   revision: Revision,
 ) -> List<FieldDelay> {
   claim is_saved(prediction, state.forecasts.row(id), owner, revision.today)
+  claim if state.revisions == revision.number {
+    record_rules.keeps_promise(
+      change_to(id, old state, state),
+      owner,
+      prediction.outlooks,
+      revision.at,
+      revision.today,
+      revision.trigger,
+    )
+  }
+
+  claim state.slips.differs_only_at(old state.slips, (id, revision.number))
   claim state.forecasts.differs_only_at(old state.forecasts, id)
   claim identical(state, State { ..old state, forecasts: state.forecasts, slips: state.slips })
 
