@@ -8,7 +8,9 @@ import ./cause { Slip }
 import ./crop { Maturity, Soil, Wheat }
 import ./field { Cut, Field }
 import ./forecast { FieldForecast }
+import ./forecast_rules { Climate }
 import ./promise { Reason, Window }
+import ./record_rules { inside }
 import ./roads { Place }
 import ./schedule { Acres }
 import ./state { State }
@@ -46,6 +48,13 @@ pub FieldView is Json { writes_null = true }
 fn FieldView.of(entry: Field, expected: FieldForecast) -> FieldView {
   claim result.acres_cut + result.acres_remaining == result.acres and result.acres == entry.acres
   claim result.acres_cut.units == entry.cuts.sum(cut => cut.acres.units)
+  claim result.id == entry.id and result.acres_unscheduled == expected.unscheduled
+  claim result.planned.size == expected.visits.size
+  claim every at, work in result.planned {
+    work.date.day_number() == expected.visits[at].day
+      and work.machine == expected.visits[at].machine
+      and work.acres == expected.visits[at].acres
+  }
 
   FieldView {
     id: entry.id,
@@ -67,6 +76,25 @@ fn FieldView.of(entry: Field, expected: FieldForecast) -> FieldView {
   }
 }
 
+// Rules 1 and 2, of a field as its farmer is shown it.
+spec fn is_true_of(
+  view: FieldView,
+  entry: Field,
+  climate: Climate,
+  station: Text,
+  today: Int,
+) -> Bool {
+  view.id == entry.id
+    and view.acres == entry.acres
+    and view.acres_cut.units == entry.cuts.sum(cut => cut.acres.units)
+    and view.acres_cut.units + view.acres_remaining.units == view.acres.units
+    and view.planned.sum(work => work.acres.units) + view.acres_unscheduled.units
+      == view.acres_remaining.units
+    and every work in view.planned {
+      forecast_rules.may_cut_on(work.date.day_number(), climate, station, entry.planting, today)
+    }
+}
+
 pub data WindowView { first: time.Date, last: time.Date }
 
 fn WindowView.of(window: Window) -> WindowView {
@@ -85,6 +113,10 @@ pub data SlipView {
 pub SlipView is Json { writes_null = true }
 
 fn SlipView.of(slip: Slip, farm_id: Str) -> SlipView {
+  claim result.at == slip.at and result.reason == slip.reason
+  claim result.promised.first.day_number() == slip.promised.first
+    and result.promised.last.day_number() == slip.promised.last
+
   happened = slip.trigger.describe(id => if id == farm_id { "this farm" } else { "another farm" })
   SlipView {
     at: slip.at,
@@ -114,6 +146,30 @@ pub FarmView is Json { writes_null = true }
 const slips_per_page = 20
 
 pub fn farm_view(state: State, viewer: Viewer, id: Str, slips_from: Str = "") -> FarmView {
+  // `State.rules` proves that the saved data is always up to date.
+  claim if succeeds and record_rules.is_up_to_date(state) {
+    state.farms.row(id) is some(stored)
+      and state.revised_on is some(today)
+      and result.fields.size == inside(stored).fields.size
+      and every at, entry in inside(stored).fields {
+        is_true_of(
+          result.fields[at],
+          entry,
+          forecast_rules.climate_in(state),
+          inside(stored).station,
+          today,
+        )
+      }
+  }
+
+  // The arrival and the window are the saved ones.
+  claim if succeeds {
+    state.forecasts.row(id) is some(row)
+      and result.arrival?.day_number() == inside(row).arrival?.day
+      and result.window?.first.day_number() == inside(row).window?.first
+      and result.window?.last.day_number() == inside(row).window?.last
+  }
+
   (farm, expected) = (viewer.farm(state, id), viewer.forecast(state, id))
   slips = state.slips.all()
     .under(id)

@@ -60,6 +60,20 @@ pub spec fn is_outlook_for(
     }
 }
 
+// The day is today or later, and the crop is ripe and dry on it.
+pub spec fn may_cut_on(
+  day: Int,
+  climate: Climate,
+  station: Text,
+  planting: Planting,
+  today: Int,
+) -> Bool {
+  normals = climate.stations.get(station)?.normals else return false
+  days = weather_from(climate.readings, station, normals, planting.sown, today)
+  today <= day
+    and crop.is_fit_to_cut(days, maturity_of(planting), planting.soil, day - planting.sown)
+}
+
 // Each visit is today or later, on a day when this field is ripe and dry.
 pub spec fn waits_for_crop(
   expected: FieldForecast,
@@ -71,15 +85,7 @@ pub spec fn waits_for_crop(
   normals = climate.stations.get(station)?.normals else return false
   days = weather_from(climate.readings, station, normals, planting.sown, today)
   crop.is_ripening_day(expected.ripe_on, planting.sown, days, maturity_of(planting))
-    and every visit in expected.visits {
-      today <= visit.day
-        and crop.is_fit_to_cut(
-          days,
-          maturity_of(planting),
-          planting.soil,
-          visit.day - planting.sown,
-        )
-    }
+    and every visit in expected.visits { may_cut_on(visit.day, climate, station, planting, today) }
 }
 
 // It's this field's forecast, and each remaining acre is either planned once or unscheduled.
