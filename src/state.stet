@@ -100,11 +100,13 @@ pub State is saved_state.Stored {
     by_boss = stations.all_changes(before.stations, (_, _, _) => is_boss)
       and readings.all_changes(before.readings, (_, _, _) => is_boss)
       and machines.all_changes(before.machines, (_, _, _) => is_boss)
-    tx.guard_rule("only the boss changes stations, weather and machines", by_boss)
+    kept_by_boss = tx.keeps_rule("only the boss changes stations, weather and machines", by_boss)
+    proved require kept_by_boss
 
     by_farmer = farms.all_old_rows(before.farms, farm => is_boss or farm.owner == tx.user_id)
       and farms.all_new_values(before.farms, farm => farm.owner, id => id == tx.user_id)
-    tx.guard_rule("only its farmer or the boss changes a farm", by_farmer)
+    kept_by_farmer = tx.keeps_rule("only its farmer or the boss changes a farm", by_farmer)
+    proved require kept_by_farmer
 
     // The test above has shown that a farmer's change touches only their own farms.
     own = private_rows.read_as(tx.user_id)
@@ -119,10 +121,11 @@ pub State is saved_state.Stored {
       and readings.all_changes(before.readings, (_, _, _) => false)
       and machines.all_changes(before.machines, (_, _, _) => false)
       and farms.all_changes(before.farms, (_, _, _) => false)
-    tx.guard_rule(
+    kept_revised = tx.keeps_rule(
       "whatever can move the schedule revises it",
       is_unchanged or revisions > before.revisions,
     )
+    proved require kept_revised
 
     is_explained = forecasts.all_changes(before.forecasts, (id, old_row, _) => {
       stored = old_row else return true
