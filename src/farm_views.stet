@@ -2,18 +2,20 @@
 import error
 import json { Json }
 import time
+import server/private_rows { Private }
+import server/store
 import ./access { Viewer }
 import ./calendar { date_of }
 import ./cause { Slip }
 import ./crop { Maturity, Soil, Wheat }
 import ./field { Cut, Field }
-import ./forecast { FieldForecast }
+import ./forecast { FieldForecast, Forecast }
 import ./forecast_rules { Climate }
 import ./promise { Reason, Window }
 import ./record_rules { inside }
 import ./roads { Place }
 import ./schedule { Acres }
-import ./state { State }
+import ./state { Farm, State }
 
 pub data Named { id: Text, name: Text }
 
@@ -128,6 +130,15 @@ fn SlipView.of(slip: Slip, farm_id: Str) -> SlipView {
   }
 }
 
+// A slip reads the same, whichever other farm set it off.
+pub proof fn a_slip_names_no_other_farm(slip: Slip, farm_id: Text, one: Text, another: Text) {
+  require one != farm_id, another != farm_id
+  claim SlipView.of(Slip { ..slip, trigger: :booking(one) }, farm_id)
+    == SlipView.of(Slip { ..slip, trigger: :booking(another) }, farm_id)
+  claim SlipView.of(Slip { ..slip, trigger: :cut(one) }, farm_id)
+    == SlipView.of(Slip { ..slip, trigger: :cut(another) }, farm_id)
+}
+
 pub data FarmView {
   id: Text,
   name: Text,
@@ -171,7 +182,19 @@ pub fn farm_view(state: State, viewer: Viewer, id: Str, slips_from: Str = "") ->
   }
 
   (farm, expected) = (viewer.farm(state, id), viewer.forecast(state, id))
-  slips = state.slips.all()
+  FarmView.of(id, farm, expected, state.slips, viewer, slips_from)
+}
+
+// This isn't given the other farms or their forecasts, which privacy.stet's proof relies on.
+fn FarmView.of(
+  id: Str,
+  farm: Farm,
+  expected: Forecast,
+  all_slips: store.Table<(Text, Int), Private<Slip>>,
+  viewer: Viewer,
+  slips_from: Str,
+) -> FarmView {
+  slips = all_slips.all()
     .under(id)
     .reversed()
     .page(slips_from, slips_per_page, (_, stored) => { SlipView.of(try viewer.open(stored), id) })

@@ -16,6 +16,7 @@ import ./farm_routes
 import ./field_routes
 import ./loss_routes
 import ./machine_routes
+import ./privacy
 import ./revision
 import ./schedule_routes
 import ./state { boss_role, database }

@@ -5,6 +5,7 @@ import tasks
 import server/access_test { Customer }
 import server/request_search
 import server/scenarios { Reply, TestClient, anonymous, as_user, day, kill, start, wait }
+import server/two_worlds
 
 with scenarios
 
@@ -513,6 +514,47 @@ test "each route keeps farmers apart" {
     :shared_table("slips"),
     :shared_table("delays"),
   ])
+}
+
+// These refuse a farmer before they read any row, as the access test checks. Trying each of their
+// inputs in two worlds takes more steps than a test may.
+const cut_routes: List<Str> = [
+  "POST /farms/:id/fields/:field_id/cuts",
+  "DELETE /farms/:id/fields/:field_id/cuts/:cut_id",
+]
+
+// The access test lets one farm move another's forecast. These look for anything else that shows.
+test "a booking that moves nobody can't be detected by another farmer" {
+  set_time_limit(5m)
+  two_worlds.run(with_server, worlds => {
+    season = open_season("2026-12-30")
+    bo = sign_up("bo")
+    form = `{"name":"Bonanza","station":"STATION","place":{"latitude":38,"longitude":-98}}`
+    _ = worlds.secretly(
+      owner: bo,
+      outsiders: [season.ann, anonymous()],
+      () => bo.post("/farms", form.replace("STATION", season.station)),
+    )
+  }, except: cut_routes)
+}
+
+test "a farmer who is pushed out can't tell by which farm, or learn its names or yield" {
+  set_time_limit(5m)
+  two_worlds.run(with_server, worlds => {
+    season = open_season("2026-12-30")
+    bo = sign_up("bo")
+    (bonanza, eldorado) =
+      (book_farm(bo, season.station, "Bonanza"), book_farm(bo, season.station, "Eldorado"))
+    form = field_form(2_000, ripe_today)
+    _ = worlds.secretly_either(
+      owner: bo,
+      outsiders: [season.ann, anonymous()],
+      () => bo.post("{bonanza}/fields", form),
+      () => bo.post("{eldorado}/fields", form.replace("North", "South").replace(":40", ":90")),
+    )
+
+    expect season.record().text_at("slips.0.trigger") == "booking"
+  }, except: cut_routes)
 }
 
 // This sends thousands of generated requests, and fails if one breaks a rule in state.stet, causes
