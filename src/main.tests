@@ -6,6 +6,8 @@ import server/access_test { Customer }
 import server/request_search
 import server/scenarios { Reply, TestClient, anonymous, as_user, day, kill, start, wait }
 import server/two_worlds
+import ./audit
+import ./ledger { Step }
 
 with scenarios
 
@@ -459,6 +461,13 @@ test "a farmer may change bookings 600 times in an hour" {
     expect ann.delete("/farms/nowhere").status() == 429
     expect bo.delete("/farms/nowhere").status() == 404
   })
+}
+
+type Steps = List<Step> where it.size <= 30
+
+test "a generated season shows what a slow model expects" (steps: Steps) {
+  set_time_limit(5m)
+  with_server(() => audit.play(ledger.open(log_in("chief"), sign_up("ann")), steps))
 }
 
 // The station and the machine are the crew's, so they're made before any farmer is.

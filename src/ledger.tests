@@ -1,0 +1,250 @@
+// Takes the steps of a generated season through the API, and keeps a plain record of what was
+// entered. It follows README.md and NOTES.md, and uses none of the service's code.
+import json
+import time
+import server/scenarios { TestClient, day, wait }
+
+pub type Soil = sandy | loam | clay
+
+// In tenths of a degree north and east of 37, -98.
+type Nearby = Int where 0 <= it <= 12
+pub data Spot { north: Nearby, east: Nearby }
+
+// These are small, so that steps often name the same farm, field, machine or day.
+type Pick = Int where 0 <= it <= 2
+type Offset = Int where -4 <= it <= 10
+type Degrees = Int where 20 <= it <= 100
+type Amount = Int where 1 <= it <= 300
+type Speed = Int where 5 <= it <= 20
+
+pub type Step =
+  | pass_day
+  | weather(station: Pick, Offset, Degrees, Degrees, rain: Amount)
+  | normals(station: Pick, Speed)
+  | sow(farm: Pick, Offset, Soil, acres: Amount, bushels: Amount)
+  | correct(farm: Pick, field: Pick, Offset, Soil, added_acres: Pick)
+  | withdraw(farm: Pick, field: Pick)
+  | cut(farm: Pick, field: Pick, machine: Pick, days_ago: Pick, acres: Amount)
+  | undo_cut(farm: Pick, field: Pick)
+  | book_again(farm: Pick, Spot)
+  | add_machine(Spot, acres_per_hour: Speed, road_mph: Speed)
+  | move(machine: Pick, Spot)
+  | lay_up(machine: Pick, Offset)
+  | retire(machine: Pick)
+
+pub data Reading { low: Int, high: Int, hundredths: Int }
+pub data Station { id: Text, name: Text, normals: List<Int>, readings: Map<Int, Reading> = Map() }
+
+pub data Machine {
+  id: Text = "",
+  name: Text,
+  acres_per_hour: Int,
+  road_mph: Int,
+  spot: Spot,
+  available_from: Int,
+}
+
+pub data Cut { id: Text, machine: Text, day: Int, acres: Int }
+
+// Every crop needs 1,000 degree days.
+pub data Field {
+  id: Text = "",
+  sown: Int,
+  soil: Soil,
+  acres: Int,
+  bushels: Int,
+  cuts: List<Cut> = [],
+}
+
+pub fn Field.remaining(self) -> Int { @acres - @cuts.sum(cut => cut.acres) }
+
+pub data Farm { id: Text, station: Int, spot: Spot, fields: List<Field> = [] }
+
+pub data Ledger {
+  boss: TestClient,
+  farmer: TestClient,
+  today: Int,
+  stations: List<Station> = [],
+  machines: List<Machine> = [],
+  farms: List<Farm> = [],
+}
+
+// What a slip should give as the cause. `subject` is the name of a station or a machine, or else a
+// farm's id.
+pub data Cause { trigger: Text, subject: Text }
+
+fn date(number: Int) -> time.Date { time.Date.from_day_number(number) }
+
+fn Spot.place(self) -> json.RawJson {
+  (latitude, longitude) = (F64(370 + @north) / 10.0, F64(-980 + @east) / 10.0)
+  json.decode<json.RawJson>(
+    "\{\"latitude\":{latitude.to_fixed(1)},\"longitude\":{longitude.to_fixed(1)}}"
+  )
+}
+
+// Each month differs from the next.
+fn normals_from(warmest: Int) -> List<Int> { List.filled_by(12, month => warmest - month % 3 * 4) }
+
+fn Station.form(self) -> Text {
+  json.object().put("name", @name).put("normals", @normals).finish()
+}
+
+fn Field.form(self) -> Text {
+  json.object()
+    .put("name", "North")
+    .put("acres", @acres)
+    .put("sown", date(@sown))
+    .put("wheat", "spring")
+    .put("degree_days", 1_000)
+    .put("soil", @soil.name)
+    .put("bushels_per_acre", @bushels)
+    .finish()
+}
+
+fn Ledger.book(self, station: Int, spot: Spot) -> Farm {
+  form = json.object()
+    .put("name", "Home")
+    .put("station", @stations[station].id)
+    .put("place", spot.place())
+  Farm { id: @farmer.post("/farms", form.finish()).text_at("id"), station, spot }
+}
+
+// Two stations, two machines, and three farms whose first fields ripen in the coming days.
+pub fn open(take boss: TestClient, take farmer: TestClient) -> Ledger {
+  var ledger = Ledger { boss, farmer, today: time.date(Clock.now()).day_number() }
+  for name in ["Pratt", "Hays"] {
+    station = Station { id: "", name, normals: normals_from(86) }
+    ledger.stations.push(Station {
+      ..station,
+      id: ledger.boss.post("/stations", station.form()).text_at("id"),
+    })
+  }
+
+  for at in 0..3 {
+    ledger.farms.push(ledger.book(at % 2, Spot { north: at * 4, east: at * at * 3 }))
+    _ = ledger.take_step(:sow(at, at * 4 - 1, Soil.all[at], 150, 40))
+  }
+
+  for at in 0..2 {
+    _ = ledger.take_step(:add_machine(Spot { north: at * 9, east: 5 }, 8, 10))
+  }
+
+  ledger
+}
+
+// Returns none if the step had nothing to act on. Every request that's sent is a fair one, and has
+// to be accepted.
+pub fn Ledger.take_step(edit self, step: Step) -> Cause? {
+  match step {
+    :pass_day => {
+      wait(day)
+      @today += 1
+      Cause { trigger: "new_day", subject: "" }
+    }
+    :weather(pick, offset, a, b, rain) => {
+      edit station = @stations[pick % 2]
+      reading = Reading { low: min(a, b), high: max(a, b), hundredths: rain - 1 }
+      inches = "{reading.hundredths / 100}.{(reading.hundredths % 100).zero_pad(2)}"
+      entry = "\{\"date\":\"{date(@today + offset)}\",\"low\":{reading.low},\"high\":{reading.high},\"rain\":{inches}}"
+      expect @boss.post("/stations/{station.id}/weather", "\{\"days\":[{entry}]}").status() == 204
+      station.readings[@today + offset] = reading
+      Cause { trigger: "weather", subject: station.name }
+    }
+    :normals(pick, warmth) => {
+      edit station = @stations[pick % 2]
+      station.normals = normals_from(50 + 2 * warmth)
+      expect @boss.put("/stations/{station.id}", station.form()).status() == 200
+      Cause { trigger: "weather", subject: station.name }
+    }
+    :sow(pick, offset, soil, acres, bushels) => {
+      edit farm = @farms[pick]
+      if not farm.fields.is_empty() and farm.fields.all(it => it.remaining() == 0) { return none }
+      field = Field { sown: @today - 20 + offset, soil, acres, bushels }
+      farm.fields.push(Field {
+        ..field,
+        id: @farmer.post("/farms/{farm.id}/fields", field.form()).text_at("id"),
+      })
+
+      Cause { trigger: "booking", subject: farm.id }
+    }
+    :correct(pick, at, offset, soil, added_acres) => {
+      farm_id = @farms[pick].id
+      edit field = @farms[pick].fields.get(at) else return none
+      if field.cuts.is_empty() { field.sown = @today - 20 + offset }
+      field.soil = soil
+      field.acres += added_acres * 50
+      expect @farmer.put("/farms/{farm_id}/fields/{field.id}", field.form()).status() == 200
+      Cause { trigger: "booking", subject: farm_id }
+    }
+    :withdraw(pick, at) => {
+      edit farm = @farms[pick]
+      if not (try farm.fields.get(at)).cuts.is_empty() { return none }
+      field = farm.fields.remove(at)
+      expect @farmer.delete("/farms/{farm.id}/fields/{field.id}").status() == 204
+      Cause { trigger: "booking", subject: farm.id }
+    }
+    :cut(pick, at, by, days_ago, most) => {
+      (farm_id, spot, cut_on) = (@farms[pick].id, @farms[pick].spot, @today - days_ago)
+      edit machine = @machines.get(by) else return none
+      edit field = @farms[pick].fields.get(at) else return none
+      acres = min(most, field.remaining())
+      if acres == 0 { return none }
+
+      form = json.object().put("machine", machine.id).put("date", date(cut_on)).put("acres", acres)
+      id = @boss.post("/farms/{farm_id}/fields/{field.id}/cuts", form.finish()).text_at("id")
+      field.cuts.push(Cut { id, machine: machine.id, day: cut_on, acres })
+      if cut_on >= machine.available_from {
+        (machine.spot, machine.available_from) = (spot, cut_on)
+      }
+
+      Cause { trigger: "cut", subject: farm_id }
+    }
+    :undo_cut(pick, at) => {
+      farm_id = @farms[pick].id
+      edit field = @farms[pick].fields.get(at) else return none
+      if field.cuts.is_empty() { return none }
+      cut = field.cuts.remove(0)
+      expect @boss.delete("/farms/{farm_id}/fields/{field.id}/cuts/{cut.id}").status() == 204
+      Cause { trigger: "cut", subject: farm_id }
+    }
+    :book_again(pick, spot) => {
+      canceled = @farms[pick]
+      expect @boss.delete("/farms/{canceled.id}").status() == 204
+      @farms[pick] = @book(1 - canceled.station, spot)
+      Cause { trigger: "booking", subject: canceled.id }
+    }
+    :add_machine(spot, acres_per_hour, road_mph) => {
+      if @machines.size == 3 { return none }
+      name = "Combine {@machines.size}{road_mph}"
+      form = json.object()
+        .put("name", name)
+        .put("acres_per_hour", acres_per_hour)
+        .put("road_mph", road_mph)
+        .put("place", spot.place())
+      id = @boss.post("/machines", form.finish()).text_at("id")
+      @machines.push(Machine { id, name, acres_per_hour, road_mph, spot, available_from: @today })
+      Cause { trigger: "machine", subject: name }
+    }
+    :move(pick, spot) => {
+      edit machine = @machines.get(pick) else return none
+      if spot != machine.spot { machine.available_from = max(machine.available_from, @today) }
+      machine.spot = spot
+      form = json.object().put("place", spot.place())
+      expect @boss.patch("/machines/{machine.id}", form.finish()).status() == 200
+      Cause { trigger: "machine", subject: machine.name }
+    }
+    :lay_up(pick, offset) => {
+      edit machine = @machines.get(pick) else return none
+      machine.available_from = @today + offset
+      form = json.object().put("available_from", date(machine.available_from))
+      expect @boss.patch("/machines/{machine.id}", form.finish()).status() == 200
+      Cause { trigger: "machine", subject: machine.name }
+    }
+    :retire(pick) => {
+      if pick >= @machines.size { return none }
+      machine = @machines.remove(pick)
+      expect @boss.delete("/machines/{machine.id}").status() == 204
+      Cause { trigger: "machine", subject: machine.name }
+    }
+  }
+}
