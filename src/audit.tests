@@ -2,7 +2,7 @@
 // NOTES.md, and uses none of the service's code.
 import json { Json }
 import time { Date }
-import ./ledger { Farm, Field, Ledger, Machine, Reading, Spot, Step }
+import ./ledger { Cause, Farm, Field, Ledger, Machine, Reading, Spot, Step }
 
 type Tenths = Decimal(1)
 
@@ -18,7 +18,16 @@ data FieldRecord {
   planned: List<Work>,
 }
 
-data Record is Json { fields: List<FieldRecord> }
+data Window { first: Date, last: Date }
+data Slip { promised: Window, arrival: Date?, trigger: Text, reason: Text, cause: Text }
+
+data Record is Json {
+  arrival: Date?,
+  has_arrived: Bool,
+  window: Window?,
+  fields: List<FieldRecord>,
+  slips: List<Slip>,
+}
 
 data Named { id: Text }
 data Move { miles: Int, minutes: Int, leave_by: Date }
@@ -37,8 +46,29 @@ data Route { id: Text, stops: List<Stop> }
 data Left { field: Named, acres: Tenths }
 data Schedule is Json { machines: List<Route>, unscheduled: List<Left> }
 
+data FieldLoss {
+  farm: Named,
+  field: Named,
+  done_on: Date?,
+  crop_bushels: Tenths,
+  lost_bushels: Tenths,
+}
+
+data Losses is Json { lost_bushels: Tenths, fields: List<FieldLoss> }
+
+data FieldDelay {
+  farm_id: Text,
+  field_id: Text,
+  was_done_on: Date?,
+  done_on: Date?,
+  added_loss_bushels: Tenths,
+}
+
+data Delay { trigger: Text, added_loss_bushels: Tenths, fields: List<FieldDelay> }
+data Delays is Json { delays: List<Delay> }
+
 // All that the API shows at one moment. `records` has one for each farm, by its id.
-data Shown { records: Map<Text, Record>, schedule: Schedule }
+data Shown { records: Map<Text, Record>, schedule: Schedule, losses: Losses, delays: List<Delay> }
 
 fn look(entered: Ledger) -> Shown {
   Shown {
@@ -47,6 +77,8 @@ fn look(entered: Ledger) -> Shown {
       farm => (farm.id, json.decode<Record>(entered.farmer.get("/farms/{farm.id}").body)),
     ),
     schedule: json.decode<Schedule>(entered.boss.get("/schedule").body),
+    losses: json.decode<Losses>(entered.boss.get("/losses").body),
+    delays: json.decode<Delays>(entered.boss.get("/delays").body).delays,
   }
 }
 
@@ -151,10 +183,152 @@ fn check_plan(entered: Ledger, shown: Shown) {
   for at, machine in entered.machines { check_route(entered, machine, routes[at].stops) }
 }
 
-pub fn play(take entered: Ledger, steps: [Step]) {
-  check_plan(entered, look(entered))
-  for step in steps {
-    if entered.take_step(step) is none { continue }
-    check_plan(entered, look(entered))
+fn Window.holds(self, day: Date?) -> Bool { day is some(date) and @first <= date <= @last }
+
+// Rule 4.
+fn check_window(entered: Ledger, farm: Farm, promised: Window?, record: Record) {
+  first_cut = farm.fields.flat_map(field => field.cuts.map(cut => cut.day)).min()
+  first_visit =
+    record.fields.flat_map(field => field.planned.map(work => work.date.day_number())).min()
+  expect record.arrival?.day_number() == (first_cut else first_visit)
+  expect record.has_arrived == (first_cut is not none)
+  expect (record.window is none) == (record.arrival is none)
+
+  arrival = record.arrival?.day_number() else return
+  reach = if record.has_arrived { 0 } else { (arrival - entered.today).ceil_div(7).clamp(1, 14) }
+  var first = Date.from_day_number(arrival - reach), last = Date.from_day_number(arrival + reach)
+  if promised is some(before) and before.holds(record.arrival) {
+    (first, last) = (max(first, before.first), min(last, before.last))
+  } else if not record.has_arrived {
+    first = max(first, Date.from_day_number(entered.today))
   }
+
+  expect record.window == Window { first, last }
+}
+
+fn Ledger.reason(self, farm: Farm, promised: Window, arrival: Date?) -> Text {
+  (first, last) = (promised.first.day_number(), promised.last.day_number())
+  if arrival is some(date) and date < promised.first { return "sooner" }
+  if farm.fields.is_empty() { return "no_fields" }
+  if last < @today { return "missed" }
+  if farm.fields.all(field => @ripe_on(farm, field) > last) { return "not_ripe" }
+  for day in max(first, @today)..=last {
+    if farm.fields.any(field => @can_cut(farm, field, day)) { return "no_machine" }
+  }
+
+  "too_wet"
+}
+
+// Rule 3. A reply has only the newest 20 slips.
+fn check_slips(entered: Ledger, farm: Farm, cause: Cause, before: Record, after: Record) {
+  if not (before.window is some(window) and not window.holds(after.arrival)) {
+    expect after.slips == before.slips
+    return
+  }
+
+  expect after.slips.size == min(before.slips.size + 1, 20)
+  expect after.slips[1..] == before.slips.first_items(19)
+
+  slip = after.slips[0]
+  expect slip.promised == before.window and slip.arrival == after.arrival
+  expect slip.trigger == cause.trigger
+  expect slip.reason == entered.reason(farm, slip.promised, after.arrival)
+  if cause.trigger is "booking" | "cut" {
+    expect slip.cause.contains(if cause.subject == farm.id { "this farm" } else { "another farm" })
+  }
+
+  expect slip.cause.contains(cause.subject) == (cause.trigger is not "booking" | "cut")
+}
+
+// Adds up the loss a day at a time: on each, every acre that's still standing loses a 400th.
+fn loss_for(farm: Farm, field: Field, record: FieldRecord) -> FieldLoss {
+  work = field.cuts.map(cut => (cut.day, cut.acres * 10))
+    + record.planned.map(it => (it.date.day_number(), it.acres.units))
+  ripe_on = record.ripe_on.day_number()
+  var standing = 0
+  for day in ripe_on..ripe_on + 400 {
+    standing += field.acres * 10
+      - work.sum(((cut_on, tenths)) => if cut_on <= day { tenths } else { 0 })
+  }
+
+  last_day = work.map(((day, _)) => Date.from_day_number(day)).max()
+  FieldLoss {
+    farm: Named { id: farm.id },
+    field: Named { id: field.id },
+    done_on: if record.acres_unscheduled == 0 { last_day } else { none },
+    crop_bushels: Tenths(field.acres * field.bushels),
+    lost_bushels: Tenths.units((standing * field.bushels + 200) / 400),
+  }
+}
+
+fn check_losses(entered: Ledger, shown: Shown) {
+  var expected = List<FieldLoss>()
+  for farm in entered.farms {
+    for at, field in farm.fields {
+      expected.push(loss_for(farm, field, shown.records[farm.id].fields[at]))
+    }
+  }
+
+  listed = shown.losses.fields
+  expect listed.size == expected.size and expected.all(it => listed.has(it))
+  expect listed.map(it => -it.lost_bushels).is_sorted()
+  expect shown.losses.lost_bushels == expected.sum(it => it.lost_bushels)
+}
+
+// A reply has only the newest 20 delays.
+fn check_delays(cause: Cause, before: Shown, after: Shown) {
+  var expected = List<FieldDelay>()
+  for now in after.losses.fields {
+    was = before.losses.fields.first_where(it => it.field == now.field) else continue
+    never_day = Date.from_day_number(99_999)
+    is_later = (now.done_on else never_day) > (was.done_on else never_day)
+    if now.crop_bushels == was.crop_bushels and (is_later or now.lost_bushels > was.lost_bushels) {
+      expected.push(FieldDelay {
+        farm_id: now.farm.id,
+        field_id: now.field.id,
+        was_done_on: was.done_on,
+        done_on: now.done_on,
+        added_loss_bushels: now.lost_bushels - was.lost_bushels,
+      })
+    }
+  }
+
+  if expected.is_empty() {
+    expect after.delays == before.delays
+    return
+  }
+
+  expect after.delays.size == min(before.delays.size + 1, 20)
+  expect after.delays[1..] == before.delays.first_items(19)
+
+  delay = after.delays[0]
+  expect delay.trigger == cause.trigger
+  expect delay.fields.size == expected.size and expected.all(it => delay.fields.has(it))
+  expect delay.added_loss_bushels == expected.sum(it => it.added_loss_bushels)
+}
+
+// Returns the trigger and the reason of each slip that was checked.
+pub fn play(take entered: Ledger, steps: [Step]) -> Set<Text> {
+  var before = look(entered), seen = Set<Text>()
+  check_plan(entered, before)
+  for step in steps {
+    cause = entered.take_step(step) else continue
+    after = look(entered)
+    check_plan(entered, after)
+    check_losses(entered, after)
+    check_delays(cause, before, after)
+    for farm in entered.farms {
+      (was, record) = (before.records.get(farm.id), after.records[farm.id])
+      check_window(entered, farm, was?.window, record)
+      earlier = was else continue
+      check_slips(entered, farm, cause, earlier, record)
+      if record.slips != earlier.slips {
+        seen.extend([record.slips[0].trigger, record.slips[0].reason])
+      }
+    }
+
+    before = after
+  }
+
+  seen
 }

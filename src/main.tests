@@ -8,6 +8,7 @@ import server/scenarios { Reply, TestClient, anonymous, as_user, day, kill, star
 import server/two_worlds
 import ./audit
 import ./ledger { Step }
+import ./promise
 
 with scenarios
 
@@ -467,7 +468,31 @@ type Steps = List<Step> where it.size <= 30
 
 test "a generated season shows what a slow model expects" (steps: Steps) {
   set_time_limit(5m)
-  with_server(() => audit.play(ledger.open(log_in("chief"), sign_up("ann")), steps))
+  with_server(() => {
+    _ = audit.play(ledger.open(log_in("chief"), sign_up("ann")), steps)
+  })
+}
+
+test "a season with every kind of slip shows what a slow model expects" {
+  with_server(() => {
+    seen = audit.play(ledger.open(log_in("chief"), sign_up("ann")), [
+      :weather(1, 3, 80, 86, 200),
+      :normals(0, 5),
+      :normals(0, 18),
+      :withdraw(2, 0),
+      :lay_up(0, 10),
+      :retire(1),
+      :lay_up(0, 0),
+      :pass_day,
+      :pass_day,
+      :pass_day,
+      :cut(1, 0, 0, 0, 20),
+      :undo_cut(1, 0),
+    ])
+
+    triggers: List<Text> = ["booking", "cut", "machine", "new_day", "weather"]
+    expect seen == Set.of(triggers + promise.Reason.all.map(reason => "{reason.name}"))
+  })
 }
 
 // The station and the machine are the crew's, so they're made before any farmer is.
