@@ -62,6 +62,7 @@ pub fn Field.add_cut(edit self, take cut: Cut) {
   claim succeeds == (cut.day >= @planting.sown and cut.acres <= old @remaining)
   claim @acres == old @acres
   claim @remaining == if succeeds { old @remaining - cut.acres } else { old @remaining }
+  claim @cuts == if succeeds { old @cuts + [cut] } else { old @cuts }
 
   if cut.day < @planting.sown { fail Refusal.before_sowing }
   if cut.acres > @remaining { fail Refusal.more_than_the_field }
@@ -71,6 +72,13 @@ pub fn Field.add_cut(edit self, take cut: Cut) {
 
 pub fn Field.remove_cut(edit self, id: Str) {
   claim @acres == old @acres
+  claim succeeds == (old @cuts).any(cut => cut.id == id)
+  claim @cuts
+    == if (old @cuts).find_where(cut => cut.id == id) is some(at) {
+      (old @cuts).without(at)
+    } else {
+      old @cuts
+    }
 
   at = @cuts.find_where(cut => cut.id == id) else fail Refusal.no_such_cut
   @remaining += @cuts.remove(at).acres
