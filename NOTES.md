@@ -5,6 +5,8 @@
 - **May anyone book?** Anyone who signs up can, and an earlier booking has no priority over a riper field. So a new booking can push another farm out of its window, which that farm's record then shows, and strangers could fill the calendar. The boss can cancel any booking.
 - **Is a window for the crew's first arrival only?** It is here. Later visits show in each field's forecast, and carry no promise.
 - **How long is history kept?** The boss's list of delays is never trimmed, and a harvested farm counts toward the limits until the boss removes it.
+- **Should today's driving count against today's hours?** Only recorded cuts do, since the boss doesn't enter the time of a move. So a machine that spent the morning on the road can be given more work for today than it has hours left.
+- **How much may one farm's record reveal of another?** With one crew, a farmer's own dates show when the machines are busy elsewhere, and a slip says when another farm's booking or cut moved them. The cursor `slips_next` has a revision's number, which counts everyone's changes, and a refusal at the crew's limits shows that it's full.
 
 ## Rules that must always hold
 1. The crew is never scheduled on my field before it is predicted ripe, or on a day when it is predicted wet.
@@ -27,5 +29,6 @@
 - A slip names the change that took the farm over the edge, and not earlier ones that moved it inside its window. It never names another farm.
 - A field with cuts can't be withdrawn, and only the boss can cancel a farm that has any. A fully harvested farm takes no new fields, so the next season is a new booking.
 - A farm that the boss books belongs to the boss, and no farmer sees it.
+- No day more than two years ahead counts as fit to cut, so a slip's reason can blame the weather for a window that reaches past then.
 - Unscheduled acres of a crop that will ripen count as wholly lost.
-- A delay is a revision after which a field is finished later or loses more. Its added loss is negative if the crop is cut later but stands ripe for less time. Revisions that win time back aren't listed, so the season's total is in `GET /losses`, and isn't the sum of the delays.
+- A delay is a revision after which a field is finished later or loses more. A field isn't listed for a revision that changes the bushels in its whole crop. The added loss is negative if the crop is cut later but stands ripe for less time. Revisions that win time back aren't listed, so the season's total is in `GET /losses`, and isn't the sum of the delays.

@@ -66,15 +66,28 @@ It holds up to 50 stations, 20 machines, 500 farms and 2,000 fields. At that siz
 - **Loss.** An acre loses 0.25% of its yield for each day that it stands ripe.
 
 ## What's proved, and what isn't
-Proved, for every input:
-- The scheduler books a field only on days that its outlook calls ripe and dry. On such a day the crop has had all of its warmth, and no more than a trace of rain falls. How long a field stays wet afterward, and that each field is given its own station's weather, are only tested.
-- A field's acres cut and acres remaining add up to its size, both as stored and in the record that's built for the farmer. The acres that the scheduler is given are all either booked once or left as unscheduled. That it's given the remaining acres, and books all that it can, is only tested.
-- Revising a farm makes a slip exactly when the arrival is outside the promised window. Otherwise the new window lies inside the old one. A window always holds the arrival. Finding the arrival, and naming the right cause, are only tested.
-- The code that shows a farm, its forecast or its slips can open them only for its farmer or the boss. That trusts sign-in. Only revising and the checks below can open them for anyone else.
+The numbers are those of the rules in NOTES.md. The proofs trust sign-in and the store, and are about what has been saved. That a request saves the values that it sent, and that a reply's JSON has the right ones, are only tested.
 
-Checked on every change, which is refused if it breaks one:
-- A window only narrows unless a slip is saved with it, and a slip stays for as long as its farm is booked.
-- Only the boss changes weather, machines and cuts, and only its farmer or the boss changes a farm.
-- Any change to those comes with a revision.
+Proved of the saved schedule, after every route and job. Here "today" is the day of the last revision. That one runs each morning, and after an outage, is only tested.
+- **Ripe and dry (1).** Every visit is today or later, on a day when that field is ripe and dry by the figures above, given its own station's weather, sowing date, wheat and soil. So none is planned on the day of a shower, on the morning after 0.6 inches of rain, or in the three days after 2 inches. The same is proved of the dates in the farmer's record.
+- **Acres (2).** A field's acres cut and remaining add up to its size, and its planned and unscheduled acres add up to those remaining, both as stored and in the farmer's record. Each field is shown with its own forecast. That the scheduler books all that it can, and in the order described above, is only tested.
+- **Arrival and window (4).** The arrival is the farm's earliest cut, or else its earliest visit. The window holds it, and reaches no further than is described above. The farmer's record has the saved ones.
+- **Routes (5).** No machine has two visits at once. Each has time to drive from its saved place to its first visit, and from each to the next, and to cut the acres by nightfall. It sets out only once it's in service, and after the hours that it has cut today. The distances, and that a cut or a reported move updates its saved place, are only tested.
+- **Loss.** Each field's last day and loss are those of its cuts and visits, at the rate above. It never loses more than its crop.
 
-Only tested: that each machine's route can be driven and cut in the time that it has, the loss figures, and that acknowledged changes survive crashes and retries. Generated seasons are compared with a slow model, and generated requests search every route for leaks and panics.
+Proved of each revision:
+- **Slips (3, 4).** It saves a slip for a farm exactly when the arrival is outside the promised window. The slip has that window, the new arrival, the revision's trigger, and the one reason that's true of that farm's fields. `no_machine` means that a field could have been cut in what's left of the window, and not that no other schedule could have got there. With no slip, the new window lies inside the old one. That each route gives the right trigger, and the wording and paging of slips, are only tested.
+- **Delays.** Comparing a farm's old and new forecasts lists each delayed field once, with the loss that was added. Saving that list, and the boss's pages and totals, are only tested.
+
+Proved about who may do what (6):
+- No route or job lets anyone but the boss change stations, weather or machines, or anyone but its farmer or the boss change a farm.
+- The code that shows a farm, its forecast or its slips can open them only for its farmer or the boss. Only revising and the checks below can open them for anyone else.
+- The record or the refusal that a farmer gets for any id is the same, whatever is stored as another farmer's farm and forecast, or if there's none. A slip reads the same whichever other farm set it off.
+- That doesn't cover what a revision carries from one farm to another, which NOTES.md describes, or other routes, or timing. It's only tested that no route reveals a booking that moves nobody, or the names and yield of one that does.
+
+Only checked on every change, which is refused if it breaks one:
+- A window only narrows unless a slip is saved with it, whatever code changes it, and a slip stays for as long as its farm is booked.
+- Only the boss changes what has been cut.
+- The limits on stations, machines, farms and the crew's fields.
+
+Also only tested: that acknowledged changes survive crashes and retries. Generated seasons are played through the API, and after each step every record, route, slip, loss and delay is compared with a slow model that shares no code with the service. Generated requests search every route for leaks and panics.
