@@ -60,6 +60,15 @@ test "each field gets the machine that's nearest" {
     == ["b 0+0 50.0", "a 0+0 50.0"]
 }
 
+test "a distant machine isn't sent to a field where another stands idle" {
+  expect plan([field(100, 10)], [combine("far", 32), combine("near")]) == ["near 10+0 100.0"]
+}
+
+test "a machine doesn't leave its own field for one that ripens on the same day" {
+  expect plan([field(200, 10, 38), field(200, 10, 33)], [combine("a", 33), combine("b", 38)])
+    == ["b 10+0 100.0, b 11+0 100.0", "a 10+0 100.0, a 11+0 100.0"]
+}
+
 test "a machine doesn't start in the last half hour of the day" {
   expect plan([field(95, 0), field(5, 0)], [combine("a")])[1] == "a 0+570 5.0"
   expect plan([field(95.1, 0), field(5, 0)], [combine("a")])[1] == "a 1+0 5.0"
