@@ -147,6 +147,45 @@ test "the shortcuts don't change the schedule" (fields: List<SomeField>, machine
   expect quick.map(job => job.visits) == plain.map(job => job.visits)
 }
 
+test "a field is started by the nearest of the machines that can be there first" (
+  only: SomeField,
+  machines: List<SomeRig>,
+) {
+  rigs = rigs_from(machines)
+
+  // Each machine is tried alone, and the whole crew has to do as well as the best of them.
+  expect first_start(only, rigs) == rigs.filter_map(rig => first_start(only, [rig])).min()
+}
+
+// The day and minute of the field's first visit, and the miles that are driven for it.
+fn first_start(only: SomeField, rigs: [Rig]) -> (Int, Int, Int)? {
+  var jobs = jobs_from([only])
+  assign(edit jobs, copy rigs)
+  visit = try jobs[0].visits.first()
+  (visit.day, visit.start_minute, visit.road_miles)
+}
+
+test "when crops ripen together, a machine that's at one finishes it before driving off" (
+  fields: List<SomeField>,
+  ripe_on: SomeDay,
+  mph: Mph,
+) {
+  var jobs =
+    fields.map(it => Job { ..field(Acres.units(it.tenths + 1), ripe_on), point: it.spot.point() })
+
+  rigs =
+    List.filled_by(jobs.size, at => Rig { ..combine("{at}", road_mph: mph), point: jobs[at].point })
+  assign(edit jobs, rigs)
+  for at, job in jobs {
+    last_start = job.visits.map(visit => (visit.day, visit.start_minute)).max()
+    for visit in jobs.flat_map(other => other.visits) {
+      if visit.machine == "{at}" and visit.road_miles > 0 {
+        expect last_start is some(last) and last <= (visit.day, visit.start_minute)
+      }
+    }
+  }
+}
+
 test "every machine's route can be driven and cut in the time that it has" (
   fields: List<SomeField>,
   machines: List<SomeRig>,
