@@ -104,16 +104,22 @@ fn Job.book(edit self, edit rig: Rig) {
 }
 
 // A machine's next job. Of two choices, it takes the one with the lower `rank`.
-data Choice { job: Size, starts_at: Int, rank: (Int, Int) }
+data Choice { job: Size, starts_at: Int, rank: Rank }
 
-fn rank_of(starts_at: Int, ripe_on: Int) -> (Int, Int) {
-  start_minute = starts_at.floor_mod(minutes_per_day)
-  (starts_at.floor_div(minutes_per_day), start_minute + ripe_on * minutes_per_day_ripe)
+// A drive costs no time if the machine would be waiting anyway, so the miles settle many ties.
+data Rank is Ordered { day: Int, weighted_start: Int, road_miles: Miles }
+
+fn rank_of(starts_at: Int, ripe_on: Int, road_miles: Miles) -> Rank {
+  Rank {
+    day: starts_at.floor_div(minutes_per_day),
+    weighted_start: starts_at.floor_mod(minutes_per_day) + ripe_on * minutes_per_day_ripe,
+    road_miles,
+  }
 }
 
 // Picks a job that the machine can start on the earliest possible day, so it never waits by a wet
 // field while it could reach a dry one. Among those, it weighs the drive against how long the crop
-// has stood. A tie goes to the first in the list.
+// has stood. A tie goes to the nearest, and then to the first in the list.
 fn choose(jobs: [Job], rig: Rig) -> Choice? {
   claim if result is some(choice) { choice.job < jobs.size and jobs[choice.job].unscheduled > 0 }
 
@@ -123,12 +129,12 @@ fn choose(jobs: [Job], rig: Rig) -> Choice? {
     ripe_on = job.outlook.ripe_on else continue
 
     // Most jobs would lose even if they were dry and next door, so they aren't measured.
-    at_best = rank_of(max(rig.free_at, ripe_on * minutes_per_day), ripe_on)
+    at_best = rank_of(max(rig.free_at, ripe_on * minutes_per_day), ripe_on, 0)
     if best is some(other) and other.rank <= at_best { continue }
 
-    slot = job.first_slot(rig, through: best?.rank.0 else Int.max_value()) else continue
+    slot = job.first_slot(rig, through: best?.rank.day else Int.max_value()) else continue
     starts_at = slot.day * minutes_per_day + slot.start_minute
-    rank = rank_of(starts_at, ripe_on)
+    rank = rank_of(starts_at, ripe_on, slot.road_miles)
     if best is some(other) and other.rank <= rank { continue }
     best = Choice { job: index, starts_at, rank }
   }
@@ -140,11 +146,13 @@ fn choose(jobs: [Job], rig: Rig) -> Choice? {
 // `undecided` has a time before which it can't start, and `idle` means that it has nothing left.
 type Intent = undecided(Int) | chosen(Choice) | idle
 
-fn Intent.not_before(self) -> Int {
+// The machine that starts soonest goes first, and of several, the one with the shortest drive. One
+// that hasn't chosen may have no drive at all.
+fn Intent.turn(self) -> (Int, Int) {
   match self {
-    :undecided(time) => time
-    :chosen(choice) => choice.starts_at
-    :idle => Int.max_value()
+    :undecided(time) => (time, 0)
+    :chosen(choice) => (choice.starts_at, choice.rank.road_miles)
+    :idle => (Int.max_value(), 0)
   }
 }
 
@@ -153,7 +161,7 @@ fn Intent.not_before(self) -> Int {
 fn release(edit intents: List<Intent>, rigs: [Rig], job: Size) {
   for index, rig in rigs {
     if intents[index] is :chosen(choice) and choice.job == job {
-      intents[index] = :undecided(max(rig.free_at, choice.rank.0 * minutes_per_day))
+      intents[index] = :undecided(max(rig.free_at, choice.rank.day * minutes_per_day))
     }
   }
 }
@@ -200,7 +208,7 @@ pub fn assign(edit jobs: List<Job>, take rigs: List<Rig>) {
 
     invariant itinerary.has_no_overlap(sites_of(jobs))
 
-    next = intents.find_min_by(intent => intent.not_before()) else break
+    next = intents.find_min_by(intent => intent.turn()) else break
     match intents[next] {
       :idle => break
       :undecided(_) => {

@@ -119,23 +119,25 @@ fn rigs_from(machines: [SomeRig]) -> List<Rig> {
 // Has every machine look at every job before each visit.
 fn assign_plainly(edit jobs: List<Job>, take rigs: List<Rig>) {
   loop {
-    var picks = List<(Int, Int, Int)>()
+    var picks = List<(Int, Int, Int, Int)>()
     for rig_at, rig in rigs {
-      var options = List<(Int, Int, Int, Int)>()
+      var options = List<(Int, Int, Int, Int, Int)>()
       for at, job in jobs {
         if job.unscheduled > 0
             and job.first_slot(rig) is some(slot)
             and job.outlook.ripe_on is some(ripe) {
-          options.push((slot.day, slot.start_minute + ripe * 30, at, slot.start_minute))
+          options.push(
+            (slot.day, slot.start_minute + ripe * 30, slot.road_miles, at, slot.start_minute)
+          )
         }
       }
 
-      if options.min() is some((day, _, at, minute)) {
-        picks.push((day * 600 + minute, rig_at, at))
+      if options.min() is some((day, _, miles, at, minute)) {
+        picks.push((day * 600 + minute, miles, rig_at, at))
       }
     }
 
-    (_, rig_at, at) = picks.min() else return
+    (_, _, rig_at, at) = picks.min() else return
     jobs[at].book(edit rigs[rig_at])
   }
 }
