@@ -297,6 +297,36 @@ test "a machine stays where it last cut, unless there's later news of it" {
   })
 }
 
+// A ripe field of Ann's, 345 miles north of her home and the machine.
+fn Season.up_north(self) -> Season {
+  farm = book_farm(@ann, @station, "Upland", 42)
+  Season { ..self, farm, field: add_field(@ann, farm, sown: ripe_today) }
+}
+
+test "a machine that broke down starts again from where it last cut" {
+  with_server(() => {
+    season = open_season(ripe_today)
+    upland = season.up_north()
+    wait(5 * day)
+
+    // The boss reports the breakdown at once, and the day's acres in the evening.
+    _ = season.boss.patch("/machines/{season.machine}", `{"available_from":"2027-03-09"}`)
+    expect upland.cut(50, "2027-03-06").status() == 201
+    expect season.farm_order().first_items(2) == ["2027-03-09 Upland", "2027-03-12 Home"]
+  })
+}
+
+test "a cut that was entered for the wrong farm and undone leaves the machine where it was" {
+  with_server(() => {
+    season = open_season(ripe_today)
+    upland = season.up_north()
+    planned = season.farm_order()
+    mistake = upland.cut(10).text_at("id")
+    expect season.boss.delete("{upland.field}/cuts/{mistake}").status() == 204
+    expect season.farm_order() == planned
+  })
+}
+
 test "cuts that are entered at the same time can't add up to more than the field" {
   with_server(() => {
     season = open_season(ripe_today)
