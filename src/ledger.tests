@@ -35,13 +35,25 @@ pub type Step =
 pub data Reading { low: Int, high: Int, hundredths: Int }
 pub data Station { id: Text, name: Text, normals: List<Int>, readings: Map<Int, Reading> = Map() }
 
+// The machine was at this spot on this day, going by a cut or else by the boss's word.
+pub data Stay { day: Int, spot: Spot, cut: Cut? = none }
+
+// `stays` is in the order that they were entered.
 pub data Machine {
   id: Text = "",
   name: Text,
   acres_per_hour: Int,
   road_mph: Int,
-  spot: Spot,
   available_from: Int,
+  stays: List<Stay>,
+}
+
+pub fn Machine.latest(self) -> Stay { @stays.sorted_by(stay => stay.day)[@stays.size - 1] }
+
+// This replaces any move that's still to come.
+fn Machine.report(edit self, spot: Spot, today: Int) {
+  @stays.retain(stay => stay.day <= today)
+  @stays.push(Stay { day: max(@available_from, today), spot })
 }
 
 pub data Cut { id: Text, machine: Text, day: Int, acres: Int }
@@ -192,11 +204,9 @@ pub fn Ledger.take_step(edit self, step: Step) -> Cause? {
 
       form = json.object().put("machine", machine.id).put("date", date(cut_on)).put("acres", acres)
       id = @boss.post("/farms/{farm_id}/fields/{field.id}/cuts", form.finish()).text_at("id")
-      field.cuts.push(Cut { id, machine: machine.id, day: cut_on, acres })
-      if cut_on >= machine.available_from {
-        (machine.spot, machine.available_from) = (spot, cut_on)
-      }
-
+      cut = Cut { id, machine: machine.id, day: cut_on, acres }
+      field.cuts.push(cut)
+      machine.stays.push(Stay { day: cut_on, spot, cut })
       Cause { trigger: "cut", subject: farm_id }
     }
     :undo_cut(pick, at) => {
@@ -204,6 +214,7 @@ pub fn Ledger.take_step(edit self, step: Step) -> Cause? {
       edit field = @farms[pick].fields.get(at) else return none
       if field.cuts.is_empty() { return none }
       cut = field.cuts.remove(0)
+      for edit machine in @machines { machine.stays.retain(stay => stay.cut != cut) }
       expect @boss.delete("/farms/{farm_id}/fields/{field.id}/cuts/{cut.id}").status() == 204
       Cause { trigger: "cut", subject: farm_id }
     }
@@ -222,13 +233,13 @@ pub fn Ledger.take_step(edit self, step: Step) -> Cause? {
         .put("road_mph", road_mph)
         .put("place", spot.place())
       id = @boss.post("/machines", form.finish()).text_at("id")
-      @machines.push(Machine { id, name, acres_per_hour, road_mph, spot, available_from: @today })
+      stays: List<Stay> = [Stay { day: @today, spot }]
+      @machines.push(Machine { id, name, acres_per_hour, road_mph, available_from: @today, stays })
       Cause { trigger: "machine", subject: name }
     }
     :move(pick, spot) => {
       edit machine = @machines.get(pick) else return none
-      if spot != machine.spot { machine.available_from = max(machine.available_from, @today) }
-      machine.spot = spot
+      if spot != machine.latest().spot { machine.report(spot, @today) }
       form = json.object().put("place", spot.place())
       expect @boss.patch("/machines/{machine.id}", form.finish()).status() == 200
       Cause { trigger: "machine", subject: machine.name }
@@ -236,6 +247,8 @@ pub fn Ledger.take_step(edit self, step: Step) -> Cause? {
     :lay_up(pick, offset) => {
       edit machine = @machines.get(pick) else return none
       machine.available_from = @today + offset
+      latest = machine.latest()
+      if latest.day > max(machine.available_from, @today) { machine.report(latest.spot, @today) }
       form = json.object().put("available_from", date(machine.available_from))
       expect @boss.patch("/machines/{machine.id}", form.finish()).status() == 200
       Cause { trigger: "machine", subject: machine.name }
