@@ -21,7 +21,8 @@
 - Sowing and weather dates must be within a year of today, and `available_from` at most a year ahead. The schedule looks two years ahead.
 - A reading replaces any earlier one for its date. A forecast stands as what happened until it's replaced.
 - The schedule never assumes that a planned cut or road move happened. It starts from the recorded cuts, and from where each machine was last known to be.
-- A cut puts its machine at that farm, unless it's dated before the machine's `available_from`. So enter a day's cuts before that day's move. Undoing a cut doesn't move the machine back.
+- A machine is wherever its latest cut or reported move puts it, by date, and within a day, by the order of entry. So enter a day's cuts before that day's move. Undoing a cut takes the machine back, but removing a farm doesn't.
+- A move is dated today, or by `available_from` if that's later, and replaces any move that's still to come. A breakdown, or a `place` that hasn't changed, says nothing of where the machine is.
 - Today's schedule has ten hours less those of today's recorded cuts, whatever the time is. A machine doesn't start on a field in the last half hour.
 - A cut is accepted even where the crop was predicted green or wet, but not before sowing, in the future or beyond the acres remaining.
 - A farm's arrival is its first recorded cut, or else its first planned visit. With neither, it has no window.

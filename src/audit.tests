@@ -148,7 +148,8 @@ fn check_route(entered: Ledger, machine: Machine, stops: [Stop]) {
   acres_today =
     cuts.filter(cut => cut.machine == machine.id and cut.day == entered.today).sum(cut => cut.acres)
   worked = min((acres_today * 60).ceil_div(machine.acres_per_hour), 600)
-  var spot = machine.latest().spot, clock = max(machine.available_from * 600, entered.today * 600 + worked)
+  var spot = machine.latest().spot
+  var clock = max(machine.available_from * 600, entered.today * 600 + worked)
   for stop in stops {
     farm = entered.farms.first_where(it => it.id == stop.farm.id) else panic("it's booked")
     (miles, driving) = (stop.move?.miles else 0, stop.move?.minutes else 0)

@@ -168,7 +168,10 @@ fn add_cut(boss: Staff<Text>, request: Request, id: Str, field_id: Str, form: Cu
     error.check(cut.day <= calendar.day_at(tx.now), "a cut can't be in the future")
     place = viewer.farm(state, id).place
     revision.apply(edit state, edit tx, :cut(id), draft => {
-      is_known = draft.machines.update(cut.machine, machine => machine.note_work(place, cut.day))
+      is_known = draft.machines.update(cut.machine, machine => {
+        machine.track.add_cut(cut.id, place, cut.day)
+      })
+
       error.check(is_known, "there's no such machine")
       change_field(edit draft, viewer, id, field_id, entry => {
         if entry.cuts.size >= max_cuts_per_field {
@@ -194,6 +197,9 @@ fn remove_cut(
     viewer = access.writer_for(tx)
     revision.apply(edit state, edit tx, :cut(id), draft => {
       change_field(edit draft, viewer, id, field_id, entry => entry.remove_cut(cut_id))
+      for machine_id in draft.machines.all().keys() {
+        _ = draft.machines.update(machine_id, machine => machine.track.remove_cut(cut_id))
+      }
     })
 
     http.empty(204)

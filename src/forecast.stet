@@ -175,13 +175,13 @@ fn rigs_for(state: State, farms: [Farm], today: Day) -> List<Rig> {
 
   cut_today = acres_by_machine(farms, today)
   state.machines.all().to_list().map(((id, machine)) => {
-    Machine { acres_per_hour, road_mph, place, available_from, .. } = machine
+    Machine { acres_per_hour, road_mph, available_from, track, .. } = machine
     worked = schedule.cutting_minutes(cut_today.get(id) else 0, acres_per_hour)
 
     // Overtime doesn't delay tomorrow's start.
     done_at = today * minutes_per_day + min(worked, minutes_per_day)
     free_at = max(available_from * minutes_per_day, done_at)
-    Rig { id, acres_per_hour, road_mph, point: place.point(), free_at }
+    Rig { id, acres_per_hour, road_mph, point: track.place().point(), free_at }
   })
 }
 

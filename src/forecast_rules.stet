@@ -194,7 +194,7 @@ pub spec fn is_crew(rigs: [Rig], machines: [(Text, Machine)], farms: [Farm], tod
     rig.id == id
       and rig.acres_per_hour == machine.acres_per_hour
       and rig.road_mph == machine.road_mph
-      and identical(rig.point, machine.place.point())
+      and identical(rig.point, machine.track.place().point())
       and rig.free_at == max(machine.available_from * 600, today * 600 + worked)
   }
 }

@@ -10,6 +10,7 @@ import ./revision
 import ./roads { Place }
 import ./schedule { AcresPerHour, Mph }
 import ./state { database, Machine, Name }
+import ./track { Track }
 
 pub fn add_routes(edit router: http.Router<Text>) {
   router.read("GET /machines", list)
@@ -27,12 +28,12 @@ data MachineForm is Json {
 }
 
 fn MachineForm.of(machine: Machine) -> MachineForm {
-  Machine { name, acres_per_hour, road_mph, place, available_from } = machine
+  Machine { name, acres_per_hour, road_mph, available_from, track } = machine
   MachineForm {
     name,
     acres_per_hour,
     road_mph,
-    place,
+    place: track.place(),
     available_from: calendar.date_of(available_from),
   }
 }
@@ -44,9 +45,23 @@ fn MachineForm.machine(self, today: Day) -> Machine {
     name: @name,
     acres_per_hour: @acres_per_hour,
     road_mph: @road_mph,
-    place: @place,
     available_from,
+    track: Track { origin: @place, since: available_from },
   }
+}
+
+// Returns the machine as the form has it, with its track kept and any move added.
+fn MachineForm.revised(self, before: Machine, today: Day) -> Machine {
+  var machine = Machine { ..@machine(today), track: before.track }
+  ready_on = max(machine.available_from, today)
+
+  // A new place is news, and so is an earlier day for a move that was still to come.
+  if @place != before.track.place() or ready_on < before.track.last_day() {
+    machine.available_from = ready_on
+    machine.track.report(@place, ready_on, today)
+  }
+
+  machine
 }
 
 data MachineView is Json { id: Text, details: format.Flat<MachineForm> }
@@ -86,10 +101,7 @@ fn update(
   database.write(request, boss, (state, tx) => {
     today = calendar.day_at(tx.now)
     before = error.found(state.machines.get(id))
-    var machine = patch.applied_to(MachineForm.of(before)).machine(today)
-
-    // A new place is today's news, so it isn't dated from the machine's last stop.
-    if machine.place != before.place { machine.available_from = max(machine.available_from, today) }
+    machine = patch.applied_to(MachineForm.of(before)).revised(before, today)
     revision.apply(edit state, edit tx, :machine_changed(machine.name), draft => {
       draft.machines.put(id, machine)
     })

@@ -313,6 +313,10 @@ test "a machine that broke down starts again from where it last cut" {
     _ = season.boss.patch("/machines/{season.machine}", `{"available_from":"2027-03-09"}`)
     expect upland.cut(50, "2027-03-06").status() == 201
     expect season.farm_order().first_items(2) == ["2027-03-09 Upland", "2027-03-12 Home"]
+
+    // It's still there once that farm's record is gone.
+    expect season.boss.delete(upland.farm).status() == 204
+    expect season.boss.get("/machines").json_at("machines.0.place.latitude") == "42.000000"
   })
 }
 

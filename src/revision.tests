@@ -3,6 +3,7 @@ import ./field { Cut, Field, Planting }
 import ./roads { Place }
 import ./schedule { Acres }
 import ./state { Farm, Machine, Station }
+import ./track { Track }
 import ./weather { Inches, Reading }
 
 const here = Place { latitude: 37, longitude: -98 }
@@ -19,8 +20,8 @@ fn small_season() -> State {
     name: "Red",
     acres_per_hour: 10,
     road_mph: 10,
-    place: here,
     available_from: 0,
+    track: Track { origin: here, since: 0 },
   })
 
   planting = Planting { sown: 0, wheat: :spring, maturity: none, soil: :loam, bushels_per_acre: 40 }
@@ -104,8 +105,8 @@ fn take_step(edit state: State, step: Step, today: Day) {
         name: "Red",
         acres_per_hour: 10,
         road_mph: 10,
-        place: here,
         available_from: today + offset,
+        track: Track { origin: here, since: 0 },
       })
     }
   }

@@ -10,6 +10,7 @@ import ./forecast { Forecast }
 import ./record_rules
 import ./roads { Place }
 import ./schedule { AcresPerHour, Mph }
+import ./track { Track }
 import ./weather { Normals, Reading }
 
 pub const boss_role = 1
@@ -19,8 +20,29 @@ pub type Name = Text where 1 <= it.size <= 200
 // A place whose weather the boss enters. It stands for the farms around it.
 pub data Station { name: Name, normals: Normals }
 
-// A combine, which is at `place` and ready to work from the morning of `available_from`.
+// A combine, which is in service from the morning of `available_from`.
 pub data Machine {
+  name: Name,
+  acres_per_hour: AcresPerHour,
+  road_mph: Mph,
+  available_from: Day,
+  track: Track,
+}
+
+pub Machine is store.Row {
+  version = 2
+  fn upgrade(take old: MachineV1) -> Machine {
+    Machine {
+      name: old.name,
+      acres_per_hour: old.acres_per_hour,
+      road_mph: old.road_mph,
+      available_from: old.available_from,
+      track: Track { origin: old.place, since: old.available_from },
+    }
+  }
+}
+
+data MachineV1 {
   name: Name,
   acres_per_hour: AcresPerHour,
   road_mph: Mph,
@@ -28,12 +50,7 @@ pub data Machine {
   available_from: Day,
 }
 
-// A machine stays where it last cut, unless there's later news of it.
-pub fn Machine.note_work(edit self, place: Place, day: Day) {
-  if day < @available_from { return }
-  @place = place
-  @available_from = day
-}
+pub MachineV1 is store.Row
 
 // One farm's booking for one harvest.
 pub data Farm { name: Name, station: Text, place: Place, fields: List<Field> = [] }

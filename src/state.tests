@@ -66,8 +66,8 @@ test "only the boss changes stations, weather and machines" {
     name: "Red",
     acres_per_hour: 10,
     road_mph: 10,
-    place: origin,
     available_from: 0,
+    track: Track { origin, since: 0 },
   }
 
   expect is_allowed(user, state => state.stations.put("pratt", station)) == (user == "boss")
