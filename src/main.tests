@@ -331,6 +331,33 @@ test "a cut that was entered for the wrong farm and undone leaves the machine wh
   })
 }
 
+test "a morning on the road isn't given out again as time for cutting" {
+  with_server(() => {
+    season = open_season(ripe_today)
+    expect season.ann.delete(season.farm).status() == 204
+    farm = book_farm(season.ann, season.station, "Upland", 38)
+    upland = Season { ..season, farm, field: add_field(season.ann, farm, sown: ripe_today) }
+
+    // The drive takes 414 minutes, which leaves time for 31 acres.
+    planned = upland.record().json_at("fields.0.planned")
+    expect upland.record().json_at("fields.0.planned.0.acres") == "31.0"
+    _ = season.boss.patch("/machines/{season.machine}", `{"place":{"latitude":38}}`)
+    expect upland.record().json_at("fields.0.planned") == planned
+    expect upland.cut(31).status() == 201
+    expect season.farm_order() == ["2027-03-02 Upland"]
+  })
+}
+
+test "a day's cutting still counts once the finished farm is removed" {
+  with_server(() => {
+    season = open_season(ripe_today)
+    _ = add_field(season.ann, book_farm(season.ann, season.station, "River"), sown: ripe_today)
+    expect season.cut(100).status() == 201
+    expect season.boss.delete(season.farm).status() == 204
+    expect season.farm_order() == ["2027-03-02 River"]
+  })
+}
+
 test "cuts that are entered at the same time can't add up to more than the field" {
   with_server(() => {
     season = open_season(ripe_today)
