@@ -142,14 +142,29 @@ fn miles_between(from: Spot, to: Spot) -> F64 {
   6.9 * (F64((from.north - to.north).abs()) + F64((from.east - to.east).abs()) * widths.sum() / 2.0)
 }
 
-// Rule 5. The route begins where the machine last cut or was reported, after today's cuts.
+// When the machine can set out, having driven and cut all that was entered for it. Each trip's
+// miles are multiplied by `scale` before they're rounded up.
+fn free_at(entered: Ledger, machine: Machine, scale: F64) -> Int {
+  stays = machine.stays.sorted_by(stay => stay.day)
+  var spot = stays[0].spot, clock = 0
+  for stay in stays {
+    miles = (miles_between(spot, stay.spot) * scale).ceil().to_int() else panic("it's nearby")
+    if not stay.by_morning { clock += (miles * 60).ceil_div(machine.road_mph) }
+    cutting = ((stay.cut?.acres else 0) * 60).ceil_div(machine.acres_per_hour)
+    clock = min(max(clock, stay.day * 600) + cutting, stay.day * 600 + 600)
+    spot = stay.spot
+  }
+
+  max(clock, max(machine.available_from, entered.today) * 600)
+}
+
+// Rule 5. The route begins where the machine last cut or was reported, after today's work.
 fn check_route(entered: Ledger, machine: Machine, stops: [Stop]) {
-  cuts = entered.farms.flat_map(farm => farm.fields.flat_map(field => field.cuts))
-  acres_today =
-    cuts.filter(cut => cut.machine == machine.id and cut.day == entered.today).sum(cut => cut.acres)
-  worked = min((acres_today * 60).ceil_div(machine.acres_per_hour), 600)
+  // These differ only if a past trip was a whole number of miles, which rounding may take either
+  // way.
+  var earliest = free_at(entered, machine, 1.0 - 1e-9)
+  var latest = free_at(entered, machine, 1.0 + 1e-9)
   var spot = machine.latest().spot
-  var clock = max(machine.available_from * 600, entered.today * 600 + worked)
   for stop in stops {
     farm = entered.farms.first_where(it => it.id == stop.farm.id) else panic("it's booked")
     (miles, driving) = (stop.move?.miles else 0, stop.move?.minutes else 0)
@@ -160,13 +175,13 @@ fn check_route(entered: Ledger, machine: Machine, stops: [Stop]) {
 
     morning = stop.date.day_number() * 600
     start = morning + stop.start_minute
-    expect start == max(clock + driving, morning)
+    expect max(earliest + driving, morning) <= start <= max(latest + driving, morning)
     if stop.move is some(move) { expect move.leave_by.day_number() == (start - driving) / 600 }
 
     expect stop.acres > 0
       and stop.minutes == (stop.acres.units * 6).ceil_div(machine.acres_per_hour)
     expect stop.start_minute <= 570 and stop.start_minute + stop.minutes <= 600
-    (spot, clock) = (farm.spot, start + stop.minutes)
+    (spot, earliest, latest) = (farm.spot, start + stop.minutes, start + stop.minutes)
   }
 }
 

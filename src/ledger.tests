@@ -35,8 +35,9 @@ pub type Step =
 pub data Reading { low: Int, high: Int, hundredths: Int }
 pub data Station { id: Text, name: Text, normals: List<Int>, readings: Map<Int, Reading> = Map() }
 
-// The machine was at this spot on this day, going by a cut or else by the boss's word.
-pub data Stay { day: Int, spot: Spot, cut: Cut? = none }
+// The machine was at this spot on this day, going by a cut or else by the boss's word. `by_morning`
+// means that the boss has said that it's there when the day begins.
+pub data Stay { day: Int, spot: Spot, cut: Cut? = none, by_morning: Bool = false }
 
 // `stays` is in the order that they were entered.
 pub data Machine {
@@ -53,7 +54,7 @@ pub fn Machine.latest(self) -> Stay { @stays.sorted_by(stay => stay.day)[@stays.
 // This replaces any move that's still to come.
 fn Machine.report(edit self, spot: Spot, today: Int) {
   @stays.retain(stay => stay.day <= today)
-  @stays.push(Stay { day: max(@available_from, today), spot })
+  @stays.push(Stay { day: max(@available_from, today), spot, by_morning: @available_from > today })
 }
 
 pub data Cut { id: Text, machine: Text, day: Int, acres: Int }
@@ -233,7 +234,7 @@ pub fn Ledger.take_step(edit self, step: Step) -> Cause? {
         .put("road_mph", road_mph)
         .put("place", spot.place())
       id = @boss.post("/machines", form.finish()).text_at("id")
-      stays: List<Stay> = [Stay { day: @today, spot }]
+      stays: List<Stay> = [Stay { day: @today, spot, by_morning: true }]
       @machines.push(Machine { id, name, acres_per_hour, road_mph, available_from: @today, stays })
       Cause { trigger: "machine", subject: name }
     }
