@@ -5,7 +5,6 @@
 - **May anyone book?** Anyone who signs up can, and an earlier booking has no priority over a riper field. So a new booking can push another farm out of its window, which that farm's record then shows, and strangers could fill the calendar. The boss can cancel any booking.
 - **Is a window for the crew's first arrival only?** It is here. Later visits show in each field's forecast, and carry no promise.
 - **How long is history kept?** The boss's list of delays is never trimmed, and a harvested farm counts toward the limits until the boss removes it.
-- **Should today's driving count against today's hours?** Only recorded cuts do, since the boss doesn't enter the time of a move. So a machine that spent the morning on the road can be given more work for today than it has hours left.
 - **How much may one farm's record reveal of another?** With one crew, a farmer's own dates show when the machines are busy elsewhere, and a slip says when another farm's booking or cut moved them. The cursor `slips_next` has a revision's number, which counts everyone's changes, and a refusal at the crew's limits shows that it's full.
 
 ## Rules that must always hold
@@ -23,7 +22,8 @@
 - The schedule never assumes that a planned cut or road move happened. It starts from the recorded cuts, and from where each machine was last known to be.
 - A machine is wherever its latest cut or reported move puts it, by date, and within a day, by the order of entry. So enter a day's cuts before that day's move. Undoing a cut takes the machine back, but removing a farm doesn't.
 - A move is dated today, or by `available_from` if that's later, and replaces any move that's still to come. A breakdown, or a `place` that hasn't changed, says nothing of where the machine is.
-- Today's schedule has ten hours less those of today's recorded cuts, whatever the time is. A machine doesn't start on a field in the last half hour.
+- Today's schedule has ten hours less those of today's recorded cuts and the driving that they and today's moves imply, whatever the time is. A machine is taken to have set out as early as it could, and no trip or cut runs on past the day that it's entered for. A move that's reported for a later day leaves all of that day free.
+- A machine doesn't start on a field in the last half hour.
 - A cut is accepted even where the crop was predicted green or wet, but not before sowing, in the future or beyond the acres remaining.
 - A farm's arrival is its first recorded cut, or else its first planned visit. With neither, it has no window.
 - Arriving before the window, and dropping off the schedule, are slips too.

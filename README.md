@@ -72,7 +72,7 @@ Proved of the saved schedule, after every route and job. Here "today" is the day
 - **Ripe and dry (1).** Every visit is today or later, on a day when that field is ripe and dry by the figures above, given its own station's weather, sowing date, wheat and soil. So none is planned on the day of a shower, on the morning after 0.6 inches of rain, or in the three days after 2 inches. The same is proved of the dates in the farmer's record.
 - **Acres (2).** A field's acres cut and remaining add up to its size, and its planned and unscheduled acres add up to those remaining, both as stored and in the farmer's record. Each field is shown with its own forecast. That the scheduler books all that it can, and in the order described above, is only tested.
 - **Arrival and window (4).** The arrival is the farm's earliest cut, or else its earliest visit. The window holds it, and reaches no further than is described above. The farmer's record has the saved ones.
-- **Routes (5).** No machine has two visits at once. Each has time to drive from its saved place to its first visit, and from each to the next, and to cut the acres by nightfall. It sets out only once it's in service, and after the hours that it has cut today. The distances, and that a cut or a reported move updates its saved place, are only tested.
+- **Routes (5).** No machine has two visits at once. Each has time to drive from the end of its saved track of cuts and moves to its first visit, and from each to the next, and to cut the acres by nightfall. It sets out only once it's in service, and after the hours that it has cut and driven today. The distances, and that each cut, undo and reported move is put on its track, are only tested.
 - **Loss.** Each field's last day and loss are those of its cuts and visits, at the rate above. It never loses more than its crop.
 
 Proved of each revision:

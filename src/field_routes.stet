@@ -168,10 +168,7 @@ fn add_cut(boss: Staff<Text>, request: Request, id: Str, field_id: Str, form: Cu
     error.check(cut.day <= calendar.day_at(tx.now), "a cut can't be in the future")
     place = viewer.farm(state, id).place
     revision.apply(edit state, edit tx, :cut(id), draft => {
-      is_known = draft.machines.update(cut.machine, machine => {
-        machine.track.add_cut(cut.id, place, cut.day)
-      })
-
+      is_known = draft.machines.update(cut.machine, machine => machine.track.add_cut(cut, place))
       error.check(is_known, "there's no such machine")
       change_field(edit draft, viewer, id, field_id, entry => {
         if entry.cuts.size >= max_cuts_per_field {

@@ -169,7 +169,7 @@ fn acres_by_machine(farms: [Farm], day: Day) -> Map<Text, Acres> {
   totals
 }
 
-// Returns the machines, each with what's left of today after the cuts that it has made.
+// Returns the machines, each with what's left of today after its cuts and its driving.
 fn rigs_for(state: State, farms: [Farm], today: Day) -> List<Rig> {
   claim forecast_rules.is_crew(result, state.machines.entries(), farms, today)
 
@@ -180,7 +180,10 @@ fn rigs_for(state: State, farms: [Farm], today: Day) -> List<Rig> {
 
     // Overtime doesn't delay tomorrow's start.
     done_at = today * minutes_per_day + min(worked, minutes_per_day)
-    free_at = max(available_from * minutes_per_day, done_at)
+
+    // A track has the driving too, but it lacks any cuts from before it began.
+    driven_at = track.free_at(acres_per_hour, road_mph)
+    free_at = max(available_from * minutes_per_day, max(done_at, driven_at))
     Rig { id, acres_per_hour, road_mph, point: track.place().point(), free_at }
   })
 }

@@ -185,8 +185,9 @@ pub spec fn cut_on_farms(farms: [Farm], machine: Text, day: Int) -> Int {
   farms.sum(farm => cut_in_fields(farm.fields, machine, day))
 }
 
-// These are the stored machines, each where it was last known to be. One is free once it's back in
-// service, and has spent as much of today's ten hours as today's cuts took.
+// These are the stored machines, each where it was last known to be. One is free as soon as it's
+// back in service, has spent as much of today's ten hours as today's cuts took, and has had time
+// for all that's on its track.
 pub spec fn is_crew(rigs: [Rig], machines: [(Text, Machine)], farms: [Farm], today: Int) -> Bool {
   rigs.size == machines.size and every at, rig in rigs {
     (id, machine) = machines[at]
@@ -195,7 +196,14 @@ pub spec fn is_crew(rigs: [Rig], machines: [(Text, Machine)], farms: [Farm], tod
       and rig.acres_per_hour == machine.acres_per_hour
       and rig.road_mph == machine.road_mph
       and identical(rig.point, machine.track.place().point())
-      and rig.free_at == max(machine.available_from * 600, today * 600 + worked)
+      and every time: Int {
+        (rig.free_at <= time)
+          == (max(machine.available_from * 600, today * 600 + worked) <= time
+            and itinerary.is_done_by(
+              machine.track, machine.track.sightings.size, machine.acres_per_hour, machine.road_mph,
+              time,
+            ))
+      }
   }
 }
 

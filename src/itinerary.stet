@@ -1,7 +1,8 @@
 // What it means for a schedule to be one that the machines can follow. Only claims use this module.
 // It shares nothing with the scheduler but the distance between two places.
 import ./roads { Point }
-import ./schedule { Rig, Visit }
+import ./schedule { AcresPerHour, Mph, Rig, Visit }
+import ./track { Track }
 
 // A field's place, and the visits that it's to have.
 pub spec data Site { point: Point, visits: List<Visit> }
@@ -94,6 +95,37 @@ pub spec fn wait_for_machines(visits: [Visit], rigs: [Rig]) -> Bool {
         and has_enough_time(rig, visit)
     }
   }
+}
+
+// Working back from `time`, there's room for the first `count` sightings on this track: for each
+// cut on its own day, and for the drive before it. What's entered for a day is over by nightfall.
+pub spec fn is_done_by(
+  track: Track,
+  count: Int,
+  rate: AcresPerHour,
+  speed: Mph,
+  time: Int,
+) -> Bool {
+  if not (0 < count <= track.sightings.size) { return track.since * 600 <= time }
+  last = track.sightings[count - 1]
+  if (last.day + 1) * 600 <= time { return true }
+
+  from = if count == 1 { track.origin } else { track.sightings[count - 2].place }
+  trip = if last.event is :ready {
+    some(0)
+  } else {
+    roads.measure(from.point(), last.place.point())
+  }
+
+  miles = trip else return false
+  began = if last.event is :cut(_, acres) {
+    time - (acres.units * 60).ceil_div(rate.units)
+  } else {
+    time
+  }
+
+  last.day * 600 <= began
+    and is_done_by(track, count - 1, rate, speed, began - (miles * 60).ceil_div(speed))
 }
 
 // The rest of this file is for the proof of `schedule.assign`.

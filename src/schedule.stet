@@ -54,6 +54,8 @@ pub fn cutting_minutes(acres: Acres, rate: AcresPerHour) -> Int {
   (acres.units * 60).ceil_div(rate.units)
 }
 
+pub fn driving_minutes(miles: Miles, speed: Mph) -> Int { (miles * 60).ceil_div(speed) }
+
 // When a machine could start on a job.
 data Slot { day: Int, start_minute: Int, road_miles: Miles, road_minutes: Int }
 
@@ -61,7 +63,7 @@ fn Job.first_slot(self, rig: Rig, through: Int = Int.max_value()) -> Slot? {
   claim if result is some(slot) { crop.is_ripe_and_dry(@outlook, slot.day) }
 
   road_miles = roads.miles_between(rig.point, @point)
-  road_minutes = (road_miles * 60).ceil_div(rig.road_mph)
+  road_minutes = driving_minutes(road_miles, rig.road_mph)
   arrives_at = rig.free_at + road_minutes
   first_day = (arrives_at + shortest_stint - 1).floor_div(minutes_per_day)
   day = try @outlook.next_workable(first_day, through)

@@ -1,14 +1,19 @@
 // Where a machine has been, going by the boss's reports and its cuts. It's kept with the machine,
 // since a farm's cuts go when its booking is removed.
 import ./calendar { Day }
+import ./field { Cut, SomeAcres }
+import ./itinerary
 import ./roads { Place }
+import ./schedule { AcresPerHour, minutes_per_day, Mph }
 
-pub type Event = report | cut(id: Text)
+// `ready` is the boss's word that the machine is there by the morning, however it travels. It has
+// to drive to the others.
+pub type Event = ready | arrived | cut(id: Text, acres: SomeAcres)
 
 pub data Sighting { day: Day, place: Place, event: Event }
 
-// The machine was at `origin` on the day `since`. The sightings after that are in order of their
-// days, and within a day, in the order that they were entered.
+// The machine was at `origin` on the morning of `since`. The sightings after that are in order of
+// their days, and within a day, in the order that they were entered.
 pub data Track { origin: Place, since: Day, sightings: List<Sighting> = [] }
 
 // An older one would only matter if all of these were undone.
@@ -19,6 +24,39 @@ pub fn Track.place(self) -> Place { @sightings.last()?.place else @origin }
 // This is in the future if a move has been reported ahead of time.
 pub fn Track.last_day(self) -> Day { @sightings.last()?.day else @since }
 
+// The earliest working minute at which the machine can have finished all of this. The time of day
+// isn't entered, so it's taken to have set out as soon as it could.
+pub fn Track.free_at(self, rate: AcresPerHour, speed: Mph) -> Int {
+  claim every time: Int {
+    itinerary.is_done_by(self, @sightings.size, rate, speed, time) == (result <= time)
+  }
+
+  var place = @origin, clock = @since * minutes_per_day
+  for done, sighting in @sightings {
+    invariant place == if done == 0 { @origin } else { @sightings[done - 1].place }
+    invariant every time: Int {
+      itinerary.is_done_by(self, done, rate, speed, time) == (clock <= time)
+    }
+
+    morning = sighting.day * minutes_per_day
+    if sighting.event is not :ready {
+      clock += schedule.driving_minutes(
+        roads.miles_between(place.point(), sighting.place.point()),
+        speed,
+      )
+    }
+
+    clock = max(clock, morning)
+    if sighting.event is :cut(_, acres) { clock += schedule.cutting_minutes(acres, rate) }
+
+    // Overtime doesn't delay the next day's start.
+    clock = min(clock, morning + minutes_per_day)
+    place = sighting.place
+  }
+
+  clock
+}
+
 fn Track.add(edit self, take sighting: Sighting) {
   if sighting.day < @since { return }
   @sightings.insert(@sightings.partition_point(other => other.day <= sighting.day), sighting)
@@ -28,16 +66,16 @@ fn Track.add(edit self, take sighting: Sighting) {
   }
 }
 
-pub fn Track.add_cut(edit self, id: Str, place: Place, day: Day) {
-  @add(Sighting { day, place, event: :cut(id) })
+pub fn Track.add_cut(edit self, cut: Cut, place: Place) {
+  @add(Sighting { day: cut.day, place, event: :cut(cut.id, cut.acres) })
 }
 
 pub fn Track.remove_cut(edit self, id: Str) {
-  @sightings.retain(sighting => not (sighting.event is :cut(cut_id) and cut_id == id))
+  @sightings.retain(sighting => not (sighting.event is :cut(cut_id, _) and cut_id == id))
 }
 
-// The machine is at `place` today, or will be on a later day. This replaces any move that's still
-// to come.
+// The machine has got to `place` today, or will be ready there on a later day. This replaces any
+// move that's still to come.
 pub fn Track.report(edit self, place: Place, day: Day, today: Day) {
   require day >= today
 
@@ -47,5 +85,5 @@ pub fn Track.report(edit self, place: Place, day: Day, today: Day) {
   }
 
   @sightings.retain(sighting => sighting.day <= today)
-  @add(Sighting { day, place, event: :report })
+  @add(Sighting { day, place, event: if day > today { :ready } else { :arrived } })
 }

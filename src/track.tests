@@ -2,11 +2,15 @@ import ./roads { Latitude }
 
 fn at(latitude: Latitude) -> Place { Place { latitude, longitude: -98 } }
 
+fn Track.cut_at(edit self, latitude: Latitude, day: Day, id: Str, acres: SomeAcres = 10) {
+  @add_cut(Cut { id, machine: "red", day, acres }, at(latitude))
+}
+
 test "a cut that's entered late only counts once the later ones are undone" {
   var track = Track { origin: at(37), since: 10 }
-  track.add_cut("second", at(39), 12)
-  track.add_cut("first", at(38), 11)
-  track.add_cut("before it joined", at(30), 9)
+  track.cut_at(39, 12, "second")
+  track.cut_at(38, 11, "first")
+  track.cut_at(30, 9, "before it joined")
   expect track.place() == at(39)
 
   track.remove_cut("second")
@@ -18,19 +22,44 @@ test "a cut that's entered late only counts once the later ones are undone" {
 test "a move that's still to come outlasts the cuts before it, until it's replaced" {
   var track = Track { origin: at(37), since: each(5, 15) }
   track.report(at(40), 14, today: 10)
-  track.add_cut("last one here", at(37), 10)
+  track.cut_at(37, 10, "last one here")
   expect track.place() == at(40) and track.last_day() == 14
 
   track.report(at(41), 10, today: 10)
   expect track.place() == at(41) and track.last_day() == 10
-  track.add_cut("first one there", at(42), 10)
+  track.cut_at(42, 10, "first one there")
   expect track.place() == at(42)
 }
 
 test "a long track keeps only its latest sightings" {
   var track = Track { origin: at(37), since: 0 }
-  for day in 0..300 { track.add_cut("{day}", at(Latitude(day % 90)), day) }
+  for day in 0..300 { track.cut_at(Latitude(day % 90), day, "{day}") }
   expect track.sightings.size == 200 and track.place() == at(29)
   for day in 100..300 { track.remove_cut("{day}") }
   expect track == Track { origin: at(9), since: 99 }
+}
+
+// It cuts an acre in 6 minutes, and drives a degree north in 414.
+fn Track.minutes_into(self, day: Day) -> Int { @free_at(10, 10) - day * 600 }
+
+test "a drive takes today's hours only as far as yesterday had none left for it" {
+  var track = Track { origin: at(37), since: 10 }
+  track.cut_at(38, 11, "today")
+  expect track.minutes_into(11) == 60
+  track.cut_at(37, 10, "yesterday morning", 50)
+  expect track.minutes_into(11) == 114 + 60
+  track.cut_at(37, 10, "until late at night", 150)
+  expect track.minutes_into(11) == 414 + 60
+}
+
+test "a move that's too long for its day takes no more than that day" {
+  var track = Track { origin: at(37), since: 10 }
+  track.report(at(47), 10, today: 10)
+  expect track.minutes_into(11) == 0
+}
+
+test "a machine that's reported ready for a later day has all of that day" {
+  var track = Track { origin: at(37), since: 10 }
+  track.report(at(47), 11, today: 10)
+  expect track.minutes_into(11) == 0
 }
