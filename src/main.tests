@@ -481,6 +481,17 @@ test "days on which nothing is cut push a farm out, even if the server was down"
   })
 }
 
+test "a revision that was missed in an outage is made even if nobody enters anything" {
+  with_server(() => {
+    season = open_season(ripe_today)
+    kill()
+    wait(3 * day)
+    start([])
+    wait(1m)
+    expect season.record().text_at("arrival") == "2027-03-04"
+  })
+}
+
 test "the boss sees what each field loses by waiting, costliest first" {
   with_server(() => {
     season = open_season(ripe_today)
