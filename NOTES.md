@@ -1,10 +1,13 @@
 # Notes
 
 ## Open questions
-- **The spec gives no agronomy.** README.md's figures for ripening, drying and crop loss are plausible for the Great Plains, but no agronomist has checked them.
-- **May anyone book?** Anyone who signs up can, and an earlier booking has no priority over a riper field. So a new booking can push another farm out of its window, which that farm's record then shows, and strangers could fill the calendar. The boss can cancel any booking.
+- **The spec gives no agronomy.** README.md's figures for ripening, drying and crop loss are plausible for the Great Plains, but no agronomist has checked them. Winter wheat has no dormancy here, so a crop sown in north Texas on August 25 is predicted ripe on February 17.
+- **May anyone book?** Anyone who signs up can, and an earlier booking has no priority over a riper field. So a new booking can push another farm out of its window, which that farm's record then shows, and a stranger who books a few huge, long-ripe fields can push every farm off the schedule. The boss can cancel any booking, but isn't shown whose it is, and can't close an account. Should the boss approve bookings first?
+- **Should a machine wait near a crop that's nearly ripe?** It doesn't, since it always takes the earliest day's work, however far off. So it will drive 345 miles to help with a field that ripens a day before the one beside it, and come back three days late. One farm whose longitude lacks its minus sign can take a machine away for three months. A limit on a move's length, or weighing the return trip, would stop that.
+- **May a day's cuts be entered the next morning?** By then the daily revision has taken the day as lost. If it was the last day of a window, the farmer gets a `missed` slip and then a `sooner` one, though the crew came as promised, and the boss's delays keep a loss that never happened. A few hours' grace would avoid that, but leave the morning's schedule stale.
+- **Should cuts and moves have a time of day?** They have none. So a cut that's entered or corrected after that day's move takes the machine back to that farm, and work can be planned for today after the day is over.
 - **Is a window for the crew's first arrival only?** It is here. Later visits show in each field's forecast, and carry no promise.
-- **How long is history kept?** The boss's list of delays is never trimmed, and a harvested farm counts toward the limits until the boss removes it.
+- **How long is history kept?** Slips and the boss's list of delays are never trimmed. With a full calendar, one farmer's 600 changes an hour can add 125 MB of memory, which canceling their farm doesn't free. A harvested farm counts toward the limits until the boss removes it.
 - **How much may one farm's record reveal of another?** With one crew, a farmer's own dates show when the machines are busy elsewhere, and a slip says when another farm's booking or cut moved them. The cursor `slips_next` has a revision's number, which counts everyone's changes, and a refusal at the crew's limits shows that it's full.
 
 ## Rules that must always hold
@@ -24,11 +27,12 @@
 - A move is dated today, or by `available_from` if that's later, and replaces any move that's still to come. A breakdown, or a `place` that hasn't changed, says nothing of where the machine is.
 - Today's schedule has ten hours less those of today's recorded cuts and the driving that they and today's moves imply, whatever the time is. A machine is taken to have set out as early as it could, and no trip or cut runs on past the day that it's entered for. A move that's reported for a later day leaves all of that day free.
 - A machine doesn't start on a field in the last half hour.
-- A cut is accepted even where the crop was predicted green or wet, but not before sowing, in the future or beyond the acres remaining.
+- A cut is accepted even where the crop was predicted green or wet, but not before sowing, in the future, beyond the acres remaining or by a machine that has been retired.
 - A farm's arrival is its first recorded cut, or else its first planned visit. With neither, it has no window.
 - Arriving before the window, and dropping off the schedule, are slips too.
 - A slip names the change that took the farm over the edge, and not earlier ones that moved it inside its window. It never names another farm.
 - A field with cuts can't be withdrawn, and only the boss can cancel a farm that has any. A fully harvested farm takes no new fields, so the next season is a new booking.
+- A farmer can still correct a field that has been cut. A larger size puts it back on the schedule, and an earlier ripening adds to its loss, which is listed as a delay.
 - A farm that the boss books belongs to the boss, and no farmer sees it.
 - No day more than two years ahead counts as fit to cut, so a slip's reason can blame the weather for a window that reaches past then.
 - Unscheduled acres of a crop that will ripen count as wholly lost.

@@ -68,8 +68,8 @@ It holds up to 50 stations, 20 machines, 500 farms and 2,000 fields. At that siz
 ## What's proved, and what isn't
 The numbers are those of the rules in NOTES.md. The proofs trust sign-in and the store, and are about what has been saved. That a request saves the values that it sent, and that a reply's JSON has the right ones, are only tested.
 
-Proved of the saved schedule, after every route and job. Here "today" is the day of the last revision. That one runs each morning, and after an outage, is only tested.
-- **Ripe and dry (1).** Every visit is today or later, on a day when that field is ripe and dry by the figures above, given its own station's weather, sowing date, wheat and soil. So none is planned on the day of a shower, on the morning after 0.6 inches of rain, or in the three days after 2 inches. The same is proved of the dates in the farmer's record.
+Proved of the saved schedule, after every route and job. Here "today" is the day of the last revision. It's only tested that there's a revision each morning, and after an outage.
+- **Ripe and dry (1).** Every visit is today or later, on a day when that field is ripe and dry by the figures above, given its own station's weather, sowing date, wheat and soil. So none is planned on the day of a shower, on the morning after 0.6 inches of rain, or in the three days after 2 inches. The same is proved of the planned dates in the farmer's record.
 - **Acres (2).** A field's acres cut and remaining add up to its size, and its planned and unscheduled acres add up to those remaining, both as stored and in the farmer's record. Each field is shown with its own forecast. That the scheduler books all that it can, and in the order described above, is only tested.
 - **Arrival and window (4).** The arrival is the farm's earliest cut, or else its earliest visit. The window holds it, and reaches no further than is described above. The farmer's record has the saved ones.
 - **Routes (5).** No machine has two visits at once. Each has time to drive from the end of its saved track of cuts and moves to its first visit, and from each to the next, and to cut the acres by nightfall. It sets out only once it's in service, and after the hours that it has cut and driven today. The distances, and that each cut, undo and reported move is put on its track, are only tested.
