@@ -40,6 +40,7 @@ Bodies are JSON, in degrees Fahrenheit, inches, acres, miles and bushels. A fail
 | Route | Who | What |
 |-|-|-|
 | `POST /join`, `POST /login` | anyone | Takes `name` and `password`, and returns a bearer `token`. Whoever joins is a farmer. `POST /logout` ends the session. |
+| `POST /approvals` | boss | Takes a farmer's `name`, and `approved`, which is true or false. |
 | `GET /stations` | signed in | The weather stations. A farm names the one that stands for it. |
 | `POST /stations`, `PUT /stations/:id` | boss | `name`, and `normals`, the usual mean temperature of each of the 12 months. |
 | `POST /stations/:id/weather` | boss | `days`, each with `date`, `low`, `high` and `rain`. A future date is a forecast. |

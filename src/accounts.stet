@@ -1,11 +1,15 @@
-// Signing up and logging in. Everyone who signs up is a farmer, and main.stet adds the boss.
-import server/http { Anyone, NoLimit, Request, Response, SignedIn }
+// Signing up, logging in and approval. Everyone who signs up is a farmer, and main.stet adds the
+// boss.
+import error
+import json { Json }
+import server/http { Anyone, NoLimit, Request, Response, SignedIn, Staff }
 import server/members
 import server/verbs { Verbs }
-import ./state { database }
+import ./state { boss_role, database }
 
 pub fn add_routes(edit router: http.Router<Text>) {
   router.write("POST /logout", log_out)
+  router.write("POST /approvals", set_approval)
 
   // These hash a password, so they get a longer time limit.
   router.with(members.slow, group => {
@@ -25,4 +29,16 @@ fn log_in(_: Anyone<NoLimit>, request: Request) -> Response {
 
 fn log_out(caller: SignedIn<Text>, request: Request) -> Response {
   members.log_out(request, caller, database)
+}
+
+data ApprovalForm is Json { name: Text, approved: Bool }
+
+fn set_approval(boss: Staff<Text>, request: Request, form: ApprovalForm) -> Response {
+  database.write(request, boss, (state, tx) => {
+    // A name may look like an email address. Nothing confirms those, so `by_name` would miss it.
+    member = error.found(tx.members.any_by_name(form.name))
+    if member.role >= boss_role { fail error.not_found() }
+    state.approvals.put(member.id, form.approved)
+    http.empty(204)
+  })
 }

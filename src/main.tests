@@ -16,13 +16,38 @@ fn with_server(scene: fn()) {
   scenarios.run(main, settings: ["BOSS_NAME=chief", "BOSS_PASSWORD=chief password"], scene)
 }
 
-fn sign_up(name: Str) -> TestClient {
+fn join(name: Str) -> TestClient {
   as_user(name).with_login(anonymous().post("/join", "name={name}&password={name}+password", :form))
 }
 
 fn log_in(name: Str) -> TestClient {
   as_user(name)
     .with_login(anonymous().post("/login", "name={name}&password={name}+password", :form))
+}
+
+fn approve(client: TestClient, name: Str, approved: Bool = true) -> Int {
+  form = json.object().put("name", name).put("approved", approved)
+  client.post("/approvals", form.finish()).status()
+}
+
+// Returns a new farmer, whom the boss has approved.
+fn sign_up(name: Str) -> TestClient {
+  farmer = join(name)
+  expect approve(log_in("chief"), name) == 204
+  farmer
+}
+
+test "the boss approves a farmer by name" {
+  with_server(() => {
+    name = each("bob", "bob@example.com")
+    (boss, bob) = (log_in("chief"), join(name))
+    expect approve(bob, name) == 403 and approve(anonymous(), name) == 401
+    expect approve(boss, "nobody") == 404 and approve(boss, "chief") == 404
+    expect boss.post("/approvals", json.object().put("name", name).finish()).status() == 400
+    for approved in [false, true, true, false, false] {
+      expect approve(boss, name, approved) == 204
+    }
+  })
 }
 
 // At 82 degrees, every day adds 50 degree days.
@@ -596,6 +621,7 @@ fn set_up_customer(name: Str) -> Customer {
     people: [farmer],
     staff: [boss],
     staff_only: [
+      "/approvals",
       "POST /stations",
       "PUT /stations/:id",
       "POST /stations/:id/weather",

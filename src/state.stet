@@ -78,6 +78,7 @@ pub type State {
   pub readings: store.Table<(Text, Day), Reading> = store.Table(),  // by station and day
   pub machines: store.Table<Text, Machine> = store.Table(),
   pub farms: store.Table<Text, Private<Farm>, store.InMemory, FarmIndexes> = store.Table(),
+  pub approvals: store.Table<Text, Bool> = store.Table(),  // by account
 
   // revision.stet works these out from the tables above.
   pub forecasts: store.Table<Text, Private<Forecast>> = store.Table(),  // by farm
@@ -88,6 +89,8 @@ pub type State {
 }
 
 pub State is store.Tables
+
+pub fn State.is_approved(self, account_id: Str) -> Bool { @approvals.get(account_id) == true }
 
 pub const database = saved_state.Database<State>.new()
 
@@ -106,6 +109,7 @@ pub State is saved_state.Stored {
       readings,
       machines,
       farms,
+      approvals,
       forecasts,
       slips,
       delays: _,
@@ -119,6 +123,10 @@ pub State is saved_state.Stored {
       and machines.all_changes(before.machines, (_, _, _) => is_boss)
     kept_by_boss = tx.keeps_rule("only the boss changes stations, weather and machines", by_boss)
     proved require kept_by_boss
+
+    is_boss_approval = approvals.all_changes(before.approvals, (_, _, _) => is_boss)
+    kept_boss_approval = tx.keeps_rule("only the boss approves", is_boss_approval)
+    proved require kept_boss_approval
 
     by_farmer = farms.all_old_rows(before.farms, farm => is_boss or farm.owner == tx.user_id)
       and farms.all_new_values(before.farms, farm => farm.owner, id => id == tx.user_id)

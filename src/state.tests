@@ -75,6 +75,11 @@ test "only the boss changes stations, weather and machines" {
   expect is_allowed(user, state => state.machines.put("red", machine)) == (user == "boss")
 }
 
+test "only the boss approves" {
+  user = each("boss", "ann", "bo", "")
+  expect is_allowed(user, state => state.approvals.put("cyd", true)) == (user == "boss")
+}
+
 test "only its farmer or the boss changes a farm" {
   expect is_allowed(each("ann", "boss"), state => state.farms.remove("home"))
   expect not is_allowed(each("bo", ""), state => state.farms.remove("home"))
