@@ -4,6 +4,7 @@ import error
 import json { Json }
 import server/http { Anyone, NoLimit, Request, Response, SignedIn, Staff }
 import server/members
+import server/rules
 import server/verbs { Verbs }
 import ./state { boss_role, database }
 
@@ -40,5 +41,16 @@ fn set_approval(boss: Staff<Text>, request: Request, form: ApprovalForm) -> Resp
     if member.role >= boss_role { fail error.not_found() }
     state.approvals.put(member.id, form.approved)
     http.empty(204)
+  })
+}
+
+// In data from before there were approvals, the accounts that own a farm start approved.
+pub fn approve_earlier_farmers() {
+  if database.state().has_approvals { return }
+
+  database.change(rules.no_caller(), (state, _) => {
+    if state.has_approvals { return }
+    for id in state.farm_owners() { state.approvals.put(id, true) }
+    state.has_approvals = true
   })
 }

@@ -66,6 +66,7 @@ fn main() {
   http_config.validate(host)
   with saved_state.Store = database.open() {
     members.add_admin_from_env("BOSS_NAME", "BOSS_PASSWORD", database, role: boss_role)
+    accounts.approve_earlier_farmers()
     cores.each(config.core_count(port), _ => {
       http.serve(
         host,

@@ -561,6 +561,30 @@ test "a farmer may change bookings 600 times in an hour" {
   })
 }
 
+// The release before approvals saved this in a scene, at 09:00 UTC on March 1. Ann has a farm in
+// north Texas, with winter wheat that was sown on August 25, and Cyd has none. The boss's own farm
+// and the second machine are at longitude 99.
+const old_data = embed "old_data/"
+
+fn with_old_data(scene: fn()) {
+  scenarios.run(main, autostart: false, () => {
+    for (name, bytes) in old_data { scenarios.write_file("data/{name}", bytes) }
+    wait(1m)
+    start([])
+    scene()
+  })
+}
+
+fn first_farm(farmer: TestClient) -> Text { "/farms/{farmer.get("/farms").text_at("farms.0.id")}" }
+
+test "in older data, the accounts that own a farm start approved" {
+  with_old_data(() => {
+    approved = scenarios.stored_rows("approvals").map(row => row.key)
+    expect approved.size == 2
+    expect log_in("ann").get("/farms").int_at("farms.size") == 1
+  })
+}
+
 type Steps = List<Step> where it.size <= 30
 
 test "a generated season shows what a slow model expects" (steps: Steps) {

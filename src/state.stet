@@ -79,6 +79,7 @@ pub type State {
   pub machines: store.Table<Text, Machine> = store.Table(),
   pub farms: store.Table<Text, Private<Farm>, store.InMemory, FarmIndexes> = store.Table(),
   pub approvals: store.Table<Text, Bool> = store.Table(),  // by account
+  pub has_approvals: Bool = false,  // It's false in data from before there were any.
 
   // revision.stet works these out from the tables above.
   pub forecasts: store.Table<Text, Private<Forecast>> = store.Table(),  // by farm
@@ -91,6 +92,8 @@ pub type State {
 pub State is store.Tables
 
 pub fn State.is_approved(self, account_id: Str) -> Bool { @approvals.get(account_id) == true }
+
+pub fn State.farm_owners(self) -> List<Text> { @farms.all().values().map(stored => stored.owner) }
 
 pub const database = saved_state.Database<State>.new()
 
@@ -110,6 +113,7 @@ pub State is saved_state.Stored {
       machines,
       farms,
       approvals,
+      has_approvals,
       forecasts,
       slips,
       delays: _,
@@ -124,7 +128,13 @@ pub State is saved_state.Stored {
     kept_by_boss = tx.keeps_rule("only the boss changes stations, weather and machines", by_boss)
     proved require kept_by_boss
 
-    is_boss_approval = approvals.all_changes(before.approvals, (_, _, _) => is_boss)
+    // Older data is upgraded once, and only those who own a farm are approved by that.
+    is_upgrade = has_approvals and not before.has_approvals
+    is_boss_approval = (is_upgrade or has_approvals == before.has_approvals)
+      and approvals.all_changes(before.approvals, (id, _, _) => {
+        is_boss or (is_upgrade and before.farm_owners().has(id))
+      })
+
     kept_boss_approval = tx.keeps_rule("only the boss approves", is_boss_approval)
     proved require kept_boss_approval
 

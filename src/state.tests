@@ -46,7 +46,7 @@ fn add_slip(edit state: State, revision: Int) {
 // one farm, with one slip and a window from day 10 to day 20. The change counts as a revision,
 // unless the edit says otherwise.
 fn is_allowed(user_id: Str, make_edit: fn(edit State)) -> Bool {
-  var before = State {}
+  var before = State { has_approvals: true }
   add_farm(edit before, "home", "ann")
   promise_days(edit before, 10, 20)
   add_slip(edit before, 0)
@@ -78,6 +78,18 @@ test "only the boss changes stations, weather and machines" {
 test "only the boss approves" {
   user = each("boss", "ann", "bo", "")
   expect is_allowed(user, state => state.approvals.put("cyd", true)) == (user == "boss")
+}
+
+test "older data is upgraded once, by approving only those who own a farm" {
+  (id, was_upgraded) = (each("ann", "cyd"), each(false, true))
+  var before = State { has_approvals: was_upgraded }
+  add_farm(edit before, "home", "ann")
+  var after = copy before, tx = saved_state.fake_tx("", Moment.epoch())
+  after.has_approvals = true
+  after.approvals.put(id, true)
+  saved_state.run_rules(before, after, edit tx)
+  expect (tx.broken_rule is none) == (id == "ann" and not was_upgraded)
+  expect not is_allowed(each("ann", "boss", ""), state => state.has_approvals = false)
 }
 
 test "only its farmer or the boss changes a farm" {
