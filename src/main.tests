@@ -455,6 +455,23 @@ test "another farm's booking is given as the cause, without its name" {
   })
 }
 
+fn farm_form(station: Str, longitude: Str = "-98") -> Text {
+  "\{\"name\":\"Home\",\"station\":\"{station}\",\"place\":\{\"latitude\":37,\"longitude\":{longitude}}}"
+}
+
+test "a stranger can't take the crew" {
+  with_server(() => {
+    season = open_season("2026-12-30")
+    stranger = join("bob")
+    booked = stranger.post("/farms", farm_form(season.station))
+    if booked.status() == 201 {
+      _ = add_field(stranger, "/farms/{booked.text_at("id")}", 10_000, "2026-10-01")
+    }
+
+    expect season.record().text_at("arrival") == "2027-03-06"
+  })
+}
+
 test "a long record of slips comes in pages, newest first" {
   with_server(() => {
     season = open_season(ripe_today)
