@@ -118,7 +118,7 @@ pub State is saved_state.Stored {
       slips,
       delays: _,
       revisions,
-      revised_on: _,
+      revised_on,
     } = after
 
     is_boss = tx.role >= boss_role
@@ -137,6 +137,15 @@ pub State is saved_state.Stored {
 
     kept_boss_approval = tx.keeps_rule("only the boss approves", is_boss_approval)
     proved require kept_boss_approval
+
+    // The daily revision is made for nobody.
+    by_approved = is_boss
+      or before.is_approved(tx.user_id)
+      or (farms.all_changes(before.farms, (_, _, _) => false)
+        and (revised_on != before.revised_on
+          or forecasts.all_changes(before.forecasts, (_, _, _) => false)))
+    kept_by_approved = tx.keeps_rule("nobody who's unapproved changes the schedule", by_approved)
+    proved require kept_by_approved
 
     by_farmer = farms.all_old_rows(before.farms, farm => is_boss or farm.owner == tx.user_id)
       and farms.all_new_values(before.farms, farm => farm.owner, id => id == tx.user_id)

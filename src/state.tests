@@ -43,11 +43,13 @@ fn add_slip(edit state: State, revision: Int) {
 }
 
 // Returns whether the rules let `user_id` make this edit, starting from a State in which Ann has
-// one farm, with one slip and a window from day 10 to day 20. The change counts as a revision,
-// unless the edit says otherwise.
+// one farm, with one slip and a window from day 10 to day 20. She and Bo are approved, and Dee no
+// longer is. The change counts as a revision, unless the edit says otherwise.
 fn is_allowed(user_id: Str, make_edit: fn(edit State)) -> Bool {
   var before = State { has_approvals: true }
   add_farm(edit before, "home", "ann")
+  for id in ["ann", "bo"] { before.approvals.put(id, true) }
+  before.approvals.put("dee", false)
   promise_days(edit before, 10, 20)
   add_slip(edit before, 0)
   role = if user_id == "boss" { boss_role } else { 0 }
@@ -90,6 +92,13 @@ test "older data is upgraded once, by approving only those who own a farm" {
   saved_state.run_rules(before, after, edit tx)
   expect (tx.broken_rule is none) == (id == "ann" and not was_upgraded)
   expect not is_allowed(each("ann", "boss", ""), state => state.has_approvals = false)
+}
+
+test "nobody who's unapproved changes the schedule" {
+  user = each("boss", "bo", "cyd", "dee", "")
+  is_trusted = user is "boss" | "bo"
+  expect is_allowed(user, state => add_farm(edit state, "other", user)) == is_trusted
+  expect is_allowed(user, state => promise_days(edit state, 11, 20)) == is_trusted
 }
 
 test "only its farmer or the boss changes a farm" {
