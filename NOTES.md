@@ -2,7 +2,6 @@
 
 ## Open questions
 - **The spec gives no agronomy.** README.md's figures for ripening, drying and crop loss are plausible for the Great Plains, but no agronomist has checked them. Winter wheat has no dormancy here, so a crop sown in north Texas on August 25 is predicted ripe on February 17.
-- **May anyone book?** Anyone who signs up can, and an earlier booking has no priority over a riper field. So a new booking can push another farm out of its window, which that farm's record then shows, and a stranger who books a few huge, long-ripe fields can push every farm off the schedule. The boss can cancel any booking, but isn't shown whose it is, and can't close an account. Should the boss approve bookings first?
 - **Should a machine wait near a crop that's nearly ripe?** It doesn't, since it always takes the earliest day's work, however far off. So it will drive 345 miles to help with a field that ripens a day before the one beside it, and come back three days late. One farm whose longitude lacks its minus sign can take a machine away for three months. A limit on a move's length, or weighing the return trip, would stop that.
 - **May a day's cuts be entered the next morning?** By then the daily revision has taken the day as lost. If it was the last day of a window, the farmer gets a `missed` slip and then a `sooner` one, though the crew came as promised, and the boss's delays keep a loss that never happened. A few hours' grace would avoid that, but leave the morning's schedule stale.
 - **Should cuts and moves have a time of day?** They have none. So a cut that's entered or corrected after that day's move takes the machine back to that farm, and work can be planned for today after the day is over.
@@ -17,6 +16,7 @@
 4. Otherwise my window only narrows, and it always holds the expected arrival.
 5. No machine is in two places at once, or is anywhere before it could have driven there.
 6. Only the boss and I can see or change my booking, and only the boss enters weather, machines and cuts.
+7. Nobody whom the boss hasn't approved can change the schedule, and only the boss approves.
 
 ## Other rules
 - There's one crew, and its day changes at 06:00 UTC, which is midnight Central Standard Time.
@@ -33,6 +33,10 @@
 - A slip names the change that took the farm over the edge, and not earlier ones that moved it inside its window. It never names another farm.
 - A field with cuts can't be withdrawn, and only the boss can cancel a farm that has any. A fully harvested farm takes no new fields, so the next season is a new booking.
 - A farmer can still correct a field that has been cut. A larger size puts it back on the schedule, and an earlier ripening adds to its loss, which is listed as a delay.
+- Among approved farmers, an earlier booking has no priority over a riper field, so a new booking can push another farm out of its window.
+- `not_approved` comes before any other refusal of a booking, and also answers the retry of one that was saved before approval was withdrawn.
+- The boss approves a name in any case of letters. Nothing checks who's behind it, even if it looks like an email address. The boss's own name is no farmer's.
+- In data from before there were approvals, the accounts that own a farm start approved.
 - A farm that the boss books belongs to the boss, and no farmer sees it.
 - No day more than two years ahead counts as fit to cut, so a slip's reason can blame the weather for a window that reaches past then.
 - Unscheduled acres of a crop that will ripen count as wholly lost.

@@ -16,6 +16,7 @@ url=http://127.0.0.1:8080
 first() { grep -o "\"$1\":\"[^\"]*\"" | head -n 1 | cut -d '"' -f 4; }
 boss="Authorization: Bearer $(curl -s $url/login --json '{"name":"chief","password":"a long password"}' | first token)"
 ann="Authorization: Bearer $(curl -s $url/join --json '{"name":"ann","password":"another long one"}' | first token)"
+curl -s $url/approvals -H "$boss" --json '{"name":"ann","approved":true}'
 
 station=$(curl -s $url/stations -H "$boss" --json '{"name":"Pratt",
   "normals":[32,36,45,55,65,76,81,79,70,57,44,33]}' | first id)
@@ -39,15 +40,15 @@ Bodies are JSON, in degrees Fahrenheit, inches, acres, miles and bushels. A fail
 
 | Route | Who | What |
 |-|-|-|
-| `POST /join`, `POST /login` | anyone | Takes `name` and `password`, and returns a bearer `token`. Whoever joins is a farmer. `POST /logout` ends the session. |
-| `POST /approvals` | boss | Takes a farmer's `name`, and `approved`, which is true or false. |
+| `POST /join`, `POST /login` | anyone | Takes `name` and `password`, and returns a bearer `token`. Whoever joins is a farmer, and starts unapproved. `POST /logout` ends the session. |
+| `POST /approvals` | boss | Takes a farmer's `name`, and `approved`, which is true or false. An unapproved farmer can read, but gets 403 `not_approved` for any booking, change or cancellation. Their farms stay on the schedule. |
 | `GET /stations` | signed in | The weather stations. A farm names the one that stands for it. |
 | `POST /stations`, `PUT /stations/:id` | boss | `name`, and `normals`, the usual mean temperature of each of the 12 months. |
 | `POST /stations/:id/weather` | boss | `days`, each with `date`, `low`, `high` and `rain`. A future date is a forecast. |
 | `GET /stations/:id/weather` | signed in | What was entered, optionally `?from=` and `?through=` a date. |
 | `GET /machines`, `POST /machines` | boss | `name`, `acres_per_hour`, `road_mph`, `place` and optionally `available_from`. |
 | `PATCH /machines/:id`, `DELETE /machines/:id` | boss | Reports a road move (`place`, and `available_from` as the day it's ready there) or a breakdown (`available_from`), or retires the machine. |
-| `POST /farms` | signed in | Books a farm for one harvest: `name`, `station` and `place`. |
+| `POST /farms` | approved farmer, boss | Books a farm for one harvest: `name`, `station` and `place`. |
 | `GET /farms`, `GET /farms/:id` | its farmer, boss | The farm's record: `arrival`, `window`, `fields`, and `slips`, which are the broken windows and their causes, newest first. Pass `slips_next` as `?slips_from=` for older ones. |
 | `DELETE /farms/:id` | its farmer, boss | Cancels the booking, and removes its record. |
 | `POST /farms/:id/fields`, `PUT` or `DELETE /farms/:id/fields/:field_id` | its farmer, boss | `name`, `acres`, `sown`, `wheat` (`winter` or `spring`), `soil` (`sandy`, `loam` or `clay`), `bushels_per_acre` and optionally `degree_days`. |
@@ -80,7 +81,8 @@ Proved of each revision:
 - **Slips (3, 4).** It saves a slip for a farm exactly when the arrival is outside the promised window. The slip has that window, the new arrival, the revision's trigger, and the one reason that's true of that farm's fields. `no_machine` means that a field could have been cut in what's left of the window, and not that no other schedule could have got there. With no slip, the new window lies inside the old one. That each route gives the right trigger, and the wording and paging of slips, are only tested.
 - **Delays.** Comparing a farm's old and new forecasts lists each delayed field once, with the loss that was added. Saving that list, and the boss's pages and totals, are only tested.
 
-Proved about who may do what (6):
+Proved about who may do what (6, 7):
+- No route or job lets a farmer who's unapproved change a farm, or any forecast except by the revision for a new day. Only the boss changes an approval, apart from the one upgrade of older data, which approves only owners of farms. That it approves all of them, and that the boss's request reaches the account that it names, are only tested.
 - No route or job lets anyone but the boss change stations, weather or machines, or anyone but its farmer or the boss change a farm.
 - The code that shows a farm, its forecast or its slips can open them only for its farmer or the boss. Only revising and the checks below can open them for anyone else.
 - The record or the refusal that a farmer gets for any id is the same, whatever is stored as another farmer's farm and forecast, or if there's none. A slip reads the same whichever other farm set it off.

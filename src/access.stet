@@ -1,12 +1,13 @@
-// Who may see and change a farm: its farmer, and the boss. Handlers look inside a farm's rows only
-// through these functions.
+// Who may see and change a farm: its farmer, who needs approval to change it, and the boss.
+// Handlers look inside a farm's rows only through these functions.
 import error
 import server/http
 import server/private_rows { Private }
 import server/rate
 import server/saved_state { Tx }
+import server/verbs
 import ./forecast { Forecast }
-import ./state { boss_role, Farm, State }
+import ./state { boss_role, database, Farm, State }
 
 // Who is asking. The fields are private, so that handlers can't test a role themselves.
 pub check Viewer { id: Text, is_boss: Bool }
@@ -24,6 +25,29 @@ pub fn writer_for(tx: Tx) -> Viewer {
   claim result.id == tx.user_id and result.is_boss == (tx.role >= boss_role)
 
   Viewer { id: tx.user_id, is_boss: tx.role >= boss_role }
+}
+
+fn not_approved() -> error.Error {
+  error.forbidden("the boss hasn't approved this account", code: "not_approved")
+}
+
+// The caller of a route that changes a booking. Others are refused whatever their request says.
+pub check Booker { pub by: http.MaybeStaff<Text> }
+
+pub Booker is verbs.Caller<Text> {
+  checks = ["approved"]
+  fn admit(take by: http.MaybeStaff<Text>, _given: (), edit _tx: verbs.NoDatabase) -> Booker {
+    if by.staff is none and not database.state().is_approved(by.caller.id) { fail not_approved() }
+    Booker { by }
+  }
+}
+
+// Like `writer_for`, for a change to a booking. Approval may have been withdrawn since the request
+// was admitted.
+pub fn approved_writer_for(state: State, tx: Tx) -> Viewer {
+  viewer = writer_for(tx)
+  if not viewer.is_boss and not state.is_approved(viewer.id) { fail not_approved() }
+  viewer
 }
 
 const booking_changes = rate.Rate { name: "booking_changes", n: 600, per: 1h }

@@ -4,7 +4,7 @@ import json { Json }
 import server/http { Created, MaybeStaff, Reply, Request, Response }
 import server/private_rows { Private }
 import server/verbs { Verbs }
-import ./access
+import ./access { Booker }
 import ./farm_views { FarmView }
 import ./revision
 import ./roads { Place }
@@ -36,22 +36,23 @@ fn show(by: MaybeStaff<Text>, request: Request, id: Str, page: SlipPage) -> Farm
 
 data FarmForm is Json { name: Name, station: Text, place: Place }
 
-fn book(by: MaybeStaff<Text>, request: Request, form: FarmForm) -> Response {
-  access.limit_changes(by)
-  database.write(request, by.caller, (state, tx) => {
+fn book(booker: Booker, request: Request, form: FarmForm) -> Response {
+  access.limit_changes(booker.by)
+  database.write(request, booker.by.caller, (state, tx) => {
+    viewer = access.approved_writer_for(state, tx)
     error.check(state.stations.has(form.station), "there's no such station")
     id = tx.new_id()
     farm = Farm { name: form.name, station: form.station, place: form.place }
     row = Private(tx.user_id, farm)
     revision.apply(edit state, edit tx, :booking(id), draft => draft.farms.insert(id, row))
-    Created(farm_views.farm_view(state, access.writer_for(tx), id)).respond()
+    Created(farm_views.farm_view(state, viewer, id)).respond()
   })
 }
 
-fn cancel(by: MaybeStaff<Text>, request: Request, id: Str) -> Response {
-  access.limit_changes(by)
-  database.write(request, by.caller, (state, tx) => {
-    viewer = access.writer_for(tx)
+fn cancel(booker: Booker, request: Request, id: Str) -> Response {
+  access.limit_changes(booker.by)
+  database.write(request, booker.by.caller, (state, tx) => {
+    viewer = access.approved_writer_for(state, tx)
     if not viewer.may_cancel(viewer.farm(state, id)) {
       fail error.conflict("the crew has started, so only the boss can cancel", code: "already_cut")
     }

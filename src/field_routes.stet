@@ -2,10 +2,10 @@
 import error
 import json { Json }
 import time
-import server/http { Created, MaybeStaff, Reply, Request, Response, Staff }
+import server/http { Created, Reply, Request, Response, Staff }
 import server/private_rows { Private }
 import server/verbs { Verbs }
-import ./access { Viewer }
+import ./access { Booker, Viewer }
 import ./calendar { Day }
 import ./crop { Maturity, Soil, Wheat }
 import ./farm_views
@@ -83,10 +83,11 @@ fn check_sowing(sown: Day, today: Day) {
   error.check(calendar.is_near(sown, today), "sown must be within a year of today")
 }
 
-fn add(by: MaybeStaff<Text>, request: Request, id: Str, form: FieldForm) -> Response {
-  access.limit_changes(by)
-  database.write(request, by.caller, (state, tx) => {
-    (viewer, today, field_id) = (access.writer_for(tx), calendar.day_at(tx.now), tx.new_id())
+fn add(booker: Booker, request: Request, id: Str, form: FieldForm) -> Response {
+  access.limit_changes(booker.by)
+  database.write(request, booker.by.caller, (state, tx) => {
+    viewer = access.approved_writer_for(state, tx)
+    (today, field_id) = (calendar.day_at(tx.now), tx.new_id())
     revision.apply(
       edit state,
       edit tx,
@@ -109,16 +110,10 @@ fn add(by: MaybeStaff<Text>, request: Request, id: Str, form: FieldForm) -> Resp
   })
 }
 
-fn correct(
-  by: MaybeStaff<Text>,
-  request: Request,
-  id: Str,
-  field_id: Str,
-  form: FieldForm,
-) -> Response {
-  access.limit_changes(by)
-  database.write(request, by.caller, (state, tx) => {
-    (viewer, today) = (access.writer_for(tx), calendar.day_at(tx.now))
+fn correct(booker: Booker, request: Request, id: Str, field_id: Str, form: FieldForm) -> Response {
+  access.limit_changes(booker.by)
+  database.write(request, booker.by.caller, (state, tx) => {
+    (viewer, today) = (access.approved_writer_for(state, tx), calendar.day_at(tx.now))
     revision.apply(edit state, edit tx, :booking(id), draft => {
       change_field(edit draft, viewer, id, field_id, entry => {
         planting = form.planting()
@@ -132,10 +127,10 @@ fn correct(
   })
 }
 
-fn withdraw(by: MaybeStaff<Text>, request: Request, id: Str, field_id: Str) -> Response {
-  access.limit_changes(by)
-  database.write(request, by.caller, (state, tx) => {
-    viewer = access.writer_for(tx)
+fn withdraw(booker: Booker, request: Request, id: Str, field_id: Str) -> Response {
+  access.limit_changes(booker.by)
+  database.write(request, booker.by.caller, (state, tx) => {
+    viewer = access.approved_writer_for(state, tx)
     revision.apply(
       edit state,
       edit tx,

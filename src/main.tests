@@ -459,16 +459,78 @@ fn farm_form(station: Str, longitude: Str = "-98") -> Text {
   "\{\"name\":\"Home\",\"station\":\"{station}\",\"place\":\{\"latitude\":37,\"longitude\":{longitude}}}"
 }
 
+fn is_not_approved(reply: Reply) -> Bool {
+  reply.status() == 403 and reply.text_at("error") == "not_approved"
+}
+
+// All that the boss is shown of the bookings, the machines and the schedule.
+fn Season.crew_view(self) -> List<Text> {
+  ["/farms", "/machines", "/schedule", "/losses", "/delays"].map(path => @boss.get(path).body)
+}
+
 test "a stranger can't take the crew" {
   with_server(() => {
     season = open_season("2026-12-30")
-    stranger = join("bob")
-    booked = stranger.post("/farms", farm_form(season.station))
-    if booked.status() == 201 {
-      _ = add_field(stranger, "/farms/{booked.text_at("id")}", 10_000, "2026-10-01")
+    (bob, before) = (join("bob"), season.crew_view())
+    expect is_not_approved(bob.post("/farms", farm_form(season.station)))
+    expect approve(bob, "bob") == 403
+    expect is_not_approved(bob.post("/farms", farm_form(season.station)))
+    expect season.record().text_at("arrival") == "2027-03-06" and season.crew_view() == before
+    expect bob.get("/stations").status() == 200 and bob.get("/farms").int_at("farms.size") == 0
+
+    // His token works as soon as he's approved.
+    expect approve(season.boss, "bob") == 204
+    expect bob.post("/farms", farm_form(season.station)).status() == 201
+  })
+}
+
+test "a farmer whose approval is withdrawn keeps their place, and can change nothing" {
+  with_server(() => {
+    season = open_season("2026-12-30")
+    bob = sign_up("bob")
+    farm = book_farm(bob, season.station)
+    field = add_field(bob, farm)
+    (record, before) = (bob.get(farm).body, season.crew_view())
+    expect approve(season.boss, "bob", false) == 204
+    if each(false, true) {
+      kill()
+      start([])
     }
 
-    expect season.record().text_at("arrival") == "2027-03-06"
+    for refused in [
+      bob.post("/farms", farm_form(season.station)),
+      bob.post("/farms", "nonsense"),
+      bob.post("{farm}/fields", field_form()),
+      bob.put(field, field_form(200)),
+      bob.put(field, field_form(0)),
+      bob.delete(field),
+      bob.delete(farm),
+      bob.delete(season.farm),
+      bob.delete("/farms/nowhere/fields/none"),
+    ] {
+      expect is_not_approved(refused)
+    }
+
+    expect bob.get(farm).body == record and season.crew_view() == before
+    expect season.boss.delete(farm).status() == 204
+  })
+}
+
+test "a booking that races a withdrawal is either saved or refused as not approved" {
+  with_server(() => {
+    season = open_season()
+    form = farm_form(season.station)
+    (withdrawn, replies) = simulate(
+      only: [],
+      () => tasks.all(
+        () => approve(season.boss, "ann", false),
+        () => tasks.map_index(3, _ => season.ann.post("/farms", form)),
+      ),
+    )
+
+    saved = replies.count(reply => reply.status() == 201)
+    expect withdrawn == 204 and replies.count(reply => is_not_approved(reply)) == 3 - saved
+    expect season.ann.get("/farms").int_at("farms.size") == 1 + saved
   })
 }
 
@@ -596,9 +658,19 @@ fn first_farm(farmer: TestClient) -> Text { "/farms/{farmer.get("/farms").text_a
 
 test "in older data, the accounts that own a farm start approved" {
   with_old_data(() => {
-    approved = scenarios.stored_rows("approvals").map(row => row.key)
-    expect approved.size == 2
-    expect log_in("ann").get("/farms").int_at("farms.size") == 1
+    (boss, ann, cyd) = (log_in("chief"), log_in("ann"), log_in("cyd"))
+    form = farm_form(ann.get("/stations").text_at("stations.0.id"))
+    expect is_not_approved(cyd.post("/farms", form))
+    expect ann.delete(first_farm(ann)).status() == 204
+    kill()
+    start([])
+    expect ann.post("/farms", form).status() == 201
+
+    // A restart doesn't approve her again.
+    expect approve(boss, "ann", false) == 204
+    kill()
+    start([])
+    expect is_not_approved(ann.post("/farms", form))
   })
 }
 

@@ -22,6 +22,7 @@ trap 'kill $server 2>/dev/null || true' EXIT
 start
 boss=$(curl -sf "$URL/login" --json '{"name":"chief","password":"a long password"}' | first token)
 ann=$(curl -sf "$URL/join" --json '{"name":"ann","password":"another long one"}' | first token)
+call "$boss" /approvals '{"name":"ann","approved":true}'
 
 place='"place":{"latitude":37.6,"longitude":-98.7}'
 station=$(call "$boss" /stations '{"name":"Pratt","normals":[82,82,82,82,82,82,82,82,82,82,82,82]}' | first id)
