@@ -2,13 +2,14 @@
 import error
 import json { Json }
 import server/http { Created, MaybeStaff, Reply, Request, Response }
+import server/members { Members }
 import server/private_rows { Private }
 import server/verbs { Verbs }
 import ./access { Booker }
 import ./farm_views { FarmView }
 import ./revision
 import ./roads { Place }
-import ./state { database, Farm, Name }
+import ./state { database, Farm, Name, State }
 
 pub fn add_routes(edit router: http.Router<Text>) {
   router.read("GET /farms", list)
@@ -17,20 +18,30 @@ pub fn add_routes(edit router: http.Router<Text>) {
   router.write("DELETE /farms/:id", cancel)
 }
 
+// The accounts are read last, so that they have the farmer of every farm.
+fn saved_with_accounts() -> (Frozen<State>, Frozen<Members>) {
+  state = database.state()
+  (state, database.members())
+}
+
 data FarmList is Json { farms: List<FarmView> }
 
 fn list(by: MaybeStaff<Text>, request: Request) -> FarmList {
-  database.read(request, state => {
+  (state, accounts) = saved_with_accounts()
+  request.compute(() => {
     viewer = access.viewer_for(by)
-    FarmList { farms: viewer.farm_ids(state).map(id => farm_views.farm_view(state, viewer, id)) }
+    FarmList {
+      farms: viewer.farm_ids(state).map(id => farm_views.farm_view(state, accounts, viewer, id)),
+    }
   })
 }
 
 data SlipPage is http.Query { slips_from: Text = "" }
 
 fn show(by: MaybeStaff<Text>, request: Request, id: Str, page: SlipPage) -> FarmView {
-  database.read(request, state => {
-    farm_views.farm_view(state, access.viewer_for(by), id, page.slips_from)
+  (state, accounts) = saved_with_accounts()
+  request.compute(() => {
+    farm_views.farm_view(state, accounts, access.viewer_for(by), id, page.slips_from)
   })
 }
 
@@ -45,7 +56,7 @@ fn book(booker: Booker, request: Request, form: FarmForm) -> Response {
     farm = Farm { name: form.name, station: form.station, place: form.place }
     row = Private(tx.user_id, farm)
     revision.apply(edit state, edit tx, :booking(id), draft => draft.farms.insert(id, row))
-    Created(farm_views.farm_view(state, viewer, id)).respond()
+    Created(farm_views.farm_view(state, tx.members, viewer, id)).respond()
   })
 }
 

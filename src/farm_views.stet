@@ -2,6 +2,7 @@
 import error
 import json { Json }
 import time
+import server/members { Members }
 import server/private_rows { Private }
 import server/store
 import ./access { Viewer }
@@ -142,6 +143,7 @@ pub proof fn a_slip_names_no_other_farm(slip: Slip, farm_id: Text, one: Text, an
 pub data FarmView {
   id: Text,
   name: Text,
+  farmer: Text,
   station: Text,
   place: Place,
   arrival: time.Date?,
@@ -156,7 +158,13 @@ pub FarmView is Json { writes_null = true }
 
 const slips_per_page = 20
 
-pub fn farm_view(state: State, viewer: Viewer, id: Str, slips_from: Str = "") -> FarmView {
+pub fn farm_view(
+  state: State,
+  accounts: Members,
+  viewer: Viewer,
+  id: Str,
+  slips_from: Str = "",
+) -> FarmView {
   // `State.rules` proves that the saved data is always up to date.
   claim if succeeds and record_rules.is_up_to_date(state) {
     state.farms.row(id) is some(stored)
@@ -182,13 +190,15 @@ pub fn farm_view(state: State, viewer: Viewer, id: Str, slips_from: Str = "") ->
   }
 
   (farm, expected) = (viewer.farm(state, id), viewer.forecast(state, id))
-  FarmView.of(id, farm, expected, state.slips, viewer, slips_from)
+  farmer = accounts.get(error.found(state.farms.get(id)).owner) else panic("no account is removed")
+  FarmView.of(id, farm, farmer.name, expected, state.slips, viewer, slips_from)
 }
 
 // This isn't given the other farms or their forecasts, which privacy.stet's proof relies on.
 fn FarmView.of(
   id: Str,
   farm: Farm,
+  farmer: Str,
   expected: Forecast,
   all_slips: store.Table<(Text, Int), Private<Slip>>,
   viewer: Viewer,
@@ -202,6 +212,7 @@ fn FarmView.of(
   FarmView {
     id,
     name: farm.name,
+    farmer,
     station: farm.station,
     place: farm.place,
     arrival: expected.arrival.map(arrival => date_of(arrival.day)),
@@ -216,6 +227,14 @@ fn FarmView.of(
   }
 }
 
-pub fn field_view(state: State, viewer: Viewer, id: Str, field_id: Str) -> FieldView {
-  error.found(farm_view(state, viewer, id).fields.first_where(view => view.id == field_id))
+pub fn field_view(
+  state: State,
+  accounts: Members,
+  viewer: Viewer,
+  id: Str,
+  field_id: Str,
+) -> FieldView {
+  error.found(
+    farm_view(state, accounts, viewer, id).fields.first_where(view => view.id == field_id)
+  )
 }

@@ -106,7 +106,7 @@ fn add(booker: Booker, request: Request, id: Str, form: FieldForm) -> Response {
       }),
     )
 
-    Created(farm_views.field_view(state, viewer, id, field_id)).respond()
+    Created(farm_views.field_view(state, tx.members, viewer, id, field_id)).respond()
   })
 }
 
@@ -123,7 +123,7 @@ fn correct(booker: Booker, request: Request, id: Str, field_id: Str, form: Field
       })
     })
 
-    http.json_of(200, farm_views.field_view(state, viewer, id, field_id))
+    http.json_of(200, farm_views.field_view(state, tx.members, viewer, id, field_id))
   })
 }
 

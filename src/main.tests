@@ -47,6 +47,9 @@ test "the boss approves a farmer by name" {
     for approved in [false, true, true, false, false] {
       expect approve(boss, name, approved) == 204
     }
+
+    expect approve(boss, name.upper_ascii()) == 204
+    _ = book_farm(bob, add_station(boss))
   })
 }
 
@@ -480,7 +483,19 @@ test "a stranger can't take the crew" {
 
     // His token works as soon as he's approved.
     expect approve(season.boss, "bob") == 204
-    expect bob.post("/farms", farm_form(season.station)).status() == 201
+    booked = bob.post("/farms", farm_form(season.station))
+    expect booked.status() == 201 and booked.text_at("farmer") == "bob"
+    farm = "/farms/{booked.text_at("id")}"
+    expect each(bob, season.boss).get(farm).text_at("farmer") == "bob"
+  })
+}
+
+test "a farm's record names the account that booked it" {
+  with_server(() => {
+    season = open_season()
+    _ = (book_farm(season.boss, season.station), add_field(season.boss, season.farm))
+    listed = season.boss.get("/farms")
+    expect listed.text_at("farms.0.farmer") == "ann" and listed.text_at("farms.1.farmer") == "chief"
   })
 }
 
@@ -660,6 +675,7 @@ test "in older data, the accounts that own a farm start approved" {
   with_old_data(() => {
     (boss, ann, cyd) = (log_in("chief"), log_in("ann"), log_in("cyd"))
     form = farm_form(ann.get("/stations").text_at("stations.0.id"))
+    expect boss.get(first_farm(ann)).text_at("farmer") == "ann"
     expect is_not_approved(cyd.post("/farms", form))
     expect ann.delete(first_farm(ann)).status() == 204
     kill()

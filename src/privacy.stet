@@ -2,6 +2,7 @@
 // this code.
 import error
 import server/http
+import server/members { Members }
 import server/private_rows { Private }
 import ./access
 import ./farm_views { FarmView }
@@ -10,8 +11,20 @@ import ./state { Farm, State }
 
 type Outcome = shown(FarmView) | refused(error.Error)
 
-fn ask_for(state: State, by: http.MaybeStaff<Text>, id: Str, slips_from: Str) -> Outcome {
-  view = farm_views.farm_view(state, access.viewer_for(by), id, slips_from) catch refusal {
+fn ask_for(
+  state: State,
+  accounts: Members,
+  by: http.MaybeStaff<Text>,
+  id: Str,
+  slips_from: Str,
+) -> Outcome {
+  view = farm_views.farm_view(
+    state,
+    accounts,
+    access.viewer_for(by),
+    id,
+    slips_from,
+  ) catch refusal {
     return :refused(refusal)
   }
 
@@ -22,6 +35,7 @@ fn ask_for(state: State, by: http.MaybeStaff<Text>, id: Str, slips_from: Str) ->
 // or the refusal that a farmer gets, whichever id they ask for.
 pub fn other_farms_change_no_record(
   edit state: State,
+  accounts: Members,
   by: http.MaybeStaff<Text>,
   asked_id: Str,
   slips_from: Str,
@@ -36,7 +50,7 @@ pub fn other_farms_change_no_record(
 
   if other is some((farm, _)) and farm.owner == by.caller.id { return proof_only(true) }
 
-  before = ask_for(state, by, asked_id, slips_from)
+  before = ask_for(state, accounts, by, asked_id, slips_from)
   if other is some((farm, expected)) {
     state.farms.put(other_id, farm)
     state.forecasts.put(other_id, expected)
@@ -45,6 +59,6 @@ pub fn other_farms_change_no_record(
     state.forecasts.remove(other_id)
   }
 
-  after = ask_for(state, by, asked_id, slips_from)
+  after = ask_for(state, accounts, by, asked_id, slips_from)
   proof_only(identical(before, after))
 }
