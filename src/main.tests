@@ -1,7 +1,8 @@
 // These tests run the real server on a simulated network, disk and clock. Each starts on
-// 2027-03-01.
+// 2027-03-01, at 16:30 UTC.
 import json
 import tasks
+import time
 import server/access_test { Customer }
 import server/request_search
 import server/scenarios { Reply, TestClient, anonymous, as_user, day, kill, start, wait }
@@ -13,7 +14,18 @@ import ./promise
 with scenarios
 
 fn with_server(scene: fn()) {
-  scenarios.run(main, settings: ["BOSS_NAME=chief", "BOSS_PASSWORD=chief password"], scene)
+  settings: List<Str> = ["BOSS_NAME=chief", "BOSS_PASSWORD=chief password"]
+  scenarios.run(main, autostart: false, settings: settings, () => {
+    wait(7h + 30m, jumps: 1)
+    start([])
+    scene()
+  })
+}
+
+// Waits until this time in UTC, on this day of March.
+fn wait_until(march: time.Day, hour: Int, minute: Int = 0) {
+  midnight = time.Date { year: 2027, month: 3, day: march }.start_of_day()
+  wait(midnight + 1h * hour + 1m * minute - Clock.now())
 }
 
 fn join(name: Str) -> TestClient {
@@ -581,6 +593,28 @@ test "a window narrows by itself, and closes when the crew arrives" {
     expect season.window() == "2027-03-17 to 2027-03-17"
     expect season.record().json_at("has_arrived") == "true"
     expect season.record().int_at("slips.size") == 0
+  })
+}
+
+// It's the evening of March 3, which is the last day of Ann's window, and all of her field is
+// planned for that day.
+fn last_day_of_window() -> Season {
+  season = open_season("2026-12-26")
+  wait_until(3, 23)
+  expect season.record().text_at("window.last") == "2027-03-03"
+  expect season.record().text_at("fields.0.planned.0.date") == "2027-03-03"
+  expect season.record().json_at("fields.0.planned.0.acres") == "100.0"
+  season
+}
+
+test "a cut that's entered at breakfast keeps the promise that it kept" {
+  with_server(() => {
+    season = last_day_of_window()
+    delays = season.boss.get("/delays").body
+    wait_until(4, 13)
+    expect season.cut(100, "2027-03-03").status() == 201
+    expect season.record().text_at("arrival") == "2027-03-03"
+    expect season.record().int_at("slips.size") == 0 and season.boss.get("/delays").body == delays
   })
 }
 
