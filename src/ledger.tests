@@ -2,7 +2,7 @@
 // entered. It follows README.md and NOTES.md, and uses none of the service's code.
 import json
 import time
-import server/scenarios { TestClient, day, wait }
+import server/scenarios { TestClient, checkpoint, day, kill, move_clock, start, wait }
 
 pub type Soil = sandy | loam | clay
 
@@ -15,10 +15,14 @@ type Pick = Int where 0 <= it <= 2
 type Offset = Int where -4 <= it <= 10
 type Degrees = Int where 20 <= it <= 100
 type Amount = Int where 1 <= it <= 300
+type Hours = Int where 1 <= it <= 23
 type Speed = Int where 5 <= it <= 20
 
 pub type Step =
   | pass_day
+  | pass_hours(Hours)
+  | set_clock_back(Hours)
+  | restart(down_for: Hours)
   | weather(station: Pick, Offset, Degrees, Degrees, rain: Amount)
   | normals(station: Pick, Speed)
   | sow(farm: Pick, Offset, Soil, acres: Amount, bushels: Amount)
@@ -88,6 +92,15 @@ pub data Cause { trigger: Text, subject: Text }
 
 fn date(number: Int) -> time.Date { time.Date.from_day_number(number) }
 
+// By the server's clock.
+fn hours_since_1970() -> Int { checkpoint().at / 3_600_000 }
+
+// The crew's day changes at 15:00, and never goes back.
+fn Ledger.read_clock(edit self) -> Cause {
+  @today = max(@today, (hours_since_1970() - 15) / 24)
+  Cause { trigger: "new_day", subject: "" }
+}
+
 fn Spot.place(self) -> json.RawJson {
   (latitude, longitude) = (F64(370 + @north) / 10.0, F64(-980 + @east) / 10.0)
   json.decode<json.RawJson>(
@@ -151,8 +164,22 @@ pub fn Ledger.take_step(edit self, step: Step) -> Cause? {
   match step {
     :pass_day => {
       wait(day)
-      @today += 1
-      Cause { trigger: "new_day", subject: "" }
+      @read_clock()
+    }
+    :pass_hours(hours) => {
+      wait(1h * hours)
+      @read_clock()
+    }
+    :set_clock_back(hours) => {
+      move_clock(-1h * hours)
+      @read_clock()
+    }
+    :restart(down_for) => {
+      kill()
+      wait(1h * down_for)
+      start([])
+      wait(2s)  // for a revision that was missed
+      @read_clock()
     }
     :weather(pick, offset, a, b, rain) => {
       edit station = @stations[pick % 2]

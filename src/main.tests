@@ -618,6 +618,28 @@ test "a cut that's entered at breakfast keeps the promise that it kept" {
   })
 }
 
+// In minutes after 00:00 UTC on the day after the work, which is the crew's evening.
+type EntryTime = Int where 0 <= it < 15 * 60
+type EntryTimes = List<EntryTime> where 1 <= it.size <= 5
+
+test "a crew that cuts as planned causes no slip or delay, whenever it's entered before 15:00" (
+  times: EntryTimes,
+) {
+  set_time_limit(2m)
+  with_server(() => {
+    season = open_season(ripe_today)
+    expect season.ann.put(season.field, field_form(times.size * 100, ripe_today)).status() == 200
+    losses = season.boss.get("/losses").body
+    for at, minute in times {
+      wait_until(at + 2, 0, minute)
+      expect season.cut(100, "2027-03-0{at + 1}").status() == 201
+      expect season.record().int_at("slips.size") == 0
+      expect season.boss.get("/delays").int_at("delays.size") == 0
+      expect season.boss.get("/losses").body == losses
+    }
+  })
+}
+
 test "days on which nothing is cut push a farm out, even if the server was down" {
   with_server(() => {
     season = open_season(ripe_today)

@@ -101,6 +101,11 @@ fn cuts_in(row: Private<Farm>?, reader: Reader) -> List<Cut> {
   if row is some(stored) and stored.read(reader) is some(farm) { farm.cuts() } else { [] }
 }
 
+// Whether this hour of this day has come, in UTC.
+fn has_struck(hour: Int, day: Int, now: Moment) -> Bool {
+  (day * 24 + hour) * 3_600_000 <= now.ms()
+}
+
 pub State is saved_state.Stored {
   keeps_members = true
   keeps_jobs = true
@@ -146,6 +151,21 @@ pub State is saved_state.Stored {
           or forecasts.all_changes(before.forecasts, (_, _, _) => false)))
     kept_by_approved = tx.keeps_rule("nobody who's unapproved changes the schedule", by_approved)
     proved require kept_by_approved
+
+    is_onward = before.revised_on is none
+      or revised_on is some(day) and before.revised_on is some(was) and was <= day
+    kept_onward = tx.keeps_rule("the crew's day never goes back", is_onward)
+    proved require kept_onward
+
+    is_due = revised_on == before.revised_on
+      or (revised_on is some(day) and has_struck(if is_boss { 6 } else { 15 }, day, tx.now))
+    kept_due = tx.keeps_rule("a day begins at 15:00, or from 06:00 if the boss starts it", is_due)
+    proved require kept_due
+
+    is_current = revisions == before.revisions
+      or (revised_on is some(day) and not has_struck(15, day + 1, tx.now))
+    kept_current = tx.keeps_rule("no revision is made for a day that's over", is_current)
+    proved require kept_current
 
     by_farmer = farms.all_old_rows(before.farms, farm => is_boss or farm.owner == tx.user_id)
       and farms.all_new_values(before.farms, farm => farm.owner, id => id == tx.user_id)

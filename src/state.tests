@@ -46,7 +46,7 @@ fn add_slip(edit state: State, revision: Int) {
 // one farm, with one slip and a window from day 10 to day 20. She and Bo are approved, and Dee no
 // longer is. The change counts as a revision, unless the edit says otherwise.
 fn is_allowed(user_id: Str, make_edit: fn(edit State)) -> Bool {
-  var before = State { has_approvals: true }
+  var before = State { has_approvals: true, revised_on: 0 }
   add_farm(edit before, "home", "ann")
   for id in ["ann", "bo"] { before.approvals.put(id, true) }
   before.approvals.put("dee", false)
@@ -100,6 +100,26 @@ test "nobody who's unapproved changes the schedule" {
   expect is_allowed(user, state => add_farm(edit state, "other", user)) == is_trusted
   expect is_allowed(user, state => promise_days(edit state, 11, 20)) == is_trusted
 }
+
+// Returns whether the rules let `user_id` make a revision for `day` at this time on day 10, when
+// the last was for day 9.
+fn may_revise_for(day: Day?, user_id: Str, time_of_day: Duration) -> Bool {
+  (before, after) = (State { revised_on: 9 }, State { revised_on: day, revisions: 1 })
+  role = if user_id == "boss" { boss_role } else { 0 }
+  var tx = saved_state.fake_tx(user_id, Moment.epoch() + 240h + time_of_day, role)
+  saved_state.run_rules(before, after, edit tx)
+  tx.broken_rule is none
+}
+
+test "the crew's day changes at 15:00, or from 06:00 for the boss, and never goes back" {
+  (user, at) = (each("boss", "ann", ""), each(-10h, 6h - 1ms, 6h, 15h - 1ms, 15h))
+  expect may_revise_for(9, user, at) == (at < 15h)
+  expect may_revise_for(10, user, at) == (at >= if user == "boss" { 6h } else { 15h })
+  expect not may_revise_for(each(8, 11), user, at) and not may_revise_for(none, user, at)
+}
+
+// This clock has been set back, so only the rule about going back stands in the way.
+expect may_revise_for(9, "boss", -30h) and not may_revise_for(8, "boss", -30h)
 
 test "only its farmer or the boss changes a farm" {
   expect is_allowed(each("ann", "boss"), state => state.farms.remove("home"))
