@@ -3,7 +3,6 @@
 ## Open questions
 - **The spec gives no agronomy.** README.md's figures for ripening, drying and crop loss are plausible for the Great Plains, but no agronomist has checked them. Winter wheat has no dormancy here, so a crop sown in north Texas on August 25 is predicted ripe on February 17.
 - **Should a machine wait near a crop that's nearly ripe?** It doesn't, since it always takes the earliest day's work, however far off. So it will drive 345 miles to help with a field that ripens a day before the one beside it, and come back three days late. One farm whose longitude lacks its minus sign can take a machine away for three months. A limit on a move's length, or weighing the return trip, would stop that.
-- **May a day's cuts be entered the next morning?** By then the daily revision has taken the day as lost. If it was the last day of a window, the farmer gets a `missed` slip and then a `sooner` one, though the crew came as promised, and the boss's delays keep a loss that never happened. A few hours' grace would avoid that, but leave the morning's schedule stale.
 - **Should cuts and moves have a time of day?** They have none. So a cut that's entered or corrected after that day's move takes the machine back to that farm, and work can be planned for today after the day is over.
 - **Is a window for the crew's first arrival only?** It is here. Later visits show in each field's forecast, and carry no promise.
 - **How long is history kept?** Slips and the boss's list of delays are never trimmed. With a full calendar, one farmer's 600 changes an hour can add 125 MB of memory, which canceling their farm doesn't free. A harvested farm counts toward the limits until the boss removes it.
@@ -17,9 +16,10 @@
 5. No machine is in two places at once, or is anywhere before it could have driven there.
 6. Only the boss and I can see or change my booking, and only the boss enters weather, machines and cuts.
 7. Nobody whom the boss hasn't approved can change the schedule, and only the boss approves.
+8. The crew's day never goes back, and never begins before 06:00 UTC on its date or, while the service runs, after 15:00.
 
 ## Other rules
-- There's one crew, and its day changes at 06:00 UTC, which is midnight Central Standard Time.
+- There's one crew, and "today" in every rule is its day. If the server's clock is set back, that day lasts until the clock has caught up.
 - Sowing and weather dates must be within a year of today, and `available_from` at most a year ahead. The schedule looks two years ahead.
 - A reading replaces any earlier one for its date. A forecast stands as what happened until it's replaced.
 - The schedule never assumes that a planned cut or road move happened. It starts from the recorded cuts, and from where each machine was last known to be.

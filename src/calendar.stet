@@ -3,18 +3,23 @@ import time
 
 pub type Day = time.DayNumber
 
-// The crew's day changes at midnight Central Standard Time. Midnight UTC would fall in the evening,
-// while the combines are still running.
-pub const first_hour_utc = 6
+// The crew's day changes in mid-morning, so that the boss has time to enter the last day's work.
+pub const change_hour_utc = 15
 
-pub fn day_at(now: Moment) -> Day { time.date(now - 1h * first_hour_utc).day_number() }
+// `begun` is the latest day that's known to have begun.
+pub fn crew_day(begun: Day?, now: Moment) -> Day {
+  days = (now.ms() - (1h * change_hour_utc).ms()).floor_div(24h.ms())
+  by_clock = Day.of(days) else panic("the clock is within the years 0 to 9999")
+  max(by_clock, begun else by_clock)
+}
 
 pub fn date_of(day: Day) -> time.Date { time.Date.from_day_number(day) }
 
 // A date that's entered has to be within a year of today, which catches a mistyped year.
 pub fn is_near(day: Day, today: Day) -> Bool { today - 366 <= day <= today + 366 }
 
-test "the day changes at 06:00 UTC" {
-  expect day_at(Moment.epoch() + 29h + 59m) == 0
-  expect day_at(Moment.epoch() + 30h) == 1
+test "the day changes at 15:00 UTC, unless it has already begun" {
+  expect crew_day(each(none, -5, 0), Moment.epoch() + 38h + 59m) == 0
+  expect crew_day(each(none, 0, 1), Moment.epoch() + 39h) == 1
+  expect crew_day(1, Moment.epoch()) == 1
 }

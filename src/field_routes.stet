@@ -87,7 +87,7 @@ fn add(booker: Booker, request: Request, id: Str, form: FieldForm) -> Response {
   access.limit_changes(booker.by)
   database.write(request, booker.by.caller, (state, tx) => {
     viewer = access.approved_writer_for(state, tx)
-    (today, field_id) = (calendar.day_at(tx.now), tx.new_id())
+    (today, field_id) = (state.today(tx.now), tx.new_id())
     revision.apply(
       edit state,
       edit tx,
@@ -113,7 +113,7 @@ fn add(booker: Booker, request: Request, id: Str, form: FieldForm) -> Response {
 fn correct(booker: Booker, request: Request, id: Str, field_id: Str, form: FieldForm) -> Response {
   access.limit_changes(booker.by)
   database.write(request, booker.by.caller, (state, tx) => {
-    (viewer, today) = (access.approved_writer_for(state, tx), calendar.day_at(tx.now))
+    (viewer, today) = (access.approved_writer_for(state, tx), state.today(tx.now))
     revision.apply(edit state, edit tx, :booking(id), draft => {
       change_field(edit draft, viewer, id, field_id, entry => {
         planting = form.planting()
@@ -160,7 +160,7 @@ fn add_cut(boss: Staff<Text>, request: Request, id: Str, field_id: Str, form: Cu
       acres: form.acres,
     }
 
-    error.check(cut.day <= calendar.day_at(tx.now), "a cut can't be in the future")
+    error.check(cut.day <= state.today(tx.now), "a cut can't be in the future")
     place = viewer.farm(state, id).place
     revision.apply(edit state, edit tx, :cut(id), draft => {
       is_known = draft.machines.update(cut.machine, machine => machine.track.add_cut(cut, place))

@@ -82,7 +82,7 @@ fn list(_: Staff<Text>, request: Request) -> MachineList {
 fn create(boss: Staff<Text>, request: Request, form: MachineForm) -> Response {
   database.write(request, boss, (state, tx) => {
     id = tx.new_id()
-    machine = form.machine(calendar.day_at(tx.now))
+    machine = form.machine(state.today(tx.now))
     revision.apply(edit state, edit tx, :machine_added(machine.name), draft => {
       draft.machines.insert(id, machine)
     })
@@ -99,7 +99,7 @@ fn update(
   patch: http.Patch<MachineForm>,
 ) -> Response {
   database.write(request, boss, (state, tx) => {
-    today = calendar.day_at(tx.now)
+    today = state.today(tx.now)
     before = error.found(state.machines.get(id))
     machine = patch.applied_to(MachineForm.of(before)).revised(before, today)
     revision.apply(edit state, edit tx, :machine_changed(machine.name), draft => {

@@ -67,6 +67,7 @@ fn main() {
   with saved_state.Store = database.open() {
     members.add_admin_from_env("BOSS_NAME", "BOSS_PASSWORD", database, role: boss_role)
     accounts.approve_earlier_farmers()
+    revision.begin_first_day()
     cores.each(config.core_count(port), _ => {
       http.serve(
         host,

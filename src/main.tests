@@ -612,9 +612,22 @@ test "a cut that's entered at breakfast keeps the promise that it kept" {
     season = last_day_of_window()
     delays = season.boss.get("/delays").body
     wait_until(4, 13)
+    expect season.cut(100, "2027-03-04").status() == 400
     expect season.cut(100, "2027-03-03").status() == 201
     expect season.record().text_at("arrival") == "2027-03-03"
     expect season.record().int_at("slips.size") == 0 and season.boss.get("/delays").body == delays
+  })
+}
+
+test "a window that passes with nothing entered is missed at 15:00" {
+  with_server(() => {
+    season = last_day_of_window()
+    wait_until(4, 14, 59)
+    expect season.record().int_at("slips.size") == 0
+    wait(1m + 1s)
+    record = season.record()
+    expect record.int_at("slips.size") == 1 and record.text_at("slips.0.reason") == "missed"
+    expect record.text_at("arrival") == "2027-03-04"
   })
 }
 

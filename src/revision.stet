@@ -4,6 +4,7 @@ import zone
 import server/http
 import server/jobs
 import server/private_rows { Private }
+import server/rules
 import server/saved_state { Tx }
 import ./calendar { Day }
 import ./cause { Slip, Trigger }
@@ -32,16 +33,21 @@ pub fn apply(
 
 fn catch_up(edit state: State, edit tx: Tx) {
   claim if record_rules.is_up_to_date(old state) { record_rules.is_up_to_date(state) }
-  claim state.revised_on == calendar.day_at(tx.now)
+  claim state.revised_on == (old state).today(tx.now)
 
-  if state.revised_on != calendar.day_at(tx.now) { revise(edit state, tx.now, :new_day) }
+  if state.revised_on != state.today(tx.now) { revise(edit state, tx.now, :new_day) }
 }
 
 // Windows narrow and unfinished work moves on each day, even if nobody enters anything.
 pub fn revise_daily(edit router: http.Router<Text>) {
   router.background(() => {
-    jobs.daily(database, "revise", zone.Zone.new_utc(), catch_up, hour: calendar.first_hour_utc)
+    jobs.daily(database, "revise", zone.Zone.new_utc(), catch_up, hour: calendar.change_hour_utc)
   })
+}
+
+// Saves a new server's first day, so that even that one stays begun if the clock is set back.
+pub fn begin_first_day() {
+  if database.state().revised_on is none { database.change(rules.no_caller(), catch_up) }
 }
 
 // Nothing that a farmer or the boss entered is different.
@@ -57,7 +63,7 @@ data Revision { number: Int, at: Moment, today: Day, trigger: Trigger }
 // The schedule depends on every farm, so this reads them all, whoever the change is for. It returns
 // nothing, so that a route can't use it to show one.
 pub fn revise(edit state: State, now: Moment, trigger: Trigger) {
-  claim record_rules.is_up_to_date(state) and state.revised_on == calendar.day_at(now)
+  claim record_rules.is_up_to_date(state) and state.revised_on == (old state).today(now)
   claim state.revisions == old state.revisions + 1
   claim have_same_entries(state, old state)
 
@@ -68,21 +74,21 @@ pub fn revise(edit state: State, now: Moment, trigger: Trigger) {
         outlooks,
         forecast_rules.climate_in(state),
         inside(stored),
-        calendar.day_at(now),
+        (old state).today(now),
       )
         and record_rules.keeps_promise(
           change_to(id, old state, state),
           stored.owner,
           outlooks,
           now,
-          calendar.day_at(now),
+          (old state).today(now),
           trigger,
         )
     }
   }
 
   state.revisions += 1
-  revision = Revision { number: state.revisions, at: now, today: calendar.day_at(now), trigger }
+  revision = Revision { number: state.revisions, at: now, today: state.today(now), trigger }
   state.revised_on = revision.today
   rows = state.farms.all().to_list()
   farms = rows.map(((_, stored)) => {

@@ -9,7 +9,7 @@ import ./weather { Inches, Reading }
 const here = Place { latitude: 37, longitude: -98 }
 
 fn tx_on(day: Day) -> Tx {
-  saved_state.fake_tx("boss", calendar.date_of(day).start_of_day() + 12h)
+  saved_state.fake_tx("boss", calendar.date_of(day).start_of_day() + 18h)
 }
 
 // One machine, and a farm with one field that's ripe on day 66.

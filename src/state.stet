@@ -91,6 +91,9 @@ pub type State {
 
 pub State is store.Tables
 
+// "Today", in every rule. A day has begun for good once it has had a revision.
+pub fn State.today(self, now: Moment) -> Day { calendar.crew_day(@revised_on, now) }
+
 pub fn State.is_approved(self, account_id: Str) -> Bool { @approvals.get(account_id) == true }
 
 pub fn State.farm_owners(self) -> List<Text> { @farms.all().values().map(stored => stored.owner) }

@@ -65,7 +65,7 @@ data WeatherForm is Json { days: DayForms }
 fn enter_weather(boss: Staff<Text>, request: Request, id: Str, form: WeatherForm) -> Response {
   database.write(request, boss, (state, tx) => {
     station = error.found(state.stations.get(id))
-    today = calendar.day_at(tx.now)
+    today = state.today(tx.now)
     var readings = Map<Day, Reading>()
     for entry in form.days {
       day = entry.date.day_number()

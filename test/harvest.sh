@@ -15,8 +15,8 @@ call() {
 
 first() { grep -o "\"$1\":\"[^\"]*\"" | head -n 1 | cut -d '"' -f 4; }
 
-# The crew's date, which changes at 06:00 UTC, some days from now.
-day() { date -u -d "@$(($(date +%s) - 6 * 3600 + $1 * 86400))" +%F; }
+# The crew's date, which changes at 15:00 UTC, some days from now.
+day() { date -u -d "@$(($(date +%s) - 15 * 3600 + $1 * 86400))" +%F; }
 
 trap 'kill $server 2>/dev/null || true' EXIT
 start
