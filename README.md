@@ -42,6 +42,8 @@ Bodies are JSON, in degrees Fahrenheit, inches, acres, miles and bushels. A fail
 |-|-|-|
 | `POST /join`, `POST /login` | anyone | Takes `name` and `password`, and returns a bearer `token`. Whoever joins is a farmer, and starts unapproved. `POST /logout` ends the session. |
 | `POST /approvals` | boss | Takes a farmer's `name`, and `approved`, which is true or false. An unapproved farmer can read, but gets 403 `not_approved` for any booking, change or cancellation. Their farms stay on the schedule. |
+| `GET /today` | signed in | The crew's `date`. |
+| `PUT /today` | boss | Starts the next day, given as `date`, from 06:00 UTC on that date. The current day changes nothing, and any other gets 409. |
 | `GET /stations` | signed in | The weather stations. A farm names the one that stands for it. |
 | `POST /stations`, `PUT /stations/:id` | boss | `name`, and `normals`, the usual mean temperature of each of the 12 months. |
 | `POST /stations/:id/weather` | boss | `days`, each with `date`, `low`, `high` and `rain`. A future date is a forecast. |
@@ -59,6 +61,14 @@ Bodies are JSON, in degrees Fahrenheit, inches, acres, miles and bushels. A fail
 | `GET /healthz` | anyone | Whether the server is up. |
 
 It holds up to 50 stations, 20 machines, 500 farms and 2,000 fields. At that size a change takes about half a second. A farmer may have 10 farms and make 600 changes an hour, a farm may have 40 fields, and a field 200 cuts.
+
+## The crew's day
+The day changes at 15:00 UTC, unless the boss starts it sooner, and "today" always means the crew's day. The boss's routine, in the evening or at breakfast, is:
+1. Enter the day's cuts.
+2. Enter its moves.
+3. Start the next day with `PUT /today`, from 06:00 UTC.
+
+Once the day has changed, work that wasn't entered is taken as not done. A cut for an earlier day is still accepted, but any slip and delay that the change caused stay on record, and the cut may add a `sooner` slip.
 
 ## How it predicts
 - **Ripeness.** A day's warmth is the mean of its low and high, each held between 32 and 86 °F, less 32. A crop is ripe on the morning after its warmth since sowing reaches 4,200 degree days for winter wheat, 3,300 for spring wheat, or the field's own `degree_days`. A day with no reading is dry, and has its month's normal temperature.

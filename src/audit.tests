@@ -66,12 +66,20 @@ data FieldDelay {
 
 data Delay { trigger: Text, added_loss_bushels: Tenths, fields: List<FieldDelay> }
 data Delays is Json { delays: List<Delay> }
+data Today is Json { date: Date }
 
 // All that the API shows at one moment. `records` has one for each farm, by its id.
-data Shown { records: Map<Text, Record>, schedule: Schedule, losses: Losses, delays: List<Delay> }
+data Shown {
+  today: Date,
+  records: Map<Text, Record>,
+  schedule: Schedule,
+  losses: Losses,
+  delays: List<Delay>,
+}
 
 fn look(entered: Ledger) -> Shown {
   Shown {
+    today: json.decode<Today>(entered.farmer.get("/today").body).date,
     records: Map.of(
       entered.farms,
       farm => (farm.id, json.decode<Record>(entered.farmer.get("/farms/{farm.id}").body)),
@@ -186,6 +194,7 @@ fn check_route(entered: Ledger, machine: Machine, stops: [Stop]) {
 }
 
 fn check_plan(entered: Ledger, shown: Shown) {
+  expect shown.today.day_number() == entered.today
   for farm in entered.farms {
     records = shown.records[farm.id].fields
     expect records.map(record => record.id) == farm.fields.map(field => field.id)

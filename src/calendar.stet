@@ -6,6 +6,14 @@ pub type Day = time.DayNumber
 // The crew's day changes in mid-morning, so that the boss has time to enter the last day's work.
 pub const change_hour_utc = 15
 
+// The boss may start a day from midnight Central Standard Time. Midnight UTC would fall in the
+// evening, while the combines are still running.
+const earliest_hour_utc = 6
+
+pub fn may_start(day: Day, now: Moment) -> Bool {
+  date_of(day).start_of_day() + 1h * earliest_hour_utc <= now
+}
+
 // `begun` is the latest day that's known to have begun.
 pub fn crew_day(begun: Day?, now: Moment) -> Day {
   days = (now.ms() - (1h * change_hour_utc).ms()).floor_div(24h.ms())

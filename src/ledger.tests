@@ -21,6 +21,7 @@ type Speed = Int where 5 <= it <= 20
 pub type Step =
   | pass_day
   | pass_hours(Hours)
+  | start_day(days_ahead: Pick)
   | set_clock_back(Hours)
   | restart(down_for: Hours)
   | weather(station: Pick, Offset, Degrees, Degrees, rain: Amount)
@@ -158,8 +159,8 @@ pub fn open(take boss: TestClient, take farmer: TestClient) -> Ledger {
   ledger
 }
 
-// Returns none if the step had nothing to act on. Every request that's sent is a fair one, and has
-// to be accepted.
+// Returns none if the step had nothing to act on. Every request that's sent has to be accepted,
+// unless it starts a day too soon.
 pub fn Ledger.take_step(edit self, step: Step) -> Cause? {
   match step {
     :pass_day => {
@@ -168,6 +169,14 @@ pub fn Ledger.take_step(edit self, step: Step) -> Cause? {
     }
     :pass_hours(hours) => {
       wait(1h * hours)
+      @read_clock()
+    }
+    :start_day(days_ahead) => {
+      wanted = @today + days_ahead
+      is_fair = days_ahead == 0 or (days_ahead == 1 and hours_since_1970() >= wanted * 24 + 6)
+      status = @boss.put("/today", json.object().put("date", date(wanted)).finish()).status()
+      expect status == if is_fair { 200 } else { 409 }
+      if is_fair { @today = wanted }
       @read_clock()
     }
     :set_clock_back(hours) => {

@@ -12,6 +12,7 @@ import server/private_rows
 import server/saved_state
 import ./access
 import ./accounts
+import ./day_routes
 import ./farm_routes
 import ./field_routes
 import ./loss_routes
@@ -35,6 +36,7 @@ fn add_routes(edit router: http.Router<Text>) {
 
   // These revise the schedule, which takes about half a second for the largest crew.
   router.with(http.Options { cpu: 5s }, group => {
+    day_routes.add_routes(edit group)
     station_routes.add_routes(edit group)
     machine_routes.add_routes(edit group)
     farm_routes.add_routes(edit group)

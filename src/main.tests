@@ -596,6 +596,12 @@ test "a window narrows by itself, and closes when the crew arrives" {
   })
 }
 
+fn today_for(client: TestClient) -> Text { client.get("/today").text_at("date") }
+
+fn start_day(boss: TestClient, date: Str) -> Reply {
+  boss.put("/today", json.object().put("date", date).finish())
+}
+
 // It's the evening of March 3, which is the last day of Ann's window, and all of her field is
 // planned for that day.
 fn last_day_of_window() -> Season {
@@ -612,10 +618,66 @@ test "a cut that's entered at breakfast keeps the promise that it kept" {
     season = last_day_of_window()
     delays = season.boss.get("/delays").body
     wait_until(4, 13)
+    expect today_for(season.ann) == "2027-03-03"
     expect season.cut(100, "2027-03-04").status() == 400
     expect season.cut(100, "2027-03-03").status() == 201
+    if each(true, false) { expect start_day(season.boss, "2027-03-04").status() == 200 }
+    if each(false, true) { wait_until(4, 15, 1) }
     expect season.record().text_at("arrival") == "2027-03-03"
     expect season.record().int_at("slips.size") == 0 and season.boss.get("/delays").body == delays
+  })
+}
+
+test "the boss starts the next day from 06:00, and it stays begun" {
+  with_server(() => {
+    (boss, ann) = (log_in("chief"), join("ann"))
+    expect anonymous().get("/today").status() == 401
+    wait_until(2, 5, 59)
+    expect start_day(boss, "2027-03-02").status() == 409 and today_for(ann) == "2027-03-01"
+
+    wait_until(2, 6)
+    expect start_day(ann, "2027-03-02").status() == 403
+    for _ in 0..2 {
+      started = start_day(boss, "2027-03-02")
+      expect started.status() == 200 and started.body == `{"date":"2027-03-02"}`
+    }
+
+    for date in ["2027-03-01", "2027-03-03", "0000-01-01", "9999-12-31"] {
+      expect start_day(boss, date).status() == 409
+    }
+
+    wait_until(2, 7)
+    kill()
+    start([])
+    expect today_for(ann) == "2027-03-02"
+  })
+}
+
+test "starting the day makes the daily revision once, however many ask" {
+  with_server(() => {
+    season = last_day_of_window()
+    wait_until(4, 7)
+    delays = season.boss.get("/delays").int_at("delays.size")
+    statuses = simulate(
+      only: [],
+      () => tasks.map_index(3, _ => start_day(season.boss, "2027-03-04").status()),
+    )
+    expect statuses == [200, 200, 200]
+    expect season.record().int_at("slips.size") == 1
+    expect season.record().text_at("slips.0.trigger") == "new_day"
+    expect season.boss.get("/delays").int_at("delays.size") == delays + 1
+
+    revisions = scenarios.stored_rows("revisions")
+    expect start_day(season.boss, "2027-03-04").status() == 200
+    wait_until(4, 15, 1)
+    expect scenarios.stored_rows("revisions") == revisions and not revisions.is_empty()
+  })
+}
+
+test "a new server's first day stays begun if the clock is set back" {
+  with_server(() => {
+    scenarios.move_clock(-3h)
+    expect today_for(join("ann")) == "2027-03-01"
   })
 }
 
@@ -759,12 +821,41 @@ test "in older data, the accounts that own a farm start approved" {
   })
 }
 
+test "in older data, a day that began at 06:00 stays begun" {
+  with_old_data(() => {
+    expect today_for(log_in("cyd")) == "2027-03-01"
+    wait_until(2, 14, 59)
+    expect today_for(log_in("cyd")) == "2027-03-01"
+    wait_until(2, 15, 1)
+    expect scenarios.stored_rows("revised_on").map(row => row.value) == ["20879"]
+  })
+}
+
 type Steps = List<Step> where it.size <= 30
 
 test "a generated season shows what a slow model expects" (steps: Steps) {
   set_time_limit(5m)
   with_server(() => {
     _ = audit.play(ledger.open(log_in("chief"), sign_up("ann")), steps)
+  })
+}
+
+test "a season with early starts, restarts and a wrong clock shows what a slow model expects" {
+  with_server(() => {
+    _ = audit.play(ledger.open(log_in("chief"), sign_up("ann")), [
+      :pass_hours(13),
+      :start_day(1),
+      :pass_hours(1),
+      :cut(0, 0, 0, 0, 20),
+      :start_day(1),
+      :set_clock_back(20),
+      :restart(2),
+      :move(0, ledger.Spot { north: 3, east: 3 }),
+      :pass_day,
+      :pass_hours(23),
+      :restart(5),
+      :start_day(2),
+    ])
   })
 }
 
@@ -795,6 +886,7 @@ fn with_crew(scene: fn()) {
   with_server(() => {
     boss = log_in("chief")
     _ = (add_station(boss), add_machine(boss))
+    scenarios.move_clock(15h)  // so that the next day can be started
     scene()
   })
 }
@@ -814,12 +906,14 @@ fn set_up_customer(name: Str) -> Customer {
   river = book_farm(farmer, station, "{name} river")
   expect farmer.delete(add_field(farmer, river)).status() == 204
   _ = add_field(farmer, river)
+  expect start_day(boss, "2027-03-02").status() == 200
   expect boss.get("/delays?from=start").status() == 200
   Customer {
     people: [farmer],
     staff: [boss],
     staff_only: [
       "/approvals",
+      "PUT /today",
       "POST /stations",
       "PUT /stations/:id",
       "POST /stations/:id/weather",

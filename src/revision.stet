@@ -45,6 +45,12 @@ pub fn revise_daily(edit router: http.Router<Text>) {
   })
 }
 
+// Makes the daily revision ahead of its time, after which `catch_up` has nothing to do.
+pub fn begin_day(edit state: State, now: Moment, day: Day) {
+  state.revised_on = day
+  revise(edit state, now, :new_day)
+}
+
 // Saves a new server's first day, so that even that one stays begun if the clock is set back.
 pub fn begin_first_day() {
   if database.state().revised_on is none { database.change(rules.no_caller(), catch_up) }
