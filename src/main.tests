@@ -255,6 +255,25 @@ test "the date of cutting moves with warmth, rain, normals and machines" {
   })
 }
 
+const north_texas = `{"name":"Vernon","normals":[42,46,54,63,72,81,85,84,76,65,53,43]}`
+
+test "winter wheat that's sown early doesn't ripen in winter" {
+  with_server(() => {
+    (boss, ann) = (log_in("chief"), sign_up("ann"))
+    farm = book_farm(ann, boss.post("/stations", north_texas).text_at("id"))
+    for (sown, variety, ripe_on) in [
+      ("2026-08-25", `"winter"`, "2027-05-19"),
+      ("2026-09-10", `"winter"`, "2027-05-19"),
+      ("2026-11-15", `"winter"`, "2027-06-01"),
+      ("2026-09-10", `"winter","degree_days":4400`, "2027-05-24"),
+      ("2026-09-10", `"spring","degree_days":4200`, "2027-03-28"),
+    ] {
+      form = field_form(100, sown).replace(`"spring"`, variety)
+      expect ann.post("{farm}/fields", form).text_at("ripe_on") == ripe_on
+    }
+  })
+}
+
 fn Season.farm_order(self) -> List<Text> {
   shown = @boss.get("/schedule")
   List.filled_by(shown.int_at("machines.0.stops.size"), at => {
