@@ -1,7 +1,7 @@
 # Notes
 
 ## Open questions
-- **The spec gives no agronomy.** README.md's figures for ripening, drying and crop loss are plausible for the Great Plains, but no agronomist has checked them. Winter wheat has no dormancy here, so a crop sown in north Texas on August 25 is predicted ripe on February 17.
+- **The spec gives no agronomy.** README.md's figures for ripening, drying and crop loss are plausible for the Great Plains, but no agronomist has checked them.
 - **Should a machine wait near a crop that's nearly ripe?** It doesn't, since it always takes the earliest day's work, however far off. So it will drive 345 miles to help with a field that ripens a day before the one beside it, and come back three days late. One farm whose longitude lacks its minus sign can take a machine away for three months. A limit on a move's length, or weighing the return trip, would stop that.
 - **Should cuts and moves have a time of day?** They have none. So a cut that's entered or corrected after that day's move takes the machine back to that farm, and work can be planned for today after the day is over.
 - **Is a window for the crew's first arrival only?** It is here. Later visits show in each field's forecast, and carry no promise.
@@ -21,6 +21,7 @@
 ## Other rules
 - There's one crew, and "today" in every rule is its day. If the server's clock is set back, that day lasts until the clock has caught up.
 - Sowing and weather dates must be within a year of today, and `available_from` at most a year ahead. The schedule looks two years ahead.
+- Winter wheat whose own `degree_days` are 1,200 or fewer can still ripen before January 1.
 - A reading replaces any earlier one for its date. A forecast stands as what happened until it's replaced.
 - The schedule never assumes that a planned cut or road move happened. It starts from the recorded cuts, and from where each machine was last known to be.
 - A machine is wherever its latest cut or reported move puts it, by date, and within a day, by the order of entry. So enter a day's cuts before that day's move. Undoing a cut takes the machine back, but removing a farm doesn't.

@@ -71,7 +71,7 @@ The day changes at 15:00 UTC, unless the boss starts it sooner, and "today" alwa
 Once the day has changed, work that wasn't entered is taken as not done. A cut for an earlier day is still accepted, but any slip and delay that the change caused stay on record, and the cut may add a `sooner` slip.
 
 ## How it predicts
-- **Ripeness.** A day's warmth is the mean of its low and high, each held between 32 and 86 °F, less 32. A crop is ripe on the morning after its warmth since sowing reaches 4,200 degree days for winter wheat, 3,300 for spring wheat, or the field's own `degree_days`. A day with no reading is dry, and has its month's normal temperature.
+- **Ripeness.** A day's warmth is the mean of its low and high, each held between 32 and 86 °F, less 32. A crop is ripe on the morning after its warmth since sowing reaches 4,200 degree days for winter wheat, 3,300 for spring wheat, or the field's own `degree_days`. Winter wheat that's sown from July through December counts at most 1,200 of those before January 1, with or without its own `degree_days`. A day with no reading is dry, and has its month's normal temperature.
 - **Drying.** A field holds up to 2 inches of rain, and is too wet on a day when it has 0.05 or more, counting that day's rain. Each day it drains 0.40 on sand, 0.25 on loam or 0.15 on clay, and loses 0.01 more for every four degree days.
 - **Machines.** A working day has ten hours, for both driving and cutting. A trip is its miles north or south plus its miles east or west. Each machine takes a field that it can start on the earliest day. Among those it takes the one that it can start soonest, allowing half an hour for each day longer that a crop has been ripe. Ties go to the shorter drive, both between fields and between machines. That's a rule of thumb, and may not give the least loss.
 - **Windows.** A window reaches a day either side of the arrival for each week to go, from one day up to 14. It's then only trimmed, until the arrival falls outside it. That adds a slip to the record, and the farm gets a new window.

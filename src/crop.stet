@@ -1,4 +1,5 @@
 // When a field of wheat will be ripe, and when it will be dry enough to cut.
+import time
 import ./calendar { Day }
 import ./weather { Conditions, DegreeDays, Inches }
 
@@ -8,6 +9,16 @@ pub type Maturity = DegreeDays where 1_000 <= it <= 8_000
 pub table Wheat | maturity: Maturity {
   winter        | 4_200
   spring        | 3_300
+}
+
+// Winter wheat lies dormant until the new year, once it has had this much warmth.
+const most_autumn_warmth: DegreeDays = 1_200
+
+// Returns how many days that limit lasts for, starting with the day of sowing.
+pub fn autumn_days(wheat: Wheat, sown: Day) -> Int {
+  date = calendar.date_of(sown)
+  if wheat is not :winter or date.month < 7 { return 0 }
+  time.days_between(date, time.Date { year: date.year, month: 12, day: 31 }) + 1
 }
 
 // `drainage` is the water that a field loses in a day, however cold it is.
@@ -23,19 +34,30 @@ const most_water: Inches = 2
 // A field with this much water on it can't be cut.
 const too_wet: Inches = 0.05
 
+// The tenths of a degree day that count toward ripeness as the day `at` begins. It has README.md's
+// figure, and not the constant above.
+pub spec fn warmth_by(days: [Conditions], autumn: Int, at: Int) -> Int {
+  if not (0 <= at <= days.size) { return 0 }
+  in_autumn = days[..min(max(autumn, 0), at)].sum(day => day.warmth.units)
+  days[..at].sum(day => day.warmth.units) - max(in_autumn - 12_000, 0)
+}
+
 // Returns how many of these days the crop needs to ripen, or none if they aren't enough.
-fn days_to_ripen(days: [Conditions], maturity: Maturity) -> Int? {
+fn days_to_ripen(days: [Conditions], maturity: Maturity, autumn: Int) -> Int? {
   claim if result is some(count) {
     1 <= count <= days.size
-      and days[..count].sum(day => day.warmth.units) >= maturity.units
-      and days[..count - 1].sum(day => day.warmth.units) < maturity.units
+      and warmth_by(days, autumn, count) >= maturity.units
+      and warmth_by(days, autumn, count - 1) < maturity.units
   }
 
-  claim if result is none { days.sum(day => day.warmth.units) < maturity.units }
+  claim if result is none { warmth_by(days, autumn, days.size) < maturity.units }
 
   var total = 0
   for at, day in days {
+    invariant total == warmth_by(days, autumn, at) and total < maturity.units
+
     total += day.warmth.units
+    if at < autumn { total = min(total, most_autumn_warmth.units) }
     if total >= maturity.units { return at + 1 }
   }
 
@@ -63,8 +85,14 @@ spec fn is_dry(days: [Conditions], soil: Soil, at: Int) -> Bool {
 }
 
 // Whether a field that was sown on the first of these days can be cut on the day `at`.
-pub spec fn is_fit_to_cut(days: [Conditions], maturity: Maturity, soil: Soil, at: Int) -> Bool {
-  is_dry(days, soil, at) and days[..at].sum(day => day.warmth.units) >= maturity.units
+pub spec fn is_fit_to_cut(
+  days: [Conditions],
+  maturity: Maturity,
+  autumn: Int,
+  soil: Soil,
+  at: Int,
+) -> Bool {
+  is_dry(days, soil, at) and warmth_by(days, autumn, at) >= maturity.units
 }
 
 // Whatever the soil and the warmth, a field isn't cut on the day of a shower, on the morning after
@@ -110,15 +138,22 @@ pub spec fn is_ripening_day(
   sown: Int,
   days: [Conditions],
   maturity: Maturity,
+  autumn: Int,
 ) -> Bool {
-  day = ripe_on else return days.sum(each => each.warmth.units) < maturity.units
+  day = ripe_on else return warmth_by(days, autumn, days.size) < maturity.units
   1 <= day - sown <= days.size
-    and days[..day - sown - 1].sum(each => each.warmth.units) < maturity.units
-    and maturity.units <= days[..day - sown].sum(each => each.warmth.units)
+    and warmth_by(days, autumn, day - sown - 1) < maturity.units
+    and maturity.units <= warmth_by(days, autumn, day - sown)
 }
 
-// `days` begins with the day of sowing.
-pub fn outlook(sown: Day, maturity: Maturity, soil: Soil, days: [Conditions]) -> Outlook {
+// `days` begins with the day of sowing, and `autumn` is from `autumn_days`.
+pub fn outlook(
+  sown: Day,
+  maturity: Maturity,
+  soil: Soil,
+  days: [Conditions],
+  autumn: Int = 0,
+) -> Outlook {
   // On a day that's workable, the earlier days have given all the warmth that the crop needs, and
   // there's no more than a trace of rain.
   claim every at in 0..days.size {
@@ -129,12 +164,17 @@ pub fn outlook(sown: Day, maturity: Maturity, soil: Soil, days: [Conditions]) ->
 
   // Nor is a field held back on any day when it's fit to cut.
   claim every day: Int {
-    is_ripe_and_dry(result, day) == is_fit_to_cut(days, maturity, soil, day - sown)
+    is_ripe_and_dry(result, day) == is_fit_to_cut(days, maturity, autumn, soil, day - sown)
   }
 
-  claim is_ripening_day(result.ripe_on, sown, days, maturity)
+  claim is_ripening_day(result.ripe_on, sown, days, maturity, autumn)
 
-  ripe_on = days_to_ripen(days, maturity).map(count => sown + count)
+  // However warm it is, a usual winter wheat isn't ripe until eight weeks after its autumn.
+  claim if autumn > 0 and maturity >= 4_200 and result.ripe_on is some(day) {
+    day >= sown + autumn + 56
+  }
+
+  ripe_on = days_to_ripen(days, maturity, autumn).map(count => sown + count)
   Outlook { sown, ripe_on, wet: wet_days(days, soil) }
 }
 

@@ -132,7 +132,8 @@ fn jobs_for(state: State, farms: [Farm], today: Day) -> List<Job> {
 
       planting = entry.planting
       days = series.days[planting.sown - series.first..]
-      outlook = crop.outlook(planting.sown, planting.degree_days(), planting.soil, days)
+      autumn = crop.autumn_days(planting.wheat, planting.sown)
+      outlook = crop.outlook(planting.sown, planting.degree_days(), planting.soil, days, autumn)
       jobs.push(Job(farm.place.point(), outlook, entry.remaining))
     }
   }

@@ -1,5 +1,6 @@
 // What has to be true of a farm's forecast, in terms of what was entered. Only claims use this
 // module.
+import time
 import ./calendar { Day }
 import ./crop { Maturity, Outlook }
 import ./field { Cut, Field, Planting }
@@ -43,6 +44,13 @@ spec fn maturity_of(planting: Planting) -> Maturity {
   }
 }
 
+// The days before January 1, for winter wheat that's sown from July through December.
+spec fn autumn_of(planting: Planting) -> Int {
+  sown = time.Date.from_day_number(planting.sown)
+  last_day = time.Date { year: sown.year, month: 12, day: 31 }.day_number()
+  if planting.wheat is :winter and 7 <= sown.month <= 12 { last_day + 1 - planting.sown } else { 0 }
+}
+
 // The outlook is the one for this crop and soil, at the farm's own station, since its own sowing.
 pub spec fn is_outlook_for(
   outlook: Outlook,
@@ -53,10 +61,21 @@ pub spec fn is_outlook_for(
 ) -> Bool {
   normals = climate.stations.get(station)?.normals else return false
   days = weather_from(climate.readings, station, normals, planting.sown, today)
-  crop.is_ripening_day(outlook.ripe_on, planting.sown, days, maturity_of(planting))
+  crop.is_ripening_day(
+    outlook.ripe_on,
+    planting.sown,
+    days,
+    maturity_of(planting),
+    autumn_of(planting),
+  )
     and every day: Int {
-      crop.is_ripe_and_dry(outlook, day)
-        == crop.is_fit_to_cut(days, maturity_of(planting), planting.soil, day - planting.sown)
+      crop.is_ripe_and_dry(outlook, day) == crop.is_fit_to_cut(
+        days,
+        maturity_of(planting),
+        autumn_of(planting),
+        planting.soil,
+        day - planting.sown,
+      )
     }
 }
 
@@ -71,7 +90,13 @@ pub spec fn may_cut_on(
   normals = climate.stations.get(station)?.normals else return false
   days = weather_from(climate.readings, station, normals, planting.sown, today)
   today <= day
-    and crop.is_fit_to_cut(days, maturity_of(planting), planting.soil, day - planting.sown)
+    and crop.is_fit_to_cut(
+      days,
+      maturity_of(planting),
+      autumn_of(planting),
+      planting.soil,
+      day - planting.sown,
+    )
 }
 
 // Each visit is today or later, on a day when this field is ripe and dry.
@@ -84,8 +109,13 @@ pub spec fn waits_for_crop(
 ) -> Bool {
   normals = climate.stations.get(station)?.normals else return false
   days = weather_from(climate.readings, station, normals, planting.sown, today)
-  crop.is_ripening_day(expected.ripe_on, planting.sown, days, maturity_of(planting))
-    and every visit in expected.visits { may_cut_on(visit.day, climate, station, planting, today) }
+  crop.is_ripening_day(
+    expected.ripe_on,
+    planting.sown,
+    days,
+    maturity_of(planting),
+    autumn_of(planting),
+  ) and every visit in expected.visits { may_cut_on(visit.day, climate, station, planting, today) }
 }
 
 // It's this field's forecast, and each remaining acre is either planned once or unscheduled.

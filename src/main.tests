@@ -850,6 +850,17 @@ test "in older data, a day that began at 06:00 stays begun" {
   })
 }
 
+test "in older data, winter wheat follows the limit from the next revision" {
+  with_old_data(() => {
+    ann = log_in("ann")
+    expect ann.get(first_farm(ann)).text_at("fields.0.ripe_on") == "2027-02-17"
+    wait_until(2, 15, 1)
+    record = ann.get(first_farm(ann))
+    expect record.text_at("fields.0.ripe_on") == "2027-05-19"
+    expect record.text_at("slips.0.reason") == "not_ripe"
+  })
+}
+
 type Steps = List<Step> where it.size <= 30
 
 test "a generated season shows what a slow model expects" (steps: Steps) {
