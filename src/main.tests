@@ -580,6 +580,25 @@ test "a booking that races a withdrawal is either saved or refused as not approv
   })
 }
 
+fn asks_for_minus_sign(reply: Reply) -> Bool {
+  reply.status() == 400 and reply.text_at("message").contains("minus sign")
+}
+
+test "a longitude without its minus sign is refused" {
+  with_server(() => {
+    season = open_season()
+    (machine, before) = ("/machines/{season.machine}", season.crew_view())
+    expect asks_for_minus_sign(season.ann.post("/farms", farm_form(season.station, "99")))
+    expect asks_for_minus_sign(season.boss.post("/machines", combine.replace("-98", "0")))
+    expect asks_for_minus_sign(season.boss.patch(machine, `{"place":{"longitude":99}}`))
+    expect season.crew_view() == before
+
+    expect season.ann.post("/farms", farm_form(season.station, "-99")).status() == 201
+    expect season.boss.post("/machines", combine.replace("-98", "-99")).status() == 201
+    expect season.boss.patch(machine, `{"place":{"longitude":-99}}`).status() == 200
+  })
+}
+
 test "a long record of slips comes in pages, newest first" {
   with_server(() => {
     season = open_season(ripe_today)
