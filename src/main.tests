@@ -599,6 +599,35 @@ test "a longitude without its minus sign is refused" {
   })
 }
 
+// Each of these is a way to give the service a place.
+type Placing = book_farm | add_machine | move_today | move_later
+type DrawnLongitude = Decimal(6) where -360 <= it <= 360
+
+test "a new place is taken just when it's in the western hemisphere" (
+  placing: Placing,
+  longitude: DrawnLongitude,
+) {
+  set_time_limit(2m)
+  with_server(() => {
+    season = open_season()
+    (machine, before) = ("/machines/{season.machine}", season.crew_view())
+    place = "\"place\":\{\"longitude\":{longitude}}"
+    reply = match placing {
+      :book_farm => season.ann.post("/farms", farm_form(season.station, "{longitude}"))
+      :add_machine => season.boss.post("/machines", combine.replace("-98", "{longitude}"))
+      :move_today => season.boss.patch(machine, "\{{place}}")
+      :move_later => season.boss.patch(machine, "\{{place},\"available_from\":\"2027-04-01\"}")
+    }
+
+    if -180 <= longitude < 0 {
+      expect reply.status() == if placing is :book_farm | :add_machine { 201 } else { 200 }
+    } else {
+      expect reply.status() == 400 and season.crew_view() == before
+      if longitude >= 0 { expect asks_for_minus_sign(reply) }
+    }
+  })
+}
+
 test "a long record of slips comes in pages, newest first" {
   with_server(() => {
     season = open_season(ripe_today)
