@@ -2,7 +2,7 @@
 
 ## Open questions
 - **The spec gives no agronomy.** README.md's figures for ripening, drying and crop loss are plausible for the Great Plains, but no agronomist has checked them.
-- **Should a machine wait near a crop that's nearly ripe?** It doesn't, since it always takes the earliest day's work, however far off. So it will drive 345 miles to help with a field that ripens a day before the one beside it, and come back three days late. One farm whose longitude lacks its minus sign can take a machine away for three months. A limit on a move's length, or weighing the return trip, would stop that.
+- **Should a machine wait near a crop that's nearly ripe?** It doesn't, since it always takes the earliest day's work, however far off. So it will drive 345 miles to help with a field that ripens a day before the one beside it, and come back three days late. A limit on a move's length, or weighing the return trip, would stop that.
 - **Should cuts and moves have a time of day?** They have none. So a cut that's entered or corrected after that day's move takes the machine back to that farm, and work can be planned for today after the day is over.
 - **Is a window for the crew's first arrival only?** It is here. Later visits show in each field's forecast, and carry no promise.
 - **How long is history kept?** Slips and the boss's list of delays are never trimmed. With a full calendar, one farmer's 600 changes an hour can add 125 MB of memory, which canceling their farm doesn't free. A harvested farm counts toward the limits until the boss removes it.
@@ -26,6 +26,7 @@
 - The schedule never assumes that a planned cut or road move happened. It starts from the recorded cuts, and from where each machine was last known to be.
 - A machine is wherever its latest cut or reported move puts it, by date, and within a day, by the order of entry. So enter a day's cuts before that day's move. Undoing a cut takes the machine back, but removing a farm doesn't.
 - A move is dated today, or by `available_from` if that's later, and replaces any move that's still to come. A breakdown, or a `place` that hasn't changed, says nothing of where the machine is.
+- A place that was saved with a longitude of 0 or more stays, and such a farm is still scheduled until it's canceled. A change to a machine that leaves its place alone still works, but a new latitude there is a move, and is refused.
 - Today's schedule has ten hours less those of today's recorded cuts and the driving that they and today's moves imply, whatever the time is. A machine is taken to have set out as early as it could, and no trip or cut runs on past the day that it's entered for. A move that's reported for a later day leaves all of that day free.
 - A machine doesn't start on a field in the last half hour.
 - A cut is accepted even where the crop was predicted green or wet, but not before sowing, in the future, beyond the acres remaining or by a machine that has been retired.

@@ -60,6 +60,8 @@ Bodies are JSON, in degrees Fahrenheit, inches, acres, miles and bushels. A fail
 | `GET /delays` | boss | Each revision that held fields up, with its cause and the loss that it added, newest first. Pass `next` as `?from=` for older ones. |
 | `GET /healthz` | anyone | Whether the server is up. |
 
+A `place` has a `latitude` and a `longitude`. This crew works in the Americas, so a new farm, machine or move gets 400 unless its longitude is below 0.
+
 It holds up to 50 stations, 20 machines, 500 farms and 2,000 fields. At that size a change takes about half a second. A farmer may have 10 farms and make 600 changes an hour, a farm may have 40 fields, and a field 200 cuts.
 
 ## The crew's day

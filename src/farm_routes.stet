@@ -52,6 +52,7 @@ fn book(booker: Booker, request: Request, form: FarmForm) -> Response {
   database.write(request, booker.by.caller, (state, tx) => {
     viewer = access.approved_writer_for(state, tx)
     error.check(state.stations.has(form.station), "there's no such station")
+    form.place.check_in_americas()
     id = tx.new_id()
     farm = Farm { name: form.name, station: form.station, place: form.place }
     row = Private(tx.user_id, farm)

@@ -54,9 +54,11 @@ fn MachineForm.machine(self, today: Day) -> Machine {
 fn MachineForm.revised(self, before: Machine, today: Day) -> Machine {
   var machine = Machine { ..@machine(today), track: before.track }
   ready_on = max(machine.available_from, today)
+  is_moved = @place != before.track.place()
+  if is_moved { @place.check_in_americas() }
 
   // A new place is news, and so is an earlier day for a move that was still to come.
-  if @place != before.track.place() or ready_on < before.track.last_day() {
+  if is_moved or ready_on < before.track.last_day() {
     machine.available_from = ready_on
     machine.track.report(@place, ready_on, today)
   }
@@ -81,6 +83,7 @@ fn list(_: Staff<Text>, request: Request) -> MachineList {
 
 fn create(boss: Staff<Text>, request: Request, form: MachineForm) -> Response {
   database.write(request, boss, (state, tx) => {
+    form.place.check_in_americas()
     id = tx.new_id()
     machine = form.machine(state.today(tx.now))
     revision.apply(edit state, edit tx, :machine_added(machine.name), draft => {

@@ -909,6 +909,27 @@ test "in older data, winter wheat follows the limit from the next revision" {
   })
 }
 
+test "in older data, a place with no minus sign stays until it's changed" {
+  with_old_data(() => {
+    boss = log_in("chief")
+    machine = "/machines/{boss.get("/machines").text_at("machines.1.id")}"
+    for change in [
+      `{"name":"Blue"}`,
+      `{"place":{"latitude":37,"longitude":99},"available_from":"2027-03-09"}`,
+      `{"available_from":"2027-03-02"}`,
+    ] {
+      expect boss.patch(machine, change).json_at("place.longitude") == "99.000000"
+    }
+
+    expect asks_for_minus_sign(boss.patch(machine, `{"place":{"latitude":38}}`))
+    expect boss.patch(machine, `{"place":{"longitude":-99}}`).status() == 200
+
+    farm = first_farm(boss)
+    _ = add_field(boss, farm)
+    expect boss.get(farm).json_at("place.longitude") == "99.000000"
+  })
+}
+
 type Steps = List<Step> where it.size <= 30
 
 test "a generated season shows what a slow model expects" (steps: Steps) {

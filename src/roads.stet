@@ -1,13 +1,22 @@
 // Distances by road. Farm roads run on a grid, so a trip is its miles north or south plus its miles
 // east or west.
+import error
 import json { Json }
 
 pub type Degrees = Decimal(6)
 pub type Latitude = Degrees where -90 <= it <= 90
-pub type Longitude = Degrees where -180 <= it <= 180
+
+pub type Longitude = Degrees
+  where -180 <= it <= 180, "must be -180 to 180, with a minus sign in the Americas"
 
 pub data Place { latitude: Latitude, longitude: Longitude }
 pub Place is Json
+
+// This is for a place that's being entered, and isn't in the type, since older data may have
+// others.
+pub fn Place.check_in_americas(self) {
+  error.check(@longitude < 0, "this crew works in the Americas, so longitude needs a minus sign")
+}
 
 const miles_per_degree = 69.0
 
