@@ -32,6 +32,7 @@ pub type Step =
   | cut(farm: Pick, field: Pick, machine: Pick, days_ago: Pick, acres: Amount)
   | undo_cut(farm: Pick, field: Pick)
   | book_again(farm: Pick, Spot)
+  | cancel_unapproved(farm: Pick)
   | add_machine(Spot, acres_per_hour: Speed, road_mph: Speed)
   | move(machine: Pick, Spot)
   | lay_up(machine: Pick, Offset)
@@ -136,7 +137,8 @@ fn Ledger.book(self, station: Int, spot: Spot) -> Farm {
   Farm { id: @farmer.post("/farms", form.finish()).text_at("id"), station, spot }
 }
 
-// Two stations, two machines, and three farms whose first fields ripen in the coming days.
+// Two stations, two machines, and three farms whose first fields ripen in the coming days. The
+// farmer's name has to be ann.
 pub fn open(take boss: TestClient, take farmer: TestClient) -> Ledger {
   var ledger = Ledger { boss, farmer, today: time.date(Clock.now()).day_number() }
   for name in ["Pratt", "Hays"] {
@@ -160,7 +162,7 @@ pub fn open(take boss: TestClient, take farmer: TestClient) -> Ledger {
 }
 
 // Returns none if the step had nothing to act on. Every request that's sent has to be accepted,
-// unless it starts a day too soon.
+// unless it starts a day too soon or its farmer isn't approved.
 pub fn Ledger.take_step(edit self, step: Step) -> Cause? {
   match step {
     :pass_day => {
@@ -260,6 +262,12 @@ pub fn Ledger.take_step(edit self, step: Step) -> Cause? {
       expect @boss.delete("/farms/{canceled.id}").status() == 204
       @farms[pick] = @book(1 - canceled.station, spot)
       Cause { trigger: "booking", subject: canceled.id }
+    }
+    :cancel_unapproved(pick) => {
+      expect @boss.post("/approvals", `{"name":"ann","approved":false}`).status() == 204
+      expect @farmer.delete("/farms/{@farms[pick].id}").text_at("error") == "not_approved"
+      expect @boss.post("/approvals", `{"name":"ann","approved":true}`).status() == 204
+      Cause { trigger: "nothing", subject: "" }
     }
     :add_machine(spot, acres_per_hour, road_mph) => {
       if @machines.size == 3 { return none }
