@@ -1,12 +1,7 @@
 # Notes
 
 ## Open questions
-- **The spec gives no agronomy.** README.md's figures for ripening, drying and crop loss are plausible for the Great Plains, but no agronomist has checked them.
-- **Should a machine wait near a crop that's nearly ripe?** It doesn't, since it always takes the earliest day's work, however far off. So it will drive 345 miles to help with a field that ripens a day before the one beside it, and come back three days late. A limit on a move's length, or weighing the return trip, would stop that.
-- **Should cuts and moves have a time of day?** They have none. So a cut that's entered or corrected after that day's move takes the machine back to that farm, and work can be planned for today after the day is over.
-- **Is a window for the crew's first arrival only?** It is here. Later visits show in each field's forecast, and carry no promise.
-- **How long is history kept?** Slips and the boss's list of delays are never trimmed. With a full calendar, one farmer's 600 changes an hour can add 125 MB of memory, which canceling their farm doesn't free. A harvested farm counts toward the limits until the boss removes it.
-- **How much may one farm's record reveal of another?** With one crew, a farmer's own dates show when the machines are busy elsewhere, and a slip says when another farm's booking or cut moved them. The cursor `slips_next` has a revision's number, which counts everyone's changes, and a refusal at the crew's limits shows that it's full.
+- **Should a machine wait near a crop that's nearly ripe?** It doesn't, since it always takes the earliest day's work, however far off. So it will drive 345 miles to help with a field that ripens a day before the one beside it, and come back three days late. A limit on a move's length, or weighing the return trip, would stop that. The owner has left this for a later ticket.
 
 ## Rules that must always hold
 1. The crew is never scheduled on my field before it is predicted ripe, or on a day when it is predicted wet.
@@ -20,19 +15,24 @@
 
 ## Other rules
 - There's one crew, and "today" in every rule is its day. If the server's clock is set back, that day lasts until the clock has caught up.
+- README.md's figures for ripening, drying and crop loss stand, though no agronomist has checked them.
 - Sowing and weather dates must be within a year of today, and `available_from` at most a year ahead. The schedule looks two years ahead.
 - Winter wheat whose own `degree_days` are 1,200 or fewer can still ripen before January 1.
+- Winter wheat in older data is predicted again at the next revision, and any slip names whatever set that revision off.
 - A reading replaces any earlier one for its date. A forecast stands as what happened until it's replaced.
 - The schedule never assumes that a planned cut or road move happened. It starts from the recorded cuts, and from where each machine was last known to be.
 - A machine is wherever its latest cut or reported move puts it, by date, and within a day, by the order of entry. So enter a day's cuts before that day's move. Undoing a cut takes the machine back, but removing a farm doesn't.
+- Cuts and moves have no time of day. So a cut that's entered or corrected after that day's move takes the machine back to that farm, and work can be planned for today after the working day is over.
 - A move is dated today, or by `available_from` if that's later, and replaces any move that's still to come. A breakdown, or a `place` that hasn't changed, says nothing of where the machine is.
 - A place that was saved with a longitude of 0 or more stays, and such a farm is still scheduled until it's canceled. A change to a machine that leaves its place alone still works, but a new latitude there is a move, and is refused.
 - Today's schedule has ten hours less those of today's recorded cuts and the driving that they and today's moves imply, whatever the time is. A machine is taken to have set out as early as it could, and no trip or cut runs on past the day that it's entered for. A move that's reported for a later day leaves all of that day free.
 - A machine doesn't start on a field in the last half hour.
 - A cut is accepted even where the crop was predicted green or wet, but not before sowing, in the future, beyond the acres remaining or by a machine that has been retired.
 - A farm's arrival is its first recorded cut, or else its first planned visit. With neither, it has no window.
+- A window covers only the crew's first arrival. Later visits show in each field's forecast, and carry no promise.
 - Arriving before the window, and dropping off the schedule, are slips too.
 - A slip names the change that took the farm over the edge, and not earlier ones that moved it inside its window. It never names another farm.
+- A farm's record may reveal this much of others: its dates show when the machines are busy elsewhere, a slip says when another farm's booking or cut moved it, and `slips_next` has a revision's number, which counts everyone's changes. A refusal at the crew's limits shows that it's full.
 - A field with cuts can't be withdrawn, and only the boss can cancel a farm that has any. A fully harvested farm takes no new fields, so the next season is a new booking.
 - A farmer can still correct a field that has been cut. A larger size puts it back on the schedule, and an earlier ripening adds to its loss, which is listed as a delay.
 - Among approved farmers, an earlier booking has no priority over a riper field, so a new booking can push another farm out of its window.
@@ -43,3 +43,4 @@
 - No day more than two years ahead counts as fit to cut, so a slip's reason can blame the weather for a window that reaches past then.
 - Unscheduled acres of a crop that will ripen count as wholly lost.
 - A delay is a revision after which a field is finished later or loses more. A field isn't listed for a revision that changes the bushels in its whole crop. The added loss is negative if the crop is cut later but stands ripe for less time. Revisions that win time back aren't listed, so the season's total is in `GET /losses`, and isn't the sum of the delays.
+- Slips and the boss's list of delays are never trimmed. With a full calendar, one farmer's 600 changes an hour can add 125 MB of memory, which canceling their farm doesn't free. A harvested farm counts toward the limits until the boss removes it.

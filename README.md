@@ -1,6 +1,6 @@
 # Harvest Crew Ripening Calendar
 
-An HTTP service that books a traveling combine crew against ripening dates that move with the weather. Farmers enter fields and sowing dates, and the crew boss enters temperatures, rainfall, machines and what has been cut. After each entry, and at the start of each day, the service works out when every field will be ripe and dry, and assigns the machines again. Each farmer sees a narrowing arrival window, and the boss sees what each delay costs in grain.
+An HTTP service that books a traveling combine crew against ripening dates that move with the weather. Farmers whom the crew boss has approved enter fields and sowing dates, and the boss enters temperatures, rainfall, machines and what has been cut. After each entry, and at the start of each day, the service works out when every field will be ripe and dry, and assigns the machines again. Each farmer sees a narrowing arrival window, and the boss sees what each delay costs in grain.
 
 ## Running it
 
@@ -52,8 +52,8 @@ Bodies are JSON, in degrees Fahrenheit, inches, acres, miles and bushels. A fail
 | `PATCH /machines/:id`, `DELETE /machines/:id` | boss | Reports a road move (`place`, and `available_from` as the day it's ready there) or a breakdown (`available_from`), or retires the machine. |
 | `POST /farms` | approved farmer, boss | Books a farm for one harvest: `name`, `station` and `place`. |
 | `GET /farms`, `GET /farms/:id` | its farmer, boss | The farm's record: `farmer`, which is the name of the account that booked it, `arrival`, `window`, `fields`, and `slips`, which are the broken windows and their causes, newest first. Pass `slips_next` as `?slips_from=` for older ones. |
-| `DELETE /farms/:id` | its farmer, boss | Cancels the booking, and removes its record. |
-| `POST /farms/:id/fields`, `PUT` or `DELETE /farms/:id/fields/:field_id` | its farmer, boss | `name`, `acres`, `sown`, `wheat` (`winter` or `spring`), `soil` (`sandy`, `loam` or `clay`), `bushels_per_acre` and optionally `degree_days`. |
+| `DELETE /farms/:id` | its farmer if approved, boss | Cancels the booking, and removes its record. |
+| `POST /farms/:id/fields`, `PUT` or `DELETE /farms/:id/fields/:field_id` | its farmer if approved, boss | `name`, `acres`, `sown`, `wheat` (`winter` or `spring`), `soil` (`sandy`, `loam` or `clay`), `bushels_per_acre` and optionally `degree_days`. |
 | `POST /farms/:id/fields/:field_id/cuts`, `DELETE …/cuts/:cut_id` | boss | Records or undoes a cut: `machine`, `date` and `acres`. |
 | `GET /schedule` | boss | Each machine's stops and road moves, and any acres that are unscheduled. |
 | `GET /losses` | boss | Each field's estimated loss under the current schedule, and the total. |
@@ -82,7 +82,7 @@ Once the day has changed, work that wasn't entered is taken as not done. A cut f
 ## What's proved, and what isn't
 The numbers are those of the rules in NOTES.md. The proofs trust sign-in and the store, and are about what has been saved. That a request saves the values that it sent, and that a reply's JSON has the right ones, are only tested.
 
-Proved of the saved schedule, after every route and job. Here "today" is the day of the last revision. It's only tested that there's a revision each morning, and after an outage.
+Proved of the saved schedule, after every route and job. Here "today" is the day of the last revision. In older data, the limit on winter wheat's warmth holds from the first revision after the upgrade.
 - **Ripe and dry (1).** Every visit is today or later, on a day when that field is ripe and dry by the figures above, given its own station's weather, sowing date, wheat and soil. So none is planned on the day of a shower, on the morning after 0.6 inches of rain, or in the three days after 2 inches. The same is proved of the planned dates in the farmer's record.
 - **Acres (2).** A field's acres cut and remaining add up to its size, and its planned and unscheduled acres add up to those remaining, both as stored and in the farmer's record. Each field is shown with its own forecast. That the scheduler books all that it can, and in the order described above, is only tested.
 - **Arrival and window (4).** The arrival is the farm's earliest cut, or else its earliest visit. The window holds it, and reaches no further than is described above. The farmer's record has the saved ones.
@@ -92,6 +92,10 @@ Proved of the saved schedule, after every route and job. Here "today" is the day
 Proved of each revision:
 - **Slips (3, 4).** It saves a slip for a farm exactly when the arrival is outside the promised window. The slip has that window, the new arrival, the revision's trigger, and the one reason that's true of that farm's fields. `no_machine` means that a field could have been cut in what's left of the window, and not that no other schedule could have got there. With no slip, the new window lies inside the old one. That each route gives the right trigger, and the wording and paging of slips, are only tested.
 - **Delays.** Comparing a farm's old and new forecasts lists each delayed field once, with the loss that was added. Saving that list, and the boss's pages and totals, are only tested.
+
+Proved of the crew's day (8), by the server's clock:
+- The saved day never goes back, even if the clock does. It begins no sooner than 06:00 UTC on its date, and before 15:00 only in a change by the boss. No revision is made for a day after 15:00 on the next.
+- That the daily revision comes at 15:00, and after an outage, is only tested. So are the replies of `GET /today` and `PUT /today`.
 
 Proved about who may do what (6, 7):
 - No route or job lets a farmer who's unapproved change a farm, or any forecast except by the revision for a new day. Only the boss changes an approval, apart from the one upgrade of older data, which approves only owners of farms. That it approves all of them, and that the boss's request reaches the account that it names, are only tested.
@@ -105,4 +109,4 @@ Only checked on every change, which is refused if it breaks one:
 - Only the boss changes what has been cut.
 - The limits on stations, machines, farms and the crew's fields.
 
-Also only tested: that acknowledged changes survive crashes and retries. Generated seasons are played through the API, and after each step every record, route, slip, loss and delay is compared with a slow model that shares no code with the service. Generated requests search every route for leaks and panics.
+Also only tested: that acknowledged changes survive crashes and retries, that a new place's longitude has to be below 0, and that older data still opens. Generated seasons are played through the API, and after each step every record, route, slip, loss and delay is compared with a slow model that shares no code with the service. Generated requests search every route for leaks and panics.
