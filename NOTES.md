@@ -1,7 +1,7 @@
 # Notes
 
 ## Open questions
-- **Should a machine wait near a crop that's nearly ripe?** It doesn't, since it always takes the earliest day's work, however far off. So it will drive 345 miles to help with a field that ripens a day before the one beside it, and come back three days late. A limit on a move's length, or weighing the return trip, would stop that. The owner has left this for a later ticket.
+None.
 
 ## Rules that must always hold
 1. The crew is never scheduled on my field before it is predicted ripe, or on a day when it is predicted wet.
@@ -9,14 +9,18 @@
 3. Whenever a revision pushes my farm outside its promised window, my record shows the cause.
 4. Otherwise my window only narrows, and it always holds the expected arrival.
 5. No machine is in two places at once, or is anywhere before it could have driven there.
-6. Only the boss and I can see or change my booking, and only the boss enters weather, machines and cuts.
+6. Only the boss and I can see or change my booking, and only the boss enters weather, machines, runs and cuts.
 7. Nobody whom the boss hasn't approved can change the schedule, and only the boss approves.
 8. The crew's day never goes back, and never begins before 06:00 UTC on its date or, while the service runs, after 15:00.
+9. While its run holds a machine, the schedule never sends it to, or toward, a farm that's off the run.
+10. A preview changes nothing, and tells just what setting that run would do at that moment.
+11. Sending the same run or the same weather again, on the same day with nothing in between, moves no visit and adds no slip or delay.
+12. A farmer never sees which farms are on a run.
 
 ## Other rules
 - There's one crew, and "today" in every rule is its day. If the server's clock is set back, that day lasts until the clock has caught up.
 - README.md's figures for ripening, drying and crop loss stand, though no agronomist has checked them.
-- Sowing and weather dates must be within a year of today, and `available_from` at most a year ahead. The schedule looks two years ahead.
+- Sowing and weather dates must be within a year of today, and `available_from` and a run's `through` at most a year ahead. A year is 366 days. The schedule looks two years ahead.
 - Winter wheat whose own `degree_days` are 1,200 or fewer can still ripen before January 1.
 - Winter wheat in older data is predicted again at the next revision, and any slip names whatever set that revision off.
 - A reading replaces any earlier one for its date. A forecast stands as what happened until it's replaced.
@@ -27,15 +31,22 @@
 - A place that was saved with a longitude of 0 or more stays, and such a farm is still scheduled until it's canceled. A change to a machine that leaves its place alone still works, but a new latitude there is a move, and is refused.
 - Today's schedule has ten hours less those of today's recorded cuts and the driving that they and today's moves imply, whatever the time is. A machine is taken to have set out as early as it could, and no trip or cut runs on past the day that it's entered for. A move that's reported for a later day leaves all of that day free.
 - A machine doesn't start on a field in the last half hour.
+- A machine waits near a crop only if the boss gives it a run. Otherwise it takes the earliest day's work, however far off.
+- A run's order counts for visits up to and including `through`. Before then, the machine may still set out for a farm on the run that it will start later.
+- If a run's last acres were recorded as cut today, it holds its machine until those cuts can have ended, going by the driving and cutting that were entered for the machines that made them. A retired machine's cuts take no time.
+- A run whose farms have no uncut acres, or no fields, holds nothing. A crop that won't ripen holds the machine until `through` is over. A run that's over is still shown.
+- An empty list of farms needs no `through`, but one that's sent with it has to be a good date.
+- If the daily revision is late, a preview starts from what that revision will give, so its slips and losses aren't put down to the run.
+- Older data follows the new order of work from its next revision, and any slip names whatever set that revision off. A preview before then includes those changes, as setting the run would.
 - A cut is accepted even where the crop was predicted green or wet, but not before sowing, in the future, beyond the acres remaining or by a machine that has been retired.
 - A farm's arrival is its first recorded cut, or else its first planned visit. With neither, it has no window.
 - A window covers only the crew's first arrival. Later visits show in each field's forecast, and carry no promise.
 - Arriving before the window, and dropping off the schedule, are slips too.
 - A slip names the change that took the farm over the edge, and not earlier ones that moved it inside its window. It never names another farm.
-- A farm's record may reveal this much of others: its dates show when the machines are busy elsewhere, a slip says when another farm's booking or cut moved it, and `slips_next` has a revision's number, which counts everyone's changes. A refusal at the crew's limits shows that it's full.
+- A farm's record may reveal this much of others: its dates show when the machines are busy elsewhere, a slip says when another farm's booking or cut, or a machine's run, moved it, and `slips_next` has a revision's number, which counts everyone's changes. A refusal at the crew's limits shows that it's full.
 - A field with cuts can't be withdrawn, and only the boss can cancel a farm that has any. A fully harvested farm takes no new fields, so the next season is a new booking.
 - A farmer can still correct a field that has been cut. A larger size puts it back on the schedule, and an earlier ripening adds to its loss, which is listed as a delay.
-- Among approved farmers, an earlier booking has no priority over a riper field, so a new booking can push another farm out of its window.
+- Among approved farmers, an earlier booking has no priority over a riper field until the day that it's due, so a new booking can still push another farm out of its window.
 - `not_approved` comes before any other refusal of a booking, and also answers the retry of one that was saved before approval was withdrawn.
 - The boss approves a name in any case of letters. Nothing checks who's behind it, even if it looks like an email address. The boss's own name is no farmer's.
 - In data from before there were approvals, the accounts that own a farm start approved.
