@@ -134,7 +134,7 @@ fn jobs_for(state: State, farms: [Farm], today: Day) -> List<Job> {
       days = series.days[planting.sown - series.first..]
       autumn = crop.autumn_days(planting.wheat, planting.sown)
       outlook = crop.outlook(planting.sown, planting.degree_days(), planting.soil, days, autumn)
-      jobs.push(Job(farm.place.point(), outlook, entry.remaining))
+      jobs.push(Job(i, farm.place.point(), outlook, entry.remaining))
     }
   }
 
@@ -205,8 +205,13 @@ fn Prediction.of(farm: Farm, jobs: [Job]) -> Prediction {
   Prediction { arrival: arrival_at(farm, fields), fields, outlooks: jobs.map(job => job.outlook) }
 }
 
-// Returns a prediction for each of `farms`.
-pub fn for_farms(state: State, farms: [Farm], today: Day) -> List<Prediction> {
+// A farm that the crew has yet to reach is due on the last day of its window.
+fn due_on(farm: Farm, promised: Window?) -> Day? {
+  if farm.fields.all(entry => entry.cuts.is_empty()) { promised?.last } else { none }
+}
+
+// Returns a prediction for each of `farms`. `promised` has the window that each has had until now.
+pub fn for_farms(state: State, farms: [Farm], promised: [Window?], today: Day) -> List<Prediction> {
   claim result.size == farms.size
   claim every i, farm in farms {
     forecast_rules.is_prediction_for(result[i], climate_in(state), farm, today)
@@ -221,7 +226,8 @@ pub fn for_farms(state: State, farms: [Farm], today: Day) -> List<Prediction> {
 
   var jobs = jobs_for(state, farms, today)
   rigs = rigs_for(state, farms, today)
-  schedule.assign(edit jobs, rigs)
+  due = List.filled_by(farms.size, at => due_on(farms[at], promised[at]))
+  schedule.assign(edit jobs, rigs, due)
   prove are_jobs_for(jobs, state, farms, today)
   prove every job in jobs {
     every visit in job.visits { today <= visit.day }

@@ -473,10 +473,10 @@ test "another farm's booking is given as the cause, without its name" {
   with_server(() => {
     season = open_season("2026-12-30")
     bo = sign_up("bo")
-    big = book_farm(bo, season.station, "Bonanza")
+    big = book_farm(bo, season.station, "Bonanza", 42)
     _ = add_field(bo, big, 2_000, ripe_today)
     record = season.record()
-    expect record.text_at("arrival") == "2027-03-21"
+    expect record.text_at("arrival") == "2027-03-27"
     expect record.text_at("slips.0.reason") == "no_machine"
     expect record.text_at("slips.0.cause").starts_with("The booking for another farm changed.")
     expect not record.contains("Bonanza") and not record.contains(big.trim_prefix("/farms/"))
@@ -853,6 +853,61 @@ test "a farmer may change bookings 600 times in an hour" {
   })
 }
 
+// In the tests of the order of work, each farm has its own station and one field.
+data Booked { farmer: TestClient, id: Text, station: Text, field: Text }
+
+fn place_at(latitude: Str) -> Text { "\"place\":\{\"latitude\":{latitude},\"longitude\":-99}" }
+
+// Returns the machine's id.
+fn add_combine(boss: TestClient, name: Str = "Red", latitude: Str = "37") -> Text {
+  form = "\{\"name\":\"{name}\",\"acres_per_hour\":10,\"road_mph\":10,{place_at(latitude)}}"
+  boss.post("/machines", form).text_at("id")
+}
+
+fn march(number: time.Day) -> time.Date { time.Date { year: 2027, month: 3, day: number } }
+
+fn sown_for(ripe_on: time.Day) -> Text {
+  "{time.Date.from_day_number(march(ripe_on).day_number() - 66)}"
+}
+
+fn book_crop(name: Str, acres: Int, ripe_on: time.Day, latitude: Str = "37") -> Booked {
+  (farmer, station) = (sign_up(name), add_station(log_in("chief")))
+  form = "\{\"name\":\"{name} farm\",\"station\":\"{station}\",{place_at(latitude)}}"
+  id = farmer.post("/farms", form).text_at("id")
+  Booked { farmer, id, station, field: add_field(farmer, "/farms/{id}", acres, sown_for(ripe_on)) }
+}
+
+fn Booked.record(self) -> Reply { @farmer.get("/farms/{@id}") }
+
+// Describes a machine's stops in March, as "farm day+minute".
+fn stops(boss: TestClient, machine: Int = 0) -> List<Text> {
+  shown = boss.get("/schedule")
+  List.filled_by(shown.int_at("machines.{machine}.stops.size"), at => {
+    stop = "machines.{machine}.stops.{at}"
+    farm = shown.text_at("{stop}.farm.name").trim_suffix(" farm")
+    date = shown.text_at("{stop}.date").trim_prefix("2027-03-").trim_prefix("0")
+    "{farm} {date}+{shown.int_at("{stop}.start_minute")}"
+  })
+}
+
+test "a farm that's due goes before a riper crop, unless a cut has reached it" {
+  with_server(() => {
+    boss = log_in("chief")
+    red = add_combine(boss)
+    ann = book_crop("ann", 100, 3)
+    expect ann.record().json_at("window") == `{"first":"2027-03-02","last":"2027-03-04"}`
+    _ = book_crop("bob", 500, 1)
+    expect stops(boss) == ["bob 1+0", "bob 2+0", "bob 3+0", "ann 4+0", "bob 5+0", "bob 6+0"]
+    expect ann.record().int_at("slips.size") == 0
+
+    // Her window now ends today, and the rest of her field has no promise.
+    wait(3 * day)
+    cut = json.object().put("machine", red).put("date", march(4)).put("acres", 10)
+    expect boss.post("{ann.field}/cuts", cut.finish()).status() == 201
+    expect stops(boss)[0] == "bob 4+60"
+  })
+}
+
 // The release before approvals saved this in a scene, at 09:00 UTC on March 1. Ann has a farm in
 // north Texas, with winter wheat that was sown on August 25, and Cyd has none. The boss's own farm
 // and the second machine are at longitude 99.
@@ -1067,7 +1122,7 @@ test "a farmer who is pushed out can't tell by which farm, or learn its names or
     season = open_season("2026-12-30")
     bo = sign_up("bo")
     (bonanza, eldorado) =
-      (book_farm(bo, season.station, "Bonanza"), book_farm(bo, season.station, "Eldorado"))
+      (book_farm(bo, season.station, "Bonanza", 42), book_farm(bo, season.station, "Eldorado", 42))
     form = field_form(2_000, ripe_today)
     _ = worlds.secretly_either(
       owner: bo,

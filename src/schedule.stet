@@ -35,8 +35,10 @@ pub data Visit {
   road_minutes: Int,
 }
 
-// The uncut acres of one field, and the visits that are booked to cut them.
+// The uncut acres of one field, and the visits that are booked to cut them. Farms are numbered from
+// 0, in the order of booking.
 pub type Job {
+  pub readonly farm: Size,
   pub readonly point: Point,
   pub readonly outlook: Outlook,
   pub readonly acres: Area,
@@ -46,8 +48,8 @@ pub type Job {
   claim every visit in @visits { crop.is_ripe_and_dry(@outlook, visit.day) }
   claim @visits.sum(visit => visit.acres.units) + @unscheduled.units == @acres.units
 
-pub fn Job.new(point: Point, take outlook: Outlook, acres: Area) -> Job {
-  Job { point, outlook, acres, unscheduled: acres }
+pub fn Job.new(farm: Size, point: Point, take outlook: Outlook, acres: Area) -> Job {
+  Job { farm, point, outlook, acres, unscheduled: acres }
 }
 
 pub fn cutting_minutes(acres: Acres, rate: AcresPerHour) -> Int {
@@ -109,20 +111,23 @@ fn Job.book(edit self, edit rig: Rig) {
 data Choice { job: Size, starts_at: Int, rank: Rank }
 
 // A drive costs no time if the machine would be waiting anyway, so the miles settle many ties.
-data Rank is Ordered { day: Int, weighted_start: Int, road_miles: Miles }
+data Rank is Ordered { day: Int, can_wait: Bool, weighted_start: Int, road_miles: Miles }
 
-fn rank_of(starts_at: Int, ripe_on: Int, road_miles: Miles) -> Rank {
+fn rank_of(starts_at: Int, due_on: Day?, ripe_on: Int, road_miles: Miles) -> Rank {
+  day = starts_at.floor_div(minutes_per_day)
   Rank {
-    day: starts_at.floor_div(minutes_per_day),
+    day,
+    can_wait: not (due_on is some(last) and last == day),
     weighted_start: starts_at.floor_mod(minutes_per_day) + ripe_on * minutes_per_day_ripe,
     road_miles,
   }
 }
 
 // Picks a job that the machine can start on the earliest possible day, so it never waits by a wet
-// field while it could reach a dry one. Among those, it weighs the drive against how long the crop
-// has stood. A tie goes to the nearest, and then to the first in the list.
-fn choose(jobs: [Job], rig: Rig) -> Choice? {
+// field while it could reach a dry one. Among those, it prefers a farm that's due, and then weighs
+// the drive against how long the crop has stood. A tie goes to the nearest, and then to the first
+// in the list.
+fn choose(jobs: [Job], due: [Day?], rig: Rig) -> Choice? {
   claim if result is some(choice) { choice.job < jobs.size and jobs[choice.job].unscheduled > 0 }
 
   var best: Choice? = none
@@ -131,12 +136,12 @@ fn choose(jobs: [Job], rig: Rig) -> Choice? {
     ripe_on = job.outlook.ripe_on else continue
 
     // Most jobs would lose even if they were dry and next door, so they aren't measured.
-    at_best = rank_of(max(rig.free_at, ripe_on * minutes_per_day), ripe_on, 0)
+    at_best = rank_of(max(rig.free_at, ripe_on * minutes_per_day), due[job.farm], ripe_on, 0)
     if best is some(other) and other.rank <= at_best { continue }
 
     slot = job.first_slot(rig, through: best?.rank.day else Int.max_value()) else continue
     starts_at = slot.day * minutes_per_day + slot.start_minute
-    rank = rank_of(starts_at, ripe_on, slot.road_miles)
+    rank = rank_of(starts_at, due[job.farm], ripe_on, slot.road_miles)
     if best is some(other) and other.rank <= rank { continue }
     best = Choice { job: index, starts_at, rank }
   }
@@ -158,11 +163,13 @@ fn Intent.turn(self) -> (Int, Int) {
   }
 }
 
-// Has the machines that chose a finished job choose again. None can find an earlier day than it
-// did.
-fn release(edit intents: List<Intent>, rigs: [Rig], job: Size) {
+// After a visit to the job `booked`, a machine chooses again if its job is finished, or if it chose
+// that farm for being due. None can find an earlier day than it did.
+fn reconsider(edit intents: List<Intent>, rigs: [Rig], jobs: [Job], booked: Size) {
   for index, rig in rigs {
-    if intents[index] is :chosen(choice) and choice.job == job {
+    :chosen(choice) = intents[index] else continue
+    job = jobs[choice.job]
+    if job.unscheduled == 0 or (job.farm == jobs[booked].farm and not choice.rank.can_wait) {
       intents[index] = :undecided(max(rig.free_at, choice.rank.day * minutes_per_day))
     }
   }
@@ -181,8 +188,9 @@ spec fn are_same_fields(jobs: [Job], before: [Job]) -> Bool {
   }
 }
 
-// Books visits in order of their start, until no machine can get to any acre that's left.
-pub fn assign(edit jobs: List<Job>, take rigs: List<Rig>) {
+// Books visits in order of their start, until no machine can get to any acre that's left. `due`
+// has the day on which each farm is due, if there's one.
+pub fn assign(edit jobs: List<Job>, take rigs: List<Rig>, take due: List<Day?>) {
   proved require every job in jobs { job.visits.is_empty() }
   proved require every j in 0..rigs.size {
     every i in 0..j { rigs[i].id != rigs[j].id }
@@ -214,7 +222,7 @@ pub fn assign(edit jobs: List<Job>, take rigs: List<Rig>) {
     match intents[next] {
       :idle => break
       :undecided(_) => {
-        intents[next] = if choose(jobs, rigs[next]) is some(choice) {
+        intents[next] = if choose(jobs, due, rigs[next]) is some(choice) {
           :chosen(choice)
         } else {
           :idle
@@ -226,7 +234,8 @@ pub fn assign(edit jobs: List<Job>, take rigs: List<Rig>) {
         spec legs = legs
           + [Leg { site: choice.job, point: job.point, visit: job.visits[job.visits.size - 1] }]
         intents[next] = :undecided(rigs[next].free_at)
-        if jobs[choice.job].unscheduled == 0 { release(edit intents, rigs, choice.job) }
+        due[jobs[choice.job].farm] = none
+        reconsider(edit intents, rigs, jobs, choice.job)
       }
     }
   }

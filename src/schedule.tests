@@ -1,11 +1,18 @@
+import ./promise { Arrival }
 import ./roads { Latitude, Longitude, Place }
 
 // A degree of latitude is 69 miles.
 fn point(latitude: Latitude) -> Point { Place { latitude, longitude: -98 }.point() }
 
-fn field(acres: Area, ripe_on: Int, latitude: Latitude = 37, wet_on: [Int] = []) -> Job {
+fn field(
+  acres: Area,
+  ripe_on: Int,
+  latitude: Latitude = 37,
+  wet_on: [Int] = [],
+  farm: Size = 0,
+) -> Job {
   wet = List.filled_by(60, day => wet_on.has(day))
-  Job(point(latitude), Outlook { sown: 0, ripe_on, wet }, acres)
+  Job(farm, point(latitude), Outlook { sown: 0, ripe_on, wet }, acres)
 }
 
 // It cuts 100 acres in a day.
@@ -13,9 +20,12 @@ fn combine(id: Str, latitude: Latitude = 37, road_mph: Mph = 10) -> Rig {
   Rig { id, acres_per_hour: 10, road_mph, point: point(latitude), free_at: 0 }
 }
 
+const farm_count = 4
+const none_due: List<Day?> = [none, none, none, none]
+
 // Describes each job's visits, as "machine day+minute acres".
-fn plan(take jobs: List<Job>, rigs: [Rig]) -> List<Text> {
-  assign(edit jobs, copy rigs)
+fn plan(take jobs: List<Job>, rigs: [Rig], due: [Day?] = none_due) -> List<Text> {
+  assign(edit jobs, copy rigs, copy due)
   jobs.map(job => {
     job.visits
       .map(visit => "{visit.machine} {visit.day}+{visit.start_minute} {visit.acres}")
@@ -76,17 +86,42 @@ test "a machine doesn't start in the last half hour of the day" {
 
 test "acres that no machine can reach stay unscheduled" {
   var jobs: List<Job> = [field(250, 59)]
-  assign(edit jobs, [])
+  assign(edit jobs, [], none_due)
   expect jobs[0].unscheduled == 250
-  assign(edit jobs, [combine("a")])
+  assign(edit jobs, [combine("a")], none_due)
   expect jobs[0].unscheduled == 150
 }
 
+test "a farm goes first on the day that it's due, and one visit is enough" {
+  jobs: List<Job> = [field(300, 0), field(200, 1, farm: 1)]
+  expect plan(jobs, [combine("a")], [none, 2])[1] == "a 2+0 100.0, a 4+0 100.0"
+  expect plan(jobs, [combine("a")], [none, each(0, 9)])[1] == "a 3+0 100.0, a 4+0 100.0"
+}
+
+test "only one machine is drawn to a farm that's due" {
+  jobs: List<Job> = [field(900, 0), field(100, 1, farm: 1), field(100, 1, farm: 1)]
+  expect plan(jobs, [combine("a"), combine("b")], [none, 2])[1..] == ["a 2+0 100.0", "a 5+0 100.0"]
+}
+
+test "a machine doesn't pass up a day's work for a farm that's due on the next" {
+  expect plan([field(10, 0, 38), field(10, 1, 36, farm: 1)], [combine("a")], [none, 1])
+    == ["a 0+414 10.0", "a 2+102 10.0"]
+}
+
+type SomeFarm = Int where 0 <= it < farm_count
 type SomeDay = Int where 0 <= it < 20
 type Nearby = Int where 0 <= it <= 30
 type SomeAcres = Int where 0 <= it <= 3_000
 data Spot { north: Nearby, east: Nearby }
-data SomeField { tenths: SomeAcres, ripe_on: SomeDay, spot: Spot, wet_on: [SomeDay; 4] }
+
+data SomeField {
+  farm: SomeFarm,
+  tenths: SomeAcres,
+  ripe_on: SomeDay,
+  spot: Spot,
+  wet_on: [SomeDay; 4],
+}
+
 data SomeRig { rate: AcresPerHour, mph: Mph, spot: Spot, free_at: u16 }
 
 fn Spot.point(self) -> Point {
@@ -98,7 +133,7 @@ fn Spot.point(self) -> Point {
 
 fn jobs_from(fields: [SomeField]) -> List<Job> {
   fields.map(it => Job {
-    ..field(Acres.units(it.tenths), it.ripe_on, wet_on: it.wet_on),
+    ..field(Acres.units(it.tenths), it.ripe_on, wet_on: it.wet_on, farm: it.farm),
     point: it.spot.point(),
   })
 }
@@ -116,23 +151,36 @@ fn rigs_from(machines: [SomeRig]) -> List<Rig> {
   })
 }
 
+type SomeDueDays = [SomeDay?; farm_count]
+
+fn due_from(days: SomeDueDays) -> List<Day?> { days.map(day => day.map(it => Day(it))) }
+
 // Has every machine look at every job before each visit.
-fn assign_plainly(edit jobs: List<Job>, take rigs: List<Rig>) {
+fn assign_plainly(edit jobs: List<Job>, take rigs: List<Rig>, due: [Day?]) {
   loop {
     var picks = List<(Int, Int, Int, Int)>()
     for rig_at, rig in rigs {
-      var options = List<(Int, Int, Int, Int, Int)>()
+      var options = List<(Int, Int, Int, Int, Int, Int)>()
       for at, job in jobs {
         if job.unscheduled > 0
             and job.first_slot(rig) is some(slot)
             and job.outlook.ripe_on is some(ripe) {
+          is_reached = jobs.any(other => other.farm == job.farm and not other.visits.is_empty())
+          urgency = if due[job.farm] == slot.day and not is_reached { 0 } else { 1 }
           options.push(
-            (slot.day, slot.start_minute + ripe * 30, slot.road_miles, at, slot.start_minute)
+            (
+              slot.day,
+              urgency,
+              slot.start_minute + ripe * 30,
+              slot.road_miles,
+              at,
+              slot.start_minute,
+            )
           )
         }
       }
 
-      if options.min() is some((day, _, miles, at, minute)) {
+      if options.min() is some((day, _, _, miles, at, minute)) {
         picks.push((day * 600 + minute, miles, rig_at, at))
       }
     }
@@ -142,11 +190,33 @@ fn assign_plainly(edit jobs: List<Job>, take rigs: List<Rig>) {
   }
 }
 
-test "the shortcuts don't change the schedule" (fields: List<SomeField>, machines: List<SomeRig>) {
+test "the shortcuts don't change the schedule" (
+  fields: List<SomeField>,
+  machines: List<SomeRig>,
+  due: SomeDueDays,
+) {
   var quick = jobs_from(fields), plain = jobs_from(fields)
-  assign(edit quick, rigs_from(machines))
-  assign_plainly(edit plain, rigs_from(machines))
+  assign(edit quick, rigs_from(machines), due_from(due))
+  assign_plainly(edit plain, rigs_from(machines), due_from(due))
   expect quick.map(job => job.visits) == plain.map(job => job.visits)
+}
+
+// Rule 11. The windows that a schedule gives out are what the next revision starts from.
+test "a schedule doesn't move for the windows that it has just given out" (
+  fields: List<SomeField>,
+  machines: List<SomeRig>,
+  due: SomeDueDays,
+) {
+  var first = jobs_from(fields), again = jobs_from(fields)
+  assign(edit first, rigs_from(machines), due_from(due))
+  due_now = List.filled_by(farm_count, farm => {
+    days = first.filter(job => job.farm == farm).flat_map(job => job.visits.map(it => it.day))
+    promised = due[farm].map(last => promise.Window { first: last - 2, last })
+    promise.next_window(promised, days.min().map(day => Arrival { day, is_actual: false }), 0)?.last
+  })
+
+  assign(edit again, rigs_from(machines), due_now)
+  expect again.map(job => job.visits) == first.map(job => job.visits)
 }
 
 test "a field is started by the nearest of the machines that can be there first" (
@@ -162,7 +232,7 @@ test "a field is started by the nearest of the machines that can be there first"
 // The day and minute of the field's first visit, and the miles that are driven for it.
 fn first_start(only: SomeField, rigs: [Rig]) -> (Int, Int, Int)? {
   var jobs = jobs_from([only])
-  assign(edit jobs, copy rigs)
+  assign(edit jobs, copy rigs, none_due)
   visit = try jobs[0].visits.first()
   (visit.day, visit.start_minute, visit.road_miles)
 }
@@ -177,7 +247,7 @@ test "when crops ripen together, a machine that's at one finishes it before driv
 
   rigs =
     List.filled_by(jobs.size, at => Rig { ..combine("{at}", road_mph: mph), point: jobs[at].point })
-  assign(edit jobs, rigs)
+  assign(edit jobs, rigs, none_due)
   for at, job in jobs {
     last_start = job.visits.map(visit => (visit.day, visit.start_minute)).max()
     for visit in jobs.flat_map(other => other.visits) {
@@ -191,10 +261,11 @@ test "when crops ripen together, a machine that's at one finishes it before driv
 test "every machine's route can be driven and cut in the time that it has" (
   fields: List<SomeField>,
   machines: List<SomeRig>,
+  due: SomeDueDays,
 ) {
   var jobs = jobs_from(fields)
   rigs = rigs_from(machines)
-  assign(edit jobs, rigs)
+  assign(edit jobs, rigs, due_from(due))
   for rig in rigs {
     var route = jobs.flat_map(job => {
       job.visits.filter(visit => visit.machine == rig.id).map(visit => (visit, job.point))
