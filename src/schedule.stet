@@ -20,8 +20,44 @@ pub type Area = Acres where 0 <= it <= 10_000
 pub type AcresPerHour = Acres where 1 <= it <= 100
 pub type Mph = Int where 1 <= it <= 70
 
+// A machine's run. `positions` has where each farm is listed on it, or none for a farm that's off
+// it.
+pub data Hold { positions: List<Size?>, through: Day }
+
 // A machine, with where and when it's next free.
-pub data Rig { id: Text, acres_per_hour: AcresPerHour, road_mph: Mph, point: Point, free_at: Int }
+pub data Rig {
+  id: Text,
+  acres_per_hour: AcresPerHour,
+  road_mph: Mph,
+  point: Point,
+  free_at: Int,
+  hold: Hold? = none,
+}
+
+fn Rig.has_on_run(self, farm: Size) -> Bool {
+  @hold is some(hold) and hold.positions[farm] is not none
+}
+
+// When the machine may set out for a farm that's off its run, going by what's been booked so far.
+fn Rig.release_time(self, jobs: [Job]) -> Int {
+  hold = @hold else return @free_at
+  morning_after = (hold.through + 1) * minutes_per_day
+  var cut_by = @free_at
+  for job in jobs {
+    if not @has_on_run(job.farm) { continue }
+    if job.unscheduled > 0 { return morning_after }
+    for visit in job.visits {
+      cut_by = max(cut_by, visit.day * minutes_per_day + visit.start_minute + visit.minutes)
+    }
+  }
+
+  min(cut_by, morning_after)
+}
+
+// When the machine can set out for this farm.
+fn Rig.departure_for(self, farm: Size, released_at: Int) -> Int {
+  if released_at <= @free_at or @has_on_run(farm) { @free_at } else { released_at }
+}
 
 // One machine's work on one field in one day, and the road move that brings it there. It begins
 // `start_minute` into the working day.
@@ -61,20 +97,20 @@ pub fn driving_minutes(miles: Miles, speed: Mph) -> Int { (miles * 60).ceil_div(
 // When a machine could start on a job.
 data Slot { day: Int, start_minute: Int, road_miles: Miles, road_minutes: Int }
 
-fn Job.first_slot(self, rig: Rig, through: Int = Int.max_value()) -> Slot? {
+fn Job.first_slot(self, rig: Rig, leaves_at: Int, through: Int = Int.max_value()) -> Slot? {
   claim if result is some(slot) { crop.is_ripe_and_dry(@outlook, slot.day) }
 
   road_miles = roads.miles_between(rig.point, @point)
   road_minutes = driving_minutes(road_miles, rig.road_mph)
-  arrives_at = rig.free_at + road_minutes
+  arrives_at = leaves_at + road_minutes
   first_day = (arrives_at + shortest_stint - 1).floor_div(minutes_per_day)
   day = try @outlook.next_workable(first_day, through)
   Slot { day, start_minute: max(arrives_at - day * minutes_per_day, 0), road_miles, road_minutes }
 }
 
 // Books the machine until the job or the day is done.
-fn Job.book(edit self, edit rig: Rig) {
-  proved require @unscheduled > 0
+fn Job.book(edit self, edit rig: Rig, leaves_at: Int) {
+  proved require @unscheduled > 0 and rig.free_at <= leaves_at
   claim @outlook == old @outlook and @acres == old @acres and identical(@point, old @point)
 
   // It adds one visit, which the machine can drive to from where it was, and leaves it there.
@@ -82,13 +118,13 @@ fn Job.book(edit self, edit rig: Rig) {
     and @visits == old @visits + [visit]
     and visit.machine == rig.id
     and roads.measure(old rig.point, @point) == visit.road_miles
-    and old rig.free_at + visit.road_minutes <= itinerary.start_of(visit)
+    and leaves_at + visit.road_minutes <= itinerary.start_of(visit)
     and itinerary.has_enough_time(rig, visit)
     and rig.free_at == itinerary.end_of(visit)
   claim identical(rig, Rig { ..old rig, point: @point, free_at: rig.free_at })
 
   Slot { day, start_minute, road_miles, road_minutes } =
-    @first_slot(rig) else panic("a job is only chosen if it has a slot")
+    @first_slot(rig, leaves_at) else panic("a job is only chosen if it has a slot")
   by_nightfall = Acres.units(rig.acres_per_hour.units * (minutes_per_day - start_minute) / 60)
   acres = min(@unscheduled, by_nightfall)
   minutes = cutting_minutes(acres, rig.acres_per_hour)
@@ -111,37 +147,59 @@ fn Job.book(edit self, edit rig: Rig) {
 data Choice { job: Size, starts_at: Int, rank: Rank }
 
 // A drive costs no time if the machine would be waiting anyway, so the miles settle many ties.
-data Rank is Ordered { day: Int, can_wait: Bool, weighted_start: Int, road_miles: Miles }
+data Rank is Ordered {
+  day: Int,
+  can_wait: Bool,
+  position_on_run: Int,
+  weighted_start: Int,
+  road_miles: Miles,
+}
 
-fn rank_of(starts_at: Int, due_on: Day?, ripe_on: Int, road_miles: Miles) -> Rank {
+fn Rig.rank_of(
+  self,
+  farm: Size,
+  due: [Day?],
+  starts_at: Int,
+  ripe_on: Int,
+  road_miles: Miles,
+) -> Rank {
   day = starts_at.floor_div(minutes_per_day)
   Rank {
     day,
-    can_wait: not (due_on is some(last) and last == day),
+    can_wait: not (due[farm] is some(last) and last == day),
+
+    // Until `through` is over, a farm that's off the run is only open once the run's are all cut.
+    position_on_run: if @hold is some(hold) and day <= hold.through {
+      hold.positions[farm] else 0
+    } else {
+      0
+    },
     weighted_start: starts_at.floor_mod(minutes_per_day) + ripe_on * minutes_per_day_ripe,
     road_miles,
   }
 }
 
 // Picks a job that the machine can start on the earliest possible day, so it never waits by a wet
-// field while it could reach a dry one. Among those, it prefers a farm that's due, and then weighs
-// the drive against how long the crop has stood. A tie goes to the nearest, and then to the first
-// in the list.
-fn choose(jobs: [Job], due: [Day?], rig: Rig) -> Choice? {
+// field while it could reach a dry one. Among those, it prefers a farm that's due, then follows its
+// run, and then weighs the drive against how long the crop has stood. A tie goes to the nearest,
+// and then to the first in the list.
+fn choose(jobs: [Job], due: [Day?], rig: Rig, released_at: Int) -> Choice? {
   claim if result is some(choice) { choice.job < jobs.size and jobs[choice.job].unscheduled > 0 }
 
   var best: Choice? = none
   for index, job in jobs {
     if job.unscheduled == 0 { continue }
     ripe_on = job.outlook.ripe_on else continue
+    leaves_at = rig.departure_for(job.farm, released_at)
 
     // Most jobs would lose even if they were dry and next door, so they aren't measured.
-    at_best = rank_of(max(rig.free_at, ripe_on * minutes_per_day), due[job.farm], ripe_on, 0)
+    at_best = rig.rank_of(job.farm, due, max(leaves_at, ripe_on * minutes_per_day), ripe_on, 0)
     if best is some(other) and other.rank <= at_best { continue }
 
-    slot = job.first_slot(rig, through: best?.rank.day else Int.max_value()) else continue
+    slot =
+      job.first_slot(rig, leaves_at, through: best?.rank.day else Int.max_value()) else continue
     starts_at = slot.day * minutes_per_day + slot.start_minute
-    rank = rank_of(starts_at, due[job.farm], ripe_on, slot.road_miles)
+    rank = rig.rank_of(job.farm, due, starts_at, ripe_on, slot.road_miles)
     if best is some(other) and other.rank <= rank { continue }
     best = Choice { job: index, starts_at, rank }
   }
@@ -163,14 +221,32 @@ fn Intent.turn(self) -> (Int, Int) {
   }
 }
 
-// After a visit to the job `booked`, a machine chooses again if its job is finished, or if it chose
-// that farm for being due. None can find an earlier day than it did.
-fn reconsider(edit intents: List<Intent>, rigs: [Rig], jobs: [Job], booked: Size) {
+// After a visit to this farm, a machine chooses again if its job is finished, or if it chose the
+// farm for being due. None can find an earlier day than it did.
+fn reconsider(edit intents: List<Intent>, rigs: [Rig], jobs: [Job], farm: Size) {
   for index, rig in rigs {
     :chosen(choice) = intents[index] else continue
     job = jobs[choice.job]
-    if job.unscheduled == 0 or (job.farm == jobs[booked].farm and not choice.rank.can_wait) {
+    if job.unscheduled == 0 or (job.farm == farm and not choice.rank.can_wait) {
       intents[index] = :undecided(max(rig.free_at, choice.rank.day * minutes_per_day))
+    }
+  }
+}
+
+// A job on this farm is finished, which may end a run. Its machine then has more to choose from.
+fn end_runs(
+  edit intents: List<Intent>,
+  edit released_at: List<Int>,
+  rigs: [Rig],
+  jobs: [Job],
+  farm: Size,
+) {
+  for index, rig in rigs {
+    if not rig.has_on_run(farm) { continue }
+    time = rig.release_time(jobs)
+    if time < released_at[index] {
+      released_at[index] = time
+      intents[index] = :undecided(rig.free_at)
     }
   }
 }
@@ -202,6 +278,7 @@ pub fn assign(edit jobs: List<Job>, take rigs: List<Rig>, take due: List<Day?>) 
   claim every job in jobs { itinerary.wait_for_machines(job.visits, old rigs) }
 
   var intents = rigs.map(rig => Intent.undecided(rig.free_at))
+  var released_at = rigs.map(rig => rig.release_time(jobs))
   spec crew = rigs
   spec var legs = List<Leg>()
   loop {
@@ -222,20 +299,25 @@ pub fn assign(edit jobs: List<Job>, take rigs: List<Rig>, take due: List<Day?>) 
     match intents[next] {
       :idle => break
       :undecided(_) => {
-        intents[next] = if choose(jobs, due, rigs[next]) is some(choice) {
+        intents[next] = if choose(jobs, due, rigs[next], released_at[next]) is some(choice) {
           :chosen(choice)
         } else {
           :idle
         }
       }
       :chosen(choice) => {
-        jobs[choice.job].book(edit rigs[next])
+        farm = jobs[choice.job].farm
+        leaves_at = rigs[next].departure_for(farm, released_at[next])
+        jobs[choice.job].book(edit rigs[next], leaves_at)
         spec job = jobs[choice.job]
         spec legs = legs
           + [Leg { site: choice.job, point: job.point, visit: job.visits[job.visits.size - 1] }]
         intents[next] = :undecided(rigs[next].free_at)
-        due[jobs[choice.job].farm] = none
-        reconsider(edit intents, rigs, jobs, choice.job)
+        due[farm] = none
+        reconsider(edit intents, rigs, jobs, farm)
+        if jobs[choice.job].unscheduled == 0 {
+          end_runs(edit intents, edit released_at, rigs, jobs, farm)
+        }
       }
     }
   }

@@ -108,6 +108,31 @@ test "a machine doesn't pass up a day's work for a farm that's due on the next" 
     == ["a 0+414 10.0", "a 2+102 10.0"]
 }
 
+fn Rig.on_run(self, farms: [Int], through: Day) -> Rig {
+  positions = List<Size?>.filled_by(farm_count, farm => farms.find(farm))
+  Rig { ..self, hold: Hold { positions, through } }
+}
+
+test "a run holds its machine until its last acre is cut, or its last day is over" {
+  jobs: List<Job> = [field(50, 5), field(10, 0, 38, farm: 1)]
+  expect plan(jobs, [combine("a").on_run([0], each(5, 9))]) == ["a 5+0 50.0", "a 6+114 10.0"]
+  expect plan(jobs, [combine("a").on_run([0], 2)]) == ["a 5+0 50.0", "a 3+414 10.0"]
+  expect plan(jobs, [combine("a").on_run([2], 9)]) == plan(jobs, [combine("a")])
+}
+
+test "a machine waits for another to finish its run" {
+  jobs: List<Job> = [field(50, 2), field(10, 0, 40, farm: 1)]
+  expect plan(jobs, [combine("a", 40).on_run([0], 9), combine("b").on_run([0], 9)])
+    == ["b 2+0 50.0", "a 2+300 10.0"]
+}
+
+test "a run's order counts after a farm that's due, and only through its last day" {
+  jobs: List<Job> = [field(100, 2), field(100, 2, farm: 1)]
+  expect plan(jobs, [combine("a").on_run([1, 0], 2)])[1] == "a 2+0 100.0"
+  expect plan(jobs, [combine("a").on_run([1, 0], 1)])[1] == "a 3+0 100.0"
+  expect plan(jobs, [combine("a").on_run([1, 0], 2)], [2, none])[1] == "a 3+0 100.0"
+}
+
 type SomeFarm = Int where 0 <= it < farm_count
 type SomeDay = Int where 0 <= it < 20
 type Nearby = Int where 0 <= it <= 30
@@ -122,7 +147,8 @@ data SomeField {
   wet_on: [SomeDay; 4],
 }
 
-data SomeRig { rate: AcresPerHour, mph: Mph, spot: Spot, free_at: u16 }
+data SomeRun { farms: List<SomeFarm>, through: SomeDay }
+data SomeRig { rate: AcresPerHour, mph: Mph, spot: Spot, free_at: u16, run: SomeRun? }
 
 fn Spot.point(self) -> Point {
   Place {
@@ -140,14 +166,16 @@ fn jobs_from(fields: [SomeField]) -> List<Job> {
 
 fn rigs_from(machines: [SomeRig]) -> List<Rig> {
   List.filled_by(machines.size, at => {
-    SomeRig { rate, mph, spot, free_at } = machines[at]
-    Rig {
+    SomeRig { rate, mph, spot, free_at, run } = machines[at]
+    rig = Rig {
       id: "{at}",
       acres_per_hour: rate,
       road_mph: mph,
       point: spot.point(),
       free_at: free_at % 3_000,
     }
+
+    if run is some(it) { rig.on_run(it.farms, it.through) } else { rig }
   })
 }
 
@@ -155,38 +183,51 @@ type SomeDueDays = [SomeDay?; farm_count]
 
 fn due_from(days: SomeDueDays) -> List<Day?> { days.map(day => day.map(it => Day(it))) }
 
+fn listing(rig: Rig, job: Job) -> Int? { (try rig.hold).positions[job.farm] }
+
+// When the machine's run lets it set out for this job, as README.md words it.
+fn let_go_at(rig: Rig, job: Job, jobs: [Job]) -> Int {
+  hold = rig.hold else return 0
+  if listing(rig, job) is not none { return 0 }
+  on_run = jobs.filter(other => listing(rig, other) is not none)
+  ends =
+    on_run.flat_map(other => other.visits.map(it => it.day * 600 + it.start_minute + it.minutes))
+  last_acre = if on_run.all(other => other.unscheduled == 0) {
+    ends.max() else 0
+  } else {
+    Int.max_value()
+  }
+
+  min(last_acre, hold.through * 600 + 600)
+}
+
 // Has every machine look at every job before each visit.
 fn assign_plainly(edit jobs: List<Job>, take rigs: List<Rig>, due: [Day?]) {
   loop {
     var picks = List<(Int, Int, Int, Int)>()
     for rig_at, rig in rigs {
-      var options = List<(Int, Int, Int, Int, Int, Int)>()
+      var options = List<(Int, Int, Int, Int, Int, Int, Int)>()
       for at, job in jobs {
         if job.unscheduled > 0
-            and job.first_slot(rig) is some(slot)
+            and job.first_slot(rig, max(rig.free_at, let_go_at(rig, job, jobs))) is some(slot)
             and job.outlook.ripe_on is some(ripe) {
           is_reached = jobs.any(other => other.farm == job.farm and not other.visits.is_empty())
           urgency = if due[job.farm] == slot.day and not is_reached { 0 } else { 1 }
-          options.push(
-            (
-              slot.day,
-              urgency,
-              slot.start_minute + ripe * 30,
-              slot.road_miles,
-              at,
-              slot.start_minute,
-            )
-          )
+          is_held = rig.hold is some(hold) and slot.day <= hold.through
+          order = if is_held { listing(rig, job) else 99 } else { 99 }
+          weighted = slot.start_minute + ripe * 30
+          options.push((slot.day, urgency, order, weighted, slot.road_miles, at, slot.start_minute))
         }
       }
 
-      if options.min() is some((day, _, _, miles, at, minute)) {
+      if options.min() is some((day, _, _, _, miles, at, minute)) {
         picks.push((day * 600 + minute, miles, rig_at, at))
       }
     }
 
     (_, _, rig_at, at) = picks.min() else return
-    jobs[at].book(edit rigs[rig_at])
+    leaves_at = max(rigs[rig_at].free_at, let_go_at(rigs[rig_at], jobs[at], jobs))
+    jobs[at].book(edit rigs[rig_at], leaves_at)
   }
 }
 
@@ -268,15 +309,16 @@ test "every machine's route can be driven and cut in the time that it has" (
   assign(edit jobs, rigs, due_from(due))
   for rig in rigs {
     var route = jobs.flat_map(job => {
-      job.visits.filter(visit => visit.machine == rig.id).map(visit => (visit, job.point))
+      own = job.visits.filter(visit => visit.machine == rig.id)
+      own.map(visit => (visit, job.point, let_go_at(rig, job, jobs)))
     })
 
-    route.sort_by(((visit, _)) => (visit.day, visit.start_minute))
+    route.sort_by(((visit, _, _)) => (visit.day, visit.start_minute))
 
     var at = rig.point, clock = rig.free_at
-    for (visit, next) in route {
+    for (visit, next, let_go) in route {
       start = visit.day * 600 + visit.start_minute
-      expect (start - clock) * rig.road_mph >= roads.miles_between(at, next) * 60
+      expect (start - max(clock, let_go)) * rig.road_mph >= roads.miles_between(at, next) * 60
       expect 0 <= visit.start_minute and visit.start_minute + visit.minutes <= 600
       expect 0 < visit.acres.units * 60 <= visit.minutes * rig.acres_per_hour.units
       at = next
@@ -285,7 +327,8 @@ test "every machine's route can be driven and cut in the time that it has" (
 
     // Acres are left over only if the machine couldn't have got to them by the last day.
     for job in jobs.filter(job => job.unscheduled > 0) {
-      expect clock + (roads.miles_between(at, job.point) * 60).ceil_div(rig.road_mph)
+      leaves_at = max(clock, let_go_at(rig, job, jobs))
+      expect leaves_at + (roads.miles_between(at, job.point) * 60).ceil_div(rig.road_mph)
         > 59 * 600 + 570
     }
   }
