@@ -13,6 +13,7 @@ pub type Trigger =
   | machine_retired(name: Text)
   | booking(farm_id: Text)
   | cut(farm_id: Text)
+  | run(machine: Text)
 
 pub table Trigger.kind(self) -> Str {
   :new_day                    => "new_day"
@@ -20,6 +21,7 @@ pub table Trigger.kind(self) -> Str {
   :machine_added(_) or :machine_changed(_) or :machine_retired(_) => "machine"
   :booking(_)                 => "booking"
   :cut(_)                     => "cut"
+  :run(_)                     => "run"
 }
 
 // `describe_farm` words a farm for the reader, who may not be allowed to know its name.
@@ -36,6 +38,7 @@ pub fn Trigger.describe(self, describe_farm: fn(Str) -> Text) -> Text {
     :machine_retired(name) => "The machine {name} left the crew."
     :booking(farm_id) => "The booking for {describe_farm(farm_id)} changed."
     :cut(farm_id) => "The acres cut at {describe_farm(farm_id)} were updated."
+    :run(machine) => "The run for the machine {machine} changed."
   }
 }
 

@@ -5,8 +5,8 @@ import ./field { Field }
 import ./forecast_rules { climate_in, cut_among, cut_in_fields, cut_on_farms, first_field }
 import ./loss { Bushels }
 import ./promise { Arrival, Window }
-import ./schedule { Acres, Area, Job, minutes_per_day, Rig, Visit }
-import ./state { Farm, Machine, State }
+import ./schedule { Acres, Area, Hold, Job, minutes_per_day, Rig, Visit }
+import ./state { Farm, Machine, Run, State }
 import ./weather { Conditions }
 
 // How far ahead we look. It covers a crop that's sown a year from now and stands for a year.
@@ -170,8 +170,12 @@ fn acres_by_machine(farms: [Farm], day: Day) -> Map<Text, Acres> {
   totals
 }
 
+fn hold_for(run: Run, ids: [Text]) -> Hold {
+  Hold { positions: ids.map(id => run.farms.find(id)), through: run.through }
+}
+
 // Returns the machines, each with what's left of today after its cuts and its driving.
-fn rigs_for(state: State, farms: [Farm], today: Day) -> List<Rig> {
+fn rigs_for(state: State, ids: [Text], farms: [Farm], today: Day) -> List<Rig> {
   claim forecast_rules.is_crew(result, state.machines.entries(), farms, today)
 
   cut_today = acres_by_machine(farms, today)
@@ -185,7 +189,8 @@ fn rigs_for(state: State, farms: [Farm], today: Day) -> List<Rig> {
     // A track has the driving too, but it lacks any cuts from before it began.
     driven_at = track.free_at(acres_per_hour, road_mph)
     free_at = max(available_from * minutes_per_day, max(done_at, driven_at))
-    Rig { id, acres_per_hour, road_mph, point: track.place().point(), free_at }
+    hold = machine.run.map(run => hold_for(run, ids))
+    Rig { id, acres_per_hour, road_mph, point: track.place().point(), free_at, hold }
   })
 }
 
@@ -210,8 +215,15 @@ fn due_on(farm: Farm, promised: Window?) -> Day? {
   if farm.fields.all(entry => entry.cuts.is_empty()) { promised?.last } else { none }
 }
 
-// Returns a prediction for each of `farms`. `promised` has the window that each has had until now.
-pub fn for_farms(state: State, farms: [Farm], promised: [Window?], today: Day) -> List<Prediction> {
+// Returns a prediction for each of `farms`, given the id of each, and the window that it has had
+// until now.
+pub fn for_farms(
+  state: State,
+  ids: [Text],
+  farms: [Farm],
+  promised: [Window?],
+  today: Day,
+) -> List<Prediction> {
   claim result.size == farms.size
   claim every i, farm in farms {
     forecast_rules.is_prediction_for(result[i], climate_in(state), farm, today)
@@ -225,7 +237,7 @@ pub fn for_farms(state: State, farms: [Farm], promised: [Window?], today: Day) -
   )
 
   var jobs = jobs_for(state, farms, today)
-  rigs = rigs_for(state, farms, today)
+  rigs = rigs_for(state, ids, farms, today)
   due = List.filled_by(farms.size, at => due_on(farms[at], promised[at]))
   schedule.assign(edit jobs, rigs, due)
   prove are_jobs_for(jobs, state, farms, today)

@@ -9,7 +9,7 @@ import ./calendar { Day }
 import ./revision
 import ./roads { Place }
 import ./schedule { AcresPerHour, Mph }
-import ./state { database, Machine, Name }
+import ./state { database, Machine, Name, State }
 import ./track { Track }
 
 pub fn add_routes(edit router: http.Router<Text>) {
@@ -28,7 +28,7 @@ data MachineForm is Json {
 }
 
 fn MachineForm.of(machine: Machine) -> MachineForm {
-  Machine { name, acres_per_hour, road_mph, available_from, track } = machine
+  Machine { name, acres_per_hour, road_mph, available_from, track, .. } = machine
   MachineForm {
     name,
     acres_per_hour,
@@ -50,9 +50,9 @@ fn MachineForm.machine(self, today: Day) -> Machine {
   }
 }
 
-// Returns the machine as the form has it, with its track kept and any move added.
+// Returns the machine as the form has it, with its track and its run kept and any move added.
 fn MachineForm.revised(self, before: Machine, today: Day) -> Machine {
-  var machine = Machine { ..@machine(today), track: before.track }
+  var machine = Machine { ..@machine(today), track: before.track, run: before.run }
   ready_on = max(machine.available_from, today)
   is_moved = @place != before.track.place()
   if is_moved { @place.check_in_americas() }
@@ -66,17 +66,21 @@ fn MachineForm.revised(self, before: Machine, today: Day) -> Machine {
   machine
 }
 
-data MachineView is Json { id: Text, details: format.Flat<MachineForm> }
+data RunView { farms: List<Text>, through: time.Date }
+pub type MachineView { id: Text, details: format.Flat<MachineForm>, run: RunView? }
+pub MachineView is Json { writes_null = true }
 data MachineList is Json { machines: List<MachineView> }
 
-fn view(id: Str, machine: Machine) -> MachineView {
-  MachineView { id, details: format.Flat(MachineForm.of(machine)) }
+pub fn view(state: State, id: Str, machine: Machine) -> MachineView {
+  run = state.run_of(machine)
+    .map(it => RunView { farms: it.farms, through: calendar.date_of(it.through) })
+  MachineView { id, details: format.Flat(MachineForm.of(machine)), run }
 }
 
 fn list(_: Staff<Text>, request: Request) -> MachineList {
   database.read(request, state => {
     MachineList {
-      machines: state.machines.all().to_list().map(((id, machine)) => view(id, machine)),
+      machines: state.machines.all().to_list().map(((id, machine)) => view(state, id, machine)),
     }
   })
 }
@@ -90,7 +94,7 @@ fn create(boss: Staff<Text>, request: Request, form: MachineForm) -> Response {
       draft.machines.insert(id, machine)
     })
 
-    Created(view(id, machine)).respond()
+    Created(view(state, id, machine)).respond()
   })
 }
 
@@ -109,7 +113,7 @@ fn update(
       draft.machines.put(id, machine)
     })
 
-    http.json_of(200, view(id, machine))
+    http.json_of(200, view(state, id, machine))
   })
 }
 

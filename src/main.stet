@@ -19,6 +19,7 @@ import ./loss_routes
 import ./machine_routes
 import ./privacy
 import ./revision
+import ./run_routes
 import ./schedule_routes
 import ./state { boss_role, database }
 import ./station_routes
@@ -39,6 +40,7 @@ fn add_routes(edit router: http.Router<Text>) {
     day_routes.add_routes(edit group)
     station_routes.add_routes(edit group)
     machine_routes.add_routes(edit group)
+    run_routes.add_routes(edit group)
     farm_routes.add_routes(edit group)
     field_routes.add_routes(edit group)
   })

@@ -908,6 +908,167 @@ test "a farm that's due goes before a riper crop, unless a cut has reached it" {
   })
 }
 
+fn dated_run(ids: [Text], through: Str?) -> Text {
+  form = json.object().put("farms", ids)
+  if through is some(date) { form.put("through", date).finish() } else { form.finish() }
+}
+
+fn run_form(farms: [Booked], through: time.Day = 10) -> Text {
+  dated_run(farms.map(farm => farm.id), "{march(through)}")
+}
+
+fn set_run(boss: TestClient, machine: Str, farms: [Booked], through: time.Day = 10) {
+  form = run_form(farms, through)
+  reply = boss.put("/machines/{machine}/run", form)
+  expect reply.status() == 200 and reply.text_at("id") == machine and reply.json_at("run") == form
+}
+
+fn first_run(boss: TestClient) -> Text { boss.get("/machines").json_at("machines.0.run") }
+
+test "a run that leaves out a farm that's due goes on its record, without the run's farms" {
+  with_server(() => {
+    boss = log_in("chief")
+    red = add_combine(boss)
+    (ann, bob) = (book_crop("ann", 100, 3), book_crop("bob", 500, 1))
+    planned = stops(boss)
+    set_run(boss, red, [bob, ann])
+    expect stops(boss) == planned
+
+    set_run(boss, red, [bob])
+    record = ann.record()
+    expect record.text_at("arrival") == "2027-03-06" and record.int_at("slips.size") == 1
+    expect record.text_at("slips.0.trigger") == "run"
+    expect record.text_at("slips.0.reason") == "no_machine"
+    expect record.text_at("slips.0.cause").starts_with("The run for the machine Red changed.")
+    expect not record.contains("bob") and not record.contains(bob.id)
+
+    delays = boss.get("/delays")
+    expect delays.text_at("delays.0.trigger") == "run"
+    expect delays.text_at("delays.0.cause") == "The run for the machine Red changed."
+    expect delays.json_at("delays.0.added_loss_bushels") == "20.0"
+  })
+}
+
+test "a run holds its machine until its last day is over, its farm is cut or it's canceled" {
+  with_server(() => {
+    boss = log_in("chief")
+    red = add_combine(boss)
+    (ann, bob) = (book_crop("ann", 100, 6), book_crop("bob", 50, 1, "37.1"))
+    set_run(boss, red, [ann], through: 3)
+    expect stops(boss) == ["bob 4+42", "ann 6+0"]
+    set_run(boss, red, [ann])
+    expect stops(boss) == ["ann 6+0", "bob 7+42"]
+    expect ann.farmer.delete("/farms/{ann.id}").status() == 204
+    expect first_run(boss) == "null" and stops(boss) == ["bob 1+42"]
+
+    cyd = book_crop("cyd", 50, 1)
+    set_run(boss, red, [cyd, bob])
+    expect cyd.farmer.delete("/farms/{cyd.id}").status() == 204
+    expect first_run(boss) == run_form([bob])
+    expect boss.patch("/machines/{red}", "\{}").json_at("run") == run_form([bob])
+  })
+}
+
+test "a machine takes its run's farms in order, unless one is wet" {
+  with_server(() => {
+    boss = log_in("chief")
+    red = add_combine(boss)
+    (ann, bob) = (book_crop("ann", 200, 1), book_crop("bob", 50, 1, "37.1"))
+    set_run(boss, red, [bob, ann])
+    expect stops(boss).first_items(2) == ["bob 1+42", "ann 1+384"]
+    expect enter_weather(boss, bob.station, [weather_day("2027-03-01", rain: "0.3")]) == 204
+    expect stops(boss).first_items(3) == ["ann 1+0", "bob 2+42", "ann 2+384"]
+    expect ann.record().json_at("fields.0.planned.0.acres") == "100.0"
+  })
+}
+
+test "a machine waits while a nearer one cuts its run's farm" {
+  with_server(() => {
+    boss = log_in("chief")
+    (red, _) = (add_combine(boss, "Red", "37.1"), add_combine(boss, "Blue"))
+    (ann, _) = (book_crop("ann", 50, 3), book_crop("bob", 20, 3, "37.1"))
+    expect stops(boss) == ["bob 3+0"]
+    set_run(boss, red, [ann])
+    expect stops(boss) == ["bob 3+300"] and stops(boss, 1) == ["ann 3+0"]
+  })
+}
+
+test "a new field or an undone cut holds a machine again, and cuts off the run are accepted" {
+  with_server(() => {
+    boss = log_in("chief")
+    red = add_combine(boss)
+    (ann, bob) = (book_crop("ann", 100, 6), book_crop("bob", 60, 1))
+    set_run(boss, red, [ann])
+    form = json.object().put("machine", red).put("date", "2027-02-28").put("acres", 100).finish()
+    expect boss.post("{bob.field}/cuts", form.replace(":100", ":10")).status() == 201
+    cut = boss.post("{ann.field}/cuts", form).text_at("id")
+    expect stops(boss) == ["bob 1+0"] and first_run(boss) == run_form([ann])
+    expect boss.delete("{ann.field}/cuts/{cut}").status() == 204
+    expect stops(boss) == ["ann 6+0", "bob 7+0"]
+
+    expect ann.farmer.delete(ann.field).status() == 204
+    expect stops(boss) == ["bob 1+0"]
+    _ = add_field(ann.farmer, "/farms/{ann.id}", 100, sown_for(8))
+    expect stops(boss) == ["ann 8+0", "bob 9+0"]
+  })
+}
+
+test "a bad run is refused, and changes nothing" {
+  with_server(() => {
+    season = open_season()
+    farms: List<Text> = [season.farm.trim_prefix("/farms/")]
+      + List.filled_by(50, _ => book_farm(season.boss, season.station).trim_prefix("/farms/"))
+    before = season.crew_view()
+    path = "/machines/{season.machine}/run"
+    for bad in [
+      dated_run([farms[0], farms[0]], "2027-03-10"),
+      dated_run(["nowhere"], "2027-03-10"),
+      dated_run(farms, "2027-03-10"),
+      dated_run(farms[..1], none),
+      dated_run(farms[..1], "soon"),
+      dated_run(farms[..1], "2027-02-28"),
+      dated_run(farms[..1], "2028-03-02"),
+      dated_run(farms[..1], "2028-04-01"),
+      dated_run([], "2027-02-28"),
+      `{"through":"2027-03-10"}`,
+    ] {
+      expect season.boss.put(path, bad).status() == 400
+    }
+
+    good = dated_run(farms[..50], each("2027-03-01", "2028-03-01"))
+    expect season.boss.put("/machines/nowhere/run", good).status() == 404
+    expect season.ann.put(path, good).status() == 403
+    expect season.crew_view() == before
+    expect season.boss.put(path, good).status() == 200
+  })
+}
+
+// The release before runs saved this in a scene, at 16:30 UTC on March 1. It has Red, and Ann's
+// farm, whose 100 acres are ripe on the 3rd.
+const data_before_runs = embed "data_before_runs/"
+
+test "in older data, a machine has no run, and keeps one through a breakdown and a restart" {
+  scenarios.run(main, autostart: false, () => {
+    for (name, bytes) in data_before_runs { scenarios.write_file("data/{name}", bytes) }
+    wait(8h, jumps: 1)
+    start([])
+    boss = log_in("chief")
+    expect first_run(boss) == "null" and stops(boss) == ["Home 3+0"]
+
+    machine = "/machines/{boss.get("/machines").text_at("machines.0.id")}"
+    form = dated_run([boss.get("/farms").text_at("farms.0.id")], "2027-03-10")
+    expect boss.put("{machine}/run", form).status() == 200
+    expect boss.patch(machine, `{"available_from":"2027-03-05"}`).status() == 200
+    kill()
+    start([])
+    expect first_run(boss) == form and stops(boss) == ["Home 5+0"]
+
+    removed = boss.put("{machine}/run", `{"farms": []}`)
+    expect removed.status() == 200 and removed.json_at("run") == "null"
+    expect first_run(boss) == "null"
+  })
+}
+
 // The release before approvals saved this in a scene, at 09:00 UTC on March 1. Ann has a farm in
 // north Texas, with winter wheat that was sown on August 25, and Cyd has none. The boss's own farm
 // and the second machine are at longitude 99.
@@ -1060,6 +1221,8 @@ fn set_up_customer(name: Str) -> Customer {
   river = book_farm(farmer, station, "{name} river")
   expect farmer.delete(add_field(farmer, river)).status() == 204
   _ = add_field(farmer, river)
+  run = dated_run([river.trim_prefix("/farms/")], "2027-03-10")
+  expect boss.put("/machines/{machine}/run", run).status() == 200
   expect start_day(boss, "2027-03-02").status() == 200
   expect boss.get("/delays?from=start").status() == 200
   Customer {

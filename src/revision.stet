@@ -101,13 +101,14 @@ pub fn revise(edit state: State, now: Moment, trigger: Trigger) {
     copy (stored.read(private_rows.read_as(stored.owner)) else panic("its owner can read a row"))
   })
 
-  promised = rows.map(((id, _)) => {
+  ids = rows.map(((id, _)) => copy id)
+  promised = ids.map(id => {
     row = try state.forecasts.get(id)
     row.read(private_rows.read_as(row.owner))?.window
   })
 
   var held_up = List<FieldDelay>()
-  predictions = forecast.for_farms(state, farms, promised, revision.today)
+  predictions = forecast.for_farms(state, ids, farms, promised, revision.today)
   prove rows == state.farms.entries()
 
   prove farms == record_rules.farms_in(rows)

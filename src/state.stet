@@ -20,6 +20,10 @@ pub type Name = Text where 1 <= it.size <= 200
 // A place whose weather the boss enters. It stands for the farms around it.
 pub data Station { name: Name, normals: Normals }
 
+// The farms that the boss has sent a machine to, in order. A canceled farm stays in the saved list,
+// since a farmer's change can't edit a machine. So show a run by `State.run_of`.
+pub data Run { farms: List<Text>, through: Day }
+
 // A combine, which is in service from the morning of `available_from`.
 pub data Machine {
   name: Name,
@@ -27,6 +31,7 @@ pub data Machine {
   road_mph: Mph,
   available_from: Day,
   track: Track,
+  run: Run? = none,
 }
 
 pub Machine is store.Row {
@@ -95,6 +100,13 @@ pub State is store.Tables
 pub fn State.today(self, now: Moment) -> Day { calendar.crew_day(@revised_on, now) }
 
 pub fn State.is_approved(self, account_id: Str) -> Bool { @approvals.get(account_id) == true }
+
+// The machine's run, less the farms that have been canceled.
+pub fn State.run_of(self, machine: Machine) -> Run? {
+  run = try machine.run
+  farms = run.farms.filter(id => @farms.has(id))
+  if farms.is_empty() { none } else { Run { farms, through: run.through } }
+}
 
 pub fn State.farm_owners(self) -> List<Text> { @farms.all().values().map(stored => stored.owner) }
 
