@@ -170,8 +170,25 @@ fn acres_by_machine(farms: [Farm], day: Day) -> Map<Text, Acres> {
   totals
 }
 
-fn hold_for(run: Run, ids: [Text]) -> Hold {
-  Hold { positions: ids.map(id => run.farms.find(id)), through: run.through }
+// A run lasts until today's cuts on its farms were over, whichever machines made them. Otherwise,
+// entering the day's work would free a machine for hours that it had spent waiting.
+fn hold_for(run: Run, state: State, ids: [Text], farms: [Farm], today: Day) -> Hold {
+  positions = List<Size?>.filled_by(farms.size, at => run.farms.find(ids[at]))
+  var cut_ids = Set<Text>()
+  for at, farm in farms {
+    if positions[at] is none { continue }
+    for entry in farm.fields {
+      for cut in entry.cuts {
+        if cut.day == today { cut_ids.add(cut.id) }
+      }
+    }
+  }
+
+  ends = state.machines.all().values().filter_map(machine => {
+    machine.track.done_with(cut_ids, machine.acres_per_hour, machine.road_mph)
+  })
+
+  Hold { positions, through: run.through, cut_until: ends.max() else today * minutes_per_day }
 }
 
 // Returns the machines, each with what's left of today after its cuts and its driving.
@@ -189,7 +206,7 @@ fn rigs_for(state: State, ids: [Text], farms: [Farm], today: Day) -> List<Rig> {
     // A track has the driving too, but it lacks any cuts from before it began.
     driven_at = track.free_at(acres_per_hour, road_mph)
     free_at = max(available_from * minutes_per_day, max(done_at, driven_at))
-    hold = machine.run.map(run => hold_for(run, ids))
+    hold = machine.run.map(run => hold_for(run, state, ids, farms, today))
     Rig { id, acres_per_hour, road_mph, point: track.place().point(), free_at, hold }
   })
 }

@@ -993,6 +993,23 @@ test "a machine waits while a nearer one cuts its run's farm" {
   })
 }
 
+test "entering a run's last cut doesn't free a machine for the hours that it waited" {
+  with_server(() => {
+    boss = log_in("chief")
+    (red, blue) = (add_combine(boss, "Red", "37.1"), add_combine(boss, "Blue"))
+    (acres, start_at) = each((50, "bob 1+300"), (100, "bob 2+0"))
+    (ann, bob) = (book_crop("ann", acres, 1), book_crop("bob", 20, 1, "37.1"))
+    set_run(boss, red, [ann])
+    set_run(boss, blue, [ann])
+    expect stops(boss) == [start_at]
+
+    record = bob.record().body
+    cut = json.object().put("machine", blue).put("date", march(1)).put("acres", acres)
+    expect boss.post("{ann.field}/cuts", cut.finish()).status() == 201
+    expect stops(boss) == [start_at] and bob.record().body == record
+  })
+}
+
 test "a new field or an undone cut holds a machine again, and cuts off the run are accepted" {
   with_server(() => {
     boss = log_in("chief")

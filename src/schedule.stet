@@ -22,7 +22,8 @@ pub type Mph = Int where 1 <= it <= 70
 
 // A machine's run. `positions` has where each farm is listed on it, or none for a farm that's off
 // it.
-pub data Hold { positions: List<Size?>, through: Day }
+// `cut_until` is when the cuts that have been recorded on those farms were over.
+pub data Hold { positions: List<Size?>, through: Day, cut_until: Int }
 
 // A machine, with where and when it's next free.
 pub data Rig {
@@ -42,7 +43,7 @@ fn Rig.has_on_run(self, farm: Size) -> Bool {
 fn Rig.release_time(self, jobs: [Job]) -> Int {
   hold = @hold else return @free_at
   morning_after = (hold.through + 1) * minutes_per_day
-  var cut_by = @free_at
+  var cut_by = hold.cut_until
   for job in jobs {
     if not @has_on_run(job.farm) { continue }
     if job.unscheduled > 0 { return morning_after }

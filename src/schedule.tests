@@ -110,7 +110,7 @@ test "a machine doesn't pass up a day's work for a farm that's due on the next" 
 
 fn Rig.on_run(self, farms: [Int], through: Day) -> Rig {
   positions = List<Size?>.filled_by(farm_count, farm => farms.find(farm))
-  Rig { ..self, hold: Hold { positions, through } }
+  Rig { ..self, hold: Hold { positions, through, cut_until: 0 } }
 }
 
 test "a run holds its machine until its last acre is cut, or its last day is over" {

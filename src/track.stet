@@ -57,6 +57,13 @@ pub fn Track.free_at(self, rate: AcresPerHour, speed: Mph) -> Int {
   clock
 }
 
+// The earliest working minute at which the machine can have finished these cuts, or none if it made
+// none of them.
+pub fn Track.done_with(self, cut_ids: Set<Text>, rate: AcresPerHour, speed: Mph) -> Int? {
+  last = try @sightings.find_last_where(it => it.event is :cut(id, _) and cut_ids.has(id))
+  Track { ..self, sightings: @sightings[..last + 1] }.free_at(rate, speed)
+}
+
 fn Track.add(edit self, take sighting: Sighting) {
   if sighting.day < @since { return }
   @sightings.insert(@sightings.partition_point(other => other.day <= sighting.day), sighting)

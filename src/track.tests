@@ -63,3 +63,10 @@ test "a machine that's reported ready for a later day has all of that day" {
   track.report(at(47), 11, today: 10)
   expect track.minutes_into(11) == 0
 }
+
+test "a cut is over once it and the work before it are, whatever came after" {
+  var track = Track { origin: at(37), since: 0 }
+  for id in ["first", "second", "third"] { track.cut_at(38, 0, id) }
+  expect track.done_with(Set<Text>.of(["second", "first"]), 10, 10) == 414 + 120
+  expect track.done_with(Set<Text>.of(["another machine's"]), 10, 10) is none
+}
