@@ -56,7 +56,7 @@ fn book(booker: Booker, request: Request, form: FarmForm) -> Response {
     id = tx.new_id()
     farm = Farm { name: form.name, station: form.station, place: form.place }
     row = Private(tx.user_id, farm)
-    revision.apply(edit state, edit tx, :booking(id), draft => draft.farms.insert(id, row))
+    revision.apply(edit state, tx.now, :booking(id), draft => draft.farms.insert(id, row))
     Created(farm_views.farm_view(state, tx.members, viewer, id)).respond()
   })
 }
@@ -69,7 +69,7 @@ fn cancel(booker: Booker, request: Request, id: Str) -> Response {
       fail error.conflict("the crew has started, so only the boss can cancel", code: "already_cut")
     }
 
-    revision.apply(edit state, edit tx, :booking(id), draft => {
+    revision.apply(edit state, tx.now, :booking(id), draft => {
       draft.farms.remove(id)
       draft.forecasts.remove(id)
       _ = draft.slips.remove_range(:under(id))

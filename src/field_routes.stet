@@ -90,7 +90,7 @@ fn add(booker: Booker, request: Request, id: Str, form: FieldForm) -> Response {
     (today, field_id) = (state.today(tx.now), tx.new_id())
     revision.apply(
       edit state,
-      edit tx,
+      tx.now,
       :booking(id),
       draft => change_farm(edit draft, viewer, id, farm => {
         check_sowing(form.sown.day_number(), today)
@@ -114,7 +114,7 @@ fn correct(booker: Booker, request: Request, id: Str, field_id: Str, form: Field
   access.limit_changes(booker.by)
   database.write(request, booker.by.caller, (state, tx) => {
     (viewer, today) = (access.approved_writer_for(state, tx), state.today(tx.now))
-    revision.apply(edit state, edit tx, :booking(id), draft => {
+    revision.apply(edit state, tx.now, :booking(id), draft => {
       change_field(edit draft, viewer, id, field_id, entry => {
         planting = form.planting()
         if planting.sown != entry.planting.sown { check_sowing(planting.sown, today) }
@@ -133,7 +133,7 @@ fn withdraw(booker: Booker, request: Request, id: Str, field_id: Str) -> Respons
     viewer = access.approved_writer_for(state, tx)
     revision.apply(
       edit state,
-      edit tx,
+      tx.now,
       :booking(id),
       draft => change_farm(edit draft, viewer, id, farm => {
         removed = farm.fields.remove(error.found(farm.find_field(field_id)))
@@ -162,7 +162,7 @@ fn add_cut(boss: Staff<Text>, request: Request, id: Str, field_id: Str, form: Cu
 
     error.check(cut.day <= state.today(tx.now), "a cut can't be in the future")
     place = viewer.farm(state, id).place
-    revision.apply(edit state, edit tx, :cut(id), draft => {
+    revision.apply(edit state, tx.now, :cut(id), draft => {
       is_known = draft.machines.update(cut.machine, machine => machine.track.add_cut(cut, place))
       error.check(is_known, "there's no such machine")
       change_field(edit draft, viewer, id, field_id, entry => {
@@ -187,7 +187,7 @@ fn remove_cut(
 ) -> Response {
   database.write(request, boss, (state, tx) => {
     viewer = access.writer_for(tx)
-    revision.apply(edit state, edit tx, :cut(id), draft => {
+    revision.apply(edit state, tx.now, :cut(id), draft => {
       change_field(edit draft, viewer, id, field_id, entry => entry.remove_cut(cut_id))
       for machine_id in draft.machines.all().keys() {
         _ = draft.machines.update(machine_id, machine => machine.track.remove_cut(cut_id))

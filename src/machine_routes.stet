@@ -90,7 +90,7 @@ fn create(boss: Staff<Text>, request: Request, form: MachineForm) -> Response {
     form.place.check_in_americas()
     id = tx.new_id()
     machine = form.machine(state.today(tx.now))
-    revision.apply(edit state, edit tx, :machine_added(machine.name), draft => {
+    revision.apply(edit state, tx.now, :machine_added(machine.name), draft => {
       draft.machines.insert(id, machine)
     })
 
@@ -109,7 +109,7 @@ fn update(
     today = state.today(tx.now)
     before = error.found(state.machines.get(id))
     machine = patch.applied_to(MachineForm.of(before)).revised(before, today)
-    revision.apply(edit state, edit tx, :machine_changed(machine.name), draft => {
+    revision.apply(edit state, tx.now, :machine_changed(machine.name), draft => {
       draft.machines.put(id, machine)
     })
 
@@ -120,7 +120,7 @@ fn update(
 fn retire(boss: Staff<Text>, request: Request, id: Str) -> Response {
   database.write(request, boss, (state, tx) => {
     name = error.found(state.machines.get(id)).name
-    revision.apply(edit state, edit tx, :machine_retired(name), draft => draft.machines.remove(id))
+    revision.apply(edit state, tx.now, :machine_retired(name), draft => draft.machines.remove(id))
     http.empty(204)
   })
 }

@@ -19,29 +19,37 @@ import ./state { database, State }
 // Every edit to the weather, a machine or a farm goes through here.
 pub fn apply(
   edit state: State,
-  edit tx: Tx,
+  now: Moment,
   trigger: Trigger,
   change: fn(edit State) fails error.Error,
 ) {
   claim if succeeds { record_rules.is_up_to_date(state) }
 
   // The daily revision may be late, and this change mustn't be blamed for what the calendar did.
-  catch_up(edit state, edit tx)
+  catch_up(edit state, now)
   change(edit state)
-  revise(edit state, tx.now, trigger)
+  revise(edit state, now, trigger)
 }
 
-fn catch_up(edit state: State, edit tx: Tx) {
+pub fn catch_up(edit state: State, now: Moment) {
   claim if record_rules.is_up_to_date(old state) { record_rules.is_up_to_date(state) }
-  claim state.revised_on == (old state).today(tx.now)
+  claim state.revised_on == (old state).today(now)
 
-  if state.revised_on != state.today(tx.now) { revise(edit state, tx.now, :new_day) }
+  if state.revised_on != state.today(now) { revise(edit state, now, :new_day) }
 }
+
+fn revise_for_today(edit state: State, edit tx: Tx) { catch_up(edit state, tx.now) }
 
 // Windows narrow and unfinished work moves on each day, even if nobody enters anything.
 pub fn revise_daily(edit router: http.Router<Text>) {
   router.background(() => {
-    jobs.daily(database, "revise", zone.Zone.new_utc(), catch_up, hour: calendar.change_hour_utc)
+    jobs.daily(
+      database,
+      "revise",
+      zone.Zone.new_utc(),
+      revise_for_today,
+      hour: calendar.change_hour_utc,
+    )
   })
 }
 
@@ -53,7 +61,7 @@ pub fn begin_day(edit state: State, now: Moment, day: Day) {
 
 // Saves a new server's first day, so that even that one stays begun if the clock is set back.
 pub fn begin_first_day() {
-  if database.state().revised_on is none { database.change(rules.no_caller(), catch_up) }
+  if database.state().revised_on is none { database.change(rules.no_caller(), revise_for_today) }
 }
 
 // Nothing that a farmer or the boss entered is different.

@@ -8,9 +8,7 @@ import ./weather { Inches, Reading }
 
 const here = Place { latitude: 37, longitude: -98 }
 
-fn tx_on(day: Day) -> Tx {
-  saved_state.fake_tx("boss", calendar.date_of(day).start_of_day() + 18h)
-}
+fn time_on(day: Day) -> Moment { calendar.date_of(day).start_of_day() + 18h }
 
 // One machine, and a farm with one field that's ripe on day 66.
 fn small_season() -> State {
@@ -37,9 +35,9 @@ fn small_season() -> State {
 }
 
 test "a change that comes before the daily revision isn't blamed for the lost days" {
-  var state = small_season(), early = tx_on(66), late = tx_on(70)
-  catch_up(edit state, edit early)
-  apply(edit state, edit late, :booking("other"), _ => {})
+  var state = small_season()
+  catch_up(edit state, time_on(66))
+  apply(edit state, time_on(70), :booking("other"), _ => {})
   [slip] = state.slips.all().values() else panic("there's one slip")
   expect slip.read(private_rows.read_as("ann"))?.trigger == Trigger.new_day
 }
@@ -176,12 +174,12 @@ test "every revision of a season keeps the rules" (steps: List<Step>) {
     state.farms.put("{id}", Private("ann", Farm { name: "Home", station: "{id == 0}", place }))
   }
 
-  revise(edit state, tx_on(today).now, :new_day)
+  revise(edit state, time_on(today), :new_day)
   for step in steps {
     before = copy state
     if step is :pass_days(days) { today += days }
     take_step(edit state, step, today)
-    revise(edit state, tx_on(today).now, :new_day)
+    revise(edit state, time_on(today), :new_day)
     for id in 0..3 { check_farm(before, state, "{id}", today) }
   }
 }

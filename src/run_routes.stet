@@ -32,12 +32,7 @@ fn set(boss: Staff<Text>, request: Request, id: Str, form: RunForm) -> Response 
   database.write(request, boss, (state, tx) => {
     var machine = error.found(state.machines.get(id))
     machine.run = form.run(state, tx.now)
-    revision.apply(
-      edit state,
-      edit tx,
-      :run(machine.name),
-      draft => draft.machines.put(id, machine),
-    )
+    revision.apply(edit state, tx.now, :run(machine.name), draft => draft.machines.put(id, machine))
     http.json_of(200, machine_routes.view(state, id, machine))
   })
 }

@@ -49,7 +49,7 @@ fn replace_station(boss: Staff<Text>, request: Request, id: Str, form: StationFo
     station = Station { name: form.name, normals: form.normals }
     revision.apply(
       edit state,
-      edit tx,
+      tx.now,
       :normals(form.name),
       draft => draft.stations.put(id, station),
     )
@@ -78,7 +78,7 @@ fn enter_weather(boss: Staff<Text>, request: Request, id: Str, form: WeatherForm
     days = readings.keys().sorted()
     rain = form.days.sum(entry => Inches(entry.rain))
     trigger = Trigger.weather(station.name, days[0], days[days.size - 1], rain)
-    revision.apply(edit state, edit tx, trigger, draft => {
+    revision.apply(edit state, tx.now, trigger, draft => {
       for day, reading in readings { draft.readings.put((id, day), reading) }
     })
 
