@@ -100,7 +100,7 @@ spec fn is_true_of(
 
 pub data WindowView { first: time.Date, last: time.Date }
 
-fn WindowView.of(window: Window) -> WindowView {
+pub fn WindowView.of(window: Window) -> WindowView {
   WindowView { first: date_of(window.first), last: date_of(window.last) }
 }
 

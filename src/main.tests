@@ -498,9 +498,11 @@ fn is_not_approved(reply: Reply) -> Bool {
 }
 
 // All that the boss is shown of the bookings, the machines and the schedule.
-fn Season.crew_view(self) -> List<Text> {
-  ["/farms", "/machines", "/schedule", "/losses", "/delays"].map(path => @boss.get(path).body)
+fn crew_view(boss: TestClient) -> List<Text> {
+  ["/farms", "/machines", "/schedule", "/losses", "/delays"].map(path => boss.get(path).body)
 }
+
+fn Season.crew_view(self) -> List<Text> { crew_view(@boss) }
 
 test "a stranger can't take the crew" {
   with_server(() => {
@@ -1030,13 +1032,106 @@ test "a new field or an undone cut holds a machine again, and cuts off the run a
   })
 }
 
+fn preview(client: TestClient, machine: Str, form: Str) -> Reply {
+  client.post("/machines/{machine}/run/preview", form)
+}
+
+// Returns Red's id, and the farms of Bob and Ann. Red drives 345 miles to Bob's and back.
+fn season_with_a_long_trip(boss: TestClient) -> (Text, Booked, Booked) {
+  (add_combine(boss), book_crop("bob", 100, 5, "42"), book_crop("ann", 100, 6))
+}
+
+fn slip_in(reply: Reply, at: Int = 0) -> List<Text> {
+  parts = ["promised.first", "promised.last", "arrival", "reason"]
+  parts.map(part => reply.text_at("slips.{at}.{part}"))
+}
+
+test "a preview gives the price of a run, and changes nothing" {
+  with_server(() => {
+    boss = log_in("chief")
+    (red, bob, ann) = season_with_a_long_trip(boss)
+    expect [bob, ann].map(farm => farm.record().text_at("arrival")) == ["2027-03-05", "2027-03-09"]
+
+    (before, rows) = (crew_view(boss), scenarios.stored_rows("revisions"))
+    price = preview(boss, red, run_form([ann]))
+    expect price.status() == 200 and price.int_at("slips.size") == 2
+    expect price.json_at("slips.0.farm")
+      == json.object().put("id", bob.id).put("name", "bob farm").finish()
+    expect price.text_at("slips.1.farm.id") == ann.id
+    expect slip_in(price, 0) == ["2027-03-04", "2027-03-06", "2027-03-10", "no_machine"]
+    expect slip_in(price, 1) == ["2027-03-07", "2027-03-11", "2027-03-06", "sooner"]
+    expect price.json_at("before") == `{"lost_bushels":34.5,"road_miles":690}`
+    expect price.json_at("after") == `{"lost_bushels":54.5,"road_miles":345}`
+    expect crew_view(boss) == before and scenarios.stored_rows("revisions") == rows
+
+    set_run(boss, red, [ann])
+    for at, farm in [bob, ann] {
+      expect farm.record().int_at("slips.size") == 1
+        and slip_in(farm.record()) == slip_in(price, at)
+    }
+
+    expect boss.get("/losses").json_at("lost_bushels") == "54.5"
+    expect stops(boss) == ["ann 6+0", "bob 10+270", "bob 11+0"]
+    expect boss.get("/schedule").int_at("machines.0.stops.1.move.miles") == 345
+
+    after = crew_view(boss)
+    set_run(boss, red, [ann])
+    expect crew_view(boss) == after
+    expect preview(boss, red, `{"farms":[]}`).json_at("after") == price.json_at("before")
+  })
+}
+
+test "a preview doesn't charge a run for a daily revision that's late" {
+  with_server(() => {
+    boss = log_in("chief")
+    (red, ann) = (add_combine(boss), book_crop("ann", 100, 1))
+    scenarios.move_clock(3 * day)
+    price = preview(boss, red, run_form([ann]))
+    expect ann.record().text_at("arrival") == "2027-03-01"
+    expect price.int_at("slips.size") == 0 and price.json_at("before") == price.json_at("after")
+
+    set_run(boss, red, [ann])
+    expect ann.record().text_at("slips.0.trigger") == "new_day"
+    expect price.json_at("after.lost_bushels") == boss.get("/losses").json_at("lost_bushels")
+  })
+}
+
+test "a run and its preview that race a cancellation leave no trace of the farm" {
+  with_server(() => {
+    boss = log_in("chief")
+    (red, bob, ann) = season_with_a_long_trip(boss)
+    (price, sent, canceled) = simulate(
+      only: [],
+      () => tasks.all(
+        () => preview(boss, red, run_form([ann])),
+        () => boss.put("/machines/{red}/run", run_form([ann])),
+        () => ann.farmer.delete("/farms/{ann.id}"),
+      ),
+    )
+
+    // Each is refused just if it comes after the cancellation.
+    expect canceled.status() == 204
+    for reply in [price, sent] {
+      expect reply.status() == 200 or reply.text_at("message") == "there's no such farm"
+    }
+
+    if price.status() == 200 { expect price.json_at("after.lost_bushels") == "54.5" }
+    expect first_run(boss) == "null" and stops(boss) == ["bob 5+0"]
+    expect bob.record().int_at("slips.size") == if sent.status() == 200 { 2 } else { 0 }
+  })
+}
+
+// Returns the statuses of previewing a run, and of setting it.
+fn send_both(client: TestClient, machine: Str, form: Str) -> List<Int> {
+  [preview(client, machine, form).status(), client.put("/machines/{machine}/run", form).status()]
+}
+
 test "a bad run is refused, and changes nothing" {
   with_server(() => {
     season = open_season()
     farms: List<Text> = [season.farm.trim_prefix("/farms/")]
       + List.filled_by(50, _ => book_farm(season.boss, season.station).trim_prefix("/farms/"))
     before = season.crew_view()
-    path = "/machines/{season.machine}/run"
     for bad in [
       dated_run([farms[0], farms[0]], "2027-03-10"),
       dated_run(["nowhere"], "2027-03-10"),
@@ -1049,14 +1144,14 @@ test "a bad run is refused, and changes nothing" {
       dated_run([], "2027-02-28"),
       `{"through":"2027-03-10"}`,
     ] {
-      expect season.boss.put(path, bad).status() == 400
+      expect send_both(season.boss, season.machine, bad) == [400, 400]
     }
 
     good = dated_run(farms[..50], each("2027-03-01", "2028-03-01"))
-    expect season.boss.put("/machines/nowhere/run", good).status() == 404
-    expect season.ann.put(path, good).status() == 403
+    expect send_both(season.boss, "nowhere", good) == [404, 404]
+    expect send_both(season.ann, season.machine, good) == [403, 403]
     expect season.crew_view() == before
-    expect season.boss.put(path, good).status() == 200
+    expect send_both(season.boss, season.machine, good) == [200, 200]
   })
 }
 
@@ -1239,7 +1334,7 @@ fn set_up_customer(name: Str) -> Customer {
   expect farmer.delete(add_field(farmer, river)).status() == 204
   _ = add_field(farmer, river)
   run = dated_run([river.trim_prefix("/farms/")], "2027-03-10")
-  expect boss.put("/machines/{machine}/run", run).status() == 200
+  expect send_both(boss, machine, run) == [200, 200]
   expect start_day(boss, "2027-03-02").status() == 200
   expect boss.get("/delays?from=start").status() == 200
   Customer {
