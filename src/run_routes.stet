@@ -85,10 +85,9 @@ fn preview(boss: Staff<Text>, request: Request, id: Str, form: RunForm) -> Previ
     var state = copy saved
 
     // If the daily revision is late, what it costs isn't part of the run's price.
+    // allow(lost-edit): a preview works on a copy of the data, which is then dropped.
     revision.catch_up(edit state, now)
     before = Totals.of(state, viewer)
-
-    // allow(lost-edit): a preview sets the run in a copy of the data, which is then dropped.
     _ = set_run(edit state, now, id, form)
     Preview { slips: latest_slips(state, viewer), before, after: Totals.of(state, viewer) }
   })
