@@ -2,7 +2,7 @@
 // NOTES.md, and uses none of the service's code.
 import json { Json }
 import time { Date }
-import ./ledger { Cause, Farm, Field, Ledger, Machine, Reading, Spot, Step }
+import ./ledger { Cause, Farm, Field, Ledger, Machine, Reading, Run, Spot, Stay, Step }
 
 type Tenths = Decimal(1)
 
@@ -67,6 +67,12 @@ data FieldDelay {
 data Delay { trigger: Text, added_loss_bushels: Tenths, fields: List<FieldDelay> }
 data Delays is Json { delays: List<Delay> }
 data Today is Json { date: Date }
+data Sent { run: Run? }
+data Crew is Json { machines: List<Sent> }
+
+data Totals { lost_bushels: Tenths, road_miles: Int }
+data AddedSlip { farm: Named, promised: Window, arrival: Date?, reason: Text }
+data Preview is Json { slips: List<AddedSlip>, before: Totals, after: Totals }
 
 // All that the API shows at one moment. `records` has one for each farm, by its id.
 data Shown {
@@ -75,6 +81,7 @@ data Shown {
   schedule: Schedule,
   losses: Losses,
   delays: List<Delay>,
+  crew: Crew,
 }
 
 fn look(entered: Ledger) -> Shown {
@@ -87,6 +94,7 @@ fn look(entered: Ledger) -> Shown {
     schedule: json.decode<Schedule>(entered.boss.get("/schedule").body),
     losses: json.decode<Losses>(entered.boss.get("/losses").body),
     delays: json.decode<Delays>(entered.boss.get("/delays").body).delays,
+    crew: json.decode<Crew>(entered.boss.get("/machines").body),
   }
 }
 
@@ -150,24 +158,80 @@ fn miles_between(from: Spot, to: Spot) -> F64 {
   6.9 * (F64((from.north - to.north).abs()) + F64((from.east - to.east).abs()) * widths.sum() / 2.0)
 }
 
-// When the machine can set out, having driven and cut all that was entered for it. Each trip's
-// miles are multiplied by `scale` before they're rounded up.
-fn free_at(entered: Ledger, machine: Machine, scale: F64) -> Int {
-  stays = machine.stays.sorted_by(stay => stay.day)
-  var spot = stays[0].spot, clock = 0
+// The trip's miles are multiplied by `scale` before they're rounded up.
+fn Machine.minutes_between(self, from: Spot, to: Spot, scale: F64) -> Int {
+  miles = (miles_between(from, to) * scale).ceil().to_int() else panic("it's nearby")
+  (miles * 60).ceil_div(@road_mph)
+}
+
+// When the machine was done with each thing that was entered for it.
+fn Machine.timeline(self, scale: F64) -> List<(Stay, Int)> {
+  stays = @stays.sorted_by(stay => stay.day)
+  var spot = stays[0].spot, clock = 0, ends = List<(Stay, Int)>()
   for stay in stays {
-    miles = (miles_between(spot, stay.spot) * scale).ceil().to_int() else panic("it's nearby")
-    if not stay.by_morning { clock += (miles * 60).ceil_div(machine.road_mph) }
-    cutting = ((stay.cut?.acres else 0) * 60).ceil_div(machine.acres_per_hour)
+    if not stay.by_morning { clock += @minutes_between(spot, stay.spot, scale) }
+    cutting = ((stay.cut?.acres else 0) * 60).ceil_div(@acres_per_hour)
     clock = min(max(clock, stay.day * 600) + cutting, stay.day * 600 + 600)
     spot = stay.spot
+    ends.push((stay, clock))
   }
 
+  ends
+}
+
+// When the machine can set out, having driven and cut all that was entered for it.
+fn free_at(entered: Ledger, machine: Machine, scale: F64) -> Int {
+  clock = machine.timeline(scale)[machine.stays.size - 1].1
   max(clock, max(machine.available_from, entered.today) * 600)
 }
 
-// Rule 5. The route begins where the machine last cut or was reported, after today's work.
-fn check_route(entered: Ledger, machine: Machine, stops: [Stop]) {
+// When the machine's run lets it set out for this farm.
+fn let_go_at(entered: Ledger, schedule: Schedule, machine: Machine, to: Farm, scale: F64) -> Int {
+  run = machine.run else return 0
+  if run.farms.has(to.id) { return 0 }
+
+  morning_after = (run.through.day_number() + 1) * 600
+  fields = entered.farms.filter(farm => run.farms.has(farm.id)).flat_map(farm => farm.fields)
+  if schedule.unscheduled.any(left => fields.any(field => field.id == left.field.id)) {
+    return morning_after
+  }
+
+  planned = schedule.machines
+    .flat_map(route => route.stops)
+    .filter(stop => run.farms.has(stop.farm.id))
+    .map(stop => stop.date.day_number() * 600 + stop.start_minute + stop.minutes)
+  recorded = entered.machines
+    .flat_map(other => other.timeline(scale))
+    .filter(((stay, _)) => stay.cut is some(cut) and fields.any(field => field.cuts.has(cut)))
+    .map(((_, end)) => end)
+  min((planned + recorded).max() else 0, morning_after)
+}
+
+// The day on which each farm was due, by its id.
+fn due_days(entered: Ledger, before: Shown) -> Map<Text, Int> {
+  Map.of_pairs(entered.farms.filter_map(farm => {
+    if farm.fields.any(field => not field.cuts.is_empty()) { return none }
+    (farm.id, (try before.records.get(farm.id)?.window).last.day_number())
+  }))
+}
+
+// The farms that were due on this day and fit to cut, and yet have no visit by then.
+fn missed_on(day: Int, due: Map<Text, Int>, entered: Ledger, shown: Shown) -> List<Farm> {
+  entered.farms.filter(farm => {
+    due.get(farm.id) == day
+      and not (shown.records[farm.id].arrival is some(date) and date.day_number() <= day)
+      and farm.fields.any(field => entered.can_cut(farm, field, day))
+  })
+}
+
+// Rules 5 and 9. The route begins where the machine last cut or was reported, after today's work.
+fn check_route(
+  entered: Ledger,
+  shown: Shown,
+  due: Map<Text, Int>,
+  machine: Machine,
+  stops: [Stop],
+) {
   // These differ only if a past trip was a whole number of miles, which rounding may take either
   // way.
   var earliest = free_at(entered, machine, 1.0 - 1e-9)
@@ -181,8 +245,19 @@ fn check_route(entered: Ledger, machine: Machine, stops: [Stop]) {
     expect -1e-9 < F64(miles) - miles_between(spot, farm.spot) < 1.0 + 1e-9
     expect driving == (miles * 60).ceil_div(machine.road_mph)
 
-    morning = stop.date.day_number() * 600
+    day = stop.date.day_number()
+    morning = day * 600
     start = morning + stop.start_minute
+
+    // It doesn't take other work when it could have kept a promise.
+    for missed in missed_on(day, due, entered, shown) {
+      is_held = let_go_at(entered, shown.schedule, machine, missed, 1.0 + 1e-9) > latest
+      is_too_far = latest + machine.minutes_between(spot, missed.spot, 1.0 + 1e-9) > morning + 570
+      expect due.get(farm.id) == day or is_held or is_too_far
+    }
+
+    earliest = max(earliest, let_go_at(entered, shown.schedule, machine, farm, 1.0 - 1e-9))
+    latest = max(latest, let_go_at(entered, shown.schedule, machine, farm, 1.0 + 1e-9))
     expect max(earliest + driving, morning) <= start <= max(latest + driving, morning)
     if stop.move is some(move) { expect move.leave_by.day_number() == (start - driving) / 600 }
 
@@ -193,7 +268,7 @@ fn check_route(entered: Ledger, machine: Machine, stops: [Stop]) {
   }
 }
 
-fn check_plan(entered: Ledger, shown: Shown) {
+fn check_plan(entered: Ledger, before: Shown, shown: Shown) {
   expect shown.today.day_number() == entered.today
   for farm in entered.farms {
     records = shown.records[farm.id].fields
@@ -205,7 +280,11 @@ fn check_plan(entered: Ledger, shown: Shown) {
 
   routes = shown.schedule.machines
   expect routes.map(route => route.id) == entered.machines.map(machine => machine.id)
-  for at, machine in entered.machines { check_route(entered, machine, routes[at].stops) }
+  expect shown.crew.machines.map(it => it.run) == entered.machines.map(machine => machine.run)
+  due = due_days(entered, before)
+  for at, machine in entered.machines {
+    check_route(entered, shown, due, machine, routes[at].stops)
+  }
 }
 
 fn Window.holds(self, day: Date?) -> Bool { day is some(date) and @first <= date <= @last }
@@ -332,14 +411,45 @@ fn check_delays(cause: Cause, before: Shown, after: Shown) {
   expect delay.added_loss_bushels == expected.sum(it => it.added_loss_bushels)
 }
 
+fn Shown.totals(self) -> Totals {
+  Totals {
+    lost_bushels: @losses.lost_bushels,
+    road_miles: @schedule.machines.sum(route => route.stops.sum(stop => stop.move?.miles else 0)),
+  }
+}
+
+// Rule 10.
+fn check_preview(told: Preview, before: Shown, after: Shown) {
+  // Ids are in the order of booking.
+  added = after.records.keys().sorted().filter_map(id => {
+    slips = after.records[id].slips
+    if slips == before.records[id].slips { return none }
+    Slip { promised, arrival, reason, .. } = slips[0]
+    AddedSlip { farm: Named { id }, promised, arrival, reason }
+  })
+
+  expect told == Preview { slips: added, before: before.totals(), after: after.totals() }
+}
+
 // Returns the trigger and the reason of each slip that was checked.
 pub fn play(take entered: Ledger, steps: [Step]) -> Set<Text> {
   var before = look(entered), seen = Set<Text>()
-  check_plan(entered, before)
+  check_plan(entered, before, before)
   for step in steps {
+    told = entered.preview(step)
+    if told is not none { expect look(entered) == before }
+
     cause = entered.take_step(step) else continue
     after = look(entered)
-    check_plan(entered, after)
+    if told is some(body) { check_preview(json.decode<Preview>(body), before, after) }
+
+    // Rule 11.
+    if step is :send(..) | :weather(..) {
+      _ = entered.take_step(step)
+      expect look(entered) == after
+    }
+
+    check_plan(entered, before, after)
     check_losses(entered, after)
     check_delays(cause, before, after)
     for farm in entered.farms {

@@ -1,6 +1,6 @@
 // Takes the steps of a generated season through the API, and keeps a plain record of what was
 // entered. It follows README.md and NOTES.md, and uses none of the service's code.
-import json
+import json { Json }
 import time
 import server/scenarios { TestClient, checkpoint, day, kill, move_clock, start, wait }
 
@@ -16,6 +16,7 @@ type Offset = Int where -4 <= it <= 10
 type Degrees = Int where 20 <= it <= 100
 type Amount = Int where 1 <= it <= 300
 type Hours = Int where 1 <= it <= 23
+type Stint = Int where 0 <= it <= 10
 type Speed = Int where 5 <= it <= 20
 
 pub type Step =
@@ -37,6 +38,7 @@ pub type Step =
   | move(machine: Pick, Spot)
   | lay_up(machine: Pick, Offset)
   | retire(machine: Pick)
+  | send(machine: Pick, farms: [Pick?; 3], days: Stint)
 
 pub data Reading { low: Int, high: Int, hundredths: Int }
 pub data Station { id: Text, name: Text, normals: List<Int>, readings: Map<Int, Reading> = Map() }
@@ -44,6 +46,9 @@ pub data Station { id: Text, name: Text, normals: List<Int>, readings: Map<Int, 
 // The machine was at this spot on this day, going by a cut or else by the boss's word. `by_morning`
 // means that the boss has said that it's there when the day begins.
 pub data Stay { day: Int, spot: Spot, cut: Cut? = none, by_morning: Bool = false }
+
+pub data Run { farms: List<Text>, through: time.Date }
+pub Run is Json
 
 // `stays` is in the order that they were entered.
 pub data Machine {
@@ -53,6 +58,7 @@ pub data Machine {
   road_mph: Int,
   available_from: Int,
   stays: List<Stay>,
+  run: Run? = none,
 }
 
 pub fn Machine.latest(self) -> Stay { @stays.sorted_by(stay => stay.day)[@stays.size - 1] }
@@ -161,6 +167,23 @@ pub fn open(take boss: TestClient, take farmer: TestClient) -> Ledger {
   ledger
 }
 
+// A farm that's picked twice is listed once.
+fn Ledger.run_of(self, picks: [Pick?], days: Int) -> Run {
+  var farms = List<Text>()
+  for pick in picks {
+    if pick is some(at) { farms.push_unique(@farms[at].id) }
+  }
+
+  Run { farms, through: date(@today + days) }
+}
+
+// Returns the body of the step's preview, if it sets a run.
+pub fn Ledger.preview(self, step: Step) -> Text? {
+  :send(pick, farms, days) = step else return none
+  machine = try @machines.get(pick)
+  @boss.post("/machines/{machine.id}/run/preview", json.encode(@run_of(farms, days))).body
+}
+
 // Returns none if the step had nothing to act on. Every request that's sent has to be accepted,
 // unless it starts a day too soon or its farmer isn't approved.
 pub fn Ledger.take_step(edit self, step: Step) -> Cause? {
@@ -260,6 +283,12 @@ pub fn Ledger.take_step(edit self, step: Step) -> Cause? {
     :book_again(pick, spot) => {
       canceled = @farms[pick]
       expect @boss.delete("/farms/{canceled.id}").status() == 204
+      for edit machine in @machines {
+        edit run = machine.run else continue
+        run.farms.retain(id => id != canceled.id)
+        if run.farms.is_empty() { machine.run = none }
+      }
+
       @farms[pick] = @book(1 - canceled.station, spot)
       Cause { trigger: "booking", subject: canceled.id }
     }
@@ -303,6 +332,13 @@ pub fn Ledger.take_step(edit self, step: Step) -> Cause? {
       machine = @machines.remove(pick)
       expect @boss.delete("/machines/{machine.id}").status() == 204
       Cause { trigger: "machine", subject: machine.name }
+    }
+    :send(pick, farms, days) => {
+      run = @run_of(farms, days)
+      edit machine = @machines.get(pick) else return none
+      expect @boss.put("/machines/{machine.id}/run", json.encode(run)).status() == 200
+      machine.run = if run.farms.is_empty() { none } else { run }
+      Cause { trigger: "run", subject: machine.name }
     }
   }
 }

@@ -1286,6 +1286,25 @@ test "a season with early starts, restarts and a wrong clock shows what a slow m
   })
 }
 
+test "a season of runs shows what a slow model expects" {
+  with_server(() => {
+    _ = audit.play(ledger.open(log_in("chief"), sign_up("ann")), [
+      :sow(0, -4, :loam, 300, 40),
+      :sow(0, -4, :loam, 300, 40),
+      :send(0, [2, 1, none], each(0, 4, 10)),
+      :send(1, [1, none, none], 10),
+      :weather(1, 3, 80, 86, 100),
+      :pass_day,
+      :cut(1, 0, 0, 0, 150),
+      :undo_cut(1, 0),
+      :book_again(1, ledger.Spot { north: 3, east: 3 }),
+      :lay_up(0, 2),
+      :pass_day,
+      :send(0, [none, none, none], 0),
+    ])
+  })
+}
+
 test "a season with every kind of slip shows what a slow model expects" {
   with_server(() => {
     seen = audit.play(ledger.open(log_in("chief"), sign_up("ann")), [
@@ -1301,9 +1320,11 @@ test "a season with every kind of slip shows what a slow model expects" {
       :pass_day,
       :cut(1, 0, 0, 0, 20),
       :undo_cut(1, 0),
+      :sow(2, 10, :loam, 50, 40),
+      :send(0, [2, none, none], 10),
     ])
 
-    triggers: List<Text> = ["booking", "cut", "machine", "new_day", "weather"]
+    triggers: List<Text> = ["booking", "cut", "machine", "new_day", "run", "weather"]
     expect seen == Set.of(triggers + promise.Reason.all.map(reason => "{reason.name}"))
   })
 }
