@@ -34,6 +34,10 @@ data Stop { acres: Acres }
 data Route { stops: List<Stop> }
 data Schedule is Json { machines: List<Route>, unscheduled: List<Stop> }
 
+type Bushels = Decimal(1)
+data Totals is Json { lost_bushels: Bushels }
+data Preview is Json { after: Totals }
+
 fn days_from_now(count: Int) -> time.Date { time.date(Clock.now() + 24h * count) }
 
 // The places are close together, and the fields ripen together, so that no choice is an easy one.
@@ -42,7 +46,7 @@ fn place(number: Int) -> json.RawJson {
 }
 
 fn fill(api: web.Client) {
-  var stations = List<Text>(), farms = List<Text>()
+  var stations = List<Text>(), farms = List<Text>(), machines = List<Text>()
   for _ in 0..50 {
     form = json.object().put("name", "Pratt").put("normals", List.filled(12, 70))
     stations.push(api.post_json<Added>("/stations", form.finish()).id)
@@ -82,7 +86,17 @@ fn fill(api: web.Client) {
       .put("acres_per_hour", 10)
       .put("road_mph", 15)
       .put("place", place(number))
-    _ = api.post("/machines", :json(form.finish()))
+    machines.push(api.post_json<Added>("/machines", form.finish()).id)
+  }
+
+  for number, id in machines {
+    run = json.object()
+      .put("farms", farms[number * 20..][..50].reversed())
+      .put("through", days_from_now(364))
+      .finish()
+    told = api.post_json<Preview>("/machines/{id}/run/preview", run)
+    _ = api.request("/machines/{id}/run", web.Request { method: "PUT", body: :json(run) })
+    if api.get_json<Totals>("/losses") != told.after { panic("a preview is wrong") }
   }
 }
 
