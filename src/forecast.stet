@@ -3,6 +3,7 @@ import ./calendar { Day }
 import ./crop { Outlook }
 import ./field { Field }
 import ./forecast_rules { climate_in, cut_among, cut_in_fields, cut_on_farms, first_field }
+import ./itinerary
 import ./loss { Bushels }
 import ./promise { Arrival, Window }
 import ./schedule { Acres, Area, Hold, Job, minutes_per_day, Rig, Visit }
@@ -107,6 +108,7 @@ spec fn are_jobs_for(jobs: [Job], state: State, farms: [Farm], today: Day) -> Bo
   every i, farm in farms {
     every k, entry in farm.fields {
       jobs.get(first_field(farms, i) + k) is some(job)
+        and job.farm == i
         and is_job_for(job, state, farm, entry, today)
     }
   }
@@ -127,7 +129,8 @@ fn jobs_for(state: State, farms: [Farm], today: Day) -> List<Job> {
     for done, entry in farm.fields {
       invariant jobs.size == earlier.size + done and are_jobs_for(jobs, state, farms[..i], today)
       invariant every k in 0..done {
-        is_job_for(jobs[earlier.size + k], state, farm, farm.fields[k], today)
+        jobs[earlier.size + k].farm == i
+          and is_job_for(jobs[earlier.size + k], state, farm, farm.fields[k], today)
       }
 
       planting = entry.planting
@@ -170,10 +173,17 @@ fn acres_by_machine(farms: [Farm], day: Day) -> Map<Text, Acres> {
   totals
 }
 
+spec fn is_hold_for(hold: Hold, run: Run, ids: [Text]) -> Bool {
+  hold.through == run.through
+    and every at, id in ids { itinerary.is_listed(hold, at) == run.farms.has(id) }
+}
+
 // A run lasts until today's cuts on its farms were over, whichever machines made them. Otherwise,
 // entering the day's work would free a machine for hours that it had spent waiting.
 fn hold_for(run: Run, state: State, ids: [Text], farms: [Farm], today: Day) -> Hold {
-  positions = List<Size?>.filled_by(farms.size, at => run.farms.find(ids[at]))
+  claim is_hold_for(result, run, ids)
+
+  positions = List<Size?>.filled_by(ids.size, at => run.farms.find(ids[at]))
   var cut_ids = Set<Text>()
   for at, farm in farms {
     if positions[at] is none { continue }
@@ -194,6 +204,11 @@ fn hold_for(run: Run, state: State, ids: [Text], farms: [Farm], today: Day) -> H
 // Returns the machines, each with what's left of today after its cuts and its driving.
 fn rigs_for(state: State, ids: [Text], farms: [Farm], today: Day) -> List<Rig> {
   claim forecast_rules.is_crew(result, state.machines.entries(), farms, today)
+  claim every at, (_, machine) in state.machines.entries() {
+    if machine.run is some(run) {
+      result[at].hold is some(hold) and is_hold_for(hold, run, ids)
+    }
+  }
 
   cut_today = acres_by_machine(farms, today)
   state.machines.all().to_list().map(((id, machine)) => {
@@ -241,6 +256,7 @@ pub fn for_farms(
   promised: [Window?],
   today: Day,
 ) -> List<Prediction> {
+  require ids.size == farms.size
   claim result.size == farms.size
   claim every i, farm in farms {
     forecast_rules.is_prediction_for(result[i], climate_in(state), farm, today)
@@ -252,6 +268,8 @@ pub fn for_farms(
     state.machines.entries(),
     today,
   )
+
+  claim forecast_rules.keep_to_runs(result.map(it => it.fields), ids, state.machines.entries())
 
   var jobs = jobs_for(state, farms, today)
   rigs = rigs_for(state, ids, farms, today)
@@ -267,6 +285,15 @@ pub fn for_farms(
     invariant predictions.size == i and next_job == first_field(farms, i)
     invariant every j in 0..i {
       forecast_rules.is_prediction_for(predictions[j], climate_in(state), farms[j], today)
+    }
+
+    invariant every j in 0..i {
+      every k, expected in predictions[j].fields {
+        jobs.get(first_field(farms, j) + k) is some(job)
+          and job.farm == j
+          and job.visits == expected.visits
+          and job.unscheduled == expected.unscheduled
+      }
     }
 
     invariant identical(

@@ -8,7 +8,7 @@ import ./forecast { FieldForecast, Prediction }
 import ./itinerary { Site }
 import ./promise { Arrival }
 import ./schedule { Rig }
-import ./state { Farm, Machine, State, Station }
+import ./state { Farm, Machine, Run, State, Station }
 import ./weather { Conditions, Normals, Reading }
 import ./loss
 
@@ -255,6 +255,40 @@ pub spec fn can_be_driven(
   sites = sites_on(farms, planned)
   itinerary.has_no_overlap(sites) and any rigs: List<Rig> {
     is_crew(rigs, machines, farms, today) and itinerary.is_drivable(sites, rigs)
+  }
+}
+
+// By this time, the run's last day is over, or all the acres that remain on its farms have been
+// cut. `ids` has each farm's id.
+pub spec fn has_ended(run: Run, ids: [Text], planned: [List<FieldForecast>], time: Int) -> Bool {
+  (run.through + 1) * 600 <= time or every at, fields in planned {
+    if ids.get(at) is some(id) and run.farms.has(id) {
+      every expected in fields {
+        expected.unscheduled == 0
+          and every visit in expected.visits { itinerary.end_of(visit) <= time }
+      }
+    }
+  }
+}
+
+// Rule 9. A machine sets out for a farm that's off its run only once the run has ended.
+pub spec fn keep_to_runs(
+  planned: [List<FieldForecast>],
+  ids: [Text],
+  machines: [(Text, Machine)],
+) -> Bool {
+  ids.size == planned.size and every (id, machine) in machines {
+    if machine.run is some(run) {
+      every at, fields in planned {
+        every expected in fields {
+          every visit in expected.visits {
+            if visit.machine == id and not run.farms.has(ids[at]) {
+              has_ended(run, ids, planned, itinerary.departure_of(visit))
+            }
+          }
+        }
+      }
+    }
   }
 }
 

@@ -1,7 +1,7 @@
 // What it means for a schedule to be one that the machines can follow. Only claims use this module.
 // It shares nothing with the scheduler but the distance between two places.
 import ./roads { Point }
-import ./schedule { AcresPerHour, Mph, Rig, Visit }
+import ./schedule { AcresPerHour, Hold, Job, Mph, Rig, Visit }
 import ./track { Track }
 
 // A field's place, and the visits that it's to have.
@@ -17,6 +17,9 @@ pub spec data Itinerary { legs: List<Leg> }
 pub spec fn start_of(visit: Visit) -> Int { visit.day * 600 + visit.start_minute }
 
 pub spec fn end_of(visit: Visit) -> Int { start_of(visit) + visit.minutes }
+
+// The machine has to be on the road by then.
+pub spec fn departure_of(visit: Visit) -> Int { start_of(visit) - visit.road_minutes }
 
 // The visit cuts something, ends by nightfall, and allows enough time for its acres and its miles.
 pub spec fn has_enough_time(rig: Rig, visit: Visit) -> Bool {
@@ -129,6 +132,29 @@ pub spec fn is_done_by(
 }
 
 // The rest of this file is for the proof of `schedule.assign`.
+
+pub spec fn is_listed(hold: Hold, farm: Int) -> Bool { hold.positions.get(farm) is some(some(_)) }
+
+// By this time, the run's last day is over or its last acre has been cut.
+pub spec fn has_ended(hold: Hold, jobs: [Job], time: Int) -> Bool {
+  (hold.through + 1) * 600 <= time or every job in jobs {
+    if is_listed(hold, job.farm) {
+      job.unscheduled == 0 and every visit in job.visits { end_of(visit) <= time }
+    }
+  }
+}
+
+// The machine sets out for a farm that's off its run only once the run has ended.
+pub spec fn keeps_to_run(rig: Rig, jobs: [Job]) -> Bool {
+  hold = rig.hold else return true
+  every job in jobs {
+    every visit in job.visits {
+      if visit.machine == rig.id and not is_listed(hold, job.farm) {
+        has_ended(hold, jobs, departure_of(visit))
+      }
+    }
+  }
+}
 
 // The machines in `crew` can follow these legs, which leave them as they are in `rigs`.
 pub spec fn leads_to(legs: [Leg], crew: [Rig], rigs: [Rig]) -> Bool {

@@ -39,6 +39,8 @@ pub spec fn farms_in(rows: [(Text, Private<Farm>)]) -> [Farm] {
   rows.map(((_, stored)) => inside(stored))
 }
 
+pub spec fn ids_in(rows: [(Text, Private<Farm>)]) -> [Text] { rows.map(((id, _)) => id) }
+
 pub spec fn plans_for(
   rows: [(Text, Private<Farm>)],
   forecasts: SpecMap<Text, Private<Forecast>>,
@@ -58,9 +60,10 @@ pub spec fn agree(
 
   (every (id, stored) in farms { is_forecast_for(forecasts.get(id), stored, climate, today) })
     and forecast_rules.can_be_driven(plans_for(farms, forecasts), farms_in(farms), machines, today)
+    and forecast_rules.keep_to_runs(plans_for(farms, forecasts), ids_in(farms), machines)
 }
 
-// Rules 1, 2 and 5, and the second half of rule 4, as of the day of the last revision.
+// Rules 1, 2, 5 and 9, and the second half of rule 4, as of the day of the last revision.
 pub spec fn is_up_to_date(state: State) -> Bool {
   today = state.revised_on else return state.farms.entries().size == 0
   agree(

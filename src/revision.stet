@@ -119,7 +119,7 @@ pub fn revise(edit state: State, now: Moment, trigger: Trigger) {
   predictions = forecast.for_farms(state, ids, farms, promised, revision.today)
   prove rows == state.farms.entries()
 
-  prove farms == record_rules.farms_in(rows)
+  prove farms == record_rules.farms_in(rows) and ids == record_rules.ids_in(rows)
   for at, prediction in predictions {
     invariant every i in 0..at {
       is_saved(predictions[i], state.forecasts.row(rows[i].0), rows[i].1.owner, revision.today)

@@ -41,6 +41,8 @@ fn Rig.has_on_run(self, farm: Size) -> Bool {
 
 // When the machine may set out for a farm that's off its run, going by what's been booked so far.
 fn Rig.release_time(self, jobs: [Job]) -> Int {
+  claim if @hold is some(hold) { itinerary.has_ended(hold, jobs, result) }
+
   hold = @hold else return @free_at
   morning_after = (hold.through + 1) * minutes_per_day
   var cut_by = hold.cut_until
@@ -112,6 +114,7 @@ fn Job.first_slot(self, rig: Rig, leaves_at: Int, through: Int = Int.max_value()
 // Books the machine until the job or the day is done.
 fn Job.book(edit self, edit rig: Rig, leaves_at: Int) {
   proved require @unscheduled > 0 and rig.free_at <= leaves_at
+  claim @farm == old @farm
   claim @outlook == old @outlook and @acres == old @acres and identical(@point, old @point)
 
   // It adds one visit, which the machine can drive to from where it was, and leaves it there.
@@ -234,6 +237,12 @@ fn reconsider(edit intents: List<Intent>, rigs: [Rig], jobs: [Job], farm: Size) 
   }
 }
 
+spec fn are_release_times(times: [Int], rigs: [Rig], jobs: [Job]) -> Bool {
+  times.size == rigs.size and every at, rig in rigs {
+    if rig.hold is some(hold) { itinerary.has_ended(hold, jobs, times[at]) }
+  }
+}
+
 // A job on this farm is finished, which may end a run. Its machine then has more to choose from.
 fn end_runs(
   edit intents: List<Intent>,
@@ -242,6 +251,9 @@ fn end_runs(
   jobs: [Job],
   farm: Size,
 ) {
+  proved require are_release_times(released_at, rigs, jobs)
+  claim are_release_times(released_at, rigs, jobs)
+
   for index, rig in rigs {
     if not rig.has_on_run(farm) { continue }
     time = rig.release_time(jobs)
@@ -259,7 +271,8 @@ pub spec fn sites_of(jobs: [Job]) -> [Site] {
 // They're the same fields, whatever has been booked.
 spec fn are_same_fields(jobs: [Job], before: [Job]) -> Bool {
   jobs.size == before.size and every at, job in jobs {
-    job.outlook == before[at].outlook
+    job.farm == before[at].farm
+      and job.outlook == before[at].outlook
       and job.acres == before[at].acres
       and identical(job.point, before[at].point)
   }
@@ -277,6 +290,7 @@ pub fn assign(edit jobs: List<Job>, take rigs: List<Rig>, take due: List<Day?>) 
   claim itinerary.is_drivable(sites_of(jobs), old rigs)
   claim itinerary.has_no_overlap(sites_of(jobs))
   claim every job in jobs { itinerary.wait_for_machines(job.visits, old rigs) }
+  claim every rig in old rigs { itinerary.keeps_to_run(rig, jobs) }
 
   var intents = rigs.map(rig => Intent.undecided(rig.free_at))
   var released_at = rigs.map(rig => rig.release_time(jobs))
@@ -295,6 +309,8 @@ pub fn assign(edit jobs: List<Job>, take rigs: List<Rig>, take due: List<Day?>) 
     }
 
     invariant itinerary.has_no_overlap(sites_of(jobs))
+    invariant are_release_times(released_at, rigs, jobs)
+    invariant every rig in crew { itinerary.keeps_to_run(rig, jobs) }
 
     next = intents.find_min_by(intent => intent.turn()) else break
     match intents[next] {
