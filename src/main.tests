@@ -1431,6 +1431,30 @@ test "a farmer who is pushed out can't tell by which farm, or learn its names or
   }, except: cut_routes)
 }
 
+// Bo's farms have the same work and the same window, since Ann's dates may show when the machine is
+// busy.
+test "a farmer who is pushed out by a run can't tell which farm is on it" {
+  set_time_limit(5m)
+  two_worlds.run(with_server, worlds => {
+    season = open_season("2026-12-30")
+    bo = sign_up("bo")
+    forms = ["Bonanza", "Eldorado"].map(name => {
+      farm = book_farm(bo, season.station, name)
+      _ = add_field(bo, farm, 50, sown_for(9))
+      dated_run([farm.trim_prefix("/farms/")], "2027-03-10")
+    })
+
+    _ = worlds.secretly_either(
+      owner: bo,
+      outsiders: [season.ann, anonymous()],
+      () => season.boss.put("/machines/{season.machine}/run", forms[0]),
+      () => season.boss.put("/machines/{season.machine}/run", forms[1]),
+    )
+
+    expect season.record().text_at("slips.0.trigger") == "run"
+  }, except: cut_routes)
+}
+
 // This sends thousands of generated requests, and fails if one breaks a rule in state.stet, causes
 // a panic or gets a 500.
 test "no sequence of requests breaks a rule" (seed: request_search.Seed) {
