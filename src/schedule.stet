@@ -309,6 +309,8 @@ pub fn assign(edit jobs: List<Job>, take rigs: List<Rig>, take due: List<Day?>) 
     }
 
     invariant itinerary.has_no_overlap(sites_of(jobs))
+
+    // A run that has ended stays ended, since a finished job gets no more visits.
     invariant are_release_times(released_at, rigs, jobs)
     invariant every rig in crew { itinerary.keeps_to_run(rig, jobs) }
 
