@@ -1,6 +1,6 @@
 # Harvest Crew Ripening Calendar
 
-An HTTP service that books a traveling combine crew against ripening dates that move with the weather. Farmers whom the crew boss has approved enter fields and sowing dates, and the boss enters temperatures, rainfall, machines and what has been cut. After each entry, and at the start of each day, the service works out when every field will be ripe and dry, and assigns the machines again. Each farmer sees a narrowing arrival window, and the boss sees what each delay costs in grain.
+An HTTP service that books a traveling combine crew against ripening dates that move with the weather. Farmers whom the crew boss has approved enter fields and sowing dates, and the boss enters temperatures, rainfall, machines and what has been cut. After each entry, and at the start of each day, the service works out when every field will be ripe and dry, and assigns the machines again. Each farmer sees a narrowing arrival window, and the boss sees what each delay costs in grain. The boss can also send a machine on a run of farms, after seeing the price.
 
 ## Running it
 
@@ -48,8 +48,10 @@ Bodies are JSON, in degrees Fahrenheit, inches, acres, miles and bushels. A fail
 | `POST /stations`, `PUT /stations/:id` | boss | `name`, and `normals`, the usual mean temperature of each of the 12 months. |
 | `POST /stations/:id/weather` | boss | `days`, each with `date`, `low`, `high` and `rain`. A future date is a forecast. |
 | `GET /stations/:id/weather` | signed in | What was entered, optionally `?from=` and `?through=` a date. |
-| `GET /machines`, `POST /machines` | boss | `name`, `acres_per_hour`, `road_mph`, `place` and optionally `available_from`. |
+| `GET /machines`, `POST /machines` | boss | `name`, `acres_per_hour`, `road_mph`, `place` and optionally `available_from`. A machine also shows its `run`, or null. |
 | `PATCH /machines/:id`, `DELETE /machines/:id` | boss | Reports a road move (`place`, and `available_from` as the day it's ready there) or a breakdown (`available_from`), or retires the machine. |
+| `PUT /machines/:id/run` | boss | Replaces the machine's run with `farms`, an ordered list of up to 50 farm ids, and `through`, a date from today to a year ahead. An empty list, which needs no date, removes it. |
+| `POST /machines/:id/run/preview` | boss | Takes the same body, and changes nothing. Returns the `slips` that the run would add, in the order of booking, and the season's `lost_bushels` and `road_miles` `before` and `after` it. |
 | `POST /farms` | approved farmer, boss | Books a farm for one harvest: `name`, `station` and `place`. |
 | `GET /farms`, `GET /farms/:id` | its farmer, boss | The farm's record: `farmer`, which is the name of the account that booked it, `arrival`, `window`, `fields`, and `slips`, which are the broken windows and their causes, newest first. Pass `slips_next` as `?slips_from=` for older ones. |
 | `DELETE /farms/:id` | its farmer if approved, boss | Cancels the booking, and removes its record. |
@@ -75,7 +77,9 @@ Once the day has changed, work that wasn't entered is taken as not done. A cut f
 ## How it predicts
 - **Ripeness.** A day's warmth is the mean of its low and high, each held between 32 and 86 °F, less 32. A crop is ripe on the morning after its warmth since sowing reaches 4,200 degree days for winter wheat, 3,300 for spring wheat, or the field's own `degree_days`. Winter wheat that's sown from July through December counts at most 1,200 of those before January 1, with or without its own `degree_days`. A day with no reading is dry, and has its month's normal temperature.
 - **Drying.** A field holds up to 2 inches of rain, and is too wet on a day when it has 0.05 or more, counting that day's rain. Each day it drains 0.40 on sand, 0.25 on loam or 0.15 on clay, and loses 0.01 more for every four degree days.
-- **Machines.** A working day has ten hours, for both driving and cutting. A trip is its miles north or south plus its miles east or west. Each machine takes a field that it can start on the earliest day. Among those it takes the one that it can start soonest, allowing half an hour for each day longer that a crop has been ripe. Ties go to the shorter drive, both between fields and between machines. That's a rule of thumb, and may not give the least loss.
+- **Machines.** A working day has ten hours, for both driving and cutting. A trip is its miles north or south plus its miles east or west. Each machine takes a field that it can start on the earliest day. Among those it prefers a farm that's due on that day, then, while its run holds it, the farm that's listed first, and then the field that it can start soonest, allowing half an hour for each day longer that a crop has been ripe. Ties go to the shorter drive, both between fields and between machines. That's a rule of thumb, and may not give the least loss.
+- **Promises.** A farm is due on the last day of the window that it had before this revision, unless a recorded cut or an earlier planned visit has reached it. This looks at the last day alone, so a window can still be missed that another schedule would have kept.
+- **Runs.** A machine on a run works only on the run's farms, and waits for them to ripen or dry. It sets out for another farm only when their last acre has been cut, by whichever machine, or on the morning after `through` if that's sooner. Other machines may still work on those farms, and a farm may be on several runs. A run stays until it's replaced or removed, so a new field or an undone cut can hold the machine again. A canceled farm leaves every run. Cuts and moves that are entered off the run are still accepted. The slips and delays from setting or removing a run have the trigger `run`.
 - **Windows.** A window reaches a day either side of the arrival for each week to go, from one day up to 14. It's then only trimmed, until the arrival falls outside it. That adds a slip to the record, and the farm gets a new window.
 - **Loss.** An acre loses 0.25% of its yield for each day that it stands ripe.
 
@@ -87,6 +91,7 @@ Proved of the saved schedule, after every route and job. Here "today" is the day
 - **Acres (2).** A field's acres cut and remaining add up to its size, and its planned and unscheduled acres add up to those remaining, both as stored and in the farmer's record. Each field is shown with its own forecast. That the scheduler books all that it can, and in the order described above, is only tested.
 - **Arrival and window (4).** The arrival is the farm's earliest cut, or else its earliest visit. The window holds it, and reaches no further than is described above. The farmer's record has the saved ones.
 - **Routes (5).** No machine has two visits at once. Each has time to drive from the end of its saved track of cuts and moves to its first visit, and from each to the next, and to cut the acres by nightfall. It sets out only once it's in service, and after the hours that it has cut and driven today. The distances, and that each cut, undo and reported move is put on its track, are only tested.
+- **Runs (9).** A machine's visit to a farm that's off its run leaves time for the whole drive after the run has ended: on the morning after `through`, or once every remaining acre on the run's farms has been planned and cut. That it also waits for today's recorded cuts to have ended, and that it waits no longer than it has to, are only tested.
 - **Loss.** Each field's last day and loss are those of its cuts and visits, at the rate above. It never loses more than its crop.
 
 Proved of each revision:
@@ -99,14 +104,16 @@ Proved of the crew's day (8), by the server's clock:
 
 Proved about who may do what (6, 7):
 - No route or job lets a farmer who's unapproved change a farm, or any forecast except by the revision for a new day. Only the boss changes an approval, apart from the one upgrade of older data, which approves only owners of farms. That it approves all of them, and that the boss's request reaches the account that it names, are only tested.
-- No route or job lets anyone but the boss change stations, weather or machines, or anyone but its farmer or the boss change a farm.
+- No route or job lets anyone but the boss change stations, weather, machines or their runs, or anyone but its farmer or the boss change a farm.
 - The code that shows a farm, its forecast or its slips can open them only for its farmer or the boss. Only revising and the checks below can open them for anyone else.
 - The record or the refusal that a farmer gets for any id is the same, whatever is stored as another farmer's farm and forecast, or if there's none. A slip reads the same whichever other farm set it off.
-- That doesn't cover what a revision carries from one farm to another, which NOTES.md describes, or other routes, or timing. It's only tested that no route reveals a booking that moves nobody, or the names and yield of one that does.
+- That doesn't cover what a revision carries from one farm to another, which NOTES.md describes, or other routes, or timing. It's only tested that no route reveals a booking that moves nobody, or the names and yield of one that does, or which farms are on a run (12).
 
 Only checked on every change, which is refused if it breaks one:
 - A window only narrows unless a slip is saved with it, whatever code changes it, and a slip stays for as long as its farm is booked.
 - Only the boss changes what has been cut.
 - The limits on stations, machines, farms and the crew's fields.
 
-Also only tested: that acknowledged changes survive crashes and retries, that a new place's longitude has to be below 0, and that older data still opens. Generated seasons are played through the API, and after each step every record, route, slip, loss and delay is compared with a slow model that shares no code with the service. Generated requests search every route for leaks and panics.
+A preview (10) is a read, so the compiler checks that it saves nothing. It sets the run in a copy of the data, by the same code as `PUT`. That its reply matches what setting the run then does is only tested. So is that sending the same run or weather again moves nothing (11), and that a canceled farm is no longer shown on a run.
+
+Also only tested: that acknowledged changes survive crashes and retries, that a new place's longitude has to be below 0, and that older data still opens. Generated seasons are played through the API, and after each step every record, route, run, preview, slip, loss and delay is compared with a slow model that shares no code with the service. Generated requests search every route for leaks and panics.
