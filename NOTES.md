@@ -1,7 +1,7 @@
 # Notes
 
 ## Open questions
-None.
+- **May a correction widen a window?** The ticket for corrections asks for a fresh window whenever one moves the farm's arrival. If the new arrival is still inside the old window, a fresh one can offer days that had been ruled out, which rule 4 forbids. The ticket doesn't name that rule, so it stands, and the farm gets just the part of the fresh window that's inside the old one. If a window is the 2nd to the 4th and a correction moves the arrival from the 3rd to the 4th, the new one is the 3rd to the 4th, and not the 3rd to the 5th. Should rule 4 make an exception for corrections?
 
 ## Rules that must always hold
 1. The crew is never scheduled on my field before it is predicted ripe, or on a day when it is predicted wet.
@@ -16,6 +16,9 @@ None.
 10. A preview changes nothing, and tells just what setting that run would do at that moment.
 11. Sending the same run or the same weather again, on the same day with nothing in between, moves no visit and adds no slip or delay.
 12. A farmer never sees which farms are on a run.
+13. Correcting my farm's name, station or place never loses a field, a cut or a slip, and never changes whose farm it is or which runs it's on.
+14. A refused correction changes nothing.
+15. While my farm has a recorded cut, nobody can change its place.
 
 ## Other rules
 - There's one crew, and "today" in every rule is its day. If the server's clock is set back, that day lasts until the clock has caught up.
@@ -28,7 +31,7 @@ None.
 - A machine is wherever its latest cut or reported move puts it, by date, and within a day, by the order of entry. So enter a day's cuts before that day's move. Undoing a cut takes the machine back, but removing a farm doesn't.
 - Cuts and moves have no time of day. So a cut that's entered or corrected after that day's move takes the machine back to that farm, and work can be planned for today after the working day is over.
 - A move is dated today, or by `available_from` if that's later, and replaces any move that's still to come. A breakdown, or a `place` that hasn't changed, says nothing of where the machine is.
-- A place that was saved with a longitude of 0 or more stays, and such a farm is still scheduled until it's canceled. A change to a machine that leaves its place alone still works, but a new latitude there is a move, and is refused.
+- A place that was saved with a longitude of 0 or more stays, and such a farm is still scheduled there until it's corrected or canceled. A change to a farm or a machine that leaves its place alone still works, but a new latitude there is a new place, and is refused.
 - Today's schedule has ten hours less those of today's recorded cuts and the driving that they and today's moves imply, whatever the time is. A machine is taken to have set out as early as it could, and no trip or cut runs on past the day that it's entered for. A move that's reported for a later day leaves all of that day free.
 - A machine doesn't start on a field in the last half hour.
 - A machine waits near a crop only if the boss gives it a run. Otherwise it takes the earliest day's work, however far off.
@@ -46,6 +49,9 @@ None.
 - A farm's record may reveal this much of others: its dates show when the machines are busy elsewhere, a slip says when another farm's booking or cut, or a machine's run, moved it, and `slips_next` has a revision's number, which counts everyone's changes. A refusal at the crew's limits shows that it's full.
 - A field with cuts can't be withdrawn, and only the boss can cancel a farm that has any. A fully harvested farm takes no new fields, so the next season is a new booking.
 - A farmer can still correct a field that has been cut. A larger size puts it back on the schedule, and an earlier ripening adds to its loss, which is listed as a delay.
+- A farm's correction may give just a latitude or just a longitude, and the other stays. A null or an unknown member gets 400. An unknown farm gets 404 before any bad value gets 400, and that comes before `already_cut`.
+- A farm's place can be corrected again once all of its cuts are undone. Another station is used from each field's sowing, so it can change the loss on acres that are already cut.
+- In the revision that a correction makes, the farm is still due on the last day of its old window. A machine that was reported at the wrong place stays there until the boss moves it.
 - Among approved farmers, an earlier booking has no priority over a riper field until the day that it's due, so a new booking can still push another farm out of its window.
 - `not_approved` comes before any other refusal of a booking, and also answers the retry of one that was saved before approval was withdrawn.
 - The boss approves a name in any case of letters. Nothing checks who's behind it, even if it looks like an email address. The boss's own name is no farmer's.
