@@ -83,3 +83,16 @@ pub fn Viewer.may_cancel(self, farm: Farm) -> Bool { @is_boss or farm.cuts().is_
 pub fn Viewer.forecast(self, state: State, farm_id: Str) -> Forecast {
   error.found(@open(error.found(state.forecasts.get(farm_id))))
 }
+
+// Edits a farm, if the viewer may.
+pub fn change_farm(
+  edit state: State,
+  viewer: Viewer,
+  id: Str,
+  change: fn(edit Farm) fails error.Error,
+) {
+  stored = error.found(state.farms.get(id))
+  var farm = error.found(viewer.open(stored))
+  change(edit farm)
+  state.farms.put(id, Private(stored.owner, farm))
+}

@@ -5,7 +5,7 @@ import server/http { Created, MaybeStaff, Reply, Request, Response }
 import server/members { Members }
 import server/private_rows { Private }
 import server/verbs { Verbs }
-import ./access { Booker }
+import ./access { Booker, Viewer }
 import ./farm_views { FarmView }
 import ./revision
 import ./roads { Place }
@@ -15,6 +15,7 @@ pub fn add_routes(edit router: http.Router<Text>) {
   router.read("GET /farms", list)
   router.read("GET /farms/:id", show)
   router.write("POST /farms", book)
+  router.write("PATCH /farms/:id", correct)
   router.write("DELETE /farms/:id", cancel)
 }
 
@@ -47,17 +48,53 @@ fn show(by: MaybeStaff<Text>, request: Request, id: Str, page: SlipPage) -> Farm
 
 data FarmForm is Json { name: Name, station: Text, place: Place }
 
+fn check_station(state: State, id: Str) {
+  error.check(state.stations.has(id), "there's no such station")
+}
+
 fn book(booker: Booker, request: Request, form: FarmForm) -> Response {
   access.limit_changes(booker.by)
   database.write(request, booker.by.caller, (state, tx) => {
     viewer = access.approved_writer_for(state, tx)
-    error.check(state.stations.has(form.station), "there's no such station")
+    check_station(state, form.station)
     form.place.check_in_americas()
     id = tx.new_id()
     farm = Farm { name: form.name, station: form.station, place: form.place }
     row = Private(tx.user_id, farm)
     revision.apply(edit state, tx.now, :booking(id), draft => draft.farms.insert(id, row))
     Created(farm_views.farm_view(state, tx.members, viewer, id)).respond()
+  })
+}
+
+fn correct_farm(edit state: State, now: Moment, viewer: Viewer, id: Str, form: FarmForm) {
+  check_station(state, form.station)
+  revision.apply(edit state, now, :booking(id), draft => {
+    access.change_farm(edit draft, viewer, id, farm => {
+      if form.place != farm.place {
+        form.place.check_in_americas()
+        if not farm.cuts().is_empty() {
+          fail error.conflict(
+            "the crew has started, so the place can't change",
+            code: "already_cut",
+          )
+        }
+      }
+
+      farm.name = form.name
+      farm.station = form.station
+      farm.place = form.place
+    })
+  })
+}
+
+fn correct(booker: Booker, request: Request, id: Str, patch: http.Patch<FarmForm>) -> Response {
+  access.limit_changes(booker.by)
+  database.write(request, booker.by.caller, (state, tx) => {
+    viewer = access.approved_writer_for(state, tx)
+    Farm { name, station, place, .. } = viewer.farm(state, id)
+    form = patch.applied_to(FarmForm { name, station, place })
+    correct_farm(edit state, tx.now, viewer, id, form)
+    http.json_of(200, farm_views.farm_view(state, tx.members, viewer, id))
   })
 }
 

@@ -3,7 +3,6 @@ import error
 import json { Json }
 import time
 import server/http { Created, Reply, Request, Response, Staff }
-import server/private_rows { Private }
 import server/verbs { Verbs }
 import ./access { Booker, Viewer }
 import ./calendar { Day }
@@ -33,19 +32,6 @@ fn error_for(refusal: Refusal) -> error.Error {
   }
 }
 
-// Edits a farm, if the viewer may.
-fn change_farm(
-  edit state: State,
-  viewer: Viewer,
-  id: Str,
-  change: fn(edit Farm) fails error.Error,
-) {
-  stored = error.found(state.farms.get(id))
-  var farm = error.found(viewer.open(stored))
-  change(edit farm)
-  state.farms.put(id, Private(stored.owner, farm))
-}
-
 fn change_field(
   edit state: State,
   viewer: Viewer,
@@ -53,7 +39,7 @@ fn change_field(
   field_id: Str,
   change: fn(edit Field) fails Refusal | error.Error,
 ) {
-  change_farm(edit state, viewer, id, farm => {
+  access.change_farm(edit state, viewer, id, farm => {
     at = error.found(farm.find_field(field_id))
     change(edit farm.fields[at]) catch Refusal(refusal) { fail error_for(refusal) }
   })
@@ -92,7 +78,7 @@ fn add(booker: Booker, request: Request, id: Str, form: FieldForm) -> Response {
       edit state,
       tx.now,
       :booking(id),
-      draft => change_farm(edit draft, viewer, id, farm => {
+      draft => access.change_farm(edit draft, viewer, id, farm => {
         check_sowing(form.sown.day_number(), today)
         if farm.is_harvested() {
           fail error.conflict("this harvest is over, so book the farm again", code: "harvested")
@@ -135,7 +121,7 @@ fn withdraw(booker: Booker, request: Request, id: Str, field_id: Str) -> Respons
       edit state,
       tx.now,
       :booking(id),
-      draft => change_farm(edit draft, viewer, id, farm => {
+      draft => access.change_farm(edit draft, viewer, id, farm => {
         removed = farm.fields.remove(error.found(farm.find_field(field_id)))
         if not removed.cuts.is_empty() {
           fail error.conflict("part of this field has been cut", code: "already_cut")

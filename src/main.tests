@@ -602,7 +602,7 @@ test "a longitude without its minus sign is refused" {
 }
 
 // Each of these is a way to give the service a place.
-type Placing = book_farm | add_machine | move_today | move_later
+type Placing = book_farm | correct_farm | add_machine | move_today | move_later
 type DrawnLongitude = Decimal(6) where -360 <= it <= 360
 
 test "a new place is taken just when it's in the western hemisphere" (
@@ -616,6 +616,7 @@ test "a new place is taken just when it's in the western hemisphere" (
     place = "\"place\":\{\"longitude\":{longitude}}"
     reply = match placing {
       :book_farm => season.ann.post("/farms", farm_form(season.station, "{longitude}"))
+      :correct_farm => season.ann.patch(season.farm, "\{{place}}")
       :add_machine => season.boss.post("/machines", combine.replace("-98", "{longitude}"))
       :move_today => season.boss.patch(machine, "\{{place}}")
       :move_later => season.boss.patch(machine, "\{{place},\"available_from\":\"2027-04-01\"}")
@@ -1155,6 +1156,178 @@ test "a bad run is refused, and changes nothing" {
   })
 }
 
+fn Booked.correct(self, form: Str) -> Reply { @farmer.patch("/farms/{@id}", form) }
+
+fn place_form(latitude: Str) -> Text { "\{{place_at(latitude)}}" }
+
+// Describes a farm's arrival and window in March, as "4 in 3 to 5".
+fn Booked.dates(self) -> Text {
+  record = @record()
+  days = ["arrival", "window.first", "window.last"].map(part => {
+    copy record.text_at(part).trim_prefix("2027-03-").trim_prefix("0")
+  })
+
+  "{days[0]} in {days[1]} to {days[2]}"
+}
+
+// The trigger and the reason of each slip.
+fn Booked.slips(self) -> List<Text> {
+  record = @record()
+  List.filled_by(record.int_at("slips.size"), at => {
+    "{record.text_at("slips.{at}.trigger")} {record.text_at("slips.{at}.reason")}"
+  })
+}
+
+// At 76 degrees, spring wheat takes 75 days.
+fn add_cool_station(boss: TestClient) -> Text {
+  boss.post("/stations", warm_station.replace("Pratt", "Cool").replace("82", "76")).text_at("id")
+}
+
+test "a farmer corrects her farm's place, and keeps the rest" {
+  with_server(() => {
+    boss = log_in("chief")
+    (_, ann) = (add_combine(boss), book_crop("ann", 100, 1, "42"))
+    expect ann.dates() == "4 in 3 to 5"
+
+    before = ann.record()
+    after = ann.correct(place_form("37.1"))
+    expect after.status() == 200 and after.body == ann.record().body
+    expect after.json_at("place") == `{"latitude":37.100000,"longitude":-99.000000}`
+    for part in ["name", "station", "fields.0.id", "fields.0.acres", "fields.0.sown"] {
+      expect after.json_at(part) == before.json_at(part)
+    }
+
+    expect stops(boss)[0] == "ann 1+42" and ann.dates() == "1 in 1 to 2"
+    expect ann.slips() == ["booking sooner"]
+    for same in [place_form("37.1"), "\{}", `{"place":{"longitude":-99}}`] {
+      again = ann.correct(same)
+      expect again.status() == 200 and again.body == after.body
+    }
+  })
+}
+
+test "the boss corrects a farm's station, and it's still its farmer's after a restart" {
+  with_server(() => {
+    boss = log_in("chief")
+    (_, ann) = (add_combine(boss), book_crop("ann", 100, 3))
+    expect ann.dates() == "3 in 2 to 4"
+
+    cool = add_cool_station(boss)
+    expect boss.patch("/farms/{ann.id}", json.object().put("station", cool).finish()).status()
+      == 200
+    if each(false, true) {
+      kill()
+      start([])
+    }
+
+    record = ann.record()
+    expect record.text_at("station") == cool and record.text_at("farmer") == "ann"
+    expect record.text_at("fields.0.ripe_on") == "2027-03-12"
+    expect ann.dates() == "12 in 10 to 14" and ann.slips() == ["booking not_ripe"]
+  })
+}
+
+test "a corrected farm stays on its run, and a new name shows in earlier delays" {
+  with_server(() => {
+    boss = log_in("chief")
+    red = add_combine(boss)
+    (ann, bob) = (book_crop("ann", 100, 1), book_crop("bob", 100, 2))
+    set_run(boss, red, [ann])
+    expect ann.correct(place_form("42")).status() == 200
+    expect first_run(boss) == run_form([ann])
+    expect [ann, bob].map(farm => farm.record().text_at("arrival")) == ["2027-03-04", "2027-03-08"]
+    expect each(ann, bob).slips() == ["booking no_machine"]
+    expect not bob.record().contains("ann farm") and not bob.record().contains(ann.id)
+
+    delays = boss.get("/delays")
+    expect delays.int_at("delays.size") == 1 and delays.text_at("delays.0.trigger") == "booking"
+    expect delays.json_at("delays.0.added_loss_bushels") == "103.5"
+
+    // Nothing but the name changes, and only the list of machines doesn't have it.
+    before = crew_view(boss)
+    expect ann.correct(`{"name":"Home Place"}`).status() == 200
+    expect crew_view(boss) == before.map(body => body.replace("ann farm", "Home Place"))
+    expect crew_view(boss).count(body => body.contains("Home Place")) == 4
+  })
+}
+
+fn is_already_cut(reply: Reply) -> Bool {
+  reply.status() == 409 and reply.text_at("error") == "already_cut"
+}
+
+test "while a farm has a cut, its station can be corrected and its place can't" {
+  with_server(() => {
+    boss = log_in("chief")
+    (red, ann) = (add_combine(boss), book_crop("ann", 100, 1))
+    form = json.object().put("machine", red).put("date", march(1)).put("acres", 40)
+    cut = boss.post("{ann.field}/cuts", form.finish()).text_at("id")
+
+    (before, moved) = (crew_view(boss), "\{\"name\":\"Home Place\",{place_at("42")}}")
+    expect is_already_cut(ann.correct(moved))
+    expect is_already_cut(boss.patch("/farms/{ann.id}", moved))
+    expect asks_for_minus_sign(ann.correct(`{"place":{"longitude":99}}`))
+    expect crew_view(boss) == before
+
+    record = ann.correct("\{\"station\":\"{add_cool_station(boss)}\",{place_at("37")}}")
+    expect record.status() == 200 and record.json_at("fields.0.acres_cut") == "40.0"
+    expect record.text_at("fields.0.planned.0.date") == "2027-03-10"
+    expect record.json_at("fields.0.planned.0.acres") == "60.0"
+    expect ann.dates() == "1 in 1 to 1" and ann.slips().is_empty()
+    expect ann.correct(`{"name":"River"}`).text_at("name") == "River"
+
+    expect boss.delete("{ann.field}/cuts/{cut}").status() == 204
+    expect ann.correct(moved).status() == 200
+  })
+}
+
+test "a bad correction, or one by the wrong person, is refused and changes nothing" {
+  with_server(() => {
+    boss = log_in("chief")
+    (_, ann, bob) = (add_combine(boss), book_crop("ann", 100, 1), sign_up("bob"))
+    (before, rows) = (crew_view(boss), scenarios.stored_rows("revisions"))
+    for bad in [
+      `{"name":""}`,
+      `{"name":"River","station":"nowhere"}`,
+      place_form("91"),
+      `{"name":"River","place":{"latitude":37,"longitude":99}}`,
+      `{"place":{"longitude":0}}`,
+      `{"name":null}`,
+      `{"place":null}`,
+      `{"fields":[]}`,
+      `{"farmer":"bob"}`,
+      "[]",
+      "nonsense",
+    ] {
+      expect ann.correct(bad).status() == 400
+    }
+
+    for form in [`{"name":"River"}`, `{"name":""}`] {
+      (unknown, hidden) =
+        (ann.farmer.patch("/farms/nowhere", form), bob.patch("/farms/{ann.id}", form))
+      expect unknown.status() == 404 and hidden.status() == 404 and hidden.body == unknown.body
+      expect anonymous().patch("/farms/{ann.id}", form).status() == 401
+    }
+
+    expect approve(boss, "ann", false) == 204
+    for form in [`{"name":"River"}`, "nonsense"] { expect is_not_approved(ann.correct(form)) }
+    expect crew_view(boss) == before and scenarios.stored_rows("revisions") == rows
+  })
+}
+
+test "corrections count toward a farmer's 600 changes, and the boss has no limit" {
+  with_server(() => {
+    season = open_season()  // This makes two changes.
+    for _ in 0..597 {
+      expect season.ann.patch("/farms/nowhere", "\{}").status() == 404
+    }
+
+    expect season.ann.patch(season.farm, "\{}").status() == 200
+    expect season.ann.patch(season.farm, "\{}").status() == 429
+    expect season.ann.delete(season.field).status() == 429
+    expect season.boss.patch(season.farm, "\{}").status() == 200
+  })
+}
+
 // The release before runs saved this in a scene, at 16:30 UTC on March 1. It has Red, and Ann's
 // farm, whose 100 acres are ripe on the 3rd.
 const data_before_runs = embed "data_before_runs/"
@@ -1258,6 +1431,21 @@ test "in older data, a place with no minus sign stays until it's changed" {
   })
 }
 
+test "in older data, a farm's place with no minus sign may be left alone or corrected" {
+  with_old_data(() => {
+    boss = log_in("chief")
+    farm = first_farm(boss)
+    same = "\{\"place\":{boss.get(farm).json_at("place")}}"
+    for change in [`{"name":"River"}`, same] {
+      expect boss.patch(farm, change).json_at("place.longitude") == "99.000000"
+    }
+
+    expect asks_for_minus_sign(boss.patch(farm, `{"place":{"latitude":38.5}}`))
+    corrected = boss.patch(farm, `{"place":{"longitude":-99}}`)
+    expect corrected.json_at("place.longitude") == "-99.000000"
+  })
+}
+
 type Steps = List<Step> where it.size <= 30
 
 test "a generated season shows what a slow model expects" (steps: Steps) {
@@ -1354,6 +1542,8 @@ fn set_up_customer(name: Str) -> Customer {
   river = book_farm(farmer, station, "{name} river")
   expect farmer.delete(add_field(farmer, river)).status() == 204
   _ = add_field(farmer, river)
+  correction = farm_form(station, "-98.1").replace("Home", "{name} creek")
+  expect farmer.patch(river, correction).status() == 200
   run = dated_run([river.trim_prefix("/farms/")], "2027-03-10")
   expect send_both(boss, machine, run) == [200, 200]
   expect start_day(boss, "2027-03-02").status() == 200
