@@ -1251,6 +1251,21 @@ test "a corrected farm stays on its run, and a new name shows in earlier delays"
   })
 }
 
+test "a correction that moves the arrival gives a fresh window, but none widens without a slip" {
+  with_server(() => {
+    boss = log_in("chief")
+    (_, ann) = (add_combine(boss), book_crop("ann", 100, 3))
+    expect ann.dates() == "3 in 2 to 4"
+
+    // A new booking would be told the 3rd to the 5th, but she has been told that it isn't the 5th.
+    expect ann.correct(place_form("42")).status() == 200
+    expect ann.dates() == "4 in 3 to 4" and ann.slips().is_empty()
+
+    expect ann.correct(place_form("43")).status() == 200
+    expect ann.dates() == "5 in 4 to 6" and ann.slips() == ["booking no_machine"]
+  })
+}
+
 fn is_already_cut(reply: Reply) -> Bool {
   reply.status() == 409 and reply.text_at("error") == "already_cut"
 }

@@ -76,6 +76,28 @@ pub fn next_window(promised: Window?, arrival: Arrival?, today: Day) -> Window? 
   Window { first: max(first, min(today, expected.day)), last }
 }
 
+// When an expected arrival moves, as by a correction, the farm gets the window that a new booking
+// would. Only if it's still inside the old window, which mustn't widen, are other days left out.
+pub proof fn a_moved_arrival_gets_a_fresh_window(
+  promised: Window,
+  was: Arrival,
+  moved: Arrival,
+  today: Day,
+) {
+  require not was.is_actual and not moved.is_actual
+  require today <= was.day and today <= moved.day and moved.day != was.day
+  require was.day - reach(was, today) <= promised.first
+  claim if next_window(none, moved, today) is some(fresh)
+      and next_window(promised, moved, today) is some(window) {
+    if promised.first <= moved.day <= promised.last {
+      window.first == max(fresh.first, promised.first)
+        and window.last == min(fresh.last, promised.last)
+    } else {
+      window == fresh
+    }
+  }
+}
+
 // What keeps the crew from arriving inside a window.
 pub table Reason | text: Str {
   sooner         | "The crew starts sooner than promised."
