@@ -21,7 +21,14 @@ data FieldRecord {
 data Window { first: Date, last: Date }
 data Slip { promised: Window, arrival: Date?, trigger: Text, reason: Text, cause: Text }
 
+type Degrees = Decimal(6)
+data Place is Json { latitude: Degrees, longitude: Degrees }
+
 data Record is Json {
+  name: Text,
+  farmer: Text,
+  station: Text,
+  place: Place,
   arrival: Date?,
   has_arrived: Bool,
   window: Window?,
@@ -271,7 +278,9 @@ fn check_route(
 fn check_plan(entered: Ledger, before: Shown, shown: Shown) {
   expect shown.today.day_number() == entered.today
   for farm in entered.farms {
-    records = shown.records[farm.id].fields
+    Record { name, farmer, station, place, fields: records, .. } = shown.records[farm.id]
+    expect name == farm.name and farmer == "ann" and station == entered.stations[farm.station].id
+    expect place == farm.spot.place().decode<Place>()
     expect records.map(record => record.id) == farm.fields.map(field => field.id)
     for at, field in farm.fields {
       check_field(entered, farm, field, records[at], shown.schedule)
@@ -289,8 +298,9 @@ fn check_plan(entered: Ledger, before: Shown, shown: Shown) {
 
 fn Window.holds(self, day: Date?) -> Bool { day is some(date) and @first <= date <= @last }
 
-// Rule 4.
-fn check_window(entered: Ledger, farm: Farm, promised: Window?, record: Record) {
+// Rule 4. If a correction has moved the arrival, the window is a new booking's, less any days that
+// the rule forbids.
+fn check_window(entered: Ledger, farm: Farm, promised: Window?, record: Record, is_fresh: Bool) {
   first_cut = farm.fields.flat_map(field => field.cuts.map(cut => cut.day)).min()
   first_visit =
     record.fields.flat_map(field => field.planned.map(work => work.date.day_number())).min()
@@ -301,9 +311,12 @@ fn check_window(entered: Ledger, farm: Farm, promised: Window?, record: Record) 
   arrival = record.arrival?.day_number() else return
   reach = if record.has_arrived { 0 } else { (arrival - entered.today).ceil_div(7).clamp(1, 14) }
   var first = Date.from_day_number(arrival - reach), last = Date.from_day_number(arrival + reach)
-  if promised is some(before) and before.holds(record.arrival) {
+  is_kept = promised is some(window) and window.holds(record.arrival)
+  if is_kept and promised is some(before) {
     (first, last) = (max(first, before.first), min(last, before.last))
-  } else if not record.has_arrived {
+  }
+
+  if (is_fresh or not is_kept) and not record.has_arrived {
     first = max(first, Date.from_day_number(entered.today))
   }
 
@@ -443,8 +456,11 @@ pub fn play(take entered: Ledger, steps: [Step]) -> Set<Text> {
     after = look(entered)
     if told is some(body) { check_preview(json.decode<Preview>(body), before, after) }
 
-    // Rule 11.
-    if step is :send(..) | :weather(..) {
+    // Rule 14.
+    if cause.trigger == "nothing" { expect after == before }
+
+    // Rule 11, which goes for a correction too.
+    if step is :send(..) | :weather(..) | :correct_farm(..) {
       _ = entered.take_step(step)
       expect look(entered) == after
     }
@@ -454,7 +470,9 @@ pub fn play(take entered: Ledger, steps: [Step]) -> Set<Text> {
     check_delays(cause, before, after)
     for farm in entered.farms {
       (was, record) = (before.records.get(farm.id), after.records[farm.id])
-      check_window(entered, farm, was?.window, record)
+      is_corrected = step is :correct_farm(..) and cause.subject == farm.id
+      is_fresh = is_corrected and was?.arrival != record.arrival
+      check_window(entered, farm, was?.window, record, is_fresh)
       earlier = was else continue
       check_slips(entered, farm, cause, earlier, record)
       if record.slips != earlier.slips {

@@ -32,6 +32,7 @@ pub type Step =
   | withdraw(farm: Pick, field: Pick)
   | cut(farm: Pick, field: Pick, machine: Pick, days_ago: Pick, acres: Amount)
   | undo_cut(farm: Pick, field: Pick)
+  | correct_farm(farm: Pick, by_boss: Bool, name: Pick?, station: Pick?, Spot?)
   | book_again(farm: Pick, Spot)
   | cancel_unapproved(farm: Pick)
   | add_machine(Spot, acres_per_hour: Speed, road_mph: Speed)
@@ -83,7 +84,7 @@ pub data Field {
 
 pub fn Field.remaining(self) -> Int { @acres - @cuts.sum(cut => cut.acres) }
 
-pub data Farm { id: Text, station: Int, spot: Spot, fields: List<Field> = [] }
+pub data Farm { id: Text, name: Text = "Home", station: Int, spot: Spot, fields: List<Field> = [] }
 
 pub data Ledger {
   boss: TestClient,
@@ -109,7 +110,7 @@ fn Ledger.read_clock(edit self) -> Cause {
   Cause { trigger: "new_day", subject: "" }
 }
 
-fn Spot.place(self) -> json.RawJson {
+pub fn Spot.place(self) -> json.RawJson {
   (latitude, longitude) = (F64(370 + @north) / 10.0, F64(-980 + @east) / 10.0)
   json.decode<json.RawJson>(
     "\{\"latitude\":{latitude.to_fixed(1)},\"longitude\":{longitude.to_fixed(1)}}"
@@ -185,7 +186,7 @@ pub fn Ledger.preview(self, step: Step) -> Text? {
 }
 
 // Returns none if the step had nothing to act on. Every request that's sent has to be accepted,
-// unless it starts a day too soon or its farmer isn't approved.
+// unless it starts a day too soon, moves a farm that has a cut, or its farmer isn't approved.
 pub fn Ledger.take_step(edit self, step: Step) -> Cause? {
   match step {
     :pass_day => {
@@ -279,6 +280,34 @@ pub fn Ledger.take_step(edit self, step: Step) -> Cause? {
       for edit machine in @machines { machine.stays.retain(stay => stay.cut != cut) }
       expect @boss.delete("/farms/{farm_id}/fields/{field.id}/cuts/{cut.id}").status() == 204
       Cause { trigger: "cut", subject: farm_id }
+    }
+    :correct_farm(pick, by_boss, name, station, spot) => {
+      var farm = copy @farms[pick], form = json.object()
+      if name is some(number) {
+        farm.name = "Home {number}"
+        form = form.put("name", farm.name)
+      }
+
+      if station is some(at) {
+        farm.station = at % 2
+        form = form.put("station", @stations[farm.station].id)
+      }
+
+      if spot is some(to) {
+        farm.spot = to
+        form = form.put("place", to.place())
+      }
+
+      client = if by_boss { @boss } else { @farmer }
+      reply = client.patch("/farms/{farm.id}", form.finish())
+      if farm.spot != @farms[pick].spot and farm.fields.any(field => not field.cuts.is_empty()) {
+        expect reply.status() == 409 and reply.text_at("error") == "already_cut"
+        return Cause { trigger: "nothing", subject: "" }
+      }
+
+      expect reply.status() == 200
+      @farms[pick] = farm
+      Cause { trigger: "booking", subject: farm.id }
     }
     :book_again(pick, spot) => {
       canceled = @farms[pick]

@@ -1508,6 +1508,29 @@ test "a season of runs shows what a slow model expects" {
   })
 }
 
+test "a season of corrections shows what a slow model expects" {
+  with_server(() => {
+    (far, near) = (ledger.Spot { north: 12, east: 12 }, ledger.Spot { north: 1, east: 0 })
+    by_boss = each(false, true)
+    seen = audit.play(ledger.open(log_in("chief"), sign_up("ann")), [
+      :normals(1, 5),
+      :send(0, [0, 2, none], 10),
+      :correct_farm(1, by_boss, 1, 0, none),
+      :correct_farm(0, by_boss, none, none, far),
+      :pass_day,
+      :cut(0, 0, 0, 0, 40),
+      :correct_farm(0, by_boss, 2, 1, near),
+      :correct_farm(0, by_boss, 2, 1, far),
+      :undo_cut(0, 0),
+      :correct_farm(0, by_boss, none, 0, near),
+      :restart(1),
+      :correct_farm(2, by_boss, none, none, none),
+    ])
+
+    expect seen.has("booking")
+  })
+}
+
 test "a season with every kind of slip shows what a slow model expects" {
   with_server(() => {
     seen = audit.play(ledger.open(log_in("chief"), sign_up("ann")), [
