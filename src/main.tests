@@ -1329,6 +1329,29 @@ test "a bad correction, or one by the wrong person, is refused and changes nothi
   })
 }
 
+test "corrections that race each other and a cut lose nothing, and move no farm that's cut" {
+  with_server(() => {
+    season = open_season(ripe_today)
+    (moved, renamed, cut) = simulate(
+      only: [],
+      () => tasks.all(
+        () => season.ann.patch(season.farm, `{"place":{"latitude":38}}`),
+        () => season.boss.patch(season.farm, `{"name":"River"}`),
+        () => season.cut(40),
+      ),
+    )
+
+    // The move is refused just if it comes after the cut, which leaves the machine at the farm.
+    expect renamed.status() == 200 and cut.status() == 201
+    expect is_already_cut(moved) or moved.json_at("fields.0.cuts") == "[]"
+    record = season.record()
+    expect record.text_at("name") == "River" and season.acres() == ("40.0", "60.0")
+    expect record.json_at("place.latitude")
+      == if moved.status() == 200 { "38.000000" } else { "37.000000" }
+    expect season.boss.get("/machines").json_at("machines.0.place") == record.json_at("place")
+  })
+}
+
 test "corrections count toward a farmer's 600 changes, and the boss has no limit" {
   with_server(() => {
     season = open_season()  // This makes two changes.

@@ -45,6 +45,8 @@ fn place(number: Int) -> json.RawJson {
   json.decode<json.RawJson>("\{\"latitude\":37.0{number % 97},\"longitude\":-98.0{number % 89}}")
 }
 
+data Record is Json { name: Text, fields: List<Added> }
+
 fn fill(api: web.Client) {
   var stations = List<Text>(), farms = List<Text>(), machines = List<Text>()
   for _ in 0..50 {
@@ -97,6 +99,17 @@ fn fill(api: web.Client) {
     told = api.post_json<Preview>("/machines/{id}/run/preview", run)
     _ = api.request("/machines/{id}/run", web.Request { method: "PUT", body: :json(run) })
     if api.get_json<Totals>("/losses") != told.after { panic("a preview is wrong") }
+  }
+
+  for number, id in farms[..5] {
+    name = "H".repeat(200)
+    form = json.object()
+      .put("name", name)
+      .put("station", stations[49 - number])
+      .put("place", place(number + 40))
+    _ = api.request("/farms/{id}", web.Request { method: "PATCH", body: :json(form.finish()) })
+    record = api.get_json<Record>("/farms/{id}")
+    if record.name != name or record.fields.size != 4 { panic("a correction is wrong") }
   }
 }
 
