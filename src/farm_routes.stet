@@ -7,6 +7,7 @@ import server/private_rows { Private }
 import server/verbs { Verbs }
 import ./access { Booker, Viewer }
 import ./farm_views { FarmView }
+import ./record_rules { inside }
 import ./revision
 import ./roads { Place }
 import ./state { database, Farm, Name, State }
@@ -67,6 +68,21 @@ fn book(booker: Booker, request: Request, form: FarmForm) -> Response {
 }
 
 fn correct_farm(edit state: State, now: Moment, viewer: Viewer, id: Str, form: FarmForm) {
+  // The farm gets the new details, and keeps its farmer, its fields and their cuts.
+  claim if succeeds {
+    (old state).farms.row(id) is some(was)
+      and state.farms.row(id) is some(stored)
+      and stored.owner == was.owner
+      and inside(stored).fields == inside(was).fields
+      and inside(stored).name == form.name
+      and inside(stored).station == form.station
+      and inside(stored).place == form.place
+  }
+
+  // No other farm changes, and nor does any machine or run.
+  claim state.farms.differs_only_at(old state.farms, id)
+  claim identical(state.machines, old state.machines)
+
   check_station(state, form.station)
   revision.apply(edit state, now, :booking(id), draft => {
     access.change_farm(edit draft, viewer, id, farm => {

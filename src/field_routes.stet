@@ -9,6 +9,7 @@ import ./calendar { Day }
 import ./crop { Maturity, Soil, Wheat }
 import ./farm_views
 import ./field { BushelsPerAcre, Cut, Field, Planting, Refusal, SomeAcres }
+import ./record_rules { inside }
 import ./revision
 import ./state { database, Farm, Name, State }
 
@@ -39,6 +40,12 @@ fn change_field(
   field_id: Str,
   change: fn(edit Field) fails Refusal | error.Error,
 ) {
+  claim if succeeds {
+    (old state).farms.row(id) is some(was)
+      and state.farms.row(id) is some(stored)
+      and inside(stored).place == inside(was).place
+  }
+
   access.change_farm(edit state, viewer, id, farm => {
     at = error.found(farm.find_field(field_id))
     change(edit farm.fields[at]) catch Refusal(refusal) { fail error_for(refusal) }

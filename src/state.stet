@@ -196,6 +196,17 @@ pub State is saved_state.Stored {
       )
     tx.guard_rule("only the boss changes what has been cut", keeps_cuts)
 
+    // A machine's track has the place of each cut.
+    stays_put = farms.all_changes(before.farms, (_, old_row, new_row) => {
+      (was, stored) = (old_row else return true, new_row else return true)
+      reader = private_rows.read_as(was.owner)
+      farm = was.read(reader) else return false
+      farm.cuts().is_empty() or stored.read(reader)?.place == farm.place
+    })
+
+    kept_put = tx.keeps_rule("a farm that has a cut keeps its place", stays_put)
+    proved require kept_put
+
     is_unchanged = stations.all_old_rows(before.stations, _ => false)
       and readings.all_changes(before.readings, (_, _, _) => false)
       and machines.all_changes(before.machines, (_, _, _) => false)

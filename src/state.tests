@@ -158,6 +158,27 @@ test "only the boss changes what has been cut" {
   expect not is_allowed("ann", state => state.farms.put("home", row))
 }
 
+test "a farm that has a cut keeps its place" {
+  (user, is_cut, is_moved) = (each("ann", "boss"), each(false, true), each(false, true))
+  var north = Field("north", "North", planting, 100)
+  if is_cut {
+    north.add_cut(Cut { id: "first", machine: "red", day: 90, acres: 10 })
+  }
+
+  farm = Farm { name: "Home", station: "pratt", place: origin, fields: [north] }
+  var before = State { has_approvals: true, revised_on: 0 }
+  before.approvals.put("ann", true)
+  before.farms.put("home", Private("ann", farm))
+
+  role = if user == "boss" { boss_role } else { 0 }
+  var after = copy before, tx = saved_state.fake_tx(user, Moment.epoch(), role)
+  place = if is_moved { Place { latitude: 1, longitude: 0 } } else { origin }
+  after.farms.put("home", Private("ann", Farm { ..farm, name: "River", station: "hays", place }))
+  after.revisions += 1
+  saved_state.run_rules(before, after, edit tx)
+  expect (tx.broken_rule is none) == not (is_cut and is_moved)
+}
+
 test "a window only narrows, unless the farm's record shows the cause" {
   expect is_allowed("boss", state => promise_days(edit state, 11, 20))
   expect not is_allowed("boss", state => promise_days(edit state, 9, 20))
