@@ -54,6 +54,7 @@ Bodies are JSON, in degrees Fahrenheit, inches, acres, miles and bushels. A fail
 | `POST /machines/:id/run/preview` | boss | Takes the same body, and changes nothing. Returns the `slips` that the run would add, in the order of booking, and the season's `lost_bushels` and `road_miles` `before` and `after` it. |
 | `POST /farms` | approved farmer, boss | Books a farm for one harvest: `name`, `station` and `place`. |
 | `GET /farms`, `GET /farms/:id` | its farmer, boss | The farm's record: `farmer`, which is the name of the account that booked it, `arrival`, `window`, `fields`, and `slips`, which are the broken windows and their causes, newest first. Pass `slips_next` as `?slips_from=` for older ones. |
+| `PATCH /farms/:id` | its farmer if approved, boss | Corrects any of `name`, `station` and `place`, and returns the farm's record. Whatever is left out stays. While the farm has a recorded cut, a different place gets 409 `already_cut`. Its slips and delays have the trigger `booking`. |
 | `DELETE /farms/:id` | its farmer if approved, boss | Cancels the booking, and removes its record. |
 | `POST /farms/:id/fields`, `PUT` or `DELETE /farms/:id/fields/:field_id` | its farmer if approved, boss | `name`, `acres`, `sown`, `wheat` (`winter` or `spring`), `soil` (`sandy`, `loam` or `clay`), `bushels_per_acre` and optionally `degree_days`. |
 | `POST /farms/:id/fields/:field_id/cuts`, `DELETE …/cuts/:cut_id` | boss | Records or undoes a cut: `machine`, `date` and `acres`. |
@@ -62,7 +63,7 @@ Bodies are JSON, in degrees Fahrenheit, inches, acres, miles and bushels. A fail
 | `GET /delays` | boss | Each revision that held fields up, with its cause and the loss that it added, newest first. Pass `next` as `?from=` for older ones. |
 | `GET /healthz` | anyone | Whether the server is up. |
 
-A `place` has a `latitude` and a `longitude`. This crew works in the Americas, so a new farm, machine or move gets 400 unless its longitude is below 0.
+A `place` has a `latitude` and a `longitude`. This crew works in the Americas, so a new farm, machine or move, or a farm's corrected place, gets 400 unless its longitude is below 0.
 
 It holds up to 50 stations, 20 machines, 500 farms and 2,000 fields. At that size a change takes about half a second. A farmer may have 10 farms and make 600 changes an hour, a farm may have 40 fields, and a field 200 cuts.
 
@@ -80,7 +81,7 @@ Once the day has changed, work that wasn't entered is taken as not done. A cut f
 - **Machines.** A working day has ten hours, for both driving and cutting. A trip is its miles north or south plus its miles east or west. Each machine takes a field that it can start on the earliest day. Among those it prefers a farm that's due on that day, then, while its run holds it, the farm that's listed first, and then the field that it can start soonest, allowing half an hour for each day longer that a crop has been ripe. Ties go to the shorter drive, both between fields and between machines. That's a rule of thumb, and may not give the least loss.
 - **Promises.** A farm is due on the last day of the window that it had before this revision, unless a recorded cut or an earlier planned visit has reached it. This looks at the last day alone, so a window can still be missed that another schedule would have kept.
 - **Runs.** A machine on a run works only on the run's farms, and waits for them to ripen or dry. It sets out for another farm only when their last acre has been cut, by whichever machine, or on the morning after `through` if that's sooner. Other machines may still work on those farms, and a farm may be on several runs. A run stays until it's replaced or removed, so a new field or an undone cut can hold the machine again. A canceled farm leaves every run. Cuts and moves that are entered off the run are still accepted. The slips and delays from setting or removing a run have the trigger `run`.
-- **Windows.** A window reaches a day either side of the arrival for each week to go, from one day up to 14. It's then only trimmed, until the arrival falls outside it. That adds a slip to the record, and the farm gets a new window.
+- **Windows.** A window reaches a day either side of the arrival for each week to go, from one day up to 14. It's then only trimmed, until the arrival falls outside it. That adds a slip to the record, and the farm gets a new window. So a correction that moves a farm's arrival gives it the window that a new booking would get, unless the arrival is still inside the old window. Then it gets only the days that are in both, and no slip.
 - **Loss.** An acre loses 0.25% of its yield for each day that it stands ripe.
 
 ## What's proved, and what isn't
@@ -97,6 +98,12 @@ Proved of the saved schedule, after every route and job. Here "today" is the day
 Proved of each revision:
 - **Slips (3, 4).** It saves a slip for a farm exactly when the arrival is outside the promised window. The slip has that window, the new arrival, the revision's trigger, and the one reason that's true of that farm's fields. `no_machine` means that a field could have been cut in what's left of the window, and not that no other schedule could have got there. With no slip, the new window lies inside the old one. That each route gives the right trigger, and the wording and paging of slips, are only tested.
 - **Delays.** Comparing a farm's old and new forecasts lists each delayed field once, with the loss that was added. Saving that list, and the boss's pages and totals, are only tested.
+
+Proved of corrections (13, 15):
+- A corrected farm keeps its farmer, its fields and their cuts, and no other farm, machine or run changes. That it keeps its slips is checked on every change, as below.
+- No route or job changes the place of a farm that has a cut, even for the boss.
+- When an expected arrival moves, the window that's worked out is the one described above. That a correction saves just that one is only tested.
+- It's also only tested that a good correction is accepted, that whatever it leaves out stays, that a new name shows everywhere, and that a refused one changes nothing (14).
 
 Proved of the crew's day (8), by the server's clock:
 - The saved day never goes back, even if the clock does. It begins no sooner than 06:00 UTC on its date, and before 15:00 only in a change by the boss. No revision is made for a day after 15:00 on the next.
