@@ -87,40 +87,54 @@ Once the day has changed, work that wasn't entered is taken as not done. A cut f
 ## What's proved, and what isn't
 The numbers are those of the rules in NOTES.md. The proofs trust sign-in and the store, and are about what has been saved. That a request saves the values that it sent, and that a reply's JSON has the right ones, are only tested.
 
-Proved of the saved schedule, after every route and job. Here "today" is the day of the last revision. In older data, the limit on winter wheat's warmth holds from the first revision after the upgrade.
-- **Ripe and dry (1).** Every visit is today or later, on a day when that field is ripe and dry by the figures above, given its own station's weather, sowing date, wheat and soil. So none is planned on the day of a shower, on the morning after 0.6 inches of rain, or in the three days after 2 inches. The same is proved of the planned dates in the farmer's record.
-- **Acres (2).** A field's acres cut and remaining add up to its size, and its planned and unscheduled acres add up to those remaining, both as stored and in the farmer's record. Each field is shown with its own forecast. That the scheduler books all that it can, and in the order described above, is only tested.
-- **Arrival and window (4).** The arrival is the farm's earliest cut, or else its earliest visit. The window holds it, and reaches no further than is described above. The farmer's record has the saved ones.
-- **Routes (5).** No machine has two visits at once. Each has time to drive from the end of its saved track of cuts and moves to its first visit, and from each to the next, and to cut the acres by nightfall. It sets out only once it's in service, and after the hours that it has cut and driven today. The distances, and that each cut, undo and reported move is put on its track, are only tested.
-- **Runs (9).** A machine's visit to a farm that's off its run leaves time for the whole drive after the run has ended: on the morning after `through`, or once every remaining acre on the run's farms has been planned and cut. That it also waits for today's recorded cuts to have ended, and that it waits no longer than it has to, are only tested.
-- **Loss.** Each field's last day and loss are those of its cuts and visits, at the rate above. It never loses more than its crop.
+**The schedule.** These are proved after every request and every daily revision. "Today" is the day of the last revision, and data from an earlier release is covered from its first revision after the upgrade.
+- **Ripe and dry (1).** Every visit, in the schedule and in the farmer's record, is today or later, on a day when that field is ripe and dry by the figures above. So none is planned on a day with 0.05 inches of rain, on the day after 0.6 inches, or in the three days after 2 inches.
+- **Acres (2).** A field's acres cut and remaining add up to its size, and its planned and unscheduled acres add up to those remaining, both as stored and in the farmer's record.
+- **Arrival and window (4).** The arrival is the farm's earliest cut, or else its earliest visit. The window holds it, and reaches no further than is described above. The farmer's record shows the saved ones.
+- **Driving (5).** No machine has two visits at once. It has time to drive from its last known place to its first visit, and from each to the next, and to cut the acres by nightfall. A planned trip starts only once the machine is in service, and has had time for today's recorded cuts.
+- **Runs (9).** A machine isn't planned to set out for a farm that's off its run until the run has ended: on the morning after `through`, or when the planned visits have cut the last acre on the run's farms.
+- **Loss.** Each field's last day and loss are those of its cuts and visits, at the rate above, with unscheduled acres wholly lost. It never loses more than its crop.
 
-Proved of each revision:
-- **Slips (3, 4).** It saves a slip for a farm exactly when the arrival is outside the promised window. The slip has that window, the new arrival, the revision's trigger, and the one reason that's true of that farm's fields. `no_machine` means that a field could have been cut in what's left of the window, and not that no other schedule could have got there. With no slip, the new window lies inside the old one. That each route gives the right trigger, and the wording and paging of slips, are only tested.
-- **Delays.** Comparing a farm's old and new forecasts lists each delayed field once, with the loss that was added. Saving that list, and the boss's pages and totals, are only tested.
+Rule 5 is proved only of planned trips. Cuts and moves that the boss enters are believed, however far apart they are, and the driving is taken to have been done in any earlier hours with nothing entered, even during a breakdown. So today can be given more work than it has hours for. That's bug 1 in REVIEWS.md. Finding a machine's last known place is only tested, and bug 2 is a case where it's wrong.
 
-Proved of corrections (13, 15):
-- A corrected farm keeps its farmer, its fields and their cuts, and no other farm, machine or run changes. That it keeps its slips is checked on every change, as below.
-- No route or job changes the place of a farm that has a cut, even for the boss.
-- When an expected arrival moves, the window that's worked out is the one described above. That a correction saves just that one is only tested.
-- It's also only tested that a good correction is accepted, that whatever it leaves out stays, that a new name shows everywhere, and that a refused one changes nothing (14).
+It's also only tested that the distances are right, that the scheduler books all that it can and in the order described above, and that a run holds its machine until today's recorded cuts have ended, and no longer than it has to.
 
-Proved of the crew's day (8), by the server's clock:
-- The saved day never goes back, even if the clock does. It begins no sooner than 06:00 UTC on its date, and before 15:00 only in a change by the boss. No revision is made for a day after 15:00 on the next.
-- That the daily revision comes at 15:00, and after an outage, is only tested. So are the replies of `GET /today` and `PUT /today`.
+**Each revision.** These are proved:
+- **Slips (3, 4).** A farm gets a slip exactly when its arrival is outside the promised window. The slip has that window, the new arrival, the revision's trigger, and the one reason that's true of that farm's fields. With no slip, the new window lies inside the old one. The reason `no_machine` means that a field was fit to cut in what's left of the window, and not that no other schedule could have got there.
+- **Delays.** Comparing a farm's old and new forecasts finds each delayed field once, with the loss that was added.
 
-Proved about who may do what (6, 7):
-- No route or job lets a farmer who's unapproved change a farm, or any forecast except by the revision for a new day. Only the boss changes an approval, apart from the one upgrade of older data, which approves only owners of farms. That it approves all of them, and that the boss's request reaches the account that it names, are only tested.
-- No route or job lets anyone but the boss change stations, weather, machines or their runs, or anyone but its farmer or the boss change a farm.
-- The code that shows a farm, its forecast or its slips can open them only for its farmer or the boss. Only revising and the checks below can open them for anyone else.
-- The record or the refusal that a farmer gets for any id is the same, whatever is stored as another farmer's farm and forecast, or if there's none. A slip reads the same whichever other farm set it off.
-- That doesn't cover what a revision carries from one farm to another, which NOTES.md describes, or other routes, or timing. It's only tested that no route reveals a booking that moves nobody, or the names and yield of one that does, or which farms are on a run (12).
+Only tested: that each request gives the right trigger, the wording and paging of slips, that the delays are saved, and the boss's pages and totals.
 
-Only checked on every change, which is refused if it breaks one:
-- A window only narrows unless a slip is saved with it, whatever code changes it, and a slip stays for as long as its farm is booked.
+**Corrections (13, 15).** These are proved:
+- A corrected farm keeps its farmer, its fields and their cuts. Machines, runs and other farms' bookings stay as they were, though those farms' dates can move.
+- Nobody can change the place of a farm that has a cut, not even the boss.
+
+Only tested: that a good correction is accepted, that whatever it leaves out stays, that a new name shows everywhere, and that a refused one changes nothing (14). Working out a moved arrival's new window is proved, but that a correction saves just that window is only tested.
+
+**The crew's day (8).** By the server's clock, these are proved:
+- The saved day never goes back, even if the clock does.
+- A day begins no sooner than 06:00 UTC on its date, and before 15:00 only in a change by the boss.
+- No revision is made for a day after 15:00 on the next.
+
+Only tested: that the daily revision comes at 15:00 and after an outage, and the replies of `GET /today` and `PUT /today`.
+
+**Who may do what (6, 7).** These are proved:
+- An unapproved farmer can't change a farm, or any forecast except by the revision for a new day.
+- Only the boss changes an approval, apart from one upgrade of older data, which approves only owners of farms.
+- Only the boss changes stations, weather, machines or runs, and only its farmer or the boss changes a farm.
+- Only its farmer and the boss can read a farm, its forecast or its slips. The service itself reads them all, to revise the schedule and to check its rules.
+- Whatever id a farmer gives `GET /farms/:id`, the record or the refusal doesn't depend on another farmer's saved farm or forecast. A slip reads the same whichever other farm set it off.
+
+A revision still carries some things from one farm to another, as when your dates show that the machines are busy. NOTES.md lists those. Nothing is proved about what other replies, or their timing, give away.
+
+Only tested: that the boss's approval reaches the account that it names, and that the upgrade approves every owner. That only the boss can read the machines and the delays. That no reply reveals a booking that moves nobody, the names and yield of one that does, or which farms are on a run (12).
+
+**Previews (10).** The compiler checks that a preview saves nothing. That its reply matches what setting the run then does is only tested.
+
+**Checked on every change, but not proved.** A change is refused if it breaks one of these:
+- A window only narrows unless a slip is saved with it, whatever code changes it.
+- A slip stays for as long as its farm is booked, even through a correction (13).
 - Only the boss changes what has been cut.
 - The limits on stations, machines, farms and the crew's fields.
 
-A preview (10) is a read, so the compiler checks that it saves nothing. It sets the run in a copy of the data, by the same code as `PUT`. That its reply matches what setting the run then does is only tested. So is that sending the same run or weather again moves nothing (11), and that a canceled farm is no longer shown on a run.
-
-Also only tested: that acknowledged changes survive crashes and retries, that a new place's longitude has to be below 0, and that older data still opens. Generated seasons are played through the API, and after each step every record, route, run, preview, slip, loss and delay is compared with a slow model that shares no code with the service. Generated requests search every route for leaks and panics.
+**Also only tested:** that sending the same run or weather again moves nothing (11), that a canceled farm is no longer shown on a run, that acknowledged changes survive crashes and retries, that a new place's longitude has to be below 0, and that older data still opens. Generated seasons are played through the API, and after each step every record, route, run, preview, slip, loss and delay is compared with a slow model that shares no code with the service. Generated requests search every route for leaks and panics.
