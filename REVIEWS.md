@@ -37,3 +37,33 @@ README.md or NOTES.md allows each of these, but each can hurt a user. I saw them
 - Retries with an `Idempotency-Key`, also across a kill. Two corrections racing two cuts, 30 times. The change of day at 15:00, and after an outage.
 - A second server on the same data is refused, and a linked data folder works. A data file that's cut in half opens with what's left, and the log says that it was torn.
 - 500 farms, 2,000 fields, 50 stations and 20 machines with runs, with small and huge fields, long names and weeks of rain. Also one farm with 8,000 cuts. No request that I timed took over 0.4 seconds.
+
+## January 9, 2027, of 15eb6c8
+This is a second review of the same code, so bugs 1 and 2 are still open. I looked where the first one didn't, and found one more bug. The numbers carry on from it, and the cases are set up as they are there.
+
+### Bugs
+
+**3. A move that's put off keeps its old date, so a cut in between wipes it out.**
+- Input: Ann has 100 acres, ripe on the 3rd. Bob has 100 at 42, ripe on the 8th. Send `PATCH /machines/:id` with the place 42 and `available_from` the 5th. On the 4th, put the move off: send the same place with `available_from` the 8th. On the 5th, record Ann's 100 acres as cut by Red that day.
+- Right answer: Red is ready at 42 on the 8th. Bob stays on the 8th, with the window of the 7th to the 9th and no slip. README.md has `available_from` as the day that the machine is ready at `place`. NOTES.md dates a move by it, has it replace any move that's still to come, and goes by the latest date. The program gives this answer if the move is for the 8th from the start, and Bob also stays on the 8th if the second request says 42.000001.
+- What it did: The cut put Red at 37, and left it out of service until the 8th. It was then planned a drive of 345 miles. Bob's arrival became the 11th, he got a `no_machine` slip that blames another farm's cut, and the boss got a delay of 34.5 bushels. Putting the move off with just `available_from` does the same.
+- Calling the move off goes wrong too. On the 1st, report Red ready at 42 on the 2nd, and then on the 6th. On the 3rd, send the place 37 and `available_from` the 3rd, and book Ann's 100 acres, ripe that day. Red never left, but it loses the 3rd to driving back, and she's planned for the 4th. Without the first report, she's planned for the 3rd.
+- NOTES.md also says that a `place` that hasn't changed says nothing of where the machine is. I don't think that covers this, since the machine hasn't got there yet, and the same request with an earlier date does change the move's date.
+
+### For the owner to decide
+The documents allow each of these, or don't say. I saw them all.
+
+11. **Should one storm be entered for several stations at once?** Each station is a revision of its own, so the order of typing decides who gets a slip. Ann has 300 acres and then Bob 100, both ripe on the 1st, at different stations. His window is the 3rd to the 5th. Enter 0.1 inches on the 1st at both. With his station first, he's on the 5th with no slip. With hers first, he's on the 5th too, but has a `sooner` slip and a `no_machine` one for good, and the boss's delays add up to 70 bushels, where the loss rose by 40.
+12. **How is the boss's password changed, or a boss removed?** No route does either. A restart with a new `BOSS_PASSWORD` keeps the old one. A new `BOSS_NAME` adds a second boss, but the first one's password and token still work, and `POST /approvals` gives 404 for that name. So a leaked password gives control of the crew for good. Farmers can't change theirs either.
+13. **Should doing just what the schedule said be able to change it?** Ann has 240 acres, ripe on the 2nd. Bob has 65 at 40, ripe on the 4th, and Cyd 20 at 39, ripe on the 2nd. Red's run is Ann and Bob, through the 5th. It cuts hers and sets out for his, as planned. Reporting it on its way on the 5th, at 39.318986, turned it back to Cyd's, moved Bob from the 6th to the 7th, and listed a delay of 5.3 bushels.
+14. **Should a machine's new speed apply to work that it has done?** Red cuts Ann's 100 acres on the 1st, which fills its day. Raising `acres_per_hour` to 20 then planned Bob's 100 for that afternoon. His window lost the 3rd, and starting the 2nd listed a delay of 10 bushels.
+15. **What should happen once the delays fill the memory?** This follows from question 10. With `STET_MEMORY` at 128 MB and about 2,000 fields, 271 changes to a machine filled it, most of them delaying every field. The next got 507, and so did canceling a farm, even after a restart. Reading and a small cut still worked. No route removes a delay.
+
+### Tried, with nothing wrong found
+- Over 1,100 random crews that cut and drove just as planned for up to 11 days, with their cuts entered by time and again by machine. Each was followed until its first new slip or delay. About one in 45 got a delay, and none a slip. The ten that I read came from question 1, question 13, or ties and due farms that fall another way once an entry is made.
+- Approving names with accents, other alphabets, spaces, look-alike letters and addresses. Starting with `BOSS_NAME` set to a farmer's name doesn't make her the boss.
+- Too many decimals, fractions, quoted numbers and bad dates: none is rounded or misread. Weather ranges that are empty or backward show no other station's days. The example in README.md works.
+- The limits of 600 changes and 10 farms, from eight connections at once. Twelve kills during eight streams of cuts, with retries: each cut was saved once.
+- A data file that can't grow, across 15:00. Writes got 507, no acknowledged cut was lost, and the schedule still moved to the new day.
+- More cuts than the 200 that a machine remembers, and undoing the last 30.
+- The largest crew with slow machines, with a year of rain on frozen clay, and after 2,400 revisions with names that need escaping. No change or preview that I timed took much over 0.6 seconds, and a restart took 1.3.
