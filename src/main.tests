@@ -1366,6 +1366,67 @@ test "corrections count toward a farmer's 600 changes, and the boss has no limit
   })
 }
 
+// Sends a machine's latitude, the day from which it's available, or both.
+fn report(boss: TestClient, machine: Str, latitude: Str? = none, from: time.Day? = none) {
+  var parts = List<Text>()
+  if latitude is some(degrees) { parts.push(place_at(degrees)) }
+  if from is some(number) { parts.push("\"available_from\":\"{march(number)}\"") }
+  expect boss.patch("/machines/{machine}", "\{{parts.join(",")}}").status() == 200
+}
+
+fn begin(boss: TestClient, number: time.Day) {
+  wait_until(number, 7)
+  expect start_day(boss, "{march(number)}").status() == 200
+}
+
+// Returns the cut's path.
+fn record_cut(boss: TestClient, machine: Str, farm: Booked, acres: Int, date: time.Date) -> Text {
+  form = json.object().put("machine", machine).put("date", date).put("acres", acres)
+  "{farm.field}/cuts/{boss.post("{farm.field}/cuts", form.finish()).text_at("id")}"
+}
+
+test "a day that went on driving and cutting as planned is full, whatever the day before held" {
+  with_server(() => {
+    boss = log_in("chief")
+    red = add_combine(boss)
+    is_broken_down = each(true, false)
+    if is_broken_down { report(boss, red, from: 2) } else { begin(boss, 2) }
+    (ann, bob) = (book_crop("ann", 65, 1, "37.5"), book_crop("bob", 35, 1, "37.5"))
+    if is_broken_down { begin(boss, 2) }
+    expect stops(boss) == ["ann 2+210", "bob 3+0"]
+
+    _ = record_cut(boss, red, ann, 65, march(2))
+    expect stops(boss) == ["bob 3+0"] and bob.dates() == "3 in 2 to 4"
+    begin(boss, 3)
+    expect boss.get("/delays").int_at("delays.size") == 0
+  })
+}
+
+test "a drive that was entered on its own day leaves the next day free" {
+  with_server(() => {
+    boss = log_in("chief")
+    red = add_combine(boss)
+    report(boss, red, "37.5")
+    begin(boss, 2)
+    (ann, _) = (book_crop("ann", 65, 1, "37.5"), book_crop("bob", 35, 1, "37.5"))
+    expect stops(boss) == ["ann 2+0", "bob 2+390"]
+    _ = record_cut(boss, red, ann, 65, march(2))
+    expect stops(boss) == ["bob 2+390"]
+  })
+}
+
+test "a move that's reported today takes today's hours" {
+  with_server(() => {
+    boss = log_in("chief")
+    red = add_combine(boss)
+    report(boss, red, from: 2)
+    ann = book_crop("ann", 100, 1, "38.4")
+    begin(boss, 2)
+    report(boss, red, "38.4")
+    expect stops(boss) == ["ann 3+0"] and ann.dates() == "3 in 2 to 4"
+  })
+}
+
 // The release before runs saved this in a scene, at 16:30 UTC on March 1. It has Red, and Ann's
 // farm, whose 100 acres are ripe on the 3rd.
 const data_before_runs = embed "data_before_runs/"

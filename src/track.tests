@@ -52,6 +52,12 @@ test "a drive takes today's hours only as far as yesterday had none left for it"
   expect track.minutes_into(11) == 414 + 60
 }
 
+test "a drive counts against today, however many entries follow it" {
+  var track = Track { origin: at(37), since: 10 }
+  for number in 0..250 { track.cut_at(38, 10, "{number}", 0.1) }
+  expect track.free_at(100, 20) - 10 * 600 == 207 + 250
+}
+
 test "a move that's too long for its day takes no more than that day" {
   var track = Track { origin: at(37), since: 10 }
   track.report(at(47), 10, today: 10)
