@@ -176,9 +176,9 @@ fn Machine.timeline(self, scale: F64) -> List<(Stay, Int)> {
   stays = @stays.sorted_by(stay => stay.day)
   var spot = stays[0].spot, clock = 0, ends = List<(Stay, Int)>()
   for stay in stays {
-    if not stay.by_morning { clock += @minutes_between(spot, stay.spot, scale) }
+    driving = if stay.by_morning { 0 } else { @minutes_between(spot, stay.spot, scale) }
     cutting = ((stay.cut?.acres else 0) * 60).ceil_div(@acres_per_hour)
-    clock = min(max(clock, stay.day * 600) + cutting, stay.day * 600 + 600)
+    clock = min(max(clock, stay.day * 600) + driving + cutting, stay.day * 600 + 600)
     spot = stay.spot
     ends.push((stay, clock))
   }

@@ -31,11 +31,22 @@ pub fn Track.free_at(self, rate: AcresPerHour, speed: Mph) -> Int {
     itinerary.is_done_by(self, @sightings.size, rate, speed, time) == (result <= time)
   }
 
+  // No hour is given out twice: whatever is entered for a day comes out of that day's ten hours.
+  claim every day: Int {
+    worked = itinerary.minutes_on(day, self, @sightings.size, rate, speed)
+    if itinerary.is_in_order(self) and worked > 0 { day * 600 + min(worked, 600) <= result }
+  }
+
   var place = @origin, clock = @since * minutes_per_day
   for done, sighting in @sightings {
     invariant place == if done == 0 { @origin } else { @sightings[done - 1].place }
     invariant every time: Int {
       itinerary.is_done_by(self, done, rate, speed, time) == (clock <= time)
+    }
+
+    invariant every day: Int {
+      worked = itinerary.minutes_on(day, self, done, rate, speed)
+      if itinerary.is_in_order(self) and worked > 0 { day * 600 + min(worked, 600) <= clock }
     }
 
     morning = sighting.day * minutes_per_day
