@@ -19,6 +19,7 @@
 13. Correcting my farm's name, station or place never loses a field, a cut or a slip, and never changes whose farm it is or which runs it's on.
 14. A refused correction changes nothing.
 15. While my farm has a recorded cut, nobody can change its place.
+16. The driving and cutting that are entered for today always come out of today's ten hours.
 
 ## Other rules
 - There's one crew, and "today" in every rule is its day. If the server's clock is set back, that day lasts until the clock has caught up.
@@ -32,7 +33,7 @@
 - Cuts and moves have no time of day. So a cut that's entered or corrected after that day's move takes the machine back to that farm, and work can be planned for today after the working day is over.
 - A move is dated today, or by `available_from` if that's later, and replaces any move that's still to come. A breakdown, or a `place` that hasn't changed, says nothing of where the machine is.
 - A place that was saved with a longitude of 0 or more stays, and such a farm is still scheduled there until it's corrected or canceled. A change to a farm or a machine that leaves its place alone still works, but a new latitude there is a new place, and is refused.
-- Today's schedule has ten hours less those of today's recorded cuts and the driving that they and today's moves imply, whatever the time is. A machine is taken to have set out as early as it could, and no trip or cut runs on past the day that it's entered for. A move that's reported for a later day leaves all of that day free.
+- Today's schedule has ten hours less those of today's recorded cuts and the driving that they and today's moves imply, whatever the time is. A drive counts against the day of the cut or move that it leads to, from that morning or after that day's earlier entries. No trip or cut runs on past the day that it's entered for. A move that's reported for a later day leaves all of that day free.
 - A machine doesn't start on a field in the last half hour.
 - A machine waits near a crop only if the boss gives it a run. Otherwise it takes the earliest day's work, however far off.
 - A run's order counts for visits up to and including `through`. Before then, the machine may still set out for a farm on the run that it will start later.

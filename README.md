@@ -73,7 +73,7 @@ The day changes at 15:00 UTC, unless the boss starts it sooner, and "today" alwa
 2. Enter its moves.
 3. Start the next day with `PUT /today`, from 06:00 UTC.
 
-Once the day has changed, work that wasn't entered is taken as not done. A cut for an earlier day is still accepted, but any slip and delay that the change caused stay on record, and the cut may add a `sooner` slip.
+Once the day has changed, work that wasn't entered is taken as not done. So a drive that wasn't entered on its own day costs today's hours, as part of the cut or move that it leads to. A cut for an earlier day is still accepted, but any slip and delay that the change caused stay on record, and the cut may add a `sooner` slip.
 
 ## How it predicts
 - **Ripeness.** A day's warmth is the mean of its low and high, each held between 32 and 86 °F, less 32. A crop is ripe on the morning after its warmth since sowing reaches 4,200 degree days for winter wheat, 3,300 for spring wheat, or the field's own `degree_days`. Winter wheat that's sown from July through December counts at most 1,200 of those before January 1, with or without its own `degree_days`. A day with no reading is dry, and has its month's normal temperature.
@@ -92,10 +92,11 @@ The numbers are those of the rules in NOTES.md. The proofs trust sign-in and the
 - **Acres (2).** A field's acres cut and remaining add up to its size, and its planned and unscheduled acres add up to those remaining, both as stored and in the farmer's record.
 - **Arrival and window (4).** The arrival is the farm's earliest cut, or else its earliest visit. The window holds it, and reaches no further than is described above. The farmer's record shows the saved ones.
 - **Driving (5).** No machine has two visits at once. It has time to drive from its last known place to its first visit, and from each to the next, and to cut the acres by nightfall. A planned trip starts only once the machine is in service, and has had time for today's recorded cuts.
+- **Today's hours (16).** A planned trip also starts only after each cut and move that the machine remembers, with the drive to it counted on that entry's own day, up to nightfall.
 - **Runs (9).** A machine isn't planned to set out for a farm that's off its run until the run has ended: on the morning after `through`, or when the planned visits have cut the last acre on the run's farms.
 - **Loss.** Each field's last day and loss are those of its cuts and visits, at the rate above, with unscheduled acres wholly lost. It never loses more than its crop.
 
-Rule 5 is proved only of planned trips. Cuts and moves that the boss enters are believed, however far apart they are, and the driving is taken to have been done in any earlier hours with nothing entered, even during a breakdown. So today can be given more work than it has hours for. That's bug 1 in REVIEWS.md. Finding a machine's last known place is only tested, and bug 2 is a case where it's wrong.
+Rule 5 is proved only of planned trips. Cuts and moves that the boss enters are believed, however far apart they are. That a machine remembers all of today's, in order, is only tested. Finding a machine's last known place is only tested, and bug 2 in REVIEWS.md is a case where it's wrong.
 
 It's also only tested that the distances are right, that the scheduler books all that it can and in the order described above, and that a run holds its machine until today's recorded cuts have ended, and no longer than it has to.
 

@@ -145,7 +145,7 @@ data CutForm is Json { machine: Text, date: time.Date, acres: SomeAcres }
 // A cut is a fact, so it's accepted even where the crop was predicted green or wet.
 fn add_cut(boss: Staff<Text>, request: Request, id: Str, field_id: Str, form: CutForm) -> Response {
   database.write(request, boss, (state, tx) => {
-    viewer = access.writer_for(tx)
+    (viewer, today) = (access.writer_for(tx), state.today(tx.now))
     cut = Cut {
       id: tx.new_id(),
       machine: form.machine,
@@ -153,10 +153,11 @@ fn add_cut(boss: Staff<Text>, request: Request, id: Str, field_id: Str, form: Cu
       acres: form.acres,
     }
 
-    error.check(cut.day <= state.today(tx.now), "a cut can't be in the future")
+    error.check(cut.day <= today, "a cut can't be in the future")
     place = viewer.farm(state, id).place
     revision.apply(edit state, tx.now, :cut(id), draft => {
-      is_known = draft.machines.update(cut.machine, machine => machine.track.add_cut(cut, place))
+      is_known =
+        draft.machines.update(cut.machine, machine => machine.track.add_cut(cut, place, today))
       error.check(is_known, "there's no such machine")
       change_field(edit draft, viewer, id, field_id, entry => {
         if entry.cuts.size >= max_cuts_per_field {

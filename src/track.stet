@@ -16,7 +16,8 @@ pub data Sighting { day: Day, place: Place, event: Event }
 // their days, and within a day, in the order that they were entered.
 pub data Track { origin: Place, since: Day, sightings: List<Sighting> = [] }
 
-// An older one would only matter if all of these were undone.
+// An older one would only matter if all of these were undone. Today's are kept however many there
+// are, since each takes some of its hours.
 const most_sightings = 200
 
 pub fn Track.place(self) -> Place { @sightings.last()?.place else @origin }
@@ -25,7 +26,7 @@ pub fn Track.place(self) -> Place { @sightings.last()?.place else @origin }
 pub fn Track.last_day(self) -> Day { @sightings.last()?.day else @since }
 
 // The earliest working minute at which the machine can have finished all of this. The time of day
-// isn't entered, so it's taken to have set out as soon as it could.
+// isn't entered, so each day's driving and cutting are taken to have begun that morning.
 pub fn Track.free_at(self, rate: AcresPerHour, speed: Mph) -> Int {
   claim every time: Int {
     itinerary.is_done_by(self, @sightings.size, rate, speed, time) == (result <= time)
@@ -50,6 +51,7 @@ pub fn Track.free_at(self, rate: AcresPerHour, speed: Mph) -> Int {
     }
 
     morning = sighting.day * minutes_per_day
+    clock = max(clock, morning)
     if sighting.event is not :ready {
       clock += schedule.driving_minutes(
         roads.miles_between(place.point(), sighting.place.point()),
@@ -57,7 +59,6 @@ pub fn Track.free_at(self, rate: AcresPerHour, speed: Mph) -> Int {
       )
     }
 
-    clock = max(clock, morning)
     if sighting.event is :cut(_, acres) { clock += schedule.cutting_minutes(acres, rate) }
 
     // Overtime doesn't delay the next day's start.
@@ -75,17 +76,18 @@ pub fn Track.done_with(self, cut_ids: Set<Text>, rate: AcresPerHour, speed: Mph)
   Track { ..self, sightings: @sightings[..last + 1] }.free_at(rate, speed)
 }
 
-fn Track.add(edit self, take sighting: Sighting) {
+fn Track.add(edit self, take sighting: Sighting, today: Day) {
   if sighting.day < @since { return }
   @sightings.insert(@sightings.partition_point(other => other.day <= sighting.day), sighting)
-  if @sightings.size > most_sightings {
-    oldest = @sightings.remove(0)
-    (@origin, @since) = (oldest.place, oldest.day)
+  spare = min(@sightings.size - most_sightings, @sightings.partition_point(it => it.day < today))
+  if spare > 0 {
+    (@origin, @since) = (@sightings[spare - 1].place, @sightings[spare - 1].day)
+    @sightings.remove_range(0, spare)
   }
 }
 
-pub fn Track.add_cut(edit self, cut: Cut, place: Place) {
-  @add(Sighting { day: cut.day, place, event: :cut(cut.id, cut.acres) })
+pub fn Track.add_cut(edit self, cut: Cut, place: Place, today: Day) {
+  @add(Sighting { day: cut.day, place, event: :cut(cut.id, cut.acres) }, today)
 }
 
 pub fn Track.remove_cut(edit self, id: Str) {
@@ -103,5 +105,5 @@ pub fn Track.report(edit self, place: Place, day: Day, today: Day) {
   }
 
   @sightings.retain(sighting => sighting.day <= today)
-  @add(Sighting { day, place, event: if day > today { :ready } else { :arrived } })
+  @add(Sighting { day, place, event: if day > today { :ready } else { :arrived } }, today)
 }

@@ -3,7 +3,7 @@ import ./roads { Latitude }
 fn at(latitude: Latitude) -> Place { Place { latitude, longitude: -98 } }
 
 fn Track.cut_at(edit self, latitude: Latitude, day: Day, id: Str, acres: SomeAcres = 10) {
-  @add_cut(Cut { id, machine: "red", day, acres }, at(latitude))
+  @add_cut(Cut { id, machine: "red", day, acres }, at(latitude), today: day)
 }
 
 test "a cut that's entered late only counts once the later ones are undone" {
@@ -42,12 +42,12 @@ test "a long track keeps only its latest sightings" {
 // It cuts an acre in 6 minutes, and drives a degree north in 414.
 fn Track.minutes_into(self, day: Day) -> Int { @free_at(10, 10) - day * 600 }
 
-test "a drive takes today's hours only as far as yesterday had none left for it" {
+test "a drive takes the hours of its own day, however many the day before had left" {
   var track = Track { origin: at(37), since: 10 }
   track.cut_at(38, 11, "today")
-  expect track.minutes_into(11) == 60
+  expect track.minutes_into(11) == 414 + 60
   track.cut_at(37, 10, "yesterday morning", 50)
-  expect track.minutes_into(11) == 114 + 60
+  expect track.minutes_into(11) == 414 + 60
   track.cut_at(37, 10, "until late at night", 150)
   expect track.minutes_into(11) == 414 + 60
 }
