@@ -1427,6 +1427,64 @@ test "a move that's reported today takes today's hours" {
   })
 }
 
+fn try_login(name: Str, password: Str) -> Reply {
+  anonymous().post("/login", json.object().put("name", name).put("password", password).finish())
+}
+
+// Restarts the server with this BOSS_NAME, and the password that `log_in` gives for it.
+fn start_as(name: Str) { start(["BOSS_NAME={name}", "BOSS_PASSWORD={name} password"]) }
+
+fn is_shut_out(name: Str, client: TestClient) -> Bool {
+  login = try_login(name, "{name} password")
+  client.get("/today").status() == 401
+    and login.status() == 403
+    and login.text_at("error") == "shut_out"
+}
+
+test "a start with a new boss shuts out the old one for good, and keeps their farm" {
+  with_server(() => {
+    season = open_season()
+    farm = book_farm(season.boss, season.station)
+    _ = add_field(season.boss, farm)
+    (record, successor) = (season.boss.get(farm).body, each("foreman", "foreman@example.com"))
+    for name in [successor, "chief", "ann", ""] {
+      start_as(name)
+      expect is_shut_out("chief", season.boss)
+      expect log_in(successor).get(farm).body == record
+      expect season.record().status() == 200 and season.ann.get("/machines").status() == 403
+    }
+  })
+}
+
+fn change_password(client: TestClient, old_password: Str, password: Str) -> Reply {
+  form = json.object().put("old_password", old_password).put("password", password)
+  client.post("/password", form.finish())
+}
+
+test "a new password ends the old one and its tokens, and BOSS_PASSWORD doesn't bring it back" {
+  with_server(() => {
+    _ = join("ann")
+    name = each("ann", "chief")
+    (first, second, leaked) = (log_in(name), log_in(name), "{name} password")
+    expect change_password(first, "a wrong guess", "a fresh secret").status() == 403
+    expect change_password(first, leaked, "short").status() == 400
+    expect first.post("/password", `{"password":"a fresh secret"}`).status() == 400
+    expect change_password(anonymous(), leaked, "a fresh secret").status() == 401
+    expect [first, second].all(client => client.get("/today").status() == 200)
+
+    changed = change_password(first, leaked, "a fresh secret")
+    expect changed.status() == 200
+    fresh = as_user(name).with_login(changed)
+    for _ in 0..2 {
+      expect [first, second, fresh].map(client => client.get("/today").status()) == [401, 401, 200]
+      expect fresh.get("/machines").status() == if name == "chief" { 200 } else { 403 }
+      expect try_login(name, leaked).status() == 401
+      expect try_login(name, "a fresh secret").status() == 200
+      start([])
+    }
+  })
+}
+
 // The release before runs saved this in a scene, at 16:30 UTC on March 1. It has Red, and Ann's
 // farm, whose 100 acres are ripe on the 3rd.
 const data_before_runs = embed "data_before_runs/"
@@ -1450,6 +1508,32 @@ test "in older data, a machine has no run, and keeps one through a breakdown and
     removed = boss.put("{machine}/run", `{"farms": []}`)
     expect removed.status() == 200 and removed.json_at("run") == "null"
     expect first_run(boss) == "null"
+  })
+}
+
+// The release before a boss could be shut out saved this in a scene, at 16:30 UTC on March 1. It
+// has the bosses chief, who has a farm, and foreman. Red was added at 42 that day, available from
+// the 5th, and stayed there when it cut 50 of Ann's 200 ripe acres at 37.
+const data_with_two_bosses = embed "data_with_two_bosses/"
+
+fn with_two_bosses(scene: fn()) {
+  scenarios.run(main, autostart: false, () => {
+    for (name, bytes) in data_with_two_bosses { scenarios.write_file("data/{name}", bytes) }
+    wait(8h, jumps: 1)
+    start([])
+    scene()
+  })
+}
+
+test "in older data with two bosses, a start that names one shuts out the other" {
+  with_two_bosses(() => {
+    (chief, foreman) = (log_in("chief"), log_in("foreman"))
+    start_as("ann")
+    farms = chief.get("/farms")
+    expect farms.int_at("farms.size") == 2
+
+    start_as("foreman")
+    expect is_shut_out("chief", chief) and foreman.get("/farms").body == farms.body
   })
 }
 
