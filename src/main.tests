@@ -8,6 +8,7 @@ import server/request_search
 import server/scenarios { Reply, TestClient, anonymous, as_user, day, kill, start, wait }
 import server/two_worlds
 import ./audit
+import ./credentials
 import ./ledger { Step }
 import ./promise
 
@@ -1482,6 +1483,18 @@ test "a new password ends the old one and its tokens, and BOSS_PASSWORD doesn't 
       expect try_login(name, "a fresh secret").status() == 200
       start([])
     }
+  })
+}
+
+type AccountSteps = List<credentials.Step> where it.size <= 8
+
+test "only a current password or token works, and none of a boss who's shut out" (
+  steps: AccountSteps,
+) {
+  set_time_limit(2m)
+  with_server(() => {
+    _ = join("ann")
+    credentials.play(steps)
   })
 }
 
