@@ -20,6 +20,7 @@
 14. A refused correction changes nothing.
 15. While my farm has a recorded cut, nobody can change its place.
 16. The driving and cutting that are entered for today always come out of today's ten hours.
+17. A replaced password, its tokens and a shut-out boss can never read or change anything.
 
 ## Other rules
 - There's one crew, and "today" in every rule is its day. If the server's clock is set back, that day lasts until the clock has caught up.
@@ -56,6 +57,9 @@
 - Among approved farmers, an earlier booking has no priority over a riper field until the day that it's due, so a new booking can still push another farm out of its window.
 - `not_approved` comes before any other refusal of a booking, and also answers the retry of one that was saved before approval was withdrawn.
 - The boss approves a name in any case of letters. Nothing checks who's behind it, even if it looks like an email address. The boss's own name is no farmer's.
+- `BOSS_NAME` may be in any case of letters. A shut-out boss's name stays taken, and their login gets 403 `shut_out`. Whatever they entered stays, including their approvals.
+- A read that's under way when its token ends may still finish, if it arrived whole within a few seconds. A write can't.
+- After five wrong old passwords, `POST /password` slows down as a login does, and may get 429. The new password may be the same as the old one, which still ends the earlier tokens.
 - In data from before there were approvals, the accounts that own a farm start approved.
 - A farm that the boss books belongs to the boss, and no farmer sees it.
 - No day more than two years ahead counts as fit to cut, so a slip's reason can blame the weather for a window that reaches past then.

@@ -7,7 +7,7 @@ An HTTP service that books a traveling combine crew against ripening dates that 
     stet build
     BOSS_NAME=chief BOSS_PASSWORD='a long password' tmp/main
 
-Those two settings create the boss's account at the first start. `HOST` and `PORT` default to 127.0.0.1:8080, and `DATA`, the folder for its data, to `data`.
+Those two settings create the boss's account at the first start. Changing `BOSS_PASSWORD` alone does nothing after that. `HOST` and `PORT` default to 127.0.0.1:8080, and `DATA`, the folder for its data, to `data`.
 
 In another shell:
 
@@ -35,12 +35,18 @@ curl -s $url/farms/$farm -H "$ann"
 curl -s $url/delays -H "$boss"
 ```
 
+### If a password leaks
+Change it with `POST /password`, which ends all of that account's earlier tokens.
+
+If the boss can't, as when someone else has changed it first, restart with a `BOSS_NAME` that no account has ever had, and a new `BOSS_PASSWORD`. At each start, if `BOSS_NAME` names a boss who isn't shut out, including one just added, every other boss is shut out for good. Their farms stay. Any other start changes no account, so check that the new boss can log in and get `GET /machines`. If not, a farmer may have that name, or the password was refused, and the old boss is still in charge. Then look over the farms, machines and approvals for what the intruder changed.
+
 ## The API
 Bodies are JSON, in degrees Fahrenheit, inches, acres, miles and bushels. A failure is `{"error": code, "message": text}`. Send an `Idempotency-Key` header with a write to make it safe to retry.
 
 | Route | Who | What |
 |-|-|-|
 | `POST /join`, `POST /login` | anyone | Takes `name` and `password`, and returns a bearer `token`. Whoever joins is a farmer, and starts unapproved. `POST /logout` ends the session. |
+| `POST /password` | signed in | Takes `old_password` and `password`, and returns a new `token`. The account's earlier tokens then get 401. A wrong old password gets 403, and a new one that joining would refuse gets 400. |
 | `POST /approvals` | boss | Takes a farmer's `name`, and `approved`, which is true or false. An unapproved farmer can read, but gets 403 `not_approved` for any booking, change or cancellation. Their farms stay on the schedule. |
 | `GET /today` | signed in | The crew's `date`. |
 | `PUT /today` | boss | Starts the next day, given as `date`, from 06:00 UTC on that date. The current day changes nothing, and any other gets 409. |
@@ -129,6 +135,8 @@ Only tested: that the daily revision comes at 15:00 and after an outage, and the
 A revision still carries some things from one farm to another, as when your dates show that the machines are busy. NOTES.md lists those. Nothing is proved about what other replies, or their timing, give away.
 
 Only tested: that the boss's approval reaches the account that it names, and that the upgrade approves every owner. That only the boss can read the machines and the delays. That no reply reveals a booking that moves nobody, the names and yield of one that does, or which farms are on a run (12).
+
+**Passwords and bosses (17).** The compiler checks that no code lets a shut-out account back in, or changes an account's role. That a start shuts out the right bosses, and that old passwords and tokens stop working, are only tested, against a model of drawn restarts, logins and changes of password.
 
 **Previews (10).** The compiler checks that a preview saves nothing. That its reply matches what setting the run then does is only tested.
 

@@ -1,7 +1,9 @@
-// Signing up, logging in and approval. Everyone who signs up is a farmer, and main.stet adds the
-// boss.
+// Signing up, logging in, passwords and approval. Everyone who signs up is a farmer, and the boss
+// comes from the settings.
 import error
 import json { Json }
+import settings
+import server/account
 import server/http { Anyone, NoLimit, Request, Response, SignedIn, Staff }
 import server/members
 import server/rules
@@ -16,6 +18,7 @@ pub fn add_routes(edit router: http.Router<Text>) {
   router.with(members.slow, group => {
     group.write("POST /join", join)
     group.write("POST /login", log_in)
+    group.write("POST /password", change_password)
   })
 }
 
@@ -31,6 +34,35 @@ fn log_in(_: Anyone<NoLimit>, request: Request) -> Response {
 fn log_out(caller: SignedIn<Text>, request: Request) -> Response {
   members.log_out(request, caller, database)
 }
+
+// This ends all of the account's sessions, and adds a new one's token to the reply.
+fn change_password(caller: SignedIn<Text>, request: Request) -> Response {
+  old_password = account.password_in(request, "old_password")
+  password = account.password_in(request)
+  members.new_password(request, caller, old_password, password, database, (_, member) => {
+    member.to_response()
+  })
+}
+
+// Adds the boss whom BOSS_NAME names, if that name is new, and shuts out every other. Nothing
+// changes if it names a farmer, or a boss who has been shut out.
+pub fn appoint_boss() {
+  members.add_admin_from_env("BOSS_NAME", "BOSS_PASSWORD", database, role: boss_role)
+  name = settings.text("BOSS_NAME") else return
+  database.change(rules.no_caller(), (_, tx) => {
+    boss = tx.members.any_by_name(name) else return
+    if not is_boss(boss) { return }
+
+    tx.allow_when_full()
+    for other in tx.members.list().items {
+      if is_boss(other) and other.id != boss.id {
+        members.disable(edit tx, other.id, members.allowed_by_app(), database)
+      }
+    }
+  })
+}
+
+fn is_boss(member: members.Member) -> Bool { member.role >= boss_role and not member.disabled }
 
 data ApprovalForm is Json { name: Text, approved: Bool }
 

@@ -32,6 +32,10 @@ claim never uses private_rows.read_as except [
   state.State.rules,
 ]
 
+// A boss who's shut out stays so, and no other account becomes a boss.
+claim never uses members.enable
+claim never uses members.set_role
+
 fn add_routes(edit router: http.Router<Text>) {
   accounts.add_routes(edit router)
 
@@ -69,7 +73,7 @@ fn main() {
   // Check the settings first, since opening the data may upgrade it, and that can't be undone.
   http_config.validate(host)
   with saved_state.Store = database.open() {
-    members.add_admin_from_env("BOSS_NAME", "BOSS_PASSWORD", database, role: boss_role)
+    accounts.appoint_boss()
     accounts.approve_earlier_farmers()
     revision.begin_first_day()
     cores.each(config.core_count(port), _ => {

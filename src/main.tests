@@ -1498,6 +1498,78 @@ test "only a current password or token works, and none of a boss who's shut out"
   })
 }
 
+test "of two changes of password at once, one wins, and no login with the old one outlasts it" {
+  with_server(() => {
+    clients: List<TestClient> = [join("ann"), log_in("ann")]
+    (login, changes) = simulate(
+      only: [],
+      () => tasks.all(
+        () => try_login("ann", "ann password"),
+        () => tasks.map_index(
+          2,
+          at => change_password(clients[at], "ann password", "new secret {at}"),
+        ),
+      ),
+    )
+
+    expect changes.count(reply => reply.status() == 200) == 1
+    for at, reply in changes {
+      expect (try_login("ann", "new secret {at}").status() == 200) == (reply.status() == 200)
+    }
+
+    if login.status() == 200 {
+      expect as_user("ann").with_login(login).get("/today").status() == 401
+    }
+  })
+}
+
+// The server signs a request in again if it takes more than a few seconds to arrive, and refuses it
+// with 503. A write is also checked as it's saved.
+test "a write or a slow read that's under way when its password is replaced is refused" {
+  with_server(() => {
+    boss = log_in("chief")
+    (red, _, ann) = season_with_a_long_trip(boss)
+    (method, path, takes, refusal) =
+      each(("PUT", "run", 2s, 401), ("PUT", "run", 8s, 503), ("POST", "run/preview", 8s, 503))
+    thief = log_in("chief").with_slow_body(takes)
+    (stolen, changed) = tasks.all(
+      () => thief.call(method, "/machines/{red}/{path}", run_form([ann])),
+      () => {
+        wait(1s)
+        change_password(boss, "chief password", "a fresh secret")
+      },
+    )
+
+    expect stolen.status() == refusal and first_run(as_user("chief").with_login(changed)) == "null"
+  })
+}
+
+test "a retry with a replaced password or token doesn't get its first reply" {
+  with_server(() => {
+    keyed = log_in("chief").with_header("idempotency-key", "station")
+    stranger = anonymous().with_header("idempotency-key", "login")
+    form = "name=chief&password=chief+password"
+    expect keyed.post("/stations", warm_station).status() == 201
+    expect stranger.post("/login", form, :form).status() == 200
+
+    changer = log_in("chief").with_header("idempotency-key", "password")
+    expect change_password(changer, "chief password", "a fresh secret").status() == 200
+    expect change_password(changer, "chief password", "a fresh secret").status() == 401
+    expect keyed.post("/stations", warm_station).status() == 401
+    expect stranger.post("/login", form, :form).status() == 401
+  })
+}
+
+test "a new password is refused just if joining would refuse it" {
+  with_server(() => {
+    password: Text = each("", "7 chars", "8  chars", "password", "12345678", "x y".repeat(1_366))
+    joined =
+      anonymous().post("/join", json.object().put("name", "bob").put("password", password).finish())
+    expect change_password(join("ann"), "ann password", password).status()
+      == if joined.status() == 400 { 400 } else { 200 }
+  })
+}
+
 // The release before runs saved this in a scene, at 16:30 UTC on March 1. It has Red, and Ann's
 // farm, whose 100 acres are ripe on the 3rd.
 const data_before_runs = embed "data_before_runs/"
@@ -1748,7 +1820,8 @@ fn with_crew(scene: fn()) {
 
 // One farmer, with a farm that has been partly cut and one that hasn't.
 fn set_up_customer(name: Str) -> Customer {
-  (farmer, spare, boss) = (sign_up(name), log_in(name), log_in("chief"))
+  changed = change_password(sign_up(name), "{name} password", "{name} password")
+  (farmer, spare, boss) = (as_user(name).with_login(changed), log_in(name), log_in("chief"))
   station = boss.get("/stations").text_at("stations.0.id")
   machine = boss.get("/machines").text_at("machines.0.id")
   farm = book_farm(farmer, station, "{name} home")
@@ -1799,9 +1872,11 @@ test "each route keeps farmers apart" {
   ])
 }
 
-// These refuse a farmer before they read any row, as the access test checks. Trying each of their
-// inputs in two worlds takes more steps than a test may.
-const cut_routes: List<Str> = [
+// The routes for cuts refuse a farmer before they read any row, as the access test checks, and the
+// other reads only the caller's account. Trying each of their inputs in two worlds takes more steps
+// than a test may.
+const untried_routes: List<Str> = [
+  "POST /password",
   "POST /farms/:id/fields/:field_id/cuts",
   "DELETE /farms/:id/fields/:field_id/cuts/:cut_id",
 ]
@@ -1818,7 +1893,7 @@ test "a booking that moves nobody can't be detected by another farmer" {
       outsiders: [season.ann, anonymous()],
       () => bo.post("/farms", form.replace("STATION", season.station)),
     )
-  }, except: cut_routes)
+  }, except: untried_routes)
 }
 
 test "a farmer who is pushed out can't tell by which farm, or learn its names or yield" {
@@ -1837,7 +1912,7 @@ test "a farmer who is pushed out can't tell by which farm, or learn its names or
     )
 
     expect season.record().text_at("slips.0.trigger") == "booking"
-  }, except: cut_routes)
+  }, except: untried_routes)
 }
 
 // Bo's farms have the same work and the same window, since Ann's dates may show when the machine is
@@ -1861,7 +1936,7 @@ test "a farmer who is pushed out by a run can't tell which farm is on it" {
     )
 
     expect season.record().text_at("slips.0.trigger") == "run"
-  }, except: cut_routes)
+  }, except: untried_routes)
 }
 
 // This sends thousands of generated requests, and fails if one breaks a rule in state.stet, causes
