@@ -1570,6 +1570,84 @@ test "a new password is refused just if joining would refuse it" {
   })
 }
 
+// One station's part of an entry of weather.
+fn weather_at(station: Str, days: [Text]) -> Text {
+  "\{\"station\":\"{station}\",\"days\":[{days.join(",")}]}"
+}
+
+fn enter_storm(client: TestClient, parts: [Text]) -> Reply {
+  client.post("/weather", "\{\"stations\":[{parts.join(",")}]}")
+}
+
+test "one storm at two stations is one revision, whichever is typed first" {
+  with_server(() => {
+    boss = log_in("chief")
+    (_, ann, bob) = (add_combine(boss), book_crop("ann", 300, 1), book_crop("bob", 100, 1))
+    expect bob.dates() == "4 in 3 to 5"
+
+    (first, second) = each((ann, bob), (bob, ann))
+    shower = weather_day("2027-03-01", rain: "0.1")
+    for _ in 0..2 {
+      parts = [first, second].map(farm => weather_at(farm.station, [shower]))
+      expect enter_storm(boss, parts).status() == 204
+      expect ann.record().text_at("arrival") == "2027-03-02" and bob.dates() == "5 in 4 to 5"
+      expect ann.slips().is_empty() and bob.slips().is_empty()
+
+      delays = boss.get("/delays")
+      expect delays.int_at("delays.size") == 1 and delays.text_at("delays.0.trigger") == "weather"
+      expect delays.json_at("delays.0.added_loss_bushels") == "40.0"
+      expect delays.text_at("delays.0.cause")
+        == "Weather was entered at 2 stations for 2027-03-01, with up to 0.10 inches of rain."
+    }
+  })
+}
+
+test "a storm's cause has all of its dates and its wettest station's rain, or names its only one" {
+  with_server(() => {
+    season = open_season(ripe_today)
+    rain_on = [(2, "1"), (1, "0.5"), (5, "1.25")].map(((number, inches)) => {
+      weather_day("2027-03-0{number}", rain: inches)
+    })
+
+    own = weather_at(season.station, rain_on[..2])
+    other = weather_at(add_station(season.boss), rain_on[2..])
+    (parts, words): (List<Text>, Str) = each(
+      ([own], "at Pratt for 2027-03-01 to 2027-03-02, with 1.50 inches"),
+      ([own, other], "at 2 stations for 2027-03-01 to 2027-03-05, with up to 1.50 inches"),
+      ([other, own], "at 2 stations for 2027-03-01 to 2027-03-05, with up to 1.50 inches"),
+    )
+
+    expect enter_storm(season.boss, parts).status() == 204
+    expect season.record()
+      .text_at("slips.0.cause")
+      .starts_with("Weather was entered {words} of rain.")
+  })
+}
+
+test "a storm with a bad part, or from a farmer, saves nothing" {
+  with_server(() => {
+    boss = log_in("chief")
+    (_, ann, bob) = (add_combine(boss), book_crop("ann", 300, 1), book_crop("bob", 100, 1))
+    (wet, before) = (weather_day("2027-03-02", rain: "1"), crew_view(boss))
+    good = weather_at(ann.station, [wet])
+    expect enter_storm(ann.farmer, [good]).status() == 403 and enter_storm(boss, []).status() == 400
+    for bad in [
+      weather_at(ann.station, [weather_day("2027-03-03")]),
+      weather_at("nowhere", [wet]),
+      weather_at(bob.station, [weather_day("2027-03-02", low: 90)]),
+      weather_at(bob.station, [weather_day("2027-03-02", rain: "-1")]),
+      weather_at(bob.station, [weather_day("2207-03-02")]),
+      weather_at(bob.station, [wet, wet]),
+      weather_at(bob.station, []),
+    ] {
+      expect enter_storm(boss, [good, bad]).status() == 400
+      expect enter_storm(boss, [bad, good]).status() == 400
+    }
+
+    expect scenarios.stored_rows("readings").is_empty() and crew_view(boss) == before
+  })
+}
+
 // The release before runs saved this in a scene, at 16:30 UTC on March 1. It has Red, and Ann's
 // farm, whose 100 acres are ripe on the 3rd.
 const data_before_runs = embed "data_before_runs/"
