@@ -460,7 +460,7 @@ pub fn play(take entered: Ledger, steps: [Step]) -> Set<Text> {
     if cause.trigger == "nothing" { expect after == before }
 
     // Rule 11, which goes for a correction too.
-    if step is :send(..) | :weather(..) | :correct_farm(..) {
+    if step is :send(..) | :weather(..) | :storm(..) | :correct_farm(..) {
       _ = entered.take_step(step)
       expect look(entered) == after
     }

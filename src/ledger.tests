@@ -26,6 +26,7 @@ pub type Step =
   | set_clock_back(Hours)
   | restart(down_for: Hours)
   | weather(station: Pick, Offset, Degrees, Degrees, rain: Amount)
+  | storm(first_station: Pick, falls: [(Offset, Amount); 2])
   | normals(station: Pick, Speed)
   | sow(farm: Pick, Offset, Soil, acres: Amount, bushels: Amount)
   | correct(farm: Pick, field: Pick, Offset, Soil, added_acres: Pick)
@@ -124,6 +125,13 @@ fn Station.form(self) -> Text {
   json.object().put("name", @name).put("normals", @normals).finish()
 }
 
+// Notes the reading, and returns the JSON member that enters it.
+fn Station.enter(edit self, number: Int, reading: Reading) -> Text {
+  @readings[number] = reading
+  inches = "{reading.hundredths / 100}.{(reading.hundredths % 100).zero_pad(2)}"
+  "\"days\":[\{\"date\":\"{date(number)}\",\"low\":{reading.low},\"high\":{reading.high},\"rain\":{inches}}]"
+}
+
 fn Field.form(self) -> Text {
   json.object()
     .put("name", "North")
@@ -219,11 +227,20 @@ pub fn Ledger.take_step(edit self, step: Step) -> Cause? {
     :weather(pick, offset, a, b, rain) => {
       edit station = @stations[pick % 2]
       reading = Reading { low: min(a, b), high: max(a, b), hundredths: rain - 1 }
-      inches = "{reading.hundredths / 100}.{(reading.hundredths % 100).zero_pad(2)}"
-      entry = "\{\"date\":\"{date(@today + offset)}\",\"low\":{reading.low},\"high\":{reading.high},\"rain\":{inches}}"
-      expect @boss.post("/stations/{station.id}/weather", "\{\"days\":[{entry}]}").status() == 204
-      station.readings[@today + offset] = reading
+      days = station.enter(@today + offset, reading)
+      expect @boss.post("/stations/{station.id}/weather", "\{{days}}").status() == 204
       Cause { trigger: "weather", subject: station.name }
+    }
+    :storm(first, falls) => {
+      var parts = List<Text>()
+      for at, (offset, rain) in falls {
+        edit station = @stations[(first + at) % 2]
+        days = station.enter(@today + offset, Reading { low: 70, high: 86, hundredths: rain - 1 })
+        parts.push("\{\"station\":\"{station.id}\",{days}}")
+      }
+
+      expect @boss.post("/weather", "\{\"stations\":[{parts.join(",")}]}").status() == 204
+      Cause { trigger: "weather", subject: "2 stations" }
     }
     :normals(pick, warmth) => {
       edit station = @stations[pick % 2]

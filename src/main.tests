@@ -1648,6 +1648,61 @@ test "a storm with a bad part, or from a farmer, saves nothing" {
   })
 }
 
+type Hundreds = Int where 1 <= it <= 3
+type EarlyMarch = Int where 1 <= it <= 5
+type Hundredths = Int where 0 <= it <= 60
+
+// A farm, and the rain at its station.
+data Shower { acres: Hundreds, ripe_on: EarlyMarch, falls_on: EarlyMarch, rain: Hundredths }
+
+// Returns each farm's dates and slips and the boss's delays, after a storm that's typed in `order`.
+fn outcome_of(showers: [Shower], order: [Size]) -> List<Text> {
+  var seen = List<Text>()
+  with_server(() => {
+    boss = log_in("chief")
+    _ = add_combine(boss)
+    farms = List.filled_by(showers.size, at => {
+      book_crop("farmer{at}", showers[at].acres * 100, showers[at].ripe_on)
+    })
+
+    parts = order.map(at => {
+      Shower { falls_on, rain, .. } = showers[at]
+      weather_at(farms[at].station, [
+        weather_day("{march(falls_on)}", rain: "0.{rain.zero_pad(2)}"),
+      ])
+    })
+
+    expect enter_storm(boss, parts).status() == 204
+    seen = farms.map(farm => "{farm.dates()} {farm.slips()} {stops(boss)}")
+    delays = boss.get("/delays")
+    for at in 0..delays.int_at("delays.size") {
+      seen.extend(["cause", "added_loss_bushels"].map(part => delays.json_at("delays.{at}.{part}")))
+    }
+  })
+
+  seen
+}
+
+test "the order of a storm's stations makes no difference" (showers: [Shower; 3], places: [u8; 3]) {
+  set_time_limit(2m)
+  booked: List<Size> = [0, 1, 2]
+  expect outcome_of(showers, booked.sorted_by(at => places[at]))
+    == outcome_of(showers, booked.reversed())
+}
+
+test "whatever fails, a storm is saved for all of its stations or none" {
+  with_server(() => {
+    boss = log_in("chief")
+    (_, ann, bob) = (add_combine(boss), book_crop("ann", 300, 1), book_crop("bob", 100, 1))
+    parts =
+      [ann, bob].map(farm => weather_at(farm.station, [weather_day("2027-03-01", rain: "0.1")]))
+    reply = simulate(() => enter_storm(boss, parts))
+    saved = [ann, bob].map(farm => boss.get("/stations/{farm.station}/weather").int_at("days.size"))
+    expect saved == [1, 1] or (saved == [0, 0] and reply.end is not :status(204))
+    expect bob.dates() == if saved[0] == 1 { "5 in 4 to 5" } else { "4 in 3 to 5" }
+  })
+}
+
 // The release before runs saved this in a scene, at 16:30 UTC on March 1. It has Red, and Ann's
 // farm, whose 100 acres are ripe on the 3rd.
 const data_before_runs = embed "data_before_runs/"
@@ -1836,6 +1891,20 @@ test "a season of runs shows what a slow model expects" {
       :pass_day,
       :send(0, [none, none, none], 0),
     ])
+  })
+}
+
+test "a season of storms shows what a slow model expects" {
+  with_server(() => {
+    first = each(0, 1)
+    seen = audit.play(ledger.open(log_in("chief"), sign_up("ann")), [
+      :storm(first, [(0, 11), (0, 11)]),
+      :storm(first, [(1, 200), (3, 150)]),
+      :pass_day,
+      :storm(first, [(0, 1), (2, 1)]),
+    ])
+
+    expect seen.has("weather")
   })
 }
 
