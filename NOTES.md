@@ -21,6 +21,7 @@
 15. While my farm has a recorded cut, nobody can change its place.
 16. The driving and cutting that are entered for today always come out of today's ten hours.
 17. A replaced password, its tokens and a shut-out boss can never read or change anything.
+18. One entry of weather is saved whole or not at all, and the order of its stations makes no difference.
 
 ## Other rules
 - There's one crew, and "today" in every rule is its day. If the server's clock is set back, that day lasts until the clock has caught up.
@@ -29,6 +30,7 @@
 - Winter wheat whose own `degree_days` are 1,200 or fewer can still ripen before January 1.
 - Winter wheat in older data is predicted again at the next revision, and any slip names whatever set that revision off.
 - A reading replaces any earlier one for its date. A forecast stands as what happened until it's replaced.
+- The rain in a cause is a station's total over the days that were entered together, and with several stations, the largest total.
 - The schedule never assumes that a planned cut or road move happened. It starts from the recorded cuts, and from where each machine was last known to be.
 - A machine is wherever its latest cut or reported move puts it, by date, and within a day, by the order of entry. So enter a day's cuts before that day's move. Undoing a cut takes the machine back, but removing a farm doesn't.
 - Cuts and moves have no time of day. So a cut that's entered or corrected after that day's move takes the machine back to that farm, and work can be planned for today after the working day is over.

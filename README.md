@@ -53,6 +53,7 @@ Bodies are JSON, in degrees Fahrenheit, inches, acres, miles and bushels. A fail
 | `GET /stations` | signed in | The weather stations. A farm names the one that stands for it. |
 | `POST /stations`, `PUT /stations/:id` | boss | `name`, and `normals`, the usual mean temperature of each of the 12 months. |
 | `POST /stations/:id/weather` | boss | `days`, each with `date`, `low`, `high` and `rain`. A future date is a forecast. |
+| `POST /weather` | boss | `stations`, each with `station`, an id, and `days` as above. It's one revision, so enter a storm this way, or the order of typing can decide who gets a slip. An empty list, an unknown or repeated station, or a bad day gets 400, and nothing is saved. |
 | `GET /stations/:id/weather` | signed in | What was entered, optionally `?from=` and `?through=` a date. |
 | `GET /machines`, `POST /machines` | boss | `name`, `acres_per_hour`, `road_mph`, `place` and optionally `available_from`. A machine also shows its `run`, or null. |
 | `PATCH /machines/:id`, `DELETE /machines/:id` | boss | Reports a road move (`place`, and `available_from` as the day it's ready there) or a breakdown (`available_from`), or retires the machine. |
@@ -146,4 +147,4 @@ Only tested: that the boss's approval reaches the account that it names, and tha
 - Only the boss changes what has been cut.
 - The limits on stations, machines, farms and the crew's fields.
 
-**Also only tested:** that sending the same run or weather again moves nothing (11), that a canceled farm is no longer shown on a run, that acknowledged changes survive crashes and retries, that a new place's longitude has to be below 0, and that older data still opens. Generated seasons are played through the API, and after each step every record, route, run, preview, slip, loss and delay is compared with a slow model that shares no code with the service. Generated requests search every route for leaks and panics.
+**Also only tested:** that sending the same run or weather again moves nothing (11), that an entry of weather is saved whole and the order of its stations makes no difference (18), that a canceled farm is no longer shown on a run, that acknowledged changes survive crashes and retries, that a new place's longitude has to be below 0, and that older data still opens. Generated seasons are played through the API, and after each step every record, route, run, preview, slip, loss and delay is compared with a slow model that shares no code with the service. Generated requests search every route for leaks and panics.

@@ -14,14 +14,19 @@ pub type Trigger =
   | booking(farm_id: Text)
   | cut(farm_id: Text)
   | run(machine: Text)
+  | storm(stations: Int, first: Day, last: Day, most_rain: Inches)
 
 pub table Trigger.kind(self) -> Str {
-  :new_day                    => "new_day"
-  :weather(..) or :normals(_) => "weather"
+  :new_day                                  => "new_day"
+  :weather(..) or :storm(..) or :normals(_) => "weather"
   :machine_added(_) or :machine_changed(_) or :machine_retired(_) => "machine"
-  :booking(_)                 => "booking"
-  :cut(_)                     => "cut"
-  :run(_)                     => "run"
+  :booking(_)                               => "booking"
+  :cut(_)                                   => "cut"
+  :run(_)                                   => "run"
+}
+
+fn dates(first: Day, last: Day) -> Text {
+  if first == last { "{date_of(first)}" } else { "{date_of(first)} to {date_of(last)}" }
 }
 
 // `describe_farm` words a farm for the reader, who may not be allowed to know its name.
@@ -29,8 +34,11 @@ pub fn Trigger.describe(self, describe_farm: fn(Str) -> Text) -> Text {
   match self {
     :new_day => "A new day began, and work that wasn't recorded as cut was scheduled again."
     :weather(station, first, last, rain) => {
-      dates = if first == last { "{date_of(first)}" } else { "{date_of(first)} to {date_of(last)}" }
-      "Weather was entered at {station} for {dates}, with {rain} inches of rain."
+      "Weather was entered at {station} for {dates(first, last)}, with {rain} inches of rain."
+    }
+    :storm(stations, first, last, most_rain) => {
+      "Weather was entered at {stations} stations for {dates(first, last)}, "
+        + "with up to {most_rain} inches of rain."
     }
     :normals(station) => "The usual temperatures at {station} were changed."
     :machine_added(name) => "The machine {name} joined the crew."

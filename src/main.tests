@@ -1975,6 +1975,7 @@ fn set_up_customer(name: Str) -> Customer {
   field = add_field(farmer, farm, sown: ripe_today)
   season = Season { boss, ann: farmer, station, machine, farm, field }
   season.enter([weather_day("2027-03-01", rain: "1")])
+  expect enter_storm(boss, [weather_at(station, [weather_day("2027-03-02")])]).status() == 204
   expect boss.put("/stations/{station}", warm_station.replace("82", "83")).status() == 200
   expect season.cut(10).status() == 201
   expect farmer.put(field, field_form(120, ripe_today)).status() == 200
@@ -1996,6 +1997,7 @@ fn set_up_customer(name: Str) -> Customer {
       "POST /stations",
       "PUT /stations/:id",
       "POST /stations/:id/weather",
+      "POST /weather",
       "/machines/*",
       "/farms/:id/fields/:field_id/cuts/*",
       "/schedule",

@@ -6,7 +6,7 @@ import server/http { Created, Reply, Request, Response, SignedIn, Staff }
 import server/verbs { Verbs }
 import ./cause { Trigger }
 import ./revision
-import ./state { database, Name, Station }
+import ./state { database, Name, State, Station }
 import ./calendar { Day }
 import ./weather { DegreeDays, Fahrenheit, Inches, Normals, Rainfall, Reading }
 
@@ -16,6 +16,11 @@ pub fn add_routes(edit router: http.Router<Text>) {
   router.write("PUT /stations/:id", replace_station)
   router.read("GET /stations/:id/weather", show_weather)
   router.write("POST /stations/:id/weather", enter_weather)
+
+  // Each of 50 stations may have as much as it could be sent alone.
+  router.with(http.Options { max_body: 50 * 131_072 }, group => {
+    group.write("POST /weather", enter_storm)
+  })
 }
 
 data StationForm is Json { name: Name, normals: Normals }
@@ -61,27 +66,54 @@ data DayForm is Json { date: time.Date, low: Fahrenheit, high: Fahrenheit, rain:
 type DayForms = List<DayForm> where not it.is_empty(), "can't be empty"
 data WeatherForm is Json { days: DayForms }
 
-// Saves all of the days or none. Each replaces what was entered for its date before.
-fn enter_weather(boss: Staff<Text>, request: Request, id: Str, form: WeatherForm) -> Response {
-  database.write(request, boss, (state, tx) => {
-    station = error.found(state.stations.get(id))
-    today = state.today(tx.now)
-    var readings = Map<Day, Reading>()
-    for entry in form.days {
+data StationWeather is Json { station: Text, days: DayForms }
+type StationWeathers = List<StationWeather> where not it.is_empty(), "can't be empty"
+data StormForm is Json { stations: StationWeathers }
+
+// Saves all of the days in one revision, or else none. Each replaces what was entered for its
+// station and date before.
+fn save_weather(edit state: State, now: Moment, parts: [StationWeather]) {
+  today = state.today(now)
+  error.check(parts.all(part => state.stations.has(part.station)), "there's no such station")
+  error.check(
+    Set.of(parts.map(part => part.station)).size == parts.size,
+    "a station is given twice",
+  )
+  var readings = Map<(Text, Day), Reading>()
+  for part in parts {
+    for entry in part.days {
       day = entry.date.day_number()
       error.check(calendar.is_near(day, today), "a date must be within a year of today")
-      error.check(not readings.has(day), "a date is given twice")
+      error.check(not readings.has((part.station, day)), "a date is given twice")
       error.check(entry.low <= entry.high, "a low can't be above its day's high")
-      readings[day] = Reading { low: entry.low, high: entry.high, rain: entry.rain }
+      readings[(part.station, day)] = Reading { low: entry.low, high: entry.high, rain: entry.rain }
     }
+  }
 
-    days = readings.keys().sorted()
-    rain = form.days.sum(entry => Inches(entry.rain))
-    trigger = Trigger.weather(station.name, days[0], days[days.size - 1], rain)
-    revision.apply(edit state, tx.now, trigger, draft => {
-      for day, reading in readings { draft.readings.put((id, day), reading) }
-    })
+  revision.apply(edit state, now, trigger_for(state, parts), draft => {
+    for key, reading in readings { draft.readings.put(key, reading) }
+  })
+}
 
+fn trigger_for(state: State, parts: [StationWeather]) -> Trigger {
+  days = parts.flat_map(part => part.days.map(entry => entry.date.day_number())).sorted()
+  totals = parts.map(part => part.days.sum(entry => Inches(entry.rain))).sorted()
+  (first, last, most_rain) = (days[0], days[days.size - 1], totals[totals.size - 1])
+  [only] = parts else return :storm(parts.size, first, last, most_rain)
+  :weather(error.found(state.stations.get(only.station)).name, first, last, most_rain)
+}
+
+fn enter_weather(boss: Staff<Text>, request: Request, id: Str, form: WeatherForm) -> Response {
+  database.write(request, boss, (state, tx) => {
+    _ = error.found(state.stations.get(id))
+    save_weather(edit state, tx.now, [StationWeather { station: id, days: form.days }])
+    http.empty(204)
+  })
+}
+
+fn enter_storm(boss: Staff<Text>, request: Request, form: StormForm) -> Response {
+  database.write(request, boss, (state, tx) => {
+    save_weather(edit state, tx.now, form.stations)
     http.empty(204)
   })
 }

@@ -28,6 +28,8 @@ data Login is Json { token: Text }
 data Added is Json { id: Text }
 data Reading is Json { date: time.Date, low: Int = 60, high: Int = 80, rain: Int }
 data Weather is Json { days: List<Reading> }
+data StationWeather { station: Text, days: List<Reading> }
+data Storm is Json { stations: List<StationWeather> }
 
 type Acres = Decimal(1)
 data Stop { acres: Acres }
@@ -90,6 +92,13 @@ fn fill(api: web.Client) {
       .put("place", place(number))
     machines.push(api.post_json<Added>("/machines", form.finish()).id)
   }
+
+  // Every day at every station changes at once.
+  dry = api.get_json<Totals>("/losses")
+  wetter = days.map(day => Reading { ..day, high: 81, rain: day.rain * 2 })
+  storm = Storm { stations: stations.map(station => StationWeather { station, days: wetter }) }
+  _ = api.post("/weather", :json(json.encode(storm)))
+  if api.get_json<Totals>("/losses") == dry { panic("a storm changed nothing") }
 
   for number, id in machines {
     run = json.object()
