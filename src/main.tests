@@ -1703,6 +1703,48 @@ test "whatever fails, a storm is saved for all of its stations or none" {
   })
 }
 
+fn first_latitude(boss: TestClient) -> Text {
+  copy boss.get("/machines").json_at("machines.0.place.latitude").trim_suffix(".000000")
+}
+
+test "a move that's put off outlasts a cut on its old day" {
+  with_server(() => {
+    boss = log_in("chief")
+    (red, ann, bob) = (add_combine(boss), book_crop("ann", 100, 3), book_crop("bob", 100, 8, "42"))
+    report(boss, red, "42", from: 5)
+    for number in [2, 3, 4] { begin(boss, time.Day(number)) }
+    report(boss, red, each(none, "42"), from: 8)
+    begin(boss, 5)
+    _ = record_cut(boss, red, ann, 100, march(5))
+    expect first_latitude(boss) == "42" and bob.dates() == "8 in 7 to 9" and bob.slips().is_empty()
+  })
+}
+
+test "a move that's put off and then called off costs no drive" {
+  with_server(() => {
+    boss = log_in("chief")
+    red = add_combine(boss)
+    report(boss, red, "42", from: 2)
+    report(boss, red, each(none, "42"), from: 6)
+    for number in [2, 3] { begin(boss, time.Day(number)) }
+    report(boss, red, "37", from: 3)
+    _ = book_crop("ann", 100, 3)
+    expect stops(boss) == ["ann 3+0"]
+  })
+}
+
+test "once a move's day has begun it's made, and a later date is a breakdown" {
+  with_server(() => {
+    boss = log_in("chief")
+    (red, ann) = (add_combine(boss), book_crop("ann", 100, 1))
+    report(boss, red, "42", from: 2)
+    begin(boss, 2)
+    report(boss, red, each(none, "42"), from: 8)
+    _ = record_cut(boss, red, ann, 10, march(2))
+    expect first_latitude(boss) == "37" and stops(boss) == ["ann 8+0"]
+  })
+}
+
 // The release before runs saved this in a scene, at 16:30 UTC on March 1. It has Red, and Ann's
 // farm, whose 100 acres are ripe on the 3rd.
 const data_before_runs = embed "data_before_runs/"
