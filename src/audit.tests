@@ -74,7 +74,7 @@ data FieldDelay {
 data Delay { trigger: Text, added_loss_bushels: Tenths, fields: List<FieldDelay> }
 data Delays is Json { delays: List<Delay> }
 data Today is Json { date: Date }
-data Sent { run: Run? }
+data Sent { place: Place, run: Run? }
 data Crew is Json { machines: List<Sent> }
 
 data Totals { lost_bushels: Tenths, road_miles: Int }
@@ -292,6 +292,7 @@ fn check_plan(entered: Ledger, before: Shown, shown: Shown) {
   expect shown.crew.machines.map(it => it.run) == entered.machines.map(machine => machine.run)
   due = due_days(entered, before)
   for at, machine in entered.machines {
+    expect shown.crew.machines[at].place == machine.latest().spot.place().decode<Place>()
     check_route(entered, shown, due, machine, routes[at].stops)
   }
 }

@@ -38,6 +38,7 @@ pub type Step =
   | cancel_unapproved(farm: Pick)
   | add_machine(Spot, acres_per_hour: Speed, road_mph: Speed)
   | move(machine: Pick, Spot)
+  | plan_move(machine: Pick, Spot, days_ahead: Stint)
   | lay_up(machine: Pick, Offset)
   | retire(machine: Pick)
   | send(machine: Pick, farms: [Pick?; 3], days: Stint)
@@ -364,11 +365,21 @@ pub fn Ledger.take_step(edit self, step: Step) -> Cause? {
       expect @boss.patch("/machines/{machine.id}", form.finish()).status() == 200
       Cause { trigger: "machine", subject: machine.name }
     }
+    :plan_move(pick, spot, days_ahead) => {
+      edit machine = @machines.get(pick) else return none
+      machine.available_from = @today + days_ahead
+      latest = machine.latest()
+      if spot != latest.spot or latest.day > @today { machine.report(spot, @today) }
+      form =
+        json.object().put("place", spot.place()).put("available_from", date(machine.available_from))
+      expect @boss.patch("/machines/{machine.id}", form.finish()).status() == 200
+      Cause { trigger: "machine", subject: machine.name }
+    }
     :lay_up(pick, offset) => {
       edit machine = @machines.get(pick) else return none
       machine.available_from = @today + offset
       latest = machine.latest()
-      if latest.day > max(machine.available_from, @today) { machine.report(latest.spot, @today) }
+      if latest.day > @today { machine.report(latest.spot, @today) }
       form = json.object().put("available_from", date(machine.available_from))
       expect @boss.patch("/machines/{machine.id}", form.finish()).status() == 200
       Cause { trigger: "machine", subject: machine.name }

@@ -52,6 +52,19 @@ fn MachineForm.machine(self, today: Day) -> Machine {
 
 // Returns the machine as the form has it, with its track and its run kept and any move added.
 fn MachineForm.revised(self, before: Machine, today: Day) -> Machine {
+  // The only move that's still to come is the one that the boss is shown.
+  claim if succeeds {
+    every move in result.track.sightings {
+      move.day <= today or (move.day == result.available_from and move.place == @place)
+    }
+  }
+
+  // No change loses such a move, or puts it on any day but the one that was asked for.
+  claim if succeeds and before.track.sightings.any(move => move.day > today) {
+    result.track.place() == @place
+      and result.track.last_day() == max(@available_from?.day_number() else today, today)
+  }
+
   var machine = Machine { ..@machine(today), track: before.track, run: before.run }
   ready_on = max(machine.available_from, today)
   is_moved = @place != before.track.place()

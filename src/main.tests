@@ -1950,6 +1950,23 @@ test "a season of storms shows what a slow model expects" {
   })
 }
 
+test "a season of moves that change their dates shows what a slow model expects" {
+  with_server(() => {
+    (far, near) = (ledger.Spot { north: 12, east: 12 }, ledger.Spot { north: 1, east: 0 })
+    _ = audit.play(ledger.open(log_in("chief"), sign_up("ann")), [
+      :plan_move(0, far, 2),
+      :pass_day,
+      each(Step.lay_up(0, 4), :plan_move(0, far, 4), :lay_up(0, -2)),
+      :pass_day,
+      :cut(0, 0, 0, 0, 20),
+      :lay_up(0, 1),
+      each(Step.plan_move(0, near, 0), :pass_day),
+      :lay_up(0, 3),
+      :cut(0, 0, 0, 0, 20),
+    ])
+  })
+}
+
 test "a season of corrections shows what a slow model expects" {
   with_server(() => {
     (far, near) = (ledger.Spot { north: 12, east: 12 }, ledger.Spot { north: 1, east: 0 })
