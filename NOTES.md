@@ -34,7 +34,8 @@
 - The schedule never assumes that a planned cut or road move happened. It starts from the recorded cuts, and from where each machine was last known to be.
 - A machine is wherever its latest cut or reported move puts it, by date, and within a day, by the order of entry. So enter a day's cuts before that day's move. Undoing a cut takes the machine back, but removing a farm doesn't.
 - Cuts and moves have no time of day. So a cut that's entered or corrected after that day's move takes the machine back to that farm, and work can be planned for today after the working day is over.
-- A move is dated today, or by `available_from` if that's later, and replaces any move that's still to come. A breakdown, or a `place` that hasn't changed, says nothing of where the machine is.
+- A move is dated today, or by `available_from` if that's later, and replaces any move that's still to come. While one is, a new `available_from`, earlier or later, is its new date, and a past one means today. Otherwise a breakdown, or a `place` that hasn't changed, says nothing of where the machine is.
+- In older data, a move that had been put off keeps its first date, unless the boss sends any change to that machine before that day begins.
 - A place that was saved with a longitude of 0 or more stays, and such a farm is still scheduled there until it's corrected or canceled. A change to a farm or a machine that leaves its place alone still works, but a new latitude there is a new place, and is refused.
 - Today's schedule has ten hours less those of today's recorded cuts and the driving that they and today's moves imply, whatever the time is. A drive counts against the day of the cut or move that it leads to, from that morning or after that day's earlier entries. No trip or cut runs on past the day that it's entered for. A move that's reported for a later day leaves all of that day free.
 - A machine doesn't start on a field in the last half hour.

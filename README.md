@@ -56,7 +56,7 @@ Bodies are JSON, in degrees Fahrenheit, inches, acres, miles and bushels. A fail
 | `POST /weather` | boss | `stations`, each with `station`, an id, and `days` as above. It's one revision, so enter a storm this way, or the order of typing can decide who gets a slip. An empty list, an unknown or repeated station, or a bad day gets 400, and nothing is saved. |
 | `GET /stations/:id/weather` | signed in | What was entered, optionally `?from=` and `?through=` a date. |
 | `GET /machines`, `POST /machines` | boss | `name`, `acres_per_hour`, `road_mph`, `place` and optionally `available_from`. A machine also shows its `run`, or null. |
-| `PATCH /machines/:id`, `DELETE /machines/:id` | boss | Reports a road move (`place`, and `available_from` as the day it's ready there) or a breakdown (`available_from`), or retires the machine. |
+| `PATCH /machines/:id`, `DELETE /machines/:id` | boss | Reports a road move (`place`, and `available_from` as the day it's ready there) or a breakdown (`available_from`), or retires the machine. While a move is still to come, a new `available_from` is its new date, whether or not `place` is sent again, so it can't report a breakdown. Once a move's day has begun, it's taken as made. |
 | `PUT /machines/:id/run` | boss | Replaces the machine's run with `farms`, an ordered list of up to 50 farm ids, and `through`, a date from today to a year ahead. An empty list, which needs no date, removes it. |
 | `POST /machines/:id/run/preview` | boss | Takes the same body, and changes nothing. Returns the `slips` that the run would add, in the order of booking, and the season's `lost_bushels` and `road_miles` `before` and `after` it. |
 | `POST /farms` | approved farmer, boss | Books a farm for one harvest: `name`, `station` and `place`. |
@@ -103,7 +103,7 @@ The numbers are those of the rules in NOTES.md. The proofs trust sign-in and the
 - **Runs (9).** A machine isn't planned to set out for a farm that's off its run until the run has ended: on the morning after `through`, or when the planned visits have cut the last acre on the run's farms.
 - **Loss.** Each field's last day and loss are those of its cuts and visits, at the rate above, with unscheduled acres wholly lost. It never loses more than its crop.
 
-Rule 5 is proved only of planned trips. Cuts and moves that the boss enters are believed, however far apart they are. That a machine remembers all of today's, in order, is only tested. Finding a machine's last known place is only tested, and bug 2 in REVIEWS.md is a case where it's wrong.
+Rule 5 is proved only of planned trips. Cuts and moves that the boss enters are believed, however far apart they are. That a machine remembers all of today's, in order, is only tested. It's proved that changing a machine keeps a move that's still to come, on the day that was asked for, unless it's given another place. The rest of finding a machine's last known place is only tested, and bug 2 in REVIEWS.md is a case where it's wrong.
 
 It's also only tested that the distances are right, that the scheduler books all that it can and in the order described above, and that a run holds its machine until today's recorded cuts have ended, and no longer than it has to.
 

@@ -70,8 +70,8 @@ fn MachineForm.revised(self, before: Machine, today: Day) -> Machine {
   is_moved = @place != before.track.place()
   if is_moved { @place.check_in_americas() }
 
-  // A new place is news, and so is an earlier day for a move that was still to come.
-  if is_moved or ready_on < before.track.last_day() {
+  // A new place is news, and so is the day of a move that's still to come, or an earlier start.
+  if is_moved or before.track.has_move_after(today) or ready_on < before.track.last_day() {
     machine.available_from = ready_on
     machine.track.report(@place, ready_on, today)
   }

@@ -25,6 +25,8 @@ pub fn Track.place(self) -> Place { @sightings.last()?.place else @origin }
 // This is in the future if a move has been reported ahead of time.
 pub fn Track.last_day(self) -> Day { @sightings.last()?.day else @since }
 
+pub fn Track.has_move_after(self, today: Day) -> Bool { @sightings.any(it => it.day > today) }
+
 // The earliest working minute at which the machine can have finished all of this. The time of day
 // isn't entered, so each day's driving and cutting are taken to have begun that morning.
 pub fn Track.free_at(self, rate: AcresPerHour, speed: Mph) -> Int {
