@@ -1745,6 +1745,50 @@ test "once a move's day has begun it's made, and a later date is a breakdown" {
   })
 }
 
+// Red is at 42, and is available from this day.
+fn add_distant_combine(boss: TestClient, from: time.Date) -> Text {
+  form = combine.replace(`"place":{"latitude":37,"longitude":-98}`, place_at("42"))
+  boss.post("/machines", "\{\"available_from\":\"{from}\",{form[1..]}").text_at("id")
+}
+
+test "a machine that turns up early is where it cut, whatever becomes of its date" {
+  with_server(() => {
+    boss = log_in("chief")
+    (red, ann) = (add_distant_combine(boss, march(5)), book_crop("ann", 200, 1))
+    cut = record_cut(boss, red, ann, 50, march(1))
+    expect first_latitude(boss) == "37" and stops(boss) == ["ann 5+0", "ann 6+0"]
+    expect boss.get("/machines").text_at("machines.0.available_from") == "2027-03-05"
+    if each(true, false) {
+      report(boss, red, from: 1)
+      expect first_latitude(boss) == "37" and stops(boss) == ["ann 2+0", "ann 3+0"]
+    }
+
+    expect boss.delete(cut).status() == 204 and first_latitude(boss) == "42"
+  })
+}
+
+test "a cut from before a machine was added moves it only if it was available by then" {
+  with_server(() => {
+    boss = log_in("chief")
+    eve = time.Date { year: 2027, month: 2, day: 28 }
+    (from, latitude) = each((march(5), "42"), (march(1), "42"), (eve, "37"))
+    _ = record_cut(boss, add_distant_combine(boss, from), book_crop("ann", 200, 1), 50, eve)
+    expect first_latitude(boss) == latitude
+  })
+}
+
+test "a machine that has yet to start, even if that was put off, can start elsewhere with no drive" {
+  with_server(() => {
+    boss = log_in("chief")
+    red = add_distant_combine(boss, march(each(6, 2)))
+    report(boss, red, each(none, "40"), from: 6)
+    for number in [2, 3] { begin(boss, time.Day(number)) }
+    report(boss, red, "37", from: 3)
+    _ = book_crop("ann", 100, 3)
+    expect stops(boss) == ["ann 3+0"]
+  })
+}
+
 // The release before runs saved this in a scene, at 16:30 UTC on March 1. It has Red, and Ann's
 // farm, whose 100 acres are ripe on the 3rd.
 const data_before_runs = embed "data_before_runs/"
@@ -1794,6 +1838,20 @@ test "in older data with two bosses, a start that names one shuts out the other"
 
     start_as("foreman")
     expect is_shut_out("chief", chief) and foreman.get("/farms").body == farms.body
+  })
+}
+
+test "in older data, a machine stays put until it gets a cut from the day it was added or later" {
+  with_two_bosses(() => {
+    boss = log_in("chief")
+    (red, farm) = (boss.get("/machines").text_at("machines.0.id"), first_farm(log_in("ann")))
+    cuts = "{farm}/fields/{boss.get(farm).text_at("fields.0.id")}/cuts"
+    if each(false, true) { wait_until(3, 16) }
+    for (date, latitude) in [("2027-02-28", "42"), ("2027-03-01", "37")] {
+      expect first_latitude(boss) == "42"
+      form = json.object().put("machine", red).put("date", date).put("acres", 10)
+      expect boss.post(cuts, form.finish()).status() == 201 and first_latitude(boss) == latitude
+    }
   })
 }
 
