@@ -36,7 +36,7 @@ pub type Step =
   | correct_farm(farm: Pick, by_boss: Bool, name: Pick?, station: Pick?, Spot?)
   | book_again(farm: Pick, Spot)
   | cancel_unapproved(farm: Pick)
-  | add_machine(Spot, acres_per_hour: Speed, road_mph: Speed)
+  | add_machine(Spot, acres_per_hour: Speed, road_mph: Speed, starts_in: Stint)
   | move(machine: Pick, Spot)
   | plan_move(machine: Pick, Spot, days_ahead: Stint)
   | lay_up(machine: Pick, Offset)
@@ -53,13 +53,14 @@ pub data Stay { day: Int, spot: Spot, cut: Cut? = none, by_morning: Bool = false
 pub data Run { farms: List<Text>, through: time.Date }
 pub Run is Json
 
-// `stays` is in the order that they were entered.
+// `stays` is in the order that they were entered, from where it was added.
 pub data Machine {
   id: Text = "",
   name: Text,
   acres_per_hour: Int,
   road_mph: Int,
   available_from: Int,
+  starts_on: Int,
   stays: List<Stay>,
   run: Run? = none,
 }
@@ -69,7 +70,22 @@ pub fn Machine.latest(self) -> Stay { @stays.sorted_by(stay => stay.day)[@stays.
 // This replaces any move that's still to come.
 fn Machine.report(edit self, spot: Spot, today: Int) {
   @stays.retain(stay => stay.day <= today)
+  if @starts_on > today and @stays[1..].all(stay => stay.day < @stays[0].day) {
+    @stays[0].spot = spot
+  }
+
   @stays.push(Stay { day: max(@available_from, today), spot, by_morning: @available_from > today })
+}
+
+// Gives the machine a new `available_from`, and this spot if there's one.
+fn Machine.change(edit self, spot: Spot?, available_from: Int, today: Int) {
+  @available_from = available_from
+  latest = @latest()
+  if (spot else latest.spot) != latest.spot or latest.day > today {
+    @report(spot else latest.spot, today)
+  }
+
+  if @starts_on > today { @starts_on = available_from }
 }
 
 pub data Cut { id: Text, machine: Text, day: Int, acres: Int }
@@ -171,7 +187,7 @@ pub fn open(take boss: TestClient, take farmer: TestClient) -> Ledger {
   }
 
   for at in 0..2 {
-    _ = ledger.take_step(:add_machine(Spot { north: at * 9, east: 5 }, 8, 10))
+    _ = ledger.take_step(:add_machine(Spot { north: at * 9, east: 5 }, 8, 10, 0))
   }
 
   ledger
@@ -345,31 +361,39 @@ pub fn Ledger.take_step(edit self, step: Step) -> Cause? {
       expect @boss.post("/approvals", `{"name":"ann","approved":true}`).status() == 204
       Cause { trigger: "nothing", subject: "" }
     }
-    :add_machine(spot, acres_per_hour, road_mph) => {
+    :add_machine(spot, acres_per_hour, road_mph, starts_in) => {
       if @machines.size == 3 { return none }
-      name = "Combine {@machines.size}{road_mph}"
+      (name, starts_on) = ("Combine {@machines.size}{road_mph}", @today + starts_in)
       form = json.object()
         .put("name", name)
         .put("acres_per_hour", acres_per_hour)
         .put("road_mph", road_mph)
         .put("place", spot.place())
+        .put("available_from", date(starts_on))
       id = @boss.post("/machines", form.finish()).text_at("id")
       stays: List<Stay> = [Stay { day: @today, spot, by_morning: true }]
-      @machines.push(Machine { id, name, acres_per_hour, road_mph, available_from: @today, stays })
+      @machines.push(Machine {
+        id,
+        name,
+        acres_per_hour,
+        road_mph,
+        available_from: starts_on,
+        starts_on,
+        stays,
+      })
+
       Cause { trigger: "machine", subject: name }
     }
     :move(pick, spot) => {
       edit machine = @machines.get(pick) else return none
-      if spot != machine.latest().spot { machine.report(spot, @today) }
+      machine.change(spot, machine.available_from, @today)
       form = json.object().put("place", spot.place())
       expect @boss.patch("/machines/{machine.id}", form.finish()).status() == 200
       Cause { trigger: "machine", subject: machine.name }
     }
     :plan_move(pick, spot, days_ahead) => {
       edit machine = @machines.get(pick) else return none
-      machine.available_from = @today + days_ahead
-      latest = machine.latest()
-      if spot != latest.spot or latest.day > @today { machine.report(spot, @today) }
+      machine.change(spot, @today + days_ahead, @today)
       form =
         json.object().put("place", spot.place()).put("available_from", date(machine.available_from))
       expect @boss.patch("/machines/{machine.id}", form.finish()).status() == 200
@@ -377,9 +401,7 @@ pub fn Ledger.take_step(edit self, step: Step) -> Cause? {
     }
     :lay_up(pick, offset) => {
       edit machine = @machines.get(pick) else return none
-      machine.available_from = @today + offset
-      latest = machine.latest()
-      if latest.day > @today { machine.report(latest.spot, @today) }
+      machine.change(none, @today + offset, @today)
       form = json.object().put("available_from", date(machine.available_from))
       expect @boss.patch("/machines/{machine.id}", form.finish()).status() == 200
       Cause { trigger: "machine", subject: machine.name }

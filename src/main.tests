@@ -2025,6 +2025,21 @@ test "a season of moves that change their dates shows what a slow model expects"
   })
 }
 
+test "a season with a machine that turns up early shows what a slow model expects" {
+  with_server(() => {
+    (far, near) = (ledger.Spot { north: 12, east: 12 }, ledger.Spot { north: 1, east: 0 })
+    _ = audit.play(ledger.open(log_in("chief"), sign_up("ann")), [
+      :add_machine(far, 10, 20, 4),
+      :cut(1, 0, 2, 1, 10),
+      each(Step.pass_day, :move(2, near)),
+      :cut(0, 0, 2, 0, 20),
+      each(Step.lay_up(2, 0), :lay_up(2, 6), :plan_move(2, far, 0)),
+      :undo_cut(0, 0),
+      :plan_move(2, near, 0),
+    ])
+  })
+}
+
 test "a season of corrections shows what a slow model expects" {
   with_server(() => {
     (far, near) = (ledger.Spot { north: 12, east: 12 }, ledger.Spot { north: 1, east: 0 })
