@@ -33,6 +33,8 @@
 - The rain in a cause is a station's total over the days that were entered together, and with several stations, the largest total.
 - The schedule never assumes that a planned cut or road move happened. It starts from the recorded cuts, and from where each machine was last known to be.
 - A machine is wherever its latest cut or reported move puts it, by date, and within a day, by the order of entry. So enter a day's cuts before that day's move. Undoing a cut takes the machine back, but removing a farm doesn't.
+- A cut moves a machine if it's dated on or after the day that the machine was added, or its first `available_from` if that's sooner. An early cut leaves `available_from` as it is, and changing that doesn't take the machine back. Until a new machine's first day or first cut, giving it another place costs no drive.
+- In older data, a machine stays where it's shown until a new cut or move. The day that it was added goes by the clock alone, so it's a day early if the boss had started that day before 15:00.
 - Cuts and moves have no time of day. So a cut that's entered or corrected after that day's move takes the machine back to that farm, and work can be planned for today after the working day is over.
 - A move is dated today, or by `available_from` if that's later, and replaces any move that's still to come. While one is, a new `available_from`, earlier or later, is its new date, and a past one means today. Otherwise a breakdown, or a `place` that hasn't changed, says nothing of where the machine is.
 - In older data, a move that had been put off keeps its first date, unless the boss sends any change to that machine before that day begins.

@@ -103,7 +103,7 @@ The numbers are those of the rules in NOTES.md. The proofs trust sign-in and the
 - **Runs (9).** A machine isn't planned to set out for a farm that's off its run until the run has ended: on the morning after `through`, or when the planned visits have cut the last acre on the run's farms.
 - **Loss.** Each field's last day and loss are those of its cuts and visits, at the rate above, with unscheduled acres wholly lost. It never loses more than its crop.
 
-Rule 5 is proved only of planned trips. Cuts and moves that the boss enters are believed, however far apart they are. That a machine remembers all of today's, in order, is only tested. It's proved that changing a machine keeps a move that's still to come, on the day that was asked for, unless it's given another place. The rest of finding a machine's last known place is only tested, and bug 2 in REVIEWS.md is a case where it's wrong.
+Rule 5 is proved only of planned trips. Cuts and moves that the boss enters are believed, however far apart they are. That a machine remembers all of today's, in order, is only tested. It's proved that changing a machine keeps a move that's still to come, on the day that was asked for, unless it's given another place. The rest of finding a machine's last known place is only tested.
 
 It's also only tested that the distances are right, that the scheduler books all that it can and in the order described above, and that a run holds its machine until today's recorded cuts have ended, and no longer than it has to.
 

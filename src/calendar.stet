@@ -21,6 +21,13 @@ pub fn crew_day(begun: Day?, now: Moment) -> Day {
   max(by_clock, begun else by_clock)
 }
 
+// The crew's day, by the clock alone, when the store made this id. Its first 14 hex digits are the
+// microseconds since 1970.
+pub fn day_of_id(id: Str) -> Day {
+  micros = id.first_bytes(14).parse_digits(16) else panic("the store made this id")
+  crew_day(none, Moment.from_ms(Int(micros) / 1_000))
+}
+
 pub fn date_of(day: Day) -> time.Date { time.Date.from_day_number(day) }
 
 // A date that's entered has to be within a year of today, which catches a mistyped year.

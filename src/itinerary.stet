@@ -126,7 +126,10 @@ pub spec fn is_done_by(
   speed: Mph,
   time: Int,
 ) -> Bool {
-  if not (0 < count <= track.sightings.size) { return track.since * 600 <= time }
+  if not (0 < count <= track.sightings.size) {
+    return (track.earliest else track.since) * 600 <= time
+  }
+
   day = track.sightings[count - 1].day
   if (day + 1) * 600 <= time { return true }
 

@@ -46,7 +46,7 @@ fn MachineForm.machine(self, today: Day) -> Machine {
     acres_per_hour: @acres_per_hour,
     road_mph: @road_mph,
     available_from,
-    track: Track { origin: @place, since: available_from },
+    track: Track(@place, available_from, added_on: today),
   }
 }
 
@@ -61,8 +61,9 @@ fn MachineForm.revised(self, before: Machine, today: Day) -> Machine {
 
   // No change loses such a move, or puts it on any day but the one that was asked for.
   claim if succeeds and before.track.sightings.any(move => move.day > today) {
-    result.track.place() == @place
-      and result.track.last_day() == max(@available_from?.day_number() else today, today)
+    result.track.sightings.last() is some(move)
+      and move.place == @place
+      and move.day == max(@available_from?.day_number() else today, today)
   }
 
   var machine = Machine { ..@machine(today), track: before.track, run: before.run }
@@ -70,10 +71,15 @@ fn MachineForm.revised(self, before: Machine, today: Day) -> Machine {
   is_moved = @place != before.track.place()
   if is_moved { @place.check_in_americas() }
 
-  // A new place is news, and so is the day of a move that's still to come, or an earlier start.
-  if is_moved or before.track.has_move_after(today) or ready_on < before.track.last_day() {
+  // A new place is news, and so is the day of a move that's still to come.
+  if is_moved or before.track.has_move_after(today) {
     machine.available_from = ready_on
     machine.track.report(@place, ready_on, today)
+  }
+
+  // A new first day isn't a move, so it takes no machine back from where it turned up.
+  if before.track.since > today {
+    (machine.available_from, machine.track.since) = (ready_on, ready_on)
   }
 
   machine

@@ -12,18 +12,27 @@ pub type Event = ready | arrived | cut(id: Text, acres: SomeAcres)
 
 pub data Sighting { day: Day, place: Place, event: Event }
 
-// The machine was at `origin` on the morning of `since`. The sightings after that are in order of
-// their days, and within a day, in the order that they were entered.
-pub data Track { origin: Place, since: Day, sightings: List<Sighting> = [] }
+// The machine starts from `origin` on the morning of `since`, unless it turns up early. The
+// sightings are in order of their days, and within a day, in the order that they were entered. A
+// cut from before `earliest` is left out. Older data has none, until `fill_in_earliest`.
+pub data Track { origin: Place, since: Day, sightings: List<Sighting> = [], earliest: Day? = none }
+
+pub fn Track.new(origin: Place, since: Day, added_on: Day) -> Track {
+  Track { origin, since, earliest: min(since, added_on) }
+}
+
+// Older data doesn't say when a machine was added, but its id does.
+pub fn Track.fill_in_earliest(edit self, machine_id: Str) {
+  if @earliest is none { @earliest = min(@since, calendar.day_of_id(machine_id)) }
+}
+
+fn Track.first_day(self) -> Day { @earliest else @since }
 
 // An older one would only matter if all of these were undone. Today's are kept however many there
 // are, since each takes some of its hours.
 const most_sightings = 200
 
 pub fn Track.place(self) -> Place { @sightings.last()?.place else @origin }
-
-// This is in the future if a move has been reported ahead of time.
-pub fn Track.last_day(self) -> Day { @sightings.last()?.day else @since }
 
 pub fn Track.has_move_after(self, today: Day) -> Bool { @sightings.any(it => it.day > today) }
 
@@ -40,7 +49,7 @@ pub fn Track.free_at(self, rate: AcresPerHour, speed: Mph) -> Int {
     if itinerary.is_in_order(self) and worked > 0 { day * 600 + min(worked, 600) <= result }
   }
 
-  var place = @origin, clock = @since * minutes_per_day
+  var place = @origin, clock = @first_day() * minutes_per_day
   for done, sighting in @sightings {
     invariant place == if done == 0 { @origin } else { @sightings[done - 1].place }
     invariant every time: Int {
@@ -79,16 +88,17 @@ pub fn Track.done_with(self, cut_ids: Set<Text>, rate: AcresPerHour, speed: Mph)
 }
 
 fn Track.add(edit self, take sighting: Sighting, today: Day) {
-  if sighting.day < @since { return }
   @sightings.insert(@sightings.partition_point(other => other.day <= sighting.day), sighting)
   spare = min(@sightings.size - most_sightings, @sightings.partition_point(it => it.day < today))
   if spare > 0 {
-    (@origin, @since) = (@sightings[spare - 1].place, @sightings[spare - 1].day)
+    Sighting { place, day, .. } = @sightings[spare - 1]
+    (@origin, @since, @earliest) = (place, day, day)
     @sightings.remove_range(0, spare)
   }
 }
 
 pub fn Track.add_cut(edit self, cut: Cut, place: Place, today: Day) {
+  if cut.day < @first_day() { return }
   @add(Sighting { day: cut.day, place, event: :cut(cut.id, cut.acres) }, today)
 }
 
@@ -101,11 +111,9 @@ pub fn Track.remove_cut(edit self, id: Str) {
 pub fn Track.report(edit self, place: Place, day: Day, today: Day) {
   require day >= today
 
-  if @since > today {
-    self = Track { origin: place, since: day }
-    return
-  }
-
   @sightings.retain(sighting => sighting.day <= today)
+
+  // A machine that has yet to start or turn up has nowhere to drive from.
+  if @since > today and @sightings.is_empty() { @origin = place }
   @add(Sighting { day, place, event: if day > today { :ready } else { :arrived } }, today)
 }

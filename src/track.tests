@@ -20,13 +20,13 @@ test "a cut that's entered late only counts once the later ones are undone" {
 }
 
 test "a move that's still to come outlasts the cuts before it, until it's replaced" {
-  var track = Track { origin: at(37), since: each(5, 15) }
+  var track = Track(at(37), each(5, 15), added_on: 5)
   track.report(at(40), 14, today: 10)
   track.cut_at(37, 10, "last one here")
-  expect track.place() == at(40) and track.last_day() == 14
+  expect track.place() == at(40) and track.sightings.last()?.day == 14
 
   track.report(at(41), 10, today: 10)
-  expect track.place() == at(41) and track.last_day() == 10
+  expect track.place() == at(41) and track.sightings.last()?.day == 10
   track.cut_at(42, 10, "first one there")
   expect track.place() == at(42)
 }
@@ -36,7 +36,7 @@ test "a long track keeps only its latest sightings" {
   for day in 0..300 { track.cut_at(Latitude(day % 90), day, "{day}") }
   expect track.sightings.size == 200 and track.place() == at(29)
   for day in 100..300 { track.remove_cut("{day}") }
-  expect track == Track { origin: at(9), since: 99 }
+  expect track == Track { origin: at(9), since: 99, earliest: 99 }
 }
 
 // It cuts an acre in 6 minutes, and drives a degree north in 414.
