@@ -1,7 +1,7 @@
 # Notes
 
 ## Open questions
-- **May a correction widen a window?** The ticket for corrections asks for a fresh window whenever one moves the farm's arrival. If the new arrival is still inside the old window, a fresh one can offer days that had been ruled out, which rule 4 forbids. The ticket doesn't name that rule, so it stands, and the farm gets just the part of the fresh window that's inside the old one. If a window is the 2nd to the 4th and a correction moves the arrival from the 3rd to the 4th, the new one is the 3rd to the 4th, and not the 3rd to the 5th. Should rule 4 make an exception for corrections?
+None.
 
 ## Rules that must always hold
 1. The crew is never scheduled on my field before it is predicted ripe, or on a day when it is predicted wet.

@@ -64,7 +64,7 @@ Bodies are JSON, in degrees Fahrenheit, inches, acres, miles and bushels. A fail
 | `PATCH /farms/:id` | its farmer if approved, boss | Corrects any of `name`, `station` and `place`, and returns the farm's record. Whatever is left out stays. While the farm has a recorded cut, a different place gets 409 `already_cut`. Its slips and delays have the trigger `booking`. |
 | `DELETE /farms/:id` | its farmer if approved, boss | Cancels the booking, and removes its record. |
 | `POST /farms/:id/fields`, `PUT` or `DELETE /farms/:id/fields/:field_id` | its farmer if approved, boss | `name`, `acres`, `sown`, `wheat` (`winter` or `spring`), `soil` (`sandy`, `loam` or `clay`), `bushels_per_acre` and optionally `degree_days`. |
-| `POST /farms/:id/fields/:field_id/cuts`, `DELETE …/cuts/:cut_id` | boss | Records or undoes a cut: `machine`, `date` and `acres`. |
+| `POST /farms/:id/fields/:field_id/cuts`, `DELETE …/cuts/:cut_id` | boss | Records or undoes a cut: `machine`, `date` and `acres`. It moves the machine to that farm, even before its `available_from`, unless the machine has a later cut or move. NOTES.md has the rule for cuts from before it was added. |
 | `GET /schedule` | boss | Each machine's stops and road moves, and any acres that are unscheduled. |
 | `GET /losses` | boss | Each field's estimated loss under the current schedule, and the total. |
 | `GET /delays` | boss | Each revision that held fields up, with its cause and the loss that it added, newest first. Pass `next` as `?from=` for older ones. |

@@ -1,4 +1,5 @@
 # Reviews
+Bugs 1 to 3 have been fixed. The owner has answered the questions: 1, 11 and 12 led to changes that README.md describes, and the others change nothing.
 
 ## January 9, 2027, of 0949d2a
 I found two bugs, both in what's made of a machine's entries. Neither is in corrections.
