@@ -62,7 +62,7 @@ None.
 - Among approved farmers, an earlier booking has no priority over a riper field until the day that it's due, so a new booking can still push another farm out of its window.
 - `not_approved` comes before any other refusal of a booking, and also answers the retry of one that was saved before approval was withdrawn.
 - The boss approves a name in any case of letters. Nothing checks who's behind it, even if it looks like an email address. The boss's own name is no farmer's.
-- `BOSS_NAME` may be in any case of letters. A shut-out boss's name stays taken, and their login gets 403 `shut_out`. Whatever they entered stays, including their approvals.
+- `BOSS_NAME` may be in any case of letters. A shut-out boss's name stays taken, and their login gets 403 `shut_out`. Whatever they entered stays, including their approvals. If a shutting out can't be saved, the service doesn't start.
 - A read that's under way when its token ends may still finish, if it arrived whole within a few seconds. A write can't.
 - After five wrong old passwords, `POST /password` slows down as a login does, and may get 429. The new password may be the same as the old one, which still ends the earlier tokens.
 - In data from before there were approvals, the accounts that own a farm start approved.

@@ -49,15 +49,17 @@ fn change_password(caller: SignedIn<Text>, request: Request) -> Response {
 pub fn appoint_boss() {
   members.add_admin_from_env("BOSS_NAME", "BOSS_PASSWORD", database, role: boss_role)
   name = settings.text("BOSS_NAME") else return
-  database.change(rules.no_caller(), (_, tx) => {
-    boss = tx.members.any_by_name(name) else return
-    if not is_boss(boss) { return }
+  accounts = database.members()
+  boss = accounts.any_by_name(name) else return
+  others = accounts.list().items.filter(member => is_boss(member) and member.id != boss.id)
 
+  // An ordinary start saves nothing, so that it still works on a full disk.
+  if not is_boss(boss) or others.is_empty() { return }
+
+  database.change(rules.no_caller(), (_, tx) => {
     tx.allow_when_full()
-    for other in tx.members.list().items {
-      if is_boss(other) and other.id != boss.id {
-        members.disable(edit tx, other.id, members.allowed_by_app(), database)
-      }
+    for other in others {
+      members.disable(edit tx, other.id, members.allowed_by_app(), database)
     }
   })
 }

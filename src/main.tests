@@ -1457,6 +1457,16 @@ test "a start with a new boss shuts out the old one for good, and keeps their fa
   })
 }
 
+test "a start that has no boss to shut out needs no room on the disk" {
+  with_server(() => {
+    boss = log_in("chief")
+    scenarios.set_disk_fault(:full)
+    expect boss.post("/stations", warm_station).status() == 507
+    start([])
+    expect boss.get("/machines").status() == 200
+  })
+}
+
 fn change_password(client: TestClient, old_password: Str, password: Str) -> Reply {
   form = json.object().put("old_password", old_password).put("password", password)
   client.post("/password", form.finish())
@@ -1836,7 +1846,7 @@ test "in older data with two bosses, a start that names one shuts out the other"
     farms = chief.get("/farms")
     expect farms.int_at("farms.size") == 2
 
-    start_as("foreman")
+    start_as(each("foreman", "FOREMAN"))
     expect is_shut_out("chief", chief) and foreman.get("/farms").body == farms.body
   })
 }
