@@ -20,7 +20,7 @@ None.
 14. A refused correction changes nothing.
 15. While my farm has a recorded cut, nobody can change its place.
 16. The driving and cutting that are entered for today always come out of today's ten hours.
-17. A replaced password, its tokens and a shut-out boss can never read or change anything.
+17. A replaced password, its tokens and a shut-out boss can never read or change anything, except that a read that's already under way when its token ends may finish, if it arrived whole within a few seconds.
 18. One entry of weather is saved whole or not at all, and the order of its stations makes no difference.
 
 ## Other rules
@@ -63,7 +63,6 @@ None.
 - `not_approved` comes before any other refusal of a booking, and also answers the retry of one that was saved before approval was withdrawn.
 - The boss approves a name in any case of letters. Nothing checks who's behind it, even if it looks like an email address. The boss's own name is no farmer's.
 - `BOSS_NAME` may be in any case of letters. A shut-out boss's name stays taken, and their login gets 403 `shut_out`. Whatever they entered stays, including their approvals. If a shutting out can't be saved, the service doesn't start.
-- A read that's under way when its token ends may still finish, if it arrived whole within a few seconds. A write can't.
 - After five wrong old passwords, `POST /password` slows down as a login does, and may get 429. The new password may be the same as the old one, which still ends the earlier tokens.
 - In data from before there were approvals, the accounts that own a farm start approved.
 - A farm that the boss books belongs to the boss, and no farmer sees it.
