@@ -14,7 +14,7 @@ import ./promise
 
 with scenarios
 
-fn with_server(scene: fn()) {
+pub fn with_server(scene: fn()) {
   settings: List<Str> = ["BOSS_NAME=chief", "BOSS_PASSWORD=chief password"]
   scenarios.run(main, autostart: false, settings: settings, () => {
     wait(7h + 30m, jumps: 1)
@@ -126,28 +126,6 @@ const combine =
   `{"name":"Red","acres_per_hour":10,"road_mph":10,"place":{"latitude":37,"longitude":-98}}`
 
 fn add_machine(boss: TestClient) -> Text { boss.post("/machines", combine).text_at("id") }
-
-test "the boss adds, moves and retires a machine" {
-  with_server(() => {
-    (boss, ann) = (log_in("chief"), sign_up("ann"))
-    expect ann.post("/machines", combine).status() == 403
-    expect boss.post("/machines", combine.replace("mph\":10", "mph\":0")).status() == 400
-    path = "/machines/{add_machine(boss)}"
-    expect boss.get("/machines").text_at("machines.0.available_from") == "2027-03-01"
-
-    wait(2 * day)
-    moved = boss.patch(path, `{"place":{"latitude":38}}`)
-    expect moved.json_at("place") == `{"latitude":38.000000,"longitude":-98.000000}`
-    expect moved.text_at("available_from") == "2027-03-03"
-    expect boss.patch(path, `{"available_from":"2207-03-09"}`).status() == 400
-    expect boss.patch(path, `{"available_from":"2027-03-09"}`).text_at("name") == "Red"
-
-    expect boss.delete(path).status() == 204
-    expect boss.delete(path).status() == 404
-    for _ in 0..20 { _ = add_machine(boss) }
-    expect boss.post("/machines", combine).status() == 409
-  })
-}
 
 // Returns the farm's path.
 fn book_farm(farmer: TestClient, station: Str, name: Str = "Home", latitude: Int = 37) -> Text {
@@ -343,78 +321,6 @@ test "a cut takes acres off the field and hours off the day, until it's undone" 
 
     expect season.boss.delete("{season.field}/cuts/{first}").status() == 204
     expect season.acres() == ("90.0", "60.0")
-  })
-}
-
-test "a machine stays where it last cut, unless there's later news of it" {
-  with_server(() => {
-    season = open_season(ripe_today)
-    _ = season.boss.patch("/machines/{season.machine}", `{"place":{"latitude":40}}`)
-    _ = season.cut(1, "2027-02-28")
-    expect season.boss.get("/machines").json_at("machines.0.place.latitude") == "40.000000"
-    _ = season.cut(1)
-    expect season.boss.get("/machines").json_at("machines.0.place.latitude") == "37.000000"
-  })
-}
-
-// A ripe field of Ann's, 345 miles north of her home and the machine.
-fn Season.up_north(self) -> Season {
-  farm = book_farm(@ann, @station, "Upland", 42)
-  Season { ..self, farm, field: add_field(@ann, farm, sown: ripe_today) }
-}
-
-test "a machine that broke down starts again from where it last cut" {
-  with_server(() => {
-    season = open_season(ripe_today)
-    upland = season.up_north()
-    wait(5 * day)
-
-    // The boss reports the breakdown at once, and the day's acres in the evening.
-    _ = season.boss.patch("/machines/{season.machine}", `{"available_from":"2027-03-09"}`)
-    expect upland.cut(50, "2027-03-06").status() == 201
-    expect season.farm_order().first_items(2) == ["2027-03-09 Upland", "2027-03-12 Home"]
-
-    // It's still there once that farm's record is gone.
-    expect season.boss.delete(upland.farm).status() == 204
-    expect season.boss.get("/machines").json_at("machines.0.place.latitude") == "42.000000"
-  })
-}
-
-test "a cut that was entered for the wrong farm and undone leaves the machine where it was" {
-  with_server(() => {
-    season = open_season(ripe_today)
-    upland = season.up_north()
-    planned = season.farm_order()
-    mistake = upland.cut(10).text_at("id")
-    expect season.boss.delete("{upland.field}/cuts/{mistake}").status() == 204
-    expect season.farm_order() == planned
-  })
-}
-
-test "a morning on the road isn't given out again as time for cutting" {
-  with_server(() => {
-    season = open_season(ripe_today)
-    expect season.ann.delete(season.farm).status() == 204
-    farm = book_farm(season.ann, season.station, "Upland", 38)
-    upland = Season { ..season, farm, field: add_field(season.ann, farm, sown: ripe_today) }
-
-    // The drive takes 414 minutes, which leaves time for 31 acres.
-    planned = upland.record().json_at("fields.0.planned")
-    expect upland.record().json_at("fields.0.planned.0.acres") == "31.0"
-    _ = season.boss.patch("/machines/{season.machine}", `{"place":{"latitude":38}}`)
-    expect upland.record().json_at("fields.0.planned") == planned
-    expect upland.cut(31).status() == 201
-    expect season.farm_order() == ["2027-03-02 Upland"]
-  })
-}
-
-test "a day's cutting still counts once the finished farm is removed" {
-  with_server(() => {
-    season = open_season(ripe_today)
-    _ = add_field(season.ann, book_farm(season.ann, season.station, "River"), sown: ripe_today)
-    expect season.cut(100).status() == 201
-    expect season.boss.delete(season.farm).status() == 204
-    expect season.farm_order() == ["2027-03-02 River"]
   })
 }
 
@@ -1367,67 +1273,6 @@ test "corrections count toward a farmer's 600 changes, and the boss has no limit
   })
 }
 
-// Sends a machine's latitude, the day from which it's available, or both.
-fn report(boss: TestClient, machine: Str, latitude: Str? = none, from: time.Day? = none) {
-  var parts = List<Text>()
-  if latitude is some(degrees) { parts.push(place_at(degrees)) }
-  if from is some(number) { parts.push("\"available_from\":\"{march(number)}\"") }
-  expect boss.patch("/machines/{machine}", "\{{parts.join(",")}}").status() == 200
-}
-
-fn begin(boss: TestClient, number: time.Day) {
-  wait_until(number, 7)
-  expect start_day(boss, "{march(number)}").status() == 200
-}
-
-// Returns the cut's path.
-fn record_cut(boss: TestClient, machine: Str, farm: Booked, acres: Int, date: time.Date) -> Text {
-  form = json.object().put("machine", machine).put("date", date).put("acres", acres)
-  "{farm.field}/cuts/{boss.post("{farm.field}/cuts", form.finish()).text_at("id")}"
-}
-
-test "a day that went on driving and cutting as planned is full, whatever the day before held" {
-  with_server(() => {
-    boss = log_in("chief")
-    red = add_combine(boss)
-    is_broken_down = each(true, false)
-    if is_broken_down { report(boss, red, from: 2) } else { begin(boss, 2) }
-    (ann, bob) = (book_crop("ann", 65, 1, "37.5"), book_crop("bob", 35, 1, "37.5"))
-    if is_broken_down { begin(boss, 2) }
-    expect stops(boss) == ["ann 2+210", "bob 3+0"]
-
-    _ = record_cut(boss, red, ann, 65, march(2))
-    expect stops(boss) == ["bob 3+0"] and bob.dates() == "3 in 2 to 4"
-    begin(boss, 3)
-    expect boss.get("/delays").int_at("delays.size") == 0
-  })
-}
-
-test "a drive that was entered on its own day leaves the next day free" {
-  with_server(() => {
-    boss = log_in("chief")
-    red = add_combine(boss)
-    report(boss, red, "37.5")
-    begin(boss, 2)
-    (ann, _) = (book_crop("ann", 65, 1, "37.5"), book_crop("bob", 35, 1, "37.5"))
-    expect stops(boss) == ["ann 2+0", "bob 2+390"]
-    _ = record_cut(boss, red, ann, 65, march(2))
-    expect stops(boss) == ["bob 2+390"]
-  })
-}
-
-test "a move that's reported today takes today's hours" {
-  with_server(() => {
-    boss = log_in("chief")
-    red = add_combine(boss)
-    report(boss, red, from: 2)
-    ann = book_crop("ann", 100, 1, "38.4")
-    begin(boss, 2)
-    report(boss, red, "38.4")
-    expect stops(boss) == ["ann 3+0"] and ann.dates() == "3 in 2 to 4"
-  })
-}
-
 fn try_login(name: Str, password: Str) -> Reply {
   anonymous().post("/login", json.object().put("name", name).put("password", password).finish())
 }
@@ -1715,88 +1560,6 @@ test "whatever fails, a storm is saved for all of its stations or none" {
 
 fn first_latitude(boss: TestClient) -> Text {
   copy boss.get("/machines").json_at("machines.0.place.latitude").trim_suffix(".000000")
-}
-
-test "a move that's put off outlasts a cut on its old day" {
-  with_server(() => {
-    boss = log_in("chief")
-    (red, ann, bob) = (add_combine(boss), book_crop("ann", 100, 3), book_crop("bob", 100, 8, "42"))
-    report(boss, red, "42", from: 5)
-    for number in [2, 3, 4] { begin(boss, time.Day(number)) }
-    report(boss, red, each(none, "42"), from: 8)
-    begin(boss, 5)
-    _ = record_cut(boss, red, ann, 100, march(5))
-    expect first_latitude(boss) == "42" and bob.dates() == "8 in 7 to 9" and bob.slips().is_empty()
-  })
-}
-
-test "a move that's put off and then called off costs no drive" {
-  with_server(() => {
-    boss = log_in("chief")
-    red = add_combine(boss)
-    report(boss, red, "42", from: 2)
-    report(boss, red, each(none, "42"), from: 6)
-    for number in [2, 3] { begin(boss, time.Day(number)) }
-    report(boss, red, "37", from: 3)
-    _ = book_crop("ann", 100, 3)
-    expect stops(boss) == ["ann 3+0"]
-  })
-}
-
-test "once a move's day has begun it's made, and a later date is a breakdown" {
-  with_server(() => {
-    boss = log_in("chief")
-    (red, ann) = (add_combine(boss), book_crop("ann", 100, 1))
-    report(boss, red, "42", from: 2)
-    begin(boss, 2)
-    report(boss, red, each(none, "42"), from: 8)
-    _ = record_cut(boss, red, ann, 10, march(2))
-    expect first_latitude(boss) == "37" and stops(boss) == ["ann 8+0"]
-  })
-}
-
-// Red is at 42, and is available from this day.
-fn add_distant_combine(boss: TestClient, from: time.Date) -> Text {
-  form = combine.replace(`"place":{"latitude":37,"longitude":-98}`, place_at("42"))
-  boss.post("/machines", "\{\"available_from\":\"{from}\",{form[1..]}").text_at("id")
-}
-
-test "a machine that turns up early is where it cut, whatever becomes of its date" {
-  with_server(() => {
-    boss = log_in("chief")
-    (red, ann) = (add_distant_combine(boss, march(5)), book_crop("ann", 200, 1))
-    cut = record_cut(boss, red, ann, 50, march(1))
-    expect first_latitude(boss) == "37" and stops(boss) == ["ann 5+0", "ann 6+0"]
-    expect boss.get("/machines").text_at("machines.0.available_from") == "2027-03-05"
-    if each(true, false) {
-      report(boss, red, from: 1)
-      expect first_latitude(boss) == "37" and stops(boss) == ["ann 2+0", "ann 3+0"]
-    }
-
-    expect boss.delete(cut).status() == 204 and first_latitude(boss) == "42"
-  })
-}
-
-test "a cut from before a machine was added moves it only if it was available by then" {
-  with_server(() => {
-    boss = log_in("chief")
-    eve = time.Date { year: 2027, month: 2, day: 28 }
-    (from, latitude) = each((march(5), "42"), (march(1), "42"), (eve, "37"))
-    _ = record_cut(boss, add_distant_combine(boss, from), book_crop("ann", 200, 1), 50, eve)
-    expect first_latitude(boss) == latitude
-  })
-}
-
-test "a machine that has yet to start, even if that was put off, can start elsewhere with no drive" {
-  with_server(() => {
-    boss = log_in("chief")
-    red = add_distant_combine(boss, march(each(6, 2)))
-    report(boss, red, each(none, "40"), from: 6)
-    for number in [2, 3] { begin(boss, time.Day(number)) }
-    report(boss, red, "37", from: 3)
-    _ = book_crop("ann", 100, 3)
-    expect stops(boss) == ["ann 3+0"]
-  })
 }
 
 // The release before runs saved this in a scene, at 16:30 UTC on March 1. It has Red, and Ann's
