@@ -69,20 +69,6 @@ test "the boss approves a farmer by name" {
 // At 82 degrees, every day adds 50 degree days.
 const warm_station = `{"name":"Pratt","normals":[82,82,82,82,82,82,82,82,82,82,82,82]}`
 
-test "the boss adds a station, which farmers can see after a crash" {
-  with_server(() => {
-    (boss, ann) = (log_in("chief"), sign_up("ann"))
-    expect ann.post("/stations", warm_station).status() == 403
-    expect boss.post("/stations", `{"name":"Pratt","normals":[82]}`).status() == 400
-    expect boss.post("/stations", warm_station).status() == 201
-
-    kill()
-    start([])
-    expect ann.get("/stations").text_at("stations.0.name") == "Pratt"
-    expect anonymous().get("/stations").status() == 401
-  })
-}
-
 fn add_station(boss: TestClient) -> Text { boss.post("/stations", warm_station).text_at("id") }
 
 fn weather_day(date: Str, low: Int = 82, high: Int = 82, rain: Str = "0") -> Text {
@@ -91,34 +77,6 @@ fn weather_day(date: Str, low: Int = 82, high: Int = 82, rain: Str = "0") -> Tex
 
 fn enter_weather(client: TestClient, station: Str, days: [Text]) -> Int {
   client.post("/stations/{station}/weather", "\{\"days\":[{days.join(",")}]}").status()
-}
-
-test "a day's weather can be corrected, and a bad batch saves nothing" {
-  with_server(() => {
-    (boss, ann) = (log_in("chief"), sign_up("ann"))
-    station = add_station(boss)
-    good = weather_day("2027-02-27")
-    expect enter_weather(ann, station, [good]) == 403
-    expect enter_weather(boss, "nowhere", [good]) == 404
-    expect enter_weather(boss, station, []) == 400
-    for bad in [
-      good,
-      weather_day("2027-02-28", low: 90),
-      weather_day("2027-02-28", rain: "-1"),
-      weather_day("2207-02-28"),
-    ] {
-      expect enter_weather(boss, station, [good, bad]) == 400
-    }
-
-    path = "/stations/{station}/weather"
-    expect ann.get(path).int_at("days.size") == 0
-
-    expect enter_weather(boss, station, [good, weather_day("2027-02-28")]) == 204
-    expect enter_weather(boss, station, [weather_day("2027-02-28", 60, 81, "0.5")]) == 204
-    expect ann.get("{path}?from=2027-02-28").json_at("days")
-      == `[{"date":"2027-02-28","low":60,"high":81,"rain":0.50,"warmth":38.5}]`
-    expect ann.get("{path}?through=2027-02-27").int_at("days.size") == 1
-  })
 }
 
 // It cuts 100 acres in a day, and takes 414 minutes to drive a degree north.
@@ -210,76 +168,6 @@ fn open_season(sown: Str = "2027-03-01") -> Season {
 fn Season.record(self) -> Reply { @ann.get(@farm) }
 
 fn Season.enter(self, days: [Text]) { expect enter_weather(@boss, @station, days) == 204 }
-
-test "the date of cutting moves with warmth, rain, normals and machines" {
-  with_server(() => {
-    season = open_season()
-    expect season.record().text_at("fields.0.ripe_on") == "2027-05-06"
-    expect season.record().text_at("fields.0.planned.0.date") == "2027-05-06"
-
-    season.enter([weather_day("2027-03-01", 20, 30)])
-    expect season.record().text_at("fields.0.planned.0.date") == "2027-05-07"
-
-    season.enter([weather_day("2027-05-06", rain: "1")])
-    expect season.record().text_at("fields.0.ripe_on") == "2027-05-07"
-    expect season.record().text_at("fields.0.planned.0.date") == "2027-05-09"
-
-    _ = season.boss.patch("/machines/{season.machine}", `{"available_from":"2027-06-01"}`)
-    expect season.record().text_at("fields.0.planned.0.date") == "2027-06-01"
-
-    _ = season.boss.put("/stations/{season.station}", warm_station.replace("82", "30"))
-    expect season.record().json_at("fields.0.ripe_on") == "null"
-    expect season.record().json_at("fields.0.planned") == "[]"
-    expect season.record().json_at("fields.0.acres_unscheduled") == "100.0"
-  })
-}
-
-const north_texas = `{"name":"Vernon","normals":[42,46,54,63,72,81,85,84,76,65,53,43]}`
-
-test "winter wheat that's sown early doesn't ripen in winter" {
-  with_server(() => {
-    (boss, ann) = (log_in("chief"), sign_up("ann"))
-    farm = book_farm(ann, boss.post("/stations", north_texas).text_at("id"))
-    for (sown, variety, ripe_on) in [
-      ("2026-08-25", `"winter"`, "2027-05-19"),
-      ("2026-09-10", `"winter"`, "2027-05-19"),
-      ("2026-11-15", `"winter"`, "2027-06-01"),
-      ("2026-09-10", `"winter","degree_days":4400`, "2027-05-24"),
-      ("2026-09-10", `"spring","degree_days":4200`, "2027-03-28"),
-    ] {
-      form = field_form(100, sown).replace(`"spring"`, variety)
-      expect ann.post("{farm}/fields", form).text_at("ripe_on") == ripe_on
-    }
-  })
-}
-
-fn Season.farm_order(self) -> List<Text> {
-  shown = @boss.get("/schedule")
-  List.filled_by(shown.int_at("machines.0.stops.size"), at => {
-    stop = "machines.0.stops.{at}"
-    "{shown.text_at("{stop}.date")} {shown.text_at("{stop}.farm.name")}"
-  })
-}
-
-test "rain at one station reorders the farms" {
-  with_server(() => {
-    season = open_season()
-    bo = sign_up("bo")
-    _ = add_field(bo, book_farm(bo, add_station(season.boss), "Upland", 38), 30, "2027-03-02")
-    expect season.farm_order() == ["2027-05-06 Home", "2027-05-07 Upland"]
-    expect season.boss.get("/schedule").json_at("machines.0.stops.0.move") == "null"
-    expect season.boss.get("/schedule").json_at("machines.0.stops.1.move")
-      == `{"miles":69,"minutes":414,"leave_by":"2027-05-07"}`
-
-    season.enter([weather_day("2027-05-06", rain: "1")])
-    expect season.farm_order() == ["2027-05-07 Upland", "2027-05-09 Home"]
-    expect season.boss.get("/schedule").text_at("machines.0.stops.1.move.leave_by") == "2027-05-08"
-
-    _ = season.boss.delete("/machines/{season.machine}")
-    expect season.boss.get("/schedule").int_at("unscheduled.size") == 2
-    expect bo.get("/schedule").status() == 403
-  })
-}
 
 fn Season.cut_form(self, acres: Int, date: Str = "2027-03-01") -> Text {
   json.object().put("machine", @machine).put("date", date).put("acres", acres).finish()
@@ -1432,130 +1320,6 @@ fn weather_at(station: Str, days: [Text]) -> Text {
 
 fn enter_storm(client: TestClient, parts: [Text]) -> Reply {
   client.post("/weather", "\{\"stations\":[{parts.join(",")}]}")
-}
-
-test "one storm at two stations is one revision, whichever is typed first" {
-  with_server(() => {
-    boss = log_in("chief")
-    (_, ann, bob) = (add_combine(boss), book_crop("ann", 300, 1), book_crop("bob", 100, 1))
-    expect bob.dates() == "4 in 3 to 5"
-
-    (first, second) = each((ann, bob), (bob, ann))
-    shower = weather_day("2027-03-01", rain: "0.1")
-    for _ in 0..2 {
-      parts = [first, second].map(farm => weather_at(farm.station, [shower]))
-      expect enter_storm(boss, parts).status() == 204
-      expect ann.record().text_at("arrival") == "2027-03-02" and bob.dates() == "5 in 4 to 5"
-      expect ann.slips().is_empty() and bob.slips().is_empty()
-
-      delays = boss.get("/delays")
-      expect delays.int_at("delays.size") == 1 and delays.text_at("delays.0.trigger") == "weather"
-      expect delays.json_at("delays.0.added_loss_bushels") == "40.0"
-      expect delays.text_at("delays.0.cause")
-        == "Weather was entered at 2 stations for 2027-03-01, with up to 0.10 inches of rain."
-    }
-  })
-}
-
-test "a storm's cause has all of its dates and its wettest station's rain, or names its only one" {
-  with_server(() => {
-    season = open_season(ripe_today)
-    rain_on = [(2, "1"), (1, "0.5"), (5, "1.25")].map(((number, inches)) => {
-      weather_day("2027-03-0{number}", rain: inches)
-    })
-
-    own = weather_at(season.station, rain_on[..2])
-    other = weather_at(add_station(season.boss), rain_on[2..])
-    (parts, words): (List<Text>, Str) = each(
-      ([own], "at Pratt for 2027-03-01 to 2027-03-02, with 1.50 inches"),
-      ([own, other], "at 2 stations for 2027-03-01 to 2027-03-05, with up to 1.50 inches"),
-      ([other, own], "at 2 stations for 2027-03-01 to 2027-03-05, with up to 1.50 inches"),
-    )
-
-    expect enter_storm(season.boss, parts).status() == 204
-    expect season.record()
-      .text_at("slips.0.cause")
-      .starts_with("Weather was entered {words} of rain.")
-  })
-}
-
-test "a storm with a bad part, or from a farmer, saves nothing" {
-  with_server(() => {
-    boss = log_in("chief")
-    (_, ann, bob) = (add_combine(boss), book_crop("ann", 300, 1), book_crop("bob", 100, 1))
-    (wet, before) = (weather_day("2027-03-02", rain: "1"), crew_view(boss))
-    good = weather_at(ann.station, [wet])
-    expect enter_storm(ann.farmer, [good]).status() == 403 and enter_storm(boss, []).status() == 400
-    for bad in [
-      weather_at(ann.station, [weather_day("2027-03-03")]),
-      weather_at("nowhere", [wet]),
-      weather_at(bob.station, [weather_day("2027-03-02", low: 90)]),
-      weather_at(bob.station, [weather_day("2027-03-02", rain: "-1")]),
-      weather_at(bob.station, [weather_day("2207-03-02")]),
-      weather_at(bob.station, [wet, wet]),
-      weather_at(bob.station, []),
-    ] {
-      expect enter_storm(boss, [good, bad]).status() == 400
-      expect enter_storm(boss, [bad, good]).status() == 400
-    }
-
-    expect scenarios.stored_rows("readings").is_empty() and crew_view(boss) == before
-  })
-}
-
-type Hundreds = Int where 1 <= it <= 3
-type EarlyMarch = Int where 1 <= it <= 5
-type Hundredths = Int where 0 <= it <= 60
-
-// A farm, and the rain at its station.
-data Shower { acres: Hundreds, ripe_on: EarlyMarch, falls_on: EarlyMarch, rain: Hundredths }
-
-// Returns each farm's dates and slips and the boss's delays, after a storm that's typed in `order`.
-fn outcome_of(showers: [Shower], order: [Size]) -> List<Text> {
-  var seen = List<Text>()
-  with_server(() => {
-    boss = log_in("chief")
-    _ = add_combine(boss)
-    farms = List.filled_by(showers.size, at => {
-      book_crop("farmer{at}", showers[at].acres * 100, showers[at].ripe_on)
-    })
-
-    parts = order.map(at => {
-      Shower { falls_on, rain, .. } = showers[at]
-      weather_at(farms[at].station, [
-        weather_day("{march(falls_on)}", rain: "0.{rain.zero_pad(2)}"),
-      ])
-    })
-
-    expect enter_storm(boss, parts).status() == 204
-    seen = farms.map(farm => "{farm.dates()} {farm.slips()} {stops(boss)}")
-    delays = boss.get("/delays")
-    for at in 0..delays.int_at("delays.size") {
-      seen.extend(["cause", "added_loss_bushels"].map(part => delays.json_at("delays.{at}.{part}")))
-    }
-  })
-
-  seen
-}
-
-test "the order of a storm's stations makes no difference" (showers: [Shower; 3], places: [u8; 3]) {
-  set_time_limit(2m)
-  booked: List<Size> = [0, 1, 2]
-  expect outcome_of(showers, booked.sorted_by(at => places[at]))
-    == outcome_of(showers, booked.reversed())
-}
-
-test "whatever fails, a storm is saved for all of its stations or none" {
-  with_server(() => {
-    boss = log_in("chief")
-    (_, ann, bob) = (add_combine(boss), book_crop("ann", 300, 1), book_crop("bob", 100, 1))
-    parts =
-      [ann, bob].map(farm => weather_at(farm.station, [weather_day("2027-03-01", rain: "0.1")]))
-    reply = simulate(() => enter_storm(boss, parts))
-    saved = [ann, bob].map(farm => boss.get("/stations/{farm.station}/weather").int_at("days.size"))
-    expect saved == [1, 1] or (saved == [0, 0] and reply.end is not :status(204))
-    expect bob.dates() == if saved[0] == 1 { "5 in 4 to 5" } else { "4 in 3 to 5" }
-  })
 }
 
 fn first_latitude(boss: TestClient) -> Text {

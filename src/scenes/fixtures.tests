@@ -13,6 +13,8 @@ pub fn february(day: time.Day) -> Date { Date { year: 2027, month: 2, day } }
 
 pub fn march(day: time.Day) -> Date { Date { year: 2027, month: 3, day } }
 
+pub fn may(day: time.Day) -> Date { Date { year: 2027, month: 5, day } }
+
 // Shortens a date in March to its day, and leaves any other as it is.
 fn short(date: Str) -> Text { copy date.trim_prefix("2027-03-").trim_prefix("0") }
 
@@ -54,7 +56,7 @@ pub fn sign_up(boss: TestClient, name: Str) -> TestClient {
   farmer
 }
 
-// Stations
+// Stations and weather
 
 // At 82 degrees, every day adds 50 degree days, and spring wheat takes 66 days.
 pub fn station_form(normal: Int = 82) -> Text {
@@ -64,6 +66,23 @@ pub fn station_form(normal: Int = 82) -> Text {
 // Returns the station's id.
 pub fn add_station(boss: TestClient, normal: Int = 82) -> Text {
   boss.post("/stations", station_form(normal)).text_at("id")
+}
+
+pub fn weather_day(date: Str, low: Int = 82, high: Int = 82, rain: Str = "0") -> Text {
+  "\{\"date\":\"{date}\",\"low\":{low},\"high\":{high},\"rain\":{rain}}"
+}
+
+pub fn enter_weather(client: TestClient, station: Str, days: [Text]) -> Int {
+  client.post("/stations/{station}/weather", "\{\"days\":[{days.join(",")}]}").status()
+}
+
+// One station's part of a storm.
+pub fn weather_at(station: Str, days: [Text]) -> Text {
+  "\{\"station\":\"{station}\",\"days\":[{days.join(",")}]}"
+}
+
+pub fn enter_storm(client: TestClient, parts: [Text]) -> Reply {
+  client.post("/weather", "\{\"stations\":[{parts.join(",")}]}")
 }
 
 // Places
@@ -207,4 +226,11 @@ pub fn Machine.stops(self) -> List<Text> {
     (farm, date) = (shown.text_at("{stops}.{at}.farm.name"), shown.text_at("{stops}.{at}.date"))
     "{farm} {short(date)}+{shown.int_at("{stops}.{at}.start_minute")}"
   })
+}
+
+// Replies
+
+// All that the boss is shown of the bookings, the machines and the schedule.
+pub fn crew_view(boss: TestClient) -> List<Text> {
+  ["/farms", "/machines", "/schedule", "/losses", "/delays"].map(path => boss.get(path).body)
 }
