@@ -185,105 +185,6 @@ fn Season.acres(self) -> (Text, Text) {
 // A field that's sown on this day is ripe on the day that a test starts.
 const ripe_today = "2026-12-25"
 
-test "a cut takes acres off the field and hours off the day, until it's undone" {
-  with_server(() => {
-    season = open_season(ripe_today)
-    expect season.ann.put(season.field, field_form(150, ripe_today)).status() == 200
-    first = season.cut(60).text_at("id")
-    expect season.acres() == ("60.0", "90.0")
-    expect season.record().json_at("fields.0.planned.0.acres") == "40.0"
-    expect season.record().text_at("fields.0.planned.1.date") == "2027-03-02"
-
-    expect season.cut(91).text_at("error") == "overcut"
-    expect season.cut(1, "2026-12-24").text_at("error") == "not_sown"
-    expect season.cut(1, "2027-03-02").status() == 400
-    expect Season { ..season, machine: "stray" }.cut(1).status() == 400
-    expect season.ann.post("{season.field}/cuts", season.cut_form(1)).status() == 403
-    expect season.ann.put(season.field, field_form(59, ripe_today)).status() == 409
-    expect season.ann.delete(season.field).status() == 409
-    expect season.ann.delete(season.farm).status() == 409
-
-    expect season.cut(90).status() == 201
-    expect season.record().json_at("fields.0.planned") == "[]"
-    expect season.ann.post("{season.farm}/fields", field_form()).text_at("error") == "harvested"
-
-    expect season.boss.delete("{season.field}/cuts/{first}").status() == 204
-    expect season.acres() == ("90.0", "60.0")
-  })
-}
-
-test "cuts that are entered at the same time can't add up to more than the field" {
-  with_server(() => {
-    season = open_season(ripe_today)
-    statuses = simulate(only: [], () => tasks.map_index(3, _ => season.cut(40).status()))
-    expect statuses.sorted() == [201, 201, 409]
-    expect season.acres() == ("80.0", "20.0")
-  })
-}
-
-test "whatever fails, an acknowledged cut is kept and a retry doesn't count it twice" {
-  with_server(() => {
-    season = open_season(ripe_today)
-    keyed = List.filled_by(2, at => {
-      Season { ..season, boss: season.boss.with_header("idempotency-key", "cut-{at}") }
-    })
-
-    replies = simulate(() => tasks.map_index(2, at => keyed[at].cut(10)))
-    for reply in replies {
-      if reply.end is :status(201) { expect season.record().contains(reply.text_at("id")) }
-    }
-
-    expect keyed.all(retry => retry.cut(10).status() == 201)
-    expect season.acres() == ("20.0", "80.0")
-    expect season.record().json_at("fields.0.planned.0.acres") == "80.0"
-  })
-}
-
-fn Season.window(self) -> Text {
-  record = @record()
-  "{record.text_at("window.first")} to {record.text_at("window.last")}"
-}
-
-test "rain that pushes a farm out of its window goes on its record" {
-  with_server(() => {
-    season = open_season("2026-12-30")
-    expect season.window() == "2027-03-05 to 2027-03-07"
-
-    season.enter([weather_day("2027-03-06", rain: "0.1")])
-    expect season.window() == "2027-03-06 to 2027-03-07"
-    expect season.record().int_at("slips.size") == 0
-
-    season.enter([weather_day("2027-03-07", rain: "1"), weather_day("2027-03-06", rain: "0.1")])
-    expect season.window() == "2027-03-08 to 2027-03-12"
-    record = season.record()
-    expect record.json_at("slips.0.promised") == `{"first":"2027-03-06","last":"2027-03-07"}`
-    expect record.text_at("slips.0.arrival") == "2027-03-10"
-    expect record.text_at("slips.0.cause")
-      == "Weather was entered at Pratt for 2027-03-06 to 2027-03-07, with 1.10 inches of rain. "
-        + "The ripe fields will be too wet for the rest of the window."
-  })
-}
-
-test "another farm's booking is given as the cause, without its name" {
-  with_server(() => {
-    season = open_season("2026-12-30")
-    bo = sign_up("bo")
-    big = book_farm(bo, season.station, "Bonanza", 42)
-    _ = add_field(bo, big, 2_000, ripe_today)
-    record = season.record()
-    expect record.text_at("arrival") == "2027-03-27"
-    expect record.text_at("slips.0.reason") == "no_machine"
-    expect record.text_at("slips.0.cause").starts_with("The booking for another farm changed.")
-    expect not record.contains("Bonanza") and not record.contains(big.trim_prefix("/farms/"))
-
-    _ = bo.delete(big)
-    expect season.record().text_at("slips.0.reason") == "sooner"
-    _ = season.boss.delete("/machines/{season.machine}")
-    expect season.record().json_at("window") == "null"
-    expect season.record().text_at("slips.0.cause").starts_with("The machine Red left the crew.")
-  })
-}
-
 fn farm_form(station: Str, longitude: Str = "-98") -> Text {
   "\{\"name\":\"Home\",\"station\":\"{station}\",\"place\":\{\"latitude\":37,\"longitude\":{longitude}}}"
 }
@@ -423,41 +324,6 @@ test "a new place is taken just when it's in the western hemisphere" (
       expect reply.status() == 400 and season.crew_view() == before
       if longitude >= 0 { expect asks_for_minus_sign(reply) }
     }
-  })
-}
-
-test "a long record of slips comes in pages, newest first" {
-  with_server(() => {
-    season = open_season(ripe_today)
-    for turn in 0..21 {
-      date = if turn % 2 == 0 { "2027-06-01" } else { "2027-09-01" }
-      _ = season.boss.patch(
-        "/machines/{season.machine}",
-        json.object().put("available_from", date).finish(),
-      )
-    }
-
-    expect season.record().int_at("slips.size") == 20
-    rest = season.ann.get("{season.farm}?slips_from={season.record().text_at("slips_next")}")
-    expect rest.int_at("slips.size") == 1 and rest.text_at("slips.0.promised.first") == "2027-03-01"
-  })
-}
-
-test "a window narrows by itself, and closes when the crew arrives" {
-  with_server(() => {
-    season = open_season("2027-01-10")
-    expect season.window() == "2027-03-14 to 2027-03-20"
-    wait(2 * day)
-    expect season.window() == "2027-03-15 to 2027-03-19"
-    wait(14 * day)
-    expect season.window() == "2027-03-16 to 2027-03-18"
-
-    // The boss enters the day's work on the morning after.
-    wait(day)
-    expect season.cut(100, "2027-03-17").status() == 201
-    expect season.window() == "2027-03-17 to 2027-03-17"
-    expect season.record().json_at("has_arrived") == "true"
-    expect season.record().int_at("slips.size") == 0
   })
 }
 
@@ -604,41 +470,6 @@ test "a revision that was missed in an outage is made even if nobody enters anyt
     start([])
     wait(1m)
     expect season.record().text_at("arrival") == "2027-03-04"
-  })
-}
-
-test "the boss sees what each field loses by waiting, costliest first" {
-  with_server(() => {
-    season = open_season(ripe_today)
-    _ = add_field(season.ann, season.farm, 200, ripe_today)
-    losses = season.boss.get("/losses")
-    expect losses.json_at("lost_bushels") == "30.0"
-    expect losses.json_at("fields.0.crop_bushels") == "8000.0"
-    expect losses.text_at("fields.0.done_on") == "2027-03-03"
-    expect losses.json_at("fields.1.lost_bushels") == "0.0"
-    expect season.ann.get("/losses").status() == 403
-  })
-}
-
-test "the boss sees what each delay costs, newest first" {
-  with_server(() => {
-    season = open_season(ripe_today)
-    expect season.boss.get("/delays").int_at("delays.size") == 0
-
-    season.enter([weather_day("2027-03-01", rain: "1")])
-    _ = season.boss.patch("/machines/{season.machine}", `{"available_from":"2027-03-09"}`)
-    shown = season.boss.get("/delays")
-    expect shown.text_at("delays.0.trigger") == "machine"
-    expect shown.json_at("delays.0.added_loss_bushels") == "50.0"
-    expect shown.text_at("delays.1.trigger") == "weather"
-    expect shown.json_at("delays.1.added_loss_bushels") == "30.0"
-    expect shown.text_at("delays.1.fields.0.done_on") == "2027-03-04"
-    expect shown.text_at("delays.1.fields.0.farm") == "Home"
-    expect season.boss.get("/losses").json_at("lost_bushels") == "80.0"
-    expect season.ann.get("/delays").status() == 403
-
-    _ = season.ann.delete(season.farm)
-    expect season.boss.get("/delays").json_at("delays.0.fields.0.farm") == "null"
   })
 }
 

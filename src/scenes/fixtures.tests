@@ -154,6 +154,12 @@ pub fn Farm.dates(self) -> Text {
   "{days[0]} in {days[1]} to {days[2]}"
 }
 
+// The acres that are cut and remaining in its first field.
+pub fn Farm.acres(self) -> (Text, Text) {
+  record = @record()
+  (record.json_at("fields.0.acres_cut"), record.json_at("fields.0.acres_remaining"))
+}
+
 // The trigger and the reason of each slip.
 pub fn Farm.slips(self) -> List<Text> {
   record = @record()

@@ -1,0 +1,65 @@
+// Recording and undoing cuts.
+import tasks
+import time
+import server/scenarios
+import ./fixtures {
+  Machine, add_machine, book_crop, field_form, march, sown_for, undo_cut, with_boss,
+}
+
+with scenarios
+
+test "a cut takes acres off the field and hours off the day, until it's undone" {
+  with_boss(boss => {
+    (red, ann) = (add_machine(boss), book_crop(boss, "Ann", 100, march(1)))
+    expect ann.farmer.put(ann.field, field_form(150, sown_for(march(1)))).status() == 200
+    first = red.cut(ann, 60, march(1))
+    expect ann.acres() == ("60.0", "90.0")
+    expect ann.record().json_at("fields.0.planned.0.acres") == "40.0"
+    expect ann.record().text_at("fields.0.planned.1.date") == "2027-03-02"
+
+    expect red.cut(ann, 91, march(1)).text_at("error") == "overcut"
+    expect red.cut(ann, 1, time.Date { year: 2026, month: 12, day: 24 }).text_at("error")
+      == "not_sown"
+    expect red.cut(ann, 1, march(2)).status() == 400
+    expect Machine { boss, id: "stray" }.cut(ann, 1, march(1)).status() == 400
+    expect Machine { ..red, boss: ann.farmer }.cut(ann, 1, march(1)).status() == 403
+    expect ann.farmer.put(ann.field, field_form(59, sown_for(march(1)))).status() == 409
+    expect ann.farmer.delete(ann.field).status() == 409
+    expect ann.farmer.delete(ann.path()).status() == 409
+
+    expect red.cut(ann, 90, march(1)).status() == 201
+    expect ann.record().json_at("fields.0.planned") == "[]"
+    expect ann.farmer.post("{ann.path()}/fields", field_form()).text_at("error") == "harvested"
+
+    expect undo_cut(boss, ann, first) == 204
+    expect ann.acres() == ("90.0", "60.0")
+  })
+}
+
+test "cuts that are entered at the same time can't add up to more than the field" {
+  with_boss(boss => {
+    (red, ann) = (add_machine(boss), book_crop(boss, "Ann", 100, march(1)))
+    statuses =
+      simulate(only: [], () => tasks.map_index(3, _ => red.cut(ann, 40, march(1)).status()))
+    expect statuses.sorted() == [201, 201, 409]
+    expect ann.acres() == ("80.0", "20.0")
+  })
+}
+
+test "whatever fails, an acknowledged cut is kept and a retry doesn't count it twice" {
+  with_boss(boss => {
+    (red, ann) = (add_machine(boss), book_crop(boss, "Ann", 100, march(1)))
+    keyed = List.filled_by(2, at => {
+      Machine { ..red, boss: boss.with_header("idempotency-key", "cut-{at}") }
+    })
+
+    replies = simulate(() => tasks.map_index(2, at => keyed[at].cut(ann, 10, march(1))))
+    for reply in replies {
+      if reply.end is :status(201) { expect ann.record().contains(reply.text_at("id")) }
+    }
+
+    expect keyed.all(retry => retry.cut(ann, 10, march(1)).status() == 201)
+    expect ann.acres() == ("20.0", "80.0")
+    expect ann.record().json_at("fields.0.planned.0.acres") == "80.0"
+  })
+}
