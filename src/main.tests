@@ -333,146 +333,6 @@ fn start_day(boss: TestClient, date: Str) -> Reply {
   boss.put("/today", json.object().put("date", date).finish())
 }
 
-// It's the evening of March 3, which is the last day of Ann's window, and all of her field is
-// planned for that day.
-fn last_day_of_window() -> Season {
-  season = open_season("2026-12-26")
-  wait_until(3, 23)
-  expect season.record().text_at("window.last") == "2027-03-03"
-  expect season.record().text_at("fields.0.planned.0.date") == "2027-03-03"
-  expect season.record().json_at("fields.0.planned.0.acres") == "100.0"
-  season
-}
-
-test "a cut that's entered at breakfast keeps the promise that it kept" {
-  with_server(() => {
-    season = last_day_of_window()
-    delays = season.boss.get("/delays").body
-    wait_until(4, 13)
-    expect today_for(season.ann) == "2027-03-03"
-    expect season.cut(100, "2027-03-04").status() == 400
-    expect season.cut(100, "2027-03-03").status() == 201
-    if each(true, false) { expect start_day(season.boss, "2027-03-04").status() == 200 }
-    if each(false, true) { wait_until(4, 15, 1) }
-    expect season.record().text_at("arrival") == "2027-03-03"
-    expect season.record().int_at("slips.size") == 0 and season.boss.get("/delays").body == delays
-  })
-}
-
-test "the boss starts the next day from 06:00, and it stays begun" {
-  with_server(() => {
-    (boss, ann) = (log_in("chief"), join("ann"))
-    expect anonymous().get("/today").status() == 401
-    wait_until(2, 5, 59)
-    expect start_day(boss, "2027-03-02").status() == 409 and today_for(ann) == "2027-03-01"
-
-    wait_until(2, 6)
-    expect start_day(ann, "2027-03-02").status() == 403
-    for _ in 0..2 {
-      started = start_day(boss, "2027-03-02")
-      expect started.status() == 200 and started.body == `{"date":"2027-03-02"}`
-    }
-
-    for date in ["2027-03-01", "2027-03-03", "0000-01-01", "9999-12-31"] {
-      expect start_day(boss, date).status() == 409
-    }
-
-    wait_until(2, 7)
-    kill()
-    start([])
-    expect today_for(ann) == "2027-03-02"
-  })
-}
-
-test "starting the day makes the daily revision once, however many ask" {
-  with_server(() => {
-    season = last_day_of_window()
-    wait_until(4, 7)
-    delays = season.boss.get("/delays").int_at("delays.size")
-    statuses = simulate(
-      only: [],
-      () => tasks.map_index(3, _ => start_day(season.boss, "2027-03-04").status()),
-    )
-    expect statuses == [200, 200, 200]
-    expect season.record().int_at("slips.size") == 1
-    expect season.record().text_at("slips.0.trigger") == "new_day"
-    expect season.boss.get("/delays").int_at("delays.size") == delays + 1
-
-    revisions = scenarios.stored_rows("revisions")
-    expect start_day(season.boss, "2027-03-04").status() == 200
-    wait_until(4, 15, 1)
-    expect scenarios.stored_rows("revisions") == revisions and not revisions.is_empty()
-  })
-}
-
-test "a new server's first day stays begun if the clock is set back" {
-  with_server(() => {
-    scenarios.move_clock(-3h)
-    expect today_for(join("ann")) == "2027-03-01"
-  })
-}
-
-test "a window that passes with nothing entered is missed at 15:00" {
-  with_server(() => {
-    season = last_day_of_window()
-    wait_until(4, 14, 59)
-    expect season.record().int_at("slips.size") == 0
-    wait(1m + 1s)
-    record = season.record()
-    expect record.int_at("slips.size") == 1 and record.text_at("slips.0.reason") == "missed"
-    expect record.text_at("arrival") == "2027-03-04"
-  })
-}
-
-// In minutes after 00:00 UTC on the day after the work, which is the crew's evening.
-type EntryTime = Int where 0 <= it < 15 * 60
-type EntryTimes = List<EntryTime> where 1 <= it.size <= 5
-
-test "a crew that cuts as planned causes no slip or delay, whenever it's entered before 15:00" (
-  times: EntryTimes,
-) {
-  set_time_limit(2m)
-  with_server(() => {
-    season = open_season(ripe_today)
-    expect season.ann.put(season.field, field_form(times.size * 100, ripe_today)).status() == 200
-    losses = season.boss.get("/losses").body
-    for at, minute in times {
-      wait_until(at + 2, 0, minute)
-      expect season.cut(100, "2027-03-0{at + 1}").status() == 201
-      expect season.record().int_at("slips.size") == 0
-      expect season.boss.get("/delays").int_at("delays.size") == 0
-      expect season.boss.get("/losses").body == losses
-    }
-  })
-}
-
-test "days on which nothing is cut push a farm out, even if the server was down" {
-  with_server(() => {
-    season = open_season(ripe_today)
-    kill()
-    wait(3 * day)
-    start([])
-
-    // Whichever of this change and the daily revision comes first, the change isn't the cause.
-    season.enter([weather_day("2027-03-03")])
-    record = season.record()
-    expect record.text_at("arrival") == "2027-03-04" and record.int_at("slips.size") == 1
-    expect record.text_at("slips.0.trigger") == "new_day"
-    expect record.text_at("slips.0.reason") == "missed"
-  })
-}
-
-test "a revision that was missed in an outage is made even if nobody enters anything" {
-  with_server(() => {
-    season = open_season(ripe_today)
-    kill()
-    wait(3 * day)
-    start([])
-    wait(1m)
-    expect season.record().text_at("arrival") == "2027-03-04"
-  })
-}
-
 test "a farmer may change bookings 600 times in an hour" {
   with_server(() => {
     (ann, bo) = (sign_up("ann"), sign_up("bo"))

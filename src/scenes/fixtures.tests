@@ -23,6 +23,8 @@ pub fn wait_until(date: Date, hour: Int, minute: Int = 0) {
   wait(date.start_of_day() + 1h * hour + 1m * minute - Clock.now())
 }
 
+pub fn today_for(client: TestClient) -> Text { client.get("/today").text_at("date") }
+
 pub fn start_day(boss: TestClient, date: Date) -> Reply {
   boss.put("/today", json.object().put("date", date).finish())
 }
