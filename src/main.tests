@@ -50,22 +50,6 @@ fn sign_up(name: Str) -> TestClient {
   farmer
 }
 
-test "the boss approves a farmer by name" {
-  with_server(() => {
-    name = each("bob", "bob@example.com")
-    (boss, bob) = (log_in("chief"), join(name))
-    expect approve(bob, name) == 403 and approve(anonymous(), name) == 401
-    expect approve(boss, "nobody") == 404 and approve(boss, "chief") == 404
-    expect boss.post("/approvals", json.object().put("name", name).finish()).status() == 400
-    for approved in [false, true, true, false, false] {
-      expect approve(boss, name, approved) == 204
-    }
-
-    expect approve(boss, name.upper_ascii()) == 204
-    _ = book_farm(bob, add_station(boss))
-  })
-}
-
 // At 82 degrees, every day adds 50 degree days.
 const warm_station = `{"name":"Pratt","normals":[82,82,82,82,82,82,82,82,82,82,82,82]}`
 
@@ -92,22 +76,6 @@ fn book_farm(farmer: TestClient, station: Str, name: Str = "Home", latitude: Int
   "/farms/{farmer.post("/farms", form.finish()).text_at("id")}"
 }
 
-test "a booking is seen and canceled only by its farmer and the boss" {
-  with_server(() => {
-    (boss, ann, bo) = (log_in("chief"), sign_up("ann"), sign_up("bo"))
-    station = add_station(boss)
-    (home, river) = (book_farm(ann, station), book_farm(ann, station, "River"))
-    stray = `{"name":"Home","station":"nowhere","place":{"latitude":37,"longitude":-98}}`
-    expect ann.post("/farms", stray).status() == 400
-
-    expect [ann, boss, bo].map(client => client.get("/farms").int_at("farms.size")) == [2, 2, 0]
-    expect [ann, boss, bo].map(client => client.get(home).status()) == [200, 200, 404]
-    expect bo.delete(home).status() == 404
-    expect ann.delete(home).status() == 204 and boss.delete(river).status() == 204
-    expect ann.get("/farms").int_at("farms.size") == 0
-  })
-}
-
 // Spring wheat needs 66 days at the warm station, so by default this is ripe on 2027-05-06.
 fn field_form(acres: Int = 100, sown: Str = "2027-03-01") -> Text {
   json.object()
@@ -123,29 +91,6 @@ fn field_form(acres: Int = 100, sown: Str = "2027-03-01") -> Text {
 // Returns the field's path.
 fn add_field(farmer: TestClient, farm: Str, acres: Int = 100, sown: Str = "2027-03-01") -> Text {
   "{farm}/fields/{farmer.post("{farm}/fields", field_form(acres, sown)).text_at("id")}"
-}
-
-test "a farmer enters, corrects and withdraws a field" {
-  with_server(() => {
-    (boss, ann, bo) = (log_in("chief"), sign_up("ann"), sign_up("bo"))
-    farm = book_farm(ann, add_station(boss))
-    expect bo.post("{farm}/fields", field_form()).status() == 404
-    expect ann.post("{farm}/fields", field_form(acres: 0)).status() == 400
-    expect ann.post("{farm}/fields", field_form(sown: "2017-03-01")).status() == 400
-
-    north = add_field(ann, farm)
-    expect bo.put(north, field_form()).status() == 404 and bo.delete(north).status() == 404
-    expect ann.put(north, field_form(sown: "2207-03-01")).status() == 400
-    expect ann.put(north, field_form(acres: 160)).status() == 200
-    record = ann.get(farm)
-    expect record.json_at("fields.0.acres_remaining") == "160.0"
-    expect record.json_at("fields.0.degree_days") == "3300.0"
-
-    expect ann.delete(north).status() == 204
-    expect ann.delete(north).status() == 404
-    for _ in 0..40 { _ = add_field(ann, farm) }
-    expect ann.post("{farm}/fields", field_form()).status() == 409
-  })
 }
 
 // Ann's farm has one field of 100 acres, and the crew's one machine is there.
@@ -200,146 +145,14 @@ fn crew_view(boss: TestClient) -> List<Text> {
 
 fn Season.crew_view(self) -> List<Text> { crew_view(@boss) }
 
-test "a stranger can't take the crew" {
-  with_server(() => {
-    season = open_season("2026-12-30")
-    (bob, before) = (join("bob"), season.crew_view())
-    expect is_not_approved(bob.post("/farms", farm_form(season.station)))
-    expect approve(bob, "bob") == 403
-    expect is_not_approved(bob.post("/farms", farm_form(season.station)))
-    expect season.record().text_at("arrival") == "2027-03-06" and season.crew_view() == before
-    expect bob.get("/stations").status() == 200 and bob.get("/farms").int_at("farms.size") == 0
-
-    // His token works as soon as he's approved.
-    expect approve(season.boss, "bob") == 204
-    booked = bob.post("/farms", farm_form(season.station))
-    expect booked.status() == 201 and booked.text_at("farmer") == "bob"
-    farm = "/farms/{booked.text_at("id")}"
-    expect each(bob, season.boss).get(farm).text_at("farmer") == "bob"
-  })
-}
-
-test "a farm's record names the account that booked it" {
-  with_server(() => {
-    season = open_season()
-    _ = (book_farm(season.boss, season.station), add_field(season.boss, season.farm))
-    listed = season.boss.get("/farms")
-    expect listed.text_at("farms.0.farmer") == "ann" and listed.text_at("farms.1.farmer") == "chief"
-  })
-}
-
-test "a farmer whose approval is withdrawn keeps their place, and can change nothing" {
-  with_server(() => {
-    season = open_season("2026-12-30")
-    bob = sign_up("bob")
-    farm = book_farm(bob, season.station)
-    field = add_field(bob, farm)
-    (record, before) = (bob.get(farm).body, season.crew_view())
-    expect approve(season.boss, "bob", false) == 204
-    if each(false, true) {
-      kill()
-      start([])
-    }
-
-    for refused in [
-      bob.post("/farms", farm_form(season.station)),
-      bob.post("/farms", "nonsense"),
-      bob.post("{farm}/fields", field_form()),
-      bob.put(field, field_form(200)),
-      bob.put(field, field_form(0)),
-      bob.delete(field),
-      bob.delete(farm),
-      bob.delete(season.farm),
-      bob.delete("/farms/nowhere/fields/none"),
-    ] {
-      expect is_not_approved(refused)
-    }
-
-    expect bob.get(farm).body == record and season.crew_view() == before
-    expect season.boss.delete(farm).status() == 204
-  })
-}
-
-test "a booking that races a withdrawal is either saved or refused as not approved" {
-  with_server(() => {
-    season = open_season()
-    form = farm_form(season.station)
-    (withdrawn, replies) = simulate(
-      only: [],
-      () => tasks.all(
-        () => approve(season.boss, "ann", false),
-        () => tasks.map_index(3, _ => season.ann.post("/farms", form)),
-      ),
-    )
-
-    saved = replies.count(reply => reply.status() == 201)
-    expect withdrawn == 204 and replies.count(reply => is_not_approved(reply)) == 3 - saved
-    expect season.ann.get("/farms").int_at("farms.size") == 1 + saved
-  })
-}
-
 fn asks_for_minus_sign(reply: Reply) -> Bool {
   reply.status() == 400 and reply.text_at("message").contains("minus sign")
-}
-
-test "a longitude without its minus sign is refused" {
-  with_server(() => {
-    season = open_season()
-    (machine, before) = ("/machines/{season.machine}", season.crew_view())
-    expect asks_for_minus_sign(season.ann.post("/farms", farm_form(season.station, "99")))
-    expect asks_for_minus_sign(season.boss.post("/machines", combine.replace("-98", "0")))
-    expect asks_for_minus_sign(season.boss.patch(machine, `{"place":{"longitude":99}}`))
-    expect season.crew_view() == before
-
-    expect season.ann.post("/farms", farm_form(season.station, "-99")).status() == 201
-    expect season.boss.post("/machines", combine.replace("-98", "-99")).status() == 201
-    expect season.boss.patch(machine, `{"place":{"longitude":-99}}`).status() == 200
-  })
-}
-
-// Each of these is a way to give the service a place.
-type Placing = book_farm | correct_farm | add_machine | move_today | move_later
-type DrawnLongitude = Decimal(6) where -360 <= it <= 360
-
-test "a new place is taken just when it's in the western hemisphere" (
-  placing: Placing,
-  longitude: DrawnLongitude,
-) {
-  set_time_limit(2m)
-  with_server(() => {
-    season = open_season()
-    (machine, before) = ("/machines/{season.machine}", season.crew_view())
-    place = "\"place\":\{\"longitude\":{longitude}}"
-    reply = match placing {
-      :book_farm => season.ann.post("/farms", farm_form(season.station, "{longitude}"))
-      :correct_farm => season.ann.patch(season.farm, "\{{place}}")
-      :add_machine => season.boss.post("/machines", combine.replace("-98", "{longitude}"))
-      :move_today => season.boss.patch(machine, "\{{place}}")
-      :move_later => season.boss.patch(machine, "\{{place},\"available_from\":\"2027-04-01\"}")
-    }
-
-    if -180 <= longitude < 0 {
-      expect reply.status() == if placing is :book_farm | :add_machine { 201 } else { 200 }
-    } else {
-      expect reply.status() == 400 and season.crew_view() == before
-      if longitude >= 0 { expect asks_for_minus_sign(reply) }
-    }
-  })
 }
 
 fn today_for(client: TestClient) -> Text { client.get("/today").text_at("date") }
 
 fn start_day(boss: TestClient, date: Str) -> Reply {
   boss.put("/today", json.object().put("date", date).finish())
-}
-
-test "a farmer may change bookings 600 times in an hour" {
-  with_server(() => {
-    (ann, bo) = (sign_up("ann"), sign_up("bo"))
-    for _ in 0..600 { expect ann.delete("/farms/nowhere").status() == 404 }
-    expect ann.delete("/farms/nowhere").status() == 429
-    expect bo.delete("/farms/nowhere").status() == 404
-  })
 }
 
 // In the tests of the order of work, each farm has its own station and one field.

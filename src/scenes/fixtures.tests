@@ -242,3 +242,11 @@ pub fn Machine.stops(self) -> List<Text> {
 pub fn crew_view(boss: TestClient) -> List<Text> {
   ["/farms", "/machines", "/schedule", "/losses", "/delays"].map(path => boss.get(path).body)
 }
+
+pub fn is_not_approved(reply: Reply) -> Bool {
+  reply.status() == 403 and reply.text_at("error") == "not_approved"
+}
+
+pub fn asks_for_minus_sign(reply: Reply) -> Bool {
+  reply.status() == 400 and reply.text_at("message").contains("minus sign")
+}
