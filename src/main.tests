@@ -143,8 +143,6 @@ fn crew_view(boss: TestClient) -> List<Text> {
   ["/farms", "/machines", "/schedule", "/losses", "/delays"].map(path => boss.get(path).body)
 }
 
-fn Season.crew_view(self) -> List<Text> { crew_view(@boss) }
-
 fn asks_for_minus_sign(reply: Reply) -> Bool {
   reply.status() == 400 and reply.text_at("message").contains("minus sign")
 }
@@ -192,24 +190,6 @@ fn stops(boss: TestClient, machine: Int = 0) -> List<Text> {
   })
 }
 
-test "a farm that's due goes before a riper crop, unless a cut has reached it" {
-  with_server(() => {
-    boss = log_in("chief")
-    red = add_combine(boss)
-    ann = book_crop("ann", 100, 3)
-    expect ann.record().json_at("window") == `{"first":"2027-03-02","last":"2027-03-04"}`
-    _ = book_crop("bob", 500, 1)
-    expect stops(boss) == ["bob 1+0", "bob 2+0", "bob 3+0", "ann 4+0", "bob 5+0", "bob 6+0"]
-    expect ann.record().int_at("slips.size") == 0
-
-    // Her window now ends today, and the rest of her field has no promise.
-    wait(3 * day)
-    cut = json.object().put("machine", red).put("date", march(4)).put("acres", 10)
-    expect boss.post("{ann.field}/cuts", cut.finish()).status() == 201
-    expect stops(boss)[0] == "bob 4+60"
-  })
-}
-
 fn dated_run(ids: [Text], through: Str?) -> Text {
   form = json.object().put("farms", ids)
   if through is some(date) { form.put("through", date).finish() } else { form.finish() }
@@ -227,111 +207,6 @@ fn set_run(boss: TestClient, machine: Str, farms: [Booked], through: time.Day = 
 
 fn first_run(boss: TestClient) -> Text { boss.get("/machines").json_at("machines.0.run") }
 
-test "a run that leaves out a farm that's due goes on its record, without the run's farms" {
-  with_server(() => {
-    boss = log_in("chief")
-    red = add_combine(boss)
-    (ann, bob) = (book_crop("ann", 100, 3), book_crop("bob", 500, 1))
-    planned = stops(boss)
-    set_run(boss, red, [bob, ann])
-    expect stops(boss) == planned
-
-    set_run(boss, red, [bob])
-    record = ann.record()
-    expect record.text_at("arrival") == "2027-03-06" and record.int_at("slips.size") == 1
-    expect record.text_at("slips.0.trigger") == "run"
-    expect record.text_at("slips.0.reason") == "no_machine"
-    expect record.text_at("slips.0.cause").starts_with("The run for the machine Red changed.")
-    expect not record.contains("bob") and not record.contains(bob.id)
-
-    delays = boss.get("/delays")
-    expect delays.text_at("delays.0.trigger") == "run"
-    expect delays.text_at("delays.0.cause") == "The run for the machine Red changed."
-    expect delays.json_at("delays.0.added_loss_bushels") == "20.0"
-  })
-}
-
-test "a run holds its machine until its last day is over, its farm is cut or it's canceled" {
-  with_server(() => {
-    boss = log_in("chief")
-    red = add_combine(boss)
-    (ann, bob) = (book_crop("ann", 100, 6), book_crop("bob", 50, 1, "37.1"))
-    set_run(boss, red, [ann], through: 3)
-    expect stops(boss) == ["bob 4+42", "ann 6+0"]
-    set_run(boss, red, [ann])
-    expect stops(boss) == ["ann 6+0", "bob 7+42"]
-    expect ann.farmer.delete("/farms/{ann.id}").status() == 204
-    expect first_run(boss) == "null" and stops(boss) == ["bob 1+42"]
-
-    cyd = book_crop("cyd", 50, 1)
-    set_run(boss, red, [cyd, bob])
-    expect cyd.farmer.delete("/farms/{cyd.id}").status() == 204
-    expect first_run(boss) == run_form([bob])
-    expect boss.patch("/machines/{red}", "\{}").json_at("run") == run_form([bob])
-  })
-}
-
-test "a machine takes its run's farms in order, unless one is wet" {
-  with_server(() => {
-    boss = log_in("chief")
-    red = add_combine(boss)
-    (ann, bob) = (book_crop("ann", 200, 1), book_crop("bob", 50, 1, "37.1"))
-    set_run(boss, red, [bob, ann])
-    expect stops(boss).first_items(2) == ["bob 1+42", "ann 1+384"]
-    expect enter_weather(boss, bob.station, [weather_day("2027-03-01", rain: "0.3")]) == 204
-    expect stops(boss).first_items(3) == ["ann 1+0", "bob 2+42", "ann 2+384"]
-    expect ann.record().json_at("fields.0.planned.0.acres") == "100.0"
-  })
-}
-
-test "a machine waits while a nearer one cuts its run's farm" {
-  with_server(() => {
-    boss = log_in("chief")
-    (red, _) = (add_combine(boss, "Red", "37.1"), add_combine(boss, "Blue"))
-    (ann, _) = (book_crop("ann", 50, 3), book_crop("bob", 20, 3, "37.1"))
-    expect stops(boss) == ["bob 3+0"]
-    set_run(boss, red, [ann])
-    expect stops(boss) == ["bob 3+300"] and stops(boss, 1) == ["ann 3+0"]
-  })
-}
-
-test "entering a run's last cut doesn't free a machine for the hours that it waited" {
-  with_server(() => {
-    boss = log_in("chief")
-    (red, blue) = (add_combine(boss, "Red", "37.1"), add_combine(boss, "Blue"))
-    (acres, start_at) = each((50, "bob 1+300"), (100, "bob 2+0"))
-    (ann, bob) = (book_crop("ann", acres, 1), book_crop("bob", 20, 1, "37.1"))
-    set_run(boss, red, [ann])
-    set_run(boss, blue, [ann])
-    expect stops(boss) == [start_at]
-
-    record = bob.record().body
-    cut = json.object().put("machine", blue).put("date", march(1)).put("acres", acres)
-    expect boss.post("{ann.field}/cuts", cut.finish()).status() == 201
-    expect stops(boss) == [start_at] and bob.record().body == record
-  })
-}
-
-test "a new field or an undone cut holds a machine again, and cuts off the run are accepted" {
-  with_server(() => {
-    boss = log_in("chief")
-    red = add_combine(boss)
-    (ann, bob) = (book_crop("ann", 100, 6), book_crop("bob", 60, 1))
-    set_run(boss, red, [ann])
-    form = json.object().put("machine", red).put("date", "2027-02-28").put("acres", 100).finish()
-    expect boss.post("{bob.field}/cuts", form.replace(":100", ":10")).status() == 201
-    cut = boss.post("{ann.field}/cuts", form).text_at("id")
-    expect stops(boss) == ["bob 1+0"] and first_run(boss) == run_form([ann])
-    expect boss.delete("{ann.field}/cuts/{cut}").status() == 204
-    expect stops(boss) == ["ann 6+0", "bob 7+0"]
-
-    expect ann.farmer.delete(ann.field).status() == 204
-    expect stops(boss) == ["bob 1+0"]
-    _ = add_field(ann.farmer, "/farms/{ann.id}", 100, sown_for(8))
-    expect stops(boss) == ["ann 8+0", "bob 9+0"]
-  })
-}
-
 fn preview(client: TestClient, machine: Str, form: Str) -> Reply {
   client.post("/machines/{machine}/run/preview", form)
 }
@@ -341,118 +216,9 @@ fn season_with_a_long_trip(boss: TestClient) -> (Text, Booked, Booked) {
   (add_combine(boss), book_crop("bob", 100, 5, "42"), book_crop("ann", 100, 6))
 }
 
-fn slip_in(reply: Reply, at: Int = 0) -> List<Text> {
-  parts = ["promised.first", "promised.last", "arrival", "reason"]
-  parts.map(part => reply.text_at("slips.{at}.{part}"))
-}
-
-test "a preview gives the price of a run, and changes nothing" {
-  with_server(() => {
-    boss = log_in("chief")
-    (red, bob, ann) = season_with_a_long_trip(boss)
-    expect [bob, ann].map(farm => farm.record().text_at("arrival")) == ["2027-03-05", "2027-03-09"]
-
-    (before, rows) = (crew_view(boss), scenarios.stored_rows("revisions"))
-    price = preview(boss, red, run_form([ann]))
-    expect price.status() == 200 and price.int_at("slips.size") == 2
-    expect price.json_at("slips.0.farm")
-      == json.object().put("id", bob.id).put("name", "bob farm").finish()
-    expect price.text_at("slips.1.farm.id") == ann.id
-    expect slip_in(price, 0) == ["2027-03-04", "2027-03-06", "2027-03-10", "no_machine"]
-    expect slip_in(price, 1) == ["2027-03-07", "2027-03-11", "2027-03-06", "sooner"]
-    expect price.json_at("before") == `{"lost_bushels":34.5,"road_miles":690}`
-    expect price.json_at("after") == `{"lost_bushels":54.5,"road_miles":345}`
-    expect crew_view(boss) == before and scenarios.stored_rows("revisions") == rows
-
-    set_run(boss, red, [ann])
-    for at, farm in [bob, ann] {
-      expect farm.record().int_at("slips.size") == 1
-        and slip_in(farm.record()) == slip_in(price, at)
-    }
-
-    expect boss.get("/losses").json_at("lost_bushels") == "54.5"
-    expect stops(boss) == ["ann 6+0", "bob 10+270", "bob 11+0"]
-    expect boss.get("/schedule").int_at("machines.0.stops.1.move.miles") == 345
-
-    after = crew_view(boss)
-    set_run(boss, red, [ann])
-    expect crew_view(boss) == after
-    expect preview(boss, red, `{"farms":[]}`).json_at("after") == price.json_at("before")
-  })
-}
-
-test "a preview doesn't charge a run for a daily revision that's late" {
-  with_server(() => {
-    boss = log_in("chief")
-    (red, ann) = (add_combine(boss), book_crop("ann", 100, 1))
-    scenarios.move_clock(3 * day)
-    price = preview(boss, red, run_form([ann]))
-    expect ann.record().text_at("arrival") == "2027-03-01"
-    expect price.int_at("slips.size") == 0 and price.json_at("before") == price.json_at("after")
-
-    set_run(boss, red, [ann])
-    expect ann.record().text_at("slips.0.trigger") == "new_day"
-    expect price.json_at("after.lost_bushels") == boss.get("/losses").json_at("lost_bushels")
-  })
-}
-
-test "a run and its preview that race a cancellation leave no trace of the farm" {
-  with_server(() => {
-    boss = log_in("chief")
-    (red, bob, ann) = season_with_a_long_trip(boss)
-    (price, sent, canceled) = simulate(
-      only: [],
-      () => tasks.all(
-        () => preview(boss, red, run_form([ann])),
-        () => boss.put("/machines/{red}/run", run_form([ann])),
-        () => ann.farmer.delete("/farms/{ann.id}"),
-      ),
-    )
-
-    // Each is refused just if it comes after the cancellation.
-    expect canceled.status() == 204
-    for reply in [price, sent] {
-      expect reply.status() == 200 or reply.text_at("message") == "there's no such farm"
-    }
-
-    if price.status() == 200 { expect price.json_at("after.lost_bushels") == "54.5" }
-    expect first_run(boss) == "null" and stops(boss) == ["bob 5+0"]
-    expect bob.record().int_at("slips.size") == if sent.status() == 200 { 2 } else { 0 }
-  })
-}
-
 // Returns the statuses of previewing a run, and of setting it.
 fn send_both(client: TestClient, machine: Str, form: Str) -> List<Int> {
   [preview(client, machine, form).status(), client.put("/machines/{machine}/run", form).status()]
-}
-
-test "a bad run is refused, and changes nothing" {
-  with_server(() => {
-    season = open_season()
-    farms: List<Text> = [season.farm.trim_prefix("/farms/")]
-      + List.filled_by(50, _ => book_farm(season.boss, season.station).trim_prefix("/farms/"))
-    before = season.crew_view()
-    for bad in [
-      dated_run([farms[0], farms[0]], "2027-03-10"),
-      dated_run(["nowhere"], "2027-03-10"),
-      dated_run(farms, "2027-03-10"),
-      dated_run(farms[..1], none),
-      dated_run(farms[..1], "soon"),
-      dated_run(farms[..1], "2027-02-28"),
-      dated_run(farms[..1], "2028-03-02"),
-      dated_run(farms[..1], "2028-04-01"),
-      dated_run([], "2027-02-28"),
-      `{"through":"2027-03-10"}`,
-    ] {
-      expect send_both(season.boss, season.machine, bad) == [400, 400]
-    }
-
-    good = dated_run(farms[..50], each("2027-03-01", "2028-03-01"))
-    expect send_both(season.boss, "nowhere", good) == [404, 404]
-    expect send_both(season.ann, season.machine, good) == [403, 403]
-    expect season.crew_view() == before
-    expect send_both(season.boss, season.machine, good) == [200, 200]
-  })
 }
 
 fn Booked.correct(self, form: Str) -> Reply { @farmer.patch("/farms/{@id}", form) }

@@ -236,6 +236,28 @@ pub fn Machine.stops(self) -> List<Text> {
   })
 }
 
+// Runs
+
+pub fn run_form(farms: [Farm], through: Date = march(10)) -> Text {
+  json.object().put("farms", farms.map(farm => farm.id)).put("through", through).finish()
+}
+
+pub fn Machine.put_run(self, form: Str) -> Reply { @boss.put("{@path()}/run", form) }
+
+pub fn Machine.preview(self, form: Str) -> Reply { @boss.post("{@path()}/run/preview", form) }
+
+pub fn Machine.set_run(self, farms: [Farm], through: Date = march(10)) {
+  form = run_form(farms, through)
+  reply = @put_run(form)
+  expect reply.status() == 200 and reply.text_at("id") == @id and reply.json_at("run") == form
+}
+
+// Its run as the boss is shown it, in JSON.
+pub fn Machine.run(self) -> Text {
+  shown = @boss.get("/machines")
+  shown.json_at("{@entry_in(shown)}.run")
+}
+
 // Replies
 
 // All that the boss is shown of the bookings, the machines and the schedule.
