@@ -122,11 +122,6 @@ fn Season.cut(self, acres: Int, date: Str = "2027-03-01") -> Reply {
   @boss.post("{@field}/cuts", @cut_form(acres, date))
 }
 
-fn Season.acres(self) -> (Text, Text) {
-  record = @record()
-  (record.json_at("fields.0.acres_cut"), record.json_at("fields.0.acres_remaining"))
-}
-
 // A field that's sown on this day is ripe on the day that a test starts.
 const ripe_today = "2026-12-25"
 
@@ -136,11 +131,6 @@ fn farm_form(station: Str, longitude: Str = "-98") -> Text {
 
 fn is_not_approved(reply: Reply) -> Bool {
   reply.status() == 403 and reply.text_at("error") == "not_approved"
-}
-
-// All that the boss is shown of the bookings, the machines and the schedule.
-fn crew_view(boss: TestClient) -> List<Text> {
-  ["/farms", "/machines", "/schedule", "/losses", "/delays"].map(path => boss.get(path).body)
 }
 
 fn asks_for_minus_sign(reply: Reply) -> Bool {
@@ -199,12 +189,6 @@ fn run_form(farms: [Booked], through: time.Day = 10) -> Text {
   dated_run(farms.map(farm => farm.id), "{march(through)}")
 }
 
-fn set_run(boss: TestClient, machine: Str, farms: [Booked], through: time.Day = 10) {
-  form = run_form(farms, through)
-  reply = boss.put("/machines/{machine}/run", form)
-  expect reply.status() == 200 and reply.text_at("id") == machine and reply.json_at("run") == form
-}
-
 fn first_run(boss: TestClient) -> Text { boss.get("/machines").json_at("machines.0.run") }
 
 fn preview(client: TestClient, machine: Str, form: Str) -> Reply {
@@ -219,216 +203,6 @@ fn season_with_a_long_trip(boss: TestClient) -> (Text, Booked, Booked) {
 // Returns the statuses of previewing a run, and of setting it.
 fn send_both(client: TestClient, machine: Str, form: Str) -> List<Int> {
   [preview(client, machine, form).status(), client.put("/machines/{machine}/run", form).status()]
-}
-
-fn Booked.correct(self, form: Str) -> Reply { @farmer.patch("/farms/{@id}", form) }
-
-fn place_form(latitude: Str) -> Text { "\{{place_at(latitude)}}" }
-
-// Describes a farm's arrival and window in March, as "4 in 3 to 5".
-fn Booked.dates(self) -> Text {
-  record = @record()
-  days = ["arrival", "window.first", "window.last"].map(part => {
-    copy record.text_at(part).trim_prefix("2027-03-").trim_prefix("0")
-  })
-
-  "{days[0]} in {days[1]} to {days[2]}"
-}
-
-// The trigger and the reason of each slip.
-fn Booked.slips(self) -> List<Text> {
-  record = @record()
-  List.filled_by(record.int_at("slips.size"), at => {
-    "{record.text_at("slips.{at}.trigger")} {record.text_at("slips.{at}.reason")}"
-  })
-}
-
-// At 76 degrees, spring wheat takes 75 days.
-fn add_cool_station(boss: TestClient) -> Text {
-  boss.post("/stations", warm_station.replace("Pratt", "Cool").replace("82", "76")).text_at("id")
-}
-
-test "a farmer corrects her farm's place, and keeps the rest" {
-  with_server(() => {
-    boss = log_in("chief")
-    (_, ann) = (add_combine(boss), book_crop("ann", 100, 1, "42"))
-    expect ann.dates() == "4 in 3 to 5"
-
-    before = ann.record()
-    after = ann.correct(place_form("37.1"))
-    expect after.status() == 200 and after.body == ann.record().body
-    expect after.json_at("place") == `{"latitude":37.100000,"longitude":-99.000000}`
-    for part in ["name", "station", "fields.0.id", "fields.0.acres", "fields.0.sown"] {
-      expect after.json_at(part) == before.json_at(part)
-    }
-
-    expect stops(boss)[0] == "ann 1+42" and ann.dates() == "1 in 1 to 2"
-    expect ann.slips() == ["booking sooner"]
-    for same in [place_form("37.1"), "\{}", `{"place":{"longitude":-99}}`] {
-      again = ann.correct(same)
-      expect again.status() == 200 and again.body == after.body
-    }
-  })
-}
-
-test "the boss corrects a farm's station, and it's still its farmer's after a restart" {
-  with_server(() => {
-    boss = log_in("chief")
-    (_, ann) = (add_combine(boss), book_crop("ann", 100, 3))
-    expect ann.dates() == "3 in 2 to 4"
-
-    cool = add_cool_station(boss)
-    expect boss.patch("/farms/{ann.id}", json.object().put("station", cool).finish()).status()
-      == 200
-    if each(false, true) {
-      kill()
-      start([])
-    }
-
-    record = ann.record()
-    expect record.text_at("station") == cool and record.text_at("farmer") == "ann"
-    expect record.text_at("fields.0.ripe_on") == "2027-03-12"
-    expect ann.dates() == "12 in 10 to 14" and ann.slips() == ["booking not_ripe"]
-  })
-}
-
-test "a corrected farm stays on its run, and a new name shows in earlier delays" {
-  with_server(() => {
-    boss = log_in("chief")
-    red = add_combine(boss)
-    (ann, bob) = (book_crop("ann", 100, 1), book_crop("bob", 100, 2))
-    set_run(boss, red, [ann])
-    expect ann.correct(place_form("42")).status() == 200
-    expect first_run(boss) == run_form([ann])
-    expect [ann, bob].map(farm => farm.record().text_at("arrival")) == ["2027-03-04", "2027-03-08"]
-    expect each(ann, bob).slips() == ["booking no_machine"]
-    expect not bob.record().contains("ann farm") and not bob.record().contains(ann.id)
-
-    delays = boss.get("/delays")
-    expect delays.int_at("delays.size") == 1 and delays.text_at("delays.0.trigger") == "booking"
-    expect delays.json_at("delays.0.added_loss_bushels") == "103.5"
-
-    // Nothing but the name changes, and only the list of machines doesn't have it.
-    before = crew_view(boss)
-    expect ann.correct(`{"name":"Home Place"}`).status() == 200
-    expect crew_view(boss) == before.map(body => body.replace("ann farm", "Home Place"))
-    expect crew_view(boss).count(body => body.contains("Home Place")) == 4
-  })
-}
-
-test "a correction that moves the arrival gives a fresh window, but none widens without a slip" {
-  with_server(() => {
-    boss = log_in("chief")
-    (_, ann) = (add_combine(boss), book_crop("ann", 100, 3))
-    expect ann.dates() == "3 in 2 to 4"
-
-    // A new booking would be told the 3rd to the 5th, but she has been told that it isn't the 5th.
-    expect ann.correct(place_form("42")).status() == 200
-    expect ann.dates() == "4 in 3 to 4" and ann.slips().is_empty()
-
-    expect ann.correct(place_form("43")).status() == 200
-    expect ann.dates() == "5 in 4 to 6" and ann.slips() == ["booking no_machine"]
-  })
-}
-
-fn is_already_cut(reply: Reply) -> Bool {
-  reply.status() == 409 and reply.text_at("error") == "already_cut"
-}
-
-test "while a farm has a cut, its station can be corrected and its place can't" {
-  with_server(() => {
-    boss = log_in("chief")
-    (red, ann) = (add_combine(boss), book_crop("ann", 100, 1))
-    form = json.object().put("machine", red).put("date", march(1)).put("acres", 40)
-    cut = boss.post("{ann.field}/cuts", form.finish()).text_at("id")
-
-    (before, moved) = (crew_view(boss), "\{\"name\":\"Home Place\",{place_at("42")}}")
-    expect is_already_cut(ann.correct(moved))
-    expect is_already_cut(boss.patch("/farms/{ann.id}", moved))
-    expect asks_for_minus_sign(ann.correct(`{"place":{"longitude":99}}`))
-    expect crew_view(boss) == before
-
-    record = ann.correct("\{\"station\":\"{add_cool_station(boss)}\",{place_at("37")}}")
-    expect record.status() == 200 and record.json_at("fields.0.acres_cut") == "40.0"
-    expect record.text_at("fields.0.planned.0.date") == "2027-03-10"
-    expect record.json_at("fields.0.planned.0.acres") == "60.0"
-    expect ann.dates() == "1 in 1 to 1" and ann.slips().is_empty()
-    expect ann.correct(`{"name":"River"}`).text_at("name") == "River"
-
-    expect boss.delete("{ann.field}/cuts/{cut}").status() == 204
-    expect ann.correct(moved).status() == 200
-  })
-}
-
-test "a bad correction, or one by the wrong person, is refused and changes nothing" {
-  with_server(() => {
-    boss = log_in("chief")
-    (_, ann, bob) = (add_combine(boss), book_crop("ann", 100, 1), sign_up("bob"))
-    (before, rows) = (crew_view(boss), scenarios.stored_rows("revisions"))
-    for bad in [
-      `{"name":""}`,
-      `{"name":"River","station":"nowhere"}`,
-      place_form("91"),
-      `{"name":"River","place":{"latitude":37,"longitude":99}}`,
-      `{"place":{"longitude":0}}`,
-      `{"name":null}`,
-      `{"place":null}`,
-      `{"fields":[]}`,
-      `{"farmer":"bob"}`,
-      "[]",
-      "nonsense",
-    ] {
-      expect ann.correct(bad).status() == 400
-    }
-
-    for form in [`{"name":"River"}`, `{"name":""}`] {
-      (unknown, hidden) =
-        (ann.farmer.patch("/farms/nowhere", form), bob.patch("/farms/{ann.id}", form))
-      expect unknown.status() == 404 and hidden.status() == 404 and hidden.body == unknown.body
-      expect anonymous().patch("/farms/{ann.id}", form).status() == 401
-    }
-
-    expect approve(boss, "ann", false) == 204
-    for form in [`{"name":"River"}`, "nonsense"] { expect is_not_approved(ann.correct(form)) }
-    expect crew_view(boss) == before and scenarios.stored_rows("revisions") == rows
-  })
-}
-
-test "corrections that race each other and a cut lose nothing, and move no farm that's cut" {
-  with_server(() => {
-    season = open_season(ripe_today)
-    (moved, renamed, cut) = simulate(
-      only: [],
-      () => tasks.all(
-        () => season.ann.patch(season.farm, `{"place":{"latitude":38}}`),
-        () => season.boss.patch(season.farm, `{"name":"River"}`),
-        () => season.cut(40),
-      ),
-    )
-
-    // The move is refused just if it comes after the cut, which leaves the machine at the farm.
-    expect renamed.status() == 200 and cut.status() == 201
-    expect is_already_cut(moved) or moved.json_at("fields.0.cuts") == "[]"
-    record = season.record()
-    expect record.text_at("name") == "River" and season.acres() == ("40.0", "60.0")
-    expect record.json_at("place.latitude")
-      == if moved.status() == 200 { "38.000000" } else { "37.000000" }
-    expect season.boss.get("/machines").json_at("machines.0.place") == record.json_at("place")
-  })
-}
-
-test "corrections count toward a farmer's 600 changes, and the boss has no limit" {
-  with_server(() => {
-    season = open_season()  // This makes two changes.
-    for _ in 0..597 {
-      expect season.ann.patch("/farms/nowhere", "\{}").status() == 404
-    }
-
-    expect season.ann.patch(season.farm, "\{}").status() == 200
-    expect season.ann.patch(season.farm, "\{}").status() == 429
-    expect season.ann.delete(season.field).status() == 429
-    expect season.boss.patch(season.farm, "\{}").status() == 200
-  })
 }
 
 fn try_login(name: Str, password: Str) -> Reply {

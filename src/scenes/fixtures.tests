@@ -149,6 +149,8 @@ pub fn Farm.path(self) -> Text { "/farms/{@id}" }
 
 pub fn Farm.record(self) -> Reply { @farmer.get(@path()) }
 
+pub fn Farm.correct(self, form: Str) -> Reply { @farmer.patch(@path(), form) }
+
 // Describes its arrival and window, as "4 in 3 to 5".
 pub fn Farm.dates(self) -> Text {
   record = @record()
