@@ -8,7 +8,6 @@ import server/request_search
 import server/scenarios { Reply, TestClient, anonymous, as_user, day, kill, start, wait }
 import server/two_worlds
 import ./audit
-import ./credentials
 import ./ledger { Step }
 import ./promise
 
@@ -146,25 +145,10 @@ fn start_day(boss: TestClient, date: Str) -> Reply {
 // In the tests of the order of work, each farm has its own station and one field.
 data Booked { farmer: TestClient, id: Text, station: Text, field: Text }
 
-fn place_at(latitude: Str) -> Text { "\"place\":\{\"latitude\":{latitude},\"longitude\":-99}" }
-
-// Returns the machine's id.
-fn add_combine(boss: TestClient, name: Str = "Red", latitude: Str = "37") -> Text {
-  form = "\{\"name\":\"{name}\",\"acres_per_hour\":10,\"road_mph\":10,{place_at(latitude)}}"
-  boss.post("/machines", form).text_at("id")
-}
-
 fn march(number: time.Day) -> time.Date { time.Date { year: 2027, month: 3, day: number } }
 
 fn sown_for(ripe_on: time.Day) -> Text {
   "{time.Date.from_day_number(march(ripe_on).day_number() - 66)}"
-}
-
-fn book_crop(name: Str, acres: Int, ripe_on: time.Day, latitude: Str = "37") -> Booked {
-  (farmer, station) = (sign_up(name), add_station(log_in("chief")))
-  form = "\{\"name\":\"{name} farm\",\"station\":\"{station}\",{place_at(latitude)}}"
-  id = farmer.post("/farms", form).text_at("id")
-  Booked { farmer, id, station, field: add_field(farmer, "/farms/{id}", acres, sown_for(ripe_on)) }
 }
 
 fn Booked.record(self) -> Reply { @farmer.get("/farms/{@id}") }
@@ -185,19 +169,10 @@ fn dated_run(ids: [Text], through: Str?) -> Text {
   if through is some(date) { form.put("through", date).finish() } else { form.finish() }
 }
 
-fn run_form(farms: [Booked], through: time.Day = 10) -> Text {
-  dated_run(farms.map(farm => farm.id), "{march(through)}")
-}
-
 fn first_run(boss: TestClient) -> Text { boss.get("/machines").json_at("machines.0.run") }
 
 fn preview(client: TestClient, machine: Str, form: Str) -> Reply {
   client.post("/machines/{machine}/run/preview", form)
-}
-
-// Returns Red's id, and the farms of Bob and Ann. Red drives 345 miles to Bob's and back.
-fn season_with_a_long_trip(boss: TestClient) -> (Text, Booked, Booked) {
-  (add_combine(boss), book_crop("bob", 100, 5, "42"), book_crop("ann", 100, 6))
 }
 
 // Returns the statuses of previewing a run, and of setting it.
@@ -219,142 +194,9 @@ fn is_shut_out(name: Str, client: TestClient) -> Bool {
     and login.text_at("error") == "shut_out"
 }
 
-test "a start with a new boss shuts out the old one for good, and keeps their farm" {
-  with_server(() => {
-    season = open_season()
-    farm = book_farm(season.boss, season.station)
-    _ = add_field(season.boss, farm)
-    (record, successor) = (season.boss.get(farm).body, each("foreman", "foreman@example.com"))
-    for name in [successor, "chief", "ann", ""] {
-      start_as(name)
-      expect is_shut_out("chief", season.boss)
-      expect log_in(successor).get(farm).body == record
-      expect season.record().status() == 200 and season.ann.get("/machines").status() == 403
-    }
-  })
-}
-
-test "a start that has no boss to shut out needs no room on the disk" {
-  with_server(() => {
-    boss = log_in("chief")
-    scenarios.set_disk_fault(:full)
-    expect boss.post("/stations", warm_station).status() == 507
-    start([])
-    expect boss.get("/machines").status() == 200
-  })
-}
-
 fn change_password(client: TestClient, old_password: Str, password: Str) -> Reply {
   form = json.object().put("old_password", old_password).put("password", password)
   client.post("/password", form.finish())
-}
-
-test "a new password ends the old one and its tokens, and BOSS_PASSWORD doesn't bring it back" {
-  with_server(() => {
-    _ = join("ann")
-    name = each("ann", "chief")
-    (first, second, leaked) = (log_in(name), log_in(name), "{name} password")
-    expect change_password(first, "a wrong guess", "a fresh secret").status() == 403
-    expect change_password(first, leaked, "short").status() == 400
-    expect first.post("/password", `{"password":"a fresh secret"}`).status() == 400
-    expect change_password(anonymous(), leaked, "a fresh secret").status() == 401
-    expect [first, second].all(client => client.get("/today").status() == 200)
-
-    changed = change_password(first, leaked, "a fresh secret")
-    expect changed.status() == 200
-    fresh = as_user(name).with_login(changed)
-    for _ in 0..2 {
-      expect [first, second, fresh].map(client => client.get("/today").status()) == [401, 401, 200]
-      expect fresh.get("/machines").status() == if name == "chief" { 200 } else { 403 }
-      expect try_login(name, leaked).status() == 401
-      expect try_login(name, "a fresh secret").status() == 200
-      start([])
-    }
-  })
-}
-
-type AccountSteps = List<credentials.Step> where it.size <= 8
-
-test "only a current password or token works, and none of a boss who's shut out" (
-  steps: AccountSteps,
-) {
-  set_time_limit(2m)
-  with_server(() => {
-    _ = join("ann")
-    credentials.play(steps)
-  })
-}
-
-test "of two changes of password at once, one wins, and no login with the old one outlasts it" {
-  with_server(() => {
-    clients: List<TestClient> = [join("ann"), log_in("ann")]
-    (login, changes) = simulate(
-      only: [],
-      () => tasks.all(
-        () => try_login("ann", "ann password"),
-        () => tasks.map_index(
-          2,
-          at => change_password(clients[at], "ann password", "new secret {at}"),
-        ),
-      ),
-    )
-
-    expect changes.count(reply => reply.status() == 200) == 1
-    for at, reply in changes {
-      expect (try_login("ann", "new secret {at}").status() == 200) == (reply.status() == 200)
-    }
-
-    if login.status() == 200 {
-      expect as_user("ann").with_login(login).get("/today").status() == 401
-    }
-  })
-}
-
-// The server signs a request in again if it takes more than a few seconds to arrive, and refuses it
-// with 503. A write is also checked as it's saved.
-test "a write or a slow read that's under way when its password is replaced is refused" {
-  with_server(() => {
-    boss = log_in("chief")
-    (red, _, ann) = season_with_a_long_trip(boss)
-    (method, path, takes, refusal) =
-      each(("PUT", "run", 2s, 401), ("PUT", "run", 8s, 503), ("POST", "run/preview", 8s, 503))
-    thief = log_in("chief").with_slow_body(takes)
-    (stolen, changed) = tasks.all(
-      () => thief.call(method, "/machines/{red}/{path}", run_form([ann])),
-      () => {
-        wait(1s)
-        change_password(boss, "chief password", "a fresh secret")
-      },
-    )
-
-    expect stolen.status() == refusal and first_run(as_user("chief").with_login(changed)) == "null"
-  })
-}
-
-test "a retry with a replaced password or token doesn't get its first reply" {
-  with_server(() => {
-    keyed = log_in("chief").with_header("idempotency-key", "station")
-    stranger = anonymous().with_header("idempotency-key", "login")
-    form = "name=chief&password=chief+password"
-    expect keyed.post("/stations", warm_station).status() == 201
-    expect stranger.post("/login", form, :form).status() == 200
-
-    changer = log_in("chief").with_header("idempotency-key", "password")
-    expect change_password(changer, "chief password", "a fresh secret").status() == 200
-    expect change_password(changer, "chief password", "a fresh secret").status() == 401
-    expect keyed.post("/stations", warm_station).status() == 401
-    expect stranger.post("/login", form, :form).status() == 401
-  })
-}
-
-test "a new password is refused just if joining would refuse it" {
-  with_server(() => {
-    password: Text = each("", "7 chars", "8  chars", "password", "12345678", "x y".repeat(1_366))
-    joined =
-      anonymous().post("/join", json.object().put("name", "bob").put("password", password).finish())
-    expect change_password(join("ann"), "ann password", password).status()
-      == if joined.status() == 400 { 400 } else { 200 }
-  })
 }
 
 // One station's part of an entry of weather.

@@ -1,7 +1,7 @@
 // The dates, people, stations, farms and machines that the scenes in this folder share.
 import json { Json }
 import time { Date }
-import server/scenarios { Reply, TestClient, anonymous, as_user, wait }
+import server/scenarios { Reply, TestClient, anonymous, as_user, start, wait }
 import ../main { with_server }
 
 // Runs a scene on a new server, with the boss logged in.
@@ -56,6 +56,25 @@ pub fn sign_up(boss: TestClient, name: Str) -> TestClient {
   farmer = join(name)
   expect approve(boss, name) == 204
   farmer
+}
+
+pub fn try_login(name: Str, password: Str) -> Reply {
+  anonymous().post("/login", json.object().put("name", name).put("password", password).finish())
+}
+
+pub fn change_password(client: TestClient, old_password: Str, password: Str) -> Reply {
+  form = json.object().put("old_password", old_password).put("password", password)
+  client.post("/password", form.finish())
+}
+
+// Restarts the server with this BOSS_NAME, and the password that `log_in` gives for it.
+pub fn start_as(name: Str) { start(["BOSS_NAME={name}", "BOSS_PASSWORD={name} password"]) }
+
+pub fn is_shut_out(name: Str, client: TestClient) -> Bool {
+  login = try_login(name, "{name} password")
+  client.get("/today").status() == 401
+    and login.status() == 403
+    and login.text_at("error") == "shut_out"
 }
 
 // Stations and weather
