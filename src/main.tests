@@ -22,10 +22,14 @@ pub fn with_server(scene: fn()) {
   })
 }
 
-// Waits until this time in UTC, on this day of March.
-fn wait_until(march: time.Day, hour: Int, minute: Int = 0) {
-  midnight = time.Date { year: 2027, month: 3, day: march }.start_of_day()
-  wait(midnight + 1h * hour + 1m * minute - Clock.now())
+// Starts the server this long after 09:00 UTC, on the files of a store that was saved earlier.
+pub fn with_saved_server(files: [(Str, [u8])], after: Duration, scene: fn()) {
+  scenarios.run(main, autostart: false, () => {
+    for (name, bytes) in files { scenarios.write_file("data/{name}", bytes) }
+    wait(after, jumps: 1)
+    start([])
+    scene()
+  })
 }
 
 fn join(name: Str) -> TestClient {
@@ -128,16 +132,6 @@ fn farm_form(station: Str, longitude: Str = "-98") -> Text {
   "\{\"name\":\"Home\",\"station\":\"{station}\",\"place\":\{\"latitude\":37,\"longitude\":{longitude}}}"
 }
 
-fn is_not_approved(reply: Reply) -> Bool {
-  reply.status() == 403 and reply.text_at("error") == "not_approved"
-}
-
-fn asks_for_minus_sign(reply: Reply) -> Bool {
-  reply.status() == 400 and reply.text_at("message").contains("minus sign")
-}
-
-fn today_for(client: TestClient) -> Text { client.get("/today").text_at("date") }
-
 fn start_day(boss: TestClient, date: Str) -> Reply {
   boss.put("/today", json.object().put("date", date).finish())
 }
@@ -153,23 +147,10 @@ fn sown_for(ripe_on: time.Day) -> Text {
 
 fn Booked.record(self) -> Reply { @farmer.get("/farms/{@id}") }
 
-// Describes a machine's stops in March, as "farm day+minute".
-fn stops(boss: TestClient, machine: Int = 0) -> List<Text> {
-  shown = boss.get("/schedule")
-  List.filled_by(shown.int_at("machines.{machine}.stops.size"), at => {
-    stop = "machines.{machine}.stops.{at}"
-    farm = shown.text_at("{stop}.farm.name").trim_suffix(" farm")
-    date = shown.text_at("{stop}.date").trim_prefix("2027-03-").trim_prefix("0")
-    "{farm} {date}+{shown.int_at("{stop}.start_minute")}"
-  })
-}
-
 fn dated_run(ids: [Text], through: Str?) -> Text {
   form = json.object().put("farms", ids)
   if through is some(date) { form.put("through", date).finish() } else { form.finish() }
 }
-
-fn first_run(boss: TestClient) -> Text { boss.get("/machines").json_at("machines.0.run") }
 
 fn preview(client: TestClient, machine: Str, form: Str) -> Reply {
   client.post("/machines/{machine}/run/preview", form)
@@ -178,20 +159,6 @@ fn preview(client: TestClient, machine: Str, form: Str) -> Reply {
 // Returns the statuses of previewing a run, and of setting it.
 fn send_both(client: TestClient, machine: Str, form: Str) -> List<Int> {
   [preview(client, machine, form).status(), client.put("/machines/{machine}/run", form).status()]
-}
-
-fn try_login(name: Str, password: Str) -> Reply {
-  anonymous().post("/login", json.object().put("name", name).put("password", password).finish())
-}
-
-// Restarts the server with this BOSS_NAME, and the password that `log_in` gives for it.
-fn start_as(name: Str) { start(["BOSS_NAME={name}", "BOSS_PASSWORD={name} password"]) }
-
-fn is_shut_out(name: Str, client: TestClient) -> Bool {
-  login = try_login(name, "{name} password")
-  client.get("/today").status() == 401
-    and login.status() == 403
-    and login.text_at("error") == "shut_out"
 }
 
 fn change_password(client: TestClient, old_password: Str, password: Str) -> Reply {
@@ -206,168 +173,6 @@ fn weather_at(station: Str, days: [Text]) -> Text {
 
 fn enter_storm(client: TestClient, parts: [Text]) -> Reply {
   client.post("/weather", "\{\"stations\":[{parts.join(",")}]}")
-}
-
-fn first_latitude(boss: TestClient) -> Text {
-  copy boss.get("/machines").json_at("machines.0.place.latitude").trim_suffix(".000000")
-}
-
-// The release before runs saved this in a scene, at 16:30 UTC on March 1. It has Red, and Ann's
-// farm, whose 100 acres are ripe on the 3rd.
-const data_before_runs = embed "data_before_runs/"
-
-test "in older data, a machine has no run, and keeps one through a breakdown and a restart" {
-  scenarios.run(main, autostart: false, () => {
-    for (name, bytes) in data_before_runs { scenarios.write_file("data/{name}", bytes) }
-    wait(8h, jumps: 1)
-    start([])
-    boss = log_in("chief")
-    expect first_run(boss) == "null" and stops(boss) == ["Home 3+0"]
-
-    machine = "/machines/{boss.get("/machines").text_at("machines.0.id")}"
-    form = dated_run([boss.get("/farms").text_at("farms.0.id")], "2027-03-10")
-    expect boss.put("{machine}/run", form).status() == 200
-    expect boss.patch(machine, `{"available_from":"2027-03-05"}`).status() == 200
-    kill()
-    start([])
-    expect first_run(boss) == form and stops(boss) == ["Home 5+0"]
-
-    removed = boss.put("{machine}/run", `{"farms": []}`)
-    expect removed.status() == 200 and removed.json_at("run") == "null"
-    expect first_run(boss) == "null"
-  })
-}
-
-// The release before a boss could be shut out saved this in a scene, at 16:30 UTC on March 1. It
-// has the bosses chief, who has a farm, and foreman. Red was added at 42 that day, available from
-// the 5th, and stayed there when it cut 50 of Ann's 200 ripe acres at 37.
-const data_with_two_bosses = embed "data_with_two_bosses/"
-
-fn with_two_bosses(scene: fn()) {
-  scenarios.run(main, autostart: false, () => {
-    for (name, bytes) in data_with_two_bosses { scenarios.write_file("data/{name}", bytes) }
-    wait(8h, jumps: 1)
-    start([])
-    scene()
-  })
-}
-
-test "in older data with two bosses, a start that names one shuts out the other" {
-  with_two_bosses(() => {
-    (chief, foreman) = (log_in("chief"), log_in("foreman"))
-    start_as("ann")
-    farms = chief.get("/farms")
-    expect farms.int_at("farms.size") == 2
-
-    start_as(each("foreman", "FOREMAN"))
-    expect is_shut_out("chief", chief) and foreman.get("/farms").body == farms.body
-  })
-}
-
-test "in older data, a machine stays put until it gets a cut from the day it was added or later" {
-  with_two_bosses(() => {
-    boss = log_in("chief")
-    (red, farm) = (boss.get("/machines").text_at("machines.0.id"), first_farm(log_in("ann")))
-    cuts = "{farm}/fields/{boss.get(farm).text_at("fields.0.id")}/cuts"
-    if each(false, true) { wait_until(3, 16) }
-    for (date, latitude) in [("2027-02-28", "42"), ("2027-03-01", "37")] {
-      expect first_latitude(boss) == "42"
-      form = json.object().put("machine", red).put("date", date).put("acres", 10)
-      expect boss.post(cuts, form.finish()).status() == 201 and first_latitude(boss) == latitude
-    }
-  })
-}
-
-// The release before approvals saved this in a scene, at 09:00 UTC on March 1. Ann has a farm in
-// north Texas, with winter wheat that was sown on August 25, and Cyd has none. The boss's own farm
-// and the second machine are at longitude 99.
-const old_data = embed "old_data/"
-
-fn with_old_data(scene: fn()) {
-  scenarios.run(main, autostart: false, () => {
-    for (name, bytes) in old_data { scenarios.write_file("data/{name}", bytes) }
-    wait(1m)
-    start([])
-    scene()
-  })
-}
-
-fn first_farm(farmer: TestClient) -> Text { "/farms/{farmer.get("/farms").text_at("farms.0.id")}" }
-
-test "in older data, the accounts that own a farm start approved" {
-  with_old_data(() => {
-    (boss, ann, cyd) = (log_in("chief"), log_in("ann"), log_in("cyd"))
-    form = farm_form(ann.get("/stations").text_at("stations.0.id"))
-    expect boss.get(first_farm(ann)).text_at("farmer") == "ann"
-    expect is_not_approved(cyd.post("/farms", form))
-    expect ann.delete(first_farm(ann)).status() == 204
-    kill()
-    start([])
-    expect ann.post("/farms", form).status() == 201
-
-    // A restart doesn't approve her again.
-    expect approve(boss, "ann", false) == 204
-    kill()
-    start([])
-    expect is_not_approved(ann.post("/farms", form))
-  })
-}
-
-test "in older data, a day that began at 06:00 stays begun" {
-  with_old_data(() => {
-    expect today_for(log_in("cyd")) == "2027-03-01"
-    wait_until(2, 14, 59)
-    expect today_for(log_in("cyd")) == "2027-03-01"
-    wait_until(2, 15, 1)
-    expect scenarios.stored_rows("revised_on").map(row => row.value) == ["20879"]
-  })
-}
-
-test "in older data, winter wheat follows the limit from the next revision" {
-  with_old_data(() => {
-    ann = log_in("ann")
-    expect ann.get(first_farm(ann)).text_at("fields.0.ripe_on") == "2027-02-17"
-    wait_until(2, 15, 1)
-    record = ann.get(first_farm(ann))
-    expect record.text_at("fields.0.ripe_on") == "2027-05-19"
-    expect record.text_at("slips.0.reason") == "not_ripe"
-  })
-}
-
-test "in older data, a place with no minus sign stays until it's changed" {
-  with_old_data(() => {
-    boss = log_in("chief")
-    machine = "/machines/{boss.get("/machines").text_at("machines.1.id")}"
-    for change in [
-      `{"name":"Blue"}`,
-      `{"place":{"latitude":37,"longitude":99},"available_from":"2027-03-09"}`,
-      `{"available_from":"2027-03-02"}`,
-    ] {
-      expect boss.patch(machine, change).json_at("place.longitude") == "99.000000"
-    }
-
-    expect asks_for_minus_sign(boss.patch(machine, `{"place":{"latitude":38}}`))
-    expect boss.patch(machine, `{"place":{"longitude":-99}}`).status() == 200
-
-    farm = first_farm(boss)
-    _ = add_field(boss, farm)
-    expect boss.get(farm).json_at("place.longitude") == "99.000000"
-  })
-}
-
-test "in older data, a farm's place with no minus sign may be left alone or corrected" {
-  with_old_data(() => {
-    boss = log_in("chief")
-    farm = first_farm(boss)
-    same = "\{\"place\":{boss.get(farm).json_at("place")}}"
-    for change in [`{"name":"River"}`, same] {
-      expect boss.patch(farm, change).json_at("place.longitude") == "99.000000"
-    }
-
-    expect asks_for_minus_sign(boss.patch(farm, `{"place":{"latitude":38.5}}`))
-    corrected = boss.patch(farm, `{"place":{"longitude":-99}}`)
-    expect corrected.json_at("place.longitude") == "-99.000000"
-  })
 }
 
 type Steps = List<Step> where it.size <= 30

@@ -214,6 +214,11 @@ pub fn add_machine(
   Machine { boss, id: boss.post("/machines", json.encode(form)).text_at("id") }
 }
 
+// The machine at this position in the boss's list.
+pub fn listed_machine(boss: TestClient, at: Int = 0) -> Machine {
+  Machine { boss, id: boss.get("/machines").text_at("machines.{at}.id") }
+}
+
 pub fn Machine.path(self) -> Text { "/machines/{@id}" }
 
 data Report is Json { place: Place?, available_from: Date? }
