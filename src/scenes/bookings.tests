@@ -1,10 +1,9 @@
 // Booking farms and fields, and the limits on that.
 import json
-import time
 import server/scenarios
 import ./fixtures {
   Degrees, Farm, MachineForm, Place, add_machine, add_station, asks_for_minus_sign, book_crop,
-  book_farm, crew_view, farm_form, field_form, may, sign_up, with_boss,
+  book_farm, crew_view, farm_form, field_form, may, parse_date, sign_up, with_boss,
 }
 
 with scenarios
@@ -39,16 +38,12 @@ test "a farmer enters, corrects and withdraws a field" {
     farm = book_farm(ann, add_station(boss))
     expect bo.post("{farm.path()}/fields", field_form()).status() == 404
     expect ann.post("{farm.path()}/fields", field_form(acres: 0)).status() == 400
-    expect ann.post("{farm.path()}/fields", field_form(sown: time.Date {
-      year: 2017,
-      month: 3,
-      day: 1,
-    })).status() == 400
+    expect ann.post("{farm.path()}/fields", field_form(sown: parse_date("2017-03-01"))).status()
+      == 400
 
     north = farm.sow(100, may(6)).field
     expect bo.put(north, field_form()).status() == 404 and bo.delete(north).status() == 404
-    expect ann.put(north, field_form(sown: time.Date { year: 2207, month: 3, day: 1 })).status()
-      == 400
+    expect ann.put(north, field_form(sown: parse_date("2207-03-01"))).status() == 400
     expect ann.put(north, field_form(acres: 160)).status() == 200
     record = farm.record()
     expect record.json_at("fields.0.acres_remaining") == "160.0"

@@ -1,9 +1,8 @@
 // Recording and undoing cuts.
 import tasks
-import time
 import server/scenarios
 import ./fixtures {
-  Machine, add_machine, book_crop, field_form, march, sown_for, undo_cut, with_boss,
+  Machine, add_machine, book_crop, field_form, march, parse_date, sown_for, undo_cut, with_boss,
 }
 
 with scenarios
@@ -18,8 +17,7 @@ test "a cut takes acres off the field and hours off the day, until it's undone" 
     expect ann.record().text_at("fields.0.planned.1.date") == "2027-03-02"
 
     expect red.cut(ann, 91, march(1)).text_at("error") == "overcut"
-    expect red.cut(ann, 1, time.Date { year: 2026, month: 12, day: 24 }).text_at("error")
-      == "not_sown"
+    expect red.cut(ann, 1, parse_date("2026-12-24")).text_at("error") == "not_sown"
     expect red.cut(ann, 1, march(2)).status() == 400
     expect Machine { boss, id: "stray" }.cut(ann, 1, march(1)).status() == 400
     expect Machine { ..red, boss: ann.farmer }.cut(ann, 1, march(1)).status() == 403

@@ -1,11 +1,10 @@
 // When the crew's day changes, and the revision that's made then.
 import tasks
-import time
 import server/scenarios { TestClient, anonymous, day, kill, start, wait }
 import ../main { with_server }
 import ./fixtures {
-  Farm, Machine, add_machine, book_crop, enter_weather, field_form, join, march, sown_for,
-  start_day, today_for, wait_until, weather_day, with_boss,
+  Farm, Machine, add_machine, book_crop, enter_weather, field_form, join, march, parse_date,
+  sown_for, start_day, today_for, wait_until, weather_day, with_boss,
 }
 
 with scenarios
@@ -24,9 +23,9 @@ test "the boss starts the next day from 06:00, and it stays begun" {
       expect started.status() == 200 and started.body == `{"date":"2027-03-02"}`
     }
 
-    first = time.Date { year: 0, month: 1, day: 1 }
-    last = time.Date { year: 9999, month: 12, day: 31 }
-    for date in [march(1), march(3), first, last] { expect start_day(boss, date).status() == 409 }
+    for date in [march(1), march(3), parse_date("0000-01-01"), parse_date("9999-12-31")] {
+      expect start_day(boss, date).status() == 409
+    }
 
     wait_until(march(2), 7)
     kill()

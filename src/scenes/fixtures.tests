@@ -1,4 +1,5 @@
-// The dates, people, stations, farms and machines that the scenes in this folder share.
+// The dates, people, stations, farms and machines that the scenes in this folder share. A scene
+// runs the real server, from 16:30 UTC on March 1, 2027.
 import json { Json }
 import time { Date }
 import server/scenarios { Reply, TestClient, anonymous, as_user, start, wait }
@@ -14,6 +15,8 @@ pub fn february(day: time.Day) -> Date { Date { year: 2027, month: 2, day } }
 pub fn march(day: time.Day) -> Date { Date { year: 2027, month: 3, day } }
 
 pub fn may(day: time.Day) -> Date { Date { year: 2027, month: 5, day } }
+
+pub fn parse_date(text: Str) -> Date { Date.parse(text) else panic("it's a date") }
 
 // Shortens a date in March to its day, and leaves any other as it is.
 fn short(date: Str) -> Text { copy date.trim_prefix("2027-03-").trim_prefix("0") }

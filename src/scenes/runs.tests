@@ -1,11 +1,10 @@
 // The order of work: farms that are due, the runs that the boss sets, and their previews.
 import json
 import tasks
-import time
 import server/scenarios { Reply, TestClient, day, wait }
 import ./fixtures {
   Acres, Farm, Machine, add_machine, book_crop, book_farm, crew_view, enter_weather, february,
-  march, may, run_form, undo_cut, weather_day, with_boss,
+  march, may, parse_date, run_form, undo_cut, weather_day, with_boss,
 }
 
 with scenarios
@@ -224,15 +223,15 @@ test "a bad run is refused, and changes nothing" {
       json.object().put("farms", [ann.id]).finish(),
       json.object().put("farms", [ann.id]).put("through", "soon").finish(),
       run_form([ann], february(28)),
-      run_form([ann], time.Date { year: 2028, month: 3, day: 2 }),
-      run_form([ann], time.Date { year: 2028, month: 4, day: 1 }),
+      run_form([ann], parse_date("2028-03-02")),
+      run_form([ann], parse_date("2028-04-01")),
       run_form([], february(28)),
       `{"through":"2027-03-10"}`,
     ] {
       expect send_both(red, bad) == [400, 400]
     }
 
-    good = run_form(farms[..50], each(march(1), time.Date { year: 2028, month: 3, day: 1 }))
+    good = run_form(farms[..50], each(march(1), parse_date("2028-03-01")))
     expect send_both(Machine { boss, id: "nowhere" }, good) == [404, 404]
     expect send_both(Machine { ..red, boss: ann.farmer }, good) == [403, 403]
     expect crew_view(boss) == before

@@ -1,9 +1,8 @@
 // Stations, the weather that's entered for them, and what it does to the schedule.
-import time { Date }
 import server/scenarios { TestClient, anonymous, kill, start }
 import ./fixtures {
   Farm, add_machine, add_station, book_crop, book_farm, crew_view, enter_storm, enter_weather,
-  field_form, march, may, sign_up, station_form, weather_at, weather_day, with_boss,
+  field_form, march, may, parse_date, sign_up, station_form, weather_at, weather_day, with_boss,
 }
 
 with scenarios
@@ -79,13 +78,13 @@ test "winter wheat that's sown early doesn't ripen in winter" {
     north_texas = `{"name":"Vernon","normals":[42,46,54,63,72,81,85,84,76,65,53,43]}`
     farm = book_farm(ann, boss.post("/stations", north_texas).text_at("id"))
     for (sown, variety, ripe_on) in [
-      (Date { year: 2026, month: 8, day: 25 }, `"winter"`, "2027-05-19"),
-      (Date { year: 2026, month: 9, day: 10 }, `"winter"`, "2027-05-19"),
-      (Date { year: 2026, month: 11, day: 15 }, `"winter"`, "2027-06-01"),
-      (Date { year: 2026, month: 9, day: 10 }, `"winter","degree_days":4400`, "2027-05-24"),
-      (Date { year: 2026, month: 9, day: 10 }, `"spring","degree_days":4200`, "2027-03-28"),
+      ("2026-08-25", `"winter"`, "2027-05-19"),
+      ("2026-09-10", `"winter"`, "2027-05-19"),
+      ("2026-11-15", `"winter"`, "2027-06-01"),
+      ("2026-09-10", `"winter","degree_days":4400`, "2027-05-24"),
+      ("2026-09-10", `"spring","degree_days":4200`, "2027-03-28"),
     ] {
-      form = field_form(100, sown).replace(`"spring"`, variety)
+      form = field_form(100, parse_date(sown)).replace(`"spring"`, variety)
       expect ann.post("{farm.path()}/fields", form).text_at("ripe_on") == ripe_on
     }
   })

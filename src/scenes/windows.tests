@@ -1,8 +1,8 @@
 // A farm's arrival window, and the slips that say why one was broken.
-import time
 import server/scenarios { day, wait }
 import ./fixtures {
-  add_machine, book_crop, book_farm, enter_weather, march, sign_up, weather_day, with_boss,
+  add_machine, book_crop, book_farm, enter_weather, march, parse_date, sign_up, weather_day,
+  with_boss,
 }
 
 with scenarios
@@ -70,7 +70,7 @@ test "a long record of slips comes in pages, newest first" {
   with_boss(boss => {
     (red, ann) = (add_machine(boss), book_crop(boss, "Ann", 100, march(1)))
     for turn in 0..21 {
-      red.report(from: time.Date { year: 2027, month: if turn % 2 == 0 { 6 } else { 9 }, day: 1 })
+      red.report(from: parse_date(if turn % 2 == 0 { "2027-06-01" } else { "2027-09-01" }))
     }
 
     expect ann.record().int_at("slips.size") == 20
