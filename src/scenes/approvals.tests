@@ -92,3 +92,16 @@ test "a booking that races a withdrawal is either saved or refused as not approv
     expect ann.farmer.get("/farms").int_at("farms.size") == 1 + saved
   })
 }
+
+test "a booking that's sent again is saved once, and is refused once approval is withdrawn" {
+  with_boss(boss => {
+    ann = sign_up(boss, "ann")
+    (keyed, form) = (ann.with_header("idempotency-key", "booking"), farm_form(add_station(boss)))
+    (first, second) = (keyed.post("/farms", form), keyed.post("/farms", form))
+    expect first.status() == 201 and second.status() == 201 and second.body == first.body
+
+    expect approve(boss, "ann", false) == 204
+    expect is_not_approved(keyed.post("/farms", form))
+    expect ann.get("/farms").int_at("farms.size") == 1
+  })
+}

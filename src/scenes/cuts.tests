@@ -2,7 +2,8 @@
 import tasks
 import server/scenarios
 import ./fixtures {
-  Machine, add_machine, book_crop, field_form, march, parse_date, sown_for, undo_cut, with_boss,
+  Machine, add_machine, book_crop, crew_view, field_form, march, parse_date, season_loss, sown_for,
+  undo_cut, with_boss,
 }
 
 with scenarios
@@ -59,5 +60,35 @@ test "whatever fails, an acknowledged cut is kept and a retry doesn't count it t
     expect keyed.all(retry => retry.cut(ann, 10, march(1)).status() == 201)
     expect ann.acres() == ("20.0", "80.0")
     expect ann.record().json_at("fields.0.planned.0.acres") == "80.0"
+  })
+}
+
+test "a retired machine's cut stands and can be undone, but it gets no new one" {
+  with_boss(boss => {
+    (red, ann) = (add_machine(boss), book_crop(boss, "Ann", 100, march(1)))
+    cut = red.cut(ann, 40, march(1))
+    expect boss.delete(red.path()).status() == 204
+    expect ann.acres() == ("40.0", "60.0") and ann.unscheduled() == "60.0"
+    expect ann.record().text_at("arrival") == "2027-03-01" and ann.slips().is_empty()
+    expect season_loss(boss) == "2400.0"
+    expect red.cut(ann, 10, march(1)).status() == 400
+
+    expect undo_cut(boss, ann, cut) == 204
+    expect ann.unscheduled() == "100.0" and ann.record().json_at("window") == "null"
+    expect ann.slips() == ["cut no_machine"]
+  })
+}
+
+test "a field takes 200 cuts, and each takes its minute of the day" {
+  with_boss(boss => {
+    (red, ann) = (add_machine(boss), book_crop(boss, "Ann", 100, march(1)))
+    for _ in 0..200 { expect red.cut(ann, 0.1, march(1)).status() == 201 }
+    expect ann.acres() == ("20.0", "80.0") and ann.planned() == ["66.6 on 1", "13.4 on 2"]
+    expect red.stops() == ["Ann 1+200", "Ann 2+0"]
+
+    before = crew_view(boss)
+    refused = red.cut(ann, 0.1, march(1))
+    expect refused.status() == 409 and refused.text_at("error") == "too_many"
+    expect crew_view(boss) == before
   })
 }

@@ -186,6 +186,17 @@ pub fn Farm.acres(self) -> (Text, Text) {
   (record.json_at("fields.0.acres_cut"), record.json_at("fields.0.acres_remaining"))
 }
 
+pub fn Farm.unscheduled(self) -> Text { @record().json_at("fields.0.acres_unscheduled") }
+
+// Describes the work that's planned in its first field, as "100.0 on 3".
+pub fn Farm.planned(self) -> List<Text> {
+  record = @record()
+  List.filled_by(record.int_at("fields.0.planned.size"), at => {
+    work = "fields.0.planned.{at}"
+    "{record.json_at("{work}.acres")} on {short(record.text_at("{work}.date"))}"
+  })
+}
+
 // The trigger and the reason of each slip.
 pub fn Farm.slips(self) -> List<Text> {
   record = @record()
@@ -293,6 +304,8 @@ pub fn Machine.run(self) -> Text {
 pub fn crew_view(boss: TestClient) -> List<Text> {
   ["/farms", "/machines", "/schedule", "/losses", "/delays"].map(path => boss.get(path).body)
 }
+
+pub fn season_loss(boss: TestClient) -> Text { boss.get("/losses").json_at("lost_bushels") }
 
 pub fn is_not_approved(reply: Reply) -> Bool {
   reply.status() == 403 and reply.text_at("error") == "not_approved"

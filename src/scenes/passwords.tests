@@ -11,6 +11,17 @@ import ./fixtures {
 
 with scenarios
 
+test "logging out ends just that session, even after a restart" {
+  with_server(() => {
+    (first, second) = (join("ann"), log_in("ann"))
+    expect first.post("/logout", "").status() == 204
+    for _ in 0..2 {
+      expect [first, second].map(client => client.get("/today").status()) == [401, 200]
+      start([])
+    }
+  })
+}
+
 test "a new password ends the old one and its tokens, and BOSS_PASSWORD doesn't bring it back" {
   with_server(() => {
     _ = join("ann")

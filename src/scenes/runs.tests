@@ -3,8 +3,9 @@ import json
 import tasks
 import server/scenarios { Reply, TestClient, day, wait }
 import ./fixtures {
-  Acres, Farm, Machine, add_machine, book_crop, book_farm, crew_view, enter_weather, february,
-  march, may, parse_date, run_form, undo_cut, weather_day, with_boss,
+  Acres, Farm, Machine, add_machine, add_station, book_crop, book_farm, crew_view, enter_weather,
+  february, march, may, parse_date, run_form, season_loss, sign_up, undo_cut, weather_day,
+  with_boss,
 }
 
 with scenarios
@@ -64,6 +65,21 @@ test "a run holds its machine until its last day is over, its farm is cut or it'
     expect cyd.farmer.delete(cyd.path()).status() == 204
     expect red.run() == run_form([bob])
     expect boss.patch(red.path(), "\{}").json_at("run") == run_form([bob])
+  })
+}
+
+test "a crop that never ripens holds its machine until the run is over" {
+  with_boss(boss => {
+    red = add_machine(boss)
+    ann = book_farm(sign_up(boss, "ann"), add_station(boss, 32), "Ann").sow(100, march(1))
+    bob = book_crop(boss, "Bob", 100, march(1))
+    red.set_run([ann], through: march(3))
+    expect red.stops() == ["Bob 4+0"] and bob.slips() == ["run no_machine"]
+    expect ann.unscheduled() == "100.0" and season_loss(boss) == "30.0"
+
+    costliest = boss.get("/losses")
+    expect costliest.text_at("fields.0.farm.id") == bob.id
+    expect costliest.json_at("fields.0.lost_bushels") == "30.0"
   })
 }
 
@@ -157,7 +173,7 @@ test "a preview gives the price of a run, and changes nothing" {
         and slip_in(farm.record()) == slip_in(price, at)
     }
 
-    expect boss.get("/losses").json_at("lost_bushels") == "54.5"
+    expect season_loss(boss) == "54.5"
     expect red.stops() == ["Ann 6+0", "Bob 10+270", "Bob 11+0"]
     expect boss.get("/schedule").int_at("machines.0.stops.1.move.miles") == 345
 
@@ -178,7 +194,7 @@ test "a preview doesn't charge a run for a daily revision that's late" {
 
     red.set_run([ann])
     expect ann.record().text_at("slips.0.trigger") == "new_day"
-    expect price.json_at("after.lost_bushels") == boss.get("/losses").json_at("lost_bushels")
+    expect price.json_at("after.lost_bushels") == season_loss(boss)
   })
 }
 

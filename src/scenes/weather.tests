@@ -21,6 +21,17 @@ test "the boss adds a station, which farmers can see after a crash" {
   })
 }
 
+test "the crew has at most 50 stations" {
+  with_boss(boss => {
+    _ = (add_machine(boss), book_crop(boss, "Ann", 100, march(1)))
+    for _ in 0..49 {
+      expect boss.post("/stations", station_form()).status() == 201
+    }
+
+    expect boss.post("/stations", station_form()).status() == 409
+  })
+}
+
 test "a day's weather can be corrected, and a bad batch saves nothing" {
   with_boss(boss => {
     ann = sign_up(boss, "ann")
