@@ -156,10 +156,8 @@ fn add_cut(boss: Staff<Text>, request: Request, id: Str, field_id: Str, form: Cu
     error.check(cut.day <= today, "a cut can't be in the future")
     place = viewer.farm(state, id).place
     revision.apply(edit state, tx.now, :cut(id), draft => {
-      is_known = draft.machines.update(cut.machine, machine => {
-        machine.track.fill_in_earliest(cut.machine)
-        machine.track.add_cut(cut, place, today)
-      })
+      is_known =
+        draft.machines.update(cut.machine, machine => { machine.track.add_cut(cut, place, today) })
 
       error.check(is_known, "there's no such machine")
       change_field(edit draft, viewer, id, field_id, entry => {

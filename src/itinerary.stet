@@ -127,7 +127,7 @@ pub spec fn is_done_by(
   time: Int,
 ) -> Bool {
   if not (0 < count <= track.sightings.size) {
-    return (track.earliest else track.since) * 600 <= time
+    return (track.known_from else track.starts_on) * 600 <= time
   }
 
   day = track.sightings[count - 1].day

@@ -67,19 +67,13 @@ fn MachineForm.revised(self, before: Machine, today: Day) -> Machine {
   }
 
   var machine = Machine { ..@machine(today), track: before.track, run: before.run }
-  ready_on = max(machine.available_from, today)
   is_moved = @place != before.track.place()
   if is_moved { @place.check_in_americas() }
 
-  // A new place is news, and so is the day of a move that's still to come.
-  if is_moved or before.track.has_move_after(today) {
-    machine.available_from = ready_on
-    machine.track.report(@place, ready_on, today)
-  }
-
-  // A new first day isn't a move, so it takes no machine back from where it turned up.
-  if before.track.since > today {
-    (machine.available_from, machine.track.since) = (ready_on, ready_on)
+  // Any other change, such as a breakdown, says nothing of where the machine is.
+  if is_moved or before.track.is_waiting(today) {
+    machine.available_from = max(machine.available_from, today)
+    machine.track.report(@place, machine.available_from, today)
   }
 
   machine

@@ -19,7 +19,7 @@ fn small_season() -> State {
     acres_per_hour: 10,
     road_mph: 10,
     available_from: 0,
-    track: Track { origin: here, since: 0 },
+    track: Track(here, 0, added_on: 0),
   })
 
   planting = Planting { sown: 0, wheat: :spring, maturity: none, soil: :loam, bushels_per_acre: 40 }
@@ -104,7 +104,7 @@ fn take_step(edit state: State, step: Step, today: Day) {
         acres_per_hour: 10,
         road_mph: 10,
         available_from: today + offset,
-        track: Track { origin: here, since: 0 },
+        track: Track(here, 0, added_on: 0),
       })
     }
   }

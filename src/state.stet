@@ -24,7 +24,8 @@ pub data Station { name: Name, normals: Normals }
 // since a farmer's change can't edit a machine. So show a run by `State.run_of`.
 pub data Run { farms: List<Text>, through: Day }
 
-// A combine, which is in service from the morning of `available_from`.
+// A combine, which is given no work before the morning of `available_from`. That's its first day,
+// the day of a move or the end of a breakdown, whichever the boss last gave.
 pub data Machine {
   name: Name,
   acres_per_hour: AcresPerHour,
@@ -42,7 +43,7 @@ pub Machine is store.Row {
       acres_per_hour: old.acres_per_hour,
       road_mph: old.road_mph,
       available_from: old.available_from,
-      track: Track { origin: old.place, since: old.available_from },
+      track: Track.for_older_data(old.place, old.available_from),
     }
   }
 }

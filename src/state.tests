@@ -69,7 +69,7 @@ test "only the boss changes stations, weather and machines" {
     acres_per_hour: 10,
     road_mph: 10,
     available_from: 0,
-    track: Track { origin, since: 0 },
+    track: Track(origin, 0, added_on: 0),
   }
 
   expect is_allowed(user, state => state.stations.put("pratt", station)) == (user == "boss")

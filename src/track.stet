@@ -1,5 +1,6 @@
 // Where a machine has been, going by the boss's reports and its cuts. It's kept with the machine,
 // since a farm's cuts go when its booking is removed.
+import server/store
 import ./calendar { Day }
 import ./field { Cut, SomeAcres }
 import ./itinerary
@@ -12,21 +13,36 @@ pub type Event = ready | arrived | cut(id: Text, acres: SomeAcres)
 
 pub data Sighting { day: Day, place: Place, event: Event }
 
-// The machine starts from `origin` on the morning of `since`, unless it turns up early. The
-// sightings are in order of their days, and within a day, in the order that they were entered. A
-// cut from before `earliest` is left out. Older data has none, until `fill_in_earliest`.
-pub data Track { origin: Place, since: Day, sightings: List<Sighting> = [], earliest: Day? = none }
+pub type Track {
+  // The track begins here, on the morning of `first_day()`.
+  pub readonly origin: Place,
 
-pub fn Track.new(origin: Place, since: Day, added_on: Day) -> Track {
-  Track { origin, since, earliest: min(since, added_on) }
+  // The machine's first day in service. Unlike `Machine.available_from`, no breakdown moves it.
+  pub readonly starts_on: Day,
+
+  // These are in order of their days, and within a day, in the order that they were entered.
+  pub readonly sightings: List<Sighting> = [],
+
+  // A cut from before this day is left out. Older data has none until its next cut.
+  pub readonly known_from: Day? = none,
 }
 
-// Older data doesn't say when a machine was added, but its id does.
-pub fn Track.fill_in_earliest(edit self, machine_id: Str) {
-  if @earliest is none { @earliest = min(@since, calendar.day_of_id(machine_id)) }
+pub Track is store.Row {
+  starts_on as "since"
+  known_from as "earliest"
 }
 
-fn Track.first_day(self) -> Day { @earliest else @since }
+pub Track is Equal
+
+// A machine may turn up early, so its track begins on the day that it's added, at the latest.
+pub fn Track.new(origin: Place, starts_on: Day, added_on: Day) -> Track {
+  Track { origin, starts_on, known_from: min(starts_on, added_on) }
+}
+
+// For a machine that was saved before there were tracks.
+pub fn Track.for_older_data(origin: Place, starts_on: Day) -> Track { Track { origin, starts_on } }
+
+fn Track.first_day(self) -> Day { @known_from else @starts_on }
 
 // An older one would only matter if all of these were undone. Today's are kept however many there
 // are, since each takes some of its hours.
@@ -34,7 +50,10 @@ const most_sightings = 200
 
 pub fn Track.place(self) -> Place { @sightings.last()?.place else @origin }
 
-pub fn Track.has_move_after(self, today: Day) -> Bool { @sightings.any(it => it.day > today) }
+fn Track.has_move_after(self, today: Day) -> Bool { @sightings.any(it => it.day > today) }
+
+// Whether the machine's first day, or a move, is still to come.
+pub fn Track.is_waiting(self, today: Day) -> Bool { @starts_on > today or @has_move_after(today) }
 
 // The earliest working minute at which the machine can have finished all of this. The time of day
 // isn't entered, so each day's driving and cutting are taken to have begun that morning.
@@ -90,14 +109,25 @@ pub fn Track.done_with(self, cut_ids: Set<Text>, rate: AcresPerHour, speed: Mph)
 fn Track.add(edit self, take sighting: Sighting, today: Day) {
   @sightings.insert(@sightings.partition_point(other => other.day <= sighting.day), sighting)
   spare = min(@sightings.size - most_sightings, @sightings.partition_point(it => it.day < today))
-  if spare > 0 {
-    Sighting { place, day, .. } = @sightings[spare - 1]
-    (@origin, @since, @earliest) = (place, day, day)
-    @sightings.remove_range(0, spare)
-  }
+  if spare > 0 { @forget(spare) }
+}
+
+// Drops this many of the oldest sightings, and begins the track where the last of them was.
+fn Track.forget(edit self, count: Int) {
+  Sighting { place, day, .. } = @sightings[count - 1]
+  (@origin, @known_from) = (place, day)
+  @sightings.remove_range(0, count)
+
+  // If the machine turned up early, nothing else would now show that it has started.
+  @starts_on = min(@starts_on, day)
 }
 
 pub fn Track.add_cut(edit self, cut: Cut, place: Place, today: Day) {
+  // Older data doesn't say when a machine was added, but its id does.
+  if @known_from is none {
+    @known_from = min(@starts_on, calendar.day_of_id(cut.machine))
+  }
+
   if cut.day < @first_day() { return }
   @add(Sighting { day: cut.day, place, event: :cut(cut.id, cut.acres) }, today)
 }
@@ -106,14 +136,21 @@ pub fn Track.remove_cut(edit self, id: Str) {
   @sightings.retain(sighting => not (sighting.event is :cut(cut_id, _) and cut_id == id))
 }
 
-// The machine has got to `place` today, or will be ready there on a later day. This replaces any
-// move that's still to come.
+// Takes the boss's word that the machine has got to `place` today, or will be ready there on a
+// later day. That's the new day of whatever it's waiting for.
 pub fn Track.report(edit self, place: Place, day: Day, today: Day) {
   require day >= today
 
-  @sightings.retain(sighting => sighting.day <= today)
+  is_new = @starts_on > today
 
-  // A machine that has yet to start or turn up has nowhere to drive from.
-  if @since > today and @sightings.is_empty() { @origin = place }
-  @add(Sighting { day, place, event: if day > today { :ready } else { :arrived } }, today)
+  // A new first day alone isn't a move, so it takes no machine back from where it turned up.
+  if place != @place() or @has_move_after(today) {
+    @sightings.retain(sighting => sighting.day <= today)
+
+    // A machine that has yet to start or turn up has nowhere to drive from.
+    if is_new and @sightings.is_empty() { @origin = place }
+    @add(Sighting { day, place, event: if day > today { :ready } else { :arrived } }, today)
+  }
+
+  if is_new { @starts_on = day }
 }
