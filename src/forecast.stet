@@ -213,14 +213,15 @@ fn rigs_for(state: State, ids: [Text], farms: [Farm], today: Day) -> List<Rig> {
   cut_today = acres_by_machine(farms, today)
   state.machines.all().to_list().map(((id, machine)) => {
     Machine { acres_per_hour, road_mph, available_from, track, .. } = machine
-    worked = schedule.cutting_minutes(cut_today.get(id) else 0, acres_per_hour)
+    track_done_at = track.free_at(acres_per_hour, road_mph)
 
-    // Overtime doesn't delay tomorrow's start.
-    done_at = today * minutes_per_day + min(worked, minutes_per_day)
+    // The track has all of today's cuts and driving, except on the day of an upgrade. Earlier
+    // releases left off a cut by a machine that had yet to start, or kept no track at all. So the
+    // fields' cuts are counted too, up to nightfall.
+    cutting = schedule.cutting_minutes(cut_today.get(id) else 0, acres_per_hour)
+    cuts_done_at = today * minutes_per_day + min(cutting, minutes_per_day)
 
-    // A track has the driving too, but it lacks any cuts from before it began.
-    driven_at = track.free_at(acres_per_hour, road_mph)
-    free_at = max(available_from * minutes_per_day, max(done_at, driven_at))
+    free_at = max(available_from * minutes_per_day, max(cuts_done_at, track_done_at))
     hold = machine.run.map(run => hold_for(run, state, ids, farms, today))
     Rig { id, acres_per_hour, road_mph, point: track.place().point(), free_at, hold }
   })

@@ -145,3 +145,13 @@ test "in older data, a machine stays put until it gets a cut from the day it was
     }
   })
 }
+
+test "in older data, a cut that's missing from its machine's track still takes today's hours" {
+  with_saved_server(before_shut_outs, 8h, () => {
+    red = listed_machine(log_in("chief"))
+    red.report(from: march(1))
+
+    // The cut takes 300 minutes, and the drive from 42 takes 2,070.
+    expect red.stops()[0] == "ann farm 4+570"
+  })
+}
