@@ -42,22 +42,33 @@ fn add_slip(edit state: State, revision: Int) {
   state.slips.put(("home", revision), Private("ann", slip))
 }
 
-// Returns whether the rules let `user_id` make this edit, starting from a State in which Ann has
-// one farm, with one slip and a window from day 10 to day 20. She and Bo are approved, and Dee no
-// longer is. The change counts as a revision, unless the edit says otherwise.
-fn is_allowed(user_id: Str, make_edit: fn(edit State)) -> Bool {
-  var before = State { has_approvals: true, revised_on: 0 }
-  add_farm(edit before, "home", "ann")
-  for id in ["ann", "bo"] { before.approvals.put(id, true) }
-  before.approvals.put("dee", false)
-  promise_days(edit before, 10, 20)
-  add_slip(edit before, 0)
+// Returns whether the rules let `user_id` make this edit to `before`, this long after day 0 began.
+fn may_change(before: State, user_id: Str, make_edit: fn(edit State), at: Duration = 0s) -> Bool {
   role = if user_id == "boss" { boss_role } else { 0 }
-  var after = copy before, tx = saved_state.fake_tx(user_id, Moment.epoch(), role)
-  after.revisions += 1
+  var after = copy before, tx = saved_state.fake_tx(user_id, Moment.epoch() + at, role)
   make_edit(edit after)
   saved_state.run_rules(before, after, edit tx)
   tx.broken_rule is none
+}
+
+// Ann has one farm, with one slip and a window from day 10 to day 20. She and Bo are approved, and
+// Dee no longer is.
+fn small_crew() -> State {
+  var state = State { has_approvals: true, revised_on: 0 }
+  add_farm(edit state, "home", "ann")
+  for id in ["ann", "bo"] { state.approvals.put(id, true) }
+  state.approvals.put("dee", false)
+  promise_days(edit state, 10, 20)
+  add_slip(edit state, 0)
+  state
+}
+
+// An edit to the small crew, which counts as a revision unless it says otherwise.
+fn is_allowed(user_id: Str, make_edit: fn(edit State)) -> Bool {
+  may_change(small_crew(), user_id, state => {
+    state.revisions += 1
+    make_edit(edit state)
+  })
 }
 
 test "only the boss changes stations, weather and machines" {
@@ -86,11 +97,12 @@ test "older data is upgraded once, by approving only those who own a farm" {
   (id, was_upgraded) = (each("ann", "cyd"), each(false, true))
   var before = State { has_approvals: was_upgraded }
   add_farm(edit before, "home", "ann")
-  var after = copy before, tx = saved_state.fake_tx("", Moment.epoch())
-  after.has_approvals = true
-  after.approvals.put(id, true)
-  saved_state.run_rules(before, after, edit tx)
-  expect (tx.broken_rule is none) == (id == "ann" and not was_upgraded)
+  is_accepted = may_change(before, "", state => {
+    state.has_approvals = true
+    state.approvals.put(id, true)
+  })
+
+  expect is_accepted == (id == "ann" and not was_upgraded)
   expect not is_allowed(each("ann", "boss", ""), state => state.has_approvals = false)
 }
 
@@ -104,11 +116,12 @@ test "nobody who's unapproved changes the schedule" {
 // Returns whether the rules let `user_id` make a revision for `day` at this time on day 10, when
 // the last was for day 9.
 fn may_revise_for(day: Day?, user_id: Str, time_of_day: Duration) -> Bool {
-  (before, after) = (State { revised_on: 9 }, State { revised_on: day, revisions: 1 })
-  role = if user_id == "boss" { boss_role } else { 0 }
-  var tx = saved_state.fake_tx(user_id, Moment.epoch() + 240h + time_of_day, role)
-  saved_state.run_rules(before, after, edit tx)
-  tx.broken_rule is none
+  may_change(
+    State { revised_on: 9 },
+    user_id,
+    state => (state.revised_on, state.revisions) = (day, 1),
+    at: 240h + time_of_day,
+  )
 }
 
 test "the crew's day changes at 15:00, or from 06:00 for the boss, and never goes back" {
@@ -166,17 +179,16 @@ test "a farm that has a cut keeps its place" {
   }
 
   farm = Farm { name: "Home", station: "pratt", place: origin, fields: [north] }
-  var before = State { has_approvals: true, revised_on: 0 }
-  before.approvals.put("ann", true)
+  var before = small_crew()
   before.farms.put("home", Private("ann", farm))
 
-  role = if user == "boss" { boss_role } else { 0 }
-  var after = copy before, tx = saved_state.fake_tx(user, Moment.epoch(), role)
   place = if is_moved { Place { latitude: 1, longitude: 0 } } else { origin }
-  after.farms.put("home", Private("ann", Farm { ..farm, name: "River", station: "hays", place }))
-  after.revisions += 1
-  saved_state.run_rules(before, after, edit tx)
-  expect (tx.broken_rule is none) == not (is_cut and is_moved)
+  is_accepted = may_change(before, user, state => {
+    state.farms.put("home", Private("ann", Farm { ..farm, name: "River", station: "hays", place }))
+    state.revisions += 1
+  })
+
+  expect is_accepted == not (is_cut and is_moved)
 }
 
 test "a window only narrows, unless the farm's record shows the cause" {
