@@ -2,6 +2,7 @@
 // Handlers look inside a farm's rows only through these functions.
 import error
 import server/http
+import server/marks
 import server/private_rows { Private }
 import server/rate
 import server/saved_state { Tx }
@@ -32,7 +33,7 @@ fn not_approved() -> error.Error {
 }
 
 // The caller of a route that changes a booking. Others are refused whatever their request says.
-pub check Booker { pub by: http.MaybeStaff<Text> }
+pub check Booker { by: http.MaybeStaff<Text> }
 
 pub Booker is verbs.Caller<Text> {
   checks = ["approved"]
@@ -42,19 +43,22 @@ pub Booker is verbs.Caller<Text> {
   }
 }
 
-// Like `writer_for`, for a change to a booking. Approval may have been withdrawn since the request
-// was admitted.
-pub fn approved_writer_for(state: State, tx: Tx) -> Viewer {
-  viewer = writer_for(tx)
-  if not viewer.is_boss and not state.is_approved(viewer.id) { fail not_approved() }
-  viewer
-}
-
 const booking_changes = rate.Rate { name: "booking_changes", n: 600, per: 1h }
 
-// Each change to a booking revises the whole schedule, so a farmer may make only so many.
-pub fn limit_changes(by: http.MaybeStaff<Text>) {
-  if by.staff is none { rate.enforce(booking_changes, by.caller.id) }
+// What `database.write` takes, but it's also given who the change is for.
+pub type BookingEdit =
+  pure fn(edit State, edit Tx, Viewer) -> http.Response fails error.Error allowing marks.InTx
+
+// Makes a change to a booking. It's all that a Booker can do, so no handler can skip these checks.
+pub fn Booker.write(self, request: http.Request, change: BookingEdit) -> http.Response {
+  // Each change revises the whole schedule, so a farmer may make only so many.
+  if @by.staff is none { rate.enforce(booking_changes, @by.caller.id) }
+  database.write(request, @by.caller, (state, tx) => {
+    // Approval may have been withdrawn since the request was admitted.
+    viewer = writer_for(tx)
+    if not viewer.is_boss and not state.is_approved(viewer.id) { fail not_approved() }
+    change(edit state, edit tx, viewer)
+  })
 }
 
 // Returns none if the viewer may not see this row.

@@ -54,9 +54,7 @@ fn check_station(state: State, id: Str) {
 }
 
 fn book(booker: Booker, request: Request, form: FarmForm) -> Response {
-  access.limit_changes(booker.by)
-  database.write(request, booker.by.caller, (state, tx) => {
-    viewer = access.approved_writer_for(state, tx)
+  booker.write(request, (state, tx, viewer) => {
     check_station(state, form.station)
     form.place.check_in_americas()
     id = tx.new_id()
@@ -104,9 +102,7 @@ fn correct_farm(edit state: State, now: Moment, viewer: Viewer, id: Str, form: F
 }
 
 fn correct(booker: Booker, request: Request, id: Str, patch: http.Patch<FarmForm>) -> Response {
-  access.limit_changes(booker.by)
-  database.write(request, booker.by.caller, (state, tx) => {
-    viewer = access.approved_writer_for(state, tx)
+  booker.write(request, (state, tx, viewer) => {
     Farm { name, station, place, .. } = viewer.farm(state, id)
     form = patch.applied_to(FarmForm { name, station, place })
     correct_farm(edit state, tx.now, viewer, id, form)
@@ -115,9 +111,7 @@ fn correct(booker: Booker, request: Request, id: Str, patch: http.Patch<FarmForm
 }
 
 fn cancel(booker: Booker, request: Request, id: Str) -> Response {
-  access.limit_changes(booker.by)
-  database.write(request, booker.by.caller, (state, tx) => {
-    viewer = access.approved_writer_for(state, tx)
+  booker.write(request, (state, tx, viewer) => {
     if not viewer.may_cancel(viewer.farm(state, id)) {
       fail error.conflict("the crew has started, so only the boss can cancel", code: "already_cut")
     }

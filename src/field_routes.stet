@@ -77,9 +77,7 @@ fn check_sowing(sown: Day, today: Day) {
 }
 
 fn add(booker: Booker, request: Request, id: Str, form: FieldForm) -> Response {
-  access.limit_changes(booker.by)
-  database.write(request, booker.by.caller, (state, tx) => {
-    viewer = access.approved_writer_for(state, tx)
+  booker.write(request, (state, tx, viewer) => {
     (today, field_id) = (state.today(tx.now), tx.new_id())
     revision.apply(
       edit state,
@@ -104,9 +102,8 @@ fn add(booker: Booker, request: Request, id: Str, form: FieldForm) -> Response {
 }
 
 fn correct(booker: Booker, request: Request, id: Str, field_id: Str, form: FieldForm) -> Response {
-  access.limit_changes(booker.by)
-  database.write(request, booker.by.caller, (state, tx) => {
-    (viewer, today) = (access.approved_writer_for(state, tx), state.today(tx.now))
+  booker.write(request, (state, tx, viewer) => {
+    today = state.today(tx.now)
     revision.apply(edit state, tx.now, :booking(id), draft => {
       change_field(edit draft, viewer, id, field_id, entry => {
         planting = form.planting()
@@ -121,9 +118,7 @@ fn correct(booker: Booker, request: Request, id: Str, field_id: Str, form: Field
 }
 
 fn withdraw(booker: Booker, request: Request, id: Str, field_id: Str) -> Response {
-  access.limit_changes(booker.by)
-  database.write(request, booker.by.caller, (state, tx) => {
-    viewer = access.approved_writer_for(state, tx)
+  booker.write(request, (state, tx, viewer) => {
     revision.apply(
       edit state,
       tx.now,
