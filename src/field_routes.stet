@@ -1,28 +1,25 @@
-// The routes for a farm's fields, and for what has been cut in them.
+// The routes for a farm's fields.
 import error
 import json { Json }
 import time
-import server/http { Created, Reply, Request, Response, Staff }
+import server/http { Created, Reply, Request, Response }
 import server/verbs { Verbs }
 import ./access { Booker, Viewer }
 import ./calendar { Day }
 import ./crop { Maturity, Soil, Wheat }
 import ./farm_views
-import ./field { BushelsPerAcre, Cut, Field, Planting, Refusal, SomeAcres }
+import ./field { BushelsPerAcre, Field, Planting, Refusal, SomeAcres }
 import ./record_rules { inside }
 import ./revision
-import ./state { database, Farm, Name, State }
+import ./state { Name, State }
 
 pub fn add_routes(edit router: http.Router<Text>) {
   router.write("POST /farms/:id/fields", add)
   router.write("PUT /farms/:id/fields/:field_id", correct)
   router.write("DELETE /farms/:id/fields/:field_id", withdraw)
-  router.write("POST /farms/:id/fields/:field_id/cuts", add_cut)
-  router.write("DELETE /farms/:id/fields/:field_id/cuts/:cut_id", remove_cut)
 }
 
 const max_fields_per_farm = 40
-const max_cuts_per_field = 200
 
 fn error_for(refusal: Refusal) -> error.Error {
   match refusal {
@@ -33,7 +30,8 @@ fn error_for(refusal: Refusal) -> error.Error {
   }
 }
 
-fn change_field(
+// Edits a field, if the viewer may.
+pub fn change_field(
   edit state: State,
   viewer: Viewer,
   id: Str,
@@ -130,59 +128,6 @@ fn withdraw(booker: Booker, request: Request, id: Str, field_id: Str) -> Respons
         }
       }),
     )
-
-    http.empty(204)
-  })
-}
-
-data CutForm is Json { machine: Text, date: time.Date, acres: SomeAcres }
-
-// A cut is a fact, so it's accepted even where the crop was predicted green or wet.
-fn add_cut(boss: Staff<Text>, request: Request, id: Str, field_id: Str, form: CutForm) -> Response {
-  database.write(request, boss, (state, tx) => {
-    (viewer, today) = (access.writer_for(tx), state.today(tx.now))
-    cut = Cut {
-      id: tx.new_id(),
-      machine: form.machine,
-      day: form.date.day_number(),
-      acres: form.acres,
-    }
-
-    error.check(cut.day <= today, "a cut can't be in the future")
-    place = viewer.farm(state, id).place
-    revision.apply(edit state, tx.now, :cut(id), draft => {
-      is_known =
-        draft.machines.update(cut.machine, machine => { machine.track.add_cut(cut, place, today) })
-
-      error.check(is_known, "there's no such machine")
-      change_field(edit draft, viewer, id, field_id, entry => {
-        if entry.cuts.size >= max_cuts_per_field {
-          fail error.conflict("a field has at most {max_cuts_per_field} cuts", code: "too_many")
-        }
-
-        entry.add_cut(cut)
-      })
-    })
-
-    Created(farm_views.CutView.of(cut)).respond()
-  })
-}
-
-fn remove_cut(
-  boss: Staff<Text>,
-  request: Request,
-  id: Str,
-  field_id: Str,
-  cut_id: Str,
-) -> Response {
-  database.write(request, boss, (state, tx) => {
-    viewer = access.writer_for(tx)
-    revision.apply(edit state, tx.now, :cut(id), draft => {
-      change_field(edit draft, viewer, id, field_id, entry => entry.remove_cut(cut_id))
-      for machine_id in draft.machines.all().keys() {
-        _ = draft.machines.update(machine_id, machine => machine.track.remove_cut(cut_id))
-      }
-    })
 
     http.empty(204)
   })

@@ -12,6 +12,7 @@ import server/private_rows
 import server/saved_state
 import ./access
 import ./accounts
+import ./cut_routes
 import ./day_routes
 import ./farm_routes
 import ./field_routes
@@ -47,6 +48,7 @@ fn add_routes(edit router: http.Router<Text>) {
     run_routes.add_routes(edit group)
     farm_routes.add_routes(edit group)
     field_routes.add_routes(edit group)
+    cut_routes.add_routes(edit group)
   })
 
   schedule_routes.add_routes(edit router)
