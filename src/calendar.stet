@@ -31,7 +31,13 @@ pub fn day_of_id(id: Str) -> Day {
 pub fn date_of(day: Day) -> time.Date { time.Date.from_day_number(day) }
 
 // A date that's entered has to be within a year of today, which catches a mistyped year.
-pub fn is_near(day: Day, today: Day) -> Bool { today - 366 <= day <= today + 366 }
+const days_in_year = 366
+
+pub fn is_too_far_ahead(day: Day, today: Day) -> Bool { day > today + days_in_year }
+
+pub fn is_near(day: Day, today: Day) -> Bool {
+  today - days_in_year <= day and not is_too_far_ahead(day, today)
+}
 
 test "the day changes at 15:00 UTC, unless it has already begun" {
   expect crew_day(each(none, -5, 0), Moment.epoch() + 38h + 59m) == 0

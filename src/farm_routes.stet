@@ -11,6 +11,7 @@ import ./record_rules { inside }
 import ./revision
 import ./roads { Place }
 import ./state { database, Farm, Name, State }
+import ./station_routes
 
 pub fn add_routes(edit router: http.Router<Text>) {
   router.read("GET /farms", list)
@@ -49,13 +50,9 @@ fn show(by: MaybeStaff<Text>, request: Request, id: Str, page: SlipPage) -> Farm
 
 data FarmForm is Json { name: Name, station: Text, place: Place }
 
-fn check_station(state: State, id: Str) {
-  error.check(state.stations.has(id), "there's no such station")
-}
-
 fn book(booker: Booker, request: Request, form: FarmForm) -> Response {
   booker.write(request, (state, tx, viewer) => {
-    check_station(state, form.station)
+    station_routes.check_station(state, form.station)
     form.place.check_in_americas()
     id = tx.new_id()
     farm = Farm { name: form.name, station: form.station, place: form.place }
@@ -81,7 +78,7 @@ fn correct_farm(edit state: State, now: Moment, viewer: Viewer, id: Str, form: F
   claim state.farms.differs_only_at(old state.farms, id)
   claim identical(state.machines, old state.machines)
 
-  check_station(state, form.station)
+  station_routes.check_station(state, form.station)
   revision.apply(edit state, now, :booking(id), draft => {
     access.change_farm(edit draft, viewer, id, farm => {
       if form.place != farm.place {

@@ -40,7 +40,10 @@ fn MachineForm.of(machine: Machine) -> MachineForm {
 
 fn MachineForm.machine(self, today: Day) -> Machine {
   available_from = @available_from.map(date => date.day_number()) else today
-  error.check(available_from <= today + 366, "available_from can be at most a year ahead")
+  error.check(
+    not calendar.is_too_far_ahead(available_from, today),
+    "available_from can be at most a year ahead",
+  )
   Machine {
     name: @name,
     acres_per_hour: @acres_per_hour,

@@ -4,10 +4,10 @@ import json { Json }
 import time
 import server/http { Created, Reply, Request, Response, SignedIn, Staff }
 import server/verbs { Verbs }
+import ./calendar { Day }
 import ./cause { Trigger }
 import ./revision
 import ./state { database, Name, State, Station }
-import ./calendar { Day }
 import ./weather { DegreeDays, Fahrenheit, Inches, Normals, Rainfall, Reading }
 
 pub fn add_routes(edit router: http.Router<Text>) {
@@ -21,6 +21,11 @@ pub fn add_routes(edit router: http.Router<Text>) {
   router.with(http.Options { max_body: 50 * 131_072 }, group => {
     group.write("POST /weather", enter_storm)
   })
+}
+
+// For a station that's named in a request's body. One that's named in the path gets 404 instead.
+pub fn check_station(state: State, id: Str) {
+  error.check(state.stations.has(id), "there's no such station")
 }
 
 data StationForm is Json { name: Name, normals: Normals }
@@ -74,7 +79,7 @@ data StormForm is Json { stations: StationWeathers }
 // station and date before.
 fn save_weather(edit state: State, now: Moment, parts: [StationWeather]) {
   today = state.today(now)
-  error.check(parts.all(part => state.stations.has(part.station)), "there's no such station")
+  for part in parts { check_station(state, part.station) }
   error.check(
     Set.of(parts.map(part => part.station)).size == parts.size,
     "a station is given twice",
