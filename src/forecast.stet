@@ -13,6 +13,19 @@ import ./weather { Conditions }
 // How far ahead we look. It covers a crop that's sown a year from now and stands for a year.
 const horizon_days = 730
 
+// A farm as a revision finds it. `promised` is the window that it has had until now.
+pub data Booking { id: Text, owner: Text, farm: Farm, promised: Window? }
+
+// The rules in forecast_rules.stet are stated of these lists.
+pub spec fn farms_of(bookings: [Booking]) -> [Farm] { bookings.map(booking => booking.farm) }
+
+pub spec fn ids_of(bookings: [Booking]) -> [Text] { bookings.map(booking => booking.id) }
+
+// A farm that the crew has yet to reach is due on the last day of its window.
+fn Booking.due_on(self) -> Day? {
+  if @farm.fields.all(entry => entry.cuts.is_empty()) { @promised?.last } else { none }
+}
+
 // `ripe_on` is none if the crop won't ripen within the horizon. `done_on` is the day of its last
 // cut, and is none while any acres are unscheduled.
 pub data FieldForecast {
@@ -60,17 +73,17 @@ spec fn is_series_for(series: Series, state: State, id: Text, today: Day) -> Boo
 }
 
 // Returns the weather at each station, from the earliest sowing on any of its farms.
-fn weather_by_station(state: State, farms: [Farm], today: Day) -> Map<Text, Series> {
-  claim every farm in farms {
+fn weather_by_station(state: State, bookings: [Booking], today: Day) -> Map<Text, Series> {
+  claim every farm in farms_of(bookings) {
     result.get(farm.station) is some(series) and is_series_for(series, state, farm.station, today)
   }
 
   var firsts = Map<Text, Day>(), all = Map<Text, Series>()
-  for done, farm in farms {
-    invariant every i in 0..done { firsts.has(farms[i].station) }
+  for done, booking in bookings {
+    invariant every i in 0..done { firsts.has(bookings[i].farm.station) }
 
-    edit first = firsts.get_or_insert(farm.station, today)
-    for entry in farm.fields { first = min(first, entry.planting.sown) }
+    edit first = firsts.get_or_insert(booking.farm.station, today)
+    for entry in booking.farm.fields { first = min(first, entry.planting.sown) }
   }
 
   for id, first in firsts {
@@ -115,16 +128,20 @@ spec fn are_jobs_for(jobs: [Job], state: State, farms: [Farm], today: Day) -> Bo
 }
 
 // Returns a job for each field, farm by farm.
-fn jobs_for(state: State, farms: [Farm], today: Day) -> List<Job> {
-  claim result.size == first_field(farms, farms.size) and are_jobs_for(result, state, farms, today)
+fn jobs_for(state: State, bookings: [Booking], today: Day) -> List<Job> {
+  claim result.size == first_field(farms_of(bookings), bookings.size)
+    and are_jobs_for(result, state, farms_of(bookings), today)
   claim every job in result { job.visits.is_empty() }
 
-  by_station = weather_by_station(state, farms, today)
+  spec farms = farms_of(bookings)
+  by_station = weather_by_station(state, bookings, today)
   var jobs = List<Job>()
-  for i, farm in farms {
+  for i, booking in bookings {
     invariant jobs.size == first_field(farms, i) and are_jobs_for(jobs, state, farms[..i], today)
 
+    farm = booking.farm
     series = by_station.get(farm.station) else panic("each farm's station has a series")
+    prove farm == farms[i] and is_series_for(series, state, farm.station, today)
     spec earlier = jobs
     for done, entry in farm.fields {
       invariant jobs.size == earlier.size + done and are_jobs_for(jobs, state, farms[..i], today)
@@ -137,7 +154,9 @@ fn jobs_for(state: State, farms: [Farm], today: Day) -> List<Job> {
       days = series.days[planting.sown - series.first..]
       autumn = crop.autumn_days(planting.wheat, planting.sown)
       outlook = crop.outlook(planting.sown, planting.degree_days(), planting.soil, days, autumn)
-      jobs.push(Job(i, farm.place.point(), outlook, entry.remaining))
+      job = Job(i, farm.place.point(), outlook, entry.remaining)
+      prove is_job_for(job, state, farm, entry, today)
+      jobs.push(job)
     }
   }
 
@@ -145,23 +164,24 @@ fn jobs_for(state: State, farms: [Farm], today: Day) -> List<Job> {
 }
 
 // Returns the acres that each machine has cut on this day.
-fn acres_by_machine(farms: [Farm], day: Day) -> Map<Text, Acres> {
+fn acres_by_machine(bookings: [Booking], day: Day) -> Map<Text, Acres> {
   claim every id: Text {
-    (result.get(id) else 0).units == cut_on_farms(farms, id, day)
+    (result.get(id) else 0).units == cut_on_farms(farms_of(bookings), id, day)
   }
 
+  spec farms = farms_of(bookings)
   var totals = Map<Text, Acres>()
-  for i, farm in farms {
+  for i, booking in bookings {
     invariant every id: Text {
       (totals.get(id) else 0).units == cut_on_farms(farms[..i], id, day)
     }
 
-    for k, entry in farm.fields {
+    for k, entry in booking.farm.fields {
       for n, cut in entry.cuts {
         invariant every id: Text {
           (totals.get(id) else 0).units
             == cut_on_farms(farms[..i], id, day)
-              + cut_in_fields(farm.fields[..k], id, day)
+              + cut_in_fields(booking.farm.fields[..k], id, day)
               + cut_among(entry.cuts[..n], id, day)
         }
 
@@ -180,14 +200,14 @@ spec fn is_hold_for(hold: Hold, run: Run, ids: [Text]) -> Bool {
 
 // A run lasts until today's cuts on its farms were over, whichever machines made them. Otherwise,
 // entering the day's work would free a machine for hours that it had spent waiting.
-fn hold_for(run: Run, state: State, ids: [Text], farms: [Farm], today: Day) -> Hold {
-  claim is_hold_for(result, run, ids)
+fn hold_for(run: Run, state: State, bookings: [Booking], today: Day) -> Hold {
+  claim is_hold_for(result, run, ids_of(bookings))
 
-  positions = List<Size?>.filled_by(ids.size, at => run.farms.find(ids[at]))
+  positions = List<Size?>.filled_by(bookings.size, at => run.farms.find(bookings[at].id))
   var cut_ids = Set<Text>()
-  for at, farm in farms {
+  for at, booking in bookings {
     if positions[at] is none { continue }
-    for entry in farm.fields {
+    for entry in booking.farm.fields {
       for cut in entry.cuts {
         if cut.day == today { cut_ids.add(cut.id) }
       }
@@ -202,15 +222,15 @@ fn hold_for(run: Run, state: State, ids: [Text], farms: [Farm], today: Day) -> H
 }
 
 // Returns the machines, each with what's left of today after its cuts and its driving.
-fn rigs_for(state: State, ids: [Text], farms: [Farm], today: Day) -> List<Rig> {
-  claim forecast_rules.is_crew(result, state.machines.entries(), farms, today)
+fn rigs_for(state: State, bookings: [Booking], today: Day) -> List<Rig> {
+  claim forecast_rules.is_crew(result, state.machines.entries(), farms_of(bookings), today)
   claim every at, (_, machine) in state.machines.entries() {
     if machine.run is some(run) {
-      result[at].hold is some(hold) and is_hold_for(hold, run, ids)
+      result[at].hold is some(hold) and is_hold_for(hold, run, ids_of(bookings))
     }
   }
 
-  cut_today = acres_by_machine(farms, today)
+  cut_today = acres_by_machine(bookings, today)
   state.machines.all().to_list().map(((id, machine)) => {
     Machine { acres_per_hour, road_mph, available_from, track, .. } = machine
     track_done_at = track.free_at(acres_per_hour, road_mph)
@@ -222,7 +242,7 @@ fn rigs_for(state: State, ids: [Text], farms: [Farm], today: Day) -> List<Rig> {
     cuts_done_at = today * minutes_per_day + min(cutting, minutes_per_day)
 
     free_at = max(available_from * minutes_per_day, max(cuts_done_at, track_done_at))
-    hold = machine.run.map(run => hold_for(run, state, ids, farms, today))
+    hold = machine.run.map(run => hold_for(run, state, bookings, today))
     Rig { id, acres_per_hour, road_mph, point: track.place().point(), free_at, hold }
   })
 }
@@ -243,46 +263,37 @@ fn Prediction.of(farm: Farm, jobs: [Job]) -> Prediction {
   Prediction { arrival: arrival_at(farm, fields), fields, outlooks: jobs.map(job => job.outlook) }
 }
 
-// A farm that the crew has yet to reach is due on the last day of its window.
-fn due_on(farm: Farm, promised: Window?) -> Day? {
-  if farm.fields.all(entry => entry.cuts.is_empty()) { promised?.last } else { none }
-}
-
-// Returns a prediction for each of `farms`, given the id of each, and the window that it has had
-// until now.
-pub fn for_farms(
-  state: State,
-  ids: [Text],
-  farms: [Farm],
-  promised: [Window?],
-  today: Day,
-) -> List<Prediction> {
-  require ids.size == farms.size
-  claim result.size == farms.size
-  claim every i, farm in farms {
+// Returns a prediction for each booking, in the same order.
+pub fn for_farms(state: State, bookings: [Booking], today: Day) -> List<Prediction> {
+  claim result.size == bookings.size
+  claim every i, farm in farms_of(bookings) {
     forecast_rules.is_prediction_for(result[i], climate_in(state), farm, today)
   }
 
   claim forecast_rules.can_be_driven(
     result.map(it => it.fields),
-    farms,
+    farms_of(bookings),
     state.machines.entries(),
     today,
   )
 
-  claim forecast_rules.keep_to_runs(result.map(it => it.fields), ids, state.machines.entries())
+  claim forecast_rules.keep_to_runs(
+    result.map(it => it.fields),
+    ids_of(bookings),
+    state.machines.entries(),
+  )
 
-  var jobs = jobs_for(state, farms, today)
-  rigs = rigs_for(state, ids, farms, today)
-  due = List.filled_by(farms.size, at => due_on(farms[at], promised[at]))
-  schedule.assign(edit jobs, rigs, due)
+  spec farms = farms_of(bookings)
+  var jobs = jobs_for(state, bookings, today)
+  rigs = rigs_for(state, bookings, today)
+  schedule.assign(edit jobs, rigs, bookings.map(booking => booking.due_on()))
   prove are_jobs_for(jobs, state, farms, today)
   prove every job in jobs {
     every visit in job.visits { today <= visit.day }
   }
 
   var predictions = List<Prediction>(), next_job = 0
-  for i, farm in farms {
+  for i, booking in bookings {
     invariant predictions.size == i and next_job == first_field(farms, i)
     invariant every j in 0..i {
       forecast_rules.is_prediction_for(predictions[j], climate_in(state), farms[j], today)
@@ -302,6 +313,7 @@ pub fn for_farms(
       schedule.sites_of(jobs[..next_job]),
     )
 
+    farm = booking.farm
     own = jobs[next_job..next_job + farm.fields.size]
     prove every k, entry in farm.fields { is_job_for(own[k], state, farm, entry, today) }
     predictions.push(Prediction.of(farm, own))

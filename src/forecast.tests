@@ -19,7 +19,11 @@ fn predicted(planting: Planting, state: State) -> Outlook {
     fields: [Field("north", "North", planting, 100)],
   }
 
-  for_farms(state, ["home"], [farm], [none], today)[0].outlooks[0]
+  for_farms(
+    state,
+    [Booking { id: "home", owner: "ann", farm, promised: none }],
+    today,
+  )[0].outlooks[0]
 }
 
 fn state_with(normals: [Usual; 12]) -> State {

@@ -10,7 +10,7 @@ import ./calendar { Day }
 import ./cause { Slip, Trigger }
 import ./crop { Outlook }
 import ./delay { Delay, FieldDelay }
-import ./forecast { Forecast, Prediction }
+import ./forecast { Booking, Forecast, Prediction }
 import ./forecast_rules
 import ./promise { Window }
 import ./record_rules { change_to, inside }
@@ -72,6 +72,23 @@ spec fn have_same_entries(a: State, b: State) -> Bool {
     and identical(a.farms, b.farms)
 }
 
+// Opens a row as its owner. main.stet lets only `revise` do this.
+fn open<T>(stored: Private<T>) -> read T {
+  stored.read(private_rows.read_as(stored.owner)) else panic("its owner can read a row")
+}
+
+// Every farm, in the order of booking.
+fn bookings_in(state: State) -> List<Booking> {
+  claim forecast.farms_of(result) == record_rules.farms_in(state.farms.entries())
+  claim forecast.ids_of(result) == record_rules.ids_in(state.farms.entries())
+  claim every at, (_, stored) in state.farms.entries() { result[at].owner == stored.owner }
+
+  state.farms.all().to_list().map(((id, stored)) => {
+    promised = if state.forecasts.get(id) is some(row) { open(row).window } else { none }
+    Booking { id, owner: stored.owner, farm: open(stored), promised }
+  })
+}
+
 data Revision { number: Int, at: Moment, today: Day, trigger: Trigger }
 
 // The schedule depends on every farm, so this reads them all, whoever the change is for. It returns
@@ -104,23 +121,11 @@ pub fn revise(edit state: State, now: Moment, trigger: Trigger) {
   state.revisions += 1
   revision = Revision { number: state.revisions, at: now, today: state.today(now), trigger }
   state.revised_on = revision.today
-  rows = state.farms.all().to_list()
-  farms = rows.map(((_, stored)) => {
-    copy (stored.read(private_rows.read_as(stored.owner)) else panic("its owner can read a row"))
-  })
-
-  ids = rows.map(((id, _)) => copy id)
-  promised = ids.map(id => {
-    row = try state.forecasts.get(id)
-    row.read(private_rows.read_as(row.owner))?.window
-  })
-
+  spec rows = state.farms.entries()
+  bookings = bookings_in(state)
+  predictions = forecast.for_farms(state, bookings, revision.today)
   var held_up = List<FieldDelay>()
-  predictions = forecast.for_farms(state, ids, farms, promised, revision.today)
-  prove rows == state.farms.entries()
-
-  prove farms == record_rules.farms_in(rows) and ids == record_rules.ids_in(rows)
-  for at, prediction in predictions {
+  for at, booking in bookings {
     invariant every i in 0..at {
       is_saved(predictions[i], state.forecasts.row(rows[i].0), rows[i].1.owner, revision.today)
     }
@@ -144,8 +149,7 @@ pub fn revise(edit state: State, now: Moment, trigger: Trigger) {
         )
     }
 
-    (id, stored) = rows[at]
-    held_up.append(save(edit state, id, stored.owner, prediction, revision))
+    held_up.append(save(edit state, booking.id, booking.owner, predictions[at], revision))
   }
 
   if not held_up.is_empty() {
@@ -196,10 +200,7 @@ fn save(
   claim identical(state, State { ..old state, forecasts: state.forecasts, slips: state.slips })
 
   saved = state.forecasts.get(id)
-  previous = saved.map(row => {
-    copy (row.read(private_rows.read_as(row.owner)) else panic("its owner can read a row"))
-  })
-
+  previous = saved.map(row => copy open(row))
   (latest, slip) = revise_farm(previous?.window, prediction, revision)
   if slip is some(record) {
     state.slips.insert((id, revision.number), Private(owner, record))
