@@ -18,8 +18,6 @@ import ./roads { Place }
 import ./schedule { Acres }
 import ./state { Farm, State }
 
-pub data Named { id: Text, name: Text }
-
 pub data CutView { id: Text, date: time.Date, machine: Text, acres: Acres }
 pub CutView is Json
 

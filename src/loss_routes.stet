@@ -5,8 +5,8 @@ import server/http { Request, Staff }
 import server/verbs { Verbs }
 import ./access { Viewer }
 import ./calendar { date_of }
+import ./crew_views { Named }
 import ./delay { Delay }
-import ./farm_views { Named }
 import ./loss { Bushels }
 import ./state { database, State }
 
@@ -31,21 +31,17 @@ data Losses is Json { lost_bushels: Bushels, fields: List<FieldLoss> }
 // Lists every field, with the costliest first.
 fn show_losses(boss: Staff<Text>, request: Request) -> Losses {
   database.read(request, state => {
-    viewer = access.viewer_for_boss(boss)
     var fields = List<FieldLoss>()
-    for id in viewer.farm_ids(state) {
-      farm = viewer.farm(state, id)
-      for at, expected in viewer.forecast(state, id).fields {
-        fields.push(FieldLoss {
-          farm: Named { id, name: farm.name },
-          field: Named { id: expected.id, name: farm.fields[at].name },
-          ripe_on: expected.ripe_on.map(day => date_of(day)),
-          done_on: expected.done_on.map(day => date_of(day)),
-          crop_bushels: expected.whole_crop,
-          lost_bushels: expected.loss,
-        })
-      }
-    }
+    crew_views.for_each_field(state, access.viewer_for_boss(boss), (farm, field, expected) => {
+      fields.push(FieldLoss {
+        farm,
+        field,
+        ripe_on: expected.ripe_on.map(day => date_of(day)),
+        done_on: expected.done_on.map(day => date_of(day)),
+        crop_bushels: expected.whole_crop,
+        lost_bushels: expected.loss,
+      })
+    })
 
     fields.sort_by(field => -field.lost_bushels)
     Losses { lost_bushels: fields.sum(field => field.lost_bushels), fields }

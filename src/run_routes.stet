@@ -6,7 +6,8 @@ import server/http { Request, Response, Staff }
 import server/verbs { Verbs }
 import ./access { Viewer }
 import ./calendar
-import ./farm_views { Named, WindowView }
+import ./crew_views { Named }
+import ./farm_views { WindowView }
 import ./loss { Bushels }
 import ./machine_routes
 import ./promise { Reason }

@@ -5,7 +5,7 @@ import server/http { Request, Staff }
 import server/verbs { Verbs }
 import ./access
 import ./calendar { date_of }
-import ./farm_views { Named }
+import ./crew_views { Named }
 import ./schedule { Acres, Visit }
 import ./state { database }
 
@@ -44,27 +44,21 @@ data ScheduleView is Json { machines: List<Route>, unscheduled: List<Unscheduled
 
 fn show_schedule(boss: Staff<Text>, request: Request) -> ScheduleView {
   database.read(request, state => {
-    viewer = access.viewer_for_boss(boss)
     var routes = Map<Text, Route>(), unscheduled = List<Unscheduled>()
     for (id, machine) in state.machines.all().to_list() {
       routes[id] = Route { id, name: machine.name, stops: [] }
     }
 
-    for id in viewer.farm_ids(state) {
-      booking = viewer.farm(state, id)
-      farm = Named { id, name: booking.name }
-      for at, expected in viewer.forecast(state, id).fields {
-        field = Named { id: expected.id, name: booking.fields[at].name }
-        for visit in expected.visits {
-          edit route = routes.get(visit.machine) else panic("a retired machine has no visits")
-          route.stops.push(Stop.of(visit, farm, field))
-        }
-
-        if expected.unscheduled > 0 {
-          unscheduled.push(Unscheduled { farm, field, acres: expected.unscheduled })
-        }
+    crew_views.for_each_field(state, access.viewer_for_boss(boss), (farm, field, expected) => {
+      for visit in expected.visits {
+        edit route = routes.get(visit.machine) else panic("a retired machine has no visits")
+        route.stops.push(Stop.of(visit, farm, field))
       }
-    }
+
+      if expected.unscheduled > 0 {
+        unscheduled.push(Unscheduled { farm, field, acres: expected.unscheduled })
+      }
+    })
 
     var machines = routes.values()
     for edit route in machines { route.stops.sort_by(stop => (stop.date, stop.start_minute)) }
