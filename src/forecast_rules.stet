@@ -11,6 +11,7 @@ import ./schedule { Rig }
 import ./state { Farm, Machine, Run, State, Station }
 import ./weather { Conditions, Normals, Reading }
 import ./loss
+import ./track_rules
 
 // All that the boss has entered about the weather.
 pub spec data Climate { stations: SpecMap<Text, Station>, readings: SpecMap<(Text, Day), Reading> }
@@ -229,7 +230,7 @@ pub spec fn is_crew(rigs: [Rig], machines: [(Text, Machine)], farms: [Farm], tod
       and every time: Int {
         (rig.free_at <= time)
           == (max(machine.available_from * 600, today * 600 + worked) <= time
-            and itinerary.is_done_by(
+            and track_rules.is_done_by(
               machine.track, machine.track.sightings.size, machine.acres_per_hour, machine.road_mph,
               time,
             ))

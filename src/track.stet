@@ -6,6 +6,7 @@ import ./field { Cut, SomeAcres }
 import ./itinerary
 import ./roads { Place }
 import ./schedule { AcresPerHour, minutes_per_day, Mph }
+import ./track_rules
 
 // `ready` is the boss's word that the machine is there by the morning, however it travels. It has
 // to drive to the others.
@@ -59,25 +60,25 @@ pub fn Track.is_waiting(self, today: Day) -> Bool { @starts_on > today or @has_m
 // isn't entered, so each day's driving and cutting are taken to have begun that morning.
 pub fn Track.free_at(self, rate: AcresPerHour, speed: Mph) -> Int {
   claim every time: Int {
-    itinerary.is_done_by(self, @sightings.size, rate, speed, time) == (result <= time)
+    track_rules.is_done_by(self, @sightings.size, rate, speed, time) == (result <= time)
   }
 
   // No hour is given out twice: whatever is entered for a day comes out of that day's ten hours.
   claim every day: Int {
-    worked = itinerary.minutes_on(day, self, @sightings.size, rate, speed)
-    if itinerary.is_in_order(self) and worked > 0 { day * 600 + min(worked, 600) <= result }
+    worked = track_rules.minutes_on(day, self, @sightings.size, rate, speed)
+    if track_rules.is_in_order(self) and worked > 0 { day * 600 + min(worked, 600) <= result }
   }
 
   var place = @origin, clock = @first_day() * minutes_per_day
   for done, sighting in @sightings {
     invariant place == if done == 0 { @origin } else { @sightings[done - 1].place }
     invariant every time: Int {
-      itinerary.is_done_by(self, done, rate, speed, time) == (clock <= time)
+      track_rules.is_done_by(self, done, rate, speed, time) == (clock <= time)
     }
 
     invariant every day: Int {
-      worked = itinerary.minutes_on(day, self, done, rate, speed)
-      if itinerary.is_in_order(self) and worked > 0 { day * 600 + min(worked, 600) <= clock }
+      worked = track_rules.minutes_on(day, self, done, rate, speed)
+      if track_rules.is_in_order(self) and worked > 0 { day * 600 + min(worked, 600) <= clock }
     }
 
     morning = sighting.day * minutes_per_day
