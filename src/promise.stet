@@ -32,6 +32,7 @@ pub spec fn reach(arrival: Arrival, today: Int) -> Int {
 
 // Narrows a promise that still holds, or else makes a new one.
 pub fn next_window(promised: Window?, arrival: Arrival?, today: Day) -> Window? {
+  // Rule 4: the window holds the arrival, and only narrows until it's broken.
   claim (result is none) == (arrival is none)
   claim if result is some(window) and arrival is some(expected) {
     window.first <= expected.day <= window.last
@@ -41,7 +42,9 @@ pub fn next_window(promised: Window?, arrival: Arrival?, today: Day) -> Window? 
     before.first <= window.first and window.last <= before.last
   }
 
-  // A farmer is never left with a vague window when the crew is close.
+  // A farmer is never left with a vague window when the crew is close. The next claim implies this
+  // one, which stays because it doesn't use `reach`, and so would catch a slip that `reach` and
+  // `margin` shared.
   claim if result is some(window) and arrival is some(expected) {
     window.last - window.first <= if expected.day <= today + 7 { 2 } else { 28 }
   }

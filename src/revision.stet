@@ -238,10 +238,6 @@ fn revise_farm(promised: Window?, prediction: Prediction, revision: Revision) ->
 
   // The farmer is told the predicted arrival, and always has a window that holds it.
   claim result.0.arrival == prediction.arrival
-  claim if prediction.arrival is some(arrival) {
-    result.0.window is some(window) and window.first <= arrival.day <= window.last
-  }
-
   claim result.0.fields == prediction.fields
   claim record_rules.is_window_for(result.0.window, prediction.arrival, revision.today)
 

@@ -49,12 +49,15 @@ type Offset = Int where -5 <= it <= 8
 type Degrees = Int where 20 <= it <= 100
 type Amount = Int where 1 <= it <= 300
 
+type Town = pratt | hays
+type Combine = red | blue
+
 type Step =
   | pass_days(Few)
-  | weather(station: Bool, Offset, Degrees, Degrees, rain: Amount)
+  | weather(station: Town, Offset, Degrees, Degrees, rain: Amount)
   | sow(farm: Few, Offset, Soil, acres: Amount)
   | cut(farm: Few, acres: Amount)
-  | lay_up(machine: Bool, Offset)
+  | lay_up(machine: Combine, Offset)
 
 const first_day = 100
 
@@ -71,7 +74,7 @@ fn take_step(edit state: State, step: Step, today: Day) {
     :pass_days(_) => {}
     :weather(station, offset, a, b, rain) => {
       reading = Reading { low: min(a, b), high: max(a, b), rain: Inches.units(rain - 1) }
-      state.readings.put(("{station}", today + offset), reading)
+      state.readings.put((station.name, today + offset), reading)
     }
     :sow(id, offset, soil, acres) => {
       var farm = open_farm(state, "{id}")
@@ -91,16 +94,16 @@ fn take_step(edit state: State, step: Step, today: Day) {
       edit entry = farm.fields.first_where(it => it.remaining > 0) else return
       entry.add_cut(Cut {
         id: "",
-        machine: "true",
+        machine: Combine.red.name,
         day: today,
         acres: min(Acres(acres), entry.remaining),
       })
 
       state.farms.put("{id}", Private("ann", farm))
     }
-    :lay_up(id, offset) => {
-      state.machines.put("{id}", Machine {
-        name: "Red",
+    :lay_up(combine, offset) => {
+      state.machines.put(combine.name, Machine {
+        name: combine.name,
         acres_per_hour: 10,
         road_mph: 10,
         available_from: today + offset,
@@ -165,13 +168,14 @@ fn check_farm(before: State, after: State, id: Str, today: Day) {
 test "every revision of a season keeps the rules" (steps: List<Step>) {
   set_time_limit(120s)
   var state = State {}, today: Day = first_day
-  for id in ["true", "false"] {
-    state.stations.put(id, Station { name: id, normals: List.filled(12, 82) })
+  for town in Town.all {
+    state.stations.put(town.name, Station { name: town.name, normals: List.filled(12, 82) })
   }
 
   for id in 0..3 {
     place = Place { latitude: roads.Degrees(37 + id), longitude: -98 }
-    state.farms.put("{id}", Private("ann", Farm { name: "Home", station: "{id == 0}", place }))
+    town: Town = if id == 0 { :pratt } else { :hays }
+    state.farms.put("{id}", Private("ann", Farm { name: "Home", station: town.name, place }))
   }
 
   revise(edit state, time_on(today), :new_day)

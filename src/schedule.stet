@@ -21,8 +21,8 @@ pub type AcresPerHour = Acres where 1 <= it <= 100
 pub type Mph = Int where 1 <= it <= 70
 
 // A machine's run. `positions` has where each farm is listed on it, or none for a farm that's off
-// it.
-// `cut_until` is when the cuts that have been recorded on those farms were over.
+// it. `cut_until` is when today's recorded cuts on those farms were over, or else this morning.
+// Earlier days' cuts were over by then.
 pub data Hold { positions: List<Size?>, through: Day, cut_until: Int }
 
 // A machine, with where and when it's next free.
