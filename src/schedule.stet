@@ -4,7 +4,7 @@
 // have none, so a long road move carries on the next morning.
 import ./calendar { Day }
 import ./crop { Outlook }
-import ./itinerary { Itinerary, Leg, Site }
+import ./itinerary { Leg, Site }
 import ./roads { Miles, Point }
 
 pub const minutes_per_day = 600

@@ -3,7 +3,6 @@
 import server/store
 import ./calendar { Day }
 import ./field { Cut, SomeAcres }
-import ./itinerary
 import ./roads { Place }
 import ./schedule { AcresPerHour, minutes_per_day, Mph }
 import ./track_rules

@@ -146,7 +146,7 @@ test "a farmer who is pushed out by a run can't tell which farm is on it" {
   }, except: untried_routes)
 }
 
-// This sends thousands of generated requests, and fails if one breaks a rule in state.stet, causes
+// This sends thousands of generated requests, and fails if one breaks one of `State.rules`, causes
 // a panic or gets a 500.
 test "no sequence of requests breaks a rule" (seed: request_search.Seed) {
   set_time_limit(5m)
