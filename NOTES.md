@@ -24,49 +24,53 @@ None.
 18. One entry of weather is saved whole or not at all, and the order of its stations makes no difference.
 
 ## Other rules
-- There's one crew, and "today" in every rule is its day. If the server's clock is set back, that day lasts until the clock has caught up.
-- README.md's figures for ripening, drying and crop loss stand, though no agronomist has checked them.
-- Sowing and weather dates must be within a year of today, and `available_from` and a run's `through` at most a year ahead. A year is 366 days. The schedule looks two years ahead.
-- Winter wheat whose own `degree_days` are 1,200 or fewer can still ripen before January 1.
-- Winter wheat in older data is predicted again at the next revision, and any slip names whatever set that revision off.
+
+### Dates and weather
+- Sowing and weather dates must be within a year of today, and `available_from` and a run's `through` at most a year ahead. A year is 366 days.
+- The schedule looks two years ahead, and no later day counts as fit to cut. So a slip's reason can blame the weather for a window that reaches past then.
 - A reading replaces any earlier one for its date. A forecast stands as what happened until it's replaced.
-- The rain in a cause is a station's total over the days that were entered together, and with several stations, the largest total.
-- The schedule never assumes that a planned cut or road move happened. It starts from the recorded cuts, and from where each machine was last known to be.
-- A machine is wherever its latest cut or reported move puts it, by date, and within a day, by the order of entry. So enter a day's cuts before that day's move. Undoing a cut takes the machine back, but removing a farm doesn't.
-- A cut moves a machine if it's dated on or after the day that the machine was added, or its first `available_from` if that's sooner. An early cut leaves `available_from` as it is, and changing that doesn't take the machine back. Until a new machine's first day or first cut, giving it another place costs no drive.
-- In older data, a machine stays where it's shown until a new cut or move. The day that it was added goes by the clock alone, so it's a day early if the boss had started that day before 15:00.
-- Cuts and moves have no time of day. So a cut that's entered or corrected after that day's move takes the machine back to that farm, and work can be planned for today after the working day is over.
+
+### Where a machine is
+- A machine is wherever its latest cut or reported move puts it, by date, and within a day, by the order of entry. So a cut that's entered, or entered again, after that day's move takes it back to that farm. Undoing a cut takes the machine back, but removing a farm or correcting its place doesn't move it. The schedule never assumes that a planned cut or move happened.
 - A move is dated today, or by `available_from` if that's later, and replaces any move that's still to come. While one is, a new `available_from`, earlier or later, is its new date, and a past one means today. Otherwise a breakdown, or a `place` that hasn't changed, says nothing of where the machine is.
-- In older data, a move that had been put off keeps its first date, unless the boss sends any change to that machine before that day begins.
-- A place that was saved with a longitude of 0 or more stays, and such a farm is still scheduled there until it's corrected or canceled. A change to a farm or a machine that leaves its place alone still works, but a new latitude there is a new place, and is refused.
-- Today's schedule has ten hours less those of today's recorded cuts and the driving that they and today's moves imply, whatever the time is. A drive counts against the day of the cut or move that it leads to, from that morning or after that day's earlier entries. No trip or cut runs on past the day that it's entered for. A move that's reported for a later day leaves all of that day free.
+- A cut moves a machine if it's dated on or after the day that the machine was added, or its first `available_from` if that's sooner. An early cut leaves `available_from` as it is, and changing that doesn't take the machine back. Until a new machine's first day or first cut, giving it another place costs no drive.
+
+### A machine's day
+- Cuts and moves have no time of day. Today's schedule has ten hours less those of today's recorded cuts and the driving that they and today's moves imply, whatever the time is, so work can be planned for today after the working day is over.
+- A drive counts against the day of the cut or move that it leads to, from that morning or after that day's earlier entries. No trip or cut runs on past the day that it's entered for. A move that's reported for a later day leaves all of that day free.
 - A machine doesn't start on a field in the last half hour.
 - A machine waits near a crop only if the boss gives it a run. Otherwise it takes the earliest day's work, however far off.
+- An earlier booking has no priority over a riper field until the day that it's due, so a new booking can push another farm out of its window.
+
+### Runs
 - A run's order counts for visits up to and including `through`. Before then, the machine may still set out for a farm on the run that it will start later.
 - If a run's last acres were recorded as cut today, it holds its machine until those cuts can have ended, going by the driving and cutting that were entered for the machines that made them. A retired machine's cuts take no time.
 - A run whose farms have no uncut acres, or no fields, holds nothing. A crop that won't ripen holds the machine until `through` is over. A run that's over is still shown.
-- An empty list of farms needs no `through`, but one that's sent with it has to be a good date.
+- A `through` that's sent with an empty list of farms still has to be a good date.
 - If the daily revision is late, a preview starts from what that revision will give, so its slips and losses aren't put down to the run.
-- Older data follows the new order of work from its next revision, and any slip names whatever set that revision off. A preview before then includes those changes, as setting the run would.
+
+### Bookings, cuts and corrections
+- A farm that the boss books belongs to the boss, and no farmer sees it.
 - A cut is accepted even where the crop was predicted green or wet, but not before sowing, in the future, beyond the acres remaining or by a machine that has been retired.
-- A farm's arrival is its first recorded cut, or else its first planned visit. With neither, it has no window.
-- A window covers only the crew's first arrival. Later visits show in each field's forecast, and carry no promise.
-- Arriving before the window, and dropping off the schedule, are slips too.
-- A slip names the change that took the farm over the edge, and not earlier ones that moved it inside its window. It never names another farm.
-- A farm's record may reveal this much of others: its dates show when the machines are busy elsewhere, a slip says when another farm's booking or cut, or a machine's run, moved it, and `slips_next` has a revision's number, which counts everyone's changes. A refusal at the crew's limits shows that it's full.
-- A field with cuts can't be withdrawn, and only the boss can cancel a farm that has any. A fully harvested farm takes no new fields, so the next season is a new booking.
-- A farmer can still correct a field that has been cut. A larger size puts it back on the schedule, and an earlier ripening adds to its loss, which is listed as a delay.
-- A farm's correction may give just a latitude or just a longitude, and the other stays. A null or an unknown member gets 400. An unknown farm gets 404 before any bad value gets 400, and that comes before `already_cut`.
-- A farm's place can be corrected again once all of its cuts are undone. Another station is used from each field's sowing, so it can change the loss on acres that are already cut.
-- In the revision that a correction makes, the farm is still due on the last day of its old window. A machine that was reported at the wrong place stays there until the boss moves it.
-- Among approved farmers, an earlier booking has no priority over a riper field until the day that it's due, so a new booking can still push another farm out of its window.
-- `not_approved` comes before any other refusal of a booking, and also answers the retry of one that was saved before approval was withdrawn.
+- A field with cuts can't be withdrawn, and only the boss can cancel a farm that has any. A fully harvested farm takes no new fields, so the next season is a new booking. It counts toward the limits until the boss removes it.
+- A correction applies to what has already been cut. A larger size puts a field back on the schedule. An earlier ripening, or another station, which is used from each field's sowing, can add to its loss, and that's listed as a delay. In the revision that a correction makes, the farm is still due on the last day of its old window.
+- A farm's correction may give just a latitude or just a longitude, and the other stays. Its place can be corrected again once all of its cuts are undone. A null or an unknown member gets 400. An unknown farm gets 404 before any bad value gets 400, and that comes before `already_cut`.
+
+### Windows, slips and delays
+- A window covers only the crew's first arrival, so a farm with no cut and no planned visit has none. Later visits show in each field's forecast, and carry no promise. Arriving before the window, and dropping off the schedule, are slips too.
+- A slip names the change that took the farm over the edge, and not earlier ones that moved it inside its window. The rain in a cause is a station's total over the days that were entered together, and with several stations, the largest total.
+- A slip never names another farm. A farm's record may reveal this much of others: its dates show when the machines are busy elsewhere, a slip says when another farm's booking or cut, or a machine's run, moved it, and `slips_next` has a revision's number, which counts everyone's changes. A refusal at the crew's limits shows that it's full.
+- Unscheduled acres count as wholly lost only if the crop will ripen.
+- A delay is a revision after which a field is finished later or loses more. A field isn't listed for a revision that changes the bushels in its whole crop. The added loss is negative if the crop is cut later but stands ripe for less time. Revisions that win time back aren't listed, so the season's total is in `GET /losses`, and isn't the sum of the delays.
+
+### Accounts
 - The boss approves a name in any case of letters. Nothing checks who's behind it, even if it looks like an email address. The boss's own name is no farmer's.
+- `not_approved` comes before any other refusal of a booking, and also answers the retry of one that was saved before approval was withdrawn.
 - `BOSS_NAME` may be in any case of letters. A shut-out boss's name stays taken, and their login gets 403 `shut_out`. Whatever they entered stays, including their approvals. If a shutting out can't be saved, the service doesn't start.
 - After five wrong old passwords, `POST /password` slows down as a login does, and may get 429. The new password may be the same as the old one, which still ends the earlier tokens.
+
+### Older data
+- Older data follows today's ripening and order of work from its next revision, and any slip names whatever set that revision off. A preview before then includes those changes, as setting the run would.
 - In data from before there were approvals, the accounts that own a farm start approved.
-- A farm that the boss books belongs to the boss, and no farmer sees it.
-- No day more than two years ahead counts as fit to cut, so a slip's reason can blame the weather for a window that reaches past then.
-- Unscheduled acres of a crop that will ripen count as wholly lost.
-- A delay is a revision after which a field is finished later or loses more. A field isn't listed for a revision that changes the bushels in its whole crop. The added loss is negative if the crop is cut later but stands ripe for less time. Revisions that win time back aren't listed, so the season's total is in `GET /losses`, and isn't the sum of the delays.
-- Slips and the boss's list of delays are never trimmed. With a full calendar, one farmer's 600 changes an hour can add 125 MB of memory, which canceling their farm doesn't free. A harvested farm counts toward the limits until the boss removes it.
+- A machine stays where it's shown until a new cut or move. The day that it was added goes by the clock alone, so it's a day early if the boss had started that day before 15:00. A move that had been put off keeps its first date, unless the boss sends any change to that machine before that day begins.
+- A place that was saved with a longitude of 0 or more stays, and such a farm is still scheduled there until it's corrected or canceled. A change to a farm or a machine that leaves its place alone still works, but a new latitude there is a new place, and is refused.

@@ -1,6 +1,6 @@
 # Harvest Crew Ripening Calendar
 
-This is an HTTP service for a traveling combine crew, whose farmers book months before anyone knows when their wheat will be ripe.
+This is an HTTP service for one traveling combine crew, whose farmers book months before anyone knows when their wheat will be ripe.
 
 Farmers whom the crew boss has approved enter their fields and sowing dates. The boss enters temperatures, rainfall, machines and what has been cut. After each entry, and at the start of each day, the service works out when every field will be ripe and dry, and assigns the machines again. Each farmer sees a narrowing arrival window, and gets a *slip*, which gives the cause, if that window is broken. The boss sees what each delay costs in grain, and can send a machine on a *run* of chosen farms after seeing the price.
 
@@ -111,13 +111,13 @@ Once the day has changed, work that wasn't entered is taken as not done. So a dr
 ## Limits that a boss should know
 - **Size.** It holds up to 50 stations, 20 machines, 500 farms and 2,000 fields. At that size a change takes about half a second. A farmer may have 10 farms and make 600 changes an hour, a farm may have 40 fields, and a field 200 cuts.
 - **Check the server's clock before you start it.** The crew's day never goes back, so one start with a fast clock leaves it ahead, and the whole schedule with it. Setting the clock right doesn't help: that day lasts until the clock has caught up.
-- **Delays fill the memory in the end.** Delays are never trimmed, and no route removes one. With a full calendar, one farmer's 600 changes in an hour can add 125 MB, which canceling their farm doesn't free. Once the memory is full, changes get 507, even after a restart, though reading still works.
+- **Delays fill the memory in the end.** Slips and delays are never trimmed, and no route removes a delay. With a full calendar, one farmer's 600 changes in an hour can add 125 MB, which canceling their farm doesn't free. Once the memory is full, changes get 507, even after a restart, though reading still works.
 - **A mistake can leave slips that stay.** A cut can't be corrected, but only undone and entered again, and a mistyped move that you put right counts as two drives. Any slips and delays from those steps stay on record.
 - **A machine's new speed applies to today's recorded cuts.** So raising `acres_per_hour` in the evening can free hours that the machine has already worked. Start the next day first.
 
 ## How it predicts
 No agronomist has checked these figures.
-- **Ripeness.** A day's warmth is the mean of its low and high, each held between 32 and 86 °F, less 32. A crop is ripe on the morning after its warmth since sowing reaches 4,200 degree days for winter wheat, 3,300 for spring wheat, or the field's own `degree_days`. Winter wheat that's sown from July through December counts at most 1,200 of those before January 1, with or without its own `degree_days`. A day with no reading is dry, and has its month's normal temperature.
+- **Ripeness.** A day's warmth is the mean of its low and high, each held between 32 and 86 °F, less 32. A crop is ripe on the morning after its warmth since sowing reaches 4,200 degree days for winter wheat, 3,300 for spring wheat, or the field's own `degree_days`. Winter wheat that's sown from July through December counts at most 1,200 of those before January 1, with or without its own `degree_days`, so it can ripen before then only if it needs no more. A day with no reading is dry, and has its month's normal temperature.
 - **Drying.** A field holds up to 2 inches of rain, and is too wet on a day when it has 0.05 or more, counting that day's rain. Each day it drains 0.40 on sand, 0.25 on loam or 0.15 on clay, and loses 0.01 more for every four degree days.
 - **Machines.** A working day has ten hours, for both driving and cutting. A trip is its miles north or south plus its miles east or west. Each machine takes a field that it can start on the earliest day. Among those it prefers a farm that's due on that day, then, while its run holds it, the farm that's listed first, and then the field that it can start soonest, allowing half an hour for each day longer that a crop has been ripe. Ties go to the shorter drive, both between fields and between machines. That's a rule of thumb, and may not give the least loss.
 - **Promises.** A farm is due on the last day of the window that it had before this revision, unless a recorded cut or an earlier planned visit has reached it. This looks at the last day alone, so a window can still be missed that another schedule would have kept.
@@ -155,7 +155,7 @@ The proofs trust sign-in and the store, and are about what has been saved. It's 
 18. **An entry of weather is saved whole, and its order makes no difference.** This is only tested.
 
 ### Everything else
-- **Losses.** It's proved that each field's last day and loss are those of its cuts and visits, at the rate above, with unscheduled acres wholly lost. A field never loses more than its crop. The boss's pages and totals are only tested.
+- **Losses.** It's proved that each field's last day and loss are those of its cuts and visits, at the rate above, with the unscheduled acres of a crop that will ripen wholly lost. A field never loses more than its crop. The boss's pages and totals are only tested.
 - **Delays.** It's proved that comparing a farm's old and new forecasts finds each delayed field once, with the loss that was added. It's only tested that the delays are saved.
 - **The order of work.** It's only tested that the scheduler books all that it can, in the order described above.
 - **Limits.** The limits on stations, machines, farms and the crew's fields are checked on every change. The others are only tested, as is the rule that a new place's longitude is below 0.
