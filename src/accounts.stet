@@ -8,7 +8,7 @@ import server/http { Anyone, NoLimit, Request, Response, SignedIn, Staff }
 import server/members
 import server/rules
 import server/verbs { Verbs }
-import ./state { boss_role, database }
+import ./state { boss_role, database, State }
 
 pub fn add_routes(edit router: http.Router<Text>) {
   router.write("POST /logout", log_out)
@@ -84,7 +84,18 @@ pub fn approve_earlier_farmers() {
 
   database.change(rules.no_caller(), (state, _) => {
     if state.has_approvals { return }
-    for id in state.farm_owners() { state.approvals.put(id, true) }
+    approve_owners(edit state)
     state.has_approvals = true
   })
+}
+
+fn approve_owners(edit state: State) {
+  // The proof that only the boss approves anyone else rests on these.
+  claim every id: Text {
+    state.approvals.row(id) == (old state).approvals.row(id) or (old state).farm_owners().has(id)
+  }
+
+  claim identical(state, State { ..old state, approvals: state.approvals })
+
+  for id in state.farm_owners() { state.approvals.put(id, true) }
 }
