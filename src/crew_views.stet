@@ -6,7 +6,7 @@ import ./state { State }
 pub data Named { id: Text, name: Text }
 
 // Calls `visit` with each field's farm, the field and its forecast, in the order of booking.
-pub fn for_each_field(state: State, viewer: Viewer, visit: fn(Named, Named, FieldForecast)) {
+pub fn for_each_field(state: State, viewer: Viewer, visit: fn(Named, take Named, FieldForecast)) {
   for id in viewer.farm_ids(state) {
     booked = viewer.farm(state, id)
     farm = Named { id, name: booked.name }
